@@ -1,5 +1,6 @@
 // One therapist's card: their skills, what they're doing, and what they've promised to do.
 import json { Json }
+import ./refusals { Obstacle, Refusal }
 import ./treatments { Minute, Rest, Slot, Treatment }
 
 // How long before a booking's time its client can be taken in.
@@ -14,9 +15,6 @@ pub type Source = in_turn | by_name | booked
 pub data Session is Json { slot: Slot, source: Source }
 
 pub type State = available | with_client(Session) | resting(until: Minute) | away
-
-// Why a therapist can't take a client now.
-pub type Obstacle = lacks_skill | away | with_client | resting(until: Minute) | booked(at: Minute)
 
 pub type Therapist {
   pub readonly id: Int,
@@ -53,7 +51,9 @@ pub spec fn Therapist.can_take(self, slot: Slot) -> Bool {
   @skills.has(slot.order.treatment)
     and @state == :available
     and @rested_at <= slot.start
-    and every booking in @bookings { booking.slot.is_clear_of(slot) }
+    and every booking in @bookings {
+      slot.start + slot.order.minutes + slot.rest <= booking.slot.start
+    }
 }
 
 // Returns none if they can take a walk-in for this slot.
@@ -63,7 +63,11 @@ pub fn Therapist.obstacle(self, slot: Slot) -> Obstacle? {
 
   if not @skills.has(slot.order.treatment) { return :lacks_skill }
   if @why_not_free(slot.start) is some(obstacle) { return obstacle }
-  :booked((try @booking_across(slot)).slot.start)
+
+  // A booking holds its therapist even once its time has passed, since its client may be late.
+  next = try @next_booking()
+  if slot.end_of_rest() <= next.slot.start { return none }
+  :booked(next.slot.start)
 }
 
 spec fn Therapist.really_has(self, obstacle: Obstacle, slot: Slot) -> Bool {
@@ -73,12 +77,12 @@ spec fn Therapist.really_has(self, obstacle: Obstacle, slot: Slot) -> Bool {
     :with_client => @state is :with_client(_)
     :resting(until) => @state == :resting(until) or slot.start < @rested_at == until
     :booked(at) => any booking in @bookings {
-      booking.slot.start == at and not booking.slot.is_clear_of(slot)
+      booking.slot.start == at < slot.start + slot.order.minutes + slot.rest
     }
   }
 }
 
-pub fn Therapist.why_not_free(self, now: Minute) -> Obstacle? {
+fn Therapist.why_not_free(self, now: Minute) -> Obstacle? {
   match @state {
     :away => :away
     :with_client(_) => :with_client
@@ -99,5 +103,109 @@ pub fn Therapist.next_booking(self) -> Booking? { @bookings.min_by(booking => bo
 pub fn Therapist.due_booking(self, now: Minute) -> Booking? {
   booking = try @next_booking()
   if now < booking.slot.start - early_minutes { return none }
+  booking
+}
+
+// When they'll have finished and rested. A treatment that has run over is taken to end now.
+pub fn Therapist.rested_by(self, now: Minute) -> Minute {
+  if @state is :with_client(session) { return max(now, session.slot.end()) + session.slot.rest }
+  max(now, @rested_at)
+}
+
+pub fn Therapist.begin_walk_in(edit self, slot: Slot, source: Source) {
+  proved require @can_take(slot)
+  claim identical(self, Therapist { ..old self, state: :with_client(Session { slot, source }) })
+
+  @state = :with_client(Session { slot, source })
+}
+
+// A booked client who is late still gets their whole treatment.
+pub fn Therapist.begin_booking(edit self, now: Minute) -> Booking {
+  claim if succeeds { old @state == :available and @rested_at <= now }
+
+  booking = copy (@due_booking(now) else fail Refusal.no_booking_due)
+  if @why_not_free(now) is some(obstacle) { fail Refusal.blocked(obstacle) }
+  @bookings.retain(other => other.id != booking.id)
+  @state = :with_client(Session { slot: Slot { ..booking.slot, start: now }, source: :booked })
+  booking
+}
+
+// The rest is counted from now, so a treatment that runs over doesn't eat into it.
+pub fn Therapist.finish(edit self, now: Minute) -> Session {
+  claim succeeds == (old @state is :with_client(_))
+  claim if succeeds {
+    old @state == :with_client(result) and @state == :resting(@rested_at)
+  }
+
+  claim if succeeds { @rested_at == max(now, result.slot.start) + result.slot.rest }
+
+  :with_client(session) = copy @state else fail Refusal.has_no_client
+  @rested_at = max(now, session.slot.start) + session.slot.rest
+  @state = :resting(@rested_at)
+  session
+}
+
+// Someone who comes back before their rest is over goes on resting.
+pub fn Therapist.come_back(edit self, now: Minute) {
+  claim if succeeds and @state == :available { @rested_at <= now }
+
+  match @state {
+    :available => fail Refusal.already_there
+    :with_client(_) => fail Refusal.blocked(:with_client)
+    :resting(_) if now < @rested_at => fail Refusal.blocked(:resting(@rested_at))
+    :away if now < @rested_at => @state = :resting(@rested_at)
+    else => @state = :available
+  }
+}
+
+// Unlike the rest after a client, a break can be ended at any time.
+pub fn Therapist.take_break(edit self, now: Minute, minutes: Rest) {
+  match @state {
+    :resting(_) => fail Refusal.already_there
+    :with_client(_) => fail Refusal.blocked(:with_client)
+    else => @state = :resting(max(now + minutes, @rested_at))
+  }
+}
+
+pub fn Therapist.go_away(edit self) {
+  match @state {
+    :away => fail Refusal.already_there
+    :with_client(_) => fail Refusal.blocked(:with_client)
+    else => @state = :away
+  }
+}
+
+// Returns true if their rest has just ended.
+pub fn Therapist.wake(edit self, now: Minute) -> Bool {
+  :resting(until) = copy @state else return false
+  if now < until { return false }
+  @state = :available
+  true
+}
+
+pub fn Therapist.book(edit self, booking: Booking, now: Minute) {
+  claim if succeeds { @bookings == old @bookings + [booking] } else { identical(self, old self) }
+  claim if succeeds { @skills.has(booking.slot.order.treatment) }
+  claim if succeeds { booking.slot.start >= max(now, @rested_at) }
+
+  slot = booking.slot
+  if not @skills.has(slot.order.treatment) { fail Refusal.blocked(:lacks_skill) }
+  if slot.start < now { fail Refusal.in_the_past }
+  if slot.start < @rested_by(now) { fail Refusal.busy(@rested_by(now)) }
+  if @booking_across(slot) is some(other) { fail Refusal.blocked(:booked(other.slot.start)) }
+  @bookings.push(booking)
+}
+
+pub fn Therapist.cancel_booking(edit self, id: Int) -> Booking {
+  @bookings.remove(@bookings.find_where(booking => booking.id == id) else fail Refusal.gone)
+}
+
+// Gives up on a booked client who hasn't come in all the time that their treatment would have
+// taken. Time in which the therapist was busy doesn't count, since the client may be sitting there.
+pub fn Therapist.drop_missed_booking(edit self, now: Minute) -> Booking? {
+  booking = copy try @next_booking()
+  if @state is :with_client(_) { return none }
+  if now < max(booking.slot.start, @rested_at) + booking.slot.order.minutes { return none }
+  @bookings.retain(other => other.id != booking.id)
   booking
 }

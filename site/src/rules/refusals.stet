@@ -1,0 +1,15 @@
+// The reasons that the board gives for saying no. They're put into words elsewhere.
+import ./treatments { Minute }
+
+// Why a therapist can't take a client now.
+pub type Obstacle = lacks_skill | away | with_client | resting(until: Minute) | booked(at: Minute)
+
+// Why a change wasn't made.
+pub type Refusal =
+  | blocked(Obstacle)
+  | already_there
+  | has_no_client
+  | no_booking_due
+  | in_the_past
+  | busy(until: Minute)
+  | gone
