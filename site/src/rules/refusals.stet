@@ -1,8 +1,17 @@
 // The reasons that the board gives for saying no. They're put into words elsewhere.
+import json { Json }
 import ./treatments { Minute }
 
 // Why a therapist can't take a client now.
-pub type Obstacle = lacks_skill | away | with_client | resting(until: Minute) | booked(at: Minute)
+pub type Obstacle =
+  | not_asked_for
+  | lacks_skill
+  | away
+  | with_client
+  | resting(until: Minute)
+  | booked(at: Minute)
+
+pub Obstacle is Json
 
 // Why a change wasn't made.
 pub type Refusal =

@@ -72,6 +72,7 @@ pub fn Therapist.obstacle(self, slot: Slot) -> Obstacle? {
 
 spec fn Therapist.really_has(self, obstacle: Obstacle, slot: Slot) -> Bool {
   match obstacle {
+    :not_asked_for => false
     :lacks_skill => not @skills.has(slot.order.treatment)
     :away => @state == :away
     :with_client => @state is :with_client(_)

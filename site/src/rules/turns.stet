@@ -1,0 +1,83 @@
+// Whose turn it is: a client goes to the first therapist in the line who can take them.
+import json { Json }
+import ./refusals { Obstacle }
+import ./therapists { Person, Therapist }
+import ./treatments { Minute, Order, Rest, Slot }
+
+// A walk-in client. The name may be empty, and then they're called by their ticket.
+pub data Client is Json { key ticket: Int, name: Text, order: Order, asked_for: Person? }
+
+pub data Skip is Json { person: Person, reason: Obstacle }
+
+// What's remembered of a turn, so that anyone can ask about it later.
+pub data Turn is Json {
+  client: Client,
+  taker: Person,
+  slot: Slot,
+  // Everyone who was ahead of the taker, in the line's order.
+  skips: List<Skip>,
+  went_to_back: Bool,
+}
+
+// A position in the queue of clients, and a place in the line of therapists.
+pub data Match { position: Size, place: Size }
+
+pub fn Client.slot(self, start: Minute, rest: Rest) -> Slot { Slot { order: @order, start, rest } }
+
+pub fn Client.accepts(self, therapist: Therapist) -> Bool {
+  claim result == (@asked_for is none or @asked_for?.id == therapist.id)
+
+  wanted = @asked_for else return true
+  wanted.id == therapist.id
+}
+
+pub spec fn can_serve(therapist: Therapist, client: Client, now: Minute, rest: Rest) -> Bool {
+  client.accepts(therapist) and therapist.can_take(Slot { order: client.order, start: now, rest })
+}
+
+pub fn obstacle_to(therapist: Therapist, client: Client, now: Minute, rest: Rest) -> Obstacle? {
+  claim (result is none) == can_serve(therapist, client, now, rest)
+
+  if not client.accepts(therapist) { return :not_asked_for }
+  therapist.obstacle(client.slot(now, rest))
+}
+
+// Lists those who would be passed over for this client. That's the whole line if nobody can take
+// them, and otherwise the taker is the one who comes next.
+pub fn skips_for(line: [Therapist], client: Client, now: Minute, rest: Rest) -> List<Skip> {
+  claim result.size <= line.size
+  claim result.size == line.size or can_serve(line[result.size], client, now, rest)
+  claim every place, skip in result {
+    skip.person.id == line[place].id
+      and obstacle_to(line[place], client, now, rest) == skip.reason
+      and not can_serve(line[place], client, now, rest)
+  }
+
+  var skips = List<Skip>()
+  for therapist in line {
+    reason = obstacle_to(therapist, client, now, rest) else break
+    skips.push(Skip { person: therapist.person(), reason })
+  }
+
+  skips
+}
+
+// Finds the client who has waited longest of those whom somebody can take now.
+pub fn next_match(line: [Therapist], waiting: [Client], now: Minute, rest: Rest) -> Match? {
+  claim if result is some(found) {
+    found.position < waiting.size
+      and found.place < line.size
+      and found.place == skips_for(line, waiting[found.position], now, rest).size
+  }
+
+  claim every position in 0..(result?.position else waiting.size) {
+    every therapist in line { not can_serve(therapist, waiting[position], now, rest) }
+  }
+
+  for position, client in waiting {
+    place = skips_for(line, client, now, rest).size
+    if place < line.size { return Match { position, place } }
+  }
+
+  none
+}
