@@ -21,4 +21,6 @@ pub type Refusal =
   | no_booking_due
   | in_the_past
   | busy(until: Minute)
+  | nobody_can_start
+  | not_offered
   | gone

@@ -1,0 +1,242 @@
+// The whole board: the line of therapists, the queue of clients and the work that's been done.
+import json { Json }
+import ./events { Event }
+import ./pay { Work, work_of }
+import ./refusals { Refusal }
+import ./therapists { Booking, Person, Source, Therapist }
+import ./treatments { Minute, Order, Rest, Slot, Treatment }
+import ./turns { Client, Match, Turn, can_serve, next_match, skips_for }
+
+// A browser gives a page about 5 MB, and this much takes under a fifth of that.
+pub const max_work_kept = 3000
+
+// Tickets start again from 1 after this one, as soon as nobody is waiting.
+const last_short_ticket = 99
+
+pub data HouseRules is Json { rest: Rest = 10, is_request_a_turn: Bool = false }
+
+pub type CardMove = come_back | take_break | go_away | begin_booking | finish | cut_short
+
+// Everything that a person can do to the board.
+pub type Step =
+  | walk_in(name: Text, order: Order, asked_for: Int?)
+  | start_waiting_client
+  | remove_client(ticket: Int)
+  | move_card(id: Int, move: CardMove)
+  | book(id: Int, client: Text, order: Order, start: Minute)
+  | cancel_booking(id: Int, booking_id: Int)
+  | add_therapist(name: Text, skills: List<Treatment>)
+
+pub type Board {
+  // The first has the next turn. Everyone has a place here, whatever they're doing.
+  pub readonly line: List<Therapist> = [],
+  pub readonly waiting: List<Client> = [],
+  pub readonly work: List<Work> = [],
+  pub readonly house: HouseRules = HouseRules {},
+  last_id: Int = 0,
+  last_ticket: Int = 0,
+}
+  // Nobody has two places in the line.
+  // allow(slow-guard): a cooperative has dozens of therapists at most.
+  claim every i, a in @line {
+    every j, b in @line { i == j or a.id != b.id }
+  }
+  claim every therapist in @line { therapist.id <= @last_id }
+
+pub Board is Json
+
+pub fn Board.new() -> Board { Board {} }
+
+pub fn Board.therapist(self, id: Int) -> read Therapist? { @line.first_where(it => it.id == id) }
+
+pub fn Board.place_of(self, id: Int) -> Size? { @line.find_where(it => it.id == id) }
+
+pub fn Board.next_match(self, now: Minute) -> Match? {
+  next_match(@line, @waiting, now, @house.rest)
+}
+
+spec fn has_same_order(before: [Therapist], after: [Therapist]) -> Bool {
+  after.size == before.size
+    and every place in 0..before.size { after[place].id == before[place].id }
+}
+
+pub fn Board.apply(edit self, step: Step, now: Minute) -> Event {
+  // Only a turn moves anyone in the line. Resting, going away and serving a booking don't.
+  claim if succeeds and result is not :turn_taken(_) and step is not :add_therapist(_, _) {
+    has_same_order(old @line, @line)
+  }
+
+  match step {
+    :walk_in(name, order, asked_for) => @walk_in(name, order, asked_for, now)
+    :start_waiting_client => :turn_taken(@give_turn(now) else fail Refusal.nobody_can_start)
+    :remove_client(ticket) => @remove_client(ticket)
+    :move_card(id, move) => @move_card(@find(id), move, now)
+    :book(id, client, order, start) => @book(@find(id), client, order, start, now)
+    :cancel_booking(id, booking_id) => @cancel_booking(@find(id), booking_id)
+    :add_therapist(name, skills) => @add_therapist(name, skills)
+  }
+}
+
+// Makes the changes that come with time alone.
+pub fn Board.tick(edit self, now: Minute) -> List<Event> {
+  claim has_same_order(old @line, @line)
+
+  var events = List<Event>()
+  for edit therapist in @line {
+    if therapist.wake(now) { events.push(:rest_ended(therapist.person())) }
+    if therapist.drop_missed_booking(now) is some(booking) {
+      events.push(:booking_missed(therapist.person(), booking))
+    }
+  }
+
+  events
+}
+
+fn Board.find(self, id: Int) -> Size { @place_of(id) else fail Refusal.gone }
+
+// Every walk-in joins the queue, and starts at once only if nobody ahead of them could.
+fn Board.walk_in(edit self, name: Str, order: Order, asked_for: Int?, now: Minute) -> Event {
+  var person: Person? = none
+  if asked_for is some(id) {
+    therapist = @line[@find(id)]
+    if not therapist.skills.has(order.treatment) { fail Refusal.blocked(:lacks_skill) }
+    person = therapist.person()
+  } else if not @line.any(it => it.skills.has(order.treatment)) {
+    fail Refusal.not_offered
+  }
+
+  if @waiting.is_empty() and @last_ticket >= last_short_ticket { @last_ticket = 0 }
+  @last_ticket += 1
+  client = Client { ticket: @last_ticket, name, order, asked_for: person }
+  @waiting.push(client)
+  if @next_match(now)?.position == @waiting.size - 1 and @give_turn(now) is some(turn) {
+    return :turn_taken(turn)
+  }
+
+  :client_queued(client)
+}
+
+// This is the only place where a walk-in is given to a therapist.
+fn Board.give_turn(edit self, now: Minute) -> Turn? {
+  spec before = old self
+  spec rest = before.house.rest
+
+  // Nobody is left waiting while someone could take them.
+  claim if result is none {
+    identical(self, before) and every client in @waiting {
+      every therapist in @line { not can_serve(therapist, client, now, rest) }
+    }
+  }
+
+  // The client goes to the first in the line who can take them.
+  claim if result is some(turn) {
+    place = turn.skips.size
+    place < before.line.size
+      and before.line[place].id == turn.taker.id
+      and can_serve(before.line[place], turn.client, now, rest)
+      and every ahead in 0..place { not can_serve(before.line[ahead], turn.client, now, rest) }
+  }
+
+  // No client is served ahead of one who came earlier and could have started.
+  claim if result is some(turn) {
+    any position, client in before.waiting {
+      client == turn.client
+        and @waiting == before.waiting[..position] + before.waiting[position + 1..]
+        and every earlier in 0..position {
+          every therapist in before.line {
+            not can_serve(therapist, before.waiting[earlier], now, rest)
+          }
+        }
+    }
+  }
+
+  // Whoever is skipped keeps their place, and nothing else about them changes.
+  claim @line.size == before.line.size
+  claim if result is some(turn) {
+    every ahead in 0..turn.skips.size { @line[ahead] == before.line[ahead] }
+  }
+
+  // The taker goes to the back, unless they were asked for and the house doesn't count that.
+  claim if result is some(turn) {
+    turn.went_to_back == (turn.client.asked_for is none or before.house.is_request_a_turn)
+  }
+
+  claim if result is some(turn) and turn.went_to_back {
+    @line[@line.size - 1].id == turn.taker.id and every behind in turn.skips.size + 1..@line.size {
+      @line[behind - 1] == before.line[behind]
+    }
+  } else {
+    has_same_order(before.line, @line)
+  }
+
+  Match { position, place } = try @next_match(now)
+  client = @waiting.remove(position)
+  skips = skips_for(@line, client, now, @house.rest)
+  slot = client.slot(now, @house.rest)
+  source: Source = if client.asked_for is none { :in_turn } else { :by_name }
+  went_to_back = source == :in_turn or @house.is_request_a_turn
+
+  var taker = @line.remove(place)
+  taker.begin_walk_in(slot, source)
+  turn = Turn { client, taker: taker.person(), slot, skips, went_to_back }
+  @line.insert(if went_to_back { @line.size } else { place }, taker)
+  turn
+}
+
+fn Board.remove_client(edit self, ticket: Int) -> Event {
+  position = @waiting.find_where(client => client.ticket == ticket) else fail Refusal.gone
+  :client_left(@waiting.remove(position))
+}
+
+fn Board.move_card(edit self, place: Size, move: CardMove, now: Minute) -> Event {
+  edit therapist = @line[place]
+  person = therapist.person()
+  match move {
+    :come_back => therapist.come_back(now)
+    :take_break => therapist.take_break(now, @house.rest)
+    :go_away => therapist.go_away()
+    :begin_booking => {
+      booking = therapist.begin_booking(now)
+      return :booking_begun(person, booking, now + booking.slot.order.minutes)
+    }
+    :finish | :cut_short => {
+      work = work_of(person, therapist.finish(now), now, move == :cut_short)
+      if @work.size >= max_work_kept { _ = @work.remove(0) }
+      @work.push(work)
+      return :finished(work, therapist.rested_at)
+    }
+  }
+
+  match therapist.state {
+    :resting(until) => :began_rest(person, until)
+    :away => :went_away(person)
+    else => :came_back(person)
+  }
+}
+
+fn Board.book(
+  edit self,
+  place: Size,
+  client: Str,
+  order: Order,
+  start: Minute,
+  now: Minute,
+) -> Event {
+  booking = Booking { id: @last_id + 1, client, slot: Slot { order, start, rest: @house.rest } }
+  @line[place].book(booking, now)
+  @last_id += 1
+  :booked(@line[place].person(), booking)
+}
+
+fn Board.cancel_booking(edit self, place: Size, booking_id: Int) -> Event {
+  booking = @line[place].cancel_booking(booking_id)
+  :booking_canceled(@line[place].person(), booking)
+}
+
+// A newcomer is away at first, and has the last place.
+fn Board.add_therapist(edit self, name: Str, skills: [Treatment]) -> Event {
+  @last_id += 1
+  therapist = Therapist(@last_id, name, skills)
+  @line.push(therapist)
+  :joined(therapist.person())
+}

@@ -1,0 +1,87 @@
+import ./helpers { at, body }
+
+const lan = 1
+const minh = 2
+const hoa = 3
+const foot = Order { treatment: :foot, minutes: 30 }
+
+// Lan gives only body massages, and the others give foot massages too.
+fn team() -> Board {
+  var board = Board()
+  _ = board.apply(:add_therapist("Lan", [:body]), 0)
+  for name in ["Minh", "Hoa"] { _ = board.apply(:add_therapist(name, [:body, :foot]), 0) }
+  for id in [lan, minh, hoa] { _ = board.apply(:move_card(id, :come_back), 0) }
+  board
+}
+
+fn names(board: Board) -> Text { board.line.map(it => it.name).join(" ") }
+
+fn taker(edit board: Board, step: Step, now: Minute) -> Text {
+  if board.apply(step, now) is :turn_taken(turn) { turn.taker.name } else { "nobody" }
+}
+
+test "walk-ins go round the line" {
+  var board = team()
+  expect taker(edit board, :walk_in("", body(60), none), at(9, 0)) == "Lan"
+  expect names(board) == "Minh Hoa Lan"
+  expect taker(edit board, :walk_in("", body(60), none), at(9, 0)) == "Minh"
+  expect names(board) == "Hoa Lan Minh"
+}
+
+test "someone skipped for their skills or a booking keeps their place" {
+  var board = team()
+  _ = board.apply(:book(minh, "Mr Nam", body(60), at(9, 39)), at(9, 0))
+  expect taker(edit board, :walk_in("", foot, none), at(9, 0)) == "Hoa"
+  expect names(board) == "Lan Minh Hoa"
+  expect taker(edit board, :walk_in("", body(60), none), at(9, 1)) == "Lan"
+  expect names(board) == "Minh Hoa Lan"
+}
+
+test "a request or a booking doesn't use up a turn" {
+  var board = team()
+  expect taker(edit board, :walk_in("", foot, minh), at(9, 0)) == "Minh"
+  _ = board.apply(:book(lan, "Mr Nam", body(60), at(9, 0)), at(9, 0))
+  _ = board.apply(:move_card(lan, :begin_booking), at(9, 0))
+  expect names(board) == "Lan Minh Hoa"
+}
+
+test "a newcomer doesn't start ahead of a client who has been waiting" {
+  var board = team()
+  for name in ["a", "b", "Ms Thu"] { _ = board.apply(:walk_in(name, foot, none), at(9, 0)) }
+  expect board.apply(:start_waiting_client, at(9, 1)) fails Refusal.nobody_can_start
+  _ = board.apply(:move_card(hoa, :finish), at(9, 30))
+  expect board.tick(at(9, 40)) == [:rest_ended(Person { id: hoa, name: "Hoa" })]
+  expect taker(edit board, :walk_in("Mr Sơn", foot, none), at(9, 40)) == "nobody"
+  expect taker(edit board, :start_waiting_client, at(9, 40)) == "Hoa"
+  expect board.waiting.map(it => it.name) == ["Mr Sơn"]
+}
+
+test "a client is turned away if their treatment can't be had" {
+  var board = team()
+  cupping = Order { treatment: :cupping, minutes: 30 }
+  expect board.apply(:walk_in("", cupping, none), 0) fails Refusal.not_offered
+  expect board.apply(:walk_in("", foot, lan), 0) fails Refusal.blocked(:lacks_skill)
+  expect board == team()
+}
+
+test "a finished treatment pays what was sold, and one that's cut short what was worked" {
+  var board = team()
+  for _ in 0..3 { _ = board.apply(:walk_in("", body(60), none), at(9, 0)) }
+  _ = board.apply(:move_card(lan, :cut_short), at(9, 25))
+  _ = board.apply(:move_card(minh, :finish), at(9, 57))
+  _ = board.apply(:move_card(hoa, :finish), at(10, 20))
+  expect board.work.map(it => it.paid_minutes) == [25, 60, 60]
+}
+
+test "tickets start again after 99, and only so much work is kept" {
+  var board = team()
+  for round in 0..=max_work_kept {
+    :turn_taken(turn) = board.apply(:walk_in("", foot, hoa), round * 60) else panic("Hoa is free")
+    expect turn.client.ticket == round % 99 + 1
+    _ = board.apply(:move_card(hoa, :finish), round * 60 + 30)
+    _ = board.tick(round * 60 + 40)
+  }
+
+  expect board.work.size == max_work_kept and board.work[0].slot.start == 60
+  expect json.encode(board).size < 1_000_000
+}

@@ -1,0 +1,23 @@
+// What the board reports after each change. These are announced, and kept in the diary.
+import json { Json }
+import ./pay { Work }
+import ./therapists { Booking, Person }
+import ./treatments { Minute }
+import ./turns { Client, Turn }
+
+pub type Event =
+  | turn_taken(Turn)
+  | client_queued(Client)
+  | client_left(Client)
+  | came_back(Person)
+  | began_rest(Person, until: Minute)
+  | went_away(Person)
+  | finished(Work, rests_until: Minute)
+  | rest_ended(Person)
+  | booked(Person, Booking)
+  | booking_begun(Person, Booking, until: Minute)
+  | booking_canceled(Person, Booking)
+  | booking_missed(Person, Booking)
+  | joined(Person)
+
+pub Event is Json
