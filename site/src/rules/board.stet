@@ -47,6 +47,9 @@ pub Board is Json
 
 pub fn Board.new() -> Board { Board {} }
 
+// A light copy, for trying things out on.
+pub fn Board.without_work(self) -> Board { Board { ..self, work: [] } }
+
 pub fn Board.therapist(self, id: Int) -> read Therapist? { @line.first_where(it => it.id == id) }
 
 pub fn Board.place_of(self, id: Int) -> Size? { @line.find_where(it => it.id == id) }

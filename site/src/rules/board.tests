@@ -1,18 +1,4 @@
-import ./helpers { at, body }
-
-const lan = 1
-const minh = 2
-const hoa = 3
-const foot = Order { treatment: :foot, minutes: 30 }
-
-// Lan gives only body massages, and the others give foot massages too.
-fn team() -> Board {
-  var board = Board()
-  _ = board.apply(:add_therapist("Lan", [:body]), 0)
-  for name in ["Minh", "Hoa"] { _ = board.apply(:add_therapist(name, [:body, :foot]), 0) }
-  for id in [lan, minh, hoa] { _ = board.apply(:move_card(id, :come_back), 0) }
-  board
-}
+import ./helpers { Happening, at, body, foot, happen, hoa, lan, minh, team }
 
 fn names(board: Board) -> Text { board.line.map(it => it.name).join(" ") }
 
@@ -84,4 +70,34 @@ test "tickets start again after 99, and only so much work is kept" {
 
   expect board.work.size == max_work_kept and board.work[0].slot.start == 60
   expect json.encode(board).size < 1_000_000
+}
+
+// This goes only by what was announced, as someone listening at the desk would.
+test "by the day's announcements, nobody lost a rest, a booking or a place" (day: List<Happening>) {
+  var board = team(), now: Minute = at(9, 0)
+  var order = [lan, minh, hoa].list()
+  var finished_at = Map<Int, Int>()
+  var promised = Map<Int, (Int, Int)>()
+  for happening in day {
+    for event in happen(edit board, edit now, happening) {
+      match event {
+        :finished(work, _) => finished_at[work.person.id] = now
+        :booked(person, booking) => promised[booking.id] = (person.id, booking.slot.start)
+        :booking_begun(_, booking, _) | :booking_missed(_, booking) => {
+          _ = promised.swap_remove(booking.id)
+        }
+        :turn_taken(turn) => {
+          id = turn.taker.id
+          expect now >= (finished_at.get(id) else 0) + 10
+          expect promised.all((_, it) => it.0 != id or it.1 >= now + turn.client.order.minutes + 10)
+          expect turn.skips.map(it => it.person.id) + [id] == order[..turn.skips.size + 1]
+          if turn.client.asked_for is none { order = order.filter(it => it != id) + [id] }
+        }
+        else => {}
+      }
+    }
+
+    expect board.line.map(it => it.id) == order
+    expect json.try_decode<Board>(json.encode(board)) == board
+  }
 }

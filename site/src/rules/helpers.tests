@@ -1,7 +1,51 @@
-import ./treatments { Length, Minute, Order, Slot, Treatment }
+import ./board { Board, CardMove, Step }
+import ./events { Event }
+import ./treatments { Length, Minute, Order, Rest, Slot }
 
 pub fn at(hour: Int, minute: Int) -> Minute { hour * 60 + minute }
 
 pub fn body(minutes: Length) -> Order { Order { treatment: :body, minutes } }
 
 pub fn slot(order: Order, start: Minute) -> Slot { Slot { order, start, rest: 10 } }
+
+pub const lan = 1
+pub const minh = 2
+pub const hoa = 3
+pub const foot = Order { treatment: :foot, minutes: 30 }
+
+// Lan gives only body massages, and the others give foot massages too.
+pub fn team() -> Board {
+  var board = Board()
+  _ = board.apply(:add_therapist("Lan", [:body]), 0)
+  for name in ["Minh", "Hoa"] { _ = board.apply(:add_therapist(name, [:body, :foot]), 0) }
+  for id in [lan, minh, hoa] { _ = board.apply(:move_card(id, :come_back), 0) }
+  board
+}
+
+type Who = Int where 1 <= it <= 3
+
+// Something that might happen at the desk, drawn from few enough choices that they collide.
+pub type Happening =
+  | walk_in(is_foot: Bool, minutes: Length, asked_for: Who?)
+  | start_waiting_client
+  | move_card(Who, CardMove)
+  | book(Who, minutes: Length, minutes_ahead: u8)
+  | wait(minutes: Rest)
+
+// Returns what came of it, which is nothing if it was refused.
+pub fn happen(edit board: Board, edit now: Minute, happening: Happening) -> List<Event> {
+  step: Step = match happening {
+    :walk_in(is_foot, minutes, who) => {
+      :walk_in("", if is_foot { Order { ..foot, minutes } } else { body(minutes) }, who)
+    }
+    :start_waiting_client => :start_waiting_client
+    :move_card(who, move) => :move_card(who, move)
+    :book(who, minutes, ahead) => :book(who, "Mr Nam", body(minutes), now + ahead)
+    :wait(minutes) => {
+      now += minutes
+      return board.tick(now)
+    }
+  }
+
+  [board.apply(step, now) catch _ { return [] }]
+}

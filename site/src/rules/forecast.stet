@@ -1,0 +1,72 @@
+// Expected waits. They come from playing the day forward on a copy of the board, so they go by the
+// same rules as the real turns. In that day everything runs to time, whatever is overdue happens
+// now, and nobody who is away comes back.
+import ./board { Board }
+import ./events { Event }
+import ./therapists { Person, Therapist }
+import ./treatments { Minute, Order }
+
+pub data Start { taker: Person, at: Minute }
+
+// When each waiting client should start, by ticket. One whom nobody here can take is left out.
+pub fn expected_starts(board: Board, now: Minute) -> Map<Int, Start> {
+  var future = board.without_work(), time = now, starts = Map<Int, Start>()
+  loop {
+    keep_to_time(edit future, time)
+    while future.next_match(time) is not none {
+      event = future.apply(:start_waiting_client, time) catch _ { panic("there is a match") }
+      if event is :turn_taken(turn) {
+        starts[turn.client.ticket] = Start { taker: turn.taker, at: time }
+      }
+    }
+
+    if future.waiting.is_empty() { return starts }
+    time = future.line.filter_map(it => next_change(it, time)).min() else return starts
+  }
+}
+
+// What would happen to a client who walked in now.
+pub data Preview { event: Event, start: Start? }
+
+pub fn preview(board: Board, order: Order, asked_for: Int?, now: Minute) -> Preview {
+  var future = board.without_work()
+  event = future.apply(:walk_in("", order, asked_for), now)
+  start: Start? = match event {
+    :turn_taken(turn) => Start { taker: turn.taker, at: now }
+    :client_queued(client) => expected_starts(future, now).get(client.ticket)
+    else => panic("a walk-in starts or waits")
+  }
+
+  Preview { event, start }
+}
+
+// Finishes the treatments, ends the rests and begins the bookings whose time has come.
+fn keep_to_time(edit future: Board, time: Minute) {
+  _ = future.tick(time)
+  for therapist in copy future.line {
+    if therapist.state is :with_client(session) and session.slot.end() <= time {
+      _ = future.apply(:move_card(therapist.id, :finish), time) catch _ {
+        panic("a treatment can always be finished")
+      }
+    } else if is_booking_ready(therapist, time) {
+      _ = future.apply(:move_card(therapist.id, :begin_booking), time) catch _ {
+        panic("a rested therapist can begin a booking that's due")
+      }
+    }
+  }
+}
+
+fn is_booking_ready(therapist: Therapist, time: Minute) -> Bool {
+  booking = therapist.next_booking() else return false
+  therapist.state == :available and max(booking.slot.start, therapist.rested_at) <= time
+}
+
+fn next_change(therapist: Therapist, time: Minute) -> Int? {
+  match therapist.state {
+    :away => none
+    :with_client(session) => session.slot.end()
+    :resting(until) => until
+    :available if time < therapist.rested_at => therapist.rested_at
+    :available => therapist.next_booking()?.slot.start
+  }
+}

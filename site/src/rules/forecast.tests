@@ -1,0 +1,67 @@
+import ./helpers { Happening, at, body, foot, happen, hoa, lan, minh, team }
+
+fn start_for(board: Board, order: Order, now: Minute, asked_for: Int? = none) -> (Text, Int)? {
+  start = try preview(board, order, asked_for, now).start
+  (start.taker.name, start.at)
+}
+
+// Lan is busy until 10:00, Minh until 10:30, and Hoa is away.
+fn busy_team() -> Board {
+  var board = team()
+  _ = board.apply(:move_card(hoa, :go_away), at(9, 0))
+  _ = board.apply(:walk_in("", body(60), none), at(9, 0))
+  _ = board.apply(:walk_in("", body(90), none), at(9, 0))
+  board
+}
+
+test "a wait allows for rests, skills and who is away" {
+  expect start_for(team(), foot, at(9, 0)) == ("Minh", at(9, 0))
+  expect start_for(busy_team(), body(60), at(9, 5)) == ("Lan", at(10, 10))
+  expect start_for(busy_team(), foot, at(9, 5)) == ("Minh", at(10, 40))
+  expect start_for(busy_team(), foot, at(9, 5), asked_for: hoa) is none
+}
+
+test "a wait allows for bookings, and for the clients ahead" {
+  var board = busy_team()
+  _ = board.apply(:book(lan, "Mr Nam", body(60), at(11, 0)), at(9, 0))
+  expect start_for(board, body(30), at(9, 5)) == ("Lan", at(10, 10))
+  expect start_for(board, body(60), at(9, 5)) == ("Minh", at(10, 40))
+  _ = board.apply(:walk_in("", body(90), minh), at(9, 5))
+  expect start_for(board, body(60), at(9, 5)) == ("Lan", at(12, 10))
+}
+
+test "a treatment that has run over is expected to end now" {
+  expect start_for(busy_team(), body(60), at(10, 20)) == ("Lan", at(10, 30))
+}
+
+// Lives through the day a minute at a time, and presses everything as soon as it's due.
+fn punctual_day(take board: Board, now: Minute) -> Map<Int, Start> {
+  var starts = Map<Int, Start>(), time = now
+  while time < now + 250 * (board.waiting.size + starts.size + 6) + 1000 {
+    _ = board.tick(time)
+    for therapist in copy board.line {
+      if therapist.state is :with_client(session) and time >= session.slot.end() {
+        _ = board.apply(:move_card(therapist.id, :finish), time)
+      } else if therapist.state == :available
+          and therapist.bookings.any(it => it.slot.start <= time) {
+        _ = board.apply(:move_card(therapist.id, :begin_booking), time)
+      }
+    }
+
+    while board.next_match(time) is not none {
+      :turn_taken(turn) = board.apply(:start_waiting_client, time) else panic("there is a match")
+      starts[turn.client.ticket] = Start { taker: turn.taker, at: time }
+    }
+
+    if board.waiting.is_empty() { break }
+    time += 1
+  }
+
+  starts
+}
+
+test "the forecast is what happens on a day that runs to time" (day: List<Happening>) {
+  var board = busy_team(), now: Minute = at(9, 0)
+  for happening in day { _ = happen(edit board, edit now, happening) }
+  expect expected_starts(board, now) == punctual_day(board, now)
+}
