@@ -1,0 +1,54 @@
+// What the board says aloud. Each sentence leads with the name or the fact that matters most,
+// since a listener can't skim.
+import messages
+
+pub table Phrase                              | text: Literal? {
+  body                                        | `body massage`
+  foot                                        | `foot massage`
+  shoulders                                   | `head and shoulders`
+  acupressure                                 | `acupressure`
+  hot_stone                                   | `hot stones`
+  cupping                                     | `cupping`
+  minutes(count: Int)                         | `{count, plural, one {# minute} other {# minutes}}`
+  ticket(number: Int)                         | `client {number}`
+  time_on_day(time: Text, day: Text)          | `{time} on {day}`
+
+  takes(name: Text, client: Text, order: Text, time: Text) | `{name} takes {client}: {order}, until {time}.`
+  passed_over(names: Text)                    | `Passed over, keeping their place: {names}.`
+  request_keeps_place                         | `Asked for by name, so no turn is used.`
+  request_uses_turn                           | `Asked for by name, which uses a turn.`
+  queued(client: Text, order: Text)           | `{client} is waiting: {order}.`
+  queued_for(client: Text, name: Text, order: Text) | `{client} is waiting for {name}: {order}.`
+  client_left(client: Text)                   | `{client} left the queue.`
+  came_back(name: Text)                       | `{name} is available.`
+  began_rest(name: Text, time: Text)          | `{name} is resting until {time}.`
+  went_away(name: Text)                       | `{name} is away.`
+  finished(name: Text, paid: Int, time: Text) | `{name} finished, {paid, plural, one {# paid minute} other {# paid minutes}}. Resting until {time}.`
+  rest_ended(name: Text)                      | `{name} has rested and is available.`
+  booked(name: Text, client: Text, time: Text, order: Text) | `{name} is booked for {client} at {time}: {order}.`
+  booking_begun(name: Text, client: Text, order: Text, time: Text) | `{name} takes {client}, who booked: {order}, until {time}.`
+  booking_canceled(name: Text, client: Text, time: Text) | `{name}'s booking for {client} at {time} is canceled.`
+  booking_missed(name: Text, client: Text, time: Text) | `{client} didn't come at {time}. {name} is no longer held.`
+  joined(name: Text)                          | `{name} joined the team, last in line, and is away for now.`
+
+  was_not_asked_for(name: Text)               | `{name} wasn't the one asked for.`
+  lacks_skill(name: Text)                     | `{name} doesn't give that treatment.`
+  was_away(name: Text)                        | `{name} was away.`
+  was_with_client(name: Text)                 | `{name} was with a client.`
+  was_resting(name: Text, time: Text)         | `{name} was resting until {time}.`
+  was_booked(name: Text, time: Text)          | `{name} couldn't finish and rest before a booking at {time}.`
+
+  must_finish(name: Text)                     | `{name} is with a client. Finish first, with key 3.`
+  must_rest(name: Text, time: Text)           | `{name} has to rest until {time}.`
+  clashes(name: Text, time: Text)             | `{name} has a booking at {time}, and needs a rest between clients.`
+  already_there(name: Text)                   | `{name}'s card is already there.`
+  has_no_client(name: Text)                   | `{name} has no client.`
+  no_booking_due(name: Text)                  | `{name} has no booking due.`
+  in_the_past                                 | `That time has already passed.`
+  busy(name: Text, time: Text)                | `{name} won't be free and rested until {time}.`
+  nobody_can_start                            | `No waiting client can start yet.`
+  not_offered                                 | `Nobody on the team gives that treatment.`
+  gone                                        | `That's no longer on the board.`
+}
+
+pub Phrase is translated

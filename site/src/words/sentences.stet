@@ -1,0 +1,130 @@
+// Puts events, reasons and refusals into words.
+import locale
+import unicode
+import ../rules/events { Event }
+import ../rules/refusals { Refusal }
+import ../rules/treatments { Minute, Order, Treatment }
+import ../rules/turns { Client, Skip, Turn }
+import ./phrases { Phrase, say }
+import ./times { clock, when }
+
+pub fn capitalized(text: Str) -> Text {
+  for first in text.chars {
+    letter = "{first}"
+    return unicode.upper(letter) + text[letter.size..]
+  }
+
+  ""
+}
+
+pub fn treatment_name(treatment: Treatment) -> Text {
+  say(match treatment {
+    :body => :body
+    :foot => :foot
+    :shoulders => :shoulders
+    :acupressure => :acupressure
+    :hot_stone => :hot_stone
+    :cupping => :cupping
+  })
+}
+
+pub fn order_text(order: Order) -> Text {
+  "{treatment_name(order.treatment)}, {say(:minutes(order.minutes))}"
+}
+
+pub fn client_name(client: Client) -> Text {
+  if client.name.is_empty() { say(:ticket(client.ticket)) } else { client.name }
+}
+
+pub fn event_text(event: Event, now: Minute) -> Text {
+  phrase: Phrase = match event {
+    :turn_taken(turn) => return turn_text(turn)
+    :client_queued(client) => queued_phrase(client)
+    :client_left(client) => :client_left(client_name(client))
+    :came_back(person) => :came_back(person.name)
+    :began_rest(person, until) => :began_rest(person.name, clock(until))
+    :went_away(person) => :went_away(person.name)
+    :finished(work, until) => :finished(work.person.name, work.paid_minutes, clock(until))
+    :rest_ended(person) => :rest_ended(person.name)
+    :booked(person, booking) => {
+      :booked(
+        person.name,
+        booking.client,
+        when(booking.slot.start, now),
+        order_text(booking.slot.order),
+      )
+    }
+    :booking_begun(person, booking, until) => {
+      :booking_begun(person.name, booking.client, order_text(booking.slot.order), clock(until))
+    }
+    :booking_canceled(person, booking) => {
+      :booking_canceled(person.name, booking.client, when(booking.slot.start, now))
+    }
+    :booking_missed(person, booking) => {
+      :booking_missed(person.name, booking.client, when(booking.slot.start, now))
+    }
+    :joined(person) => :joined(person.name)
+  }
+
+  capitalized(say(phrase))
+}
+
+fn queued_phrase(client: Client) -> Phrase {
+  (name, order) = (client_name(client), order_text(client.order))
+  if client.asked_for is some(person) {
+    :queued_for(name, person.name, order)
+  } else {
+    :queued(name, order)
+  }
+}
+
+// Names those who were passed over, and leaves the reasons until someone asks.
+fn turn_text(turn: Turn) -> Text {
+  taking = say(
+    :takes(
+      turn.taker.name,
+      client_name(turn.client),
+      order_text(turn.slot.order),
+      clock(turn.slot.end()),
+    )
+  )
+  if turn.client.asked_for is not none { return "{taking} {request_text(turn)}" }
+  if turn.skips.is_empty() { return taking }
+  "{taking} {say(:passed_over(locale.list(turn.skips.map(skip => skip.person.name))))}"
+}
+
+pub fn request_text(turn: Turn) -> Text {
+  say(if turn.went_to_back { :request_uses_turn } else { :request_keeps_place })
+}
+
+pub fn skip_text(skip: Skip) -> Text {
+  name = skip.person.name
+  say(match skip.reason {
+    :not_asked_for => :was_not_asked_for(name)
+    :lacks_skill => :lacks_skill(name)
+    :away => :was_away(name)
+    :with_client => :was_with_client(name)
+    :resting(until) => :was_resting(name, clock(until))
+    :booked(at) => :was_booked(name, clock(at))
+  })
+}
+
+// `name` is that of the therapist whom the refused change was about.
+pub fn refusal_text(refusal: Refusal, name: Str, now: Minute) -> Text {
+  say(match refusal {
+    :blocked(:not_asked_for) => :was_not_asked_for(name)
+    :blocked(:lacks_skill) => :lacks_skill(name)
+    :blocked(:away) => :went_away(name)
+    :blocked(:with_client) => :must_finish(name)
+    :blocked(:resting(until)) => :must_rest(name, clock(until))
+    :blocked(:booked(at)) => :clashes(name, when(at, now))
+    :already_there => :already_there(name)
+    :has_no_client => :has_no_client(name)
+    :no_booking_due => :no_booking_due(name)
+    :in_the_past => :in_the_past
+    :busy(until) => :busy(name, clock(until))
+    :nobody_can_start => :nobody_can_start
+    :not_offered => :not_offered
+    :gone => :gone
+  })
+}
