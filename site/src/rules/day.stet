@@ -1,0 +1,34 @@
+// The board together with its diary, which is the record of how it came to be as it is.
+import json { Json }
+import ./board { Board, Step }
+import ./events { Event }
+import ./treatments { Minute }
+
+// A busy day for a dozen therapists is about 400 entries.
+const max_entries = 1000
+
+pub data Entry is Json { key number: Int, at: Minute, event: Event }
+
+pub type Day { pub readonly board: Board = Board(), pub readonly diary: List<Entry> = [] }
+
+pub Day is Json
+
+pub fn Day.new() -> Day { Day {} }
+
+pub fn Day.apply(edit self, step: Step, now: Minute) -> Event {
+  event = @board.apply(step, now)
+  @write(event, now)
+  event
+}
+
+pub fn Day.tick(edit self, now: Minute) -> List<Event> {
+  events = @board.tick(now)
+  for event in events { @write(event, now) }
+  events
+}
+
+fn Day.write(edit self, event: Event, now: Minute) {
+  number = (@diary.last()?.number else 0) + 1
+  if @diary.size >= max_entries { _ = @diary.remove(0) }
+  @diary.push(Entry { number, at: now, event })
+}

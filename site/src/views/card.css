@@ -1,0 +1,36 @@
+.therapist {
+  display: grid;
+  grid-template-columns: auto minmax(0, 1fr) auto;
+  gap: 0.15rem 0.6rem;
+  align-items: center;
+  inline-size: 100%;
+  padding: 0.65rem 0.8rem;
+  border: 1px solid color-mix(in srgb, var(--lane) 45%, var(--border));
+  border-radius: var(--radius);
+  background: var(--card);
+  text-align: start;
+  white-space: normal;
+  scroll-margin-block: 7rem 1rem;
+}
+.therapist:hover { border-color: var(--lane); }
+.therapist.next { border-color: var(--lane); box-shadow: inset 0 0 0 1px var(--lane); }
+
+.place {
+  display: grid;
+  place-items: center;
+  inline-size: 1.9rem;
+  aspect-ratio: 1;
+  border-radius: 50%;
+  background: var(--lane);
+  color: var(--card);
+  font-weight: 700;
+}
+.name { font-size: 1.35rem; font-weight: 700; line-height: 1.25; overflow-wrap: anywhere; }
+.flag { color: var(--lane); font-size: 0.85rem; font-weight: 700; }
+
+.detail, .progress, .booking, .skills { grid-column: 1 / -1; }
+.booking { display: flex; gap: 0.35rem; align-items: center; font-weight: 600; }
+.skills { color: var(--muted-foreground); font-size: 0.85rem; }
+
+.progress { block-size: 0.4rem; margin-block: 0.2rem; border-radius: 1rem; background: var(--accent); }
+.progress span { display: block; block-size: 100%; border-radius: inherit; background: var(--lane); }
