@@ -21,3 +21,14 @@ pub type Event =
   | joined(Person)
 
 pub Event is Json
+
+// The therapist whose card changed lane, if any did.
+pub fn Event.moved_card(self) -> Int? {
+  match self {
+    :turn_taken(turn) => turn.taker.id
+    :finished(work, _) => work.person.id
+    :came_back(person) | :went_away(person) | :rest_ended(person) => person.id
+    :began_rest(person, _) | :booking_begun(person, _, _) => person.id
+    else => none
+  }
+}

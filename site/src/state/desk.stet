@@ -1,15 +1,72 @@
-// The front desk's state: the day that's saved in this browser, and the time.
+// The front desk's state: the day that's saved in this browser, and the time. Every change is made
+// here, and announced from here.
 import json { Json }
 import storage
+import ../rules/board { Step }
 import ../rules/day { Day }
 import ../rules/practice { practice_day }
 import ../rules/treatments { Minute }
+import ../words/phrases { say }
+import ../words/sentences { event_text, reminders }
 import ../words/times { minute_of }
+import ./announcer { announce }
+import ./focus
 
 data Saved is Json { day: Day }
 
 var first_visit = Saved { day: practice_day(minute_of(Clock.now())) }
-live store = storage.slot("fair-turns", @first_visit)
+live store = storage.slot("fair-turns", @first_visit, on.outside_change: hear_other_tab())
 
 pub var now: Minute = minute_of(Clock.now())
 pub live board = @store.value.day.board
+pub live diary = @store.value.day.diary
+
+// The number of the last entry in the diary that this tab has announced.
+var heard = 0
+
+// Fails with a Refusal, which is the caller's to explain.
+pub fn perform(step: Step) {
+  keep_up()
+  time = @now
+  event = @store.change(saved => saved.day.apply(step, time))
+  report([event_text(event, time)])
+  if event.moved_card() is some(id) { focus.go_to_card(id) }
+}
+
+task keep_time {
+  @heard = last_entry()
+  loop {
+    keep_up()
+    await sleep(1m - Duration.from_ms(Clock.now().ms() % 60_000))
+  }
+}
+
+// Brings the board up to the present minute, and announces whatever that brings.
+fn keep_up() {
+  (before, time) = (@now, minute_of(Clock.now()))
+  @now = time
+  var news = List<Text>()
+
+  // Most minutes change nothing, and then there's nothing to save.
+  var trial = @board.without_work()
+  if not trial.tick(time).is_empty() {
+    news = @store.change(saved => saved.day.tick(time)).map(event => event_text(event, time))
+    focus.hold()
+  }
+
+  news.append(reminders(@board, before, time))
+  if not news.is_empty() { report(news) }
+}
+
+fn hear_other_tab() {
+  news = @diary.filter(entry => entry.number > @heard).map(it => event_text(it.event, it.at))
+  report(if news.is_empty() { [say(:changed_elsewhere)] } else { news })
+  focus.hold()
+}
+
+fn report(news: [Text]) {
+  @heard = last_entry()
+  announce(news.join(" "))
+}
+
+fn last_entry() -> Int { @diary.last()?.number else 0 }

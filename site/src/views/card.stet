@@ -3,12 +3,16 @@ import icons { Icon }
 import ../rules/therapists { Therapist }
 import ../rules/treatments { Minute, Slot }
 import ../state/desk
+import ../state/focus
 import ../words/labels { label }
 import ../words/sentences { capitalized, treatment_name }
 import ../words/times { clock, when }
-import ./lanes { lane_of }
+import ../state/lanes { lane_of }
+import ./card_keys { press_on_card }
+import ./card_menu { CardMenu }
 
-pub view Card(therapist: Therapist) {
+pub view Card(therapist: Therapist, is_tab_stop: Bool) {
+  var is_menu_open = false
   live place = (desk.board.place_of(therapist.id) else 0) + 1
   live is_next = desk.board.line.first_where(it => it.state == :available)?.id == therapist.id
 
@@ -18,6 +22,12 @@ pub view Card(therapist: Therapist) {
     class.next={@is_next}
     aria-label={summary(therapist, @place, desk.now)}
     aria-describedby="skills-{therapist.id}"
+    aria-haspopup="menu"
+    aria-expanded={@is_menu_open}
+    tabindex={if is_tab_stop { 0 } else { -1 }}
+    on.focus={focus.note_card(therapist.id)}
+    on.keydown={press_on_card(therapist, event)}
+    on.click={@is_menu_open = true}
   >
     <span class="place">"{@place}"</span>
     <span class="name">{therapist.name}</span>
@@ -35,6 +45,9 @@ pub view Card(therapist: Therapist) {
       {capitalized(therapist.skills.map(treatment_name).join(", "))}
     </span>
   </button>
+  if @is_menu_open {
+    <CardMenu therapist={therapist} on.close={@is_menu_open = false}/>
+  }
 }
 
 // What a screen reader says for the card.

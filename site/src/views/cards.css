@@ -18,3 +18,4 @@ h2 { display: flex; gap: 0.5rem; align-items: center; margin: 0 0.2rem 0.6rem; c
 ul { display: grid; gap: 0.6rem; margin: 0; padding: 0; list-style: none; }
 li { margin: 0; }
 .vacant { margin: 0.2rem; color: var(--muted-foreground); }
+.hint { margin: 0; color: var(--muted-foreground); font-size: 0.9rem; }

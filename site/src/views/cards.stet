@@ -1,25 +1,38 @@
 // Everyone's card, in four lanes. Within a lane they're in the order of their turns.
 import ../state/desk
+import ../state/focus
 import ../words/labels { label }
 import ./card { Card }
-import ./lanes { Lane, lane_of }
+import ../state/lanes { Lane, lane_of }
+
+// The card that last had the focus, or else the first.
+pub live tab_stop =
+  desk.board.line.min_by(it => (focus.current_card != it.id, Int(lane_of(it.state))))?.id
 
 pub view Cards() {
-  <div class="lanes" role="group" aria-label={label(:cards)}>
+  // This role has a screen reader pass the keys on, where it would otherwise use them to browse.
+  <div class="lanes" role="application" aria-label={label(:cards)} aria-describedby="card-keys">
     for lane in Lane.all key lane { <LaneOfCards lane={lane}/> }
   </div>
+  <p id="card-keys" class="hint wide-only">{label(:card_keys)}</p>
 }
 
 view LaneOfCards(lane: Lane) {
   live therapists = desk.board.line.filter(it => lane_of(it.state) == lane)
 
   <div id="lane-{lane.name}" class="lane" data-lane={lane.name}>
-    <h2>{label(lane.title)} <span class="count">" {@therapists.size}"</span></h2>
+    <h2>
+      {label(lane.title)}
+      <span class="count">" {@therapists.size}"</span>
+      <kbd class="end wide-only" aria-hidden="true">{lane.digit}</kbd>
+    </h2>
     if @therapists.is_empty() {
       <p class="vacant">{label(:nobody)}</p>
     } else {
       <ul aria-label={label(lane.title)}>
-        for therapist in @therapists key therapist.id { <li><Card therapist={therapist}/></li> }
+        for therapist in @therapists key therapist.id {
+          <li><Card therapist={therapist} is_tab_stop={@tab_stop == therapist.id}/></li>
+        }
       </ul>
     }
   </div>

@@ -15,6 +15,17 @@ pub table Label                | text: Literal? {
   until(time: Text, left: Int) | `Until {time}, {left, plural, one {# minute} other {# minutes}} left`
   time_is_up(over: Int)        | `{over, plural, =0 {Time is up} one {# minute over} other {# minutes over}}`
   booked_at(time: Text)        | `Booked at {time}`
+
+  latest                       | `Latest announcement`
+  welcome                      | `Every change is announced here. Press N for a walk-in, or ? for all the keys.`
+  card_keys                    | `Arrows go between cards. 1 to 4 move a card to that lane, and Enter opens its menu.`
+  take_client                  | `Take a client`
+  take_break                   | `Take a break`
+  go_away                      | `Go away`
+  come_back                    | `Come back`
+  end_rest                     | `End the rest`
+  finish                       | `Finish, and rest`
+  cut_short                    | `Client left early: pay the minutes worked`
 }
 
 pub Label is translated

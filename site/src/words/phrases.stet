@@ -49,6 +49,10 @@ pub table Phrase                              | text: Literal? {
   nobody_can_start                            | `No waiting client can start yet.`
   not_offered                                 | `Nobody on the team gives that treatment.`
   gone                                        | `That's no longer on the board.`
+
+  time_is_up(name: Text)                      | `Time is up for {name}'s client.`
+  booking_due(name: Text, client: Text)       | `{name}'s booking for {client} is due.`
+  changed_elsewhere                           | `The board was changed in another tab.`
 }
 
 pub Phrase is translated

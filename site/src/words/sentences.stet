@@ -1,6 +1,7 @@
 // Puts events, reasons and refusals into words.
 import locale
 import unicode
+import ../rules/board { Board }
 import ../rules/events { Event }
 import ../rules/refusals { Refusal }
 import ../rules/treatments { Minute, Order, Treatment }
@@ -95,6 +96,24 @@ fn turn_text(turn: Turn) -> Text {
 
 pub fn request_text(turn: Turn) -> Text {
   say(if turn.went_to_back { :request_uses_turn } else { :request_keeps_place })
+}
+
+// What has fallen due since `before`. It's only a person who ends a treatment or begins a booking.
+pub fn reminders(board: Board, before: Minute, now: Minute) -> List<Text> {
+  var due = List<Text>()
+  for therapist in board.line {
+    if therapist.state is :with_client(session) and before < session.slot.end() <= now {
+      due.push(say(:time_is_up(therapist.name)))
+    }
+
+    for booking in therapist.bookings {
+      if before < booking.slot.start <= now {
+        due.push(say(:booking_due(therapist.name, booking.client)))
+      }
+    }
+  }
+
+  due
 }
 
 pub fn skip_text(skip: Skip) -> Text {

@@ -1,0 +1,20 @@
+.caption {
+  --ink: #fffdf7;
+  display: flex;
+  gap: 0.5rem 0.8rem;
+  align-items: center;
+  min-block-size: 4.2rem;
+  padding: 0.5rem 1rem;
+  border: 1px solid transparent;
+  border-radius: var(--radius);
+  background: light-dark(#12352e, #17463c);
+  color: var(--ink);
+  font-size: 1.2rem;
+}
+.caption.refused { background: #7a2416; }
+p { flex: 1; margin: 0; line-height: 1.3; overflow-wrap: anywhere; }
+
+/* With enlarged text or a small window, a fixed caption would cover too much. */
+@media (height > 36em) and (width > 48em) {
+  .caption { position: sticky; inset-block-start: 0.4rem; z-index: 2; }
+}

@@ -1,0 +1,27 @@
+// What the board has just said, for eyes and for ears.
+import icons { Icon }
+import ../state/announcer
+import ../words/labels { label }
+
+pub view Caption() {
+  <section
+    class="caption"
+    class.refused={announcer.latest?.is_refusal == true}
+    aria-label={label(:latest)}
+  >
+    <Icon name={icons.megaphone}/>
+    <p id="caption">{announcer.latest?.text else label(:welcome)}</p>
+  </section>
+  <LiveRegion/>
+}
+
+// A modal dialog silences the page behind it, so each dialog draws one of these too.
+pub view LiveRegion() {
+  var said_before = announcer.latest?.number else 0
+
+  <div class="sr-only" aria-live="polite">
+    for line in announcer.read_out {
+      if line.number > @said_before { <p>{line.text}</p> }
+    }
+  </div>
+}

@@ -1,0 +1,33 @@
+// What can be done with one therapist, for those who'd sooner choose from a list than learn keys.
+import widgets/menus { ContextMenu, MenuItem }
+import ../rules/therapists { Therapist }
+import ../state/lanes { Lane }
+import ../state/moves
+import ../words/labels { Label, label }
+
+pub view CardMenu(therapist: Therapist, on.close) {
+  <ContextMenu
+    anchor={:element("#card-{therapist.id}")}
+    popup_label={therapist.name}
+    on.close={on.close()}
+  >
+    for (lane, title) in offered_moves(therapist) key lane {
+      <MenuItem aria-keyshortcuts={lane.digit} on.click={moves.send_to(therapist, lane)}>
+        {label(title)}
+        <kbd class="end" aria-hidden="true">{lane.digit}</kbd>
+      </MenuItem>
+    }
+    if therapist.state is :with_client(_) {
+      <MenuItem on.click={moves.move_card(therapist, :cut_short)}>{label(:cut_short)}</MenuItem>
+    }
+  </ContextMenu>
+}
+
+fn offered_moves(therapist: Therapist) -> List<(Lane, Label)> {
+  match therapist.state {
+    :available => [(:with_client, :take_client), (:resting, :take_break), (:away, :go_away)]
+    :with_client(_) => [(:resting, :finish)]
+    :resting(_) => [(:available, :end_rest), (:away, :go_away)]
+    :away => [(:available, :come_back), (:resting, :take_break)]
+  }
+}
