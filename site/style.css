@@ -17,3 +17,29 @@
 :focus-visible { outline: 3px solid var(--foreground); outline-offset: 2px; }
 
 .page { display: grid; grid-template-columns: minmax(0, 1fr); gap: 0.75rem; max-inline-size: 84rem; margin-inline: auto; padding: 0.75rem 1rem 3rem; }
+
+.modal { inline-size: min(38rem, 100vw - 1.5rem); }
+
+.chips { display: flex; flex-flow: row wrap; gap: 0.4rem; }
+.chips label {
+  display: flex;
+  gap: 0.45rem;
+  align-items: center;
+  min-block-size: 2.6rem;
+  margin: 0;
+  padding-inline: 0.7rem;
+  border: 1px solid var(--input);
+  border-radius: var(--radius);
+}
+.chips label:has(:checked) { border-color: var(--primary-text); background: var(--selected); }
+.chips label:has(:focus-visible) { outline: 3px solid var(--foreground); outline-offset: 1px; }
+.chips input:focus-visible { outline: none; }
+
+.outcome { min-block-size: 4.2rem; margin: 0; padding: 0.6rem 0.8rem; border-radius: var(--radius); background: var(--selected); }
+.outcome.refused { background: var(--destructive-soft); }
+
+.panel { padding: 0.8rem 1rem; border: 1px solid var(--border); border-radius: var(--radius); background: var(--card); }
+.panel h2 { margin: 0 0 0.4rem; font-size: 1.15rem; }
+.panel > p { margin: 0; }
+
+button kbd { margin-inline-start: 0.3rem; border: 1px solid; background: none; color: inherit; box-shadow: none; }

@@ -52,6 +52,10 @@ pub fn Board.without_work(self) -> Board { Board { ..self, work: [] } }
 
 pub fn Board.therapist(self, id: Int) -> read Therapist? { @line.first_where(it => it.id == id) }
 
+pub fn Board.first_available(self) -> read Therapist? {
+  @line.first_where(it => it.state == :available)
+}
+
 pub fn Board.place_of(self, id: Int) -> Size? { @line.find_where(it => it.id == id) }
 
 pub fn Board.next_match(self, now: Minute) -> Match? {

@@ -83,7 +83,7 @@ spec fn Therapist.really_has(self, obstacle: Obstacle, slot: Slot) -> Bool {
   }
 }
 
-fn Therapist.why_not_free(self, now: Minute) -> Obstacle? {
+pub fn Therapist.why_not_free(self, now: Minute) -> Obstacle? {
   match @state {
     :away => :away
     :with_client(_) => :with_client

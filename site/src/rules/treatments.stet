@@ -15,6 +15,8 @@ pub const usual_lengths: List<Length> = [30, 45, 60, 90, 120]
 
 pub data Order is Json { treatment: Treatment, minutes: Length }
 
+pub const usual_order = Order { treatment: :body, minutes: 60 }
+
 // A treatment at a certain time, with the rest that has to follow it.
 pub data Slot is Json { order: Order, start: Minute, rest: Rest }
 

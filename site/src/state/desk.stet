@@ -1,11 +1,15 @@
 // The front desk's state: the day that's saved in this browser, and the time. Every change is made
 // here, and announced from here.
 import json { Json }
+import locale
 import storage
 import ../rules/board { Step }
 import ../rules/day { Day }
+import ../rules/forecast { expected_starts }
 import ../rules/practice { practice_day }
+import ../rules/therapists { Therapist }
 import ../rules/treatments { Minute }
+import ../words/outlook { ready_text, start_text }
 import ../words/phrases { say }
 import ../words/sentences { event_text, reminders }
 import ../words/times { minute_of }
@@ -21,15 +25,30 @@ pub var now: Minute = minute_of(Clock.now())
 pub live board = @store.value.day.board
 pub live diary = @store.value.day.diary
 
+// The therapists by name, for lists that shouldn't change with every turn.
+pub live team = by_name(@board.line)
+
 // The number of the last entry in the diary that this tab has announced.
 var heard = 0
+
+fn by_name(take therapists: List<Therapist>) -> List<Therapist> {
+  locale.sort_by(edit therapists, it => it.name)
+  therapists
+}
+
+pub fn name_of(id: Int?) -> Text { @board.therapist(id else return "")?.name else "" }
 
 // Fails with a Refusal, which is the caller's to explain.
 pub fn perform(step: Step) {
   keep_up()
   time = @now
   event = @store.change(saved => saved.day.apply(step, time))
-  report([event_text(event, time)])
+  var news: List<Text> = [event_text(event, time)]
+  if event is :client_queued(client) {
+    news.push(start_text(expected_starts(@board, time).get(client.ticket), time))
+  }
+
+  report(news)
   if event.moved_card() is some(id) { focus.go_to_card(id) }
 }
 
@@ -64,8 +83,9 @@ fn hear_other_tab() {
   focus.hold()
 }
 
-fn report(news: [Text]) {
+fn report(take news: List<Text>) {
   @heard = last_entry()
+  if ready_text(@board, @now) is some(text) { news.push(text) }
   announce(news.join(" "))
 }
 

@@ -6,6 +6,7 @@ import ./lanes { Lane }
 import ../words/sentences { refusal_text }
 import ./announcer { announce }
 import ./desk
+import ./sheets
 
 // `name` is that of the therapist whom the step is about, in case it's refused.
 pub fn attempt(step: Step, name: Str = "") {
@@ -23,9 +24,25 @@ pub fn move_card(therapist: Therapist, move: CardMove) {
 pub fn send_to(therapist: Therapist, lane: Lane) {
   match lane {
     :available => move_card(therapist, :come_back)
-    :with_client => move_card(therapist, :begin_booking)
+    :with_client => take_client(therapist)
     :resting if therapist.state is :with_client(_) => move_card(therapist, :finish)
     :resting => move_card(therapist, :take_break)
     :away => move_card(therapist, :go_away)
   }
+}
+
+// A card can't just be put with a client, or its owner could take a turn that isn't theirs.
+fn take_client(therapist: Therapist) {
+  (board, now) = (desk.board, desk.now)
+  if therapist.state is :with_client(_) { return refuse(:already_there, therapist.name) }
+  if therapist.why_not_free(now) is some(obstacle) {
+    return refuse(:blocked(obstacle), therapist.name)
+  }
+
+  if therapist.due_booking(now) is not none { return move_card(therapist, :begin_booking) }
+  if board.next_match(now) is some(found) and board.line[found.place].id == therapist.id {
+    return attempt(:start_waiting_client)
+  }
+
+  sheets.open(:walk_in(none))
 }

@@ -3,6 +3,7 @@ import widgets/menus { ContextMenu, MenuItem }
 import ../rules/therapists { Therapist }
 import ../state/lanes { Lane }
 import ../state/moves
+import ../state/sheets
 import ../words/labels { Label, label }
 
 pub view CardMenu(therapist: Therapist, on.close) {
@@ -20,6 +21,9 @@ pub view CardMenu(therapist: Therapist, on.close) {
     if therapist.state is :with_client(_) {
       <MenuItem on.click={moves.move_card(therapist, :cut_short)}>{label(:cut_short)}</MenuItem>
     }
+    <MenuItem on.click={sheets.open(:walk_in(therapist.id))}>
+      {label(:client_asks_for(therapist.name))}
+    </MenuItem>
   </ContextMenu>
 }
 

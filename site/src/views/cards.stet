@@ -24,7 +24,7 @@ view LaneOfCards(lane: Lane) {
     <h2>
       {label(lane.title)}
       <span class="count">" {@therapists.size}"</span>
-      <kbd class="end wide-only" aria-hidden="true">{lane.digit}</kbd>
+      <span class="key wide-only" aria-hidden="true">{label(:key)} <kbd>{lane.digit}</kbd></span>
     </h2>
     if @therapists.is_empty() {
       <p class="vacant">{label(:nobody)}</p>

@@ -26,6 +26,23 @@ pub table Label                | text: Literal? {
   end_rest                     | `End the rest`
   finish                       | `Finish, and rest`
   cut_short                    | `Client left early: pay the minutes worked`
+
+  new_walk_in                  | `New walk-in`
+  start_client                 | `Start a waiting client`
+  treatment                    | `Treatment`
+  length                       | `Length in minutes`
+  asks_for                     | `Asks for`
+  whoever_is_next              | `Whoever's turn it is`
+  optional_name                | `Client's name, if given`
+  add_walk_in                  | `Add walk-in`
+  cancel                       | `Cancel`
+  waiting_clients              | `Waiting clients`
+  nobody_waiting               | `Nobody is waiting.`
+  asked_for(name: Text)        | `Asked for {name}.`
+  remove                       | `Remove`
+  remove_named(name: Text)     | `Remove {name}`
+  client_asks_for(name: Text)  | `A client asks for {name}`
+  key                          | `key`
 }
 
 pub Label is translated

@@ -53,6 +53,11 @@ pub table Phrase                              | text: Literal? {
   time_is_up(name: Text)                      | `Time is up for {name}'s client.`
   booking_due(name: Text, client: Text)       | `{name}'s booking for {client} is due.`
   changed_elsewhere                           | `The board was changed in another tab.`
+
+  can_start_now(name: Text)                   | `{name} can start now.`
+  expected_wait(count: Int, name: Text, time: Text) | `About {count, plural, one {# minute} other {# minutes}}, with {name} at {time}.`
+  no_estimate                                 | `Nobody who is here can take them.`
+  ready(client: Text, name: Text)             | `{client} can start with {name}. Press S.`
 }
 
 pub Phrase is translated

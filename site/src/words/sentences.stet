@@ -79,19 +79,16 @@ fn queued_phrase(client: Client) -> Phrase {
   }
 }
 
-// Names those who were passed over, and leaves the reasons until someone asks.
 fn turn_text(turn: Turn) -> Text {
-  taking = say(
-    :takes(
-      turn.taker.name,
-      client_name(turn.client),
-      order_text(turn.slot.order),
-      clock(turn.slot.end()),
-    )
-  )
-  if turn.client.asked_for is not none { return "{taking} {request_text(turn)}" }
-  if turn.skips.is_empty() { return taking }
-  "{taking} {say(:passed_over(locale.list(turn.skips.map(skip => skip.person.name))))}"
+  (client, order) = (client_name(turn.client), order_text(turn.slot.order))
+  with_turn_note(say(:takes(turn.taker.name, client, order, clock(turn.slot.end()))), turn)
+}
+
+// Names those who were passed over, and leaves the reasons until someone asks.
+pub fn with_turn_note(sentence: Str, turn: Turn) -> Text {
+  if turn.client.asked_for is not none { return "{sentence} {request_text(turn)}" }
+  if turn.skips.is_empty() { return sentence }
+  "{sentence} {say(:passed_over(locale.list(turn.skips.map(skip => skip.person.name))))}"
 }
 
 pub fn request_text(turn: Turn) -> Text {

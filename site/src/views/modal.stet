@@ -1,0 +1,59 @@
+// The frame and the fields that the dialogs share.
+import widgets/dialog
+import ../rules/treatments { Length, Order, Treatment, usual_lengths }
+import ../state/sheets
+import ../words/labels { label }
+import ../words/sentences { capitalized, treatment_name }
+import ./caption { LiveRegion }
+
+pub view Modal(title: Str, described_by: HtmlName? = none, children: view()) {
+  <dialog.Dialog
+    class="modal"
+    aria-label={title}
+    aria-describedby={described_by}
+    on.close={sheets.close()}
+  >
+    <h2>{title}</h2>
+    children()
+    <LiveRegion/>
+  </dialog.Dialog>
+}
+
+pub view FormButtons(accept: Str) {
+  <footer>
+    <button class="primary">{accept}</button>
+    <button type="button" on.click={sheets.close()}>{label(:cancel)}</button>
+  </footer>
+}
+
+// These are radio buttons so that the arrows choose, and Enter sends the form from anywhere.
+pub view OrderFields(edit order: Order) {
+  <fieldset class="chips">
+    <legend>{label(:treatment)}</legend>
+    for treatment in Treatment.all key treatment {
+      <label>
+        <input
+          type="radio"
+          name="treatment"
+          checked={@order.treatment == treatment}
+          on.change={@order.treatment = treatment}
+        />
+        {capitalized(treatment_name(treatment))}
+      </label>
+    }
+  </fieldset>
+  <fieldset class="chips">
+    <legend>{label(:length)}</legend>
+    for minutes in usual_lengths {
+      <label>
+        <input
+          type="radio"
+          name="length"
+          checked={@order.minutes == minutes}
+          on.change={@order.minutes = minutes}
+        />
+        "{minutes}"
+      </label>
+    }
+  </fieldset>
+}

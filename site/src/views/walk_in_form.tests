@@ -1,0 +1,110 @@
+import test_tabs { css, open_tab, role, wait }
+import ../desk_helpers { card, heard, lanes }
+
+with test_tabs
+
+test "a walk-in goes to the first who can take them, and the skipped keep their places" {
+  tab = open_tab("/")
+  tab.press("n")
+  expect tab.texts(css("#outcome"))
+    == ["Tuấn can start now. Passed over, keeping their place: Mai, Dũng, Thảo, Lan, and Minh."]
+
+  tab.press("enter")
+  expect heard(tab)
+    == "Tuấn takes client 8: body massage, 60 minutes, until 10:00. "
+      + "Passed over, keeping their place: Mai, Dũng, Thảo, Lan, and Minh."
+  expect tab.is_focused(card("Tuấn"))
+  expect lanes(tab) == "Mai Dũng | Lan Hoa Tuấn | Minh | Thảo"
+  expect tab.texts(css(".place")) == ["1", "2", "4", "6", "7", "5", "3"]
+}
+
+test "the form is filled in by arrows, and a short treatment fits before a booking" {
+  tab = open_tab("/")
+  for key in ["n", "tab", "left", "left", "enter"] { tab.press(key) }
+  expect heard(tab).starts_with("Dũng takes client 8: body massage, 30 minutes, until 9:30.")
+}
+
+test "a client who has to wait hears how long, and is called when someone is free" {
+  tab = open_tab("/")
+  tab.click("New walk-in")
+  tab.click("Hot stones")
+  tab.type("Client's name, if given", " Bà Tám ")
+  tab.click("Add walk-in")
+  expect heard(tab)
+    == "Bà Tám is waiting: hot stones, 60 minutes. About 220 minutes, with Hoa at 12:40."
+  tab.press("s")
+  expect heard(tab) == "No waiting client can start yet."
+  tab.press_in(card("Thảo"), "1")
+  expect heard(tab) == "Thảo is available. Bà Tám can start with Thảo. Press S."
+  expect tab.texts(css(".queue li > div")) == [
+    "Chú Khoa: acupressure, 60 minutes. Asked for Minh. About 5 minutes, with Minh at 9:05.",
+    "Bà Tám: hot stones, 60 minutes. Thảo can start now.",
+  ]
+
+  tab.click("Start a waiting client")
+  expect heard(tab).starts_with("Thảo takes Bà Tám") and tab.is_focused(card("Thảo"))
+}
+
+test "a client who leaves is taken out of the queue" {
+  tab = open_tab("/")
+  tab.click("Remove Chú Khoa")
+  expect heard(tab) == "Chú Khoa left the queue."
+  expect tab.is_visible("Nobody is waiting.") and tab.is_focused(css("#queue"))
+}
+
+test "asking for someone who lacks the skill is refused, and the form stays open" {
+  tab = open_tab("/")
+  tab.press("n")
+  tab.type("Asks for", "Mai")
+  tab.click("Add walk-in")
+  wait(1s)
+  expect tab.texts(css("dialog [aria-live] p")) == ["Mai doesn't give that treatment."]
+  tab.click("Foot massage")
+  tab.click("Add walk-in")
+  expect heard(tab).ends_with("Asked for by name, so no turn is used.")
+  expect tab.name_of(card("Mai")).starts_with("Mai. With a client. Place 1 in line.")
+}
+
+test "sending a card to a client takes a booking, then the queue, and otherwise asks" {
+  tab = open_tab("/")
+  tab.press_in(card("Minh"), "2")
+  expect heard(tab) == "Minh has to rest until 9:05."
+  wait(15m)
+  tab.press("2")
+  expect heard(tab).starts_with("Minh takes Chú Khoa")
+  tab.press_in(card("Dũng"), "2")
+  expect heard(tab) == "Dũng takes Chị Hạnh, who booked: body massage, 60 minutes, until 10:15."
+  tab.press_in(card("Tuấn"), "2")
+  tab.click("Foot massage")
+  expect tab.texts(css("#outcome")) == ["Mai can start now."]
+}
+
+test "a card's menu takes a client who asks for that therapist" {
+  tab = open_tab("/")
+  tab.click(card("Lan"))
+  tab.click("A client asks for Lan")
+  tab.press("enter")
+  expect heard(tab)
+    == "Client 8 is waiting for Lan: body massage, 60 minutes. About 30 minutes, with Lan at 9:30."
+  expect tab.is_focused(card("Lan"))
+}
+
+test "a form that's left open keeps up, passes on the news, and gives the focus back" {
+  tab = open_tab("/")
+  tab.press_in(card("Minh"), "n")
+  tab.click("Cupping")
+  wait(5m + 1s)
+  expect tab.texts(css("dialog [aria-live] p"))
+    == ["Minh has rested and is available. Chú Khoa can start with Minh. Press S."]
+  expect tab.texts(css("#outcome")) == ["About 70 minutes, with Minh at 10:15."]
+  tab.press("escape")
+  expect not tab.is_visible(role(:dialog)) and tab.is_focused(card("Minh"))
+}
+
+test "two desks that both fill in a walk-in don't give one therapist both" {
+  (tab, other) = (open_tab("/"), open_tab("/"))
+  for desk in [tab, other] { desk.press("n") }
+  for desk in [tab, other] { desk.press("enter") }
+  expect heard(other).starts_with("Client 9 is waiting")
+  expect lanes(tab) == "Mai Dũng | Lan Hoa Tuấn | Minh | Thảo"
+}
