@@ -42,4 +42,5 @@
 .panel h2 { margin: 0 0 0.4rem; font-size: 1.15rem; }
 .panel > p { margin: 0; }
 
-button kbd { margin-inline-start: 0.3rem; border: 1px solid; background: none; color: inherit; box-shadow: none; }
+button { min-block-size: 2.5rem; }
+[role="menuitem"]:focus-visible { outline-offset: -3px; }

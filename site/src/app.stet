@@ -1,10 +1,11 @@
 // A turn board for a cooperative of blind massage therapists.
 import site
 import widgets/shortcuts
-import ./state/commands { Command }
+import ./state/commands
 import ./state/sheets
 import ./views/board_screen { BoardScreen }
 import ./views/caption { Caption }
+import ./views/help { Help }
 import ./views/masthead { Masthead }
 import ./views/walk_in_form { WalkInForm }
 
@@ -12,10 +13,9 @@ const config = site.Config { base: "./" }
 
 view Page() {
   var listener = shortcuts.Listener()
-  live keyed = Command.all.map(command => command.shortcut())
 
   fn press(event: KeyEvent) {
-    command = @listener.press(event, @keyed) else return
+    command = @listener.press(event, commands.keyed) else return
 
     // A key that's held down a moment too long mustn't start two clients.
     if not event.repeat { commands.run(command) }
@@ -34,5 +34,11 @@ view OpenSheet() {
 
   match sheet {
     :walk_in(asked_for) => <WalkInForm first_asked_for={asked_for}/>
+    :help => <Help/>
+    :palette => <shortcuts.Palette
+      commands={commands.keyed}
+      on.run={commands.run(value)}
+      on.close={sheets.close()}
+    />
   }
 }

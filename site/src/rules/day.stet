@@ -3,6 +3,7 @@ import json { Json }
 import ./board { Board, Step }
 import ./events { Event }
 import ./treatments { Minute }
+import ./turns { Skip, Turn }
 
 // A busy day for a dozen therapists is about 400 entries.
 const max_entries = 1000
@@ -31,4 +32,22 @@ fn Day.write(edit self, event: Event, now: Minute) {
   number = (@diary.last()?.number else 0) + 1
   if @diary.size >= max_entries { _ = @diary.remove(0) }
   @diary.push(Entry { number, at: now, event })
+}
+
+pub fn last_turn(diary: [Entry]) -> Turn? {
+  for _, entry in reverse diary {
+    if entry.event is :turn_taken(turn) { return turn }
+  }
+
+  none
+}
+
+// The latest turn in which this therapist was passed over.
+pub fn last_skip_of(diary: [Entry], id: Int) -> (Turn, Skip)? {
+  for _, entry in reverse diary {
+    :turn_taken(turn) = entry.event else continue
+    if turn.skips.first_where(skip => skip.person.id == id) is some(skip) { return (turn, skip) }
+  }
+
+  none
 }

@@ -4,7 +4,7 @@
 import ./board { Board }
 import ./events { Event }
 import ./therapists { Person, Therapist }
-import ./treatments { Minute, Order }
+import ./treatments { Minute, Order, Treatment, usual_order }
 
 pub data Start { taker: Person, at: Minute }
 
@@ -38,6 +38,17 @@ pub fn preview(board: Board, order: Order, asked_for: Int?, now: Minute) -> Prev
   }
 
   Preview { event, start }
+}
+
+// When a new client would start, at the usual length, for each treatment that the team gives.
+pub fn usual_waits(board: Board, now: Minute) -> List<(Treatment, Start?)> {
+  var waits = List<(Treatment, Start?)>()
+  for treatment in Treatment.all {
+    found = preview(board, Order { ..usual_order, treatment }, none, now) catch _ { continue }
+    waits.push((treatment, found.start))
+  }
+
+  waits
 }
 
 // Finishes the treatments, ends the rests and begins the bookings whose time has come.

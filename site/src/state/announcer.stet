@@ -1,4 +1,5 @@
 // Everything that the board says goes through here, both to the caption and to a screen reader.
+import ../words/labels { label }
 
 // A screen reader drops what's announced just as a dialog closes or the focus moves.
 const settling_time = 150ms
@@ -15,6 +16,11 @@ pub fn announce(text: Str, is_refusal: Bool = false) {
   line = Line { number: (@latest?.number else 0) + 1, text, is_refusal }
   @latest = line
   read_aloud(line)
+}
+
+pub fn repeat() {
+  line = copy (@latest else return announce(label(:welcome)))
+  announce(line.text, is_refusal: line.is_refusal)
 }
 
 action read_aloud(line: Line) {

@@ -1,15 +1,31 @@
 // Everything that has a key of its own. The buttons, the keys and the help all go by this table.
 import widgets/shortcuts { Keys }
+import ../words/answers
 import ../words/labels { Label, label }
+import ../words/phrases { say }
+import ./announcer { announce }
+import ./desk
+import ./focus
 import ./moves
 import ./sheets
 
-pub table Command | title: Label  | keys: Str {
-  walk_in         | :new_walk_in  | "n"
-  start_client    | :start_client | "s"
+// W is left alone, since the usual way of typing Vietnamese turns it into ư.
+pub table Command | title: Label   | keys: Str {
+  walk_in         | :new_walk_in   | "n"
+  start_client    | :start_client  | "s"
+  whose_turn      | :whose_turn    | "t"
+  why             | :why           | "y"
+  why_this_card   | :why_this_card | "shift+y"
+  waits           | :expected_wait | "e"
+  repeat          | :repeat        | "r"
+  cards           | :go_to_cards   | "c"
+  palette         | :find_command  | "mod+k"
+  help            | :help          | "?"
 }
 
-pub fn Command.shortcut(self) -> shortcuts.Command<Command> {
+pub live keyed = Command.all.map(command => command.shortcut())
+
+fn Command.shortcut(self) -> shortcuts.Command<Command> {
   keys = Keys.of(@keys) else panic("the table has valid keys")
   shortcuts.Command { id: self, label: label(@title), keys }
 }
@@ -18,5 +34,19 @@ pub fn run(command: Command) {
   match command {
     :walk_in => sheets.open(:walk_in(none))
     :start_client => moves.attempt(:start_waiting_client)
+    :whose_turn => announce(answers.whose_turn(desk.board))
+    :why => announce(answers.why_last_turn(desk.diary, desk.now))
+    :why_this_card => explain_skip(focus.current_card)
+    :waits => announce(answers.expected_waits(desk.board, desk.now))
+    :repeat => announcer.repeat()
+    :cards => if moves.first_stop is some(id) { focus.go_to_card(id) }
+    :palette => sheets.open(:palette)
+    :help => sheets.open(:help)
   }
+}
+
+pub fn explain_skip(id: Int?) {
+  therapist =
+    desk.board.line.first_where(it => id == it.id) else return announce(say(:choose_a_card))
+  announce(answers.why_skipped(desk.diary, therapist.person(), desk.now))
 }

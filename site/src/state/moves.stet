@@ -2,11 +2,16 @@
 import ../rules/board { CardMove, Step }
 import ../rules/refusals { Refusal }
 import ../rules/therapists { Therapist }
-import ./lanes { Lane }
+import ./lanes { Lane, lane_of }
 import ../words/sentences { refusal_text }
 import ./announcer { announce }
 import ./desk
+import ./focus
 import ./sheets
+
+// Where the focus goes on reaching the cards: the one that last had it, or else the first.
+pub live first_stop =
+  desk.board.line.min_by(it => (focus.current_card != it.id, Int(lane_of(it.state))))?.id
 
 // `name` is that of the therapist whom the step is about, in case it's refused.
 pub fn attempt(step: Step, name: Str = "") {

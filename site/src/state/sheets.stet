@@ -1,7 +1,7 @@
 // Which dialog is open.
 import ./focus
 
-pub type Sheet = walk_in(asked_for: Int?)
+pub type Sheet = walk_in(asked_for: Int?) | help | palette
 
 pub var shown: Sheet? = none
 var came_from_card = false

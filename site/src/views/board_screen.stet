@@ -1,16 +1,27 @@
 // The screen that stays open all day.
 import ../state/desk
+import ../words/labels { label }
 import ./cards { Cards }
 import ./command_button { CommandButton }
 import ./queue { Queue }
+import ./waits { Waits }
 
 pub view BoardScreen() {
   live is_client_ready = desk.board.next_match(desk.now) is not none
 
-  <div class="row">
-    <CommandButton command={:walk_in} class.primary={not @is_client_ready}/>
-    <CommandButton command={:start_client} class.primary={@is_client_ready}/>
+  <div class="actions">
+    <div class="row">
+      <CommandButton command={:walk_in} class.primary={not @is_client_ready}/>
+      <CommandButton command={:start_client} class.primary={@is_client_ready}/>
+    </div>
+    <div class="row" role="group" aria-label={label(:ask)}>
+      <CommandButton command={:whose_turn}/>
+      <CommandButton command={:why}/>
+      <CommandButton command={:waits}/>
+    </div>
   </div>
-  <Cards/>
-  <div class="columns"><Queue/></div>
+  <div class="floor">
+    <div class="stack cards"><Cards/></div>
+    <div class="side"><Queue/><Waits/></div>
+  </div>
 }

@@ -1,6 +1,7 @@
 .caption {
   --ink: #fffdf7;
   display: flex;
+  flex-wrap: wrap;
   gap: 0.5rem 0.8rem;
   align-items: center;
   min-block-size: 4.2rem;
@@ -12,7 +13,10 @@
   font-size: 1.2rem;
 }
 .caption.refused { background: #7a2416; }
-p { flex: 1; margin: 0; line-height: 1.3; overflow-wrap: anywhere; }
+p { flex: 1 1 14rem; margin: 0; line-height: 1.3; overflow-wrap: anywhere; }
+.caption :global(button) { color: inherit; }
+.caption :global(button:hover) { background: #ffffff26; }
+.caption :global(:focus-visible) { outline-color: var(--ink); }
 
 /* With enlarged text or a small window, a fixed caption would cover too much. */
 @media (height > 36em) and (width > 48em) {

@@ -2,6 +2,7 @@
 import icons { Icon }
 import ../state/announcer
 import ../words/labels { label }
+import ./command_button { CommandButton }
 
 pub view Caption() {
   <section
@@ -11,6 +12,7 @@ pub view Caption() {
   >
     <Icon name={icons.megaphone}/>
     <p id="caption">{announcer.latest?.text else label(:welcome)}</p>
+    <CommandButton command={:repeat} class="ghost"/>
   </section>
   <LiveRegion/>
 }

@@ -26,7 +26,7 @@
   font-weight: 700;
 }
 .name { font-size: 1.35rem; font-weight: 700; line-height: 1.25; overflow-wrap: anywhere; }
-.flag { color: var(--lane); font-size: 0.85rem; font-weight: 700; }
+.flag { white-space: nowrap; color: var(--lane); font-size: 0.85rem; font-weight: 700; }
 
 .detail, .progress, .booking, .skills { grid-column: 1 / -1; }
 .booking { display: flex; gap: 0.35rem; align-items: center; font-weight: 600; }
@@ -34,3 +34,6 @@
 
 .progress { block-size: 0.4rem; margin-block: 0.2rem; border-radius: 1rem; background: var(--accent); }
 .progress span { display: block; block-size: 100%; border-radius: inherit; background: var(--lane); }
+
+/* Skills matter least while someone is working, and the room is needed for their times. */
+.progress ~ .skills { display: none; }

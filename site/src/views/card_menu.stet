@@ -1,6 +1,7 @@
 // What can be done with one therapist, for those who'd sooner choose from a list than learn keys.
 import widgets/menus { ContextMenu, MenuItem }
 import ../rules/therapists { Therapist }
+import ../state/commands
 import ../state/lanes { Lane }
 import ../state/moves
 import ../state/sheets
@@ -23,6 +24,9 @@ pub view CardMenu(therapist: Therapist, on.close) {
     }
     <MenuItem on.click={sheets.open(:walk_in(therapist.id))}>
       {label(:client_asks_for(therapist.name))}
+    </MenuItem>
+    <MenuItem on.click={commands.explain_skip(therapist.id)}>
+      {label(:why_named(therapist.name))}
     </MenuItem>
   </ContextMenu>
 }

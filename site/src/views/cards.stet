@@ -1,13 +1,9 @@
 // Everyone's card, in four lanes. Within a lane they're in the order of their turns.
 import ../state/desk
-import ../state/focus
+import ../state/moves
 import ../words/labels { label }
 import ./card { Card }
 import ../state/lanes { Lane, lane_of }
-
-// The card that last had the focus, or else the first.
-pub live tab_stop =
-  desk.board.line.min_by(it => (focus.current_card != it.id, Int(lane_of(it.state))))?.id
 
 pub view Cards() {
   // This role has a screen reader pass the keys on, where it would otherwise use them to browse.
@@ -31,7 +27,7 @@ view LaneOfCards(lane: Lane) {
     } else {
       <ul aria-label={label(lane.title)}>
         for therapist in @therapists key therapist.id {
-          <li><Card therapist={therapist} is_tab_stop={@tab_stop == therapist.id}/></li>
+          <li><Card therapist={therapist} is_tab_stop={moves.first_stop == therapist.id}/></li>
         }
       </ul>
     }

@@ -58,6 +58,25 @@ pub table Phrase                              | text: Literal? {
   expected_wait(count: Int, name: Text, time: Text) | `About {count, plural, one {# minute} other {# minutes}}, with {name} at {time}.`
   no_estimate                                 | `Nobody who is here can take them.`
   ready(client: Text, name: Text)             | `{client} can start with {name}. Press S.`
+
+  no_team                                     | `There's nobody on the team yet.`
+  next_turn(name: Text)                       | `{name} has the next turn.`
+  none_available                              | `Nobody is available.`
+  the_line(names: Text)                       | `The line: {names}.`
+  name_with_client(name: Text)                | `{name}, with a client`
+  name_resting(name: Text)                    | `{name}, resting`
+  name_away(name: Text)                       | `{name}, away`
+  no_turns_yet                                | `No walk-in has been taken yet.`
+  took(time: Text, name: Text, client: Text, order: Text) | `At {time}, {name} took {client}: {order}.`
+  nobody_skipped                              | `Nobody was passed over.`
+  each_kept_place                             | `Nobody lost their place.`
+  kept_place(name: Text)                      | `{name} kept their place.`
+  never_skipped(name: Text)                   | `The diary has no turn in which {name} was passed over.`
+  choose_a_card                               | `Go to a card first, with C.`
+  waits_heading(waiting: Int, length: Int)    | `{waiting, plural, =0 {Nobody is} one {# client is} other {# clients are}} waiting. For a new client, at {length} minutes:`
+  no_wait_for(treatments: Text)               | `No wait for {treatments}.`
+  wait_for(treatment: Text, count: Int)       | `{treatment}, about {count, plural, one {# minute} other {# minutes}}.`
+  nobody_for(treatment: Text)                 | `{treatment}, nobody here.`
 }
 
 pub Phrase is translated

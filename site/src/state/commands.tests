@@ -1,0 +1,81 @@
+import test_tabs { css, open_tab, role }
+import ../desk_helpers { card, heard }
+
+with test_tabs
+
+test "T says whose turn it is, and R says it again" {
+  tab = open_tab("/")
+  tab.press_in(card("Mai"), "4")
+  tab.press("t")
+  answer = "Dũng has the next turn. The line: Mai, away; Dũng; Thảo, away; Lan, with a client; "
+    + "Minh, resting; Tuấn; Hoa, with a client."
+  expect heard(tab) == answer
+  tab.press("r")
+  expect heard(tab) == answer and tab.count(css("[aria-live] p", text: answer)) == 2
+  expect tab.is_focused(card("Mai"))
+}
+
+test "Y gives the reasons as they were at the last turn" {
+  tab = open_tab("/")
+  tab.press_in(card("Thảo"), "1")
+  tab.press("y")
+  expect heard(tab)
+    == "At 8:48, Hoa took client 6: body massage, 90 minutes. "
+      + "Mai doesn't give that treatment. Dũng couldn't finish and rest before a booking at 9:45. "
+      + "Thảo was away. Lan was with a client. Nobody lost their place."
+}
+
+test "anyone can ask about their own last skip" {
+  tab = open_tab("/")
+  tab.press("shift+y")
+  expect heard(tab) == "Go to a card first, with C."
+  tab.press_in(card("Minh"), "shift+y")
+  expect heard(tab)
+    == "At 6:55, Hoa took client 2: foot massage, 45 minutes. "
+      + "Minh doesn't give that treatment. Minh kept their place."
+  tab.click(card("Tuấn"))
+  tab.click("Why was Tuấn skipped?")
+  expect heard(tab) == "The diary has no turn in which Tuấn was passed over."
+}
+
+// Minh rests until 9:05, takes the client who is waiting for him, and has rested again by 10:15.
+// Hoa can't fit an hour between 10:28 and her booking, after which she has rested by 12:40.
+test "the waits are heard and shown" {
+  tab = open_tab("/")
+  tab.press("e")
+  expect heard(tab)
+    == "1 client is waiting. For a new client, at 60 minutes: "
+      + "No wait for body massage, foot massage, head and shoulders, and acupressure. "
+      + "Hot stones, about 220 minutes. Cupping, about 75 minutes."
+  tab.press_in(card("Minh"), "4")
+  tab.press_in(card("Tuấn"), "4")
+  expect tab.texts(css(".waits li")) == [
+    "Body massage 30 min, Lan", "Foot massage Now, Mai", "Head and shoulders Now, Mai",
+    "Acupressure Nobody here", "Hot stones 220 min, Hoa", "Cupping 115 min, Dũng",
+  ]
+}
+
+test "the help and the palette list the keys, and C goes to the cards" {
+  tab = open_tab("/")
+  tab.press("?")
+  expect tab.has_text(role(:dialog), "Start a waiting client")
+  tab.press("escape")
+  tab.press("c")
+  expect tab.is_focused(card("Mai"))
+  tab.press("ctrl+k")
+  tab.type(css("dialog input"), "walk")
+  tab.press("enter")
+  expect tab.is_visible(role(:dialog, "New walk-in"))
+  tab.press("enter")
+  expect tab.is_focused(card("Tuấn"))
+}
+
+test "a letter that's typed in a card's menu or a form isn't a command" {
+  tab = open_tab("/")
+  tab.press_in(card("Mai"), "enter")
+  tab.press("t")
+  tab.press("escape")
+  tab.press("n")
+  tab.press("y")
+  expect tab.has_text(css("#caption"), "Every change is announced here.")
+}

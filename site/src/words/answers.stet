@@ -1,0 +1,75 @@
+// Answers to the questions that anyone at the desk can ask.
+import locale
+import ../rules/board { Board }
+import ../rules/day { Entry, last_skip_of, last_turn }
+import ../rules/forecast { usual_waits }
+import ../rules/therapists { Person, Therapist }
+import ../rules/treatments { Minute, usual_order }
+import ../rules/turns { Turn }
+import ./phrases { say }
+import ./sentences { capitalized, client_name, order_text, request_text, skip_text, treatment_name }
+import ./times { when }
+
+pub fn whose_turn(board: Board) -> Text {
+  if board.line.is_empty() { return say(:no_team) }
+  next = if board.first_available() is some(first) {
+    say(:next_turn(first.name))
+  } else {
+    say(:none_available)
+  }
+
+  "{next} {say(:the_line(board.line.map(name_in_line).join("; ")))}"
+}
+
+fn name_in_line(therapist: Therapist) -> Text {
+  match therapist.state {
+    :available => therapist.name
+    :with_client(_) => say(:name_with_client(therapist.name))
+    :resting(_) => say(:name_resting(therapist.name))
+    :away => say(:name_away(therapist.name))
+  }
+}
+
+pub fn why_last_turn(diary: [Entry], now: Minute) -> Text {
+  turn = last_turn(diary) else return say(:no_turns_yet)
+  "{turn_recap(turn, now)} {reasons(turn)}"
+}
+
+pub fn why_skipped(diary: [Entry], person: Person, now: Minute) -> Text {
+  (turn, skip) = last_skip_of(diary, person.id) else return say(:never_skipped(person.name))
+  "{turn_recap(turn, now)} {skip_text(skip)} {say(:kept_place(person.name))}"
+}
+
+fn turn_recap(turn: Turn, now: Minute) -> Text {
+  say(
+    :took(
+      when(turn.slot.start, now),
+      turn.taker.name,
+      client_name(turn.client),
+      order_text(turn.slot.order),
+    )
+  )
+}
+
+pub fn reasons(turn: Turn) -> Text {
+  if turn.client.asked_for is not none { return request_text(turn) }
+  if turn.skips.is_empty() { return say(:nobody_skipped) }
+  (turn.skips.map(skip_text) + [say(:each_kept_place)]).join(" ")
+}
+
+pub fn expected_waits(board: Board, now: Minute) -> Text {
+  var at_once = List<Text>(), later = List<Text>()
+  for (treatment, expected) in usual_waits(board, now) {
+    name = treatment_name(treatment)
+    match expected {
+      some(start) if start.at <= now => at_once.push(name)
+      some(start) => later.push(capitalized(say(:wait_for(name, start.at - now))))
+      none => later.push(capitalized(say(:nobody_for(name))))
+    }
+  }
+
+  if at_once.is_empty() and later.is_empty() { return say(:no_team) }
+  var parts: List<Text> = [say(:waits_heading(board.waiting.size, usual_order.minutes))]
+  if not at_once.is_empty() { parts.push(say(:no_wait_for(locale.list(at_once)))) }
+  (parts + later).join(" ")
+}
