@@ -44,3 +44,9 @@
 
 button { min-block-size: 2.5rem; }
 [role="menuitem"]:focus-visible { outline-offset: -3px; }
+
+.screen { display: grid; grid-template-columns: minmax(0, 1fr); gap: 0.75rem; padding-block-start: 0.75rem; }
+.screen-head { display: flex; flex-wrap: wrap; gap: 0.6rem; align-items: end; }
+.screen-head > :first-child { flex: 1 1 20rem; }
+.screen-head h2, .screen-head p { margin: 0; }
+.screen-head h2 { font-size: 1.35rem; }

@@ -1,13 +1,17 @@
 // A turn board for a cooperative of blind massage therapists.
 import site
 import widgets/shortcuts
+import widgets/tabs
 import ./state/commands
+import ./state/screens { Screen }
 import ./state/sheets
 import ./views/board_screen { BoardScreen }
 import ./views/caption { Caption }
 import ./views/help { Help }
 import ./views/masthead { Masthead }
+import ./views/pay_screen { PayScreen }
 import ./views/walk_in_form { WalkInForm }
+import ./words/labels
 
 const config = site.Config { base: "./" }
 
@@ -24,9 +28,27 @@ view Page() {
   <div class="page" on.keydown={press(event)}>
     <Masthead/>
     <Caption/>
-    <main class="stack"><BoardScreen/></main>
+    <main><Screens/></main>
     <OpenSheet/>
   </div>
+}
+
+view Screens() {
+  <tabs.Tabs
+    id="screens"
+    aria-label={labels.label(:screens)}
+    items={Screen.all}
+    selected={screens.shown}
+    on.select={screens.show(value)}
+  >
+    view label(screen) { {labels.label(screen.title)} }
+  </tabs.Tabs>
+  <tabs.Panel id="screens" class="screen">
+    match screens.shown {
+      :board => <BoardScreen/>
+      :pay => <PayScreen/>
+    }
+  </tabs.Panel>
 }
 
 view OpenSheet() {

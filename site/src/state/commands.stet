@@ -3,6 +3,7 @@ import widgets/shortcuts { Keys }
 import ../words/answers
 import ../words/labels { Label, label }
 import ../words/phrases { say }
+import ../words/times { day_of }
 import ./announcer { announce }
 import ./desk
 import ./focus
@@ -17,6 +18,7 @@ pub table Command | title: Label   | keys: Str {
   why             | :why           | "y"
   why_this_card   | :why_this_card | "shift+y"
   waits           | :expected_wait | "e"
+  paid_today      | :hear_paid     | "p"
   repeat          | :repeat        | "r"
   cards           | :go_to_cards   | "c"
   palette         | :find_command  | "mod+k"
@@ -38,6 +40,7 @@ pub fn run(command: Command) {
     :why => announce(answers.why_last_turn(desk.diary, desk.now))
     :why_this_card => explain_skip(focus.current_card)
     :waits => announce(answers.expected_waits(desk.board, desk.now))
+    :paid_today => announce(answers.paid_today(desk.totals_on(day_of(desk.now))))
     :repeat => announcer.repeat()
     :cards => if moves.first_stop is some(id) { focus.go_to_card(id) }
     :palette => sheets.open(:palette)

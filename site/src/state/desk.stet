@@ -3,16 +3,18 @@
 import json { Json }
 import locale
 import storage
+import time { Date }
 import ../rules/board { Step }
 import ../rules/day { Day }
 import ../rules/forecast { expected_starts }
+import ../rules/pay { Total, totals, work_between }
 import ../rules/practice { practice_day }
 import ../rules/therapists { Therapist }
 import ../rules/treatments { Minute }
 import ../words/outlook { ready_text, start_text }
 import ../words/phrases { say }
 import ../words/sentences { event_text, reminders }
-import ../words/times { minute_of }
+import ../words/times { bounds_of, minute_of }
 import ./announcer { announce }
 import ./focus
 
@@ -38,14 +40,19 @@ fn by_name(take therapists: List<Therapist>) -> List<Therapist> {
 
 pub fn name_of(id: Int?) -> Text { @board.therapist(id else return "")?.name else "" }
 
+pub fn totals_on(day: Date) -> List<Total> {
+  (from, to) = bounds_of(day)
+  totals(@team.map(it => it.person()), work_between(@board.work, from, to))
+}
+
 // Fails with a Refusal, which is the caller's to explain.
 pub fn perform(step: Step) {
   keep_up()
-  time = @now
-  event = @store.change(saved => saved.day.apply(step, time))
-  var news: List<Text> = [event_text(event, time)]
+  minute = @now
+  event = @store.change(saved => saved.day.apply(step, minute))
+  var news: List<Text> = [event_text(event, minute)]
   if event is :client_queued(client) {
-    news.push(start_text(expected_starts(@board, time).get(client.ticket), time))
+    news.push(start_text(expected_starts(@board, minute).get(client.ticket), minute))
   }
 
   report(news)
@@ -62,18 +69,18 @@ task keep_time {
 
 // Brings the board up to the present minute, and announces whatever that brings.
 fn keep_up() {
-  (before, time) = (@now, minute_of(Clock.now()))
-  @now = time
+  (before, minute) = (@now, minute_of(Clock.now()))
+  @now = minute
   var news = List<Text>()
 
   // Most minutes change nothing, and then there's nothing to save.
   var trial = @board.without_work()
-  if not trial.tick(time).is_empty() {
-    news = @store.change(saved => saved.day.tick(time)).map(event => event_text(event, time))
+  if not trial.tick(minute).is_empty() {
+    news = @store.change(saved => saved.day.tick(minute)).map(event => event_text(event, minute))
     focus.hold()
   }
 
-  news.append(reminders(@board, before, time))
+  news.append(reminders(@board, before, minute))
   if not news.is_empty() { report(news) }
 }
 

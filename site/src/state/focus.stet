@@ -1,5 +1,6 @@
 // Keeps the keyboard's focus with a card. A card that changes lane is drawn anew, so it has to be
 // given the focus again.
+import ./screens
 
 // The one card that the Tab key stops at.
 pub var current_card: Int? = none
@@ -8,6 +9,7 @@ pub fn note_card(id: Int) { @current_card = id }
 
 pub fn go_to_card(id: Int) {
   @current_card = id
+  screens.show(:board)
   Window.focus("card-{id}")
 }
 

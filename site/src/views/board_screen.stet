@@ -18,6 +18,7 @@ pub view BoardScreen() {
       <CommandButton command={:whose_turn}/>
       <CommandButton command={:why}/>
       <CommandButton command={:waits}/>
+      <CommandButton command={:paid_today}/>
     </div>
   </div>
   <div class="floor">

@@ -3,6 +3,7 @@ import locale
 import ../rules/board { Board }
 import ../rules/day { Entry, last_skip_of, last_turn }
 import ../rules/forecast { usual_waits }
+import ../rules/pay { Total }
 import ../rules/therapists { Person, Therapist }
 import ../rules/treatments { Minute, usual_order }
 import ../rules/turns { Turn }
@@ -72,4 +73,11 @@ pub fn expected_waits(board: Board, now: Minute) -> Text {
   var parts: List<Text> = [say(:waits_heading(board.waiting.size, usual_order.minutes))]
   if not at_once.is_empty() { parts.push(say(:no_wait_for(locale.list(at_once)))) }
   (parts + later).join(" ")
+}
+
+pub fn paid_today(totals: [Total]) -> Text {
+  sum = totals.sum(it => it.paid_minutes)
+  if sum == 0 { return say(:nothing_paid) }
+  each = totals.sorted_by(it => -it.paid_minutes).map(it => "{it.person.name} {it.paid_minutes}")
+  say(:paid_today(each.join("; "), sum))
 }

@@ -68,6 +68,20 @@ pub table Label                        | text: Literal? {
   rule_rests                           | `A rest follows every client, and can't be cut short. A walk-in and its rest have to end before the next booking.`
   rule_requests                        | `A booking doesn't use a turn. Nor does a client who asks for someone by name, unless the house rules say so.`
   rule_pay                             | `A finished treatment pays the minutes that were sold. If the client leaves early, it pays the minutes worked.`
+
+  screens                              | `Screens`
+  board                                | `Board`
+  paid_minutes                         | `Paid minutes`
+  hear_paid                            | `Today's minutes`
+  paid_on(count: Int, day: Text)       | `{count, plural, one {# paid minute} other {# paid minutes}} on {day}`
+  pay_hint                             | `A treatment counts once it's finished, on the day that it began.`
+  therapist                            | `Therapist`
+  in_turn                              | `Clients in turn`
+  by_name                              | `Asked for by name`
+  by_booking                           | `Booked clients`
+  day                                  | `Day`
+  download                             | `Download as a spreadsheet`
+  no_team_yet                          | `There's nobody on the team yet.`
 }
 
 pub Label is translated

@@ -77,6 +77,8 @@ pub table Phrase                              | text: Literal? {
   no_wait_for(treatments: Text)               | `No wait for {treatments}.`
   wait_for(treatment: Text, count: Int)       | `{treatment}, about {count, plural, one {# minute} other {# minutes}}.`
   nobody_for(treatment: Text)                 | `{treatment}, nobody here.`
+  nothing_paid                                | `No minutes have been paid today.`
+  paid_today(each: Text, total: Int)          | `Paid minutes today: {each}. In all, {total}.`
 }
 
 pub Phrase is translated

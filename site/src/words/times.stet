@@ -5,6 +5,7 @@ import ../rules/treatments { Minute }
 import ./phrases { say }
 
 const ms_per_minute = 60_000
+const midnight = TimeOfDay.from_ms_since_midnight(0)
 
 pub fn minute_of(moment: Moment) -> Minute { moment.ms() / ms_per_minute }
 
@@ -16,9 +17,18 @@ pub fn day_of(minute: Minute) -> Date {
   locale.local_date(moment_of(minute)) else panic("a device knows its own zone")
 }
 
+pub fn minute_at(day: Date, of_day: TimeOfDay) -> Int {
+  (locale.moment_at(day, of_day) else panic("a device knows its own zone")).ms() / ms_per_minute
+}
+
+// The first minute of a day, and the first after it.
+pub fn bounds_of(day: Date) -> (Int, Int) {
+  (minute_at(day, midnight), minute_at(day.plus_days(1) else day, midnight))
+}
+
 pub fn time_of_day(minute: Minute) -> TimeOfDay {
   offset = locale.utc_offset(moment_of(minute)) else panic("a device knows its own zone")
-  TimeOfDay.from_ms_since_midnight(0).plus(Duration.from_ms(minute * ms_per_minute) + offset)
+  midnight.plus(Duration.from_ms(minute * ms_per_minute) + offset)
 }
 
 // The 24-hour clock is the usual one in Vietnam, and the shorter one to hear.

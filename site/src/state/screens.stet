@@ -1,0 +1,11 @@
+// Which screen is showing.
+import ../words/labels { Label }
+
+pub table Screen | title: Label {
+  board          | :board
+  pay            | :paid_minutes
+}
+
+pub var shown = Screen.board
+
+pub fn show(screen: Screen) { @shown = screen }
