@@ -20,6 +20,8 @@
 
 .modal { inline-size: min(38rem, 100vw - 1.5rem); }
 
+.pair { display: grid; grid-template-columns: repeat(auto-fit, minmax(min(14rem, 100%), 1fr)); gap: 0.8rem 1rem; }
+
 .chips { display: flex; flex-flow: row wrap; gap: 0.4rem; }
 .chips label {
   display: flex;
@@ -35,7 +37,8 @@
 .chips label:has(:focus-visible) { outline: 3px solid var(--foreground); outline-offset: 1px; }
 .chips input:focus-visible { outline: none; }
 
-.outcome { min-block-size: 4.2rem; margin: 0; padding: 0.6rem 0.8rem; border-radius: var(--radius); background: var(--selected); }
+#outcome { min-block-size: 4.2rem; }
+.outcome { margin: 0; padding: 0.6rem 0.8rem; border-radius: var(--radius); background: var(--selected); }
 .outcome.refused { background: var(--destructive-soft); }
 
 .panel { padding: 0.8rem 1rem; border: 1px solid var(--border); border-radius: var(--radius); background: var(--card); }

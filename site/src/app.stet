@@ -6,6 +6,8 @@ import ./state/commands
 import ./state/screens { Screen }
 import ./state/sheets
 import ./views/board_screen { BoardScreen }
+import ./views/booking_form { BookingForm }
+import ./views/bookings_screen { BookingsScreen }
 import ./views/caption { Caption }
 import ./views/help { Help }
 import ./views/masthead { Masthead }
@@ -46,6 +48,7 @@ view Screens() {
   <tabs.Panel id="screens" class="screen">
     match screens.shown {
       :board => <BoardScreen/>
+      :bookings => <BookingsScreen/>
       :pay => <PayScreen/>
     }
   </tabs.Panel>
@@ -56,6 +59,7 @@ view OpenSheet() {
 
   match sheet {
     :walk_in(asked_for) => <WalkInForm first_asked_for={asked_for}/>
+    :booking(therapist) => <BookingForm first_therapist={therapist}/>
     :help => <Help/>
     :palette => <shortcuts.Palette
       commands={commands.keyed}

@@ -14,6 +14,7 @@ import ./sheets
 pub table Command | title: Label   | keys: Str {
   walk_in         | :new_walk_in   | "n"
   start_client    | :start_client  | "s"
+  book            | :new_booking   | "b"
   whose_turn      | :whose_turn    | "t"
   why             | :why           | "y"
   why_this_card   | :why_this_card | "shift+y"
@@ -36,6 +37,7 @@ pub fn run(command: Command) {
   match command {
     :walk_in => sheets.open(:walk_in(none))
     :start_client => moves.attempt(:start_waiting_client)
+    :book => sheets.open(:booking(moves.first_stop else return announce(say(:no_team))))
     :whose_turn => announce(answers.whose_turn(desk.board))
     :why => announce(answers.why_last_turn(desk.diary, desk.now))
     :why_this_card => explain_skip(focus.current_card)

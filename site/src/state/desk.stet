@@ -6,12 +6,11 @@ import storage
 import time { Date }
 import ../rules/board { Step }
 import ../rules/day { Day }
-import ../rules/forecast { expected_starts }
 import ../rules/pay { Total, totals, work_between }
 import ../rules/practice { practice_day }
 import ../rules/therapists { Therapist }
 import ../rules/treatments { Minute }
-import ../words/outlook { ready_text, start_text }
+import ../words/outlook { consequence, ready_text }
 import ../words/phrases { say }
 import ../words/sentences { event_text, reminders }
 import ../words/times { bounds_of, minute_of }
@@ -51,10 +50,7 @@ pub fn perform(step: Step) {
   minute = @now
   event = @store.change(saved => saved.day.apply(step, minute))
   var news: List<Text> = [event_text(event, minute)]
-  if event is :client_queued(client) {
-    news.push(start_text(expected_starts(@board, minute).get(client.ticket), minute))
-  }
-
+  if consequence(event, @board, minute) is some(text) { news.push(text) }
   report(news)
   if event.moved_card() is some(id) { focus.go_to_card(id) }
 }

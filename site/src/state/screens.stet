@@ -3,6 +3,7 @@ import ../words/labels { Label }
 
 pub table Screen | title: Label {
   board          | :board
+  bookings       | :bookings
   pay            | :paid_minutes
 }
 

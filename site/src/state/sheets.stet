@@ -1,18 +1,37 @@
 // Which dialog is open.
+import ../rules/board { Step }
+import ../words/sentences { refusal_text }
+import ./announcer { announce }
+import ./desk
 import ./focus
 
-pub type Sheet = walk_in(asked_for: Int?) | help | palette
+pub type Sheet = walk_in(asked_for: Int?) | booking(therapist: Int) | help | palette
 
 pub var shown: Sheet? = none
+
+// Why the open form was last turned down.
+pub var problem: Text? = none
 var came_from_card = false
 
 pub fn open(sheet: Sheet) {
   if @shown is none { @came_from_card = focus.focused_card() is not none }
-  @shown = sheet
+  (@shown, @problem) = (sheet, none)
 }
 
 // A browser returns the focus by itself, but not to a card that has changed lane meanwhile.
 pub fn close() {
   @shown = none
   if @came_from_card and focus.current_card is some(id) { focus.go_to_card(id) }
+}
+
+// A form that's refused stays open, so that nothing has to be typed again. `name` is that of the
+// therapist whom it's about.
+pub fn submit(step: Step, name: Str) {
+  desk.perform(step) catch refusal { return reject(refusal_text(refusal, name, desk.now)) }
+  close()
+}
+
+pub fn reject(reason: Str) {
+  @problem = reason
+  announce(reason, is_refusal: true)
 }

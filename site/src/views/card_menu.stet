@@ -2,6 +2,7 @@
 import widgets/menus { ContextMenu, MenuItem }
 import ../rules/therapists { Therapist }
 import ../state/commands
+import ../state/desk
 import ../state/lanes { Lane }
 import ../state/moves
 import ../state/sheets
@@ -25,6 +26,9 @@ pub view CardMenu(therapist: Therapist, on.close) {
     <MenuItem on.click={sheets.open(:walk_in(therapist.id))}>
       {label(:client_asks_for(therapist.name))}
     </MenuItem>
+    <MenuItem on.click={sheets.open(:booking(therapist.id))}>
+      {label(:book_named(therapist.name))}
+    </MenuItem>
     <MenuItem on.click={commands.explain_skip(therapist.id)}>
       {label(:why_named(therapist.name))}
     </MenuItem>
@@ -33,6 +37,9 @@ pub view CardMenu(therapist: Therapist, on.close) {
 
 fn offered_moves(therapist: Therapist) -> List<(Lane, Label)> {
   match therapist.state {
+    :available if therapist.due_booking(desk.now) is some(booking) => {
+      [(:with_client, :begin_booking(booking.client)), (:resting, :take_break), (:away, :go_away)]
+    }
     :available => [(:with_client, :take_client), (:resting, :take_break), (:away, :go_away)]
     :with_client(_) => [(:resting, :finish)]
     :resting(_) => [(:available, :end_rest), (:away, :go_away)]

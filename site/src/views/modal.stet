@@ -26,6 +26,10 @@ pub view FormButtons(accept: Str) {
   </footer>
 }
 
+pub view Problem() {
+  if sheets.problem is some(text) { <p class="outcome refused">{text}</p> }
+}
+
 // These are radio buttons so that the arrows choose, and Enter sends the form from anywhere.
 pub view OrderFields(edit order: Order) {
   <fieldset class="chips">

@@ -2,7 +2,6 @@
 import unicode
 import ../rules/forecast { preview }
 import ../rules/treatments { usual_order }
-import ../state/announcer { announce }
 import ../state/desk
 import ../state/sheets
 import ../words/labels { label }
@@ -23,18 +22,10 @@ pub view WalkInForm(first_asked_for: Int?) {
     (refusal_text(refusal, @asked_name, desk.now), true)
   }
 
-  fn submit() {
-    desk.perform(:walk_in(unicode.trim(@name), @order, @asked_for)) catch refusal {
-      return announce(refusal_text(refusal, @asked_name, desk.now), is_refusal: true)
-    }
-
-    sheets.close()
-  }
-
   <Modal title={label(:new_walk_in)} described_by="outcome">
-    <form on.submit={submit()}>
+    <form on.submit={sheets.submit(:walk_in(unicode.trim(@name), @order, @asked_for), @asked_name)}>
       <OrderFields order={edit @order}/>
-      <div class="columns">
+      <div class="pair">
         <label>
           {label(:asks_for)}
           <select value={edit @asked_for}>

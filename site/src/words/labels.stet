@@ -1,87 +1,101 @@
 // The words that stand on the page: headings, buttons and fields.
 import messages
 
-pub table Label                        | text: Literal? {
-  title                                | `Fair Turns`
-  tagline                              | `The front desk's turn board`
-  available                            | `Available`
-  with_client                          | `With a client`
-  resting                              | `Resting`
-  away                                 | `Away`
-  cards                                | `Therapists`
-  nobody                               | `Nobody`
-  place(number: Int)                   | `Place {number} in line`
-  next_turn                            | `Next turn`
-  until(time: Text, left: Int)         | `Until {time}, {left, plural, one {# minute} other {# minutes}} left`
-  time_is_up(over: Int)                | `{over, plural, =0 {Time is up} one {# minute over} other {# minutes over}}`
-  booked_at(time: Text)                | `Booked at {time}`
+pub table Label                            | text: Literal? {
+  title                                    | `Fair Turns`
+  tagline                                  | `The front desk's turn board`
+  available                                | `Available`
+  with_client                              | `With a client`
+  resting                                  | `Resting`
+  away                                     | `Away`
+  cards                                    | `Therapists`
+  nobody                                   | `Nobody`
+  place(number: Int)                       | `Place {number} in line`
+  next_turn                                | `Next turn`
+  until(time: Text, left: Int)             | `Until {time}, {left, plural, one {# minute} other {# minutes}} left`
+  time_is_up(over: Int)                    | `{over, plural, =0 {Time is up} one {# minute over} other {# minutes over}}`
+  booked_at(time: Text)                    | `Booked at {time}`
 
-  latest                               | `Latest announcement`
-  welcome                              | `Every change is announced here. Press N for a walk-in, or ? for all the keys.`
-  card_keys                            | `Arrows go between cards. 1 to 4 move a card to that lane, and Enter opens its menu.`
-  take_client                          | `Take a client`
-  take_break                           | `Take a break`
-  go_away                              | `Go away`
-  come_back                            | `Come back`
-  end_rest                             | `End the rest`
-  finish                               | `Finish, and rest`
-  cut_short                            | `Client left early: pay the minutes worked`
+  latest                                   | `Latest announcement`
+  welcome                                  | `Every change is announced here. Press N for a walk-in, or ? for all the keys.`
+  card_keys                                | `Arrows go between cards. 1 to 4 move a card to that lane, and Enter opens its menu.`
+  take_client                              | `Take a client`
+  take_break                               | `Take a break`
+  go_away                                  | `Go away`
+  come_back                                | `Come back`
+  end_rest                                 | `End the rest`
+  finish                                   | `Finish, and rest`
+  cut_short                                | `Client left early: pay the minutes worked`
 
-  new_walk_in                          | `New walk-in`
-  start_client                         | `Start a waiting client`
-  treatment                            | `Treatment`
-  length                               | `Length in minutes`
-  asks_for                             | `Asks for`
-  whoever_is_next                      | `Whoever's turn it is`
-  optional_name                        | `Client's name, if given`
-  add_walk_in                          | `Add walk-in`
-  cancel                               | `Cancel`
-  waiting_clients                      | `Waiting clients`
-  nobody_waiting                       | `Nobody is waiting.`
-  asked_for(name: Text)                | `Asked for {name}.`
-  remove                               | `Remove`
-  remove_named(name: Text)             | `Remove {name}`
-  client_asks_for(name: Text)          | `A client asks for {name}`
-  key                                  | `key`
+  new_walk_in                              | `New walk-in`
+  start_client                             | `Start a waiting client`
+  treatment                                | `Treatment`
+  length                                   | `Length in minutes`
+  asks_for                                 | `Asks for`
+  whoever_is_next                          | `Whoever's turn it is`
+  optional_name                            | `Client's name, if given`
+  add_walk_in                              | `Add walk-in`
+  cancel                                   | `Cancel`
+  waiting_clients                          | `Waiting clients`
+  nobody_waiting                           | `Nobody is waiting.`
+  asked_for(name: Text)                    | `Asked for {name}.`
+  remove                                   | `Remove`
+  remove_named(name: Text)                 | `Remove {name}`
+  client_asks_for(name: Text)              | `A client asks for {name}`
+  key                                      | `key`
 
-  ask                                  | `Ask the board`
-  whose_turn                           | `Whose turn?`
-  why                                  | `Why skipped?`
-  why_this_card                        | `Why was this card's therapist skipped?`
-  why_named(name: Text)                | `Why was {name} skipped?`
-  expected_wait                        | `Expected wait`
-  repeat                               | `Say again`
-  go_to_cards                          | `Go to the cards`
-  find_command                         | `Find a command`
-  waits_heading(length: Int)           | `Wait for a {length}-minute treatment`
-  now_with(name: Text)                 | `Now, {name}`
-  minutes_with(count: Int, name: Text) | `{count} min, {name}`
-  nobody_here                          | `Nobody here`
+  ask                                      | `Ask the board`
+  whose_turn                               | `Whose turn?`
+  why                                      | `Why skipped?`
+  why_this_card                            | `Why was this card's therapist skipped?`
+  why_named(name: Text)                    | `Why was {name} skipped?`
+  expected_wait                            | `Expected wait`
+  repeat                                   | `Say again`
+  go_to_cards                              | `Go to the cards`
+  find_command                             | `Find a command`
+  waits_heading(length: Int)               | `Wait for a {length}-minute treatment`
+  now_with(name: Text)                     | `Now, {name}`
+  minutes_with(count: Int, name: Text)     | `{count} min, {name}`
+  nobody_here                              | `Nobody here`
 
-  help                                 | `Keys and rules`
-  close                                | `Close`
-  keys_heading                         | `Keys`
-  reader_hint                          | `With a screen reader, the single keys work while you're on a card, or in focus mode.`
-  rules_heading                        | `How turns work`
-  rule_turns                           | `A walk-in goes to the first therapist in line who can take them. That therapist goes to the back.`
-  rule_skips                           | `Anyone who is passed over keeps their place, whether for a skill, a booking, a rest or being away.`
-  rule_rests                           | `A rest follows every client, and can't be cut short. A walk-in and its rest have to end before the next booking.`
-  rule_requests                        | `A booking doesn't use a turn. Nor does a client who asks for someone by name, unless the house rules say so.`
-  rule_pay                             | `A finished treatment pays the minutes that were sold. If the client leaves early, it pays the minutes worked.`
+  help                                     | `Keys and rules`
+  close                                    | `Close`
+  keys_heading                             | `Keys`
+  reader_hint                              | `With a screen reader, the single keys work while you're on a card, or in focus mode.`
+  rules_heading                            | `How turns work`
+  rule_turns                               | `A walk-in goes to the first therapist in line who can take them. That therapist goes to the back.`
+  rule_skips                               | `Anyone who is passed over keeps their place, whether for a skill, a booking, a rest or being away.`
+  rule_rests                               | `A rest follows every client, and can't be cut short. A walk-in and its rest have to end before the next booking.`
+  rule_requests                            | `A booking doesn't use a turn. Nor does a client who asks for someone by name, unless the house rules say so.`
+  rule_pay                                 | `A finished treatment pays the minutes that were sold. If the client leaves early, it pays the minutes worked.`
 
-  screens                              | `Screens`
-  board                                | `Board`
-  paid_minutes                         | `Paid minutes`
-  hear_paid                            | `Today's minutes`
-  paid_on(count: Int, day: Text)       | `{count, plural, one {# paid minute} other {# paid minutes}} on {day}`
-  pay_hint                             | `A treatment counts once it's finished, on the day that it began.`
-  therapist                            | `Therapist`
-  in_turn                              | `Clients in turn`
-  by_name                              | `Asked for by name`
-  by_booking                           | `Booked clients`
-  day                                  | `Day`
-  download                             | `Download as a spreadsheet`
-  no_team_yet                          | `There's nobody on the team yet.`
+  screens                                  | `Screens`
+  board                                    | `Board`
+  paid_minutes                             | `Paid minutes`
+  hear_paid                                | `Today's minutes`
+  paid_on(count: Int, day: Text)           | `{count, plural, one {# paid minute} other {# paid minutes}} on {day}`
+  pay_hint                                 | `A treatment counts once it's finished, on the day that it began.`
+  therapist                                | `Therapist`
+  in_turn                                  | `Clients in turn`
+  by_name                                  | `Asked for by name`
+  by_booking                               | `Booked clients`
+  day                                      | `Day`
+  download                                 | `Download as a spreadsheet`
+  no_team_yet                              | `There's nobody on the team yet.`
+
+  bookings                                 | `Bookings`
+  bookings_hint                            | `When a booked client comes, move their therapist's card to With a client.`
+  new_booking                              | `New booking`
+  book                                     | `Book`
+  book_named(name: Text)                   | `Book {name}`
+  begin_booking(client: Text)              | `Begin the booking for {client}`
+  cancel_booking(client: Text, time: Text) | `Cancel {client} at {time}`
+  no_bookings                              | `No bookings are coming up.`
+  client                                   | `Client`
+  client_name                              | `Client's name`
+  time                                     | `Time`
+  needs_client_name                        | `Give the client's name.`
+  needs_time                               | `Give a day and a time that are still to come.`
 }
 
 pub Label is translated

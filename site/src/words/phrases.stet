@@ -79,6 +79,7 @@ pub table Phrase                              | text: Literal? {
   nobody_for(treatment: Text)                 | `{treatment}, nobody here.`
   nothing_paid                                | `No minutes have been paid today.`
   paid_today(each: Text, total: Int)          | `Paid minutes today: {each}. In all, {total}.`
+  delayed(client: Text, booked: Text, time: Text) | `The booking for {client} at {booked} has to wait until {time}.`
 }
 
 pub Phrase is translated
