@@ -9,6 +9,7 @@ import ./views/board_screen { BoardScreen }
 import ./views/booking_form { BookingForm }
 import ./views/bookings_screen { BookingsScreen }
 import ./views/caption { Caption }
+import ./views/diary_screen { DiaryScreen }
 import ./views/help { Help }
 import ./views/masthead { Masthead }
 import ./views/pay_screen { PayScreen }
@@ -50,6 +51,7 @@ view Screens() {
       :board => <BoardScreen/>
       :bookings => <BookingsScreen/>
       :pay => <PayScreen/>
+      :diary => <DiaryScreen/>
     }
   </tabs.Panel>
 }

@@ -51,3 +51,8 @@ pub fn last_skip_of(diary: [Entry], id: Int) -> (Turn, Skip)? {
 
   none
 }
+
+// The latest entry that came from a person, and not from the clock.
+pub fn last_deed(diary: [Entry]) -> read Entry? {
+  diary.last_where(entry => entry.event is not (:rest_ended(_) | :booking_missed(_, _)))
+}

@@ -21,6 +21,8 @@ pub table Command | title: Label   | keys: Str {
   waits           | :expected_wait | "e"
   paid_today      | :hear_paid     | "p"
   repeat          | :repeat        | "r"
+  undo            | :undo          | "mod+z"
+  redo            | :redo          | "mod+shift+z"
   cards           | :go_to_cards   | "c"
   palette         | :find_command  | "mod+k"
   help            | :help          | "?"
@@ -44,6 +46,8 @@ pub fn run(command: Command) {
     :waits => announce(answers.expected_waits(desk.board, desk.now))
     :paid_today => announce(answers.paid_today(desk.totals_on(day_of(desk.now))))
     :repeat => announcer.repeat()
+    :undo => desk.undo()
+    :redo => desk.redo()
     :cards => if moves.first_stop is some(id) { focus.go_to_card(id) }
     :palette => sheets.open(:palette)
     :help => sheets.open(:help)

@@ -4,8 +4,9 @@ import json { Json }
 import locale
 import storage
 import time { Date }
+import extra/undo { History }
 import ../rules/board { Step }
-import ../rules/day { Day }
+import ../rules/day { Day, Entry, last_deed }
 import ../rules/pay { Total, totals, work_between }
 import ../rules/practice { practice_day }
 import ../rules/therapists { Therapist }
@@ -31,6 +32,7 @@ pub live team = by_name(@board.line)
 
 // The number of the last entry in the diary that this tab has announced.
 var heard = 0
+var history = History<Day>.new(max_steps: 20)
 
 fn by_name(take therapists: List<Therapist>) -> List<Therapist> {
   locale.sort_by(edit therapists, it => it.name)
@@ -48,11 +50,41 @@ pub fn totals_on(day: Date) -> List<Total> {
 pub fn perform(step: Step) {
   keep_up()
   minute = @now
-  event = @store.change(saved => saved.day.apply(step, minute))
+  (before, event) = @store.change(saved => (copy saved.day, saved.day.apply(step, minute)))
+  @history.record(before)
   var news: List<Text> = [event_text(event, minute)]
   if consequence(event, @board, minute) is some(text) { news.push(text) }
   report(news)
   if event.moved_card() is some(id) { focus.go_to_card(id) }
+}
+
+pub fn undo() {
+  var day = newest_day()
+  deed = copy last_deed(day.diary)
+  if not @history.undo(edit day) { return announce(say(:nothing_to_undo), is_refusal: true) }
+  restore(day, deed, is_undo: true)
+}
+
+pub fn redo() {
+  var day = newest_day()
+  if not @history.redo(edit day) { return announce(say(:nothing_to_redo), is_refusal: true) }
+  restore(day, last_deed(day.diary), is_undo: false)
+}
+
+// A tab that was asleep may not have heard of another's changes, which Undo would then erase.
+fn newest_day() -> Day {
+  known = copy @store.value.day
+  @store.read_again()
+  if @store.value.day != known { @history.clear() }
+  @store.value.day
+}
+
+fn restore(day: Day, deed: Entry?, is_undo: Bool) {
+  entry = deed else panic("each step in the history wrote an entry")
+  @store.change(saved => saved.day = day)
+  text = event_text(entry.event, entry.at)
+  report([say(if is_undo { :undone(text) } else { :redone(text) })] + catch_up())
+  if entry.event.moved_card() is some(id) { focus.go_to_card(id) }
 }
 
 task keep_time {
@@ -63,8 +95,13 @@ task keep_time {
   }
 }
 
-// Brings the board up to the present minute, and announces whatever that brings.
 fn keep_up() {
+  news = catch_up()
+  if not news.is_empty() { report(news) }
+}
+
+// Brings the board up to the present minute, and returns whatever that brings.
+fn catch_up() -> List<Text> {
   (before, minute) = (@now, minute_of(Clock.now()))
   @now = minute
   var news = List<Text>()
@@ -76,11 +113,11 @@ fn keep_up() {
     focus.hold()
   }
 
-  news.append(reminders(@board, before, minute))
-  if not news.is_empty() { report(news) }
+  news + reminders(@board, before, minute)
 }
 
 fn hear_other_tab() {
+  @history.clear()
   news = @diary.filter(entry => entry.number > @heard).map(it => event_text(it.event, it.at))
   report(if news.is_empty() { [say(:changed_elsewhere)] } else { news })
   focus.hold()

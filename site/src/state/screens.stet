@@ -5,6 +5,7 @@ pub table Screen | title: Label {
   board          | :board
   bookings       | :bookings
   pay            | :paid_minutes
+  diary          | :diary
 }
 
 pub var shown = Screen.board

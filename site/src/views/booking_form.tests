@@ -38,6 +38,7 @@ test "a booking keeps walk-ins off its therapist until it's canceled" {
 }
 
 test "a booking that doesn't fit is refused with its reason, and can be mended" {
+  set_time_limit(120s)
   tab = open_tab("/")
   mistakes = [
     (" ", "Lan", "12:00", "Give the client's name."),

@@ -1,6 +1,7 @@
 // What the board has just said, for eyes and for ears.
 import icons { Icon }
 import ../state/announcer
+import ../state/commands
 import ../words/labels { label }
 import ./command_button { CommandButton }
 
@@ -13,6 +14,9 @@ pub view Caption() {
     <Icon name={icons.megaphone}/>
     <p id="caption">{announcer.latest?.text else label(:welcome)}</p>
     <CommandButton command={:repeat} class="ghost"/>
+    <button class="ghost" on.click={commands.run(:undo)}>
+      <Icon name={icons.undo_2}/>{label(:undo)}
+    </button>
   </section>
   <LiveRegion/>
 }

@@ -96,6 +96,13 @@ pub table Label                            | text: Literal? {
   time                                     | `Time`
   needs_client_name                        | `Give the client's name.`
   needs_time                               | `Give a day and a time that are still to come.`
+
+  undo                                     | `Undo`
+  redo                                     | `Redo`
+  diary                                    | `Diary`
+  diary_hint                               | `Every change, newest first, with the reason for each skip.`
+  empty_diary                              | `Nothing has happened yet.`
+  show_earlier                             | `Show earlier`
 }
 
 pub Label is translated

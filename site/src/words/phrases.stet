@@ -80,6 +80,11 @@ pub table Phrase                              | text: Literal? {
   nothing_paid                                | `No minutes have been paid today.`
   paid_today(each: Text, total: Int)          | `Paid minutes today: {each}. In all, {total}.`
   delayed(client: Text, booked: Text, time: Text) | `The booking for {client} at {booked} has to wait until {time}.`
+
+  undone(what: Text)                          | `Undone: {what}`
+  redone(what: Text)                          | `Done again: {what}`
+  nothing_to_undo                             | `There's nothing to undo.`
+  nothing_to_redo                             | `There's nothing to redo.`
 }
 
 pub Phrase is translated
