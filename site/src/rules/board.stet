@@ -1,19 +1,18 @@
 // The whole board: the line of therapists, the queue of clients and the work that's been done.
 import json { Json }
+import unicode
 import ./events { Event }
 import ./pay { Work, work_of }
 import ./refusals { Refusal }
 import ./therapists { Booking, Person, Source, Therapist }
-import ./treatments { Minute, Order, Rest, Slot, Treatment }
-import ./turns { Client, Match, Turn, can_serve, next_match, skips_for }
+import ./treatments { Minute, Order, Slot, Treatment }
+import ./turns { Client, HouseRules, Match, Turn, can_serve, next_match, skips_for }
 
 // A browser gives a page about 5 MB, and this much takes under a fifth of that.
 pub const max_work_kept = 3000
 
 // Tickets start again from 1 after this one, as soon as nobody is waiting.
 const last_short_ticket = 99
-
-pub data HouseRules is Json { rest: Rest = 10, is_request_a_turn: Bool = false }
 
 pub type CardMove = come_back | take_break | go_away | begin_booking | finish | cut_short
 
@@ -26,6 +25,10 @@ pub type Step =
   | book(id: Int, client: Text, order: Order, start: Minute)
   | cancel_booking(id: Int, booking_id: Int)
   | add_therapist(name: Text, skills: List<Treatment>)
+  | revise_therapist(id: Int, name: Text, skills: List<Treatment>)
+  | remove_therapist(id: Int)
+  | put_in_line(id: Int, place: Size)
+  | set_house_rules(HouseRules)
 
 pub type Board {
   // The first has the next turn. Everyone has a place here, whatever they're doing.
@@ -67,9 +70,13 @@ spec fn has_same_order(before: [Therapist], after: [Therapist]) -> Bool {
     and every place in 0..before.size { after[place].id == before[place].id }
 }
 
+spec fn changes_line_by_hand(step: Step) -> Bool {
+  step is :add_therapist(_, _) | :remove_therapist(_) | :put_in_line(_, _)
+}
+
 pub fn Board.apply(edit self, step: Step, now: Minute) -> Event {
   // Only a turn moves anyone in the line. Resting, going away and serving a booking don't.
-  claim if succeeds and result is not :turn_taken(_) and step is not :add_therapist(_, _) {
+  claim if succeeds and result is not :turn_taken(_) and not changes_line_by_hand(step) {
     has_same_order(old @line, @line)
   }
 
@@ -81,6 +88,10 @@ pub fn Board.apply(edit self, step: Step, now: Minute) -> Event {
     :book(id, client, order, start) => @book(@find(id), client, order, start, now)
     :cancel_booking(id, booking_id) => @cancel_booking(@find(id), booking_id)
     :add_therapist(name, skills) => @add_therapist(name, skills)
+    :revise_therapist(id, name, skills) => @revise_therapist(@find(id), name, skills)
+    :remove_therapist(id) => @remove_therapist(@find(id))
+    :put_in_line(id, place) => @put_in_line(@find(id), place)
+    :set_house_rules(house) => @set_house_rules(house)
   }
 }
 
@@ -242,8 +253,45 @@ fn Board.cancel_booking(edit self, place: Size, booking_id: Int) -> Event {
 
 // A newcomer is away at first, and has the last place.
 fn Board.add_therapist(edit self, name: Str, skills: [Treatment]) -> Event {
+  @check_name(name, none)
   @last_id += 1
   therapist = Therapist(@last_id, name, skills)
   @line.push(therapist)
   :joined(therapist.person())
+}
+
+// Announcements go by name alone, so no two can be the same.
+fn Board.check_name(self, name: Str, own_id: Int?) {
+  wanted = unicode.name_key(name)
+  if @line.any(it => own_id != it.id and unicode.name_key(it.name) == wanted) {
+    fail Refusal.name_taken
+  }
+}
+
+fn Board.revise_therapist(edit self, place: Size, name: Str, skills: [Treatment]) -> Event {
+  @check_name(name, @line[place].id)
+  @line[place].revise(name, skills)
+  :revised(@line[place].person())
+}
+
+// No client is left without their therapist. The work that they did stays on record.
+fn Board.remove_therapist(edit self, place: Size) -> Event {
+  therapist = @line[place]
+  if therapist.state is :with_client(_) { fail Refusal.blocked(:with_client) }
+  if therapist.next_booking() is some(next) { fail Refusal.needed_for_booking(next.slot.start) }
+  if @waiting.any(client => client.asked_for?.id == therapist.id) { fail Refusal.asked_for }
+  :left_team(@line.remove(place).person())
+}
+
+fn Board.put_in_line(edit self, from: Size, to: Size) -> Event {
+  therapist = @line.remove(from)
+  (person, place) = (therapist.person(), min(to, @line.size))
+  @line.insert(place, therapist)
+  :put_in_line(person, place)
+}
+
+// Treatments under way and bookings already made keep the rest that they were given.
+fn Board.set_house_rules(edit self, house: HouseRules) -> Event {
+  @house = house
+  :house_changed(house)
 }

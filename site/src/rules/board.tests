@@ -101,3 +101,36 @@ test "by the day's announcements, nobody lost a rest, a booking or a place" (day
     expect json.try_decode<Board>(json.encode(board)) == board
   }
 }
+
+test "the house can count a request as a turn, and lengthen the rests from now on" {
+  var board = team()
+  _ = board.apply(:walk_in("", foot, minh), at(9, 0))
+  _ = board.apply(:set_house_rules(HouseRules { rest: 20, is_request_a_turn: true }), at(9, 0))
+  _ = board.apply(:walk_in("", body(30), lan), at(9, 0))
+  expect names(board) == "Minh Hoa Lan"
+  for id in [minh, lan] { _ = board.apply(:move_card(id, :finish), at(9, 30)) }
+  expect board.line.map(it => it.rested_at) == [at(9, 40), 0, at(9, 50)]
+}
+
+test "nobody leaves the team, or drops a skill, while a client depends on them" {
+  var board = team()
+  _ = board.apply(:walk_in("", body(60), lan), at(9, 0))
+  _ = board.apply(:book(minh, "Mr Nam", foot, at(12, 0)), at(9, 0))
+  _ = board.apply(:move_card(hoa, :go_away), at(9, 0))
+  _ = board.apply(:walk_in("", foot, hoa), at(9, 0))
+  expect board.apply(:remove_therapist(lan), 0) fails Refusal.blocked(:with_client)
+  expect board.apply(:remove_therapist(minh), 0) fails Refusal.needed_for_booking(720)
+  expect board.apply(:revise_therapist(minh, "Minh", [:body]), 0) fails Refusal.needed_for_booking(
+    720
+  )
+  expect board.apply(:remove_therapist(hoa), 0) fails Refusal.asked_for
+}
+
+test "no two therapists have the same name" {
+  var board = team()
+  expect board.apply(:add_therapist("LAN", [:body]), 0) fails Refusal.name_taken
+  expect board.apply(:revise_therapist(hoa, "lan", [:body]), 0) fails Refusal.name_taken
+  _ = board.apply(:revise_therapist(lan, "LAN", [:body]), 0)
+  _ = board.apply(:put_in_line(lan, 1), 0)
+  expect names(board) == "Minh LAN Hoa"
+}

@@ -3,7 +3,7 @@ import json { Json }
 import ./pay { Work }
 import ./therapists { Booking, Person }
 import ./treatments { Minute }
-import ./turns { Client, Turn }
+import ./turns { Client, HouseRules, Turn }
 
 pub type Event =
   | turn_taken(Turn)
@@ -19,6 +19,10 @@ pub type Event =
   | booking_canceled(Person, Booking)
   | booking_missed(Person, Booking)
   | joined(Person)
+  | revised(Person)
+  | left_team(Person)
+  | put_in_line(Person, place: Size)
+  | house_changed(HouseRules)
 
 pub Event is Json
 

@@ -23,4 +23,7 @@ pub type Refusal =
   | busy(until: Minute)
   | nobody_can_start
   | not_offered
+  | name_taken
+  | needed_for_booking(at: Minute)
+  | asked_for
   | gone

@@ -210,3 +210,12 @@ pub fn Therapist.drop_missed_booking(edit self, now: Minute) -> Booking? {
   @bookings.retain(other => other.id != booking.id)
   booking
 }
+
+pub fn Therapist.revise(edit self, name: Str, skills: [Treatment]) {
+  if @bookings.first_where(it => not skills.has(it.slot.order.treatment)) is some(booking) {
+    fail Refusal.needed_for_booking(booking.slot.start)
+  }
+
+  @name = name
+  @skills = skills
+}

@@ -4,6 +4,9 @@ import ./refusals { Obstacle }
 import ./therapists { Person, Therapist }
 import ./treatments { Minute, Order, Rest, Slot }
 
+// What each cooperative settles for itself.
+pub data HouseRules is Json { rest: Rest = 10, is_request_a_turn: Bool = false }
+
 // A walk-in client. The name may be empty, and then they're called by their ticket.
 pub data Client is Json { key ticket: Int, name: Text, order: Order, asked_for: Person? }
 

@@ -30,6 +30,11 @@ pub table Phrase                              | text: Literal? {
   booking_canceled(name: Text, client: Text, time: Text) | `{name}'s booking for {client} at {time} is canceled.`
   booking_missed(name: Text, client: Text, time: Text) | `{client} didn't come at {time}. {name} is no longer held.`
   joined(name: Text)                          | `{name} joined the team, last in line, and is away for now.`
+  revised(name: Text)                         | `{name}'s details are saved.`
+  left_team(name: Text)                       | `{name} has left the team.`
+  put_in_line(name: Text, place: Int)         | `{name} was moved by hand to place {place} in line.`
+  house_counts_requests(rest: Int)            | `House rules: {rest} minutes of rest, and a request by name uses a turn.`
+  house_spares_requests(rest: Int)            | `House rules: {rest} minutes of rest, and a request by name uses no turn.`
 
   was_not_asked_for(name: Text)               | `{name} wasn't the one asked for.`
   lacks_skill(name: Text)                     | `{name} doesn't give that treatment.`
@@ -48,6 +53,9 @@ pub table Phrase                              | text: Literal? {
   busy(name: Text, time: Text)                | `{name} won't be free and rested until {time}.`
   nobody_can_start                            | `No waiting client can start yet.`
   not_offered                                 | `Nobody on the team gives that treatment.`
+  name_taken                                  | `Someone on the team has that name. Add something to tell them apart.`
+  needed_for_booking(name: Text, time: Text)  | `{name} is needed for a booking at {time}. Cancel that first.`
+  is_asked_for(name: Text)                    | `A waiting client has asked for {name}.`
   gone                                        | `That's no longer on the board.`
 
   time_is_up(name: Text)                      | `Time is up for {name}'s client.`

@@ -65,6 +65,11 @@ pub fn event_text(event: Event, now: Minute) -> Text {
       :booking_missed(person.name, booking.client, when(booking.slot.start, now))
     }
     :joined(person) => :joined(person.name)
+    :revised(person) => :revised(person.name)
+    :left_team(person) => :left_team(person.name)
+    :put_in_line(person, place) => :put_in_line(person.name, place + 1)
+    :house_changed(house) if house.is_request_a_turn => :house_counts_requests(house.rest)
+    :house_changed(house) => :house_spares_requests(house.rest)
   }
 
   capitalized(say(phrase))
@@ -141,6 +146,9 @@ pub fn refusal_text(refusal: Refusal, name: Str, now: Minute) -> Text {
     :busy(until) => :busy(name, clock(until))
     :nobody_can_start => :nobody_can_start
     :not_offered => :not_offered
+    :name_taken => :name_taken
+    :needed_for_booking(at) => :needed_for_booking(name, when(at, now))
+    :asked_for => :is_asked_for(name)
     :gone => :gone
   })
 }
