@@ -13,6 +13,8 @@ import ./views/diary_screen { DiaryScreen }
 import ./views/help { Help }
 import ./views/masthead { Masthead }
 import ./views/pay_screen { PayScreen }
+import ./views/team_screen { TeamScreen }
+import ./views/therapist_form { TherapistForm }
 import ./views/walk_in_form { WalkInForm }
 import ./words/labels
 
@@ -52,6 +54,7 @@ view Screens() {
       :bookings => <BookingsScreen/>
       :pay => <PayScreen/>
       :diary => <DiaryScreen/>
+      :team => <TeamScreen/>
     }
   </tabs.Panel>
 }
@@ -62,6 +65,7 @@ view OpenSheet() {
   match sheet {
     :walk_in(asked_for) => <WalkInForm first_asked_for={asked_for}/>
     :booking(therapist) => <BookingForm first_therapist={therapist}/>
+    :therapist(existing) => <TherapistForm existing={existing}/>
     :help => <Help/>
     :palette => <shortcuts.Palette
       commands={commands.keyed}

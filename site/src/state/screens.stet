@@ -6,6 +6,7 @@ pub table Screen | title: Label {
   bookings       | :bookings
   pay            | :paid_minutes
   diary          | :diary
+  team           | :team
 }
 
 pub var shown = Screen.board

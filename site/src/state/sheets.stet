@@ -1,11 +1,17 @@
 // Which dialog is open.
 import ../rules/board { Step }
+import ../rules/therapists { Therapist }
 import ../words/sentences { refusal_text }
 import ./announcer { announce }
 import ./desk
 import ./focus
 
-pub type Sheet = walk_in(asked_for: Int?) | booking(therapist: Int) | help | palette
+pub type Sheet =
+  | walk_in(asked_for: Int?)
+  | booking(therapist: Int)
+  | therapist(Therapist?)
+  | help
+  | palette
 
 pub var shown: Sheet? = none
 

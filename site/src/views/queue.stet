@@ -26,7 +26,7 @@ pub view Queue() {
             <div>
               <strong>{capitalized(name)}</strong>
               ": {order_text(client.order)}. "
-              if client.asked_for is some(person) { {label(:asked_for(person.name))} }
+              if client.asked_for is some(person) { {label(:asked_for(desk.name_of(person.id)))} }
               <div class="muted">{start_text(@starts.get(client.ticket), desk.now)}</div>
             </div>
             <button aria-label={label(:remove_named(name))} on.click={remove(client.ticket)}>

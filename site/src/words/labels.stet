@@ -103,6 +103,23 @@ pub table Label                            | text: Literal? {
   diary_hint                               | `Every change, newest first, with the reason for each skip.`
   empty_diary                              | `Nothing has happened yet.`
   show_earlier                             | `Show earlier`
+
+  team                                     | `Team`
+  team_hint                                | `In the order of their turns. Move someone by their handle, as for a morning draw. The diary records it.`
+  turn_order                               | `Order of turns`
+  add_therapist                            | `Add a therapist`
+  edit                                     | `Edit`
+  edit_named(name: Text)                   | `Edit {name}`
+  name                                     | `Name`
+  skills                                   | `Treatments that they give`
+  save                                     | `Save`
+  needs_name                               | `Give a name.`
+  needs_skill                              | `Choose at least one treatment.`
+  house_rules                              | `House rules`
+  rest_length                              | `Minutes of rest after each client`
+  rest_hint                                | `Treatments under way and bookings already made keep their old rest.`
+  request_is_turn                          | `A request by name uses a turn`
+  save_house_rules                         | `Save house rules`
 }
 
 pub Label is translated

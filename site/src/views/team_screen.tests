@@ -1,0 +1,70 @@
+import test_tabs { BrowserTab, css, open_tab, role }
+import ../desk_helpers { card, heard, lanes }
+
+with test_tabs
+
+fn open_team() -> BrowserTab {
+  tab = open_tab("/")
+  tab.click(role(:tab, "Team"))
+  tab
+}
+
+test "a newcomer needs a name of their own and a skill, and joins at the back" {
+  set_time_limit(120s)
+  tab = open_team()
+  tab.click("Add a therapist")
+  tab.click("Save")
+  expect heard(tab) == "Give a name."
+  tab.type("Name", "lan")
+  tab.click("Body massage")
+  tab.click("Save")
+  expect heard(tab) == "Choose at least one treatment."
+  tab.click("Cupping")
+  tab.click("Save")
+  expect heard(tab).starts_with("Someone on the team has that name.")
+  tab.type("Name", "Lan B")
+  tab.click("Save")
+  expect tab.is_focused("Add a therapist")
+  expect tab.texts(css(".member > div")).last() == "Lan B Cupping"
+  tab.click(role(:tab, "Board"))
+  expect tab.name_of(card("Lan B")) == "Lan B. Away. Place 8 in line."
+}
+
+test "a new skill counts from the next walk-in" {
+  tab = open_team()
+  tab.click("Edit Mai")
+  tab.click("Body massage")
+  tab.click("Save")
+  for key in ["n", "enter"] { tab.press(key) }
+  expect heard(tab) == "Mai takes client 8: body massage, 60 minutes, until 10:00."
+}
+
+test "someone who leaves keeps their paid minutes" {
+  tab = open_team()
+  tab.click("Remove Dũng")
+  expect heard(tab) == "Dũng is needed for a booking at 9:45. Cancel that first."
+  tab.click("Remove Tuấn")
+  expect heard(tab) == "Tuấn has left the team." and tab.is_focused(css("#team"))
+  tab.press("p")
+  expect heard(tab).contains("Tuấn 45")
+}
+
+test "the order can be set by hand, with the keys" {
+  tab = open_team()
+  tab.focus(css("li:first-child:has(.member) > button"))
+  for key in ["space", "down", "space"] { tab.press(key) }
+  expect tab.texts(css("#caption")) == ["Mai was moved by hand to place 2 in line."]
+  tab.click(role(:tab, "Board"))
+  expect lanes(tab) == "Dũng Mai Tuấn | Lan Hoa | Minh | Thảo"
+}
+
+test "the house rules are saved, and follow an undo" {
+  tab = open_team()
+  tab.type("Minutes of rest after each client", "15")
+  tab.click("A request by name uses a turn")
+  tab.click("Save house rules")
+  expect heard(tab) == "House rules: 15 minutes of rest, and a request by name uses a turn."
+  tab.click("Undo")
+  expect tab.value("Minutes of rest after each client") == "10"
+  expect not tab.is_checked("A request by name uses a turn")
+}
