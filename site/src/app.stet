@@ -1,11 +1,13 @@
 // A turn board for a cooperative of blind massage therapists.
 import site
+import widgets/dialog
 import widgets/shortcuts
 import widgets/tabs
 import ./state/commands
+import ./state/desk
 import ./state/screens { Screen }
 import ./state/sheets
-import ./views/board_screen { BoardScreen }
+import ./views/board_screen { BoardScreen, NoTeam }
 import ./views/booking_form { BookingForm }
 import ./views/bookings_screen { BookingsScreen }
 import ./views/caption { Caption }
@@ -13,6 +15,7 @@ import ./views/diary_screen { DiaryScreen }
 import ./views/help { Help }
 import ./views/masthead { Masthead }
 import ./views/pay_screen { PayScreen }
+import ./views/practice_bar { PracticeBar }
 import ./views/team_screen { TeamScreen }
 import ./views/therapist_form { TherapistForm }
 import ./views/walk_in_form { WalkInForm }
@@ -32,9 +35,14 @@ view Page() {
 
   <div class="page" on.keydown={press(event)}>
     <Masthead/>
+    if desk.is_unreadable {
+      <p class="alert danger" role="alert">{labels.label(:unreadable)}</p>
+    }
+    if desk.is_practice { <PracticeBar/> }
     <Caption/>
     <main><Screens/></main>
     <OpenSheet/>
+    <dialog.ConfirmDialog/>
   </div>
 }
 
@@ -50,6 +58,7 @@ view Screens() {
   </tabs.Tabs>
   <tabs.Panel id="screens" class="screen">
     match screens.shown {
+      :board if desk.board.line.is_empty() => <NoTeam/>
       :board => <BoardScreen/>
       :bookings => <BookingsScreen/>
       :pay => <PayScreen/>

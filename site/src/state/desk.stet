@@ -14,18 +14,33 @@ import ../rules/treatments { Minute }
 import ../words/outlook { consequence, ready_text }
 import ../words/phrases { say }
 import ../words/sentences { event_text, reminders }
-import ../words/times { bounds_of, minute_of }
+import ../words/times { bounds_of, clock, minute_of }
 import ./announcer { announce }
 import ./focus
 
-data Saved is Json { day: Day }
+// More entries than this from another tab are left to the diary.
+const most_read_at_once = 8
 
-var first_visit = Saved { day: practice_day(minute_of(Clock.now())) }
+// Only a practice day's clock can be put forward.
+data Saved is Json { day: Day, is_practice: Bool = false, minutes_ahead: u32 = 0 }
+
+fn fresh_practice() -> Saved {
+  Saved { day: practice_day(minute_of(Clock.now())), is_practice: true }
+}
+
+fn Saved.has_nothing_to_lose(self) -> Bool {
+  @is_practice or (@day.board.line.is_empty() and @day.board.work.is_empty())
+}
+
+var first_visit = fresh_practice()
 live store = storage.slot("fair-turns", @first_visit, on.outside_change: hear_other_tab())
 
 pub var now: Minute = minute_of(Clock.now())
 pub live board = @store.value.day.board
 pub live diary = @store.value.day.diary
+pub live is_practice = @store.value.is_practice
+pub live can_practice = @store.value.has_nothing_to_lose()
+pub live is_unreadable = @store.is_unreadable
 
 // The therapists by name, for lists that shouldn't change with every turn.
 pub live team = by_name(@board.line)
@@ -87,13 +102,39 @@ fn restore(day: Day, deed: Entry?, is_undo: Bool) {
   if entry.event.moved_card() is some(id) { focus.go_to_card(id) }
 }
 
+pub fn start_practice() { start_over(fresh_practice(), say(:practice_begun)) }
+
+pub fn end_practice() { start_over(Saved { day: Day() }, say(:practice_ended)) }
+
+// This checks the newest value, since another tab may have begun a real board.
+fn start_over(fresh: Saved, news: Str) {
+  was_replaced = @store.change(saved => {
+    if not saved.has_nothing_to_lose() { return false }
+    saved = fresh
+    true
+  })
+
+  if not was_replaced { return announce(say(:board_is_real), is_refusal: true) }
+  @history.clear()
+  report([news] + catch_up())
+}
+
+pub fn skip_ahead(minutes: u32) {
+  @store.change(saved => if saved.is_practice { saved.minutes_ahead += minutes })
+  news = catch_up()
+  report([say(:time_is(clock(@now)))] + news)
+}
+
 task keep_time {
   @heard = last_entry()
+  @now = present_minute()
   loop {
     keep_up()
     await sleep(1m - Duration.from_ms(Clock.now().ms() % 60_000))
   }
 }
+
+fn present_minute() -> Minute { minute_of(Clock.now()) + @store.value.minutes_ahead }
 
 fn keep_up() {
   news = catch_up()
@@ -102,7 +143,7 @@ fn keep_up() {
 
 // Brings the board up to the present minute, and returns whatever that brings.
 fn catch_up() -> List<Text> {
-  (before, minute) = (@now, minute_of(Clock.now()))
+  (before, minute) = (@now, present_minute())
   @now = minute
   var news = List<Text>()
 
@@ -118,8 +159,10 @@ fn catch_up() -> List<Text> {
 
 fn hear_other_tab() {
   @history.clear()
-  news = @diary.filter(entry => entry.number > @heard).map(it => event_text(it.event, it.at))
-  report(if news.is_empty() { [say(:changed_elsewhere)] } else { news })
+  unheard = @diary.filter(entry => entry.number > @heard)
+  var news = unheard.map(entry => event_text(entry.event, entry.at))
+  if not (1 <= news.size <= most_read_at_once) { news = [say(:changed_elsewhere)] }
+  report(news + catch_up())
   focus.hold()
 }
 

@@ -1,5 +1,6 @@
 // The screen that stays open all day.
 import ../state/desk
+import ../state/screens
 import ../words/labels { label }
 import ./cards { Cards }
 import ./command_button { CommandButton }
@@ -24,5 +25,23 @@ pub view BoardScreen() {
   <div class="floor">
     <div class="stack cards"><Cards/></div>
     <div class="side"><Queue/><Waits/></div>
+  </div>
+}
+
+pub view NoTeam() {
+  fn go_to_team() {
+    screens.show(:team)
+    Window.focus("add-therapist")
+  }
+
+  <div class="empty">
+    <h2>{label(:no_team_yet)}</h2>
+    <p>{label(:no_team_hint)}</p>
+    <div class="row">
+      <button class="primary" on.click={go_to_team()}>{label(:set_up_team)}</button>
+      if desk.can_practice {
+        <button on.click={desk.start_practice()}>{label(:back_to_practice)}</button>
+      }
+    </div>
   </div>
 }

@@ -120,6 +120,19 @@ pub table Label                            | text: Literal? {
   rest_hint                                | `Treatments under way and bookings already made keep their old rest.`
   request_is_turn                          | `A request by name uses a turn`
   save_house_rules                         | `Save house rules`
+
+  practice                                 | `Practice day`
+  practice_hint                            | `These people are made up, so try anything.`
+  skip_ahead(count: Int)                   | `Skip {count} minutes`
+  restart_practice                         | `Start it again`
+  use_own_team                             | `Use your own team`
+  begin_question                           | `Begin with your own team?`
+  begin_detail                             | `The practice team and its day are erased. Your board is kept in this browser only.`
+  begin_accept                             | `Begin`
+  no_team_hint                             | `Add each therapist, with the treatments that they give.`
+  set_up_team                              | `Set up the team`
+  back_to_practice                         | `Go back to practice`
+  unreadable                               | `The saved board couldn't be read, so this is a practice day. The saved text is kept in this browser.`
 }
 
 pub Label is translated

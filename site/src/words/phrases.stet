@@ -93,6 +93,11 @@ pub table Phrase                              | text: Literal? {
   redone(what: Text)                          | `Done again: {what}`
   nothing_to_undo                             | `There's nothing to undo.`
   nothing_to_redo                             | `There's nothing to redo.`
+
+  practice_begun                              | `A new practice day has begun.`
+  practice_ended                              | `The board is empty. Add your therapists, and then move their cards to Available.`
+  board_is_real                               | `This board is in real use, so it wasn't replaced.`
+  time_is(time: Text)                         | `It's {time}.`
 }
 
 pub Phrase is translated

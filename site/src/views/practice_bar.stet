@@ -1,0 +1,33 @@
+// Says that the board is only for practice, and leads on to a real one.
+import widgets/dialog
+import ../state/desk
+import ../state/screens
+import ../words/labels { label }
+
+const skipped_minutes = 10
+
+action ask_to_begin() {
+  skip if running
+
+  is_sure = await dialog.confirm(
+    label(:begin_question),
+    detail: label(:begin_detail),
+    accept: label(:begin_accept),
+    decline: label(:cancel),
+  )
+  if not is_sure { return }
+  desk.end_practice()
+  screens.show(:team)
+  Window.focus("add-therapist")
+}
+
+pub view PracticeBar() {
+  <aside class="practice" aria-label={label(:practice)}>
+    <p><b>{label(:practice)} ". "</b>{label(:practice_hint)}</p>
+    <button class="link" on.click={desk.skip_ahead(skipped_minutes)}>
+      {label(:skip_ahead(skipped_minutes))}
+    </button>
+    <button class="link" on.click={desk.start_practice()}>{label(:restart_practice)}</button>
+    <button class="link" on.click={ask_to_begin()}>{label(:use_own_team)}</button>
+  </aside>
+}
