@@ -45,7 +45,10 @@
 .panel h2 { margin: 0 0 0.4rem; font-size: 1.15rem; }
 .panel > p { margin: 0; }
 
-button { min-block-size: 2.5rem; }
+/* The caption stays at the top, and mustn't hide whatever has the focus. */
+html { scroll-padding-block: 9rem 1rem; }
+
+button, select, input:not([type="radio"], [type="checkbox"]) { min-block-size: 2.5rem; }
 [role="menuitem"]:focus-visible { outline-offset: -3px; }
 
 .screen { display: grid; grid-template-columns: minmax(0, 1fr); gap: 0.75rem; padding-block-start: 0.75rem; }

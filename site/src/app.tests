@@ -1,4 +1,4 @@
-import test_tabs { css, open_tab }
+import test_tabs { css, open_tab, role }
 import ./desk_helpers { card, lanes }
 
 with test_tabs
@@ -13,7 +13,16 @@ test "a first visit shows a shift that's under way" {
 test "a card tells a screen reader its lane, its place and its times" {
   tab = open_tab("/")
   expect tab.name_of(card("Dũng")) == "Dũng. Available. Place 2 in line. Booked at 9:45."
-  expect tab.name_of(card("Minh")) == "Minh. Resting. Place 5 in line. Until 9:05, 5 minutes left."
+  expect tab.name_of(card("Minh")) == "Minh. Resting. Place 5 in line. Until 9:05. 5 minutes left."
   expect tab.name_of(card("Lan"))
-    == "Lan. With a client. Place 4 in line. Body massage. Until 9:20, 20 minutes left."
+    == "Lan. With a client. Place 4 in line. Body massage until 9:20. 20 minutes left."
+}
+
+test "every screen fits a phone" {
+  tab = open_tab("/")
+  tab.resize(360, 740)
+  for screen in ["Board", "Bookings", "Paid minutes", "Diary", "Team"] {
+    tab.click(role(:tab, screen))
+    expect not tab.overflows_horizontally(css("html"))
+  }
 }

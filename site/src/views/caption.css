@@ -14,11 +14,17 @@
 }
 .caption.refused { background: #7a2416; }
 p { flex: 1 1 14rem; margin: 0; line-height: 1.3; overflow-wrap: anywhere; }
-.caption :global(button) { color: inherit; }
+.caption :global(button) { color: inherit; font-size: 1rem; }
 .caption :global(button:hover) { background: #ffffff26; }
 .caption :global(:focus-visible) { outline-color: var(--ink); }
 
-/* With enlarged text or a small window, a fixed caption would cover too much. */
-@media (height > 36em) and (width > 48em) {
+@media (width <= 48em) {
+  .caption { gap: 0 0.3rem; justify-content: end; padding: 0.5rem 0.7rem 0; font-size: 1rem; }
+  .caption > :global(svg) { display: none; }
+  p { flex-basis: 100%; }
+}
+
+/* With enlarged text or a short window, a caption that stayed in view would cover too much. */
+@media (height > 36em) {
   .caption { position: sticky; inset-block-start: 0.4rem; z-index: 2; }
 }

@@ -10,10 +10,11 @@
   background: var(--card);
   text-align: start;
   white-space: normal;
-  scroll-margin-block: 7rem 1rem;
 }
 .therapist:hover { border-color: var(--lane); }
 .therapist.next { border-color: var(--lane); box-shadow: inset 0 0 0 1px var(--lane); }
+.therapist.overdue { border-color: var(--lane); background: var(--warning-soft); }
+.overdue .detail + .detail { font-weight: 700; }
 
 .place {
   display: grid;

@@ -20,6 +20,7 @@ pub view Card(therapist: Therapist, is_tab_stop: Bool) {
     id="card-{therapist.id}"
     class="plain therapist"
     class.next={@is_next}
+    class.overdue={therapist.state is :with_client(current) and current.slot.end() <= desk.now}
     aria-label={summary(therapist, @place, desk.now)}
     aria-describedby="skills-{therapist.id}"
     aria-haspopup="menu"
@@ -65,18 +66,16 @@ fn summary(therapist: Therapist, place: Int, now: Minute) -> Text {
 fn details(therapist: Therapist, now: Minute) -> List<Text> {
   match therapist.state {
     :available | :away => []
-    :resting(until) => [time_left(until, now)]
+    :resting(until) => [label(:until(clock(until))), time_left(until, now)]
     :with_client(session) => {
-      [
-        capitalized(treatment_name(session.slot.order.treatment)),
-        time_left(session.slot.end(), now),
-      ]
+      (treatment, end) = (treatment_name(session.slot.order.treatment), session.slot.end())
+      [capitalized(label(:treatment_until(treatment, clock(end)))), time_left(end, now)]
     }
   }
 }
 
 fn time_left(end: Minute, now: Minute) -> Text {
-  label(if now < end { :until(clock(end), end - now) } else { :time_is_up(now - end) })
+  label(if now < end { :minutes_left(end - now) } else { :time_is_up(now - end) })
 }
 
 fn booking_text(therapist: Therapist, now: Minute) -> Text? {

@@ -19,4 +19,5 @@ ul { display: grid; gap: 0.6rem; margin: 0; padding: 0; list-style: none; }
 li { margin: 0; }
 .vacant { margin: 0.2rem; color: var(--muted-foreground); }
 .hint { margin: 0; color: var(--muted-foreground); font-size: 0.9rem; }
-.key { display: flex; gap: 0.3rem; align-items: center; margin-inline-start: auto; color: var(--muted-foreground); font-size: 0.85rem; font-weight: 400; }
+.key kbd { margin-inline-start: 0.3rem; border: 1px solid; background: none; box-shadow: none; }
+.key { margin-inline-start: auto; color: var(--muted-foreground); font-size: 0.85rem; font-weight: 400; }

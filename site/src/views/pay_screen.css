@@ -1,3 +1,4 @@
-.paid { display: flex; gap: 0.6rem; align-items: center; min-inline-size: min(24rem, 35vw); }
-b { min-inline-size: 3ch; text-align: end; font-variant-numeric: tabular-nums; }
-.bar { block-size: 0.9rem; border-radius: 0 0.3rem 0.3rem 0; background: var(--lane-available); }
+.paid { display: flex; gap: 0.6rem; align-items: center; min-inline-size: min(30rem, 35vw); }
+b { min-inline-size: 4ch; text-align: end; font-variant-numeric: tabular-nums; }
+.track { flex: 1; border-radius: 0.3rem; background: var(--secondary); }
+.bar { display: block; block-size: 0.9rem; border-radius: inherit; background: var(--lane-available); }

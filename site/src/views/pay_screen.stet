@@ -65,8 +65,10 @@ pub view PayScreen() {
     view cell(row, field) {
       if field == "paid" {
         <span class="paid">
+          <span class="track">
+            <span class="bar" style.width="{row.paid * 100 / max(@most, 1)}%"></span>
+          </span>
           <b>"{row.paid}"</b>
-          <span class="bar" style.width="{row.paid * 80 / max(@most, 1)}%"></span>
         </span>
       } else {
         "{@table.cell_text(row, field)}"

@@ -1,4 +1,5 @@
 // The clients who are waiting, in the order that they came.
+import icons { Icon }
 import ../rules/forecast { expected_starts }
 import ../state/desk
 import ../state/moves
@@ -29,8 +30,12 @@ pub view Queue() {
               if client.asked_for is some(person) { {label(:asked_for(desk.name_of(person.id)))} }
               <div class="muted">{start_text(@starts.get(client.ticket), desk.now)}</div>
             </div>
-            <button aria-label={label(:remove_named(name))} on.click={remove(client.ticket)}>
-              {label(:remove)}
+            <button
+              class="icon"
+              aria-label={label(:remove_named(name))}
+              on.click={remove(client.ticket)}
+            >
+              <Icon name={icons.x}/>
             </button>
           </li>
         }

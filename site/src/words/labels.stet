@@ -12,7 +12,9 @@ pub table Label                            | text: Literal? {
   nobody                                   | `Nobody`
   place(number: Int)                       | `Place {number} in line`
   next_turn                                | `Next turn`
-  until(time: Text, left: Int)             | `Until {time}, {left, plural, one {# minute} other {# minutes}} left`
+  until(time: Text)                        | `Until {time}`
+  treatment_until(treatment: Text, time: Text) | `{treatment} until {time}`
+  minutes_left(count: Int)                 | `{count, plural, one {# minute} other {# minutes}} left`
   time_is_up(over: Int)                    | `{over, plural, =0 {Time is up} one {# minute over} other {# minutes over}}`
   booked_at(time: Text)                    | `Booked at {time}`
 
