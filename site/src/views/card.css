@@ -10,6 +10,7 @@
   background: var(--card);
   text-align: start;
   white-space: normal;
+  user-select: none;
 }
 .therapist:hover { border-color: var(--lane); }
 .therapist.next { border-color: var(--lane); box-shadow: inset 0 0 0 1px var(--lane); }

@@ -21,3 +21,19 @@ li { margin: 0; }
 .hint { margin: 0; color: var(--muted-foreground); font-size: 0.9rem; }
 .key kbd { margin-inline-start: 0.3rem; border: 1px solid; background: none; box-shadow: none; }
 .key { margin-inline-start: auto; color: var(--muted-foreground); font-size: 0.85rem; font-weight: 400; }
+
+.lane.target { outline: 3px dashed var(--lane); outline-offset: -3px; }
+.held { opacity: 0.45; }
+.ghost-card {
+  position: fixed;
+  z-index: 3;
+  margin: 0;
+  padding: 0.5rem 1.1rem;
+  border-radius: var(--radius);
+  background: var(--foreground);
+  color: var(--background);
+  font-size: 1.35rem;
+  font-weight: 700;
+  translate: -50% -110%;
+  pointer-events: none;
+}

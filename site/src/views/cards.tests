@@ -99,3 +99,25 @@ test "a move outlasts a reload, and is announced in another tab" {
   tab.reload()
   expect lanes(tab) == "Dũng Tuấn | Lan Hoa | Minh | Mai Thảo"
 }
+
+test "a dragged card goes by the same rules" {
+  tab = open_tab("/")
+  tab.drag(card("Lan"), css("#lane-away"))
+  expect heard(tab) == "Lan is with a client. Finish first, with key 3."
+  tab.drag(card("Lan"), css("#lane-resting"))
+  expect heard(tab).starts_with("Lan finished") and tab.is_focused(card("Lan"))
+  expect not tab.is_visible(css("[role=menu]"))
+}
+
+test "a drag that's given up, or dropped nowhere, changes nothing" {
+  tab = open_tab("/")
+  tab.point_at(card("Mai"), 40.0, 20.0)
+  tab.pointer_down()
+  tab.point_at(css("#lane-away"), 50.0, 200.0)
+  expect tab.texts(css(".ghost-card")) == ["Mai"] and tab.is_visible(css("#lane-away.target"))
+  tab.press("escape")
+  tab.pointer_up()
+  tab.drag(card("Mai"), css("h1"))
+  expect not tab.is_visible(css(".ghost-card"))
+  expect lanes(tab) == "Mai Dũng Tuấn | Lan Hoa | Minh | Thảo"
+}
