@@ -7,6 +7,7 @@ import ./state/commands
 import ./state/desk
 import ./state/screens { Screen }
 import ./state/sheets
+import ./state/voice { BrowserSpeaker, Speaker }
 import ./views/board_screen { BoardScreen, NoTeam }
 import ./views/booking_form { BookingForm }
 import ./views/bookings_screen { BookingsScreen }
@@ -20,6 +21,8 @@ import ./views/team_screen { TeamScreen }
 import ./views/therapist_form { TherapistForm }
 import ./views/walk_in_form { WalkInForm }
 import ./words/labels
+
+with Speaker = BrowserSpeaker {}
 
 const config = site.Config { base: "./" }
 

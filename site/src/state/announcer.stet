@@ -1,5 +1,6 @@
 // Everything that the board says goes through here, both to the caption and to a screen reader.
 import ../words/labels { label }
+import ./voice
 
 // A screen reader drops what's announced just as a dialog closes or the focus moves.
 const settling_time = 150ms
@@ -29,4 +30,5 @@ action read_aloud(line: Line) {
   await sleep(settling_time)
   if @read_out.size >= lines_kept { _ = @read_out.remove(0) }
   @read_out.push(line)
+  voice.speak(line.text)
 }

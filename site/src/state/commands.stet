@@ -9,6 +9,7 @@ import ./desk
 import ./focus
 import ./moves
 import ./sheets
+import ./voice
 
 // W is left alone, since the usual way of typing Vietnamese turns it into ư.
 pub table Command | title: Label   | keys: Str {
@@ -24,6 +25,7 @@ pub table Command | title: Label   | keys: Str {
   undo            | :undo          | "mod+z"
   redo            | :redo          | "mod+shift+z"
   cards           | :go_to_cards   | "c"
+  voice | :voice | "v"
   palette         | :find_command  | "mod+k"
   help            | :help          | "?"
 }
@@ -49,6 +51,7 @@ pub fn run(command: Command) {
     :undo => desk.undo()
     :redo => desk.redo()
     :cards => if moves.first_stop is some(id) { focus.go_to_card(id) }
+    :voice => toggle_voice()
     :palette => sheets.open(:palette)
     :help => sheets.open(:help)
   }
@@ -58,4 +61,9 @@ pub fn explain_skip(id: Int?) {
   therapist =
     desk.board.line.first_where(it => id == it.id) else return announce(say(:choose_a_card))
   announce(answers.why_skipped(desk.diary, therapist.person(), desk.now))
+}
+
+fn toggle_voice() {
+  voice.toggle()
+  announce(say(if voice.is_on { :voice_on } else { :voice_off }))
 }

@@ -1,5 +1,6 @@
 import icons { Icon }
 import ../state/desk
+import ../state/voice
 import ../words/labels { label }
 import ../words/times { clock }
 import ./command_button { CommandButton }
@@ -10,6 +11,7 @@ pub view Masthead() {
     <h1>{label(:title)}</h1>
     <p class="muted wide-only">{label(:tagline)}</p>
     <p class="clock">{clock(desk.now)}</p>
+    <CommandButton command={:voice} class="ghost" aria-pressed={voice.is_on}/>
     <CommandButton command={:help} class="ghost"/>
   </header>
 }

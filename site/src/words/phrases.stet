@@ -98,6 +98,8 @@ pub table Phrase                              | text: Literal? {
   practice_ended                              | `The board is empty. Add your therapists, and then move their cards to Available.`
   board_is_real                               | `This board is in real use, so it wasn't replaced.`
   time_is(time: Text)                         | `It's {time}.`
+  voice_on | `Speaking aloud is on.`
+  voice_off | `Speaking aloud is off.`
 }
 
 pub Phrase is translated
