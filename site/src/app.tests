@@ -13,9 +13,12 @@ test "a first visit shows a shift that's under way" {
 test "a card tells a screen reader its lane, its place and its times" {
   tab = open_tab("/")
   expect tab.name_of(card("Dũng")) == "Dũng. Available. Place 2 in line. Booked at 9:45."
-  expect tab.name_of(card("Minh")) == "Minh. Resting. Place 5 in line. Until 9:05. 5 minutes left."
-  expect tab.name_of(card("Lan"))
-    == "Lan. With a client. Place 4 in line. Body massage until 9:20. 20 minutes left."
+  expect tab.name_of(card("Minh")) == "Minh. Resting. Place 5 in line. Until 9:05."
+  expect tab.name_of(card("Lan")) == "Lan. With a client. Place 4 in line. Body massage until 9:20."
+  expect tab.texts(css(".countdown")) == ["20 minutes left", "78 minutes left", "5 minutes left"]
+  (bar, track) =
+    (tab.bounding_boxes(css(".progress > span"))[0], tab.bounding_boxes(css(".progress"))[0])
+  expect (bar.width / track.width - 40.0 / 60.0).abs() < 0.01
 }
 
 test "every screen fits a phone" {

@@ -102,7 +102,8 @@ pub fn Board.tick(edit self, now: Minute) -> List<Event> {
   var events = List<Event>()
   for edit therapist in @line {
     if therapist.wake(now) { events.push(:rest_ended(therapist.person())) }
-    if therapist.drop_missed_booking(now) is some(booking) {
+    loop {
+      booking = therapist.drop_missed_booking(now) else break
       events.push(:booking_missed(therapist.person(), booking))
     }
   }

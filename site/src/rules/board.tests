@@ -134,3 +134,13 @@ test "no two therapists have the same name" {
   _ = board.apply(:put_in_line(lan, 1), 0)
   expect names(board) == "Minh LAN Hoa"
 }
+
+test "every booking that was missed while the page was closed is dropped at once" {
+  var board = team()
+  for hour in [15, 10, 12] {
+    _ = board.apply(:book(lan, "Mr Nam", body(60), at(hour, 0)), at(9, 0))
+  }
+
+  expect board.tick(at(33, 0)).size == 3
+  expect taker(edit board, :walk_in("", body(60), none), at(33, 0)) == "Lan"
+}

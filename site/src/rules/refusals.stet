@@ -20,6 +20,7 @@ pub type Refusal =
   | has_no_client
   | no_booking_due
   | in_the_past
+  | too_far_ahead
   | busy(until: Minute)
   | nobody_can_start
   | not_offered

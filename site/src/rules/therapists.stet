@@ -6,6 +6,9 @@ import ./treatments { Minute, Rest, Slot, Treatment }
 // How long before a booking's time its client can be taken in.
 pub const early_minutes = 30
 
+// A booking that's over a year away is a slip in typing the date.
+const max_minutes_ahead = 366 * 24 * 60
+
 pub data Person is Json { id: Int, name: Text }
 pub data Booking is Json { key id: Int, client: Text, slot: Slot }
 
@@ -192,6 +195,7 @@ pub fn Therapist.book(edit self, booking: Booking, now: Minute) {
   slot = booking.slot
   if not @skills.has(slot.order.treatment) { fail Refusal.blocked(:lacks_skill) }
   if slot.start < now { fail Refusal.in_the_past }
+  if slot.start > now + max_minutes_ahead { fail Refusal.too_far_ahead }
   if slot.start < @rested_by(now) { fail Refusal.busy(@rested_by(now)) }
   if @booking_across(slot) is some(other) { fail Refusal.blocked(:booked(other.slot.start)) }
   @bookings.push(booking)

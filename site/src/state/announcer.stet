@@ -1,5 +1,6 @@
 // Everything that the board says goes through here, both to the caption and to a screen reader.
 import ../words/labels { label }
+import ./sheets
 import ./voice
 
 // A screen reader drops what's announced just as a dialog closes or the focus moves.
@@ -27,6 +28,8 @@ pub fn repeat() {
 action read_aloud(line: Line) {
   queue if running
 
+  // The palette is the one dialog with no live region of its own.
+  await until sheets.shown is not some(:palette)
   await sleep(settling_time)
   if @read_out.size >= lines_kept { _ = @read_out.remove(0) }
   @read_out.push(line)

@@ -25,7 +25,7 @@ pub table Command | title: Label   | keys: Str {
   undo            | :undo          | "mod+z"
   redo            | :redo          | "mod+shift+z"
   cards           | :go_to_cards   | "c"
-  voice | :voice | "v"
+  voice           | :voice         | "v"
   palette         | :find_command  | "mod+k"
   help            | :help          | "?"
 }

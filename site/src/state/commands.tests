@@ -1,4 +1,4 @@
-import test_tabs { css, open_tab, role }
+import test_tabs { css, open_tab, role, wait }
 import ../desk_helpers { card, heard }
 
 with test_tabs
@@ -78,4 +78,13 @@ test "a letter that's typed in a card's menu or a form isn't a command" {
   tab.press("n")
   tab.press("y")
   expect tab.has_text(css("#caption"), "Every change is announced here.")
+}
+
+test "news that comes while the palette is open is read when it closes" {
+  tab = open_tab("/")
+  tab.press("ctrl+k")
+  wait(6m)
+  expect tab.count(css(".page > [aria-live] p")) == 0
+  tab.press("escape")
+  expect heard(tab).starts_with("Minh has rested")
 }

@@ -77,3 +77,15 @@ test "times are those of the device, and a card's own therapist is offered" {
   expect heard(tab) == "Tuấn is booked for Ms Thu at 16:30: body massage, 60 minutes."
   expect tab.is_focused(card("Tuấn"))
 }
+
+test "a slip in the year is caught" {
+  tab = open_tab("/")
+  book(tab, "Ms Thu", "Lan", "23:59", day: "9999-12-31")
+  expect heard(tab) == "That's over a year away. Check the date."
+  book(tab, "Ms Thu", "Lan", "12:00", day: "1027-03-01")
+  expect heard(tab) == "Give a day and a time that are still to come."
+
+  // The field itself turns down a year of under four digits.
+  book(tab, "Ms Thu", "Lan", "12:00", day: "0027-03-01")
+  expect tab.count(css("dialog input:invalid")) == 1
+}

@@ -15,7 +15,7 @@
 .therapist:hover { border-color: var(--lane); }
 .therapist.next { border-color: var(--lane); box-shadow: inset 0 0 0 1px var(--lane); }
 .therapist.overdue { border-color: var(--lane); background: var(--warning-soft); }
-.overdue .detail + .detail { font-weight: 700; }
+.overdue .countdown { font-weight: 700; }
 
 .place {
   display: grid;

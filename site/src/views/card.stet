@@ -20,7 +20,7 @@ pub view Card(therapist: Therapist, is_tab_stop: Bool) {
     id="card-{therapist.id}"
     class="plain therapist"
     class.next={@is_next}
-    class.overdue={therapist.state is :with_client(current) and current.slot.end() <= desk.now}
+    class.overdue={is_overdue(therapist, desk.now)}
     aria-label={summary(therapist, @place, desk.now)}
     aria-describedby="skills-{therapist.id}"
     aria-haspopup="menu"
@@ -33,7 +33,8 @@ pub view Card(therapist: Therapist, is_tab_stop: Bool) {
     <span class="place">"{@place}"</span>
     <span class="name">{therapist.name}</span>
     if @is_next { <span class="flag">{label(:next_turn)}</span> }
-    for line in details(therapist, desk.now) { <span class="detail">{line}</span> }
+    if activity(therapist) is some(text) { <span class="detail">{text}</span> }
+    if countdown(therapist, desk.now) is some(text) { <span class="detail countdown">{text}</span> }
     if therapist.state is :with_client(session) {
       <span class="progress">
         <span style.width="{percent_done(session.slot, desk.now)}%"></span>
@@ -51,31 +52,43 @@ pub view Card(therapist: Therapist, is_tab_stop: Bool) {
   }
 }
 
-// What a screen reader says for the card.
+// What a screen reader says for the card. It leaves out the countdown, since a name that changed
+// every minute would be read again every minute.
 fn summary(therapist: Therapist, place: Int, now: Minute) -> Text {
-  var parts: List<Text> = [
+  parts: List<Text?> = [
     therapist.name,
     label(lane_of(therapist.state).title),
     label(:place(place)),
+    activity(therapist),
+    if is_overdue(therapist, now) { label(:time_is_up(0)) } else { none },
+    booking_text(therapist, now),
   ]
-  parts.append(details(therapist, now))
-  if booking_text(therapist, now) is some(text) { parts.push(text) }
-  parts.join(". ") + "."
+  parts.filter_map(part => part).join(". ") + "."
 }
 
-fn details(therapist: Therapist, now: Minute) -> List<Text> {
+fn activity(therapist: Therapist) -> Text? {
   match therapist.state {
-    :available | :away => []
-    :resting(until) => [label(:until(clock(until))), time_left(until, now)]
+    :available | :away => none
+    :resting(until) => label(:until(clock(until)))
     :with_client(session) => {
-      (treatment, end) = (treatment_name(session.slot.order.treatment), session.slot.end())
-      [capitalized(label(:treatment_until(treatment, clock(end)))), time_left(end, now)]
+      treatment = treatment_name(session.slot.order.treatment)
+      capitalized(label(:treatment_until(treatment, clock(session.slot.end()))))
     }
   }
 }
 
-fn time_left(end: Minute, now: Minute) -> Text {
+fn countdown(therapist: Therapist, now: Minute) -> Text? {
+  end = match therapist.state {
+    :available | :away => return none
+    :resting(until) => until
+    :with_client(session) => session.slot.end()
+  }
+
   label(if now < end { :minutes_left(end - now) } else { :time_is_up(now - end) })
+}
+
+fn is_overdue(therapist: Therapist, now: Minute) -> Bool {
+  therapist.state is :with_client(session) and session.slot.end() <= now
 }
 
 fn booking_text(therapist: Therapist, now: Minute) -> Text? {

@@ -86,9 +86,11 @@ test "the board says when time is up, when a booking is due, and when it's misse
   expect heard(tab).starts_with("Time is up for Lan's client.")
   wait(25m)
   expect heard(tab).starts_with("Dũng's booking for Chị Hạnh is due.")
-  expect tab.name_of(card("Lan")).ends_with("25 minutes over.")
+  expect tab.name_of(card("Lan")).ends_with("Time is up.")
+  expect tab.texts(css(".overdue .countdown")) == ["25 minutes over"]
   wait(60m)
-  expect heard(tab).starts_with("Chị Hạnh didn't come at 9:45. Dũng is no longer held.")
+  expect heard(tab)
+    .starts_with("The booking for Chị Hạnh at 9:45 was never begun. Dũng is no longer held.")
 }
 
 test "a move outlasts a reload, and is announced in another tab" {

@@ -53,3 +53,16 @@ test "a turn that's taken from another screen goes to its card" {
   tab.press("enter")
   expect tab.is_focused(card("Tuấn"))
 }
+
+test "a half-typed day leaves today showing, and a far one has no minutes" {
+  tab = open_blank_tab()
+  tab.set_time_zone("Asia/Ho_Chi_Minh")
+  tab.visit("/")
+  tab.click(role(:tab, "Paid minutes"))
+  tab.type("Day", "0202-03-01")
+  expect tab.texts(css("h2")) == ["240 paid minutes on March 1, 2027"]
+  for day in ["1000-01-01", "9999-12-31"] {
+    tab.type("Day", day)
+    expect tab.texts(css("h2"))[0].starts_with("0 paid minutes")
+  }
+}

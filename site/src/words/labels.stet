@@ -135,7 +135,7 @@ pub table Label                            | text: Literal? {
   set_up_team                              | `Set up the team`
   back_to_practice                         | `Go back to practice`
   unreadable                               | `The saved board couldn't be read, so this is a practice day. The saved text is kept in this browser.`
-  voice | `Speak aloud`
+  voice                                    | `Speak aloud`
 }
 
 pub Label is translated

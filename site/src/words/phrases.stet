@@ -28,7 +28,7 @@ pub table Phrase                              | text: Literal? {
   booked(name: Text, client: Text, time: Text, order: Text) | `{name} is booked for {client} at {time}: {order}.`
   booking_begun(name: Text, client: Text, order: Text, time: Text) | `{name} takes {client}, who booked: {order}, until {time}.`
   booking_canceled(name: Text, client: Text, time: Text) | `{name}'s booking for {client} at {time} is canceled.`
-  booking_missed(name: Text, client: Text, time: Text) | `{client} didn't come at {time}. {name} is no longer held.`
+  booking_missed(name: Text, client: Text, time: Text) | `The booking for {client} at {time} was never begun. {name} is no longer held.`
   joined(name: Text)                          | `{name} joined the team, last in line, and is away for now.`
   revised(name: Text)                         | `{name}'s details are saved.`
   left_team(name: Text)                       | `{name} has left the team.`
@@ -50,6 +50,7 @@ pub table Phrase                              | text: Literal? {
   has_no_client(name: Text)                   | `{name} has no client.`
   no_booking_due(name: Text)                  | `{name} has no booking due.`
   in_the_past                                 | `That time has already passed.`
+  too_far_ahead                               | `That's over a year away. Check the date.`
   busy(name: Text, time: Text)                | `{name} won't be free and rested until {time}.`
   nobody_can_start                            | `No waiting client can start yet.`
   not_offered                                 | `Nobody on the team gives that treatment.`
@@ -98,8 +99,8 @@ pub table Phrase                              | text: Literal? {
   practice_ended                              | `The board is empty. Add your therapists, and then move their cards to Available.`
   board_is_real                               | `This board is in real use, so it wasn't replaced.`
   time_is(time: Text)                         | `It's {time}.`
-  voice_on | `Speaking aloud is on.`
-  voice_off | `Speaking aloud is off.`
+  voice_on                                    | `Speaking aloud is on.`
+  voice_off                                   | `Speaking aloud is off.`
 }
 
 pub Phrase is translated

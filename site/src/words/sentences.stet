@@ -143,6 +143,7 @@ pub fn refusal_text(refusal: Refusal, name: Str, now: Minute) -> Text {
     :has_no_client => :has_no_client(name)
     :no_booking_due => :no_booking_due(name)
     :in_the_past => :in_the_past
+    :too_far_ahead => :too_far_ahead
     :busy(until) => :busy(name, clock(until))
     :nobody_can_start => :nobody_can_start
     :not_offered => :not_offered
