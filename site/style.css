@@ -7,11 +7,22 @@
 :root {
   --font-size: 1rem;
   --radius: 0.6rem;
-  --muted-foreground: light-dark(#4f4a44, #c4beb6);
-  --lane-available: light-dark(#0b6b57, #6fdcbd);
-  --lane-with-client: light-dark(#9a3f0b, #ffb27d);
-  --lane-resting: light-dark(#3b4aa8, #aab6ff);
-  --lane-away: light-dark(#57534e, #bdb7b0);
+  --muted-foreground: color-mix(in srgb, var(--foreground) 78%, var(--background));
+  --caption: #12352e;
+  --lane-available: #0b6b57;
+  --lane-with-client: #9a3f0b;
+  --lane-resting: #3b4aa8;
+  --lane-away: #57534e;
+}
+
+@media screen and (prefers-color-scheme: dark) {
+  :root {
+    --caption: #17463c;
+    --lane-available: #6fdcbd;
+    --lane-with-client: #ffb27d;
+    --lane-resting: #aab6ff;
+    --lane-away: #bdb7b0;
+  }
 }
 
 :focus-visible { outline: 3px solid var(--foreground); outline-offset: 2px; }

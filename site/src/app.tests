@@ -1,5 +1,5 @@
 import test_tabs { css, open_tab, role }
-import ./desk_helpers { card, lanes }
+import ./desk_helpers { card, heard, lanes }
 
 with test_tabs
 
@@ -28,4 +28,17 @@ test "every screen fits a phone" {
     tab.click(role(:tab, screen))
     expect not tab.overflows_horizontally(css("html"))
   }
+}
+
+test "the same board can be worked in Vietnamese" {
+  tab = open_tab("/")
+  tab.press_in(card("Mai"), "4")
+  tab.click("Tiếng Việt")
+  expect tab.attribute(css("html"), "lang") == "vi"
+  for key in ["n", "enter"] { tab.press(key) }
+  expect heard(tab)
+    == "Tuấn nhận khách số 8: xoa bóp toàn thân, 60 phút, đến 10:00. "
+      + "Bỏ qua nhưng vẫn giữ chỗ: Mai, Dũng, Thảo, Lan và Minh."
+  tab.click("English")
+  expect tab.name_of(card("Mai")) == "Mai. Away. Place 1 in line."
 }

@@ -8,7 +8,7 @@
   padding: 0.5rem 1rem;
   border: 1px solid transparent;
   border-radius: var(--radius);
-  background: light-dark(#12352e, #17463c);
+  background: var(--caption);
   color: var(--ink);
   font-size: 1.2rem;
 }

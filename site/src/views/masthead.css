@@ -1,4 +1,5 @@
 header { display: flex; flex-wrap: wrap; gap: 0.4rem 0.7rem; align-items: center; }
+a { min-block-size: 2.5rem; }
 h1, p { margin: 0; }
 h1 { font-size: 1.5rem; }
 .mark {

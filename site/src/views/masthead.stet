@@ -1,4 +1,5 @@
 import icons { Icon }
+import locale
 import ../state/desk
 import ../state/voice
 import ../words/labels { label }
@@ -13,5 +14,16 @@ pub view Masthead() {
     <p class="clock">{clock(desk.now)}</p>
     <CommandButton command={:voice} class="ghost" aria-pressed={voice.is_on}/>
     <CommandButton command={:help} class="ghost"/>
+    <OtherLanguage/>
   </header>
+}
+
+// The build makes a document for each language. A plain host goes by the file's name, and Stet's
+// own server by the query.
+view OtherLanguage() {
+  if locale.language().starts_with("vi") {
+    <a class="button ghost" href="index.html?lang=en" lang="en">"English"</a>
+  } else {
+    <a class="button ghost" href="index.vi.html?lang=vi" lang="vi">"Tiếng Việt"</a>
+  }
 }

@@ -4,12 +4,20 @@ import messages
 pub table Label                            | text: Literal? {
   title                                    | `Fair Turns`
   tagline                                  | `The front desk's turn board`
+  voice                                    | `Speak aloud`
+  screens                                  | `Screens`
+  board                                    | `Board`
+  latest                                   | `Latest announcement`
+  welcome                                  | `Every change is announced here. Press N for a walk-in, or ? for all the keys.`
+
+  // The lanes and the cards.
   available                                | `Available`
   with_client                              | `With a client`
   resting                                  | `Resting`
   away                                     | `Away`
   cards                                    | `Therapists`
   nobody                                   | `Nobody`
+  key                                      | `key`
   place(number: Int)                       | `Place {number} in line`
   next_turn                                | `Next turn`
   until(time: Text)                        | `Until {time}`
@@ -17,9 +25,6 @@ pub table Label                            | text: Literal? {
   minutes_left(count: Int)                 | `{count, plural, one {# minute} other {# minutes}} left`
   time_is_up(over: Int)                    | `{over, plural, =0 {Time is up} one {# minute over} other {# minutes over}}`
   booked_at(time: Text)                    | `Booked at {time}`
-
-  latest                                   | `Latest announcement`
-  welcome                                  | `Every change is announced here. Press N for a walk-in, or ? for all the keys.`
   card_keys                                | `Arrows go between cards. 1 to 4 move a card to that lane, and Enter opens its menu.`
   take_client                              | `Take a client`
   take_break                               | `Take a break`
@@ -28,7 +33,9 @@ pub table Label                            | text: Literal? {
   end_rest                                 | `End the rest`
   finish                                   | `Finish, and rest`
   cut_short                                | `Client left early: pay the minutes worked`
+  client_asks_for(name: Text)              | `A client asks for {name}`
 
+  // Walk-ins and the queue.
   new_walk_in                              | `New walk-in`
   start_client                             | `Start a waiting client`
   treatment                                | `Treatment`
@@ -43,9 +50,8 @@ pub table Label                            | text: Literal? {
   asked_for(name: Text)                    | `Asked for {name}.`
   remove                                   | `Remove`
   remove_named(name: Text)                 | `Remove {name}`
-  client_asks_for(name: Text)              | `A client asks for {name}`
-  key                                      | `key`
 
+  // Questions and commands.
   ask                                      | `Ask the board`
   whose_turn                               | `Whose turn?`
   why                                      | `Why skipped?`
@@ -53,6 +59,8 @@ pub table Label                            | text: Literal? {
   why_named(name: Text)                    | `Why was {name} skipped?`
   expected_wait                            | `Expected wait`
   repeat                                   | `Say again`
+  undo                                     | `Undo`
+  redo                                     | `Redo`
   go_to_cards                              | `Go to the cards`
   find_command                             | `Find a command`
   waits_heading(length: Int)               | `Wait for a {length}-minute treatment`
@@ -60,6 +68,7 @@ pub table Label                            | text: Literal? {
   minutes_with(count: Int, name: Text)     | `{count} min, {name}`
   nobody_here                              | `Nobody here`
 
+  // The help.
   help                                     | `Keys and rules`
   close                                    | `Close`
   keys_heading                             | `Keys`
@@ -71,8 +80,7 @@ pub table Label                            | text: Literal? {
   rule_requests                            | `A booking doesn't use a turn. Nor does a client who asks for someone by name, unless the house rules say so.`
   rule_pay                                 | `A finished treatment pays the minutes that were sold. If the client leaves early, it pays the minutes worked.`
 
-  screens                                  | `Screens`
-  board                                    | `Board`
+  // Paid minutes.
   paid_minutes                             | `Paid minutes`
   hear_paid                                | `Today's minutes`
   paid_on(count: Int, day: Text)           | `{count, plural, one {# paid minute} other {# paid minutes}} on {day}`
@@ -85,6 +93,7 @@ pub table Label                            | text: Literal? {
   download                                 | `Download as a spreadsheet`
   no_team_yet                              | `There's nobody on the team yet.`
 
+  // Bookings.
   bookings                                 | `Bookings`
   bookings_hint                            | `When a booked client comes, move their therapist's card to With a client.`
   new_booking                              | `New booking`
@@ -99,13 +108,13 @@ pub table Label                            | text: Literal? {
   needs_client_name                        | `Give the client's name.`
   needs_time                               | `Give a day and a time that are still to come.`
 
-  undo                                     | `Undo`
-  redo                                     | `Redo`
+  // The diary.
   diary                                    | `Diary`
   diary_hint                               | `Every change, newest first, with the reason for each skip.`
   empty_diary                              | `Nothing has happened yet.`
   show_earlier                             | `Show earlier`
 
+  // The team and its house rules.
   team                                     | `Team`
   team_hint                                | `In the order of their turns. Move someone by their handle, as for a morning draw. The diary records it.`
   turn_order                               | `Order of turns`
@@ -123,6 +132,7 @@ pub table Label                            | text: Literal? {
   request_is_turn                          | `A request by name uses a turn`
   save_house_rules                         | `Save house rules`
 
+  // The practice day, and a new board.
   practice                                 | `Practice day`
   practice_hint                            | `These people are made up, so try anything.`
   skip_ahead(count: Int)                   | `Skip {count} minutes`
@@ -135,7 +145,6 @@ pub table Label                            | text: Literal? {
   set_up_team                              | `Set up the team`
   back_to_practice                         | `Go back to practice`
   unreadable                               | `The saved board couldn't be read, so this is a practice day. The saved text is kept in this browser.`
-  voice                                    | `Speak aloud`
 }
 
 pub Label is translated

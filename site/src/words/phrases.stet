@@ -13,6 +13,7 @@ pub table Phrase                              | text: Literal? {
   ticket(number: Int)                         | `client {number}`
   time_on_day(time: Text, day: Text)          | `{time} on {day}`
 
+  // What has just happened.
   takes(name: Text, client: Text, order: Text, time: Text) | `{name} takes {client}: {order}, until {time}.`
   passed_over(names: Text)                    | `Passed over, keeping their place: {names}.`
   request_keeps_place                         | `Asked for by name, so no turn is used.`
@@ -36,6 +37,7 @@ pub table Phrase                              | text: Literal? {
   house_counts_requests(rest: Int)            | `House rules: {rest} minutes of rest, and a request by name uses a turn.`
   house_spares_requests(rest: Int)            | `House rules: {rest} minutes of rest, and a request by name uses no turn.`
 
+  // Why someone was passed over.
   was_not_asked_for(name: Text)               | `{name} wasn't the one asked for.`
   lacks_skill(name: Text)                     | `{name} doesn't give that treatment.`
   was_away(name: Text)                        | `{name} was away.`
@@ -43,6 +45,7 @@ pub table Phrase                              | text: Literal? {
   was_resting(name: Text, time: Text)         | `{name} was resting until {time}.`
   was_booked(name: Text, time: Text)          | `{name} couldn't finish and rest before a booking at {time}.`
 
+  // Why a change was refused.
   must_finish(name: Text)                     | `{name} is with a client. Finish first, with key 3.`
   must_rest(name: Text, time: Text)           | `{name} has to rest until {time}.`
   clashes(name: Text, time: Text)             | `{name} has a booking at {time}, and needs a rest between clients.`
@@ -59,15 +62,16 @@ pub table Phrase                              | text: Literal? {
   is_asked_for(name: Text)                    | `A waiting client has asked for {name}.`
   gone                                        | `That's no longer on the board.`
 
+  // What is due, or expected.
   time_is_up(name: Text)                      | `Time is up for {name}'s client.`
   booking_due(name: Text, client: Text)       | `{name}'s booking for {client} is due.`
-  changed_elsewhere                           | `The board was changed in another tab.`
-
   can_start_now(name: Text)                   | `{name} can start now.`
   expected_wait(count: Int, name: Text, time: Text) | `About {count, plural, one {# minute} other {# minutes}}, with {name} at {time}.`
   no_estimate                                 | `Nobody who is here can take them.`
   ready(client: Text, name: Text)             | `{client} can start with {name}. Press S.`
+  delayed(client: Text, booked: Text, time: Text) | `The booking for {client} at {booked} has to wait until {time}.`
 
+  // Answers to questions.
   no_team                                     | `There's nobody on the team yet.`
   next_turn(name: Text)                       | `{name} has the next turn.`
   none_available                              | `Nobody is available.`
@@ -88,13 +92,13 @@ pub table Phrase                              | text: Literal? {
   nobody_for(treatment: Text)                 | `{treatment}, nobody here.`
   nothing_paid                                | `No minutes have been paid today.`
   paid_today(each: Text, total: Int)          | `Paid minutes today: {each}. In all, {total}.`
-  delayed(client: Text, booked: Text, time: Text) | `The booking for {client} at {booked} has to wait until {time}.`
 
+  // About the page itself.
   undone(what: Text)                          | `Undone: {what}`
   redone(what: Text)                          | `Done again: {what}`
   nothing_to_undo                             | `There's nothing to undo.`
   nothing_to_redo                             | `There's nothing to redo.`
-
+  changed_elsewhere                           | `The board was changed in another tab.`
   practice_begun                              | `A new practice day has begun.`
   practice_ended                              | `The board is empty. Add your therapists, and then move their cards to Available.`
   board_is_real                               | `This board is in real use, so it wasn't replaced.`
