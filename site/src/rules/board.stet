@@ -70,6 +70,17 @@ spec fn has_same_order(before: [Therapist], after: [Therapist]) -> Bool {
     and every place in 0..before.size { after[place].id == before[place].id }
 }
 
+// A rest is never shortened, no treatment begins inside one, and none ends without one.
+spec fn keeps_rest(before: Therapist, after: Therapist, now: Minute) -> Bool {
+  if before.state is :with_client(session) {
+    after.rested_at >= before.rested_at
+      and (after.state == before.state or after.rested_at >= now + session.slot.rest)
+  } else {
+    after.rested_at == before.rested_at
+      and (after.state is not :with_client(_) or before.rested_at <= now)
+  }
+}
+
 spec fn changes_line_by_hand(step: Step) -> Bool {
   step is :add_therapist(_, _) | :remove_therapist(_) | :put_in_line(_, _)
 }
@@ -78,6 +89,19 @@ pub fn Board.apply(edit self, step: Step, now: Minute) -> Event {
   // Only a turn moves anyone in the line. Resting, going away and serving a booking don't.
   claim if succeeds and result is not :turn_taken(_) and not changes_line_by_hand(step) {
     has_same_order(old @line, @line)
+  }
+
+  // Every turn, however it came about, passes over only those who can't take it, and they stay put.
+  claim if succeeds and result is :turn_taken(turn) {
+    every ahead in 0..turn.skips.size {
+      @line[ahead] == old @line[ahead]
+        and not can_serve(@line[ahead], turn.client, now, @house.rest)
+    }
+  }
+
+  // Whatever the step, nobody loses a rest that they're owed.
+  claim every before in old @line {
+    every after in @line { before.id != after.id or keeps_rest(before, after, now) }
   }
 
   match step {
@@ -98,6 +122,7 @@ pub fn Board.apply(edit self, step: Step, now: Minute) -> Event {
 // Makes the changes that come with time alone.
 pub fn Board.tick(edit self, now: Minute) -> List<Event> {
   claim has_same_order(old @line, @line)
+  claim every place, before in old @line { keeps_rest(before, @line[place], now) }
 
   var events = List<Event>()
   for edit therapist in @line {
@@ -154,6 +179,15 @@ fn Board.give_turn(edit self, now: Minute) -> Turn? {
       and before.line[place].id == turn.taker.id
       and can_serve(before.line[place], turn.client, now, rest)
       and every ahead in 0..place { not can_serve(before.line[ahead], turn.client, now, rest) }
+  }
+
+  // The treatment that's announced is the one on the taker's card, and has the house's rest.
+  claim if result is some(turn) {
+    taker = @line[if turn.went_to_back { @line.size - 1 } else { turn.skips.size }]
+    turn.slot == Slot { order: turn.client.order, start: now, rest }
+      and taker.state is :with_client(session)
+      and session.slot == turn.slot
+      and session.source != :booked
   }
 
   // No client is served ahead of one who came earlier and could have started.

@@ -41,7 +41,11 @@ pub fn totals(team: [Person], work: [Work]) -> List<Total> {
   }
 
   var people = team.list()
-  for done in work {
+  for at, done in work {
+    invariant every seen in work[..at] {
+      any person in people { person.id == seen.person.id }
+    }
+
     if not people.any(person => person.id == done.person.id) { people.push(done.person) }
   }
 
