@@ -42,3 +42,8 @@ test "the same board can be worked in Vietnamese" {
   tab.click("English")
   expect tab.name_of(card("Mai")) == "Mai. Away. Place 1 in line."
 }
+
+test "nothing breaks under random clicks and keys" {
+  set_time_limit(120s)
+  open_tab("/").run_random_steps(80)
+}

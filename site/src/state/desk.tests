@@ -1,5 +1,8 @@
-import test_tabs { css, open_tab, wait }
+import test_tabs { css, open_blank_tab, open_tab, role, wait }
 import ../desk_helpers { card, heard, lanes }
+import ../rules/board { max_work_kept }
+import ../rules/helpers { body, foot }
+import ../rules/treatments { Treatment }
 
 with test_tabs
 
@@ -38,4 +41,51 @@ test "undo never erases what another tab has done, even if this one missed it" {
   wait(1s)
   expect tab.texts(css("[aria-live] p")).has("There's nothing to undo.")
   expect lanes(tab) == "Mai Dũng Thảo Tuấn | Lan Hoa | Minh | "
+}
+
+test "a change that can't be saved is reported" {
+  tab = open_tab("/")
+  tab.set_storage_full(true)
+  tab.press_in(card("Mai"), "4")
+  expect tab.has_text(role(:alert), "couldn't be saved")
+}
+
+// Twenty therapists, with all the work and diary that are kept, 60 bookings and a queue of 15.
+fn largest_day(now: Minute) -> Day {
+  var day = Day(), minute = now - 60 * (max_work_kept / 20 + 1)
+  for id in 1..=20 {
+    _ = day.apply(:add_therapist("Therapist {id}", Treatment.all.list()), minute)
+    _ = day.apply(:move_card(id, :come_back), minute)
+  }
+
+  while minute < now {
+    for _ in 0..20 {
+      _ = day.apply(:walk_in("Nguyễn Thị Thu Hương", foot, none), minute)
+    }
+
+    for id in 1..=20 { _ = day.apply(:move_card(id, :finish), minute + 30) }
+    minute += 60
+    _ = day.tick(minute)
+  }
+
+  for n in 0..60 {
+    _ = day.apply(:book(n % 20 + 1, "Mr Nam", foot, now + 120 + n * 30), now)
+  }
+
+  for _ in 0..35 { _ = day.apply(:walk_in("", body(60), none), now) }
+  day
+}
+
+test "the largest board that's kept can still be worked" {
+  set_time_limit(120s)
+  tab = open_blank_tab()
+  saved = json.encode(Saved { day: largest_day(minute_of(Clock.now())) })
+  expect saved.size < 1_500_000
+  tab.store(:local, "fair-turns", saved)
+  tab.visit("/")
+  expect tab.count(css(".queue li")) == 15
+  tab.press_in(card("Therapist 1"), "3")
+  expect heard(tab) == "Therapist 1 finished, 60 paid minutes. Resting until 9:10."
+  tab.click(role(:tab, "Bookings"))
+  expect tab.is_visible("1–25 of 60")
 }
