@@ -67,3 +67,11 @@ button, select, input:not([type="radio"], [type="checkbox"]) { min-block-size: 2
 .screen-head > :first-child { flex: 1 1 20rem; }
 .screen-head h2, .screen-head p { margin: 0; }
 .screen-head h2 { font-size: 1.35rem; }
+
+:is(h2, h3)[tabindex="-1"] { inline-size: fit-content; }
+td button { margin-block: 0.3rem; }
+
+@media (width < 34em) {
+  .modal { padding: 1rem; }
+  .chips label { padding-inline: 0.45rem; font-size: 0.95rem; }
+}

@@ -252,6 +252,7 @@
   "site/src/words/phrases.Phrase.time_is: It's {time}.": "Bây giờ là {time}.",
   "site/src/words/phrases.Phrase.voice_on: Speaking aloud is on.": "Đã bật đọc thành tiếng.",
   "site/src/words/phrases.Phrase.voice_off: Speaking aloud is off.": "Đã tắt đọc thành tiếng.",
+  "site/src/words/phrases.Phrase.after_those_ahead: {name} can take them as soon as the clients ahead have started.": "{name} sẽ nhận ngay khi các khách đến trước đã bắt đầu.",
   "document: Fair Turns for Therapists": "Lượt Công Bằng cho kỹ thuật viên",
   "text: This page changed before you could answer “{text}”": "Trang đã thay đổi trước khi bạn kịp trả lời “{text}”",
   "text: Your changes couldn't be saved on this device.": "Không lưu được thay đổi của bạn trên thiết bị này.",

@@ -9,9 +9,9 @@ const rules: List<Label> = [:rule_turns, :rule_skips, :rule_rests, :rule_request
 
 pub view Help() {
   <Modal title={label(:help)}>
-    // The focus starts at the top, so that this is read from the beginning.
-    <div class="stack" tabindex="-1" autofocus>
-      <h3>{label(:keys_heading)}</h3>
+    <div class="stack">
+      // The focus starts at the top, so that this is read from the beginning.
+      <h3 tabindex="-1" autofocus>{label(:keys_heading)}</h3>
       <p>{label(:card_keys)} " " {label(:reader_hint)}</p>
       <shortcuts.Sheet commands={commands.keyed}/>
       <h3>{label(:rules_heading)}</h3>

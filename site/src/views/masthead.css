@@ -13,3 +13,9 @@ h1 { font-size: 1.5rem; }
   font-size: 1.3rem;
 }
 .clock { margin-inline-start: auto; font-size: 1.5rem; font-weight: 700; font-variant-numeric: tabular-nums; }
+.tools { display: flex; flex-wrap: wrap; }
+
+@media (width < 34em) {
+  .tools { flex-basis: 100%; justify-content: space-between; }
+  .tools > :global(*) { padding-inline: 0.3rem; }
+}

@@ -12,9 +12,11 @@ pub view Masthead() {
     <h1>{label(:title)}</h1>
     <p class="muted wide-only">{label(:tagline)}</p>
     <p class="clock">{clock(desk.now)}</p>
-    <CommandButton command={:voice} class="ghost" aria-pressed={voice.is_on}/>
-    <CommandButton command={:help} class="ghost"/>
-    <OtherLanguage/>
+    <div class="tools">
+      <CommandButton command={:voice} class="ghost" aria-pressed={voice.is_on}/>
+      <CommandButton command={:help} class="ghost"/>
+      <OtherLanguage/>
+    </div>
   </header>
 }
 

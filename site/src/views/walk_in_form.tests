@@ -108,3 +108,19 @@ test "two desks that both fill in a walk-in don't give one therapist both" {
   expect heard(other).starts_with("Client 9 is waiting")
   expect lanes(tab) == "Mai Dũng | Lan Hoa Tuấn | Minh | Thảo"
 }
+
+test "a newcomer waits until the client who was already waiting has started" {
+  tab = open_tab("/")
+  wait(5m)
+  for key in ["n", "enter"] { tab.press(key) }
+  expect heard(tab)
+    == "Client 8 is waiting: body massage, 60 minutes. "
+      + "Tuấn can take them as soon as the clients ahead have started. "
+      + "Chú Khoa can start with Minh. Press S."
+
+  // A key that's held down starts only one of them.
+  tab.key_down("s")
+  tab.key_repeat("s")
+  tab.key_up("s")
+  expect heard(tab).ends_with("Client 8 can start with Tuấn. Press S.")
+}

@@ -14,15 +14,24 @@ pub fn start_text(expected: Start?, now: Minute) -> Text {
   say(:expected_wait(start.at - now, start.taker.name, clock(start.at)))
 }
 
+// For a client who has to join the queue, even if there's a therapist free for them.
+fn queued_text(expected: Start?, now: Minute) -> Text {
+  if expected is some(start) and start.at <= now {
+    return say(:after_those_ahead(start.taker.name))
+  }
+
+  start_text(expected, now)
+}
+
 pub fn preview_text(preview: Preview, now: Minute) -> Text {
-  start = start_text(preview.start, now)
-  if preview.event is :turn_taken(turn) { with_turn_note(start, turn) } else { start }
+  :turn_taken(turn) = preview.event else return queued_text(preview.start, now)
+  with_turn_note(start_text(preview.start, now), turn)
 }
 
 // What follows from an event that has just happened, if that's worth hearing.
 pub fn consequence(event: Event, board: Board, now: Minute) -> Text? {
   match event {
-    :client_queued(client) => start_text(expected_starts(board, now).get(client.ticket), now)
+    :client_queued(client) => queued_text(expected_starts(board, now).get(client.ticket), now)
     :booking_begun(person, _, _) => delay_text(try board.therapist(person.id), now)
     :finished(work, _) => delay_text(try board.therapist(work.person.id), now)
     else => none

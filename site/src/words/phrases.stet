@@ -67,6 +67,7 @@ pub table Phrase                              | text: Literal? {
   booking_due(name: Text, client: Text)       | `{name}'s booking for {client} is due.`
   can_start_now(name: Text)                   | `{name} can start now.`
   expected_wait(count: Int, name: Text, time: Text) | `About {count, plural, one {# minute} other {# minutes}}, with {name} at {time}.`
+  after_those_ahead(name: Text)               | `{name} can take them as soon as the clients ahead have started.`
   no_estimate                                 | `Nobody who is here can take them.`
   ready(client: Text, name: Text)             | `{client} can start with {name}. Press S.`
   delayed(client: Text, booked: Text, time: Text) | `The booking for {client} at {booked} has to wait until {time}.`
