@@ -166,6 +166,7 @@
   "site/src/words/labels.Label.back_to_practice: Go back to practice": "Quay lại tập thử",
   "site/src/words/labels.Label.unreadable: The saved board couldn't be read, so this is a practice day. The saved text is kept in this browser.": "Không đọc được bảng đã lưu, nên đây là ngày tập thử. Dữ liệu đã lưu vẫn được giữ trong trình duyệt này.",
   "site/src/words/labels.Label.voice: Speak aloud": "Đọc thành tiếng",
+  "site/src/words/labels.Label.next_hours: The next {count} hours": "{count} giờ tới",
   "site/src/words/phrases.Phrase.body: body massage": "xoa bóp toàn thân",
   "site/src/words/phrases.Phrase.foot: foot massage": "xoa bóp chân",
   "site/src/words/phrases.Phrase.shoulders: head and shoulders": "đầu vai gáy",

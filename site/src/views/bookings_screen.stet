@@ -9,6 +9,7 @@ import ../words/labels { label }
 import ../words/sentences { capitalized, order_text }
 import ../words/times { when }
 import ./command_button { CommandButton }
+import ./timeline { Timeline }
 
 pub data Row {
   id: Int,
@@ -72,4 +73,5 @@ pub view BookingsScreen() {
     }
   </data_table.Table>
   if @table.page_count > 1 { <data_table.Footer table={@table}/> }
+  if not desk.team.is_empty() { <Timeline/> }
 }

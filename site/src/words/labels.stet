@@ -96,6 +96,7 @@ pub table Label                            | text: Literal? {
   // Bookings.
   bookings                                 | `Bookings`
   bookings_hint                            | `When a booked client comes, move their therapist's card to With a client.`
+  next_hours(count: Int)                   | `The next {count} hours`
   new_booking                              | `New booking`
   book                                     | `Book`
   book_named(name: Text)                   | `Book {name}`
