@@ -43,6 +43,19 @@ test "undo never erases what another tab has done, even if this one missed it" {
   expect lanes(tab) == "Mai Dũng Thảo Tuấn | Lan Hoa | Minh | "
 }
 
+test "a tab that missed another's change builds on it, and can't undo past it" {
+  (tab, other) = (open_tab("/"), open_tab("/", browser: "other"))
+  tab.press_in(card("Mai"), "4")
+  other.press_in(card("Thảo"), "1")
+  tab.store(:local, "fair-turns", other.stored(:local, "fair-turns"), is_heard: false)
+  tab.press_in(card("Tuấn"), "4")
+  wait(1s)
+  expect tab.texts(css("[aria-live] p")).has("Tuấn is away.")
+  expect lanes(tab) == "Mai Dũng Thảo | Lan Hoa | Minh | Tuấn"
+  for _ in 0..2 { tab.press("ctrl+z") }
+  expect lanes(tab).starts_with("Mai Dũng Thảo")
+}
+
 test "a change that can't be saved is reported" {
   tab = open_tab("/")
   tab.set_storage_full(true)
