@@ -88,3 +88,12 @@ test "news that comes while the palette is open is read when it closes" {
   tab.press("escape")
   expect heard(tab).starts_with("Minh has rested")
 }
+
+test "it's the latest skip that's explained" {
+  tab = open_tab("/")
+  for key in ["n", "enter"] { tab.press(key) }
+  tab.press_in(card("Minh"), "shift+y")
+  expect heard(tab)
+    == "At 9:00, Tuấn took client 8: body massage, 60 minutes. "
+      + "Minh was resting until 9:05. Minh kept their place."
+}

@@ -8,6 +8,7 @@ test "a card is moved by its keys, announced, and keeps the focus" {
   tab.press_in(card("Mai"), "4")
   expect heard(tab) == "Mai is away." and tab.is_focused(card("Mai"))
   expect lanes(tab) == "Dũng Tuấn | Lan Hoa | Minh | Mai Thảo"
+  expect tab.texts(css(".next .name")) == ["Dũng"]
   tab.press("3")
   expect heard(tab) == "Mai is resting until 9:10." and tab.is_focused(card("Mai"))
   tab.press("1")
@@ -85,6 +86,7 @@ test "the board says when time is up, when a booking is due, and when it's misse
   wait(20m)
   expect heard(tab).starts_with("Time is up for Lan's client.")
   wait(25m)
+  expect tab.count(css("[aria-live] p"), showing: "Time is up") == 1
   expect heard(tab).starts_with("Dũng's booking for Chị Hạnh is due.")
   expect tab.name_of(card("Lan")).ends_with("Time is up.")
   expect tab.texts(css(".overdue .countdown")) == ["25 minutes over"]

@@ -124,3 +124,10 @@ test "a newcomer waits until the client who was already waiting has started" {
   tab.key_up("s")
   expect heard(tab).ends_with("Client 8 can start with Tuấn. Press S.")
 }
+
+test "sending one card to a client doesn't start a client who is waiting for another" {
+  tab = open_tab("/")
+  wait(5m)
+  tab.press_in(card("Mai"), "2")
+  expect tab.is_visible(role(:dialog, "New walk-in")) and tab.count(css(".queue li")) == 1
+}
