@@ -33,7 +33,8 @@ The other screens have the bookings, any day's paid minutes, a diary of every ch
 **Proved,** in site/src/rules:
 
 - A walk-in goes to the first therapist in line who has the skill, is available and rested, and can finish and rest again before any booking. One who asks for someone by name goes to nobody else.
-- Whoever is skipped keeps their place. The one who takes the turn goes to the back, unless they were asked for by name and the house doesn't count that. Nothing else changes the order, except adding, removing or moving someone on the Team screen.
+- Whoever is skipped keeps their place. The one who takes the turn goes to the back, unless they were asked for by name and the house doesn't count that. Nothing else changes the order, except Undo, and adding, removing or moving someone on the Team screen.
+- A change that's refused leaves the board as it was.
 - No walk-in, or the rest after it, is planned across a booking. No two of a therapist's bookings overlap, rests included.
 - Every treatment is followed by a rest. No move of a card shortens that rest, and no treatment begins during it.
 - When a walk-in is started, nobody ahead of them in the queue could have been.

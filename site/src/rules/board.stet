@@ -99,6 +99,14 @@ pub fn Board.apply(edit self, step: Step, now: Minute) -> Event {
     }
   }
 
+  // A walk-in who starts at once gets the treatment, and any therapist, that they asked for.
+  claim if succeeds and step is :walk_in(_, order, asked_for) and result is :turn_taken(turn) {
+    turn.slot.order == order and (asked_for is none or asked_for == turn.taker.id)
+  }
+
+  // A step that's refused changes nothing.
+  claim if fails { identical(self, old self) }
+
   // Whatever the step, nobody loses a rest that they're owed.
   claim every before in old @line {
     every after in @line { before.id != after.id or keeps_rest(before, after, now) }
