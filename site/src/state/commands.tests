@@ -97,3 +97,12 @@ test "it's the latest skip that's explained" {
     == "At 9:00, Tuấn took client 8: body massage, 60 minutes. "
       + "Minh was resting until 9:05. Minh kept their place."
 }
+
+test "someone whose booking leaves no room for a walk-in doesn't have the next turn" {
+  tab = open_tab("/")
+  tab.press_in(card("Mai"), "4")
+  wait(41m)
+  tab.press("t")
+  expect heard(tab).starts_with("Minh has the next turn.")
+  expect tab.texts(css(".next .name")) == ["Minh"]
+}
