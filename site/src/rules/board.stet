@@ -5,7 +5,7 @@ import ./events { Event }
 import ./pay { Work, work_of }
 import ./refusals { Refusal }
 import ./therapists { Booking, Person, Source, Therapist }
-import ./treatments { Minute, Order, Slot, Treatment }
+import ./treatments { Length, Minute, Order, Slot, Treatment, shortest_length, usual_lengths }
 import ./turns { Client, HouseRules, Match, Turn, can_serve, next_match, skips_for }
 
 // A browser gives a page about 5 MB, and this much takes under a fifth of that.
@@ -55,8 +55,37 @@ pub fn Board.without_work(self) -> Board { Board { ..self, work: [] } }
 
 pub fn Board.therapist(self, id: Int) -> read Therapist? { @line.first_where(it => it.id == id) }
 
-pub fn Board.first_available(self) -> read Therapist? {
+// The first in line who could take some walk-in now, whoever is waiting.
+pub fn Board.next_in_turn(self, now: Minute) -> read Therapist? {
+  // Whoever is named has room for the shortest walk-in of each treatment that they give.
+  claim if result is some(next) {
+    not next.skills.is_empty() and every treatment in next.skills {
+      next.can_take(@walk_in_slot(treatment, shortest_length, now))
+    }
+  }
+
+  // Nobody ahead of them could start any walk-in. If nobody is named, nobody at all could.
+  claim if result is some(next) {
+    any place, therapist in @line { therapist == next and @passes_over(@line[..place], now) }
+  } else {
+    @passes_over(@line, now)
+  }
+
   @line.first_where(it => it.state == :available)
+}
+
+spec fn Board.passes_over(self, therapists: [Therapist], now: Minute) -> Bool {
+  every therapist in therapists {
+    every treatment: Treatment {
+      every minutes in usual_lengths {
+        not therapist.can_take(@walk_in_slot(treatment, minutes, now))
+      }
+    }
+  }
+}
+
+fn Board.walk_in_slot(self, treatment: Treatment, minutes: Length, now: Minute) -> Slot {
+  Slot { order: Order { treatment, minutes }, start: now, rest: @house.rest }
 }
 
 pub fn Board.place_of(self, id: Int) -> Size? { @line.find_where(it => it.id == id) }

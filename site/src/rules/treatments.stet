@@ -11,7 +11,9 @@ pub type Minute = Int where 0 <= it <= end_of_calendar
 pub type Length = Int where 15 <= it <= 180
 pub type Rest = Int where 5 <= it <= 60
 
-pub const usual_lengths: List<Length> = [30, 45, 60, 90, 120]
+// The lengths that the forms offer.
+pub const shortest_length: Length = 30
+pub const usual_lengths: List<Length> = [shortest_length, 45, 60, 90, 120]
 
 pub data Order is Json { treatment: Treatment, minutes: Length }
 

@@ -42,7 +42,7 @@ pub fn run(command: Command) {
     :walk_in => sheets.open(:walk_in(none))
     :start_client => moves.attempt(:start_waiting_client)
     :book => sheets.open(:booking(moves.first_stop else return announce(say(:no_team))))
-    :whose_turn => announce(answers.whose_turn(desk.board))
+    :whose_turn => announce(answers.whose_turn(desk.board, desk.now))
     :why => announce(answers.why_last_turn(desk.diary, desk.now))
     :why_this_card => explain_skip(focus.current_card)
     :waits => announce(answers.expected_waits(desk.board, desk.now))

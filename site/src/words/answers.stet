@@ -11,9 +11,9 @@ import ./phrases { say }
 import ./sentences { capitalized, client_name, order_text, request_text, skip_text, treatment_name }
 import ./times { when }
 
-pub fn whose_turn(board: Board) -> Text {
+pub fn whose_turn(board: Board, now: Minute) -> Text {
   if board.line.is_empty() { return say(:no_team) }
-  next = if board.first_available() is some(first) {
+  next = if board.next_in_turn(now) is some(first) {
     say(:next_turn(first.name))
   } else {
     say(:none_available)
