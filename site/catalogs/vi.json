@@ -225,6 +225,7 @@
   "site/src/words/phrases.Phrase.no_estimate: Nobody who is here can take them.": "Những người có mặt không ai nhận được.",
   "site/src/words/phrases.Phrase.ready: {client} can start with {name}. Press S.": "{name} có thể nhận {client}. Nhấn S.",
   "site/src/words/phrases.Phrase.no_team: There's nobody on the team yet.": "Nhóm chưa có ai.",
+  "site/src/words/phrases.Phrase.none_can_take: Nobody can take a walk-in now.": "Lúc này không ai nhận được khách không hẹn trước.",
   "site/src/words/phrases.Phrase.none_available: Nobody is available.": "Không có ai rảnh.",
   "site/src/words/phrases.Phrase.the_line: The line: {names}.": "Thứ tự: {names}.",
   "site/src/words/phrases.Phrase.name_with_client: {name}, with a client": "{name}, đang có khách",

@@ -31,7 +31,7 @@ pub type Step =
   | set_house_rules(HouseRules)
 
 pub type Board {
-  // The first has the next turn. Everyone has a place here, whatever they're doing.
+  // The order of turns. Everyone has a place here, whatever they're doing.
   pub readonly line: List<Therapist> = [],
   pub readonly waiting: List<Client> = [],
   pub readonly work: List<Work> = [],
@@ -71,7 +71,9 @@ pub fn Board.next_in_turn(self, now: Minute) -> read Therapist? {
     @passes_over(@line, now)
   }
 
-  @line.first_where(it => it.state == :available)
+  @line.first_where(therapist => therapist.skills.any(treatment => {
+    therapist.obstacle(@walk_in_slot(treatment, shortest_length, now)) is none
+  }))
 }
 
 spec fn Board.passes_over(self, therapists: [Therapist], now: Minute) -> Bool {

@@ -15,6 +15,8 @@ pub fn whose_turn(board: Board, now: Minute) -> Text {
   if board.line.is_empty() { return say(:no_team) }
   next = if board.next_in_turn(now) is some(first) {
     say(:next_turn(first.name))
+  } else if board.line.any(it => it.state == :available) {
+    say(:none_can_take)
   } else {
     say(:none_available)
   }

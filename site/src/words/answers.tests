@@ -1,5 +1,5 @@
 import messages
-import ../rules/helpers { Happening, at, happen, team }
+import ../rules/helpers { Happening, at, body, foot, happen, hoa, lan, minh, team }
 import ../rules/treatments { Order, Rest, Treatment, usual_lengths }
 import ../rules/turns { HouseRules }
 
@@ -38,4 +38,18 @@ test "whoever is named gets the walk-in, and if nobody is, none starts" (
     _ = happen(edit board, edit now, happening)
     expect_true_answer(board, now)
   }
+}
+
+test "the next turn passes over someone who is booked, unrested or without a skill" {
+  var board = team()
+  _ = board.apply(:book(lan, "Mr Nam", body(60), at(10, 0)), at(9, 0))
+  _ = board.apply(:walk_in("", foot, minh), at(9, 0))
+  _ = board.apply(:move_card(minh, :finish), at(9, 30))
+  _ = board.tick(at(9, 40))
+  expect whose_turn(board, at(9, 40)).starts_with("Minh has the next turn.")
+
+  // The device's clock has been put back into Minh's rest.
+  expect whose_turn(board, at(9, 39)).starts_with("Hoa has the next turn.")
+  _ = board.apply(:revise_therapist(hoa, "Hoa", []), at(9, 39))
+  expect whose_turn(board, at(9, 39)).starts_with("Nobody can take a walk-in now.")
 }

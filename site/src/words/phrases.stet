@@ -75,6 +75,7 @@ pub table Phrase                              | text: Literal? {
   // Answers to questions.
   no_team                                     | `There's nobody on the team yet.`
   next_turn(name: Text)                       | `{name} has the next turn.`
+  none_can_take                               | `Nobody can take a walk-in now.`
   none_available                              | `Nobody is available.`
   the_line(names: Text)                       | `The line: {names}.`
   name_with_client(name: Text)                | `{name}, with a client`
