@@ -228,6 +228,7 @@
   "site/src/words/phrases.Phrase.none_can_take: Nobody can take a walk-in now.": "Lúc này không ai nhận được khách không hẹn trước.",
   "site/src/words/phrases.Phrase.none_available: Nobody is available.": "Không có ai rảnh.",
   "site/src/words/phrases.Phrase.the_line: The line: {names}.": "Thứ tự: {names}.",
+  "site/src/words/phrases.Phrase.name_booked: {name}, booked at {time}": "{name}, có hẹn lúc {time}",
   "site/src/words/phrases.Phrase.name_with_client: {name}, with a client": "{name}, đang có khách",
   "site/src/words/phrases.Phrase.name_resting: {name}, resting": "{name}, đang nghỉ",
   "site/src/words/phrases.Phrase.name_away: {name}, away": "{name}, vắng mặt",

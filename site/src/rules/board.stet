@@ -90,6 +90,18 @@ fn Board.walk_in_slot(self, treatment: Treatment, minutes: Length, now: Minute) 
   Slot { order: Order { treatment, minutes }, start: now, rest: @house.rest }
 }
 
+// A therapist's earliest booking, if it leaves no room for even the shortest walk-in and its rest.
+pub fn Board.booking_that_holds(self, therapist: Therapist, now: Minute) -> Booking? {
+  spec rested = now + shortest_length + @house.rest
+  claim (result is none) == every booking in therapist.bookings { rested <= booking.slot.start }
+  claim if result is some(earliest) {
+    therapist.bookings.has(earliest)
+      and every booking in therapist.bookings { earliest.slot.start <= booking.slot.start }
+  }
+
+  therapist.booking_before(now + shortest_length + @house.rest)
+}
+
 pub fn Board.place_of(self, id: Int) -> Size? { @line.find_where(it => it.id == id) }
 
 pub fn Board.next_match(self, now: Minute) -> Match? {

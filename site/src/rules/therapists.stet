@@ -66,11 +66,7 @@ pub fn Therapist.obstacle(self, slot: Slot) -> Obstacle? {
 
   if not @skills.has(slot.order.treatment) { return :lacks_skill }
   if @why_not_free(slot.start) is some(obstacle) { return obstacle }
-
-  // A booking holds its therapist even once its time has passed, since its client may be late.
-  next = try @next_booking()
-  if slot.end_of_rest() <= next.slot.start { return none }
-  :booked(next.slot.start)
+  :booked((try @booking_before(slot.end_of_rest())).slot.start)
 }
 
 spec fn Therapist.really_has(self, obstacle: Obstacle, slot: Slot) -> Bool {
@@ -102,6 +98,14 @@ pub fn Therapist.booking_across(self, slot: Slot) -> Booking? {
 }
 
 pub fn Therapist.next_booking(self) -> Booking? { @bookings.min_by(booking => booking.slot.start) }
+
+// The next booking, if it starts before `end`. One whose time has passed still holds its therapist,
+// since its client may be late.
+pub fn Therapist.booking_before(self, end: Int) -> Booking? {
+  booking = try @next_booking()
+  if end <= booking.slot.start { return none }
+  booking
+}
 
 // The next booking, if it's near enough for its client to be taken in.
 pub fn Therapist.due_booking(self, now: Minute) -> Booking? {

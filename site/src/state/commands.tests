@@ -1,4 +1,4 @@
-import test_tabs { css, open_tab, role, wait }
+import test_tabs { BrowserTab, css, open_tab, role, wait }
 import ../desk_helpers { card, heard }
 
 with test_tabs
@@ -105,4 +105,114 @@ test "someone whose booking leaves no room for a walk-in doesn't have the next t
   tab.press("t")
   expect heard(tab).starts_with("Minh has the next turn.")
   expect tab.texts(css(".next .name")) == ["Minh"]
+}
+
+// Dũng is booked at 9:45, so with 10 minutes of rest his last room for a walk-in is at 9:05.
+const dung_is_next = "Dũng has the next turn. The line: Mai, away; Dũng; Thảo, away; "
+  + "Lan, with a client; Minh; Tuấn; Hoa, with a client."
+
+const minh_is_next = "Minh has the next turn. The line: Mai, away; Dũng, booked at 9:45; "
+  + "Thảo, away; Lan, with a client; Minh; Tuấn; Hoa, with a client."
+
+fn open_with_no_queue(away: [Text]) -> BrowserTab {
+  tab = open_tab("/")
+  tab.click("Remove Chú Khoa")
+  for name in away { tab.press_in(card(name), "4") }
+  tab
+}
+
+fn marked(tab: BrowserTab) -> List<Text> {
+  names = tab.texts(css(".therapist:has(.flag) .name"))
+  expect tab.texts(css(".next .name")) == names
+  names
+}
+
+// What T says, and whose cards have the mark.
+fn ask_whose_turn(tab: BrowserTab) -> (Text, List<Text>) {
+  tab.press("t")
+  (heard(tab), marked(tab))
+}
+
+fn take_half_hour_walk_in(tab: BrowserTab) -> Text {
+  tab.press("n")
+  tab.click("30")
+  tab.click("Add walk-in")
+  heard(tab)
+}
+
+test "a walk-in and its rest may end just as a booking starts" {
+  tab = open_with_no_queue(away: ["Mai"])
+  wait(5m)
+  expect ask_whose_turn(tab) == (dung_is_next, ["Dũng"])
+  expect take_half_hour_walk_in(tab)
+    == "Dũng takes client 8: body massage, 30 minutes, until 9:35. "
+      + "Passed over, keeping their place: Mai."
+}
+
+test "the mark moves by itself, in silence, and whoever is held keeps their place" {
+  tab = open_with_no_queue(away: ["Mai"])
+  tab.focus(card("Dũng"))
+  wait(5m)
+  expect heard(tab) == "Minh has rested and is available."
+  (read_out, summary) = (tab.texts(css("[aria-live] p")), tab.name_of(card("Dũng")))
+  expect marked(tab) == ["Dũng"]
+  wait(1m)
+  expect marked(tab) == ["Minh"] and tab.is_focused(card("Dũng"))
+  expect tab.texts(css("[aria-live] p")) == read_out
+  expect tab.name_of(card("Dũng")) == summary and summary.contains("Place 2 in line.")
+  expect ask_whose_turn(tab) == (minh_is_next, ["Minh"])
+  expect take_half_hour_walk_in(tab).starts_with("Minh takes client 8: body massage, 30 minutes")
+}
+
+test "the room that's needed before a booking goes by the house's rest" {
+  tab = open_with_no_queue(away: ["Mai"])
+  wait(6m)
+  tab.click(role(:tab, "Team"))
+  tab.type("Minutes of rest after each client", "5")
+  tab.click("Save house rules")
+  tab.click(role(:tab, "Board"))
+  wait(4m)
+  expect ask_whose_turn(tab) == (dung_is_next, ["Dũng"])
+  wait(1m)
+  expect ask_whose_turn(tab) == (minh_is_next, ["Minh"])
+}
+
+test "a late client's booking keeps the next turn from its therapist until it's canceled" {
+  tab = open_with_no_queue(away: ["Mai"])
+  wait(50m)
+  expect ask_whose_turn(tab) == (minh_is_next, ["Minh"])
+  tab.click(role(:tab, "Bookings"))
+  tab.click("Cancel Chị Hạnh at 9:45")
+  tab.click(role(:tab, "Board"))
+  expect ask_whose_turn(tab) == (dung_is_next, ["Dũng"])
+}
+
+test "T tells everyone being booked from nobody being available" {
+  tab = open_with_no_queue(away: ["Mai"])
+  wait(6m)
+  for name in ["Minh", "Tuấn"] { tab.press_in(card(name), "4") }
+  others = "Thảo, away; Lan, with a client; Minh, away; Tuấn, away; Hoa, with a client."
+  expect ask_whose_turn(tab)
+    == ("Nobody can take a walk-in now. The line: Mai, away; Dũng, booked at 9:45; {others}", [])
+  tab.press_in(card("Dũng"), "4")
+  expect ask_whose_turn(tab)
+    == ("Nobody is available. The line: Mai, away; Dũng, away; {others}", [])
+}
+
+test "a booking is read out even behind whoever is next" {
+  tab = open_with_no_queue(away: [])
+  wait(6m)
+  answer = "Mai has the next turn. The line: Mai; Dũng, booked at 9:45; Thảo, away; "
+    + "Lan, with a client; Minh; Tuấn; Hoa, with a client."
+  expect ask_whose_turn(tab) == (answer, ["Mai"])
+}
+
+test "T allows for bookings in Vietnamese too" {
+  tab = open_with_no_queue(away: ["Mai", "Minh", "Tuấn"])
+  wait(6m)
+  tab.click("Tiếng Việt")
+  answer = "Lúc này không ai nhận được khách không hẹn trước. Thứ tự: Mai, vắng mặt; "
+    + "Dũng, có hẹn lúc 9:45; Thảo, vắng mặt; Lan, đang có khách; Minh, vắng mặt; "
+    + "Tuấn, vắng mặt; Hoa, đang có khách."
+  expect ask_whose_turn(tab) == (answer, [])
 }

@@ -21,11 +21,15 @@ pub fn whose_turn(board: Board, now: Minute) -> Text {
     say(:none_available)
   }
 
-  "{next} {say(:the_line(board.line.map(name_in_line).join("; ")))}"
+  names = board.line.map(it => name_in_line(board, it, now))
+  "{next} {say(:the_line(names.join("; ")))}"
 }
 
-fn name_in_line(therapist: Therapist) -> Text {
+fn name_in_line(board: Board, therapist: Therapist, now: Minute) -> Text {
   match therapist.state {
+    :available if board.booking_that_holds(therapist, now) is some(booking) => {
+      say(:name_booked(therapist.name, when(booking.slot.start, now)))
+    }
     :available => therapist.name
     :with_client(_) => say(:name_with_client(therapist.name))
     :resting(_) => say(:name_resting(therapist.name))

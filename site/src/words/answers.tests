@@ -53,3 +53,22 @@ test "the next turn passes over someone who is booked, unrested or without a ski
   _ = board.apply(:revise_therapist(hoa, "Hoa", []), at(9, 39))
   expect whose_turn(board, at(9, 39)).starts_with("Nobody can take a walk-in now.")
 }
+
+test "the line gives the earliest booking of anyone available who has no room before it" {
+  var board = team()
+  for (id, start) in [(lan, at(26, 0)), (lan, at(24, 10)), (minh, at(24, 30)), (hoa, at(23, 55))] {
+    _ = board.apply(:book(id, "Mr Nam", body(60), start), at(23, 50))
+  }
+
+  _ = board.apply(:move_card(hoa, :take_break), at(23, 50))
+  expect whose_turn(board, at(23, 50))
+    == "Minh has the next turn. The line: Lan, booked at 0:10 on Jan 2; Minh; Hoa, resting."
+}
+
+test "a waiting client makes no difference to whose turn it is" {
+  var board = team()
+  _ = board.apply(:move_card(lan, :go_away), at(9, 0))
+  _ = board.apply(:walk_in("", body(60), lan), at(9, 0))
+  _ = board.apply(:move_card(lan, :come_back), at(9, 0))
+  expect whose_turn(board, at(9, 0)) == "Lan has the next turn. The line: Lan; Minh; Hoa."
+}

@@ -78,6 +78,7 @@ pub table Phrase                              | text: Literal? {
   none_can_take                               | `Nobody can take a walk-in now.`
   none_available                              | `Nobody is available.`
   the_line(names: Text)                       | `The line: {names}.`
+  name_booked(name: Text, time: Text)         | `{name}, booked at {time}`
   name_with_client(name: Text)                | `{name}, with a client`
   name_resting(name: Text)                    | `{name}, resting`
   name_away(name: Text)                       | `{name}, away`
