@@ -5,7 +5,7 @@ import ./events { Event }
 import ./pay { Work, work_of }
 import ./refusals { Refusal }
 import ./therapists { Booking, Person, Source, Therapist }
-import ./treatments { Length, Minute, Order, Slot, Treatment, shortest_length, usual_lengths }
+import ./treatments { Minute, Order, Rest, Slot, Treatment, shortest_length, usual_lengths }
 import ./turns { Client, HouseRules, Match, Turn, can_serve, next_match, skips_for }
 
 // A browser gives a page about 5 MB, and this much takes under a fifth of that.
@@ -57,37 +57,38 @@ pub fn Board.therapist(self, id: Int) -> read Therapist? { @line.first_where(it 
 
 // The first in line who could take some walk-in now, whoever is waiting.
 pub fn Board.next_in_turn(self, now: Minute) -> read Therapist? {
-  // Whoever is named has room for the shortest walk-in of each treatment that they give.
+  // Whoever is named could take a half-hour walk-in of any treatment that they give.
   claim if result is some(next) {
-    not next.skills.is_empty() and every treatment in next.skills {
-      next.can_take(@walk_in_slot(treatment, shortest_length, now))
+    not next.skills.is_empty() and every client: Client {
+      if client.asked_for is none
+          and client.order.minutes == 30
+          and next.skills.has(client.order.treatment) {
+        can_serve(next, client, now, @house.rest)
+      }
     }
   }
 
   // Nobody ahead of them could start any walk-in. If nobody is named, nobody at all could.
   claim if result is some(next) {
-    any place, therapist in @line { therapist == next and @passes_over(@line[..place], now) }
+    any place, therapist in @line {
+      therapist == next and none_can_start(@line[..place], now, @house.rest)
+    }
   } else {
-    @passes_over(@line, now)
+    none_can_start(@line, now, @house.rest)
   }
 
   @line.first_where(therapist => therapist.skills.any(treatment => {
-    therapist.obstacle(@walk_in_slot(treatment, shortest_length, now)) is none
+    order = Order { treatment, minutes: shortest_length }
+    therapist.obstacle(Slot { order, start: now, rest: @house.rest }) is none
   }))
 }
 
-spec fn Board.passes_over(self, therapists: [Therapist], now: Minute) -> Bool {
+spec fn none_can_start(therapists: [Therapist], now: Minute, rest: Rest) -> Bool {
   every therapist in therapists {
-    every treatment: Treatment {
-      every minutes in usual_lengths {
-        not therapist.can_take(@walk_in_slot(treatment, minutes, now))
-      }
+    every client: Client {
+      if usual_lengths.has(client.order.minutes) { not can_serve(therapist, client, now, rest) }
     }
   }
-}
-
-fn Board.walk_in_slot(self, treatment: Treatment, minutes: Length, now: Minute) -> Slot {
-  Slot { order: Order { treatment, minutes }, start: now, rest: @house.rest }
 }
 
 // A therapist's earliest booking, if it leaves no room for even the shortest walk-in and its rest.
