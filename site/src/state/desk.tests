@@ -97,6 +97,8 @@ test "the largest board that's kept can still be worked" {
   tab.store(:local, "fair-turns", saved)
   tab.visit("/")
   expect tab.count(css(".queue li")) == 15
+  tab.press("t")
+  expect heard(tab).starts_with("Nobody is available. The line: Therapist 1, with a client;")
   tab.press_in(card("Therapist 1"), "3")
   expect heard(tab) == "Therapist 1 finished, 60 paid minutes. Resting until 9:10."
   tab.click(role(:tab, "Bookings"))
