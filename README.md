@@ -26,6 +26,10 @@ A first visit opens a practice day, whose clock can be put forward. Choose **Use
 | Ctrl+Z, Ctrl+Shift+Z | Undoes or redoes, up to 20 changes |
 | ?, Ctrl+K | Lists the keys and rules, or finds a command |
 
+T names the first in line who could take some walk-in now, and that card alone is marked **Next turn**. They have to be available and rested, with room for 30 minutes and the house's rest before each of their bookings. A late client's booking counts, and waiting clients don't. The mark moves with the clock, in silence. A longer treatment, or one that they don't give, may still go to someone else.
+
+T then reads the line, in which anyone available without that room is given with their earliest booking, as "Dũng, booked at 9:45", and with its date if that isn't today's. If some are available but none could start, it begins "Nobody can take a walk-in now." and no card is marked.
+
 The other screens have the bookings, any day's paid minutes, a diary of every change, and the team.
 
 ## The rules
@@ -33,6 +37,7 @@ The other screens have the bookings, any day's paid minutes, a diary of every ch
 **Proved,** in site/src/rules:
 
 - A walk-in goes to the first therapist in line who has the skill, is available and rested, and can finish and rest again before any booking. One who asks for someone by name goes to nobody else.
+- Whoever has the next turn could take a 30-minute walk-in of any treatment that they give, and nobody ahead of them could take one of any length on the form. If nobody has it, nobody could.
 - Whoever is skipped keeps their place. The one who takes the turn goes to the back, unless they were asked for by name and the house doesn't count that. Nothing else changes the order, except Undo, and adding, removing or moving someone on the Team screen.
 - A change that's refused leaves the board as it was.
 - No walk-in, or the rest after it, is planned across a booking. No two of a therapist's bookings overlap, rests included.
@@ -43,6 +48,7 @@ The other screens have the bookings, any day's paid minutes, a diary of every ch
 **Only tested:**
 
 - Everything on the page: that each move is announced, that the focus stays with the moved card, the wording of each reason, and what the forms pass to the rules.
+- That T and the mark show whoever has the next turn, and that a walk-in which is then sent really starts with them.
 - That a client is started or queued whenever they should be. The search for a therapist is proved to miss nobody, but not the steps that call it.
 - Expected waits, which are compared with a day that's played out minute by minute.
 - Recording each finished treatment, choosing a day's work, and the sum for the whole team.
@@ -50,11 +56,19 @@ The other screens have the bookings, any day's paid minutes, a diary of every ch
 
 ## Where the brief was silent
 
-- A booking or a request by name uses no turn. A house rule can make requests count.
-- Resting or being away keeps a place too, and the line carries over from day to day. It can be set by hand, which the diary records.
+The owner has confirmed these:
+
+- A request by name uses no turn, unless a house rule makes it count.
+- Being away keeps a place.
+- A late booked client gets their whole treatment.
+
+These are the program's own choices:
+
+- A booking uses no turn.
+- Resting keeps a place too, and the line carries over from day to day. It can be set by hand, which the diary records.
 - The rest is 10 minutes, unless the house rules change it, and runs from when the treatment really ends. The board counts whole minutes, so a rest can be up to 59 seconds short by a stopwatch.
 - Only a rest ends by itself. The board says when time is up or a waiting client can start, and a person confirms it.
-- A booked client can start up to 30 minutes early. A late one gets their whole treatment. That, or a treatment that runs over, can delay the next booking, and the board says so.
+- A booked client can start up to 30 minutes early. A late one, or a treatment that runs over, can delay the next booking, and the board says so.
 - A booking holds its therapist until it's begun or canceled, or until they've been free for as long as it would have lasted.
 - An expected wait assumes that everything runs to time, and that nobody who is away comes back.
 - The six treatments are fixed. The last 3,000 finished ones and 1,000 diary entries are kept, so download the paid minutes that you need for longer.
