@@ -8,6 +8,7 @@ import ./state/desk
 import ./state/screens { Screen }
 import ./state/sheets
 import ./state/voice { BrowserSpeaker, Speaker }
+import ./state/wall_clock { DeviceClock, WallClock }
 import ./views/board_screen { BoardScreen, NoTeam }
 import ./views/booking_form { BookingForm }
 import ./views/bookings_screen { BookingsScreen }
@@ -23,6 +24,7 @@ import ./views/walk_in_form { WalkInForm }
 import ./words/labels
 
 with Speaker = BrowserSpeaker {}
+with WallClock = DeviceClock {}
 
 const config = site.Config { base: "./" }
 

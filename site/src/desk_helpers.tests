@@ -1,6 +1,6 @@
 // Page tests begin at 9:00 on the practice day, whose line is Mai, Dũng, Thảo, Lan, Minh, Tuấn,
 // Hoa.
-import test_tabs { BrowserTab, css, wait }
+import test_tabs { BrowserTab, css, open_tab, wait }
 
 pub fn card(name: Str) -> Text { css(".therapist[aria-label^='{name}.']") }
 
@@ -17,4 +17,37 @@ pub fn heard(tab: BrowserTab) -> Text {
   line = tab.texts(css("[aria-live=polite].sr-only p")).last() else ""
   expect tab.texts(css("#caption")) == [line]
   line
+}
+
+// Dũng is booked at 9:45, so with 10 minutes of rest his last room for a walk-in is at 9:05.
+pub const dung_is_next = "Dũng has the next turn. The line: Mai, away; Dũng; Thảo, away; "
+  + "Lan, with a client; Minh; Tuấn; Hoa, with a client."
+
+pub const minh_is_next = "Minh has the next turn. The line: Mai, away; Dũng, booked at 9:45; "
+  + "Thảo, away; Lan, with a client; Minh; Tuấn; Hoa, with a client."
+
+pub fn open_with_no_queue(away: [Text]) -> BrowserTab {
+  tab = open_tab("/")
+  tab.click("Remove Chú Khoa")
+  for name in away { tab.press_in(card(name), "4") }
+  tab
+}
+
+pub fn marked(tab: BrowserTab) -> List<Text> {
+  names = tab.texts(css(".therapist:has(.flag) .name"))
+  expect tab.texts(css(".next .name")) == names
+  names
+}
+
+// What T says, and whose cards have the mark.
+pub fn ask_whose_turn(tab: BrowserTab) -> (Text, List<Text>) {
+  tab.press("t")
+  (heard(tab), marked(tab))
+}
+
+pub fn take_half_hour_walk_in(tab: BrowserTab) -> Text {
+  tab.press("n")
+  tab.click("30")
+  tab.click("Add walk-in")
+  heard(tab)
 }

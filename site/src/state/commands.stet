@@ -38,6 +38,7 @@ fn Command.shortcut(self) -> shortcuts.Command<Command> {
 }
 
 pub fn run(command: Command) {
+  desk.keep_up()
   match command {
     :walk_in => sheets.open(:walk_in(none))
     :start_client => moves.attempt(:start_waiting_client)

@@ -1,5 +1,8 @@
-import test_tabs { BrowserTab, css, open_tab, role, wait }
-import ../desk_helpers { card, heard }
+import test_tabs { css, open_tab, role, wait }
+import ../desk_helpers {
+  ask_whose_turn, card, dung_is_next, heard, marked, minh_is_next, open_with_no_queue,
+  take_half_hour_walk_in,
+}
 
 with test_tabs
 
@@ -105,39 +108,6 @@ test "someone whose booking leaves no room for a walk-in doesn't have the next t
   tab.press("t")
   expect heard(tab).starts_with("Minh has the next turn.")
   expect tab.texts(css(".next .name")) == ["Minh"]
-}
-
-// Dũng is booked at 9:45, so with 10 minutes of rest his last room for a walk-in is at 9:05.
-const dung_is_next = "Dũng has the next turn. The line: Mai, away; Dũng; Thảo, away; "
-  + "Lan, with a client; Minh; Tuấn; Hoa, with a client."
-
-const minh_is_next = "Minh has the next turn. The line: Mai, away; Dũng, booked at 9:45; "
-  + "Thảo, away; Lan, with a client; Minh; Tuấn; Hoa, with a client."
-
-fn open_with_no_queue(away: [Text]) -> BrowserTab {
-  tab = open_tab("/")
-  tab.click("Remove Chú Khoa")
-  for name in away { tab.press_in(card(name), "4") }
-  tab
-}
-
-fn marked(tab: BrowserTab) -> List<Text> {
-  names = tab.texts(css(".therapist:has(.flag) .name"))
-  expect tab.texts(css(".next .name")) == names
-  names
-}
-
-// What T says, and whose cards have the mark.
-fn ask_whose_turn(tab: BrowserTab) -> (Text, List<Text>) {
-  tab.press("t")
-  (heard(tab), marked(tab))
-}
-
-fn take_half_hour_walk_in(tab: BrowserTab) -> Text {
-  tab.press("n")
-  tab.click("30")
-  tab.click("Add walk-in")
-  heard(tab)
 }
 
 test "a walk-in and its rest may end just as a booking starts" {

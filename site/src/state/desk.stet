@@ -17,6 +17,7 @@ import ../words/sentences { event_text, reminders }
 import ../words/times { bounds_of, clock, minute_of }
 import ./announcer { announce }
 import ./focus
+import ./wall_clock { WallClock }
 
 // More entries than this from another tab are left to the diary.
 const most_read_at_once = 8
@@ -25,7 +26,7 @@ const most_read_at_once = 8
 data Saved is Json { day: Day, is_practice: Bool = false, minutes_ahead: u32 = 0 }
 
 fn fresh_practice() -> Saved {
-  Saved { day: practice_day(minute_of(Clock.now())), is_practice: true }
+  Saved { day: practice_day(minute_of(WallClock.now())), is_practice: true }
 }
 
 fn Saved.has_nothing_to_lose(self) -> Bool {
@@ -35,7 +36,7 @@ fn Saved.has_nothing_to_lose(self) -> Bool {
 var first_visit = fresh_practice()
 live store = storage.slot("fair-turns", @first_visit, on.outside_change: hear_other_tab())
 
-pub var now: Minute = minute_of(Clock.now())
+pub var now: Minute = minute_of(WallClock.now())
 pub live board = @store.value.day.board
 pub live diary = @store.value.day.diary
 pub live is_practice = @store.value.is_practice
@@ -128,15 +129,21 @@ pub fn skip_ahead(minutes: u32) {
 task keep_time {
   @heard = last_entry()
   @now = present_minute()
+  keep_up()
+
+  // A timer stands still while the device sleeps, so one that was set for the next minute would
+  // leave the board behind for up to a minute after it wakes.
   loop {
-    keep_up()
-    await sleep(1m - Duration.from_ms(Clock.now().ms() % 60_000))
+    await sleep(1s - Duration.from_ms(WallClock.now().ms() % 1000))
+    if present_minute() != @now { keep_up() }
   }
 }
 
-fn present_minute() -> Minute { minute_of(Clock.now()) + @store.value.minutes_ahead }
+fn present_minute() -> Minute { minute_of(WallClock.now()) + @store.value.minutes_ahead }
 
-fn keep_up() {
+// Call this before going by `board` or `now` in a handler, since the tab may have been asleep.
+pub fn keep_up() {
+  @store.read_again()
   news = catch_up()
   if not news.is_empty() { report(news) }
 }

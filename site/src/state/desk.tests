@@ -63,6 +63,16 @@ test "a change that can't be saved is reported" {
   expect tab.has_text(role(:alert), "couldn't be saved")
 }
 
+test "changes that can't be saved stay on the board" {
+  tab = open_tab("/")
+  tab.press_in(card("Mai"), "4")
+  tab.set_storage_full(true)
+  for name in ["Dũng", "Tuấn"] { tab.press_in(card(name), "4") }
+  tab.press("t")
+  wait(6m)
+  expect lanes(tab) == "Minh | Lan Hoa |  | Mai Dũng Thảo Tuấn"
+}
+
 // Twenty therapists, with all the work and diary that are kept, 60 bookings and a queue of 15.
 fn largest_day(now: Minute) -> Day {
   var day = Day(), minute = now - 60 * (max_work_kept / 20 + 1)

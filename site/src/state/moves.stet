@@ -29,7 +29,7 @@ pub fn move_card(therapist: Therapist, move: CardMove) {
 pub fn send_to(therapist: Therapist, lane: Lane) {
   match lane {
     :available => move_card(therapist, :come_back)
-    :with_client => take_client(therapist)
+    :with_client => take_client(therapist.id)
     :resting if therapist.state is :with_client(_) => move_card(therapist, :finish)
     :resting => move_card(therapist, :take_break)
     :away => move_card(therapist, :go_away)
@@ -37,8 +37,10 @@ pub fn send_to(therapist: Therapist, lane: Lane) {
 }
 
 // A card can't just be put with a client, or its owner could take a turn that isn't theirs.
-fn take_client(therapist: Therapist) {
+fn take_client(id: Int) {
+  desk.keep_up()
   (board, now) = (desk.board, desk.now)
+  therapist = board.therapist(id) else return refuse(:gone, "")
   if therapist.state is :with_client(_) { return refuse(:already_there, therapist.name) }
   if therapist.why_not_free(now) is some(obstacle) {
     return refuse(:blocked(obstacle), therapist.name)

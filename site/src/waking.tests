@@ -1,0 +1,97 @@
+// What the board says just after the date has jumped, as it does when a device wakes.
+import test_tabs { css, open_tab, wait }
+import time
+import ./desk_helpers {
+  ask_whose_turn, card, dung_is_next, heard, lanes, marked, minh_is_next, open_with_no_queue,
+  take_half_hour_walk_in,
+}
+import ./state/wall_clock { WallClock }
+
+with test_tabs, WallClock = SleepyClock {}
+
+// It shows 9:00 until a test moves it.
+shared type SleepyClock { slept: Duration = 0s }
+
+SleepyClock is WallClock {
+  fn now(self) -> Moment {
+    (time.parse("2027-03-01T09:00:00Z") else panic("it's valid")) + @slept
+  }
+}
+
+// The date jumps midway between two of the page's timers, so it hasn't looked at the clock since.
+fn sleep_device(length: Duration) {
+  wait(1500ms)
+  WallClock.slept += length
+}
+
+test "T agrees with a walk-in as soon as the device wakes" {
+  tab = open_with_no_queue(away: ["Mai"])
+  sleep_device(41m)
+  expect ask_whose_turn(tab) == (minh_is_next, ["Minh"])
+  expect take_half_hour_walk_in(tab).starts_with("Minh takes client 8")
+}
+
+test "the mark catches up within a second of waking, with no key pressed" {
+  tab = open_with_no_queue(away: ["Mai"])
+  tab.focus(card("Minh"))
+  sleep_device(6m)
+  wait(1s)
+  expect marked(tab) == ["Minh"] and tab.texts(css(".clock")) == ["9:06"]
+  expect heard(tab) == "Minh has rested and is available." and tab.is_focused(card("Minh"))
+}
+
+test "T and the mark follow a clock that's put back" {
+  tab = open_with_no_queue(away: ["Mai"])
+  sleep_device(6m)
+  wait(1m)
+  expect marked(tab) == ["Minh"]
+  sleep_device(-3m)
+  expect ask_whose_turn(tab) == (dung_is_next, ["Dũng"])
+}
+
+test "a form that's opened on waking names who would really start" {
+  tab = open_with_no_queue(away: ["Mai"])
+  tab.focus(card("Minh"))
+  sleep_device(6m)
+  tab.press("n")
+  expect tab.texts(css("#outcome"))[0].starts_with("Minh can start now.")
+  tab.press("enter")
+  expect heard(tab).starts_with("Minh takes client 8") and tab.is_focused(card("Minh"))
+}
+
+test "a card that's sent to a client on waking goes by the real time" {
+  tab = open_tab("/")
+  sleep_device(15m)
+  (name, news) = each(("Minh", "Minh takes Chú Khoa"), ("Dũng", "Dũng takes Chị Hạnh, who booked"))
+  tab.press_in(card(name), "2")
+  expect heard(tab).starts_with(news) and tab.is_focused(card(name))
+}
+
+test "on waking, one card's key doesn't start another's client" {
+  tab = open_tab("/")
+  tab.press("n")
+  tab.click("Hot stones")
+  tab.click("Add walk-in")
+  tab.press_in(card("Thảo"), "1")
+  expect heard(tab).ends_with("Client 8 can start with Thảo. Press S.")
+
+  // By now Minh has rested, and his client came first.
+  sleep_device(5m)
+  tab.press("2")
+  expect lanes(tab) == "Mai Dũng Thảo Minh Tuấn | Lan Hoa |  | "
+}
+
+test "a tab that slept through another's change goes by it, and by the time" {
+  (tab, other) = (open_with_no_queue(away: ["Dũng"]), open_tab("/", browser: "other"))
+  other.click("Remove Chú Khoa")
+  for name in ["Dũng", "Mai", "Minh"] { other.press_in(card(name), "4") }
+  other.press_in(card("Thảo"), "3")
+  sleep_device(6m)
+  wait(1m)
+  tab.store(:local, "fair-turns", other.stored(:local, "fair-turns"), is_heard: false)
+  sleep_device(5m)
+  tab.press("t")
+  wait(1s)
+  expect tab.texts(css("[aria-live] p")).any(it => it.starts_with("Thảo has the next turn."))
+  expect marked(tab) == ["Thảo"]
+}
