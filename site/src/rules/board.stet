@@ -44,7 +44,18 @@ pub type Board {
   claim every i, a in @line {
     every j, b in @line { i == j or a.id != b.id }
   }
+  // A new id has never been used, so a newcomer can't be paid for the work of someone who has left.
   claim every therapist in @line { therapist.id <= @last_id }
+  claim every done in @work { done.person.id <= @last_id }
+  claim every therapist in @line {
+    every booking in therapist.bookings { booking.id <= @last_id }
+  }
+  // No two waiting clients have the same ticket.
+  // allow(slow-guard): the queue is the people in one waiting room.
+  claim every i, a in @waiting {
+    every j, b in @waiting { i == j or a.ticket != b.ticket }
+  }
+  claim every client in @waiting { client.ticket <= @last_ticket }
 
 pub Board is Json
 

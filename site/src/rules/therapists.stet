@@ -34,6 +34,11 @@ pub type Therapist {
   claim every later in 0..@bookings.size {
     every earlier in 0..later { @bookings[earlier].slot.is_clear_of(@bookings[later].slot) }
   }
+  // An id picks out one booking, so beginning or dropping it takes no other along.
+  // allow(slow-guard): as above.
+  claim every later in 0..@bookings.size {
+    every earlier in 0..later { @bookings[earlier].id != @bookings[later].id }
+  }
   // No treatment begins during a required rest.
   claim if @state is :with_client(session) { @rested_at <= session.slot.start }
   // No walk-in, or the rest after one, runs across a booking.
@@ -192,6 +197,7 @@ pub fn Therapist.wake(edit self, now: Minute) -> Bool {
 }
 
 pub fn Therapist.book(edit self, booking: Booking, now: Minute) {
+  proved require every other in @bookings { other.id != booking.id }
   claim if succeeds { @bookings == old @bookings + [booking] } else { identical(self, old self) }
   claim if succeeds { @skills.has(booking.slot.order.treatment) }
   claim if succeeds { booking.slot.start >= max(now, @rested_at) }

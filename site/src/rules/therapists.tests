@@ -36,7 +36,7 @@ fn lan_with_client_from(start: Minute) -> Therapist {
 }
 
 fn booking_at(start: Minute) -> Booking {
-  Booking { id: 10, client: "Ms Thu", slot: slot(body(30), start) }
+  Booking { id: start, client: "Ms Thu", slot: slot(body(30), start) }
 }
 
 test "the rest is counted from when a treatment really ends" {

@@ -73,6 +73,16 @@ test "changes that can't be saved stay on the board" {
   expect lanes(tab) == "Minh | Lan Hoa |  | Mai Dũng Thảo Tuấn"
 }
 
+// The practice day, as the page saved it before the ids had their claims.
+const first_version: [u8] = embed "golden/first_version.json"
+
+test "a board that the first version saved is still read" {
+  tab = open_blank_tab()
+  tab.store(:local, "fair-turns", first_version.utf8())
+  tab.visit("/")
+  expect lanes(tab) == "Dũng Tuấn | Lan Hoa | Minh | Mai Thảo"
+}
+
 // Twenty therapists, with all the work and diary that are kept, 60 bookings and a queue of 15.
 fn largest_day(now: Minute) -> Day {
   var day = Day(), minute = now - 60 * (max_work_kept / 20 + 1)
