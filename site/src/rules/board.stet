@@ -3,6 +3,10 @@ import json { Json }
 import unicode
 import ./events { Event }
 import ./pay { Work, work_of }
+import ./promises {
+  begins_in_full, changes_line_by_hand, has_same_order, keeps_bookings, keeps_rest,
+  may_begin_booking, may_book,
+}
 import ./refusals { Refusal }
 import ./therapists { Booking, Person, Source, Therapist }
 import ./treatments { Minute, Order, Rest, Slot, Treatment, shortest_length, usual_lengths }
@@ -120,26 +124,6 @@ pub fn Board.next_match(self, now: Minute) -> Match? {
   next_match(@line, @waiting, now, @house.rest)
 }
 
-spec fn has_same_order(before: [Therapist], after: [Therapist]) -> Bool {
-  after.size == before.size
-    and every place in 0..before.size { after[place].id == before[place].id }
-}
-
-// A rest is never shortened, no treatment begins inside one, and none ends without one.
-spec fn keeps_rest(before: Therapist, after: Therapist, now: Minute) -> Bool {
-  if before.state is :with_client(session) {
-    after.rested_at >= before.rested_at
-      and (after.state == before.state or after.rested_at >= now + session.slot.rest)
-  } else {
-    after.rested_at == before.rested_at
-      and (after.state is not :with_client(_) or before.rested_at <= now)
-  }
-}
-
-spec fn changes_line_by_hand(step: Step) -> Bool {
-  step is :add_therapist(_, _) | :remove_therapist(_) | :put_in_line(_, _)
-}
-
 pub fn Board.apply(edit self, step: Step, now: Minute) -> Event {
   // Only a turn moves anyone in the line. Resting, going away and serving a booking don't.
   claim if succeeds and result is not :turn_taken(_) and not changes_line_by_hand(step) {
@@ -165,6 +149,58 @@ pub fn Board.apply(edit self, step: Step, now: Minute) -> Event {
   // Whatever the step, nobody loses a rest that they're owed.
   claim every before in old @line {
     every after in @line { before.id != after.id or keeps_rest(before, after, now) }
+  }
+
+  // No booking is lost or altered, except the one that's begun or canceled.
+  claim if succeeds {
+    every before in old @line {
+      every after in @line {
+        before.id != after.id or keeps_bookings(before, after, step, result)
+      }
+    }
+  }
+
+  // Nor is one lost with its therapist, who leaves only when removed, with nobody depending on
+  // them.
+  claim every before in old @line {
+    (any after in @line { after.id == before.id })
+      or (step == :remove_therapist(before.id)
+        and before.bookings.is_empty()
+        and before.state is not :with_client(_))
+  }
+
+  // A booking is made whenever it fits, and can always be canceled.
+  claim if step is :book(id, _, order, start) {
+    slot = Slot { order, start, rest: old @house.rest }
+    succeeds == any before in old @line { before.id == id and may_book(before, slot, now) }
+  }
+
+  claim if step is :cancel_booking(id, booking_id) {
+    succeeds == any before in old @line {
+      before.id == id and before.bookings.any(it => it.id == booking_id)
+    }
+  }
+
+  // A new booking is the one that was asked for, and has the house's rest.
+  claim if succeeds and step is :book(id, client, order, start) {
+    result is :booked(person, made)
+      and person.id == id
+      and made.client == client
+      and made.slot == Slot { order, start, rest: old @house.rest }
+      and any therapist in @line { therapist.id == id and therapist.bookings.has(made) }
+  }
+
+  // A booked client is taken in whenever they may be, and gets all that they booked.
+  claim if step is :move_card(id, :begin_booking) {
+    succeeds == any before in old @line { before.id == id and may_begin_booking(before, now) }
+  }
+
+  claim if succeeds and result is :booking_begun(person, begun, until) {
+    step == :move_card(person.id, :begin_booking)
+      and until == now + begun.slot.order.minutes
+      and every place, before in old @line {
+        before.id != person.id or begins_in_full(before, @line[place], begun, now)
+      }
   }
 
   match step {

@@ -1,0 +1,79 @@
+// What Board.apply and Board.tick promise. Each of these compares the board before a change with
+// the board after it. They're written apart from the code that they check, and call none of it.
+import ./board { Board, Step }
+import ./events { Event }
+import ./therapists { Booking, Session, Therapist }
+import ./treatments { Minute, Slot }
+
+pub spec fn has_same_order(before: [Therapist], after: [Therapist]) -> Bool {
+  after.size == before.size
+    and every place in 0..before.size { after[place].id == before[place].id }
+}
+
+// A rest is never shortened, no treatment begins inside one, and none ends without one.
+pub spec fn keeps_rest(before: Therapist, after: Therapist, now: Minute) -> Bool {
+  if before.state is :with_client(session) {
+    after.rested_at >= before.rested_at
+      and (after.state == before.state or after.rested_at >= now + session.slot.rest)
+  } else {
+    after.rested_at == before.rested_at
+      and (after.state is not :with_client(_) or before.rested_at <= now)
+  }
+}
+
+pub spec fn changes_line_by_hand(step: Step) -> Bool {
+  step is :add_therapist(_, _) | :remove_therapist(_) | :put_in_line(_, _)
+}
+
+// A therapist's bookings change only by the one that's made, begun or canceled.
+pub spec fn keeps_bookings(before: Therapist, after: Therapist, step: Step, event: Event) -> Bool {
+  match step {
+    :book(id, _, _, _) if id == before.id => {
+      event is :booked(_, made) and after.bookings == before.bookings + [made]
+    }
+    :move_card(id, :begin_booking) if id == before.id => {
+      event is :booking_begun(_, begun, _) and loses_only(before, after, begun)
+    }
+    :cancel_booking(id, booking_id) if id == before.id => {
+      event is :booking_canceled(_, canceled)
+        and canceled.id == booking_id
+        and loses_only(before, after, canceled)
+    }
+    else => after.bookings == before.bookings
+  }
+}
+
+pub spec fn loses_only(before: Therapist, after: Therapist, lost: Booking) -> Bool {
+  before.bookings.has(lost) and after.bookings == before.bookings.filter(it => it.id != lost.id)
+}
+
+// It's their earliest booking, at most 30 minutes early, and it has its whole length and rest.
+pub spec fn begins_in_full(
+  before: Therapist,
+  after: Therapist,
+  begun: Booking,
+  now: Minute,
+) -> Bool {
+  whole = Slot { order: begun.slot.order, start: now, rest: begun.slot.rest }
+  begun.slot.start - 30 <= now
+    and after.state == :with_client(Session { slot: whole, source: :booked })
+    and every booking in before.bookings { begun.slot.start <= booking.slot.start }
+}
+
+pub spec fn may_begin_booking(therapist: Therapist, now: Minute) -> Bool {
+  therapist.state == :available
+    and therapist.rested_at <= now
+    and any booking in therapist.bookings { booking.slot.start - 30 <= now }
+}
+
+// It's for one of their skills, within a year and a day, and clear of their clients and rests.
+pub spec fn may_book(therapist: Therapist, slot: Slot, now: Minute) -> Bool {
+  therapist.skills.has(slot.order.treatment)
+    and max(now, therapist.rested_at) <= slot.start <= now + 366 * 24 * 60
+    and (if therapist.state is :with_client(session) {
+      max(now, session.slot.start + session.slot.order.minutes) + session.slot.rest <= slot.start
+    })
+    and every booking in therapist.bookings {
+      not slot.holds(booking.slot.start) and not booking.slot.holds(slot.start)
+    }
+}
