@@ -69,7 +69,7 @@ These are the program's own choices:
 - The rest is 10 minutes, unless the house rules change it, and runs from when the treatment really ends. The board counts whole minutes, so a rest can be up to 59 seconds short by a stopwatch.
 - Only a rest ends by itself. The board says when time is up or a waiting client can start, and a person confirms it.
 - A booked client can start up to 30 minutes early. A late one, or a treatment that runs over, can delay the next booking, and the board says so.
-- A booking holds its therapist until it's begun or canceled, or until they've been free for as long as it would have lasted.
+- A booking holds its therapist until it's begun or canceled, or until it lapses. It lapses once its whole length has passed since it was due, and since the rest after their last client ended, and never while they're with a client. Time away or on a break counts toward that. A later booking doesn't lapse before an earlier one.
 - An expected wait assumes that everything runs to time, and that nobody who is away comes back.
 - The six treatments are fixed. The last 3,000 finished ones and 1,000 diary entries are kept, so download the paid minutes that you need for longer.
 - Undo takes a change out of the diary too. A reload, or a change in another tab, clears what can be undone.

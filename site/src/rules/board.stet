@@ -5,7 +5,7 @@ import ./events { Event }
 import ./pay { Work, work_of }
 import ./promises {
   begins_in_full, changes_line_by_hand, has_same_order, keeps_bookings, keeps_rest,
-  may_begin_booking, may_book,
+  may_begin_booking, may_book, drops_only_lapsed, ends_only_rests, has_lapsed,
 }
 import ./refusals { Refusal }
 import ./therapists { Booking, Person, Source, Therapist }
@@ -222,17 +222,48 @@ pub fn Board.apply(edit self, step: Step, now: Minute) -> Event {
 pub fn Board.tick(edit self, now: Minute) -> List<Event> {
   claim has_same_order(old @line, @line)
   claim every place, before in old @line { keeps_rest(before, @line[place], now) }
+  claim identical(self, Board { ..old self, line: @line })
 
-  var events = List<Event>()
-  for edit therapist in @line {
-    if therapist.wake(now) { events.push(:rest_ended(therapist.person())) }
-    loop {
-      booking = therapist.drop_missed_booking(now) else break
-      events.push(:booking_missed(therapist.person(), booking))
+  // Time only ends rests and drops the bookings that have lapsed, and each of those is reported.
+  claim every place, before in old @line { ends_only_rests(before, @line[place], result, now) }
+  claim every place, before in old @line { drops_only_lapsed(before, @line[place], result, now) }
+
+  // No booking is given up while any of the time that was booked is still to come.
+  claim every place, before in old @line {
+    every booking in before.bookings {
+      booking.slot.start + booking.slot.order.minutes <= now or @line[place].bookings.has(booking)
     }
   }
 
+  var events = List<Event>()
+  for at, edit therapist in @line {
+    invariant every place in 0..at {
+      drops_only_lapsed(old @line[place], @line[place], events, now)
+    }
+
+    events.append(tick_card(edit therapist, now))
+  }
+
   events
+}
+
+fn tick_card(edit therapist: Therapist, now: Minute) -> List<Event> {
+  spec before = old therapist
+  claim drops_only_lapsed(before, therapist, result, now)
+
+  var events = List<Event>()
+  if therapist.wake(now) { events.push(:rest_ended(therapist.person())) }
+  loop {
+    invariant every kept in therapist.bookings { before.bookings.has(kept) }
+    invariant every booking in before.bookings {
+      therapist.bookings.has(booking)
+        or (has_lapsed(booking, before, now)
+          and events.has(:booking_missed(before.person(), booking)))
+    }
+
+    booking = therapist.drop_missed_booking(now) else return events
+    events.push(:booking_missed(therapist.person(), booking))
+  }
 }
 
 fn Board.find(self, id: Int) -> Size { @place_of(id) else fail Refusal.gone }

@@ -2,7 +2,7 @@
 // the board after it. They're written apart from the code that they check, and call none of it.
 import ./board { Board, Step }
 import ./events { Event }
-import ./therapists { Booking, Session, Therapist }
+import ./therapists { Booking, Person, Session, Therapist }
 import ./treatments { Minute, Slot }
 
 pub spec fn has_same_order(before: [Therapist], after: [Therapist]) -> Bool {
@@ -75,5 +75,52 @@ pub spec fn may_book(therapist: Therapist, slot: Slot, now: Minute) -> Bool {
     })
     and every booking in therapist.bookings {
       not slot.holds(booking.slot.start) and not booking.slot.holds(slot.start)
+    }
+}
+
+spec fn person_of(therapist: Therapist) -> Person {
+  Person { id: therapist.id, name: therapist.name }
+}
+
+// A card moves by itself exactly when its rest is over.
+pub spec fn ends_only_rests(
+  before: Therapist,
+  after: Therapist,
+  news: [Event],
+  now: Minute,
+) -> Bool {
+  after.name == before.name
+    and after.skills == before.skills
+    and if before.state is :resting(until) and until <= now {
+      after.state == :available and news.has(:rest_ended(person_of(before)))
+    } else {
+      after.state == before.state
+    }
+}
+
+// Its whole length has gone by since it was due, and since their last client's rest ended. Time
+// that they spend away or on a break counts.
+pub spec fn has_lapsed(booking: Booking, therapist: Therapist, now: Minute) -> Bool {
+  therapist.state is not :with_client(_)
+    and booking.slot.start + booking.slot.order.minutes <= now
+    and therapist.rested_at + booking.slot.order.minutes <= now
+}
+
+// Bookings lapse in their order, so one that has lapsed stays only behind one that hasn't.
+pub spec fn drops_only_lapsed(
+  before: Therapist,
+  after: Therapist,
+  news: [Event],
+  now: Minute,
+) -> Bool {
+  (every booking in before.bookings {
+    after.bookings.has(booking)
+      or (has_lapsed(booking, before, now)
+        and news.has(:booking_missed(person_of(before), booking)))
+  })
+    and every kept in after.bookings {
+      before.bookings.has(kept) and any first in after.bookings {
+        first.slot.start <= kept.slot.start and not has_lapsed(first, before, now)
+      }
     }
 }

@@ -216,7 +216,8 @@ pub fn Therapist.cancel_booking(edit self, id: Int) -> Booking {
 }
 
 // Gives up on a booked client who hasn't come in all the time that their treatment would have
-// taken. Time in which the therapist was busy doesn't count, since the client may be sitting there.
+// taken. Time with another client and the rest after it don't count, since this one may be sitting
+// there. Time away does, or last night's booking would cost its therapist this morning's turns.
 pub fn Therapist.drop_missed_booking(edit self, now: Minute) -> Booking? {
   booking = copy try @next_booking()
   if @state is :with_client(_) { return none }

@@ -84,11 +84,18 @@ test "a late client gets the whole of their booking" {
   expect lan.bookings.is_empty()
 }
 
-test "a booking is only missed once its therapist has been free for the length of it" {
+test "a booking is only missed once its length has passed since the last client's rest" {
   var lan = lan_with_client_from(at(9, 0))
   lan.book(booking_at(at(10, 10)), at(9, 0))
   expect lan.drop_missed_booking(at(10, 45)) is none
   _ = lan.finish(at(10, 45))
   expect lan.drop_missed_booking(at(11, 24)) is none
   expect lan.drop_missed_booking(at(11, 25))?.client == "Ms Thu"
+}
+
+test "a booking lapses while its therapist is away or on a break, once all its time is over" {
+  var lan = lan_booked_at(at(11, 0))
+  if each(true, false) { lan.go_away() } else { lan.take_break(at(11, 55), 10) }
+  expect lan.drop_missed_booking(at(11, 59)) is none
+  expect lan.drop_missed_booking(at(12, 0))?.client == "Mr Nam"
 }
