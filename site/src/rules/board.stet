@@ -5,7 +5,8 @@ import ./events { Event }
 import ./pay { Work, work_of }
 import ./promises {
   begins_in_full, changes_line_by_hand, has_same_order, keeps_bookings, keeps_rest,
-  may_begin_booking, may_book, drops_only_lapsed, ends_only_rests, has_lapsed,
+  may_begin_booking, may_book, drops_only_lapsed, ends_only_rests, has_lapsed, has_same_bookings,
+  goes_to_first_who_can, moves_only_the_taker, keeps_order_by_hand,
 }
 import ./refusals { Refusal }
 import ./therapists { Booking, Person, Source, Therapist }
@@ -137,6 +138,25 @@ pub fn Board.apply(edit self, step: Step, now: Minute) -> Event {
         and not can_serve(@line[ahead], turn.client, now, @house.rest)
     }
   }
+
+  // The client goes to the first in line who can take them, and each skip has its true reason.
+  claim if succeeds and result is :turn_taken(turn) { goes_to_first_who_can(old self, turn, now) }
+
+  // The taker goes to the back, unless it's a request that doesn't count. The rest keep their
+  // order.
+  claim if succeeds and result is :turn_taken(turn) { moves_only_the_taker(old self, self, turn) }
+
+  // No walk-in, or the rest after it, reaches a booking that the taker had.
+  claim if succeeds and result is :turn_taken(turn) {
+    every before in old @line {
+      before.id != turn.taker.id or every booking in before.bookings {
+        now + turn.client.order.minutes + old @house.rest <= booking.slot.start
+      }
+    }
+  }
+
+  // Adding, removing or moving one person leaves the others in their order.
+  claim if succeeds { keeps_order_by_hand(old @line, @line, step) }
 
   // A walk-in who starts at once gets the treatment, and any therapist, that they asked for.
   claim if succeeds and step is :walk_in(_, order, asked_for) and result is :turn_taken(turn) {
@@ -270,6 +290,8 @@ fn Board.find(self, id: Int) -> Size { @place_of(id) else fail Refusal.gone }
 
 // Every walk-in joins the queue, and starts at once only if nobody ahead of them could.
 fn Board.walk_in(edit self, name: Str, order: Order, asked_for: Int?, now: Minute) -> Event {
+  claim has_same_bookings(old @line, @line)
+
   var person: Person? = none
   if asked_for is some(id) {
     therapist = @line[@find(id)]
@@ -352,6 +374,8 @@ fn Board.give_turn(edit self, now: Minute) -> Turn? {
     has_same_order(before.line, @line)
   }
 
+  claim has_same_bookings(before.line, @line)
+
   Match { position, place } = try @next_match(now)
   client = @waiting.remove(position)
   skips = skips_for(@line, client, now, @house.rest)
@@ -372,6 +396,15 @@ fn Board.remove_client(edit self, ticket: Int) -> Event {
 }
 
 fn Board.move_card(edit self, place: Size, move: CardMove, now: Minute) -> Event {
+  spec step = Step.move_card(old @line[place].id, move)
+  claim if succeeds {
+    every before in old @line {
+      every after in @line {
+        before.id != after.id or keeps_bookings(before, after, step, result)
+      }
+    }
+  }
+
   edit therapist = @line[place]
   person = therapist.person()
   match move {
@@ -449,6 +482,8 @@ fn Board.remove_therapist(edit self, place: Size) -> Event {
 }
 
 fn Board.put_in_line(edit self, from: Size, to: Size) -> Event {
+  claim has_same_bookings(old @line, @line)
+
   therapist = @line.remove(from)
   (person, place) = (therapist.person(), min(to, @line.size))
   @line.insert(place, therapist)

@@ -4,6 +4,7 @@ import ./board { Board, Step }
 import ./events { Event }
 import ./therapists { Booking, Person, Session, Therapist }
 import ./treatments { Minute, Slot }
+import ./turns { Turn, can_serve }
 
 pub spec fn has_same_order(before: [Therapist], after: [Therapist]) -> Bool {
   after.size == before.size
@@ -25,6 +26,51 @@ pub spec fn changes_line_by_hand(step: Step) -> Bool {
   step is :add_therapist(_, _) | :remove_therapist(_) | :put_in_line(_, _)
 }
 
+pub spec fn keeps_order_by_hand(before: [Therapist], after: [Therapist], step: Step) -> Bool {
+  match step {
+    :add_therapist(_, _) => after.size == before.size + 1 and after[..before.size] == before
+    :remove_therapist(id) => any place, leaver in before {
+      leaver.id == id and after == before.without(place)
+    }
+    :put_in_line(id, to) => any from, moved in before {
+      place = min(to, before.size - 1)
+      moved.id == id
+        and after.size == before.size
+        and after[place] == moved
+        and after.without(place) == before.without(from)
+    }
+    else => true
+  }
+}
+
+pub spec fn goes_to_first_who_can(before: Board, turn: Turn, now: Minute) -> Bool {
+  place = turn.skips.size
+  turn.slot == Slot { order: turn.client.order, start: now, rest: before.house.rest }
+    and place < before.line.size
+    and turn.taker == person_of(before.line[place])
+    and can_serve(before.line[place], turn.client, now, before.house.rest)
+    and every ahead, skip in turn.skips {
+      skip.person == person_of(before.line[ahead])
+        and if skip.reason == :not_asked_for {
+          turn.client.asked_for is some(wanted) and wanted.id != skip.person.id
+        } else {
+          before.line[ahead].really_has(skip.reason, turn.slot)
+        }
+    }
+}
+
+pub spec fn moves_only_the_taker(before: Board, after: Board, turn: Turn) -> Bool {
+  is_request = turn.client.asked_for is not none
+  from = turn.skips.size
+  to = if turn.went_to_back { before.line.size - 1 } else { from }
+  session = Session { slot: turn.slot, source: if is_request { :by_name } else { :in_turn } }
+  turn.went_to_back == (not is_request or before.house.is_request_a_turn)
+    and from < before.line.size == after.line.size
+    and after.line[to].id == turn.taker.id
+    and after.line[to].state == :with_client(session)
+    and after.line.without(to) == before.line.without(from)
+}
+
 // A therapist's bookings change only by the one that's made, begun or canceled.
 pub spec fn keeps_bookings(before: Therapist, after: Therapist, step: Step, event: Event) -> Bool {
   match step {
@@ -43,7 +89,13 @@ pub spec fn keeps_bookings(before: Therapist, after: Therapist, step: Step, even
   }
 }
 
-pub spec fn loses_only(before: Therapist, after: Therapist, lost: Booking) -> Bool {
+pub spec fn has_same_bookings(before: [Therapist], after: [Therapist]) -> Bool {
+  every was in before {
+    every now in after { was.id != now.id or now.bookings == was.bookings }
+  }
+}
+
+spec fn loses_only(before: Therapist, after: Therapist, lost: Booking) -> Bool {
   before.bookings.has(lost) and after.bookings == before.bookings.filter(it => it.id != lost.id)
 }
 

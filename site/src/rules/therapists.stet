@@ -74,7 +74,7 @@ pub fn Therapist.obstacle(self, slot: Slot) -> Obstacle? {
   :booked((try @booking_before(slot.end_of_rest())).slot.start)
 }
 
-spec fn Therapist.really_has(self, obstacle: Obstacle, slot: Slot) -> Bool {
+pub spec fn Therapist.really_has(self, obstacle: Obstacle, slot: Slot) -> Bool {
   match obstacle {
     :not_asked_for => false
     :lacks_skill => not @skills.has(slot.order.treatment)

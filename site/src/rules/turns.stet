@@ -52,6 +52,7 @@ pub fn skips_for(line: [Therapist], client: Client, now: Minute, rest: Rest) -> 
   claim result.size == line.size or can_serve(line[result.size], client, now, rest)
   claim every place, skip in result {
     skip.person.id == line[place].id
+      and skip.person.name == line[place].name
       and obstacle_to(line[place], client, now, rest) == skip.reason
       and not can_serve(line[place], client, now, rest)
   }
