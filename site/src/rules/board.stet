@@ -5,8 +5,9 @@ import ./events { Event }
 import ./pay { Work, work_of }
 import ./promises {
   begins_in_full, changes_line_by_hand, has_same_order, keeps_bookings, keeps_rest,
-  may_begin_booking, may_book, drops_only_lapsed, ends_only_rests, has_lapsed, has_same_bookings,
-  goes_to_first_who_can, moves_only_the_taker, keeps_order_by_hand,
+  may_begin_booking, may_book, drops_only_lapsed, ends_only_rests, has_lapsed, can_be_had,
+  could_start, keeps_queue, has_same_bookings, goes_to_first_who_can, moves_only_the_taker,
+  keeps_order_by_hand,
 }
 import ./refusals { Refusal }
 import ./therapists { Booking, Person, Source, Therapist }
@@ -160,8 +161,33 @@ pub fn Board.apply(edit self, step: Step, now: Minute) -> Event {
 
   // A walk-in who starts at once gets the treatment, and any therapist, that they asked for.
   claim if succeeds and step is :walk_in(_, order, asked_for) and result is :turn_taken(turn) {
-    turn.slot.order == order and (asked_for is none or asked_for == turn.taker.id)
+    turn.slot.order == order
+      and turn.client.asked_for?.id == asked_for
+      and (asked_for is none or asked_for == turn.taker.id)
   }
+
+  // A walk-in is turned away only if nobody whom they'd accept gives the treatment.
+  claim if step is :walk_in(_, order, asked_for) {
+    succeeds == can_be_had(old @line, order, asked_for)
+  }
+
+  // They start at once if they could and nobody who is waiting could, and otherwise they wait.
+  claim if succeeds and step is :walk_in(name, _, _) {
+    is_anyone_ahead = any waiter in old @waiting { could_start(old self, waiter, now) }
+    match result {
+      :turn_taken(turn) => turn.client.name == name and not is_anyone_ahead
+      :client_queued(client) => is_anyone_ahead or not could_start(old self, client, now)
+      else => false
+    }
+  }
+
+  // A waiting client is started whenever one could be.
+  claim if step == :start_waiting_client {
+    succeeds == any waiter in old @waiting { could_start(old self, waiter, now) }
+  }
+
+  // Nobody is lost from the queue, or loses their place in it.
+  claim if succeeds { keeps_queue(old self, self, step, result, now) }
 
   // A step that's refused changes nothing.
   claim if fails { identical(self, old self) }

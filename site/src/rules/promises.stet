@@ -3,8 +3,8 @@
 import ./board { Board, Step }
 import ./events { Event }
 import ./therapists { Booking, Person, Session, Therapist }
-import ./treatments { Minute, Slot }
-import ./turns { Turn, can_serve }
+import ./treatments { Minute, Order, Slot }
+import ./turns { Client, Turn, can_serve }
 
 pub spec fn has_same_order(before: [Therapist], after: [Therapist]) -> Bool {
   after.size == before.size
@@ -69,6 +69,43 @@ pub spec fn moves_only_the_taker(before: Board, after: Board, turn: Turn) -> Boo
     and after.line[to].id == turn.taker.id
     and after.line[to].state == :with_client(session)
     and after.line.without(to) == before.line.without(from)
+}
+
+pub spec fn can_be_had(line: [Therapist], order: Order, asked_for: Int?) -> Bool {
+  any therapist in line {
+    therapist.skills.has(order.treatment) and (asked_for is none or asked_for == therapist.id)
+  }
+}
+
+pub spec fn could_start(board: Board, client: Client, now: Minute) -> Bool {
+  any therapist in board.line { can_serve(therapist, client, now, board.house.rest) }
+}
+
+// A newcomer joins at the back, and the one who starts is the earliest who could.
+pub spec fn keeps_queue(
+  before: Board,
+  after: Board,
+  step: Step,
+  event: Event,
+  now: Minute,
+) -> Bool {
+  match step {
+    :walk_in(name, order, asked_for) if event is :client_queued(client) => {
+      after.waiting == before.waiting + [client]
+        and client.name == name
+        and client.order == order
+        and client.asked_for?.id == asked_for
+    }
+    :start_waiting_client => event is :turn_taken(turn) and any position, client in before.waiting {
+      client == turn.client
+        and after.waiting == before.waiting.without(position)
+        and every earlier in 0..position { not could_start(before, before.waiting[earlier], now) }
+    }
+    :remove_client(ticket) => any position, client in before.waiting {
+      client.ticket == ticket and after.waiting == before.waiting.without(position)
+    }
+    else => after.waiting == before.waiting
+  }
 }
 
 // A therapist's bookings change only by the one that's made, begun or canceled.
