@@ -5,9 +5,9 @@ import ./events { Event }
 import ./pay { Work, work_of }
 import ./promises {
   begins_in_full, changes_line_by_hand, has_same_order, keeps_bookings, keeps_rest,
-  may_begin_booking, may_book, drops_only_lapsed, ends_only_rests, has_lapsed, can_be_had,
-  could_start, keeps_queue, has_same_bookings, goes_to_first_who_can, moves_only_the_taker,
-  keeps_order_by_hand,
+  may_begin_booking, may_book, drops_only_lapsed, ends_only_rests, has_lapsed, ends_treatment,
+  records_work, can_be_had, could_start, keeps_queue, has_same_bookings, goes_to_first_who_can,
+  moves_only_the_taker, keeps_order_by_hand,
 }
 import ./refusals { Refusal }
 import ./therapists { Booking, Person, Source, Therapist }
@@ -248,6 +248,22 @@ pub fn Board.apply(edit self, step: Step, now: Minute) -> Event {
         before.id != person.id or begins_in_full(before, @line[place], begun, now)
       }
   }
+
+  // A treatment can always be finished, and that's the only way in which it ends.
+  claim if step is :move_card(id, :finish | :cut_short) {
+    succeeds == any before in old @line { before.id == id and before.state is :with_client(_) }
+  }
+
+  claim every before in old @line {
+    every after in @line {
+      if before.id == after.id and before.state is :with_client(_) {
+        after.state == before.state or ends_treatment(step, before.id)
+      }
+    }
+  }
+
+  // A finish records that one piece of work, and nothing else changes the record.
+  claim if succeeds { records_work(old self, self, step, result, now) }
 
   match step {
     :walk_in(name, order, asked_for) => @walk_in(name, order, asked_for, now)

@@ -25,6 +25,13 @@ pub data Total { person: Person, paid_minutes: Int, in_turn: Int, by_name: Int, 
 
 // Work belongs to the day on which it began.
 pub fn work_between(work: [Work], from: Int, to: Int) -> List<Work> {
+  claim every done in result { work.has(done) and from <= done.slot.start < to }
+  claim every done in work {
+    if from <= done.slot.start < to {
+      result.count(it => it == done) == work.count(it => it == done)
+    }
+  }
+
   work.filter(it => from <= it.slot.start < to)
 }
 
@@ -40,16 +47,85 @@ pub fn totals(team: [Person], work: [Work]) -> List<Total> {
     any total in result { total.person.id == done.person.id }
   }
 
-  var people = team.list()
-  for at, done in work {
-    invariant every seen in work[..at] {
-      any person in people { person.id == seen.person.id }
-    }
-
-    if not people.any(person => person.id == done.person.id) { people.push(done.person) }
+  // Everyone on the team has a total, and nobody has two.
+  claim every member in team {
+    any total in result { total.person.id == member.id }
   }
 
-  people.map(person => total_for(person, work))
+  claim every i, a in result {
+    every j, b in result { i == j or a.person.id != b.person.id }
+  }
+
+  // So the sum for the whole team counts each paid minute once.
+  claim result.sum(it => it.paid_minutes) == work.sum(it => Int(it.paid_minutes))
+
+  // Each client is counted in one of the three ways.
+  claim every total in result {
+    own = work.filter(it => it.person.id == total.person.id)
+    total.in_turn == own.count(it => it.source == :in_turn)
+      and total.by_name == own.count(it => it.source == :by_name)
+      and total.booked == own.count(it => it.source == :booked)
+  }
+
+  people = each_once(team.list() + work.map(it => it.person))
+  prove every done in work { has_id(people, done.person.id) }
+  prove every member in team { has_id(people, member.id) }
+  proof shares_add_up(people, work)
+  all = people.map(person => total_for(person, work))
+  prove every i, person in people { all[i].person == person }
+  prove all.map(it => it.paid_minutes) == people.map(person => paid_to(person, work))
+  all
+}
+
+// Keeps the first mention of each person.
+fn each_once(mentions: [Person]) -> List<Person> {
+  claim are_distinct(result)
+  claim every person in mentions { has_id(result, person.id) }
+
+  var people = List<Person>()
+  for at, person in mentions {
+    invariant are_distinct(people)
+    invariant every seen in mentions[..at] { has_id(people, seen.id) }
+
+    if not people.any(it => it.id == person.id) { people.push(person) }
+  }
+
+  people
+}
+
+spec fn has_id(people: [Person], id: Int) -> Bool {
+  any person in people { person.id == id }
+}
+
+spec fn are_distinct(people: [Person]) -> Bool {
+  every i, a in people {
+    every j, b in people { i == j or a.id != b.id }
+  }
+}
+
+spec fn paid_to(person: Person, work: [Work]) -> Int {
+  work.filter(it => it.person.id == person.id).sum(it => Int(it.paid_minutes))
+}
+
+proof fn shares_add_up(people: [Person], work: [Work]) {
+  require are_distinct(people)
+  require every done in work { has_id(people, done.person.id) }
+  claim people.sum(person => paid_to(person, work)) == work.sum(it => Int(it.paid_minutes))
+
+  if work.last() is some(last) {
+    shares_add_up(people, work[..work.size - 1])
+    adds_to_one_share(people, work[..work.size - 1], last)
+    prove work == work[..work.size - 1] + [last]
+  }
+}
+
+proof fn adds_to_one_share(people: [Person], work: [Work], done: Work) {
+  require are_distinct(people)
+  claim people.sum(person => paid_to(person, work + [done]))
+    == people.sum(person => paid_to(person, work))
+      + if has_id(people, done.person.id) { Int(done.paid_minutes) } else { 0 }
+
+  if people.size > 0 { adds_to_one_share(people[..people.size - 1], work, done) }
 }
 
 fn total_for(person: Person, work: [Work]) -> Total {

@@ -2,6 +2,7 @@
 // the board after it. They're written apart from the code that they check, and call none of it.
 import ./board { Board, Step }
 import ./events { Event }
+import ./pay { Work }
 import ./therapists { Booking, Person, Session, Therapist }
 import ./treatments { Minute, Order, Slot }
 import ./turns { Client, Turn, can_serve }
@@ -165,6 +166,34 @@ pub spec fn may_book(therapist: Therapist, slot: Slot, now: Minute) -> Bool {
     and every booking in therapist.bookings {
       not slot.holds(booking.slot.start) and not booking.slot.holds(slot.start)
     }
+}
+
+pub spec fn ends_treatment(step: Step, id: Int) -> Bool {
+  step == :move_card(id, :finish) or step == :move_card(id, :cut_short)
+}
+
+// The oldest work makes way only when 3,000 pieces are kept.
+pub spec fn records_work(
+  before: Board,
+  after: Board,
+  step: Step,
+  event: Event,
+  now: Minute,
+) -> Bool {
+  :move_card(id, move) = step else return after.work == before.work
+  if move is not (:finish | :cut_short) { return after.work == before.work }
+  :finished(done, _) = event else return false
+  after.work == before.work[if before.work.size < 3000 { 0 } else { 1 }..] + [done]
+    and any therapist in before.line {
+      therapist.id == id and is_work_of(therapist, done, move == :cut_short, now)
+    }
+}
+
+spec fn is_work_of(therapist: Therapist, done: Work, is_cut_short: Bool, now: Minute) -> Bool {
+  (sold, worked) = (done.slot.order.minutes, max(now - done.slot.start, 0))
+  done.person == person_of(therapist)
+    and therapist.state == :with_client(Session { slot: done.slot, source: done.source })
+    and done.paid_minutes == if is_cut_short { min(worked, sold) } else { sold }
 }
 
 spec fn person_of(therapist: Therapist) -> Person {
