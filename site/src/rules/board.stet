@@ -5,9 +5,10 @@ import ./events { Event }
 import ./pay { Work, work_of }
 import ./promises {
   begins_in_full, changes_line_by_hand, has_same_order, keeps_bookings, keeps_rest,
-  may_begin_booking, may_book, drops_only_lapsed, ends_only_rests, has_lapsed, ends_treatment,
-  records_work, can_be_had, could_start, keeps_queue, has_same_bookings, goes_to_first_who_can,
-  moves_only_the_taker, keeps_order_by_hand,
+  may_begin_booking, may_book, drops_only_lapsed, ends_only_rests, has_lapsed, tells_of_move,
+  goes_where_sent, may_be_sent, keeps_details, ends_treatment, records_work, can_be_had,
+  could_start, keeps_queue, has_same_bookings, goes_to_first_who_can, moves_only_the_taker,
+  keeps_order_by_hand,
 }
 import ./refusals { Refusal }
 import ./therapists { Booking, Person, Source, Therapist }
@@ -264,6 +265,37 @@ pub fn Board.apply(edit self, step: Step, now: Minute) -> Event {
 
   // A finish records that one piece of work, and nothing else changes the record.
   claim if succeeds { records_work(old self, self, step, result, now) }
+
+  // The event tells of any card that moves, so there's something to announce and a card to focus.
+  claim if succeeds {
+    every before in old @line {
+      every after in @line {
+        before.id != after.id or tells_of_move(before, after, result)
+      }
+    }
+  }
+
+  // A card can be sent to rest, away or back unless a client or a rest is in the way.
+  claim if step is :move_card(id, move) and move is :come_back | :take_break | :go_away {
+    succeeds == any before in old @line { before.id == id and may_be_sent(before, move, now) }
+  }
+
+  claim if succeeds and step is :move_card(id, move) {
+    every place, before in old @line {
+      before.id != id or goes_where_sent(before, @line[place], move, now, @house.rest)
+    }
+  }
+
+  // Names, skills and house rules change only when they're set.
+  claim if succeeds {
+    every before in old @line {
+      every after in @line { before.id != after.id or keeps_details(before, after, step) }
+    }
+  }
+
+  claim if succeeds {
+    @house == if step is :set_house_rules(house) { house } else { old @house }
+  }
 
   match step {
     :walk_in(name, order, asked_for) => @walk_in(name, order, asked_for, now)

@@ -17,15 +17,54 @@ pub Day is Json
 pub fn Day.new() -> Day { Day {} }
 
 pub fn Day.apply(edit self, step: Step, now: Minute) -> Event {
+  // The board changes just as Board.apply has it, and the diary gains that one entry.
+  claim if applied(old @board, step, now) returns (board, event) {
+    succeeds and @board == board and result == event
+  } else {
+    fails
+  }
+
+  claim if succeeds {
+    has_added(old @diary, @diary, [result], now)
+  } else {
+    identical(self, old self)
+  }
+
   event = @board.apply(step, now)
   @write(event, now)
   event
 }
 
 pub fn Day.tick(edit self, now: Minute) -> List<Event> {
+  claim (@board, result) == ticked(old @board, now)
+  claim has_added(old @diary, @diary, result, now)
+
   events = @board.tick(now)
   for event in events { @write(event, now) }
   events
+}
+
+// A claim can't make a call that edits, so these make it on a copy.
+fn applied(take board: Board, step: Step, now: Minute) -> (Board, Event) {
+  event = board.apply(step, now)
+  (board, event)
+}
+
+fn ticked(take board: Board, now: Minute) -> (Board, List<Event>) {
+  events = board.tick(now)
+  (board, events)
+}
+
+spec fn has_added(before: [Entry], after: [Entry], events: [Event], now: Minute) -> Bool {
+  dropped = before.size + events.size - after.size
+  after.size == max(before.size, min(before.size + events.size, 1000))
+    and every at, entry in after {
+      if at + dropped < before.size {
+        entry == before[at + dropped]
+      } else {
+        entry.event == events[at + dropped - before.size] and entry.at == now
+      }
+    }
 }
 
 fn Day.write(edit self, event: Event, now: Minute) {
@@ -35,6 +74,8 @@ fn Day.write(edit self, event: Event, now: Minute) {
 }
 
 pub fn last_turn(diary: [Entry]) -> Turn? {
+  claim result == diary.filter_map(turn_in).last()
+
   for _, entry in reverse diary {
     if entry.event is :turn_taken(turn) { return turn }
   }
@@ -42,14 +83,34 @@ pub fn last_turn(diary: [Entry]) -> Turn? {
   none
 }
 
+spec fn turn_in(entry: Entry) -> Turn? {
+  if entry.event is :turn_taken(turn) { turn } else { none }
+}
+
 // The latest turn in which this therapist was passed over.
 pub fn last_skip_of(diary: [Entry], id: Int) -> (Turn, Skip)? {
+  claim if result is some((turn, skip)) {
+    skip.person.id == id and turn.skips.has(skip) and any at, entry in diary {
+      entry.event == :turn_taken(turn) and is_never_skipped(diary[at + 1..], id)
+    }
+  } else {
+    is_never_skipped(diary, id)
+  }
+
   for _, entry in reverse diary {
     :turn_taken(turn) = entry.event else continue
     if turn.skips.first_where(skip => skip.person.id == id) is some(skip) { return (turn, skip) }
   }
 
   none
+}
+
+spec fn is_never_skipped(diary: [Entry], id: Int) -> Bool {
+  every entry in diary {
+    if entry.event is :turn_taken(turn) {
+      every skip in turn.skips { skip.person.id != id }
+    }
+  }
 }
 
 // The latest entry that came from a person, and not from the clock.

@@ -1,10 +1,10 @@
 // What Board.apply and Board.tick promise. Each of these compares the board before a change with
-// the board after it. They're written apart from the code that they check, and call none of it.
-import ./board { Board, Step }
+// the board after it. They're written apart from the code that they check, so keep them apart.
+import ./board { Board, CardMove, Step }
 import ./events { Event }
 import ./pay { Work }
 import ./therapists { Booking, Person, Session, Therapist }
-import ./treatments { Minute, Order, Slot }
+import ./treatments { Minute, Order, Rest, Slot }
 import ./turns { Client, Turn, can_serve }
 
 pub spec fn has_same_order(before: [Therapist], after: [Therapist]) -> Bool {
@@ -166,6 +166,63 @@ pub spec fn may_book(therapist: Therapist, slot: Slot, now: Minute) -> Bool {
     and every booking in therapist.bookings {
       not slot.holds(booking.slot.start) and not booking.slot.holds(slot.start)
     }
+}
+
+pub spec fn tells_of_move(before: Therapist, after: Therapist, event: Event) -> Bool {
+  if after.state == before.state { return event.moved_card() != before.id }
+  person = person_of(before)
+  event.moved_card() == before.id and match after.state {
+    :available => event == :came_back(person)
+    :away => event == :went_away(person)
+    :resting(until) => {
+      event == :began_rest(person, until)
+        or (event is :finished(work, rested) and work.person == person and rested == until)
+    }
+    :with_client(_) => {
+      (event is :turn_taken(turn) and turn.taker == person)
+        or (event is :booking_begun(taker, _, _) and taker == person)
+    }
+  }
+}
+
+pub spec fn may_be_sent(therapist: Therapist, move: CardMove, now: Minute) -> Bool {
+  match therapist.state {
+    :with_client(_) => false
+    :available => move != :come_back
+    :away => move != :go_away
+    :resting(_) => move == :go_away or (move == :come_back and therapist.rested_at <= now)
+  }
+}
+
+pub spec fn goes_where_sent(
+  before: Therapist,
+  after: Therapist,
+  move: CardMove,
+  now: Minute,
+  rest: Rest,
+) -> Bool {
+  match move {
+    :come_back if before.rested_at <= now => after.state == :available
+    :come_back => after.state == :resting(before.rested_at)
+    :take_break => after.state is :resting(until) and until == max(now + rest, before.rested_at)
+    :go_away => after.state == :away
+    :begin_booking => after.state is :with_client(_)
+    :finish | :cut_short => {
+      before.state is :with_client(session)
+        and after.rested_at == max(now, session.slot.start) + session.slot.rest
+        and after.state == :resting(after.rested_at)
+    }
+  }
+}
+
+pub spec fn keeps_details(before: Therapist, after: Therapist, step: Step) -> Bool {
+  if step is :revise_therapist(id, name, skills) and id == before.id {
+    after.name == name
+      and after.skills == skills
+      and every booking in after.bookings { skills.has(booking.slot.order.treatment) }
+  } else {
+    after.name == before.name and after.skills == before.skills
+  }
 }
 
 pub spec fn ends_treatment(step: Step, id: Int) -> Bool {
