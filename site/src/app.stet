@@ -21,12 +21,17 @@ import ./views/practice_bar { PracticeBar }
 import ./views/team_screen { TeamScreen }
 import ./views/therapist_form { TherapistForm }
 import ./views/walk_in_form { WalkInForm }
+import ./words/answers
 import ./words/labels
 
 with Speaker = BrowserSpeaker {}
 with WallClock = DeviceClock {}
 
 const config = site.Config { base: "./" }
+
+// The tab may have been asleep, so these never go by the time that it last saw.
+claim before answers.whose_turn() { desk.keep_up called }
+claim before answers.expected_waits() { desk.keep_up called }
 
 view Page() {
   var listener = shortcuts.Listener()

@@ -50,6 +50,9 @@ pub live team = by_name(@board.line)
 var heard = 0
 var history = History<Day>.new(max_steps: 20)
 
+// However the diary was changed, something has been announced since.
+tested claim @heard == last_entry()
+
 fn by_name(take therapists: List<Therapist>) -> List<Therapist> {
   locale.sort_by(edit therapists, it => it.name)
   therapists
@@ -64,6 +67,8 @@ pub fn totals_on(day: Date) -> List<Total> {
 
 // Fails with a Refusal, which is the caller's to explain.
 pub fn perform(step: Step) {
+  claim if succeeds { announce called }
+
   keep_up()
   minute = @now
   (before, event) = @store.change(saved => (copy saved.day, saved.day.apply(step, minute)))
@@ -75,6 +80,8 @@ pub fn perform(step: Step) {
 }
 
 pub fn undo() {
+  claim announce called
+
   var day = newest_day()
   deed = copy last_deed(day.diary)
   if not @history.undo(edit day) { return announce(say(:nothing_to_undo), is_refusal: true) }
@@ -82,6 +89,8 @@ pub fn undo() {
 }
 
 pub fn redo() {
+  claim announce called
+
   var day = newest_day()
   if not @history.redo(edit day) { return announce(say(:nothing_to_redo), is_refusal: true) }
   restore(day, last_deed(day.diary), is_undo: false)
@@ -165,6 +174,8 @@ fn catch_up() -> List<Text> {
 }
 
 fn hear_other_tab() {
+  claim announce called
+
   @history.clear()
   unheard = @diary.filter(entry => entry.number > @heard)
   var news = unheard.map(entry => event_text(entry.event, entry.at))

@@ -15,6 +15,8 @@ pub live first_stop =
 
 // `name` is that of the therapist whom the step is about, in case it's refused.
 pub fn attempt(step: Step, name: Str = "") {
+  claim announce called
+
   desk.perform(step) catch refusal { refuse(refusal, name) }
 }
 

@@ -33,6 +33,8 @@ pub fn close() {
 // A form that's refused stays open, so that nothing has to be typed again. `name` is that of the
 // therapist whom it's about.
 pub fn submit(step: Step, name: Str) {
+  claim announce called
+
   desk.perform(step) catch refusal { return reject(refusal_text(refusal, name, desk.now)) }
   close()
 }
