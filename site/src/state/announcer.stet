@@ -28,9 +28,12 @@ pub fn repeat() {
 action read_aloud(line: Line) {
   queue if running
 
-  // The palette is the one dialog with no live region of its own.
-  await until sheets.shown is not some(:palette)
-  await sleep(settling_time)
+  loop {
+    await until not sheets.is_page_silenced
+    await sleep(settling_time)
+    if not sheets.is_page_silenced { break }
+  }
+
   if @read_out.size >= lines_kept { _ = @read_out.remove(0) }
   @read_out.push(line)
   voice.speak(line.text)

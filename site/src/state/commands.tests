@@ -92,6 +92,26 @@ test "news that comes while the palette is open is read when it closes" {
   expect heard(tab).starts_with("Minh has rested")
 }
 
+test "news that was still to be read when a form opened is read in the form" {
+  tab = open_tab("/")
+  tab.press_in(card("Thảo"), "1")
+  wait(1s)
+  tab.press_in(card("Mai"), "4")
+  tab.press("n")
+  wait(1s)
+  expect tab.texts(css("dialog [aria-live] p")) == ["Mai is away."]
+}
+
+test "news that was still to be read when the palette opened waits for it to close" {
+  tab = open_tab("/")
+  tab.press_in(card("Mai"), "4")
+  tab.press("ctrl+k")
+  wait(1s)
+  expect tab.count(css(".page > [aria-live] p")) == 0
+  tab.press("escape")
+  expect heard(tab) == "Mai is away."
+}
+
 test "it's the latest skip that's explained" {
   tab = open_tab("/")
   for key in ["n", "enter"] { tab.press(key) }

@@ -1,6 +1,8 @@
 // Which dialog is open.
+import widgets/dialog
 import ../rules/board { Step }
 import ../rules/therapists { Therapist }
+import ../words/labels { label }
 import ../words/sentences { refusal_text }
 import ./announcer { announce }
 import ./desk
@@ -18,6 +20,17 @@ pub var shown: Sheet? = none
 // Why the open form was last turned down.
 pub var problem: Text? = none
 var came_from_card = false
+var is_asking = false
+
+// The palette and a question are the dialogs with no live region of their own.
+pub live is_page_silenced = @is_asking or @shown is some(:palette)
+
+pub fn ask(question: Str, detail: Str, accept: Str) -> Bool {
+  @is_asking = true
+  answer = await dialog.confirm(question, detail: detail, accept: accept, decline: label(:cancel))
+  @is_asking = false
+  answer
+}
 
 pub fn open(sheet: Sheet) {
   if @shown is none { @came_from_card = focus.focused_card() is not none }

@@ -23,7 +23,7 @@ pub view Caption() {
 
 // A modal dialog silences the page behind it, so each dialog draws one of these too.
 pub view LiveRegion() {
-  var said_before = announcer.latest?.number else 0
+  var said_before = announcer.read_out.last()?.number else 0
 
   <div class="sr-only" aria-live="polite">
     for line in announcer.read_out {

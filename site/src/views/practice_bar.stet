@@ -1,7 +1,7 @@
 // Says that the board is only for practice, and leads on to a real one.
-import widgets/dialog
 import ../state/desk
 import ../state/screens
+import ../state/sheets
 import ../words/labels { label }
 
 const skipped_minutes = 10
@@ -9,12 +9,7 @@ const skipped_minutes = 10
 action ask_to_begin() {
   skip if running
 
-  is_sure = await dialog.confirm(
-    label(:begin_question),
-    detail: label(:begin_detail),
-    accept: label(:begin_accept),
-    decline: label(:cancel),
-  )
+  is_sure = await sheets.ask(label(:begin_question), label(:begin_detail), label(:begin_accept))
   if not is_sure { return }
   desk.end_practice()
   screens.show(:team)

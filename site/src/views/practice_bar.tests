@@ -1,4 +1,4 @@
-import test_tabs { BrowserTab, css, open_blank_tab, open_tab, role }
+import test_tabs { BrowserTab, css, open_blank_tab, open_tab, role, wait }
 import ../desk_helpers { card, heard, lanes }
 
 with test_tabs
@@ -79,4 +79,13 @@ test "a saved board that can't be read is reported, and kept" {
   expect tab.has_text(role(:alert), "The saved board couldn't be read")
   tab.press_in(card("Mai"), "4")
   expect tab.stored(:local, "fair-turns.unread") == "damaged"
+}
+
+test "news that comes while a question is open is read when it's answered" {
+  tab = open_tab("/")
+  tab.click("Use your own team")
+  wait(6m)
+  expect tab.count(css(".page > [aria-live] p")) == 0
+  tab.press("escape")
+  expect heard(tab).starts_with("Minh has rested")
 }
