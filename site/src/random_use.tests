@@ -1,0 +1,230 @@
+// Works the page at random, and goes only by what someone at the desk would hear and where their
+// focus would be.
+import random
+import test_tabs { BrowserTab, css, open_blank_tab, open_tab, role, wait }
+import ./desk_helpers { card, marked }
+import ./state/lanes { Lane }
+import ./state/voice { Speaker }
+
+with test_tabs, Speaker = Listener {}
+
+// A live region keeps only its last few lines, so the voice is turned on to get them all.
+type Listener {}
+
+Listener is Speaker {
+  fn speak(self, _text: Str, _language: Str) {}
+  fn hush(self) {}
+}
+
+table Who | called: Str {
+  mai     | "Mai"
+  dung    | "Dũng"
+  thao    | "Thảo"
+  lan     | "Lan"
+  minh    | "Minh"
+  tuan    | "Tuấn"
+  hoa     | "Hoa"
+}
+
+type Minutes = Int where 1 <= it <= 15
+
+type Deed =
+  | send_by_key(Who, Lane)
+  | walk_in(is_foot: Bool, asked_for: Who?)
+  | start_waiting_client
+  | undo
+  | redo
+  | wait_on_card(Who, Minutes)
+  | wait_in_form(Who, Minutes)
+  | send_in_other_tab(Who, Lane, focus: Who)
+
+type Deeds = List<Deed> where it.size <= 12
+
+data Seen { lanes: Map<Text, Lane>, focus: Text?, lines: Int }
+
+fn look(tab: BrowserTab) -> Seen {
+  var lanes = Map<Text, Lane>()
+  for lane in Lane.all {
+    for name in tab.texts(css("#lane-{lane.name} .name")) { lanes[name] = lane }
+  }
+
+  focus = tab.texts(css(".therapist:focus .name")).first()
+  Seen { lanes, focus, lines: Speaker.speak.calls.size }
+}
+
+data Change { moved: List<(Text, Lane)>, news: Text, focus: Text? }
+
+// Checks that what was said since `before` has reached the live region that isn't silenced.
+fn change_since(tab: BrowserTab, before: Seen) -> Change {
+  wait(2s)
+  after = look(tab)
+  expect after.lanes.size == Who.all.size
+  lines = Speaker.speak.calls[before.lines..].map(call => call.args.text)
+  region = if tab.is_visible(role(:dialog)) { "dialog" } else { ".page >" }
+  if lines.last() is some(last) {
+    expect tab.texts(css("{region} [aria-live=polite] p")).last() == last
+  }
+
+  moved = after.lanes
+    .map((name, lane) => (name, lane))
+    .filter(((name, lane)) => before.lanes.get(name) != lane)
+  Change { moved, news: lines.join(" "), focus: after.focus }
+}
+
+fn tells_of(news: Str, name: Str, lane: Lane) -> Bool {
+  sayings: List<Text> = match lane {
+    :available => ["is available.", "has rested and is available."]
+    :with_client => ["takes "]
+    :resting => ["is resting until ", "finished, "]
+    :away => ["is away."]
+  }
+
+  sayings.any(it => news.contains("{name} {it}"))
+}
+
+fn expect_told(change: Change) {
+  for (name, lane) in change.moved { expect tells_of(change.news, name, lane) }
+}
+
+// A person's step moves one card at most, and it's never met with silence.
+fn expect_followed(change: Change) {
+  expect not change.news.is_empty() and change.moved.size <= 1
+  for (name, _) in change.moved { expect change.focus == name }
+}
+
+// Sending a card to a client may open the walk-in form.
+fn confirm_any_form(tab: BrowserTab) {
+  if tab.is_visible(role(:dialog)) { tab.press("enter") }
+}
+
+fn act(tab: BrowserTab, deed: Deed) {
+  before = look(tab)
+  match deed {
+    :send_by_key(who, lane) => {
+      tab.press_in(card(who.called), lane.digit)
+      confirm_any_form(tab)
+      expect_card_sent(change_since(tab, before), who)
+    }
+    :walk_in(is_foot, asked_for) => {
+      tab.press("n")
+      if is_foot { tab.click("Foot massage") }
+      if asked_for is some(who) { tab.type("Asks for", who.called) }
+      tab.click("Add walk-in")
+      change = change_since(tab, before)
+      expect_told(change)
+      expect_followed(change)
+      if tab.is_visible(role(:dialog)) { tab.press("escape") }
+    }
+    :start_waiting_client => {
+      tab.press("s")
+      change = change_since(tab, before)
+      expect_told(change)
+      expect_followed(change)
+    }
+    :undo | :redo => {
+      tab.press(if deed == :undo { "ctrl+z" } else { "ctrl+shift+z" })
+      change = change_since(tab, before)
+      expect_followed(change)
+      opening = if deed == :undo { "Undone:" } else { "Done again:" }
+      for (name, _) in change.moved { expect change.news.starts_with("{opening} {name} ") }
+    }
+    :wait_on_card(who, minutes) => {
+      tab.focus(card(who.called))
+      wait(1m * minutes)
+      change = change_since(tab, before)
+      expect_told(change)
+      expect change.focus == who.called
+    }
+    :wait_in_form(who, minutes) => {
+      tab.press_in(card(who.called), "n")
+      wait(1m * minutes)
+      expect_told(change_since(tab, before))
+      tab.press("escape")
+      expect tab.is_focused(card(who.called))
+    }
+    :send_in_other_tab(who, lane, focus) => {
+      tab.focus(card(focus.called))
+
+      // It's in a browser of its own, so that its voice is off.
+      other = open_blank_tab(browser: "other")
+      other.store(:local, "fair-turns", tab.stored(:local, "fair-turns"))
+      other.visit("/")
+      other.press_in(card(who.called), lane.digit)
+      confirm_any_form(other)
+      tab.store(:local, "fair-turns", other.stored(:local, "fair-turns"))
+      other.close()
+      change = change_since(tab, before)
+      expect_told(change)
+      expect change.focus == focus.called
+    }
+  }
+}
+
+fn expect_card_sent(change: Change, who: Who) {
+  expect_told(change)
+  expect_followed(change)
+  if change.moved.is_empty() { expect change.focus == who.called }
+}
+
+fn expect_t_names_the_marked(tab: BrowserTab) {
+  before = look(tab)
+  tab.press("t")
+  change = change_since(tab, before)
+  opening = if marked(tab) is [name] { "{name} has the next turn." } else { "Nobody " }
+  expect change.news.starts_with(opening) and change.focus == before.focus
+}
+
+fn open_with_voice() -> BrowserTab {
+  tab = open_tab("/")
+  tab.press("v")
+  tab.press_in(card("Thảo"), "1")
+  wait(2s)
+  tab
+}
+
+// So that the clock moves no card in the middle of a person's step.
+fn wait_out_a_late_minute(tab: BrowserTab) {
+  if Clock.now().ms() % 60_000 < 45_000 { return }
+  before = look(tab)
+  wait(15s)
+  expect_told(change_since(tab, before))
+}
+
+test "every move is announced, and the focus stays with the card" (deeds: Deeds) {
+  set_time_limit(120s)
+  tab = open_with_voice()
+  for deed in deeds {
+    wait_out_a_late_minute(tab)
+    act(tab, deed)
+  }
+
+  wait_out_a_late_minute(tab)
+  expect_t_names_the_marked(tab)
+}
+
+// These need Chromium, which is too slow for hundreds of sessions.
+test "so it is when cards are moved by their menus, or dragged" {
+  set_time_limit(120s)
+  tab = open_with_voice()
+  tab.resize(1280, 1400)
+  var rng = random.new(1), moves = 0
+  for round in 0..40 {
+    wait_out_a_late_minute(tab)
+    (who, before) = (Who.all[rng.below(Who.all.size)], look(tab))
+    if round % 2 == 0 {
+      tab.press_in(card(who.called), "enter")
+      if rng.below(2) == 0 { tab.press("down") }
+      tab.press("enter")
+    } else {
+      others = Lane.all.filter(lane => before.lanes.get(who.called) != lane)
+      tab.drag(card(who.called), css("#lane-{others[rng.below(others.size)].name}"))
+    }
+
+    confirm_any_form(tab)
+    change = change_since(tab, before)
+    expect_card_sent(change, who)
+    moves += change.moved.size
+  }
+
+  expect moves >= 20
+}
