@@ -133,6 +133,11 @@ pub fn Board.apply(edit self, step: Step, now: Minute) -> Event {
     has_same_order(old @line, @line)
   }
 
+  // And only a walk-in client makes a turn.
+  claim if succeeds and result is :turn_taken(_) {
+    step is :walk_in(_, _, _) | :start_waiting_client
+  }
+
   // Every turn, however it came about, passes over only those who can't take it, and they stay put.
   claim if succeeds and result is :turn_taken(turn) {
     every ahead in 0..turn.skips.size {

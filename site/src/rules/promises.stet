@@ -29,7 +29,14 @@ pub spec fn changes_line_by_hand(step: Step) -> Bool {
 
 pub spec fn keeps_order_by_hand(before: [Therapist], after: [Therapist], step: Step) -> Bool {
   match step {
-    :add_therapist(_, _) => after.size == before.size + 1 and after[..before.size] == before
+    :add_therapist(name, skills) => {
+      after.last() is some(newcomer)
+        and after == before + [newcomer]
+        and newcomer.name == name
+        and newcomer.skills == skills
+        and newcomer.state == :away
+        and newcomer.bookings.is_empty()
+    }
     :remove_therapist(id) => any place, leaver in before {
       leaver.id == id and after == before.without(place)
     }
