@@ -4,11 +4,10 @@ import unicode
 import ./events { Event }
 import ./pay { Work, work_of }
 import ./promises {
-  begins_in_full, changes_line_by_hand, has_same_order, keeps_bookings, keeps_rest,
-  may_begin_booking, may_book, drops_only_lapsed, ends_only_rests, has_lapsed, tells_of_move,
-  goes_where_sent, may_be_sent, keeps_details, ends_treatment, records_work, can_be_had,
-  could_start, keeps_queue, has_same_bookings, goes_to_first_who_can, moves_only_the_taker,
-  keeps_order_by_hand,
+  begins_in_full, can_be_had, changes_line_by_hand, could_start, drops_only_lapsed, ends_only_rests,
+  ends_treatment, goes_to_first_who_can, goes_where_sent, has_same_bookings, has_same_order,
+  keeps_bookings, keeps_details, keeps_order_by_hand, keeps_queue, keeps_rest, may_be_sent,
+  may_begin_booking, may_book, moves_only_the_taker, records_work, tells_of_move,
 }
 import ./refusals { Refusal }
 import ./therapists { Booking, Person, Source, Therapist }
@@ -212,8 +211,7 @@ pub fn Board.apply(edit self, step: Step, now: Minute) -> Event {
     }
   }
 
-  // Nor is one lost with its therapist, who leaves only when removed, with nobody depending on
-  // them.
+  // Nor is one lost with its therapist, who leaves only when removed, with no booking or client.
   claim every before in old @line {
     (any after in @line { after.id == before.id })
       or (step == :remove_therapist(before.id)
@@ -335,14 +333,7 @@ pub fn Board.tick(edit self, now: Minute) -> List<Event> {
   }
 
   var events = List<Event>()
-  for at, edit therapist in @line {
-    invariant every place in 0..at {
-      drops_only_lapsed(old @line[place], @line[place], events, now)
-    }
-
-    events.append(tick_card(edit therapist, now))
-  }
-
+  for edit therapist in @line { events.append(tick_card(edit therapist, now)) }
   events
 }
 
@@ -354,11 +345,6 @@ fn tick_card(edit therapist: Therapist, now: Minute) -> List<Event> {
   if therapist.wake(now) { events.push(:rest_ended(therapist.person())) }
   loop {
     invariant every kept in therapist.bookings { before.bookings.has(kept) }
-    invariant every booking in before.bookings {
-      therapist.bookings.has(booking)
-        or (has_lapsed(booking, before, now)
-          and events.has(:booking_missed(before.person(), booking)))
-    }
 
     booking = therapist.drop_missed_booking(now) else return events
     events.push(:booking_missed(therapist.person(), booking))

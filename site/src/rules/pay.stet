@@ -83,10 +83,7 @@ fn each_once(mentions: [Person]) -> List<Person> {
   claim every person in mentions { has_id(result, person.id) }
 
   var people = List<Person>()
-  for at, person in mentions {
-    invariant are_distinct(people)
-    invariant every seen in mentions[..at] { has_id(people, seen.id) }
-
+  for person in mentions {
     if not people.any(it => it.id == person.id) { people.push(person) }
   }
 
@@ -115,7 +112,6 @@ proof fn shares_add_up(people: [Person], work: [Work]) {
   if work.last() is some(last) {
     shares_add_up(people, work[..work.size - 1])
     adds_to_one_share(people, work[..work.size - 1], last)
-    prove work == work[..work.size - 1] + [last]
   }
 }
 

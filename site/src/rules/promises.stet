@@ -282,7 +282,7 @@ pub spec fn ends_only_rests(
 
 // Its whole length has gone by since it was due, and since their last client's rest ended. Time
 // that they spend away or on a break counts.
-pub spec fn has_lapsed(booking: Booking, therapist: Therapist, now: Minute) -> Bool {
+spec fn has_lapsed(booking: Booking, therapist: Therapist, now: Minute) -> Bool {
   therapist.state is not :with_client(_)
     and booking.slot.start + booking.slot.order.minutes <= now
     and therapist.rested_at + booking.slot.order.minutes <= now
