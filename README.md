@@ -9,6 +9,10 @@ It's written in Stet, whose pages are experimental. It has been tried only in Ch
     stet test           # runs the tests
     stet release        # writes a static site to site/dist, where index.vi.html is the Vietnamese
 
+## Open question
+
+Should time away count toward a booking's lapse? It does, so a booking lapses if its therapist is away until all of its time is over, even if the client is still waiting. If it didn't, an evening's no-show would hold its therapist the next morning, until someone canceled it.
+
 ## Using it
 
 A first visit opens a practice day, whose clock can be put forward. Choose **Use your own team** to begin a real board.
@@ -26,7 +30,7 @@ A first visit opens a practice day, whose clock can be put forward. Choose **Use
 | Ctrl+Z, Ctrl+Shift+Z | Undoes or redoes, up to 20 changes |
 | ?, Ctrl+K | Lists the keys and rules, or finds a command |
 
-T names the first in line who could take some walk-in now, and that card alone is marked **Next turn**. They have to be available and rested, with room for 30 minutes and the house's rest before each of their bookings. A late client's booking counts, and waiting clients don't. The mark moves with the clock, in silence, and catches up within a second when the device wakes. T, like every command, reads the time afresh. A longer treatment, or one that they don't give, may still go to someone else.
+T names the first in line who could take some walk-in now, and that card alone is marked **Next turn**. They have to be available and rested, with room for 30 minutes and the house's rest before each of their bookings. A late client's booking counts, and waiting clients don't. The mark moves with the clock, in silence, and catches up within a second when the device wakes. T, like every command, first reads the time afresh. A longer treatment, or one that they don't give, may still go to someone else.
 
 T then reads the line, in which anyone available without that room is given with their earliest booking, as "Dũng, booked at 9:45", and with its date if that isn't today's. If some are available but none could start, it begins "Nobody can take a walk-in now." and no card is marked.
 
@@ -34,25 +38,52 @@ The other screens have the bookings, any day's paid minutes, a diary of every ch
 
 ## The rules
 
-**Proved,** in site/src/rules:
+**Proved** of every step that a person can take, and of the passing of time, in site/src/rules:
+
+Turns
 
 - A walk-in goes to the first therapist in line who has the skill, is available and rested, and can finish and rest again before any booking. One who asks for someone by name goes to nobody else.
 - Whoever has the next turn could take a 30-minute walk-in of any treatment that they give, and nobody ahead of them could take one of any length on the form. If nobody has it, nobody could.
-- Whoever is skipped keeps their place. The one who takes the turn goes to the back, unless they were asked for by name and the house doesn't count that. Nothing else changes the order, except Undo, and adding, removing or moving someone on the Team screen.
-- A change that's refused leaves the board as it was.
+- Whoever is skipped keeps their place, and the reason that's recorded is true. The one who takes the turn goes to the back, unless they were asked for by name and the house doesn't count that. The others keep their order.
+- No other step changes the order, except adding, removing or moving someone on the Team screen, which leaves the others in theirs.
+- A walk-in is turned away only if nobody whom they'd accept gives the treatment. They start at once if they could and nobody who is waiting could, and otherwise join the back of the queue.
+- Starting a waiting client starts the earliest who could, whenever there is one. Nobody else leaves the queue, unless they're removed.
+
+Bookings and rests
+
 - No walk-in, or the rest after it, is planned across a booking. No two of a therapist's bookings overlap, rests included.
+- A booking is made whenever it fits, as it was asked for and with the house's rest. It stays unchanged until it's begun, canceled or lapses, and its therapist can't be removed or lose that skill.
+- The booking that's begun is the therapist's earliest, at most 30 minutes early, and it has its whole length and rest. It can always be begun then, if they're available and rested.
+- Time drops only bookings that have lapsed, and none before all of the time that was booked is over. A therapist's earliest booking is never kept once it has lapsed.
 - Every treatment is followed by a rest. No move of a card shortens that rest, and no treatment begins during it.
-- When a walk-in is started, nobody ahead of them in the queue could have been.
-- A finished treatment pays the minutes sold, and one that's cut short pays the minutes worked, up to those sold. A therapist's total is the sum of the work that's counted, and nobody who did any is left out.
+
+Pay
+
+- A treatment ends only by being finished or cut short, which records that one piece of work. Nothing else changes the record, and the oldest piece makes way only when 3,000 are kept.
+- A finished treatment pays the minutes sold, and one that's cut short pays the minutes worked, up to those sold.
+- Everyone on the team, and anyone else who did some of the work that's counted, has exactly one total, which is the sum of their own work. The totals add up to all of that work.
+
+Moves
+
+- A card can be sent to rest, away or back, unless it's there already or a client or a required rest is in the way. Someone who comes back from away before their rest is over goes on resting.
+- A step moves only the card that its event names. Time moves a card only when its rest is over. Each move, and each booking that lapses, has an event, which goes into the diary.
+- A change that's refused leaves the board and the diary as they were.
+
+**Proved of the page,** by Stet's experimental model of pages: every step that's tried, every Undo or Redo, and every change that's heard from another tab is followed by a call to announce something. T and E first catch up with the clock.
+
+**Where the proofs stop.** They're about calls that return, so they don't rule out a panic. They take the time and the step that the page passes in. Undo and Redo put back a whole earlier board, so they can change the order or take back a rest, and the rules about steps don't cover them.
+
+**Checked at run time:** a saved board is read only if no ids or tickets repeat, no bookings overlap, and no treatment is across a rest, nor a walk-in across a booking. Otherwise the page says that it can't be read.
 
 **Only tested:**
 
-- Everything on the page: that each move is announced, that the focus stays with the moved card, the wording of each reason, and what the forms pass to the rules.
-- That T and the mark show whoever has the next turn, and that a walk-in which is then sent really starts with them.
-- That a client is started or queued whenever they should be. The search for a therapist is proved to miss nobody, but not the steps that call it.
+- That each move is announced in the right words and reaches a live region that isn't silenced, and that the focus stays with the moved card. These have examples, and random sessions of keys, menus, drags, Undo, waiting and another tab.
+- Everything else on the page, such as the wording of each reason, and what the forms pass to the rules.
+- That T and the mark show whoever has the next turn, and that a walk-in which is then sent really starts with them. Waking is tested with a fake clock, and not on a real device.
 - Expected waits, which are compared with a day that's played out minute by minute.
-- Recording each finished treatment, choosing a day's work, and the sum for the whole team.
-- When a booking lapses, Undo, saving, and two tabs open at once.
+- Where a day begins and ends, for paid minutes.
+- That changes to the team are accepted, and that no two therapists have one name.
+- Undo, saving, and two tabs open at once.
 
 ## Where the brief was silent
 
@@ -76,7 +107,7 @@ These are the program's own choices:
 
 ## The code
 
-In site/src, rules/ has the plain functions and their claims, words/ turns their results into sentences, state/ holds what's saved and what's announced, and views/ draws it. The Vietnamese is in site/catalogs/vi.json.
+In site/src, rules/ has the plain functions and their claims (promises.stet spells out those on `Board.apply` and `Board.tick`), words/ turns their results into sentences, state/ holds what's saved and what's announced, and views/ draws it. The Vietnamese is in site/catalogs/vi.json.
 
 It uses Stet's look, dialogs, menus, tabs, shortcuts, icons, data tables, sortable list and undo. These parts were left:
 

@@ -99,3 +99,13 @@ test "a booking lapses while its therapist is away or on a break, once all its t
   expect lan.drop_missed_booking(at(11, 59)) is none
   expect lan.drop_missed_booking(at(12, 0))?.client == "Mr Nam"
 }
+
+test "a later booking doesn't lapse before an earlier one" {
+  var lan = Therapist { ..lan_booked_at(at(11, 0)), state: :away }
+  lan.book(booking_at(at(12, 10)), at(9, 0))
+  lan = Therapist { ..lan, rested_at: at(12, 30) }
+  expect lan.drop_missed_booking(at(13, 29)) is none
+  for client in ["Mr Nam", "Ms Thu"] {
+    expect lan.drop_missed_booking(at(13, 30))?.client == client
+  }
+}
