@@ -126,6 +126,15 @@ test "nobody leaves the team, or drops a skill, while a client depends on them" 
   expect board.apply(:remove_therapist(hoa), 0) fails Refusal.asked_for
 }
 
+test "a waiting client isn't left without anyone who gives their treatment" {
+  var board = team()
+  for id in [minh, hoa] { _ = board.apply(:move_card(id, :go_away), at(9, 0)) }
+  _ = board.apply(:walk_in("", foot, none), at(9, 0))
+  _ = board.apply(:revise_therapist(minh, "Minh", [:body]), 0)
+  step = each(Step.revise_therapist(hoa, "Hoa", [:body]), Step.remove_therapist(hoa))
+  expect board.apply(step, 0) fails _
+}
+
 test "no two therapists have the same name" {
   var board = team()
   expect board.apply(:add_therapist("LAN", [:body]), 0) fails Refusal.name_taken

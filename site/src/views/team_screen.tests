@@ -39,6 +39,18 @@ test "a new skill counts from the next walk-in" {
   expect heard(tab) == "Mai takes client 8: body massage, 60 minutes, until 10:00."
 }
 
+test "nobody drops the skill that a waiting client has asked them for" {
+  tab = open_team()
+  tab.click("Edit Minh")
+  tab.click("Acupressure")
+  tab.click("Save")
+  expect heard(tab) == "A waiting client has asked for Minh."
+  tab.click("Acupressure")
+  tab.click("Cupping")
+  tab.click("Save")
+  expect heard(tab) == "Minh's details are saved."
+}
+
 test "someone who leaves keeps their paid minutes" {
   tab = open_team()
   tab.click("Remove Dũng")
