@@ -6,8 +6,8 @@ import ./pay { Work, work_of }
 import ./promises {
   begins_in_full, can_be_had, changes_line_by_hand, could_start, drops_only_lapsed, ends_only_rests,
   ends_treatment, goes_to_first_who_can, goes_where_sent, has_same_bookings, has_same_order,
-  keeps_bookings, keeps_details, keeps_order_by_hand, keeps_queue, keeps_rest, may_be_sent,
-  may_begin_booking, may_book, moves_only_the_taker, records_work, tells_of_move,
+  is_stranded, keeps_bookings, keeps_details, keeps_order_by_hand, keeps_queue, keeps_rest,
+  may_be_sent, may_begin_booking, may_book, moves_only_the_taker, records_work, tells_of_move,
 }
 import ./refusals { Refusal }
 import ./therapists { Booking, Person, Source, Therapist }
@@ -193,6 +193,9 @@ pub fn Board.apply(edit self, step: Step, now: Minute) -> Event {
 
   // Nobody is lost from the queue, or loses their place in it.
   claim if succeeds { keeps_queue(old self, self, step, result, now) }
+
+  // Nor is anyone left waiting for a treatment that they can no longer have.
+  claim every client in old @waiting { not is_stranded(client, old @line, @line) }
 
   // A step that's refused changes nothing.
   claim if fails { identical(self, old self) }

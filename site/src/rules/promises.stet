@@ -85,6 +85,13 @@ pub spec fn can_be_had(line: [Therapist], order: Order, asked_for: Int?) -> Bool
   }
 }
 
+// A board that an earlier version saved may have a client whom nobody can take already, so this
+// can't be a claim on Board itself, which would make that board unreadable.
+pub spec fn is_stranded(client: Client, before: [Therapist], after: [Therapist]) -> Bool {
+  can_be_had(before, client.order, client.asked_for?.id)
+    and not can_be_had(after, client.order, client.asked_for?.id)
+}
+
 pub spec fn could_start(board: Board, client: Client, now: Minute) -> Bool {
   any therapist in board.line { can_serve(therapist, client, now, board.house.rest) }
 }
