@@ -48,6 +48,7 @@ Turns
 - No other step changes the order, except adding, removing or moving someone on the Team screen, which leaves the others in theirs.
 - A walk-in is turned away only if nobody whom they'd accept gives the treatment. They start at once if they could and nobody who is waiting could, and otherwise join the back of the queue.
 - Starting a waiting client starts the earliest who could, whenever there is one. Nobody else leaves the queue, unless they're removed.
+- No change to the team leaves a waiting client without someone whom they'd accept and who gives their treatment.
 
 Bookings and rests
 

@@ -6,8 +6,9 @@ import ./pay { Work, work_of }
 import ./promises {
   begins_in_full, can_be_had, changes_line_by_hand, could_start, drops_only_lapsed, ends_only_rests,
   ends_treatment, goes_to_first_who_can, goes_where_sent, has_same_bookings, has_same_order,
-  is_stranded, keeps_bookings, keeps_details, keeps_order_by_hand, keeps_queue, keeps_rest,
-  may_be_sent, may_begin_booking, may_book, moves_only_the_taker, records_work, tells_of_move,
+  has_same_skills, is_stranded, keeps_bookings, keeps_details, keeps_order_by_hand, keeps_queue,
+  keeps_rest, may_be_sent, may_begin_booking, may_book, moves_only_the_taker, records_work,
+  tells_of_move,
 }
 import ./refusals { Refusal }
 import ./therapists { Booking, Person, Source, Therapist }
@@ -359,6 +360,7 @@ fn Board.find(self, id: Int) -> Size { @place_of(id) else fail Refusal.gone }
 // Every walk-in joins the queue, and starts at once only if nobody ahead of them could.
 fn Board.walk_in(edit self, name: Str, order: Order, asked_for: Int?, now: Minute) -> Event {
   claim has_same_bookings(old @line, @line)
+  claim has_same_skills(old @line, @line)
 
   var person: Person? = none
   if asked_for is some(id) {
@@ -443,6 +445,7 @@ fn Board.give_turn(edit self, now: Minute) -> Turn? {
   }
 
   claim has_same_bookings(before.line, @line)
+  claim has_same_skills(before.line, @line)
 
   Match { position, place } = try @next_match(now)
   client = @waiting.remove(position)
@@ -535,22 +538,44 @@ fn Board.check_name(self, name: Str, own_id: Int?) {
 }
 
 fn Board.revise_therapist(edit self, place: Size, name: Str, skills: [Treatment]) -> Event {
+  claim every client in old @waiting { not is_stranded(client, old @line, @line) }
+
   @check_name(name, @line[place].id)
+  @check_not_awaited(@line[place], skills)
   @line[place].revise(name, skills)
   :revised(@line[place].person())
 }
 
 // No client is left without their therapist. The work that they did stays on record.
 fn Board.remove_therapist(edit self, place: Size) -> Event {
+  claim every client in old @waiting { not is_stranded(client, old @line, @line) }
+
   therapist = @line[place]
   if therapist.state is :with_client(_) { fail Refusal.blocked(:with_client) }
   if therapist.next_booking() is some(next) { fail Refusal.needed_for_booking(next.slot.start) }
   if @waiting.any(client => client.asked_for?.id == therapist.id) { fail Refusal.asked_for }
+  @check_not_awaited(therapist, [])
   :left_team(@line.remove(place).person())
+}
+
+// Fails if a waiting client would have nobody to go to, were this therapist to give only `kept`.
+fn Board.check_not_awaited(self, therapist: Therapist, kept: [Treatment]) {
+  for client in @waiting {
+    wanted = client.order.treatment
+    if kept.has(wanted) or not (therapist.skills.has(wanted) and client.accepts(therapist)) {
+      continue
+    }
+
+    if client.asked_for is not none { fail Refusal.asked_for }
+    if not @line.any(it => it.id != therapist.id and it.skills.has(wanted)) {
+      fail Refusal.only_giver
+    }
+  }
 }
 
 fn Board.put_in_line(edit self, from: Size, to: Size) -> Event {
   claim has_same_bookings(old @line, @line)
+  claim has_same_skills(old @line, @line)
 
   therapist = @line.remove(from)
   (person, place) = (therapist.person(), min(to, @line.size))

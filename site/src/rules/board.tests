@@ -132,7 +132,9 @@ test "a waiting client isn't left without anyone who gives their treatment" {
   _ = board.apply(:walk_in("", foot, none), at(9, 0))
   _ = board.apply(:revise_therapist(minh, "Minh", [:body]), 0)
   step = each(Step.revise_therapist(hoa, "Hoa", [:body]), Step.remove_therapist(hoa))
-  expect board.apply(step, 0) fails _
+  expect board.apply(step, 0) fails Refusal.only_giver
+  _ = board.apply(:revise_therapist(lan, "Lan", [:foot]), 0)
+  _ = board.apply(step, 0)
 }
 
 test "no two therapists have the same name" {

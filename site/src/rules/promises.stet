@@ -147,6 +147,12 @@ pub spec fn has_same_bookings(before: [Therapist], after: [Therapist]) -> Bool {
   }
 }
 
+pub spec fn has_same_skills(before: [Therapist], after: [Therapist]) -> Bool {
+  every was in before {
+    any now in after { now.id == was.id and now.skills == was.skills }
+  }
+}
+
 spec fn loses_only(before: Therapist, after: Therapist, lost: Booking) -> Bool {
   before.bookings.has(lost) and after.bookings == before.bookings.filter(it => it.id != lost.id)
 }

@@ -27,4 +27,5 @@ pub type Refusal =
   | name_taken
   | needed_for_booking(at: Minute)
   | asked_for
+  | only_giver
   | gone

@@ -60,6 +60,7 @@ pub table Phrase                              | text: Literal? {
   name_taken                                  | `Someone on the team has that name. Add something to tell them apart.`
   needed_for_booking(name: Text, time: Text)  | `{name} is needed for a booking at {time}. Cancel that first.`
   is_asked_for(name: Text)                    | `A waiting client has asked for {name}.`
+  only_giver(name: Text)                      | `A waiting client needs a treatment that only {name} gives.`
   gone                                        | `That's no longer on the board.`
 
   // What is due, or expected.

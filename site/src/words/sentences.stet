@@ -150,6 +150,7 @@ pub fn refusal_text(refusal: Refusal, name: Str, now: Minute) -> Text {
     :name_taken => :name_taken
     :needed_for_booking(at) => :needed_for_booking(name, when(at, now))
     :asked_for => :is_asked_for(name)
+    :only_giver => :only_giver(name)
     :gone => :gone
   })
 }
