@@ -68,6 +68,7 @@ Moves
 
 - A card can be sent to rest, away or back, unless it's there already or a client or a required rest is in the way. Someone who comes back from away before their rest is over goes on resting.
 - A step moves only the card that its event names. Time moves a card only when its rest is over. Each move, and each booking that lapses, has an event, which goes into the diary.
+- An event names the therapist, client or booking that really changed, and time reports no rest that hasn't ended and no booking that's still held.
 - A change that's refused leaves the board and the diary as they were.
 
 **Proved of the page,** by Stet's experimental model of pages: every step that's tried, every Undo or Redo, and every change that's heard from another tab is followed by a call to announce something. T and E first catch up with the clock.

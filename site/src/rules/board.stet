@@ -4,11 +4,11 @@ import unicode
 import ./events { Event }
 import ./pay { Work, work_of }
 import ./promises {
-  begins_in_full, can_be_had, changes_line_by_hand, could_start, drops_only_lapsed, ends_only_rests,
-  ends_treatment, goes_to_first_who_can, goes_where_sent, has_same_bookings, has_same_order,
-  has_same_skills, is_stranded, keeps_bookings, keeps_details, keeps_order_by_hand, keeps_queue,
-  keeps_rest, may_be_sent, may_begin_booking, may_book, moves_only_the_taker, records_work,
-  tells_of_move,
+  begins_in_full, came_with_time, can_be_had, changes_line_by_hand, could_start, drops_only_lapsed,
+  ends_only_rests, ends_treatment, goes_to_first_who_can, goes_where_sent, has_same_bookings,
+  has_same_order, has_same_skills, is_stranded, keeps_bookings, keeps_details, keeps_order_by_hand,
+  keeps_queue, keeps_rest, may_be_sent, may_begin_booking, may_book, moves_only_the_taker,
+  records_work, tells_of_change, tells_of_move,
 }
 import ./refusals { Refusal }
 import ./therapists { Booking, Person, Source, Therapist }
@@ -282,6 +282,9 @@ pub fn Board.apply(edit self, step: Step, now: Minute) -> Event {
     }
   }
 
+  // Any other event is true as well, since it's all that anyone hears of the change.
+  claim if succeeds { tells_of_change(old self, self, step, result) }
+
   // A card can be sent to rest, away or back unless a client or a rest is in the way.
   claim if step is :move_card(id, move) and move is :come_back | :take_break | :go_away {
     succeeds == any before in old @line { before.id == id and may_be_sent(before, move, now) }
@@ -329,6 +332,11 @@ pub fn Board.tick(edit self, now: Minute) -> List<Event> {
   claim every place, before in old @line { ends_only_rests(before, @line[place], result, now) }
   claim every place, before in old @line { drops_only_lapsed(before, @line[place], result, now) }
 
+  // And nothing is reported that didn't happen.
+  claim every event in result {
+    any place, before in old @line { came_with_time(event, before, @line[place]) }
+  }
+
   // No booking is given up while any of the time that was booked is still to come.
   claim every place, before in old @line {
     every booking in before.bookings {
@@ -344,6 +352,7 @@ pub fn Board.tick(edit self, now: Minute) -> List<Event> {
 fn tick_card(edit therapist: Therapist, now: Minute) -> List<Event> {
   spec before = old therapist
   claim drops_only_lapsed(before, therapist, result, now)
+  claim every event in result { came_with_time(event, before, therapist) }
 
   var events = List<Event>()
   if therapist.wake(now) { events.push(:rest_ended(therapist.person())) }

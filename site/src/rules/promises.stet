@@ -205,6 +205,34 @@ pub spec fn tells_of_move(before: Therapist, after: Therapist, event: Event) -> 
   }
 }
 
+pub spec fn tells_of_change(before: Board, after: Board, step: Step, event: Event) -> Bool {
+  match step {
+    :walk_in(_, _, _) | :start_waiting_client | :move_card(_, _) => true
+    :remove_client(ticket) => {
+      event is :client_left(client) and client.ticket == ticket and before.waiting.has(client)
+    }
+    :book(id, _, _, _) => event is :booked(person, _) and is_named(person, id, before.line)
+    :cancel_booking(id, _) => {
+      event is :booking_canceled(person, _) and is_named(person, id, before.line)
+    }
+    :add_therapist(_, _) => {
+      after.line.last() is some(newcomer) and event == :joined(person_of(newcomer))
+    }
+    :revise_therapist(id, name, _) => event == :revised(Person { id, name })
+    :remove_therapist(id) => event is :left_team(person) and is_named(person, id, before.line)
+    :put_in_line(id, to) => {
+      event is :put_in_line(person, place)
+        and place == min(to, before.line.size - 1)
+        and is_named(person, id, before.line)
+    }
+    :set_house_rules(house) => event == :house_changed(house)
+  }
+}
+
+spec fn is_named(person: Person, id: Int, line: [Therapist]) -> Bool {
+  any therapist in line { therapist.id == id and person == person_of(therapist) }
+}
+
 pub spec fn may_be_sent(therapist: Therapist, move: CardMove, now: Minute) -> Bool {
   match therapist.state {
     :with_client(_) => false
@@ -291,6 +319,20 @@ pub spec fn ends_only_rests(
     } else {
       after.state == before.state
     }
+}
+
+pub spec fn came_with_time(event: Event, before: Therapist, after: Therapist) -> Bool {
+  match event {
+    :rest_ended(person) => {
+      person == person_of(before) and before.state is :resting(_) and after.state == :available
+    }
+    :booking_missed(person, booking) => {
+      person == person_of(before)
+        and before.bookings.has(booking)
+        and not after.bookings.has(booking)
+    }
+    else => false
+  }
 }
 
 // Its whole length has gone by since it was due, and since their last client's rest ended. Time
