@@ -48,7 +48,6 @@ Turns
 - No other step changes the order, except adding, removing or moving someone on the Team screen, which leaves the others in theirs.
 - A walk-in is turned away only if nobody whom they'd accept gives the treatment. They start at once if they could and nobody who is waiting could, and otherwise join the back of the queue.
 - Starting a waiting client starts the earliest who could, whenever there is one. Nobody else leaves the queue, unless they're removed.
-- No change to the team leaves a waiting client without someone whom they'd accept and who gives their treatment.
 
 Bookings and rests
 
@@ -63,6 +62,11 @@ Pay
 - A treatment ends only by being finished or cut short, which records that one piece of work. Nothing else changes the record, and the oldest piece makes way only when 3,000 are kept.
 - A finished treatment pays the minutes sold, and one that's cut short pays the minutes worked, up to those sold.
 - Everyone on the team, and anyone else who did some of the work that's counted, has exactly one total, which is the sum of their own work. The totals add up to all of that work.
+
+The team
+
+- No change to the team leaves a waiting client without someone whom they'd accept and who gives their treatment.
+- Adding, editing or removing a therapist is refused only for a name that someone else has, which is never accepted, or for a client who is with them, booked with them or waiting for them.
 
 Moves
 
@@ -84,7 +88,6 @@ Moves
 - That T and the mark show whoever has the next turn, and that a walk-in which is then sent really starts with them. Waking is tested with a fake clock, and not on a real device.
 - Expected waits, which are compared with a day that's played out minute by minute.
 - Where a day begins and ends, for paid minutes.
-- That changes to the team are accepted, and that no two therapists have one name.
 - Undo, saving, and two tabs open at once.
 
 ## Where the brief was silent

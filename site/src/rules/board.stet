@@ -6,9 +6,9 @@ import ./pay { Work, work_of }
 import ./promises {
   begins_in_full, came_with_time, can_be_had, changes_line_by_hand, could_start, drops_only_lapsed,
   ends_only_rests, ends_treatment, goes_to_first_who_can, goes_where_sent, has_same_bookings,
-  has_same_order, has_same_skills, is_stranded, keeps_bookings, keeps_details, keeps_order_by_hand,
-  keeps_queue, keeps_rest, may_be_sent, may_begin_booking, may_book, moves_only_the_taker,
-  records_work, tells_of_change, tells_of_move,
+  has_same_order, has_same_skills, is_name_free, is_stranded, keeps_bookings, keeps_details,
+  keeps_order_by_hand, keeps_queue, keeps_rest, may_be_sent, may_begin_booking, may_book,
+  may_give_only, may_leave, moves_only_the_taker, records_work, tells_of_change, tells_of_move,
 }
 import ./refusals { Refusal }
 import ./therapists { Booking, Person, Source, Therapist }
@@ -296,6 +296,28 @@ pub fn Board.apply(edit self, step: Step, now: Minute) -> Event {
     }
   }
 
+  // A change to the team is refused only for a client who needs that therapist, or for its name.
+  claim if step is :add_therapist(name, _) { succeeds == is_name_free(old @line, name, none) }
+  claim if step is :revise_therapist(id, name, skills) {
+    succeeds == any before in old @line {
+      before.id == id
+        and is_name_free(old @line, name, id)
+        and may_give_only(old self, before, skills)
+    }
+  }
+
+  claim if step is :remove_therapist(id) {
+    succeeds == any before in old @line { before.id == id and may_leave(old self, before) }
+  }
+
+  // A client can always be removed, anyone moved by hand, and the house rules set.
+  claim if step is :remove_client(ticket) {
+    succeeds == old @waiting.any(it => it.ticket == ticket)
+  }
+
+  claim if step is :put_in_line(id, _) { succeeds == old @line.any(it => it.id == id) }
+  claim if step is :set_house_rules(_) { succeeds }
+
   // Names, skills and house rules change only when they're set.
   claim if succeeds {
     every before in old @line {
@@ -370,6 +392,7 @@ fn Board.find(self, id: Int) -> Size { @place_of(id) else fail Refusal.gone }
 fn Board.walk_in(edit self, name: Str, order: Order, asked_for: Int?, now: Minute) -> Event {
   claim has_same_bookings(old @line, @line)
   claim has_same_skills(old @line, @line)
+  claim if succeeds and result is not :client_queued(_) { @waiting == old @waiting }
 
   var person: Person? = none
   if asked_for is some(id) {
@@ -525,6 +548,15 @@ fn Board.book(
 }
 
 fn Board.cancel_booking(edit self, place: Size, booking_id: Int) -> Event {
+  spec step = Step.cancel_booking(old @line[place].id, booking_id)
+  claim if succeeds {
+    every before in old @line {
+      every after in @line {
+        before.id != after.id or keeps_bookings(before, after, step, result)
+      }
+    }
+  }
+
   booking = @line[place].cancel_booking(booking_id)
   :booking_canceled(@line[place].person(), booking)
 }

@@ -1,10 +1,11 @@
 // What Board.apply and Board.tick promise. Each of these compares the board before a change with
 // the board after it. They're written apart from the code that they check, so keep them apart.
+import unicode
 import ./board { Board, CardMove, Step }
 import ./events { Event }
 import ./pay { Work }
 import ./therapists { Booking, Person, Session, Therapist }
-import ./treatments { Minute, Order, Rest, Slot }
+import ./treatments { Minute, Order, Rest, Slot, Treatment }
 import ./turns { Client, Turn, can_serve }
 
 pub spec fn has_same_order(before: [Therapist], after: [Therapist]) -> Bool {
@@ -261,6 +262,33 @@ pub spec fn goes_where_sent(
         and after.state == :resting(after.rested_at)
     }
   }
+}
+
+pub spec fn is_name_free(line: [Therapist], name: Str, own_id: Int?) -> Bool {
+  every other in line {
+    own_id == other.id or unicode.name_key(other.name) != unicode.name_key(name)
+  }
+}
+
+// Their bookings can be kept, and whoever is waiting for a skill that they drop has someone else.
+pub spec fn may_give_only(board: Board, therapist: Therapist, skills: [Treatment]) -> Bool {
+  (every booking in therapist.bookings { skills.has(booking.slot.order.treatment) })
+    and every client in board.waiting {
+      wanted = client.order.treatment
+      if therapist.skills.has(wanted) and not skills.has(wanted) {
+        if client.asked_for is some(person) {
+          person.id != therapist.id
+        } else {
+          any other in board.line { other.id != therapist.id and other.skills.has(wanted) }
+        }
+      }
+    }
+}
+
+pub spec fn may_leave(board: Board, therapist: Therapist) -> Bool {
+  therapist.state is not :with_client(_)
+    and may_give_only(board, therapist, [])
+    and every client in board.waiting { client.asked_for?.id != therapist.id }
 }
 
 pub spec fn keeps_details(before: Therapist, after: Therapist, step: Step) -> Bool {
