@@ -67,6 +67,13 @@ test "a card that's sent to a client on waking goes by the real time" {
   expect heard(tab).starts_with(news) and tab.is_focused(card(name))
 }
 
+test "a treatment that's finished on waking has its whole rest" {
+  tab = open_tab("/")
+  sleep_device(4m)
+  tab.press_in(card("Lan"), "3")
+  expect heard(tab) == "Lan finished, 60 paid minutes. Resting until 9:14."
+}
+
 test "on waking, one card's key doesn't start another's client" {
   tab = open_tab("/")
   tab.press("n")
