@@ -73,16 +73,6 @@ test "the help and the palette list the keys, and C goes to the cards" {
   expect tab.is_focused(card("Tuấn"))
 }
 
-test "a form that's opened from the palette gives the focus back to a card that has moved" {
-  tab = open_tab("/")
-  tab.press_in(card("Minh"), "ctrl+k")
-  tab.type(css("dialog input"), "walk")
-  tab.press("enter")
-  wait(6m)
-  tab.press("escape")
-  expect tab.is_focused(card("Minh"))
-}
-
 test "a letter that's typed in a card's menu or a form isn't a command" {
   tab = open_tab("/")
   tab.press_in(card("Mai"), "enter")

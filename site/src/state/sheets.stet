@@ -33,7 +33,11 @@ pub fn ask(question: Str, detail: Str, accept: Str) -> Bool {
 }
 
 pub fn open(sheet: Sheet) {
-  if @shown is none { @came_from_card = focus.focused_card() is not none }
+  // The palette is closed before its command runs, but it's still drawn, and still has the focus.
+  if Window.find("dialog[open]", "").is_empty() {
+    @came_from_card = focus.focused_card() is not none
+  }
+
   (@shown, @problem) = (sheet, none)
 }
 
