@@ -56,6 +56,13 @@ test "a tab that missed another's change builds on it, and can't undo past it" {
   expect lanes(tab).starts_with("Mai Dũng Thảo")
 }
 
+test "a card that's moved by Undo in another tab is announced here" {
+  (tab, other) = (open_tab("/"), open_tab("/"))
+  other.press_in(card("Lan"), "3")
+  other.press("ctrl+z")
+  expect heard(tab) == "The board was changed in another tab. Lan is with a client until 9:20."
+}
+
 test "a change that can't be saved is reported" {
   tab = open_tab("/")
   tab.set_storage_full(true)
