@@ -74,7 +74,7 @@ fn change_since(tab: BrowserTab, before: Seen) -> Change {
 fn tells_of(news: Str, name: Str, lane: Lane) -> Bool {
   sayings: List<Text> = match lane {
     :available => ["is available.", "has rested and is available."]
-    :with_client => ["takes "]
+    :with_client => ["takes ", "is with a client until "]
     :resting => ["is resting until ", "finished, "]
     :away => ["is away."]
   }
@@ -200,6 +200,38 @@ test "every move is announced, and the focus stays with the card" (deeds: Deeds)
 
   wait_out_a_late_minute(tab)
   expect_t_names_the_marked(tab)
+}
+
+type Elsewhere = send(Who, Lane) | undo | redo | many_changes
+
+// Each comes with whether this tab is awake to hear of it. It always hears of the last.
+type Elsewheres = List<(Elsewhere, Bool)> where it.size <= 5
+
+fn act_elsewhere(other: BrowserTab, deed: Elsewhere) {
+  match deed {
+    :send(who, lane) => {
+      other.press_in(card(who.called), lane.digit)
+      confirm_any_form(other)
+    }
+    :undo => other.press("ctrl+z")
+    :redo => other.press("ctrl+shift+z")
+    :many_changes => for key in "414141414".chars { other.press_in(card("Mai"), "{key}") }
+  }
+}
+
+test "so it is whatever another tab does, even while this one sleeps" (deeds: Elsewheres) {
+  set_time_limit(120s)
+  (tab, other) = (open_tab("/"), open_tab("/", browser: "other"))
+  for key in ["v", "c"] { tab.press(key) }
+  for at, (deed, is_heard) in deeds {
+    act_elsewhere(other, deed)
+    if not is_heard and at < deeds.size - 1 { continue }
+    before = look(tab)
+    tab.store(:local, "fair-turns", other.stored(:local, "fair-turns"))
+    change = change_since(tab, before)
+    expect_told(change)
+    expect change.focus == "Mai"
+  }
 }
 
 // These need Chromium, which is too slow for hundreds of sessions.
