@@ -186,6 +186,7 @@
   "site/src/words/phrases.Phrase.came_back: {name} is available.": "{name} đang rảnh.",
   "site/src/words/phrases.Phrase.began_rest: {name} is resting until {time}.": "{name} nghỉ đến {time}.",
   "site/src/words/phrases.Phrase.went_away: {name} is away.": "{name} vắng mặt.",
+  "site/src/words/phrases.Phrase.is_with_client: {name} is with a client until {time}.": "{name} đang có khách đến {time}.",
   "site/src/words/phrases.Phrase.finished: {name} finished, {paid, plural, one {# paid minute} other {# paid minutes}}. Resting until {time}.": "{name} đã xong, {paid} phút công. Nghỉ đến {time}.",
   "site/src/words/phrases.Phrase.rest_ended: {name} has rested and is available.": "{name} đã nghỉ xong và đang rảnh.",
   "site/src/words/phrases.Phrase.booked: {name} is booked for {client} at {time}: {order}.": "{name} có hẹn với {client} lúc {time}: {order}.",

@@ -13,10 +13,11 @@ import ../rules/therapists { Therapist }
 import ../rules/treatments { Minute }
 import ../words/outlook { consequence, ready_text }
 import ../words/phrases { say }
-import ../words/sentences { event_text, reminders }
+import ../words/sentences { event_text, reminders, state_text }
 import ../words/times { bounds_of, clock, minute_of }
 import ./announcer { announce }
 import ./focus
+import ./lanes { Lane, lane_of }
 import ./wall_clock { WallClock }
 
 // More entries than this from another tab are left to the diary.
@@ -46,12 +47,14 @@ pub live is_unreadable = @store.is_unreadable
 // The therapists by name, for lists that shouldn't change with every turn.
 pub live team = by_name(@board.line)
 
-// The number of the last entry in the diary that this tab has announced.
-var heard = 0
+// How far the diary had got, and where each card was, when this tab last gave the news.
+data Heard { entry: Int = 0, lanes: Map<Int, Lane> = Map() }
+
+var heard = Heard {}
 var history = History<Day>.new(max_steps: 20)
 
-// However the diary was changed, something has been announced since.
-tested claim @heard == last_entry()
+// However the diary was changed or a card was moved, something has been announced since.
+tested claim @heard == all_heard()
 
 fn by_name(take therapists: List<Therapist>) -> List<Therapist> {
   locale.sort_by(edit therapists, it => it.name)
@@ -136,7 +139,7 @@ pub fn skip_ahead(minutes: u32) {
 }
 
 task keep_time {
-  @heard = last_entry()
+  @heard = all_heard()
   @now = present_minute()
   keep_up()
 
@@ -177,17 +180,32 @@ fn hear_other_tab() {
   claim announce called
 
   @history.clear()
-  unheard = @diary.filter(entry => entry.number > @heard)
+  var unheard = @diary.filter(entry => entry.number > @heard.entry)
+  if unheard.size > most_read_at_once { unheard.clear() }
   var news = unheard.map(entry => event_text(entry.event, entry.at))
-  if not (1 <= news.size <= most_read_at_once) { news = [say(:changed_elsewhere)] }
+  if news.is_empty() { news.push(say(:changed_elsewhere)) }
+
+  // Undo moves a card without leaving an entry, so this goes by the cards themselves too.
+  for therapist in @board.line {
+    has_moved = @heard.lanes.get(therapist.id) is some(lane) and lane != lane_of(therapist.state)
+    if has_moved and not unheard.any(entry => entry.event.moved_card() == therapist.id) {
+      news.push(state_text(therapist))
+    }
+  }
+
   report(news + catch_up())
   focus.hold()
 }
 
 fn report(take news: List<Text>) {
-  @heard = last_entry()
+  @heard = all_heard()
   if ready_text(@board, @now) is some(text) { news.push(text) }
   announce(news.join(" "))
 }
 
-fn last_entry() -> Int { @diary.last()?.number else 0 }
+fn all_heard() -> Heard {
+  Heard {
+    entry: @diary.last()?.number else 0,
+    lanes: Map.of(@board.line, it => (it.id, lane_of(it.state))),
+  }
+}

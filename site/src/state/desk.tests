@@ -63,6 +63,13 @@ test "a card that's moved by Undo in another tab is announced here" {
   expect heard(tab) == "The board was changed in another tab. Lan is with a client until 9:20."
 }
 
+test "after too many changes in another tab to read out, each moved card is still told" {
+  (tab, other) = (open_tab("/"), open_tab("/", browser: "other"))
+  for key in "414141414".chars { other.press_in(card("Mai"), "{key}") }
+  tab.store(:local, "fair-turns", other.stored(:local, "fair-turns"))
+  expect heard(tab) == "The board was changed in another tab. Mai is away."
+}
+
 test "a change that can't be saved is reported" {
   tab = open_tab("/")
   tab.set_storage_full(true)

@@ -4,6 +4,7 @@ import unicode
 import ../rules/board { Board }
 import ../rules/events { Event }
 import ../rules/refusals { Refusal }
+import ../rules/therapists { Therapist }
 import ../rules/treatments { Minute, Order, Treatment }
 import ../rules/turns { Client, Skip, Turn }
 import ./phrases { Phrase, say }
@@ -73,6 +74,17 @@ pub fn event_text(event: Event, now: Minute) -> Text {
   }
 
   capitalized(say(phrase))
+}
+
+// Where a card is now, for when there's no event to say how it got there.
+pub fn state_text(therapist: Therapist) -> Text {
+  name = therapist.name
+  capitalized(say(match therapist.state {
+    :available => :came_back(name)
+    :with_client(session) => :is_with_client(name, clock(session.slot.end()))
+    :resting(until) => :began_rest(name, clock(until))
+    :away => :went_away(name)
+  }))
 }
 
 fn queued_phrase(client: Client) -> Phrase {
