@@ -87,6 +87,19 @@ test "changes that can't be saved stay on the board" {
   expect lanes(tab) == "Minh | Lan Hoa |  | Mai Dũng Thảo Tuấn"
 }
 
+// A browser that's killed can lose the last minute of every area but :unsent.
+test "a change that has been announced outlasts a power cut" {
+  tab = open_tab("/")
+  tab.press_in(card("Mai"), "4")
+  wait(2m)
+  on_disk = tab.stored(:local, "fair-turns")
+  tab.press_in(card("Lan"), "3")
+  expect heard(tab).starts_with("Lan finished, 60 paid minutes.")
+  tab.store(:local, "fair-turns", on_disk, is_heard: false)
+  tab.reload()
+  expect lanes(tab) == "Dũng Tuấn | Hoa | Lan Minh | Mai Thảo"
+}
+
 // The practice day, as the page saved it before the ids had their claims.
 const first_version: [u8] = embed "golden/first_version.json"
 
