@@ -108,6 +108,7 @@ These are the program's own choices:
 - A booking holds its therapist until it's begun or canceled, or until it lapses. It lapses once its whole length has passed since it was due, and since the rest after their last client ended, and never while they're with a client. Time away or on a break counts toward that. A later booking doesn't lapse before an earlier one.
 - An expected wait assumes that everything runs to time, and that nobody who is away comes back.
 - The six treatments are fixed. The last 3,000 finished ones and 1,000 diary entries are kept, so download the paid minutes that you need for longer.
+- A change outlasts a power cut. Earlier versions kept the board where it didn't, so theirs is copied over on the first visit. An earlier version, whether it's put back or still open in a tab, sees only the board as it was then.
 - Undo takes a change out of the diary too. A reload, or a change in another tab, clears what can be undone.
 
 ## The code

@@ -1,7 +1,7 @@
 // Works the page at random, and goes only by what someone at the desk would hear and where their
 // focus would be.
 import random
-import test_tabs { BrowserTab, css, open_blank_tab, open_tab, role, wait }
+import test_tabs { BrowserTab, css, open_tab, role, wait }
 import ./desk_helpers { card, marked }
 import ./state/lanes { Lane }
 import ./state/voice { Speaker }
@@ -146,12 +146,11 @@ fn act(tab: BrowserTab, deed: Deed) {
       tab.focus(card(focus.called))
 
       // It's in a browser of its own, so that its voice is off.
-      other = open_blank_tab(browser: "other")
-      other.store(:local, "fair-turns", tab.stored(:local, "fair-turns"))
-      other.visit("/")
+      other = open_tab("/", browser: "other")
+      other.store(:unsent, "fair-turns", tab.stored(:unsent, "fair-turns"))
       other.press_in(card(who.called), lane.digit)
       confirm_any_form(other)
-      tab.store(:local, "fair-turns", other.stored(:local, "fair-turns"))
+      tab.store(:unsent, "fair-turns", other.stored(:unsent, "fair-turns"))
       other.close()
       change = change_since(tab, before)
       expect_told(change)
@@ -227,7 +226,7 @@ test "so it is whatever another tab does, even while this one sleeps" (deeds: El
     act_elsewhere(other, deed)
     if not is_heard and at < deeds.size - 1 { continue }
     before = look(tab)
-    tab.store(:local, "fair-turns", other.stored(:local, "fair-turns"))
+    tab.store(:unsent, "fair-turns", other.stored(:unsent, "fair-turns"))
     change = change_since(tab, before)
     expect_told(change)
     expect change.focus == "Mai"

@@ -95,7 +95,7 @@ test "a tab that slept through another's change goes by it, and by the time" {
   other.press_in(card("Thảo"), "3")
   sleep_device(6m)
   wait(1m)
-  tab.store(:local, "fair-turns", other.stored(:local, "fair-turns"), is_heard: false)
+  tab.store(:unsent, "fair-turns", other.stored(:unsent, "fair-turns"), is_heard: false)
   sleep_device(5m)
   tab.press("t")
   wait(1s)

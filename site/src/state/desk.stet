@@ -18,6 +18,7 @@ import ../words/times { bounds_of, clock, minute_of }
 import ./announcer { announce }
 import ./focus
 import ./lanes { Lane, lane_of }
+import ./saving { board_key, prepare_area }
 import ./wall_clock { WallClock }
 
 // More entries than this from another tab are left to the diary.
@@ -35,7 +36,8 @@ fn Saved.has_nothing_to_lose(self) -> Bool {
 }
 
 var first_visit = fresh_practice()
-live store = storage.slot("fair-turns", @first_visit, on.outside_change: hear_other_tab())
+var area = prepare_area()
+live store = storage.slot(board_key, @first_visit, area: @area, on.outside_change: hear_other_tab())
 
 pub var now: Minute = minute_of(WallClock.now())
 pub live board = @store.value.day.board

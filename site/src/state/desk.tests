@@ -36,7 +36,7 @@ test "undo never erases what another tab has done, even if this one missed it" {
   (tab, other) = (open_tab("/"), open_tab("/", browser: "other"))
   tab.press_in(card("Mai"), "4")
   other.press_in(card("Thảo"), "1")
-  tab.store(:local, "fair-turns", other.stored(:local, "fair-turns"), is_heard: each(true, false))
+  tab.store(:unsent, "fair-turns", other.stored(:unsent, "fair-turns"), is_heard: each(true, false))
   tab.press("ctrl+z")
   wait(1s)
   expect tab.texts(css("[aria-live] p")).has("There's nothing to undo.")
@@ -47,7 +47,7 @@ test "a tab that missed another's change builds on it, and can't undo past it" {
   (tab, other) = (open_tab("/"), open_tab("/", browser: "other"))
   tab.press_in(card("Mai"), "4")
   other.press_in(card("Thảo"), "1")
-  tab.store(:local, "fair-turns", other.stored(:local, "fair-turns"), is_heard: false)
+  tab.store(:unsent, "fair-turns", other.stored(:unsent, "fair-turns"), is_heard: false)
   tab.press_in(card("Tuấn"), "4")
   wait(1s)
   expect tab.texts(css("[aria-live] p")).has("Tuấn is away.")
@@ -66,7 +66,7 @@ test "a card that's moved by Undo in another tab is announced here" {
 test "after too many changes in another tab to read out, each moved card is still told" {
   (tab, other) = (open_tab("/"), open_tab("/", browser: "other"))
   for key in "414141414".chars { other.press_in(card("Mai"), "{key}") }
-  tab.store(:local, "fair-turns", other.stored(:local, "fair-turns"))
+  tab.store(:unsent, "fair-turns", other.stored(:unsent, "fair-turns"))
   expect heard(tab) == "The board was changed in another tab. Mai is away."
 }
 
@@ -108,6 +108,20 @@ test "a board that the first version saved is still read" {
   tab.store(:local, "fair-turns", first_version.utf8())
   tab.visit("/")
   expect lanes(tab) == "Dũng Tuấn | Lan Hoa | Minh | Mai Thảo"
+}
+
+test "that board is carried on from, even if there's no room to copy it" {
+  tab = open_blank_tab()
+  tab.store(:local, "fair-turns", first_version.utf8())
+  tab.set_storage_full(each(false, true))
+  tab.visit("/")
+  tab.set_storage_full(false)
+  for name in ["Dũng", "Tuấn"] {
+    tab.press_in(card(name), "4")
+    tab.reload()
+  }
+
+  expect lanes(tab) == " | Lan Hoa | Minh | Mai Dũng Thảo Tuấn"
 }
 
 // Twenty therapists, with all the work and diary that are kept, 60 bookings and a queue of 15.

@@ -66,7 +66,7 @@ test "a tab that still shows the practice can't erase a real board" {
   (tab, other) = (open_tab("/"), open_tab("/", browser: "other"))
   begin_own_board(other)
   add_therapist(other, "An")
-  tab.store(:local, "fair-turns", other.stored(:local, "fair-turns"), is_heard: false)
+  tab.store(:unsent, "fair-turns", other.stored(:unsent, "fair-turns"), is_heard: false)
   tab.click("Start it again")
   tab.reload()
   expect lanes(tab) == " |  |  | An"
@@ -78,7 +78,7 @@ test "a saved board that can't be read is reported, and kept" {
   tab.visit("/")
   expect tab.has_text(role(:alert), "The saved board couldn't be read")
   tab.press_in(card("Mai"), "4")
-  expect tab.stored(:local, "fair-turns.unread") == "damaged"
+  expect tab.stored(:unsent, "fair-turns.unread") == "damaged"
 }
 
 test "news that comes while a question is open is read when it's answered" {
