@@ -81,6 +81,15 @@ test "a saved board that can't be read is reported, and kept" {
   expect tab.stored(:unsent, "fair-turns.unread") == "damaged"
 }
 
+test "the warning is said aloud, and doesn't go away by itself" {
+  tab = open_blank_tab()
+  tab.store(:local, "fair-turns", "damaged")
+  tab.visit("/")
+  wait(6m)
+  expect tab.is_visible(css(".alert", showing: "The saved board couldn't be read"))
+  expect tab.texts(css("[aria-live] p"))[0].starts_with("The saved board couldn't be read")
+}
+
 test "news that comes while a question is open is read when it's answered" {
   tab = open_tab("/")
   tab.click("Use your own team")
