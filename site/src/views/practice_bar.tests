@@ -90,6 +90,33 @@ test "the warning is said aloud, and doesn't go away by itself" {
   expect tab.texts(css("[aria-live] p"))[0].starts_with("The saved board couldn't be read")
 }
 
+type Meanwhile = time_passes | card_moves | reload | restart_practice
+type Meanwhiles = List<Meanwhile> where it.size <= 3
+
+test "whatever happens on the practice day, the warning stays until a real board is begun" (
+  is_open_already: Bool,
+  deeds: Meanwhiles,
+) {
+  tab = open_blank_tab()
+  if not is_open_already { tab.store(:local, "fair-turns", "damaged") }
+  tab.visit("/")
+  if is_open_already { tab.store(:unsent, "fair-turns", "damaged") }
+  expect heard(tab).starts_with("The saved board couldn't be read")
+  for deed in deeds {
+    match deed {
+      :time_passes => tab.click("Skip 10 minutes")
+      :card_moves => tab.press_in(card("Mai"), "4")
+      :reload => tab.reload()
+      :restart_practice => tab.click("Start it again")
+    }
+
+    expect tab.count(css(".alert")) == 1
+  }
+
+  begin_own_board(tab)
+  expect tab.count(css(".alert")) == 0 and tab.stored(:unsent, "fair-turns.unread") == "damaged"
+}
+
 test "news that comes while a question is open is read when it's answered" {
   tab = open_tab("/")
   tab.click("Use your own team")
