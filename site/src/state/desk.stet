@@ -11,6 +11,7 @@ import ../rules/pay { Total, totals, work_between }
 import ../rules/practice { practice_day }
 import ../rules/therapists { Therapist }
 import ../rules/treatments { Minute }
+import ../words/labels { label }
 import ../words/outlook { consequence, ready_text }
 import ../words/phrases { say }
 import ../words/sentences { event_text, reminders, state_text }
@@ -18,7 +19,7 @@ import ../words/times { bounds_of, clock, minute_of }
 import ./announcer { announce }
 import ./focus
 import ./lanes { Lane, lane_of }
-import ./saving { board_key, prepare_area }
+import ./saving { board_key, has_unread_board, prepare_area }
 import ./wall_clock { WallClock }
 
 // More entries than this from another tab are left to the diary.
@@ -44,7 +45,10 @@ pub live board = @store.value.day.board
 pub live diary = @store.value.day.diary
 pub live is_practice = @store.value.is_practice
 pub live can_practice = @store.value.has_nothing_to_lose()
-pub live is_unreadable = @store.is_unreadable
+
+// The practice day that stands in for an unreadable board is soon saved, and can itself be read.
+var was_unreadable = has_unread_board(@area)
+pub live is_unreadable = @was_unreadable and @is_practice
 
 // The therapists by name, for lists that shouldn't change with every turn.
 pub live team = by_name(@board.line)
@@ -138,6 +142,13 @@ pub fn skip_ahead(minutes: u32) {
   @store.change(saved => if saved.is_practice { saved.minutes_ahead += minutes })
   news = catch_up()
   report([say(:time_is(clock(@now)))] + news)
+}
+
+task warn_of_unreadable {
+  run while @store.is_unreadable or @is_unreadable
+
+  @was_unreadable = true
+  announce(label(:unreadable), is_refusal: true)
 }
 
 task keep_time {

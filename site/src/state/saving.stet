@@ -10,3 +10,8 @@ pub fn prepare_area() -> StorageArea {
   earlier = Storage.get(:local, board_key) else return :unsent
   if Storage.set(:unsent, board_key, earlier) { :unsent } else { :local }
 }
+
+// A slot keeps text that it couldn't read under this key, from its next save on.
+pub fn has_unread_board(area: StorageArea) -> Bool {
+  Storage.get(area, "{board_key}.unread") is not none
+}
