@@ -165,3 +165,18 @@ test "the largest board that's kept can still be worked" {
   tab.click(role(:tab, "Bookings"))
   expect tab.is_visible("1–25 of 60")
 }
+
+// The first 20 treatments of February 23 have made way for later ones.
+test "a day whose work is no longer all kept isn't passed off as whole" {
+  set_time_limit(120s)
+  tab = open_blank_tab()
+  tab.store(:local, "fair-turns", json.encode(Saved { day: largest_day(minute_of(Clock.now())) }))
+  tab.visit("/")
+  tab.click(role(:tab, "Paid minutes"))
+  tab.type("Day", "2027-02-23")
+  expect tab.texts(role(:alert)).any(it => it.starts_with("Some of this day's treatments"))
+  expect tab.is_disabled("Download as a spreadsheet")
+  tab.type("Day", "2027-02-24")
+  expect tab.texts(css("h2")) == ["14,400 paid minutes on February 24, 2027"]
+  expect tab.count(css(".alert")) == 0 and tab.is_enabled("Download as a spreadsheet")
+}
