@@ -8,7 +8,8 @@ import ./promises {
   ends_only_rests, ends_treatment, goes_to_first_who_can, goes_where_sent, has_same_bookings,
   has_same_order, has_same_skills, is_name_free, is_stranded, keeps_bookings, keeps_details,
   keeps_order_by_hand, keeps_queue, keeps_rest, may_be_sent, may_begin_booking, may_book,
-  may_give_only, may_leave, moves_only_the_taker, records_work, tells_of_change, tells_of_move,
+  may_give_only, may_leave, moves_only_the_taker, notes_forgotten_work, records_work,
+  tells_of_change, tells_of_move,
 }
 import ./refusals { Refusal }
 import ./therapists { Booking, Person, Source, Therapist }
@@ -43,6 +44,8 @@ pub type Board {
   pub readonly waiting: List<Client> = [],
   pub readonly work: List<Work> = [],
   pub readonly house: HouseRules = HouseRules {},
+  // When the latest of the work that has made way for newer work began.
+  pub readonly latest_forgotten: Minute? = none,
   last_id: Int = 0,
   last_ticket: Int = 0,
 }
@@ -272,6 +275,9 @@ pub fn Board.apply(edit self, step: Step, now: Minute) -> Event {
 
   // A finish records that one piece of work, and nothing else changes the record.
   claim if succeeds { records_work(old self, self, step, result, now) }
+
+  // No work is forgotten without the board knowing which days are short of it.
+  claim if succeeds { notes_forgotten_work(old self, self) }
 
   // The event tells of any card that moves, so there's something to announce and a card to focus.
   claim if succeeds {

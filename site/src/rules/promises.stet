@@ -322,6 +322,17 @@ pub spec fn records_work(
     }
 }
 
+// The mark covers all that has gone, and moves only for what has.
+pub spec fn notes_forgotten_work(before: Board, after: Board) -> Bool {
+  (every done in before.work {
+    after.work.has(done) or (after.latest_forgotten is some(latest) and done.slot.start <= latest)
+  })
+    and (after.latest_forgotten == before.latest_forgotten
+      or (before.work.size >= 3000
+        and after.latest_forgotten == before.work[0].slot.start
+        and (before.latest_forgotten else 0) <= before.work[0].slot.start))
+}
+
 spec fn is_work_of(therapist: Therapist, done: Work, is_cut_short: Bool, now: Minute) -> Bool {
   (sold, worked) = (done.slot.order.minutes, max(now - done.slot.start, 0))
   done.person == person_of(therapist)

@@ -24,7 +24,7 @@ pub table Phrase                              | text: Literal? {
   came_back(name: Text)                       | `{name} is available.`
   began_rest(name: Text, time: Text)          | `{name} is resting until {time}.`
   went_away(name: Text)                       | `{name} is away.`
-  is_with_client(name: Text, time: Text) | `{name} is with a client until {time}.`
+  is_with_client(name: Text, time: Text)      | `{name} is with a client until {time}.`
   finished(name: Text, paid: Int, time: Text) | `{name} finished, {paid, plural, one {# paid minute} other {# paid minutes}}. Resting until {time}.`
   rest_ended(name: Text)                      | `{name} has rested and is available.`
   booked(name: Text, client: Text, time: Text, order: Text) | `{name} is booked for {client} at {time}: {order}.`
