@@ -117,6 +117,7 @@
   "site/src/words/labels.Label.by_booking: Booked clients": "Khách hẹn trước",
   "site/src/words/labels.Label.day: Day": "Ngày",
   "site/src/words/labels.Label.download: Download as a spreadsheet": "Tải bảng tính",
+  "site/src/words/labels.Label.day_not_whole: Some of this day's treatments are no longer kept, so these minutes may be too low.": "Một số suất của ngày này không còn được lưu, nên số phút công có thể bị thiếu.",
   "site/src/words/labels.Label.no_team_yet: There's nobody on the team yet.": "Nhóm chưa có ai.",
   "site/src/words/labels.Label.bookings: Bookings": "Lịch hẹn",
   "site/src/words/labels.Label.bookings_hint: When a booked client comes, move their therapist's card to With a client.": "Khi khách hẹn đến, hãy chuyển thẻ của kỹ thuật viên sang cột Đang có khách.",

@@ -124,6 +124,12 @@ pub fn Board.booking_that_holds(self, therapist: Therapist, now: Minute) -> Book
   therapist.booking_before(now + shortest_length + @house.rest)
 }
 
+// Whether all the work that began at `from` or later is still on record.
+pub fn Board.has_all_work_from(self, from: Int) -> Bool {
+  latest = @latest_forgotten else return true
+  latest < from
+}
+
 pub fn Board.place_of(self, id: Int) -> Size? { @line.find_where(it => it.id == id) }
 
 pub fn Board.next_match(self, now: Minute) -> Match? {
@@ -526,7 +532,10 @@ fn Board.move_card(edit self, place: Size, move: CardMove, now: Minute) -> Event
     }
     :finish | :cut_short => {
       work = work_of(person, therapist.finish(now), now, move == :cut_short)
-      if @work.size >= max_work_kept { _ = @work.remove(0) }
+      if @work.size >= max_work_kept {
+        @latest_forgotten = max(@work.remove(0).slot.start, @latest_forgotten else 0)
+      }
+
       @work.push(work)
       return :finished(work, therapist.rested_at)
     }
@@ -585,6 +594,9 @@ fn Board.check_name(self, name: Str, own_id: Int?) {
 }
 
 fn Board.revise_therapist(edit self, place: Size, name: Str, skills: [Treatment]) -> Event {
+  spec before = old @line[place]
+  claim succeeds
+    == (is_name_free(old @line, name, before.id) and may_give_only(old self, before, skills))
   claim every client in old @waiting { not is_stranded(client, old @line, @line) }
 
   @check_name(name, @line[place].id)
@@ -595,6 +607,7 @@ fn Board.revise_therapist(edit self, place: Size, name: Str, skills: [Treatment]
 
 // No client is left without their therapist. The work that they did stays on record.
 fn Board.remove_therapist(edit self, place: Size) -> Event {
+  claim succeeds == may_leave(old self, old @line[place])
   claim every client in old @waiting { not is_stranded(client, old @line, @line) }
 
   therapist = @line[place]

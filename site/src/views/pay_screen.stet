@@ -8,7 +8,7 @@ import extra/data_table
 import ../rules/pay { Total }
 import ../state/desk
 import ../words/labels { label }
-import ../words/times { day_of }
+import ../words/times { bounds_of, day_of }
 import ./command_button { CommandButton }
 
 pub data Row { id: Int, name: Text, paid: Int, in_turn: Int, by_name: Int, booked: Int }
@@ -24,6 +24,7 @@ pub view PayScreen() {
 
   live day = @chosen else day_of(desk.now)
   live rows = desk.totals_on(@day).map(row_of)
+  live is_whole = desk.board.has_all_work_from(bounds_of(@day).0)
   live most = @rows.map(row => row.paid).max() else 0
   live columns = [
     data_table.column("name", label(:therapist)),
@@ -59,8 +60,11 @@ pub view PayScreen() {
     </div>
     <label>{label(:day)} <input type="date" value={edit @chosen}/></label>
     <CommandButton command={:paid_today}/>
-    <button on.click={download()}>{label(:download)}</button>
+    <button disabled={not @is_whole} on.click={download()}>{label(:download)}</button>
   </header>
+  if not @is_whole {
+    <p class="alert danger" role="alert">{label(:day_not_whole)}</p>
+  }
   <data_table.Table table={@table} label={label(:paid_minutes)} empty={label(:no_team_yet)}>
     view cell(row, field) {
       if field == "paid" {

@@ -91,6 +91,7 @@ pub table Label                            | text: Literal? {
   by_booking                               | `Booked clients`
   day                                      | `Day`
   download                                 | `Download as a spreadsheet`
+  day_not_whole                            | `Some of this day's treatments are no longer kept, so these minutes may be too low.`
   no_team_yet                              | `There's nobody on the team yet.`
 
   // Bookings.
