@@ -89,3 +89,9 @@ test "a slip in the year is caught" {
   book(tab, "Ms Thu", "Lan", "12:00", day: "0027-03-01")
   expect tab.count(css("dialog input:invalid")) == 1
 }
+
+test "a booking for this day next year is heard as that" {
+  tab = open_tab("/")
+  book(tab, "Ms Thu", "Lan", "08:00", day: "2028-03-01")
+  expect heard(tab) == "Lan is booked for Ms Thu at 8:00 on Mar 1, 2028: body massage, 60 minutes."
+}
