@@ -37,8 +37,10 @@ pub fn clock(minute: Minute) -> Text {
   "{local.hour}:{local.minute.zero_pad(2)}"
 }
 
-// A time, with its date if that isn't today's.
+// A time, with its date if that isn't today's, and its year if that isn't this one.
 pub fn when(minute: Minute, now: Minute) -> Text {
-  if day_of(minute) == day_of(now) { return clock(minute) }
-  say(:time_on_day(clock(minute), locale.date(day_of(minute), :month_and_day)))
+  (day, today) = (day_of(minute), day_of(now))
+  if day == today { return clock(minute) }
+  date = locale.date(day, if day.year == today.year { :month_and_day } else { :medium })
+  say(:time_on_day(clock(minute), date))
 }

@@ -2,7 +2,7 @@ import messages
 
 with Intl = messages.English { offset: 7h }
 
-// Two times of which one is up to a year behind or ahead, as in the diary and the bookings.
+// The diary looks back, and a booking can be a year and a day ahead.
 type Days = Int where -366 <= it <= 366
 
 test "no other day's time is said in the same words" (now_days: Days, days: Days) {
