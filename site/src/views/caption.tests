@@ -8,12 +8,16 @@ fn is_focus_covered(tab: BrowserTab) -> Bool {
   tab.bounding_box(css(":focus")).overlaps(tab.bounding_box(css(".caption")))
 }
 
-test "a long announcement doesn't cover the card that the arrows go to" {
+test "no announcement covers the card that the arrows go to, in any window" {
+  set_time_limit(120s)
   tab = open_tab("/")
-  tab.resize(360, 640)
-  tab.press_in(card("Thảo"), "y")
-  for _ in 0..6 {
-    tab.press("up")
-    expect not is_focus_covered(tab)
+  (width, height) = each((360, 640), (320, 580), (640, 580), (1280, 600))
+  tab.resize(width, height)
+  for question in ["y", "t", "e", "p"] {
+    tab.press_in(card("Thảo"), question)
+    for _ in 0..6 {
+      tab.press("up")
+      expect not is_focus_covered(tab)
+    }
   }
 }
