@@ -56,8 +56,8 @@
 .panel h2 { margin: 0 0 0.4rem; font-size: 1.15rem; }
 .panel > p { margin: 0; }
 
-/* The caption stays at the top, and mustn't hide whatever has the focus. */
-html { scroll-padding-block: 9rem 1rem; }
+/* The caption stays at the top, and mustn't hide whatever has the focus, however long it is. */
+html { --tallest-caption: 36dvh; scroll-padding-block: calc(var(--tallest-caption) + 1rem) 1rem; }
 
 button, select, input:not([type="radio"], [type="checkbox"]) { min-block-size: 2.5rem; }
 [role="menuitem"]:focus-visible { outline-offset: -3px; }

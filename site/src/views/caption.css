@@ -26,5 +26,5 @@ p { flex: 1 1 14rem; margin: 0; line-height: 1.3; overflow-wrap: anywhere; }
 
 /* With enlarged text or a short window, a caption that stayed in view would cover too much. */
 @media (height > 36em) {
-  .caption { position: sticky; inset-block-start: 0.4rem; z-index: 2; }
+  .caption { position: sticky; inset-block-start: 0.4rem; z-index: 2; max-block-size: var(--tallest-caption); overflow-y: auto; }
 }

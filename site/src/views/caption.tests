@@ -11,7 +11,7 @@ fn is_focus_covered(tab: BrowserTab) -> Bool {
 test "no announcement covers the card that the arrows go to, in any window" {
   set_time_limit(120s)
   tab = open_tab("/")
-  (width, height) = each((360, 640), (320, 580), (640, 580), (1280, 600))
+  (width, height) = each((360, 640), (260, 580), (640, 580), (1280, 600))
   tab.resize(width, height)
   for question in ["y", "t", "e", "p"] {
     tab.press_in(card("Thảo"), question)
