@@ -37,6 +37,7 @@ test "a real board begins empty, at the real time, and every screen says what it
     ("t", "There's nobody on the team yet."),
     ("b", "There's nobody on the team yet."),
     ("y", "No walk-in has been taken yet."),
+    ("c", "There's nobody on the team yet."),
     ("ctrl+z", "There's nothing to undo."),
   ] {
     tab.press(key)
