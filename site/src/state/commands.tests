@@ -206,3 +206,18 @@ test "T allows for bookings in Vietnamese too" {
     + "Tuấn, vắng mặt; Hoa, đang có khách."
   expect ask_whose_turn(tab) == (answer, [])
 }
+
+test "no key is met with silence, even on an empty board" {
+  tab = open_tab("/")
+  if each(false, true) {
+    for button in ["Use your own team", "Begin"] { tab.click(button) }
+  }
+
+  wait(1s)
+  said = tab.count(css("[aria-live] p"))
+  command = Command.all[each(0..Command.all.size)]
+  tab.press(command.keys.replace("mod", "ctrl"))
+  wait(1s)
+  expect tab.count(css("[aria-live] p")) > said
+    or tab.count(css("dialog :focus, .therapist:focus")) == 1
+}
