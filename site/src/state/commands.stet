@@ -51,7 +51,7 @@ pub fn run(command: Command) {
     :repeat => announcer.repeat()
     :undo => desk.undo()
     :redo => desk.redo()
-    :cards => if moves.first_stop is some(id) { focus.go_to_card(id) }
+    :cards => focus.go_to_card(moves.first_stop else return announce(say(:no_team)))
     :voice => toggle_voice()
     :palette => sheets.open(:palette)
     :help => sheets.open(:help)
