@@ -9,9 +9,18 @@ It's written in Stet, whose pages are experimental. It has been tried only in Ch
     stet test           # runs the tests
     stet release        # writes a static site to site/dist, where index.vi.html is the Vietnamese
 
-## Open question
+## Open questions
 
-Should time away count toward a booking's lapse? It does, so a booking lapses if its therapist is away until all of its time is over, even if the client is still waiting. If it didn't, an evening's no-show would hold its therapist the next morning, until someone canceled it.
+The brief doesn't settle these, and each can do harm as it's built.
+
+1. **Should a rest be counted to the second?** The board counts whole minutes, so someone who finishes at 9:00:59 can be given a client at 9:10:00, 59 seconds early. Rounding up would make most rests 11 minutes by the board, and so delay a booking that fits exactly.
+2. **Should Undo be able to take back a treatment that really happened?** An hour after a walk-in began, finishing and then two Undos leave its therapist unpaid, unrested and back in their old place, with nothing in the diary. Undo could be limited to the last few minutes, or leave an entry.
+3. **Should time away count toward a booking's lapse?** It does, so a booking lapses if its therapist is away until all of its time is over, even if the client is still waiting. If it didn't, an evening's no-show would hold its therapist the next morning, until someone canceled it.
+4. **Should key 2 ask which booking to begin?** It begins the earliest. If that client never came and the next arrives early, the first has to be canceled, or it's their treatment that's begun and paid.
+5. **Should a finish that's far too early be questioned?** Key 3 pays all the minutes sold, even in the first minute. It could ask, or pay only the minutes worked.
+6. **Should the queue be emptied overnight?** It isn't, so a client who went home without being removed is still first in the morning, and S starts them.
+7. **Should the board distrust a clock that jumps?** If the device's date is wrongly a day ahead, that day's bookings lapse, and someone who finishes has to rest until tomorrow. Putting the date right mends neither. It could ask before going by a long jump, but then it would ask every morning.
+8. **Is a backup needed, or more than 3,000 treatments?** That's under a month for twenty busy therapists. The board is in one browser only, and the page can't export it, nor hand over the text of one that it couldn't read.
 
 ## Using it
 
@@ -66,29 +75,30 @@ Pay
 The team
 
 - No change to the team leaves a waiting client without someone whom they'd accept and who gives their treatment.
-- Adding, editing or removing a therapist is refused only for a name that someone else has, which is never accepted, or for a client who is with them, booked with them or waiting for them.
+- Nobody is given a name that someone else has. Otherwise, adding, editing or removing a therapist is refused only for a client who is with them, booked with them, or waiting for them or for a treatment that only they give.
 
 Moves
 
 - A card can be sent to rest, away or back, unless it's there already or a client or a required rest is in the way. Someone who comes back from away before their rest is over goes on resting.
 - A step moves only the card that its event names. Time moves a card only when its rest is over. Each move, and each booking that lapses, has an event, which goes into the diary.
-- An event names the therapist, client or booking that really changed, and time reports no rest that hasn't ended and no booking that's still held.
+- An event names the therapist, client or booking that really changed, and time reports only rests that ended and bookings that it dropped.
 - A change that's refused leaves the board and the diary as they were.
 
 **Proved of the page,** by Stet's experimental model of pages: every step that's tried, every Undo or Redo, and every change that's heard from another tab is followed by a call to announce something. T and E first catch up with the clock.
 
-**Where the proofs stop.** They're about calls that return, so they don't rule out a panic. They take the time and the step that the page passes in. Undo and Redo put back a whole earlier board, so they can change the order or take back a rest, and the rules about steps don't cover them.
+**Where the proofs stop.** They're about calls that return, so they don't rule out a panic. They take the time, in whole minutes, and the step that the page passes in. Undo and Redo put back a whole earlier board, so they can change the order or take back a rest, and the rules about steps don't cover them.
 
-**Checked at run time:** a saved board is read only if no ids or tickets repeat, no bookings overlap, and no treatment is across a rest, nor a walk-in across a booking. Otherwise the page says that it can't be read.
+**Checked at run time:** a saved board is read only if no ids or tickets repeat, no bookings overlap, and no treatment is across a rest, nor a walk-in across a booking. Otherwise a practice day stands in, which says so until a real board is begun.
 
 **Only tested:**
 
-- That each move is announced in the right words and reaches a live region that isn't silenced, and that the focus stays with the moved card. These have examples, and random sessions of keys, menus, drags, Undo, waiting and another tab.
+- That each move is announced in the right words and reaches a live region that isn't silenced, and that the focus stays with the moved card. These have examples, and random sessions of keys, menus, drags, Undo, waiting and another tab. They include that tab's Undo, and changes that this one slept through.
 - Everything else on the page, such as the wording of each reason, and what the forms pass to the rules.
 - That T and the mark show whoever has the next turn, and that a walk-in which is then sent really starts with them. Waking is tested with a fake clock, and not on a real device.
 - Expected waits, which are compared with a day that's played out minute by minute.
 - Where a day begins and ends, for paid minutes, and the warning on one that has lost some work.
-- Undo, saving, and two tabs open at once.
+- Undo, saving, and two tabs open at once. A power cut is tested by taking back what a browser might lose, and was tried by hand by killing Chromium.
+- That the caption never covers the card that the arrows go to.
 
 ## Where the brief was silent
 
@@ -101,8 +111,9 @@ The owner has confirmed these:
 These are the program's own choices:
 
 - A booking uses no turn.
+- A therapist can't drop a skill, or leave, until any waiting client who would be stranded has started or been removed.
 - Resting keeps a place too, and the line carries over from day to day. It can be set by hand, which the diary records.
-- The rest is 10 minutes, unless the house rules change it, and runs from when the treatment really ends. The board counts whole minutes, so a rest can be up to 59 seconds short by a stopwatch.
+- The rest is 10 minutes, unless the house rules change it, and runs from when the treatment really ends.
 - Only a rest ends by itself. The board says when time is up or a waiting client can start, and a person confirms it.
 - A booked client can start up to 30 minutes early. A late one, or a treatment that runs over, can delay the next booking, and the board says so.
 - A booking holds its therapist until it's begun or canceled, or until it lapses. It lapses once its whole length has passed since it was due, and since the rest after their last client ended, and never while they're with a client. Time away or on a break counts toward that. A later booking doesn't lapse before an earlier one.
