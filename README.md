@@ -13,14 +13,8 @@ It's written in Stet, whose pages are experimental. It has been tried only in Ch
 
 The brief doesn't settle these, and each can do harm as it's built.
 
-1. **Should a rest be counted to the second?** The board counts whole minutes, so someone who finishes at 9:00:59 can be given a client at 9:10:00, 59 seconds early. Rounding up would make most rests 11 minutes by the board, and so delay a booking that fits exactly.
-2. **Should Undo be able to take back a treatment that really happened?** An hour after a walk-in began, finishing and then two Undos leave its therapist unpaid, unrested and back in their old place, with nothing in the diary. Undo could be limited to the last few minutes, or leave an entry.
-3. **Should time away count toward a booking's lapse?** It does, so a booking lapses if its therapist is away until all of its time is over, even if the client is still waiting. If it didn't, an evening's no-show would hold its therapist the next morning, until someone canceled it.
-4. **Should key 2 ask which booking to begin?** It begins the earliest. If that client never came and the next arrives early, the first has to be canceled, or it's their treatment that's begun and paid.
-5. **Should a finish that's far too early be questioned?** Key 3 pays all the minutes sold, even in the first minute. It could ask, or pay only the minutes worked.
-6. **Should the queue be emptied overnight?** It isn't, so a client who went home without being removed is still first in the morning, and S starts them.
-7. **Should the board distrust a clock that jumps?** If the device's date is wrongly a day ahead, that day's bookings lapse, and someone who finishes has to rest until tomorrow. Putting the date right mends neither. It could ask before going by a long jump, but then it would ask every morning.
-8. **Is a backup needed, or more than 3,000 treatments?** That's under a month for twenty busy therapists. The board is in one browser only, and the page can't export it, nor hand over the text of one that it couldn't read.
+1. **Should Undo be able to take back a treatment that really happened?** An hour after a walk-in began, finishing and then two Undos leave its therapist unpaid, unrested and back in their old place, with nothing in the diary. Undo could be limited to the last few minutes, or leave an entry.
+2. **Should a finish that's far too early be questioned?** Key 3 pays all the minutes sold, even in the first minute. It could ask, or pay only the minutes worked.
 
 ## Using it
 
@@ -107,6 +101,13 @@ The owner has confirmed these:
 - A request by name uses no turn, unless a house rule makes it count.
 - Being away keeps a place.
 - A late booked client gets their whole treatment.
+- Rests go by the clock's whole minutes, so one can be up to 59 seconds short.
+- Time away counts toward a booking's lapse, even if its client is still waiting.
+- Key 2 begins the earliest booking, so a no-show is canceled first.
+- A waiting client stays until they're started or removed, even overnight.
+- The board trusts the device's clock. A date that's wrongly ahead lapses bookings and stretches rests, and putting it right mends neither.
+- There's no backup, and 3,000 treatments are kept. The board is in one browser only.
+- T reads a booking that isn't today's with its date, and never names someone who hasn't rested.
 
 These are the program's own choices:
 
@@ -116,7 +117,7 @@ These are the program's own choices:
 - The rest is 10 minutes, unless the house rules change it, and runs from when the treatment really ends.
 - Only a rest ends by itself. The board says when time is up or a waiting client can start, and a person confirms it.
 - A booked client can start up to 30 minutes early. A late one, or a treatment that runs over, can delay the next booking, and the board says so.
-- A booking holds its therapist until it's begun or canceled, or until it lapses. It lapses once its whole length has passed since it was due, and since the rest after their last client ended, and never while they're with a client. Time away or on a break counts toward that. A later booking doesn't lapse before an earlier one.
+- A booking holds its therapist until it's begun or canceled, or until it lapses. It lapses once its whole length has passed since it was due, and since the rest after their last client ended, and never while they're with a client. Time on a break counts toward that. A later booking doesn't lapse before an earlier one.
 - An expected wait assumes that everything runs to time, and that nobody who is away comes back.
 - The six treatments are fixed. The last 3,000 finished ones and 1,000 diary entries are kept, so download the paid minutes that you need for longer. A day that has lost any treatments says so, and can't be downloaded.
 - A change outlasts a power cut. Earlier versions kept the board where it didn't, so theirs is copied over on the first visit. An earlier version, whether it's put back or still open in a tab, sees only the board as it was then.
