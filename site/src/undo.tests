@@ -1,5 +1,5 @@
 // What Undo and Redo may change, and what they say.
-import test_tabs { wait }
+import test_tabs { BrowserTab, css, open_tab, wait }
 import ./desk_helpers { card, heard, lanes, open_with_no_queue }
 
 with test_tabs
@@ -39,4 +39,83 @@ test "the time to redo runs from the change, and not from its Undo" {
     expect heard(tab) == "It's too late to redo that."
     expect lanes(tab) == "Mai Dũng Minh Tuấn | Lan Hoa |  | Thảo"
   }
+}
+
+type Pause = Int where 1 <= it <= 6
+type Deed = move_card | queue_client | undo | redo | pause(Pause) | skip_ahead
+type Deeds = List<Deed> where it.size <= 10
+
+// Who is away and how many are waiting, which time alone never changes.
+type Shown = (List<Text>, Int)
+
+data Change { minute: Int, before: Shown, after: Shown }
+
+fn shown(tab: BrowserTab) -> Shown {
+  (tab.texts(css("#lane-away .name")), tab.count(css(".queue li")))
+}
+
+test "any run of Undo and Redo reaches just the changes of the last 5 minutes" (deeds: Deeds) {
+  set_time_limit(120s)
+  tab = open_tab("/")
+  var minute = 0, done = List<Change>(), undone = List<Change>()
+  for deed in [Deed.move_card].list() + deeds + [:redo, :undo, :undo] {
+    before = shown(tab)
+    match deed {
+      :move_card | :queue_client => {
+        make_change(tab, deed)
+        done.push(Change { minute, before, after: shown(tab) })
+        undone.clear()
+      }
+      :undo => {
+        tab.press("ctrl+z")
+        expect shown(tab)
+          == (pass_on(tab, edit done, edit undone, minute, "undo")?.before else before)
+      }
+      :redo => {
+        tab.press("ctrl+shift+z")
+        expect shown(tab)
+          == (pass_on(tab, edit undone, edit done, minute, "redo")?.after else before)
+      }
+      :pause(minutes) => {
+        wait(1m * minutes)
+        minute += minutes
+      }
+      :skip_ahead => {
+        tab.click("Skip 10 minutes")
+        minute += 10
+      }
+    }
+  }
+}
+
+fn make_change(tab: BrowserTab, deed: Deed) {
+  if deed == :move_card {
+    return tab.press_in(card("Mai"), if shown(tab).0.has("Mai") { "1" } else { "4" })
+  }
+
+  tab.press("n")
+  for control in ["Hot stones", "Add walk-in"] { tab.click(control) }
+}
+
+// Returns the change that should have been reached, or else checks what was said instead.
+fn pass_on(
+  tab: BrowserTab,
+  edit from: List<Change>,
+  edit to: List<Change>,
+  minute: Int,
+  verb: Str,
+) -> Change? {
+  said = tab.texts(css("#caption"))[0]
+  change = copy from.last() else {
+    expect said == "There's nothing to {verb}."
+    return none
+  }
+
+  if minute - change.minute > 5 {
+    expect said == "It's too late to {verb} that."
+    return none
+  }
+
+  to.push(change)
+  from.pop()
 }
