@@ -13,8 +13,7 @@ It's written in Stet, whose pages are experimental. It has been tried only in Ch
 
 The brief doesn't settle these, and each can do harm as it's built.
 
-1. **Should Undo be able to take back a treatment that really happened?** An hour after a walk-in began, finishing and then two Undos leave its therapist unpaid, unrested and back in their old place, with nothing in the diary. Undo could be limited to the last few minutes, or leave an entry.
-2. **Should a finish that's far too early be questioned?** Key 3 pays all the minutes sold, even in the first minute. It could ask, or pay only the minutes worked.
+1. **Should a finish that's far too early be questioned?** Key 3 pays all the minutes sold, even in the first minute. It could ask, or pay only the minutes worked.
 
 ## Using it
 
@@ -30,7 +29,7 @@ A first visit opens a practice day, whose clock can be put forward. Choose **Use
 | T, E, P | Says whose turn it is, the expected wait, or today's paid minutes |
 | Y, Shift+Y | Says why people were skipped at the last turn, or why this card's therapist last was |
 | R, V | Says it again, or turns on the browser's own voice |
-| Ctrl+Z, Ctrl+Shift+Z | Undoes or redoes, up to 20 changes |
+| Ctrl+Z, Ctrl+Shift+Z | Undoes or redoes, up to 20 changes from the last 5 minutes |
 | ?, Ctrl+K | Lists the keys and rules, or finds a command |
 
 T names the first in line who could take some walk-in now, and that card alone is marked **Next turn**. They have to be available and rested, with room for 30 minutes and the house's rest before each of their bookings. A late client's booking counts, and waiting clients don't. The mark moves with the clock, in silence, and catches up within a second when the device wakes. T, like every command, first reads the time afresh. A longer treatment, or one that they don't give, may still go to someone else.
@@ -108,6 +107,7 @@ The owner has confirmed these:
 - The board trusts the device's clock. A date that's wrongly ahead lapses bookings and stretches rests, and putting it right mends neither.
 - There's no backup, and 3,000 treatments are kept. The board is in one browser only.
 - T reads a booking that isn't today's with its date, and never names someone who hasn't rested.
+- Undo is for slips. A change can be undone or redone only until the board's clock is more than 5 minutes past the minute in which it was first made.
 
 These are the program's own choices:
 

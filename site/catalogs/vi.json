@@ -252,6 +252,8 @@
   "site/src/words/phrases.Phrase.redone: Done again: {what}": "Đã làm lại: {what}",
   "site/src/words/phrases.Phrase.nothing_to_undo: There's nothing to undo.": "Không có gì để hoàn tác.",
   "site/src/words/phrases.Phrase.nothing_to_redo: There's nothing to redo.": "Không có gì để làm lại.",
+  "site/src/words/phrases.Phrase.too_late_to_undo: It's too late to undo that.": "Đã quá muộn để hoàn tác việc đó.",
+  "site/src/words/phrases.Phrase.too_late_to_redo: It's too late to redo that.": "Đã quá muộn để làm lại việc đó.",
   "site/src/words/phrases.Phrase.practice_begun: A new practice day has begun.": "Đã bắt đầu một ngày tập thử mới.",
   "site/src/words/phrases.Phrase.practice_ended: The board is empty. Add your therapists, and then move their cards to Available.": "Bảng đang trống. Hãy thêm kỹ thuật viên, rồi chuyển thẻ của họ sang cột Đang rảnh.",
   "site/src/words/phrases.Phrase.board_is_real: This board is in real use, so it wasn't replaced.": "Bảng này đang được dùng thật, nên không bị thay thế.",

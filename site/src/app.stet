@@ -32,6 +32,8 @@ const config = site.Config { base: "./" }
 // The tab may have been asleep, so these never go by the time that it last saw.
 claim before answers.whose_turn() { desk.keep_up called }
 claim before answers.expected_waits() { desk.keep_up called }
+claim before desk.undo() { desk.keep_up called }
+claim before desk.redo() { desk.keep_up called }
 
 view Page() {
   var listener = shortcuts.Listener()

@@ -102,3 +102,11 @@ test "a tab that slept through another's change goes by it, and by the time" {
   expect tab.texts(css("[aria-live] p")).any(it => it.starts_with("Thảo has the next turn."))
   expect marked(tab) == ["Thảo"]
 }
+
+test "Undo goes by the real time on waking, to the end of the fifth minute" {
+  tab = open_with_no_queue(away: ["Mai"])
+  (slept, news) = each((359s, "Undone: Mai is away."), (360s, "It's too late to undo that."))
+  sleep_device(slept)
+  tab.press("ctrl+z")
+  expect heard(tab).starts_with(news)
+}

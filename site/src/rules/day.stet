@@ -8,6 +8,9 @@ import ./turns { Skip, Turn }
 // A busy day for a dozen therapists is about 400 entries.
 const max_entries = 1000
 
+// Undo is for slips, and not for work that was really done.
+const minutes_to_undo = 5
+
 pub data Entry is Json { key number: Int, at: Minute, event: Event }
 
 pub type Day { pub readonly board: Board = Board(), pub readonly diary: List<Entry> = [] }
@@ -113,7 +116,13 @@ spec fn is_never_skipped(diary: [Entry], id: Int) -> Bool {
   }
 }
 
-// The latest entry that came from a person, and not from the clock.
-pub fn last_deed(diary: [Entry]) -> read Entry? {
-  diary.last_where(entry => entry.event is not (:rest_ended(_) | :booking_missed(_, _)))
+// The latest entry that came from a person, and not from the clock, unless it's too late to undo or
+// redo it.
+pub fn recent_deed(diary: [Entry], now: Minute) -> Entry? {
+  spec latest = diary.last_where(it => it.event is not (:rest_ended(_) | :booking_missed(_, _)))
+  claim if latest is some(deed) and now - deed.at <= 5 { result == deed } else { result is none }
+
+  deed = try diary.last_where(entry => not entry.event.is_from_clock())
+  if now > deed.at + minutes_to_undo { return none }
+  deed
 }

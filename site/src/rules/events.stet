@@ -36,3 +36,5 @@ pub fn Event.moved_card(self) -> Int? {
     else => none
   }
 }
+
+pub fn Event.is_from_clock(self) -> Bool { self is :rest_ended(_) | :booking_missed(_, _) }

@@ -6,7 +6,7 @@ import storage
 import time { Date }
 import extra/undo { History }
 import ../rules/board { Step }
-import ../rules/day { Day, Entry, last_deed }
+import ../rules/day { Day, Entry, recent_deed }
 import ../rules/pay { Total, totals, work_between }
 import ../rules/practice { practice_day }
 import ../rules/therapists { Therapist }
@@ -92,8 +92,9 @@ pub fn undo() {
   claim announce called
 
   var day = newest_day()
-  deed = copy last_deed(day.diary)
-  if not @history.undo(edit day) { return announce(say(:nothing_to_undo), is_refusal: true) }
+  if not @history.can_undo() { return announce(say(:nothing_to_undo), is_refusal: true) }
+  deed = recent_deed(day.diary, @now) else return announce(say(:too_late_to_undo), is_refusal: true)
+  @history.undo(edit day)
   restore(day, deed, is_undo: true)
 }
 
@@ -102,7 +103,13 @@ pub fn redo() {
 
   var day = newest_day()
   if not @history.redo(edit day) { return announce(say(:nothing_to_redo), is_refusal: true) }
-  restore(day, last_deed(day.diary), is_undo: false)
+  deed = recent_deed(day.diary, @now) else {
+    // A History can't be looked into without taking the step, so that's taken back.
+    @history.undo(edit day)
+    return announce(say(:too_late_to_redo), is_refusal: true)
+  }
+
+  restore(day, deed, is_undo: false)
 }
 
 // A tab that was asleep may not have heard of another's changes, which Undo would then erase.
@@ -113,12 +120,13 @@ fn newest_day() -> Day {
   @store.value.day
 }
 
-fn restore(day: Day, deed: Entry?, is_undo: Bool) {
-  entry = deed else panic("each step in the history wrote an entry")
+fn restore(day: Day, deed: Entry, is_undo: Bool) {
+  proved require @now - deed.at <= 5
+
   @store.change(saved => saved.day = day)
-  text = event_text(entry.event, entry.at)
+  text = event_text(deed.event, deed.at)
   report([say(if is_undo { :undone(text) } else { :redone(text) })] + catch_up())
-  if entry.event.moved_card() is some(id) { focus.go_to_card(id) }
+  if deed.event.moved_card() is some(id) { focus.go_to_card(id) }
 }
 
 pub fn start_practice() { start_over(fresh_practice(), say(:practice_begun)) }

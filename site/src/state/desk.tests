@@ -24,7 +24,7 @@ test "undo takes back what a person did, and not what the clock or a refusal did
   tab = open_tab("/")
   tab.press_in(card("Lan"), "3")
   tab.press("1")
-  wait(6m)
+  wait(5m)
   tab.click("Undo")
   expect heard(tab).starts_with("Undone: Lan finished, 60 paid minutes.")
   expect lanes(tab) == "Mai Dũng Minh Tuấn | Lan Hoa |  | Thảo"

@@ -103,6 +103,8 @@ pub table Phrase                              | text: Literal? {
   redone(what: Text)                          | `Done again: {what}`
   nothing_to_undo                             | `There's nothing to undo.`
   nothing_to_redo                             | `There's nothing to redo.`
+  too_late_to_undo                            | `It's too late to undo that.`
+  too_late_to_redo                            | `It's too late to redo that.`
   changed_elsewhere                           | `The board was changed in another tab.`
   practice_begun                              | `A new practice day has begun.`
   practice_ended                              | `The board is empty. Add your therapists, and then move their cards to Available.`
