@@ -1,5 +1,5 @@
 // What Undo and Redo may change, and what they say.
-import test_tabs { BrowserTab, css, open_tab, wait }
+import test_tabs { BrowserTab, css, open_tab, role, wait }
 import ./desk_helpers { card, heard, lanes, open_with_no_queue }
 
 with test_tabs
@@ -10,7 +10,9 @@ test "a treatment that began an hour ago can't be undone" {
   wait(60m)
   tab.press_in(card("Tuấn"), "3")
   tab.press("ctrl+z")
-  expect heard(tab).starts_with("Undone: Tuấn finished, 60 paid minutes. Resting until 10:10.")
+  expect heard(tab)
+    == "Undone: Tuấn finished, 60 paid minutes. Resting until 10:10. "
+      + "Now Tuấn is with a client until 10:00."
   tab.press("ctrl+z")
   expect heard(tab) == "It's too late to undo that."
   expect tab.name_of(card("Tuấn")).starts_with("Tuấn. With a client. Place 7 in line.")
@@ -39,6 +41,33 @@ test "the time to redo runs from the change, and not from its Undo" {
     expect heard(tab) == "It's too late to redo that."
     expect lanes(tab) == "Mai Dũng Minh Tuấn | Lan Hoa |  | Thảo"
   }
+}
+
+test "Undo says where the card is, and doesn't repeat the end of a rest" {
+  tab = open_with_no_queue(away: ["Mai"])
+  wait(5m)
+  expect heard(tab) == "Minh has rested and is available."
+  tab.click("Undo")
+  expect heard(tab) == "Undone: Mai is away. Now Mai is available." and tab.is_focused(card("Mai"))
+  expect lanes(tab) == "Mai Dũng Minh Tuấn | Lan Hoa |  | Thảo"
+  expect diary(tab)[..2]
+    == ["9:05 Minh has rested and is available.", "9:00 Chú Khoa left the queue."]
+}
+
+test "nor does Redo repeat it, in this tab or in another" {
+  (tab, other) = (open_with_no_queue(away: []), open_tab("/"))
+  tab.press_in(card("Lan"), "3")
+  wait(3m)
+  tab.press("ctrl+z")
+  wait(2m)
+  tab.press("ctrl+shift+z")
+  expect heard(tab) == "Done again: Lan finished, 60 paid minutes. Resting until 9:10."
+  expect heard(other) == "The board was changed in another tab. Lan is resting until 9:10."
+}
+
+fn diary(tab: BrowserTab) -> List<Text> {
+  tab.click(role(:tab, "Diary"))
+  tab.texts(css(".diary li"))
 }
 
 type Pause = Int where 1 <= it <= 6
