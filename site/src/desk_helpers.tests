@@ -1,6 +1,34 @@
 // Page tests begin at 9:00 on the practice day, whose line is Mai, Dũng, Thảo, Lan, Minh, Tuấn,
 // Hoa.
 import test_tabs { BrowserTab, css, open_tab, wait }
+import time
+import ./state/voice { Speaker }
+import ./state/wall_clock { WallClock }
+
+with WallClock = SleepyClock {}
+
+// A live region keeps only its last few lines, so the voice is turned on to get them all.
+pub data Listener {}
+
+pub Listener is Speaker {
+  fn speak(self, _text: Str, _language: Str) {}
+  fn hush(self) {}
+}
+
+// It shows 9:00 until a test moves it.
+pub shared type SleepyClock { pub slept: Duration = 0s }
+
+pub SleepyClock is WallClock {
+  fn now(self) -> Moment {
+    (time.parse("2027-03-01T09:00:00Z") else panic("it's valid")) + @slept
+  }
+}
+
+// The date jumps midway between two of the page's timers, so it hasn't looked at the clock since.
+pub fn sleep_device(length: Duration) {
+  wait(1500ms)
+  WallClock.slept += length
+}
 
 pub fn card(name: Str) -> Text { css(".therapist[aria-label^='{name}.']") }
 

@@ -2,19 +2,11 @@
 // focus would be.
 import random
 import test_tabs { BrowserTab, css, open_tab, role, wait }
-import ./desk_helpers { card, marked }
+import ./desk_helpers { Listener, card, marked }
 import ./state/lanes { Lane }
 import ./state/voice { Speaker }
 
 with test_tabs, Speaker = Listener {}
-
-// A live region keeps only its last few lines, so the voice is turned on to get them all.
-type Listener {}
-
-Listener is Speaker {
-  fn speak(self, _text: Str, _language: Str) {}
-  fn hush(self) {}
-}
 
 table Who | called: Str {
   mai     | "Mai"
@@ -124,9 +116,13 @@ fn act(tab: BrowserTab, deed: Deed) {
     :undo | :redo => {
       tab.press(if deed == :undo { "ctrl+z" } else { "ctrl+shift+z" })
       change = change_since(tab, before)
+      expect_told(change)
       expect_followed(change)
       opening = if deed == :undo { "Undone:" } else { "Done again:" }
-      for (name, _) in change.moved { expect change.news.starts_with("{opening} {name} ") }
+      for (name, _) in change.moved {
+        expect change.news.starts_with("{opening} {name} ")
+        expect deed == :redo or change.news.contains("Now {name} is ")
+      }
     }
     :wait_on_card(who, minutes) => {
       tab.focus(card(who.called))

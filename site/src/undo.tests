@@ -1,13 +1,28 @@
 // What Undo and Redo may change, and what they say.
-import test_tabs { BrowserTab, css, open_tab, role, wait }
-import ./desk_helpers { card, heard, lanes, open_with_no_queue }
+import json
+import test_tabs { BrowserTab, css, open_blank_tab, open_tab, role, wait }
+import ./desk_helpers {
+  Listener, SleepyClock, card, heard, lanes, open_with_no_queue, sleep_device,
+}
+import ./rules/helpers { lan }
+import ./rules/practice { practice_day }
+import ./state/voice { Speaker }
+import ./state/wall_clock { WallClock }
+import ./words/times { minute_of }
 
-with test_tabs
+with test_tabs, Speaker = Listener {}, WallClock = SleepyClock {}
+
+// A tab that hears of the clock's changes from another has nothing left to undo, so this has `tab`
+// look at the clock first.
+fn pass_time(tab: BrowserTab, length: Duration) {
+  sleep_device(length)
+  tab.press("c")
+}
 
 test "a treatment that began an hour ago can't be undone" {
   tab = open_with_no_queue(away: [])
   for key in ["n", "enter"] { tab.press(key) }
-  wait(60m)
+  pass_time(tab, 60m)
   tab.press_in(card("Tuấn"), "3")
   tab.press("ctrl+z")
   expect heard(tab)
@@ -24,7 +39,7 @@ test "a treatment that began an hour ago can't be undone" {
 
 test "it's too late to undo in the sixth minute" {
   tab = open_with_no_queue(away: ["Mai"])
-  wait(6m)
+  pass_time(tab, 6m)
   tab.press("ctrl+z")
   expect heard(tab) == "It's too late to undo that."
   expect lanes(tab) == "Dũng Minh Tuấn | Lan Hoa |  | Mai Thảo"
@@ -33,9 +48,9 @@ test "it's too late to undo in the sixth minute" {
 test "the time to redo runs from the change, and not from its Undo" {
   tab = open_with_no_queue(away: [])
   tab.press_in(card("Lan"), "3")
-  wait(3m)
+  pass_time(tab, 3m)
   tab.press("ctrl+z")
-  wait(3m)
+  pass_time(tab, 3m)
   for _ in 0..2 {
     tab.press("ctrl+shift+z")
     expect heard(tab) == "It's too late to redo that."
@@ -45,7 +60,7 @@ test "the time to redo runs from the change, and not from its Undo" {
 
 test "Undo says where the card is, and doesn't repeat the end of a rest" {
   tab = open_with_no_queue(away: ["Mai"])
-  wait(5m)
+  pass_time(tab, 5m)
   expect heard(tab) == "Minh has rested and is available."
   tab.click("Undo")
   expect heard(tab) == "Undone: Mai is away. Now Mai is available." and tab.is_focused(card("Mai"))
@@ -57,9 +72,9 @@ test "Undo says where the card is, and doesn't repeat the end of a rest" {
 test "nor does Redo repeat it, in this tab or in another" {
   (tab, other) = (open_with_no_queue(away: []), open_tab("/"))
   tab.press_in(card("Lan"), "3")
-  wait(3m)
+  pass_time(tab, 3m)
   tab.press("ctrl+z")
-  wait(2m)
+  pass_time(tab, 2m)
   tab.press("ctrl+shift+z")
   expect heard(tab) == "Done again: Lan finished, 60 paid minutes. Resting until 9:10."
   expect heard(other) == "The board was changed in another tab. Lan is resting until 9:10."
@@ -106,7 +121,7 @@ test "any run of Undo and Redo reaches just the changes of the last 5 minutes" (
           == (pass_on(tab, edit undone, edit done, minute, "redo")?.after else before)
       }
       :pause(minutes) => {
-        wait(1m * minutes)
+        pass_time(tab, 1m * minutes)
         minute += minutes
       }
       :skip_ahead => {
@@ -147,4 +162,74 @@ fn pass_on(
 
   to.push(change)
   from.pop()
+}
+
+// Lan's rest ends at 9:01, and Dũng's booking lapses at 9:02.
+fn open_just_before_news() -> BrowserTab {
+  now = minute_of(WallClock.now())
+  var day = practice_day(now - 103)
+  _ = day.apply(:move_card(lan, :finish), now - 9)
+  _ = day.tick(now)
+  tab = open_blank_tab()
+  tab.store(:local, "fair-turns", `{"day":` + json.encode(day) + `}`)
+  tab.visit("/")
+  tab.press("v")
+  tab
+}
+
+fn times_said(words: Str) -> Int {
+  Speaker.speak.calls.count(it => it.args.text.contains(words))
+}
+
+type Slip = move_lan | move_dung | rename_lan | undo | redo | minute_passes
+type Slips = List<Slip> where it.size <= 8
+
+test "whatever is undone or redone, each tab tells of a rest's end or a lapse once" (slips: Slips) {
+  set_time_limit(120s)
+  expect_news_once(slips)
+}
+
+test "so it does if the rest's end was gone for a while, or went by another name" {
+  expect_news_once(
+    each<List<Slip>>(
+      [:move_lan, :move_lan, :minute_passes, :undo, :undo, :redo, :redo],
+      [:rename_lan, :minute_passes, :minute_passes, :minute_passes, :undo, :redo],
+    )
+  )
+}
+
+fn expect_news_once(slips: [Slip]) {
+  (tab, _) = (open_just_before_news(), open_tab("/"))
+  var minute = 0, has_rested = false
+  for slip in slips.list() + [:minute_passes, :undo, :redo] {
+    make_slip(tab, slip)
+    wait(1s)
+    if slip == :minute_passes { minute += 1 }
+    if tab.is_visible(css("#lane-available #card-{lan}")) { has_rested = true }
+    expect times_said(" has rested") == if has_rested { 2 } else { 0 }
+    expect times_said("was never begun") == if minute < 2 { 0 } else { 2 }
+  }
+
+  lapses = diary(tab).filter(it => it.contains("was never begun")).map(it => it.cut(' ').0)
+  expect lapses.join(" ") == if minute < 2 { "" } else { "9:02" }
+}
+
+fn make_slip(tab: BrowserTab, slip: Slip) {
+  match slip {
+    :move_lan | :move_dung => {
+      target = if slip == :move_lan { css("#card-{lan}") } else { card("Dũng") }
+      tab.press_in(target, if tab.name_of(target).contains("Away.") { "1" } else { "4" })
+    }
+    :rename_lan => {
+      name = tab.texts(css("#card-{lan} .name"))[0]
+      tab.click(role(:tab, "Team"))
+      tab.click("Edit {name}")
+      tab.type("Name", "{name}h")
+      tab.press("enter")
+      tab.click(role(:tab, "Board"))
+    }
+    :undo => tab.press("ctrl+z")
+    :redo => tab.press("ctrl+shift+z")
+    :minute_passes => pass_time(tab, 1m)
+  }
 }

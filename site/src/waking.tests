@@ -1,28 +1,12 @@
 // What the board says just after the date has jumped, as it does when a device wakes.
 import test_tabs { css, open_tab, wait }
-import time
 import ./desk_helpers {
-  ask_whose_turn, card, dung_is_next, heard, lanes, marked, minh_is_next, open_with_no_queue,
-  take_half_hour_walk_in,
+  SleepyClock, ask_whose_turn, card, dung_is_next, heard, lanes, marked, minh_is_next, open_with_no_queue,
+  sleep_device, take_half_hour_walk_in,
 }
 import ./state/wall_clock { WallClock }
 
 with test_tabs, WallClock = SleepyClock {}
-
-// It shows 9:00 until a test moves it.
-shared type SleepyClock { slept: Duration = 0s }
-
-SleepyClock is WallClock {
-  fn now(self) -> Moment {
-    (time.parse("2027-03-01T09:00:00Z") else panic("it's valid")) + @slept
-  }
-}
-
-// The date jumps midway between two of the page's timers, so it hasn't looked at the clock since.
-fn sleep_device(length: Duration) {
-  wait(1500ms)
-  WallClock.slept += length
-}
 
 test "T agrees with a walk-in as soon as the device wakes" {
   tab = open_with_no_queue(away: ["Mai"])
