@@ -108,6 +108,7 @@ The owner has confirmed these:
 - There's no backup, and 3,000 treatments are kept. The board is in one browser only.
 - T reads a booking that isn't today's with its date, and never names someone who hasn't rested.
 - Undo is for slips. A change can be undone or redone only until the board's clock is more than 5 minutes past the minute in which it was first made.
+- An Undo that moves a card adds where it is, as "Now Mai is available." Neither Undo nor Redo repeats a rest's end or a booking's lapse that was already told.
 
 These are the program's own choices:
 
@@ -121,7 +122,8 @@ These are the program's own choices:
 - An expected wait assumes that everything runs to time, and that nobody who is away comes back.
 - The six treatments are fixed. The last 3,000 finished ones and 1,000 diary entries are kept, so download the paid minutes that you need for longer. A day that has lost any treatments says so, and can't be downloaded.
 - A change outlasts a power cut. Earlier versions kept the board where it didn't, so theirs is copied over on the first visit. An earlier version, whether it's put back or still open in a tab, sees only the board as it was then.
-- Undo takes a change out of the diary too. A reload, or a change in another tab, clears what can be undone.
+- Undo takes a change out of the diary too. A reload, or a change in another tab, clears what can be undone. So does a rest's end or a lapse that another open tab notices first.
+- A Redo adds where the card is only if it has moved on since, as when its rest is over.
 
 ## The code
 

@@ -250,6 +250,7 @@
   "site/src/words/phrases.Phrase.delayed: The booking for {client} at {booked} has to wait until {time}.": "Suất hẹn của {client} lúc {booked} phải chờ đến {time}.",
   "site/src/words/phrases.Phrase.undone: Undone: {what}": "Đã hoàn tác: {what}",
   "site/src/words/phrases.Phrase.redone: Done again: {what}": "Đã làm lại: {what}",
+  "site/src/words/phrases.Phrase.now: Now {what}": "Bây giờ {what}",
   "site/src/words/phrases.Phrase.nothing_to_undo: There's nothing to undo.": "Không có gì để hoàn tác.",
   "site/src/words/phrases.Phrase.nothing_to_redo: There's nothing to redo.": "Không có gì để làm lại.",
   "site/src/words/phrases.Phrase.too_late_to_undo: It's too late to undo that.": "Đã quá muộn để hoàn tác việc đó.",

@@ -80,6 +80,36 @@ test "nor does Redo repeat it, in this tab or in another" {
   expect heard(other) == "The board was changed in another tab. Lan is resting until 9:10."
 }
 
+test "a rest's end that hasn't been told yet is still told" {
+  tab = open_with_no_queue(away: ["Minh"])
+  pass_time(tab, 5m)
+  tab.press("ctrl+z")
+  expect heard(tab)
+    == "Undone: Minh is away. Now Minh is available. Minh has rested and is available."
+}
+
+test "Redo says where the card is if its rest is over, since that isn't told again" {
+  (tab, other) = (open_with_no_queue(away: ["Minh"]), open_tab("/"))
+  tab.press("1")
+  pass_time(tab, 5m)
+  for key in ["ctrl+z", "ctrl+shift+z"] { tab.press(key) }
+  expect heard(tab) == "Done again: Minh is resting until 9:05. Now Minh is available."
+  expect heard(other) == "Minh is resting until 9:05. Minh is available."
+}
+
+test "Undo and Redo say the same in Vietnamese" {
+  tab = open_with_no_queue(away: [])
+  tab.click("Tiếng Việt")
+  for name in ["Tuấn", "Mai"] { tab.press_in(card(name), "4") }
+  tab.press("ctrl+z")
+  expect heard(tab) == "Đã hoàn tác: Mai vắng mặt. Bây giờ Mai đang rảnh."
+  pass_time(tab, 6m)
+  tab.press("ctrl+z")
+  expect heard(tab) == "Đã quá muộn để hoàn tác việc đó."
+  tab.press("ctrl+shift+z")
+  expect heard(tab) == "Đã quá muộn để làm lại việc đó."
+}
+
 fn diary(tab: BrowserTab) -> List<Text> {
   tab.click(role(:tab, "Diary"))
   tab.texts(css(".diary li"))
@@ -200,13 +230,21 @@ test "so it does if the rest's end was gone for a while, or went by another name
 
 fn expect_news_once(slips: [Slip]) {
   (tab, _) = (open_just_before_news(), open_tab("/"))
-  var minute = 0, has_rested = false
+  var minute = 0
   for slip in slips.list() + [:minute_passes, :undo, :redo] {
+    (told, was_resting) = (times_said(" has rested"), tab.is_visible(css("#lane-resting .name")))
     make_slip(tab, slip)
     wait(1s)
     if slip == :minute_passes { minute += 1 }
-    if tab.is_visible(css("#lane-available #card-{lan}")) { has_rested = true }
-    expect times_said(" has rested") == if has_rested { 2 } else { 0 }
+    if told == 0 and slip == :minute_passes and was_resting {
+      expect times_said(" has rested") == 2
+    } else if told == 0 and tab.has_text(css("#caption"), " has rested") {
+      // A rest was put back that's over by now. The other tab may only say where the card is.
+      expect slip is :undo | :redo and 1 <= times_said(" has rested") <= 2
+    } else {
+      expect times_said(" has rested") == told
+    }
+
     expect times_said("was never begun") == if minute < 2 { 0 } else { 2 }
   }
 

@@ -1,8 +1,8 @@
 // What the board says just after the date has jumped, as it does when a device wakes.
 import test_tabs { css, open_tab, wait }
 import ./desk_helpers {
-  SleepyClock, ask_whose_turn, card, dung_is_next, heard, lanes, marked, minh_is_next, open_with_no_queue,
-  sleep_device, take_half_hour_walk_in,
+  SleepyClock, ask_whose_turn, card, dung_is_next, heard, lanes, marked, minh_is_next,
+  open_with_no_queue, sleep_device, take_half_hour_walk_in,
 }
 import ./state/wall_clock { WallClock }
 

@@ -9,7 +9,7 @@ import ./turns { Skip, Turn }
 const max_entries = 1000
 
 // Undo is for slips, and not for work that was really done.
-const minutes_to_undo = 5
+pub const minutes_to_undo = 5
 
 pub data Entry is Json { key number: Int, at: Minute, event: Event }
 

@@ -7,6 +7,8 @@ import time { Date }
 import extra/undo { History }
 import ../rules/board { Step }
 import ../rules/day { Day, Entry, recent_deed }
+import ../rules/events { Event }
+import ../rules/old_news { OldNews }
 import ../rules/pay { Total, totals, work_between }
 import ../rules/practice { practice_day }
 import ../rules/therapists { Therapist }
@@ -18,7 +20,7 @@ import ../words/sentences { event_text, reminders, state_text }
 import ../words/times { bounds_of, clock, minute_of }
 import ./announcer { announce }
 import ./focus
-import ./lanes { Lane, lane_of }
+import ./lanes { Lane, lane_after, lane_of }
 import ./saving { board_key, has_unread_board, prepare_area }
 import ./wall_clock { WallClock }
 
@@ -57,6 +59,7 @@ pub live team = by_name(@board.line)
 data Heard { entry: Int = 0, lanes: Map<Int, Lane> = Map() }
 
 var heard = Heard {}
+var old_news = OldNews()
 var history = History<Day>.new(max_steps: 20)
 
 // However the diary was changed or a card was moved, something has been announced since.
@@ -120,13 +123,20 @@ fn newest_day() -> Day {
   @store.value.day
 }
 
-fn restore(day: Day, deed: Entry, is_undo: Bool) {
+fn restore(take day: Day, deed: Entry, is_undo: Bool) {
   proved require @now - deed.at <= 5
 
+  // The day catches up before it's saved, so that no other tab sees it behind the clock.
+  events = @old_news.replay(edit day, @now)
   @store.change(saved => saved.day = day)
   text = event_text(deed.event, deed.at)
-  report([say(if is_undo { :undone(text) } else { :redone(text) })] + catch_up())
-  if deed.event.moved_card() is some(id) { focus.go_to_card(id) }
+  var news: List<Text> = [say(if is_undo { :undone(text) } else { :redone(text) })]
+  for therapist in moved_untold(if is_undo { [] } else { [deed.event] + events }) {
+    news.push(say(:now(state_text(therapist))))
+  }
+
+  report(news + events.map(event => event_text(event, @now)))
+  if deed.event.moved_card() is some(id) { focus.go_to_card(id) } else { focus.hold() }
 }
 
 pub fn start_practice() { start_over(fresh_practice(), say(:practice_begun)) }
@@ -160,8 +170,8 @@ task warn_of_unreadable {
 }
 
 task keep_time {
-  @heard = all_heard()
   @now = present_minute()
+  note_all_heard()
   keep_up()
 
   // A timer stands still while the device sleeps, so one that was set for the next minute would
@@ -201,27 +211,35 @@ fn hear_other_tab() {
   claim announce called
 
   @history.clear()
-  var unheard = @diary.filter(entry => entry.number > @heard.entry)
+  var unheard = @diary.filter(it => it.number > @heard.entry and not @old_news.has(it.event, it.at))
   if unheard.size > most_read_at_once { unheard.clear() }
   var news = unheard.map(entry => event_text(entry.event, entry.at))
   if news.is_empty() { news.push(say(:changed_elsewhere)) }
 
   // Undo moves a card without leaving an entry, so this goes by the cards themselves too.
-  for therapist in @board.line {
-    has_moved = @heard.lanes.get(therapist.id) is some(lane) and lane != lane_of(therapist.state)
-    if has_moved and not unheard.any(entry => entry.event.moved_card() == therapist.id) {
-      news.push(state_text(therapist))
-    }
-  }
-
+  news += moved_untold(unheard.map(entry => entry.event)).map(state_text)
   report(news + catch_up())
   focus.hold()
 }
 
+// Those whose cards aren't where a listener would take them to be, after hearing these events.
+fn moved_untold(events: [Event]) -> List<Therapist> {
+  @board.line.filter(therapist => {
+    last_move: read Event? = events.last_where(event => event.moved_card() == therapist.id)
+    told = if last_move is some(event) { lane_after(event) } else { @heard.lanes.get(therapist.id) }
+    told is some(lane) and lane != lane_of(therapist.state)
+  })
+}
+
 fn report(take news: List<Text>) {
-  @heard = all_heard()
+  note_all_heard()
   if ready_text(@board, @now) is some(text) { news.push(text) }
   announce(news.join(" "))
+}
+
+fn note_all_heard() {
+  @heard = all_heard()
+  @old_news.note(@diary, @now)
 }
 
 fn all_heard() -> Heard {

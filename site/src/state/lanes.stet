@@ -1,4 +1,5 @@
 // The four lanes that a card moves through.
+import ../rules/events { Event }
 import ../rules/therapists { State }
 import ../words/labels { Label }
 
@@ -15,5 +16,18 @@ pub fn lane_of(state: State) -> Lane {
     :with_client(_) => :with_client
     :resting(_) => :resting
     :away => :away
+  }
+}
+
+// The lane that an event says its card has gone to.
+pub fn lane_after(event: Event) -> Lane? {
+  claim (result is none) == (event.moved_card() is none)
+
+  match event {
+    :came_back(_) | :rest_ended(_) => :available
+    :turn_taken(_) | :booking_begun(_, _, _) => :with_client
+    :began_rest(_, _) | :finished(_, _) => :resting
+    :went_away(_) => :away
+    else => none
   }
 }

@@ -101,6 +101,7 @@ pub table Phrase                              | text: Literal? {
   // About the page itself.
   undone(what: Text)                          | `Undone: {what}`
   redone(what: Text)                          | `Done again: {what}`
+  now(what: Text)                             | `Now {what}`
   nothing_to_undo                             | `There's nothing to undo.`
   nothing_to_redo                             | `There's nothing to redo.`
   too_late_to_undo                            | `It's too late to undo that.`
