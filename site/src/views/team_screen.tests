@@ -80,3 +80,24 @@ test "the house rules are saved, and follow an undo" {
   expect tab.value("Minutes of rest after each client") == "10"
   expect not tab.is_checked("A request by name uses a turn")
 }
+
+const changed_elsewhere =
+  "Mai's details were changed in another tab. Close this form and open it again."
+
+fn first_member(tab: BrowserTab) -> Text { tab.texts(css(".member > div"))[0] }
+
+test "a form that was left open doesn't overwrite another tab's edit" {
+  (tab, other) = (open_team(), open_team())
+  tab.click("Edit Mai")
+  for control in ["Edit Mai", "Cupping", "Save"] { other.click(control) }
+  tab.type("Name", "Mai Anh")
+  tab.click("Save")
+  expect heard(tab) == changed_elsewhere
+    and tab.texts(css("dialog .refused")) == [changed_elsewhere]
+  tab.press("escape")
+  expect first_member(tab) == "Mai Foot massage, head and shoulders, cupping"
+  tab.click("Edit Mai")
+  tab.type("Name", "Mai Anh")
+  tab.click("Save")
+  expect first_member(tab) == "Mai Anh Foot massage, head and shoulders, cupping"
+}
