@@ -3,8 +3,8 @@ import ../desk_helpers { card, heard, lanes }
 
 with test_tabs
 
-fn open_team() -> BrowserTab {
-  tab = open_tab("/")
+fn open_team(browser: Str = "tab") -> BrowserTab {
+  tab = open_tab("/", browser: browser)
   tab.click(role(:tab, "Team"))
   tab
 }
@@ -100,4 +100,52 @@ test "a form that was left open doesn't overwrite another tab's edit" {
   tab.type("Name", "Mai Anh")
   tab.click("Save")
   expect first_member(tab) == "Mai Anh Foot massage, head and shoulders, cupping"
+}
+
+type Meanwhile = rename | tick_cupping | tick_foot | send_away | edit_lan | undo
+type Meanwhiles = List<Meanwhile> where it.size <= 3
+
+fn do_meanwhile(other: BrowserTab, deed: Meanwhile) {
+  name = other.texts(css(".member b"))[0]
+  match deed {
+    :rename => {
+      other.click("Edit {name}")
+      other.type("Name", if name == "Mai" { "MAI" } else { "Mai" })
+      other.click("Save")
+    }
+    :tick_cupping => for control in ["Edit {name}", "Cupping", "Save"] { other.click(control) }
+    :tick_foot => for control in ["Edit {name}", "Foot massage", "Save"] { other.click(control) }
+    :edit_lan => for control in ["Edit Lan", "Cupping", "Save"] { other.click(control) }
+    :send_away => {
+      other.click(role(:tab, "Board"))
+      other.press_in(card(name), "4")
+    }
+    :undo => other.click("Undo")
+  }
+
+  other.click(role(:tab, "Team"))
+}
+
+test "a form is saved just when the details are still as it found them" (
+  deeds: Meanwhiles,
+  is_heard: Bool,
+) {
+  set_time_limit(120s)
+  (tab, other) = (open_team(), open_team(browser: "other"))
+  found = first_member(tab)
+  tab.click("Edit Mai")
+  for deed in deeds { do_meanwhile(other, deed) }
+  tab.store(:unsent, "fair-turns", other.stored(:unsent, "fair-turns"), is_heard: is_heard)
+  tab.type("Name", "Mai Anh")
+  tab.click("Save")
+  if first_member(other) == found {
+    expect first_member(tab) == "Mai Anh Foot massage, head and shoulders"
+  } else {
+    expect tab.texts(css("dialog .refused")) == [changed_elsewhere]
+    tab.press("escape")
+    expect first_member(tab) == first_member(other)
+  }
+
+  for either in [tab, other] { either.click(role(:tab, "Board")) }
+  expect lanes(tab).replace("Mai Anh", "Mai") == lanes(other)
 }
