@@ -68,6 +68,7 @@ Pay
 The team
 
 - No change to the team leaves a waiting client without someone whom they'd accept and who gives their treatment.
+- An edit is refused if the therapist's name or skills are no longer those that it began from, as when another tab has changed them since the form opened.
 - Nobody is given a name that someone else has. Otherwise, adding, editing or removing a therapist is refused only for a client who is with them, booked with them, or waiting for them or for a treatment that only they give.
 
 Moves

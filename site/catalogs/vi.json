@@ -218,6 +218,7 @@
   "site/src/words/phrases.Phrase.nobody_can_start: No waiting client can start yet.": "Chưa có khách chờ nào bắt đầu được.",
   "site/src/words/phrases.Phrase.not_offered: Nobody on the team gives that treatment.": "Trong nhóm không ai làm dịch vụ đó.",
   "site/src/words/phrases.Phrase.name_taken: Someone on the team has that name. Add something to tell them apart.": "Trong nhóm đã có người tên đó. Hãy thêm chữ để phân biệt.",
+  "site/src/words/phrases.Phrase.details_changed: {name}'s details were changed in another tab. Close this form and open it again.": "Thông tin của {name} đã được thay đổi ở một tab khác. Hãy đóng biểu mẫu này rồi mở lại.",
   "site/src/words/phrases.Phrase.needed_for_booking: {name} is needed for a booking at {time}. Cancel that first.": "{name} còn lịch hẹn lúc {time}. Hãy hủy hẹn đó trước.",
   "site/src/words/phrases.Phrase.is_asked_for: A waiting client has asked for {name}.": "Có khách đang chờ đã yêu cầu {name}.",
   "site/src/words/phrases.Phrase.only_giver: A waiting client needs a treatment that only {name} gives.": "Có khách đang chờ dịch vụ mà chỉ {name} làm được.",

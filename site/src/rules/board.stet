@@ -33,7 +33,7 @@ pub type Step =
   | book(id: Int, client: Text, order: Order, start: Minute)
   | cancel_booking(id: Int, booking_id: Int)
   | add_therapist(name: Text, skills: List<Treatment>)
-  | revise_therapist(id: Int, name: Text, skills: List<Treatment>)
+  | revise_therapist(seen: Therapist, name: Text, skills: List<Treatment>)
   | remove_therapist(id: Int)
   | put_in_line(id: Int, place: Size)
   | set_house_rules(HouseRules)
@@ -308,12 +308,15 @@ pub fn Board.apply(edit self, step: Step, now: Minute) -> Event {
     }
   }
 
-  // A change to the team is refused only for a client who needs that therapist, or for its name.
+  // A change to the team is refused only for a client who needs that therapist, for its name, or
+  // because it would overwrite details that its author hasn't seen.
   claim if step is :add_therapist(name, _) { succeeds == is_name_free(old @line, name, none) }
-  claim if step is :revise_therapist(id, name, skills) {
+  claim if step is :revise_therapist(seen, name, skills) {
     succeeds == any before in old @line {
-      before.id == id
-        and is_name_free(old @line, name, id)
+      before.id == seen.id
+        and before.name == seen.name
+        and before.skills == seen.skills
+        and is_name_free(old @line, name, seen.id)
         and may_give_only(old self, before, skills)
     }
   }
@@ -349,7 +352,7 @@ pub fn Board.apply(edit self, step: Step, now: Minute) -> Event {
     :book(id, client, order, start) => @book(@find(id), client, order, start, now)
     :cancel_booking(id, booking_id) => @cancel_booking(@find(id), booking_id)
     :add_therapist(name, skills) => @add_therapist(name, skills)
-    :revise_therapist(id, name, skills) => @revise_therapist(@find(id), name, skills)
+    :revise_therapist(seen, name, skills) => @revise_therapist(@find_unedited(seen), name, skills)
     :remove_therapist(id) => @remove_therapist(@find(id))
     :put_in_line(id, place) => @put_in_line(@find(id), place)
     :set_house_rules(house) => @set_house_rules(house)
@@ -399,6 +402,16 @@ fn tick_card(edit therapist: Therapist, now: Minute) -> List<Event> {
 }
 
 fn Board.find(self, id: Int) -> Size { @place_of(id) else fail Refusal.gone }
+
+// A form holds a therapist as they were when it opened, and another tab may have edited them since.
+fn Board.find_unedited(self, seen: Therapist) -> Size {
+  place = @find(seen.id)
+  if @line[place].name != seen.name or @line[place].skills != seen.skills {
+    fail Refusal.details_changed
+  }
+
+  place
+}
 
 // Every walk-in joins the queue, and starts at once only if nobody ahead of them could.
 fn Board.walk_in(edit self, name: Str, order: Order, asked_for: Int?, now: Minute) -> Event {

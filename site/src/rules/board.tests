@@ -1,4 +1,4 @@
-import ./helpers { Happening, at, body, foot, happen, hoa, lan, minh, team }
+import ./helpers { Happening, at, body, foot, happen, hoa, lan, minh, revision, team }
 
 fn names(board: Board) -> Text { board.line.map(it => it.name).join(" ") }
 
@@ -120,7 +120,7 @@ test "nobody leaves the team, or drops a skill, while a client depends on them" 
   _ = board.apply(:walk_in("", foot, hoa), at(9, 0))
   expect board.apply(:remove_therapist(lan), 0) fails Refusal.blocked(:with_client)
   expect board.apply(:remove_therapist(minh), 0) fails Refusal.needed_for_booking(720)
-  expect board.apply(:revise_therapist(minh, "Minh", [:body]), 0) fails Refusal.needed_for_booking(
+  expect board.apply(revision(board, minh, "Minh", [:body]), 0) fails Refusal.needed_for_booking(
     720
   )
   expect board.apply(:remove_therapist(hoa), 0) fails Refusal.asked_for
@@ -130,18 +130,18 @@ test "a waiting client isn't left without anyone who gives their treatment" {
   var board = team()
   for id in [minh, hoa] { _ = board.apply(:move_card(id, :go_away), at(9, 0)) }
   _ = board.apply(:walk_in("", foot, none), at(9, 0))
-  _ = board.apply(:revise_therapist(minh, "Minh", [:body]), 0)
-  step = each(Step.revise_therapist(hoa, "Hoa", [:body]), Step.remove_therapist(hoa))
+  _ = board.apply(revision(board, minh, "Minh", [:body]), 0)
+  step = each(revision(board, hoa, "Hoa", [:body]), Step.remove_therapist(hoa))
   expect board.apply(step, 0) fails Refusal.only_giver
-  _ = board.apply(:revise_therapist(lan, "Lan", [:foot]), 0)
+  _ = board.apply(revision(board, lan, "Lan", [:foot]), 0)
   _ = board.apply(step, 0)
 }
 
 test "no two therapists have the same name" {
   var board = team()
   expect board.apply(:add_therapist("LAN", [:body]), 0) fails Refusal.name_taken
-  expect board.apply(:revise_therapist(hoa, "lan", [:body]), 0) fails Refusal.name_taken
-  _ = board.apply(:revise_therapist(lan, "LAN", [:body]), 0)
+  expect board.apply(revision(board, hoa, "lan", [:body]), 0) fails Refusal.name_taken
+  _ = board.apply(revision(board, lan, "LAN", [:body]), 0)
   _ = board.apply(:put_in_line(lan, 1), 0)
   expect names(board) == "Minh LAN Hoa"
 }

@@ -1,6 +1,6 @@
 import ./board { Board, CardMove, Step }
 import ./events { Event }
-import ./treatments { Length, Minute, Order, Rest, Slot }
+import ./treatments { Length, Minute, Order, Rest, Slot, Treatment }
 
 pub fn at(hour: Int, minute: Int) -> Minute { hour * 60 + minute }
 
@@ -20,6 +20,11 @@ pub fn team() -> Board {
   for name in ["Minh", "Hoa"] { _ = board.apply(:add_therapist(name, [:body, :foot]), 0) }
   for id in [lan, minh, hoa] { _ = board.apply(:move_card(id, :come_back), 0) }
   board
+}
+
+// An edit from a form that has only just been opened.
+pub fn revision(board: Board, id: Int, name: Str, skills: [Treatment]) -> Step {
+  :revise_therapist(board.therapist(id) else panic("they're on the team"), name, skills)
 }
 
 type Who = Int where 1 <= it <= 3

@@ -219,7 +219,7 @@ pub spec fn tells_of_change(before: Board, after: Board, step: Step, event: Even
     :add_therapist(_, _) => {
       after.line.last() is some(newcomer) and event == :joined(person_of(newcomer))
     }
-    :revise_therapist(id, name, _) => event == :revised(Person { id, name })
+    :revise_therapist(seen, name, _) => event == :revised(Person { id: seen.id, name })
     :remove_therapist(id) => event is :left_team(person) and is_named(person, id, before.line)
     :put_in_line(id, to) => {
       event is :put_in_line(person, place)
@@ -292,7 +292,7 @@ pub spec fn may_leave(board: Board, therapist: Therapist) -> Bool {
 }
 
 pub spec fn keeps_details(before: Therapist, after: Therapist, step: Step) -> Bool {
-  if step is :revise_therapist(id, name, skills) and id == before.id {
+  if step is :revise_therapist(seen, name, skills) and seen.id == before.id {
     after.name == name
       and after.skills == skills
       and every booking in after.bookings { skills.has(booking.slot.order.treatment) }

@@ -25,6 +25,7 @@ pub type Refusal =
   | nobody_can_start
   | not_offered
   | name_taken
+  | details_changed
   | needed_for_booking(at: Minute)
   | asked_for
   | only_giver

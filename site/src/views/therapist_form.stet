@@ -20,7 +20,7 @@ pub view TherapistForm(existing: Therapist?) {
     if trimmed.is_empty() { return sheets.reject(label(:needs_name)) }
     if @skills.is_empty() { return sheets.reject(label(:needs_skill)) }
     if existing is some(therapist) {
-      sheets.submit(:revise_therapist(therapist.id, trimmed, @skills), therapist.name)
+      sheets.submit(:revise_therapist(therapist, trimmed, @skills), therapist.name)
     } else {
       sheets.submit(:add_therapist(trimmed, @skills), trimmed)
     }

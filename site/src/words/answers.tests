@@ -1,5 +1,5 @@
 import messages
-import ../rules/helpers { Happening, at, body, foot, happen, hoa, lan, minh, team }
+import ../rules/helpers { Happening, at, body, foot, happen, hoa, lan, minh, revision, team }
 import ../rules/treatments { Order, Rest, Treatment, usual_lengths }
 import ../rules/turns { HouseRules }
 
@@ -50,7 +50,7 @@ test "the next turn passes over someone who is booked, unrested or without a ski
 
   // The device's clock has been put back into Minh's rest.
   expect whose_turn(board, at(9, 39)).starts_with("Hoa has the next turn.")
-  _ = board.apply(:revise_therapist(hoa, "Hoa", []), at(9, 39))
+  _ = board.apply(revision(board, hoa, "Hoa", []), at(9, 39))
   expect whose_turn(board, at(9, 39)).starts_with("Nobody can take a walk-in now.")
 }
 

@@ -59,6 +59,7 @@ pub table Phrase                              | text: Literal? {
   nobody_can_start                            | `No waiting client can start yet.`
   not_offered                                 | `Nobody on the team gives that treatment.`
   name_taken                                  | `Someone on the team has that name. Add something to tell them apart.`
+  details_changed(name: Text)                 | `{name}'s details were changed in another tab. Close this form and open it again.`
   needed_for_booking(name: Text, time: Text)  | `{name} is needed for a booking at {time}. Cancel that first.`
   is_asked_for(name: Text)                    | `A waiting client has asked for {name}.`
   only_giver(name: Text)                      | `A waiting client needs a treatment that only {name} gives.`

@@ -160,6 +160,7 @@ pub fn refusal_text(refusal: Refusal, name: Str, now: Minute) -> Text {
     :nobody_can_start => :nobody_can_start
     :not_offered => :not_offered
     :name_taken => :name_taken
+    :details_changed => :details_changed(name)
     :needed_for_booking(at) => :needed_for_booking(name, when(at, now))
     :asked_for => :is_asked_for(name)
     :only_giver => :only_giver(name)
