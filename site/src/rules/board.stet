@@ -12,7 +12,7 @@ import ./promises {
   tells_of_change, tells_of_move,
 }
 import ./refusals { Refusal }
-import ./therapists { Booking, Person, Source, Therapist }
+import ./therapists { Booking, Person, Session, Source, Therapist }
 import ./treatments { Minute, Order, Rest, Slot, Treatment, shortest_length, usual_lengths }
 import ./turns { Client, HouseRules, Match, Turn, can_serve, next_match, skips_for }
 
@@ -22,7 +22,16 @@ pub const max_work_kept = 3000
 // Tickets start again from 1 after this one, as soon as nobody is waiting.
 const last_short_ticket = 99
 
-pub type CardMove = come_back | take_break | go_away | begin_booking | finish | cut_short
+pub type Pay = minutes_worked | in_full
+
+pub type CardMove =
+  | come_back
+  | take_break
+  | go_away
+  | begin_booking
+  | finish
+  | cut_short
+  | end_as_chosen(Session, Pay)
 
 // Everything that a person can do to the board.
 pub type Step =
@@ -281,6 +290,15 @@ pub fn Board.apply(edit self, step: Step, now: Minute) -> Event {
 
   // A finish records that one piece of work, and nothing else changes the record.
   claim if succeeds { records_work(old self, self, step, result, now) }
+
+  // A treatment that ends before half of its time is paid in full only if that was chosen for it.
+  claim if succeeds and result is :finished(done, _) {
+    sold = done.slot.order.minutes
+    session = Session { slot: done.slot, source: done.source }
+    if 2 * (now - done.slot.start) < sold and done.paid_minutes >= sold {
+      step == :move_card(done.person.id, :end_as_chosen(session, :in_full))
+    }
+  }
 
   // No work is forgotten without the board knowing which days are short of it.
   claim if succeeds { notes_forgotten_work(old self, self) }
@@ -543,6 +561,7 @@ fn Board.move_card(edit self, place: Size, move: CardMove, now: Minute) -> Event
       booking = therapist.begin_booking(now)
       return :booking_begun(person, booking, now + booking.slot.order.minutes)
     }
+    :end_as_chosen(_, _) => fail Refusal.gone
     :finish | :cut_short => {
       work = work_of(person, therapist.finish(now), now, move == :cut_short)
       if @work.size >= max_work_kept {

@@ -256,7 +256,7 @@ pub spec fn goes_where_sent(
     :take_break => after.state is :resting(until) and until == max(now + rest, before.rested_at)
     :go_away => after.state == :away
     :begin_booking => after.state is :with_client(_)
-    :finish | :cut_short => {
+    :finish | :cut_short | :end_as_chosen(_, _) => {
       before.state is :with_client(session)
         and after.rested_at == max(now, session.slot.start) + session.slot.rest
         and after.state == :resting(after.rested_at)
