@@ -9,12 +9,6 @@ It's written in Stet, whose pages are experimental. It has been tried only in Ch
     stet test           # runs the tests
     stet release        # writes a static site to site/dist, where index.vi.html is the Vietnamese
 
-## Open questions
-
-The brief doesn't settle these, and each can do harm as it's built.
-
-1. **Should a finish that's far too early be questioned?** Key 3 pays all the minutes sold, even in the first minute. It could ask, or pay only the minutes worked.
-
 ## Using it
 
 A first visit opens a practice day, whose clock can be put forward. Choose **Use your own team** to begin a real board.
@@ -35,6 +29,8 @@ A first visit opens a practice day, whose clock can be put forward. Choose **Use
 T names the first in line who could take some walk-in now, and that card alone is marked **Next turn**. They have to be available and rested, with room for 30 minutes and the house's rest before each of their bookings. A late client's booking counts, and waiting clients don't. The mark moves with the clock, in silence, and catches up within a second when the device wakes. T, like every command, first reads the time afresh. A longer treatment, or one that they don't give, may still go to someone else.
 
 T then reads the line, in which anyone available without that room is given with their earliest booking, as "Dũng, booked at 9:45", and with its date if that isn't today's. If some are available but none could start, it begins "Nobody can take a walk-in now." and no card is marked.
+
+Finishing before half of the minutes sold have passed, whether by key, menu or drag, first asks, as "Hoa has worked 12 of 90 minutes." **Pay the minutes worked** and **Pay in full** go by the time of the answer, and change nothing if another tab has ended that treatment meanwhile. **Cancel** has the focus, which then goes to that card. The menu's **Client left early** asks nothing.
 
 The other screens have the bookings, any day's paid minutes, a diary of every change, and the team.
 
@@ -63,6 +59,7 @@ Pay
 
 - A treatment ends only by being finished or cut short, which records that one piece of work. Nothing else changes the record, and the oldest piece makes way only when 3,000 are kept. The board notes when the latest piece to go began.
 - A finished treatment pays the minutes sold, and one that's cut short pays the minutes worked, up to those sold.
+- A treatment that ends before half of its time is paid in full only by a step that chooses that for it. A plain finish is refused until then, and no longer. A choice ends only the treatment that it names, which is known by its therapist, its starting minute and what was sold. The whole rest follows either way.
 - Everyone on the team, and anyone else who did some of the work that's counted, has exactly one total, which is the sum of their own work. The totals add up to all of that work.
 
 The team

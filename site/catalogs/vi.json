@@ -64,6 +64,8 @@
   "site/src/words/labels.Label.end_rest: End the rest": "Thôi nghỉ",
   "site/src/words/labels.Label.finish: Finish, and rest": "Làm xong, và nghỉ",
   "site/src/words/labels.Label.cut_short: Client left early: pay the minutes worked": "Khách về sớm: tính số phút đã làm",
+  "site/src/words/labels.Label.pay_worked: Pay the minutes worked": "Tính số phút đã làm",
+  "site/src/words/labels.Label.pay_in_full: Pay in full": "Tính đủ cả suất",
   "site/src/words/labels.Label.new_walk_in: New walk-in": "Khách mới đến",
   "site/src/words/labels.Label.start_client: Start a waiting client": "Nhận khách đang chờ",
   "site/src/words/labels.Label.treatment: Treatment": "Dịch vụ",
@@ -104,7 +106,7 @@
   "site/src/words/labels.Label.rule_skips: Anyone who is passed over keeps their place, whether for a skill, a booking, a rest or being away.": "Ai bị bỏ qua vẫn giữ chỗ, dù là do tay nghề, có hẹn, đang nghỉ hay vắng mặt.",
   "site/src/words/labels.Label.rule_rests: A rest follows every client, and can't be cut short. A walk-in and its rest have to end before the next booking.": "Sau mỗi khách phải nghỉ, và không được nghỉ ngắn hơn. Suất làm và giờ nghỉ phải xong trước lịch hẹn kế tiếp.",
   "site/src/words/labels.Label.rule_requests: A booking doesn't use a turn. Nor does a client who asks for someone by name, unless the house rules say so.": "Khách hẹn trước không tính lượt. Khách yêu cầu đích danh cũng vậy, trừ khi nội quy định khác.",
-  "site/src/words/labels.Label.rule_pay: A finished treatment pays the minutes that were sold. If the client leaves early, it pays the minutes worked.": "Suất làm xong được tính đủ số phút đã bán. Nếu khách về sớm thì tính số phút đã làm.",
+  "site/src/words/labels.Label.rule_pay: A finished treatment pays the minutes that were sold. If the client leaves early, it pays the minutes worked. A finish before half of the time asks which to pay.": "Suất làm xong được tính đủ số phút đã bán. Nếu khách về sớm thì tính số phút đã làm. Nếu báo xong khi chưa được nửa thời gian, bảng sẽ hỏi cách tính.",
   "site/src/words/labels.Label.screens: Screens": "Các màn hình",
   "site/src/words/labels.Label.board: Board": "Bảng",
   "site/src/words/labels.Label.paid_minutes: Paid minutes": "Phút công",
@@ -211,6 +213,8 @@
   "site/src/words/phrases.Phrase.clashes: {name} has a booking at {time}, and needs a rest between clients.": "{name} có hẹn lúc {time}, và cần nghỉ giữa hai khách.",
   "site/src/words/phrases.Phrase.already_there: {name}'s card is already there.": "Thẻ của {name} đã ở đó rồi.",
   "site/src/words/phrases.Phrase.has_no_client: {name} has no client.": "{name} không có khách.",
+  "site/src/words/phrases.Phrase.has_worked: {name} has worked {worked} of {sold} minutes.": "{name} đã làm {worked} trong {sold} phút.",
+  "site/src/words/phrases.Phrase.not_under_way: That treatment is no longer under way, so nothing was changed.": "Suất đó không còn đang làm nữa, nên không có gì thay đổi.",
   "site/src/words/phrases.Phrase.no_booking_due: {name} has no booking due.": "{name} chưa đến giờ hẹn nào.",
   "site/src/words/phrases.Phrase.in_the_past: That time has already passed.": "Giờ đó đã qua rồi.",
   "site/src/words/phrases.Phrase.too_far_ahead: That's over a year away. Check the date.": "Ngày đó còn hơn một năm nữa. Hãy xem lại.",

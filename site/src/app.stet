@@ -14,6 +14,7 @@ import ./views/booking_form { BookingForm }
 import ./views/bookings_screen { BookingsScreen }
 import ./views/caption { Caption }
 import ./views/diary_screen { DiaryScreen }
+import ./views/early_finish { EarlyFinish }
 import ./views/help { Help }
 import ./views/masthead { Masthead }
 import ./views/pay_screen { PayScreen }
@@ -87,6 +88,9 @@ view OpenSheet() {
     :walk_in(asked_for) => <WalkInForm first_asked_for={asked_for}/>
     :booking(therapist) => <BookingForm first_therapist={therapist}/>
     :therapist(existing) => <TherapistForm existing={existing}/>
+    :early_finish(id, session, question) => {
+      <EarlyFinish therapist={id} session={session} question={question}/>
+    }
     :help => <Help/>
     :palette => <shortcuts.Palette
       commands={commands.keyed}

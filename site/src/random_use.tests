@@ -84,8 +84,9 @@ fn expect_followed(change: Change) {
   for (name, _) in change.moved { expect change.focus == name }
 }
 
-// Sending a card to a client may open the walk-in form.
+// Sending a card to a client may open the walk-in form, and finishing may ask what to pay.
 fn confirm_any_form(tab: BrowserTab) {
+  if tab.is_visible("Pay in full") { tab.press_in("Pay in full", "enter") }
   if tab.is_visible(role(:dialog)) { tab.press("enter") }
 }
 

@@ -94,3 +94,14 @@ test "Undo goes by the real time on waking, to the end of the fifth minute" {
   tab.press("ctrl+z")
   expect heard(tab).starts_with(news)
 }
+
+test "whether a finish is too early goes by the real time, even if the clock was put back" {
+  tab = open_with_no_queue(away: [])
+  (slept, news) = each(
+    (33m, "Hoa finished, 90 paid minutes. Resting until 9:43."),
+    (-20m, "Hoa has worked 0 of 90 minutes."),
+  )
+  sleep_device(slept)
+  tab.press_in(card("Hoa"), "3")
+  expect heard(tab) == news
+}

@@ -7,7 +7,7 @@ import ./promises {
   begins_in_full, came_with_time, can_be_had, changes_line_by_hand, could_start, drops_only_lapsed,
   ends_only_rests, ends_treatment, goes_to_first_who_can, goes_where_sent, has_same_bookings,
   has_same_order, has_same_skills, is_name_free, is_stranded, keeps_bookings, keeps_details,
-  keeps_order_by_hand, keeps_queue, keeps_rest, may_be_sent, may_begin_booking, may_book,
+  keeps_order_by_hand, keeps_queue, keeps_rest, may_be_sent, may_begin_booking, may_book, may_end,
   may_give_only, may_leave, moves_only_the_taker, notes_forgotten_work, records_work,
   tells_of_change, tells_of_move,
 }
@@ -275,9 +275,9 @@ pub fn Board.apply(edit self, step: Step, now: Minute) -> Event {
       }
   }
 
-  // A treatment can always be finished, and that's the only way in which it ends.
-  claim if step is :move_card(id, :finish | :cut_short) {
-    succeeds == any before in old @line { before.id == id and before.state is :with_client(_) }
+  // A treatment can always be ended, and only a step that says so ends it.
+  claim if step is :move_card(id, move) and ends_treatment(step, id) {
+    succeeds == any before in old @line { before.id == id and may_end(before, move, now) }
   }
 
   claim every before in old @line {
@@ -561,9 +561,9 @@ fn Board.move_card(edit self, place: Size, move: CardMove, now: Minute) -> Event
       booking = therapist.begin_booking(now)
       return :booking_begun(person, booking, now + booking.slot.order.minutes)
     }
-    :end_as_chosen(_, _) => fail Refusal.gone
-    :finish | :cut_short => {
-      work = work_of(person, therapist.finish(now), now, move == :cut_short)
+    :finish | :cut_short | :end_as_chosen(_, _) => {
+      is_cut_short = pay_for(therapist, move, now) == :minutes_worked
+      work = work_of(person, therapist.finish(now), now, is_cut_short)
       if @work.size >= max_work_kept {
         @latest_forgotten = max(@work.remove(0).slot.start, @latest_forgotten else 0)
       }
@@ -578,6 +578,22 @@ fn Board.move_card(edit self, place: Size, move: CardMove, now: Minute) -> Event
     :away => :went_away(person)
     else => :came_back(person)
   }
+}
+
+// A finish before half of the time may be a slip, so someone has to choose what it pays.
+fn pay_for(therapist: Therapist, ending: CardMove, now: Minute) -> Pay {
+  if ending is :end_as_chosen(session, chosen) {
+    if therapist.state != :with_client(session) { fail Refusal.not_under_way }
+    return chosen
+  }
+
+  if ending == :cut_short { return :minutes_worked }
+  if therapist.state is :with_client(session)
+      and now < session.slot.start + session.slot.order.minutes.ceil_div(2) {
+    fail Refusal.too_early(therapist.id, session)
+  }
+
+  :in_full
 }
 
 fn Board.book(

@@ -44,6 +44,11 @@ pub fn happen(edit board: Board, edit now: Minute, happening: Happening) -> List
       :walk_in("", if is_foot { Order { ..foot, minutes } } else { body(minutes) }, who)
     }
     :start_waiting_client => :start_waiting_client
+    // A session that's drawn at random would never be the one under way.
+    :move_card(who, :end_as_chosen(_, pay))
+        if board.therapist(who)?.state is some(:with_client(session)) => {
+      :move_card(who, :end_as_chosen(session, pay))
+    }
     :move_card(who, move) => :move_card(who, move)
     :book(who, minutes, ahead) => :book(who, "Mr Nam", body(minutes), now + ahead)
     :wait(minutes) => {

@@ -302,7 +302,16 @@ pub spec fn keeps_details(before: Therapist, after: Therapist, step: Step) -> Bo
 }
 
 pub spec fn ends_treatment(step: Step, id: Int) -> Bool {
-  step == :move_card(id, :finish) or step == :move_card(id, :cut_short)
+  step is :move_card(moved, :finish | :cut_short | :end_as_chosen(_, _)) and moved == id
+}
+
+// A plain finish needs half of the time to have passed, and a choice holds only for its treatment.
+pub spec fn may_end(therapist: Therapist, move: CardMove, now: Minute) -> Bool {
+  therapist.state is :with_client(session) and match move {
+    :finish => 2 * (now - session.slot.start) >= session.slot.order.minutes
+    :end_as_chosen(asked_about, _) => asked_about == session
+    else => true
+  }
 }
 
 // The oldest work makes way only when 3,000 pieces are kept.
@@ -314,11 +323,12 @@ pub spec fn records_work(
   now: Minute,
 ) -> Bool {
   :move_card(id, move) = step else return after.work == before.work
-  if move is not (:finish | :cut_short) { return after.work == before.work }
+  if not ends_treatment(step, id) { return after.work == before.work }
   :finished(done, _) = event else return false
+  is_cut_short = move is :cut_short | :end_as_chosen(_, :minutes_worked)
   after.work == before.work[if before.work.size < 3000 { 0 } else { 1 }..] + [done]
     and any therapist in before.line {
-      therapist.id == id and is_work_of(therapist, done, move == :cut_short, now)
+      therapist.id == id and is_work_of(therapist, done, is_cut_short, now)
     }
 }
 

@@ -1,5 +1,6 @@
 // The reasons that the board gives for saying no. They're put into words elsewhere.
 import json { Json }
+import ./therapists { Session }
 import ./treatments { Minute }
 
 // Why a therapist can't take a client now.
@@ -18,6 +19,8 @@ pub type Refusal =
   | blocked(Obstacle)
   | already_there
   | has_no_client
+  | too_early(therapist: Int, Session)
+  | not_under_way
   | no_booking_due
   | in_the_past
   | too_far_ahead

@@ -161,6 +161,7 @@ test "the largest board that's kept can still be worked" {
   tab.press("t")
   expect heard(tab).starts_with("Nobody is available. The line: Therapist 1, with a client;")
   tab.press_in(card("Therapist 1"), "3")
+  tab.click("Pay in full")
   expect heard(tab) == "Therapist 1 finished, 60 paid minutes. Resting until 9:10."
   tab.click(role(:tab, "Bookings"))
   expect tab.is_visible("1–25 of 60")

@@ -20,8 +20,12 @@ pub fn attempt(step: Step, name: Str = "") {
   desk.perform(step) catch refusal { refuse(refusal, name) }
 }
 
+// A finish that's too early becomes a question.
 fn refuse(refusal: Refusal, name: Str) {
-  announce(refusal_text(refusal, name, desk.now), is_refusal: true)
+  text = refusal_text(refusal, name, desk.now)
+  :too_early(id, session) = refusal else return announce(text, is_refusal: true)
+  sheets.open(:early_finish(id, session, text))
+  announce(text)
 }
 
 pub fn move_card(therapist: Therapist, move: CardMove) {

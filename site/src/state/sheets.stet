@@ -1,7 +1,7 @@
 // Which dialog is open.
 import widgets/dialog
 import ../rules/board { Step }
-import ../rules/therapists { Therapist }
+import ../rules/therapists { Session, Therapist }
 import ../words/labels { label }
 import ../words/sentences { refusal_text }
 import ./announcer { announce }
@@ -12,6 +12,7 @@ pub type Sheet =
   | walk_in(asked_for: Int?)
   | booking(therapist: Int)
   | therapist(Therapist?)
+  | early_finish(therapist: Int, Session, question: Text)
   | help
   | palette
 
@@ -41,9 +42,10 @@ pub fn open(sheet: Sheet) {
   (@shown, @problem) = (sheet, none)
 }
 
-// A browser returns the focus by itself, but not to a card that has changed lane meanwhile.
+// A browser returns the focus by itself, but not to a card that has changed lane meanwhile, or
+// that was dragged without having it.
 pub fn close() {
-  @shown = none
+  if @shown.take() is some(:early_finish(id, _, _)) { return focus.go_to_card(id) }
   if @came_from_card and focus.current_card is some(id) { focus.go_to_card(id) }
 }
 

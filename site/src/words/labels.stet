@@ -33,6 +33,8 @@ pub table Label                            | text: Literal? {
   end_rest                                 | `End the rest`
   finish                                   | `Finish, and rest`
   cut_short                                | `Client left early: pay the minutes worked`
+  pay_worked                               | `Pay the minutes worked`
+  pay_in_full                              | `Pay in full`
   client_asks_for(name: Text)              | `A client asks for {name}`
 
   // Walk-ins and the queue.
@@ -78,7 +80,7 @@ pub table Label                            | text: Literal? {
   rule_skips                               | `Anyone who is passed over keeps their place, whether for a skill, a booking, a rest or being away.`
   rule_rests                               | `A rest follows every client, and can't be cut short. A walk-in and its rest have to end before the next booking.`
   rule_requests                            | `A booking doesn't use a turn. Nor does a client who asks for someone by name, unless the house rules say so.`
-  rule_pay                                 | `A finished treatment pays the minutes that were sold. If the client leaves early, it pays the minutes worked.`
+  rule_pay                                 | `A finished treatment pays the minutes that were sold. If the client leaves early, it pays the minutes worked. A finish before half of the time asks which to pay.`
 
   // Paid minutes.
   paid_minutes                             | `Paid minutes`

@@ -52,6 +52,8 @@ pub table Phrase                              | text: Literal? {
   clashes(name: Text, time: Text)             | `{name} has a booking at {time}, and needs a rest between clients.`
   already_there(name: Text)                   | `{name}'s card is already there.`
   has_no_client(name: Text)                   | `{name} has no client.`
+  has_worked(name: Text, worked: Int, sold: Int) | `{name} has worked {worked} of {sold} minutes.`
+  not_under_way                               | `That treatment is no longer under way, so nothing was changed.`
   no_booking_due(name: Text)                  | `{name} has no booking due.`
   in_the_past                                 | `That time has already passed.`
   too_far_ahead                               | `That's over a year away. Check the date.`

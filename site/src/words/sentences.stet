@@ -153,6 +153,10 @@ pub fn refusal_text(refusal: Refusal, name: Str, now: Minute) -> Text {
     :blocked(:booked(at)) => :clashes(name, when(at, now))
     :already_there => :already_there(name)
     :has_no_client => :has_no_client(name)
+    :too_early(_, session) => {
+      :has_worked(name, max(now - session.slot.start, 0), session.slot.order.minutes)
+    }
+    :not_under_way => :not_under_way
     :no_booking_due => :no_booking_due(name)
     :in_the_past => :in_the_past
     :too_far_ahead => :too_far_ahead

@@ -1,7 +1,7 @@
 // Finishing a treatment before half of its time has passed.
 import test_tabs { BrowserTab, css, open_tab, role, wait }
-import ./desk_helpers { Listener, card, heard, lanes, open_with_no_queue }
-import ./state/voice { Speaker }
+import ../desk_helpers { Listener, card, heard, lanes, open_with_no_queue }
+import ../state/voice { Speaker }
 
 with test_tabs, Speaker = Listener {}
 
