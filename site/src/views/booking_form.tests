@@ -95,3 +95,14 @@ test "a booking for this day next year is heard as that" {
   book(tab, "Ms Thu", "Lan", "08:00", day: "2028-03-01")
   expect heard(tab) == "Lan is booked for Ms Thu at 8:00 on Mar 1, 2028: body massage, 60 minutes."
 }
+
+test "holding B doesn't type the client's name" {
+  tab = open_tab("/")
+  tab.focus(card("Mai"))
+  tab.key_down("b")
+  for _ in 0..3 { tab.key_repeat("b") }
+  tab.key_up("b")
+  expect tab.is_visible(role(:dialog, "New booking")) and tab.value("Client's name") == ""
+  for letter in "bình".chars { tab.press("{letter}") }
+  expect tab.value("Client's name") == "bình"
+}
