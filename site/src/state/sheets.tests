@@ -36,3 +36,80 @@ test "however a dialog is opened from a card, the focus goes back to it in its n
   tab.press("escape")
   expect lanes(tab).starts_with("Mai Dũng Minh") and tab.is_focused(card("Minh"))
 }
+
+// Where the focus is when a key goes down.
+type Spot =
+  | on_card(Text)
+  | on_button(screen: Text, Text)
+  | in_menu(Text, item: Text)
+  | in_palette(Text)
+
+fn opening_keys() -> List<(Spot, Text)> {
+  var keys: List<(Spot, Text)> = [
+    (:on_card("Hoa"), "3"), (:in_menu("Hoa", "Book Hoa"), "3"), (:in_menu("Mai", "Book Mai"), "2"),
+  ]
+  for key in ["n", "b", "?", "2", "ctrl+k"] { keys.push((:on_card("Mai"), key)) }
+  for search in ["New walk-in", "New booking", "Find a command"] {
+    keys.push((:in_palette(search), "enter"))
+  }
+
+  controls: List<Spot> = [
+    :on_button("Board", "Use your own team"), :on_button("Bookings", "New booking"),
+    :on_button("Team", "Edit Mai"), :in_menu("Hoa", "Finish, and rest"),
+    :in_menu("Hoa", "Book Hoa"),
+  ]
+  for spot in controls { keys += [(spot, "enter"), (spot, "space")] }
+  keys
+}
+
+fn open_at(spot: Spot, browser: Str) -> BrowserTab {
+  tab = open_tab("/", browser: browser)
+  match spot {
+    :on_card(name) => tab.focus(card(name))
+    :on_button(screen, button) => {
+      tab.click(role(:tab, screen))
+      tab.focus(role(:button, button))
+    }
+    :in_menu(name, item) => {
+      tab.press_in(card(name), "enter")
+      tab.focus(role(:menuitem, item))
+    }
+    :in_palette(search) => {
+      tab.press("ctrl+k")
+      tab.type(css("dialog input"), search)
+    }
+  }
+
+  tab
+}
+
+fn typed(tab: BrowserTab) -> Text? {
+  field = css("dialog input:focus")
+  if tab.count(field) == 1 { tab.value(field) } else { none }
+}
+
+test "any key that opens a dialog does no more when it's held than when it's tapped" {
+  set_time_limit(120s)
+  (spot, chord) = opening_keys()[each(0..opening_keys().size)]
+  tapped = open_at(spot, "tapped")
+  tapped.press(chord)
+  expected = (tapped.screen(), tapped.name_of(css("dialog :focus")), typed(tapped))
+
+  // Ctrl is let go first, which leaves its letter repeating.
+  (held, key) = (open_at(spot, "held"), chord.replace("ctrl+", ""))
+  if key != chord { held.key_down("ctrl") }
+  held.key_down(key)
+  held.key_repeat(key)
+  if key != chord { held.key_up("ctrl") }
+  for _ in 0..2 { held.key_repeat(key) }
+  held.key_up(key)
+  expect (held.screen(), held.name_of(css("dialog :focus")), typed(held)) == expected
+}
+
+test "a key that goes down in a form still repeats, even the one that opened it" {
+  tab = open_tab("/")
+  tab.press("b")
+  tab.key_down("b")
+  for _ in 0..2 { tab.key_repeat("b") }
+  expect tab.value("Client's name") == "bbb"
+}
