@@ -26,6 +26,8 @@ A first visit opens a practice day, whose clock can be put forward. Choose **Use
 | Ctrl+Z, Ctrl+Shift+Z | Undoes or redoes, up to 20 changes from the last 5 minutes |
 | ?, Ctrl+K | Lists the keys and rules, or finds a command |
 
+A key that opens a form or a question does nothing more until it's released.
+
 T names the first in line who could take some walk-in now, and that card alone is marked **Next turn**. They have to be available and rested, with room for 30 minutes and the house's rest before each of their bookings. A late client's booking counts, and waiting clients don't. The mark moves with the clock, in silence, and catches up within a second when the device wakes. T, like every command, first reads the time afresh. A longer treatment, or one that they don't give, may still go to someone else.
 
 T then reads the line, in which anyone available without that room is given with their earliest booking, as "Dũng, booked at 9:45", and with its date if that isn't today's. If some are available but none could start, it begins "Nobody can take a walk-in now." and no card is marked.

@@ -7,6 +7,7 @@ import ../words/sentences { refusal_text }
 import ./announcer { announce }
 import ./desk
 import ./focus
+import ./held_key
 
 pub type Sheet =
   | walk_in(asked_for: Int?)
@@ -27,6 +28,7 @@ var is_asking = false
 pub live is_page_silenced = @is_asking or @shown is some(:palette)
 
 pub fn ask(question: Str, detail: Str, accept: Str) -> Bool {
+  held_key.ignore_until_released()
   @is_asking = true
   answer = await dialog.confirm(question, detail: detail, accept: accept, decline: label(:cancel))
   @is_asking = false
@@ -39,6 +41,7 @@ pub fn open(sheet: Sheet) {
     @came_from_card = focus.focused_card() is not none
   }
 
+  held_key.ignore_until_released()
   (@shown, @problem) = (sheet, none)
 }
 
