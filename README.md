@@ -60,7 +60,7 @@ Bookings and rests
 Pay
 
 - A treatment ends only by being finished or cut short, which records that one piece of work. Nothing else changes the record, and the oldest piece makes way only when 3,000 are kept. The board notes when the latest piece to go began.
-- A finished treatment pays the minutes sold, and one that's cut short pays the minutes worked, up to those sold.
+- A treatment that's finished, or paid in full by choice, pays the minutes sold. Any other pays the minutes worked, up to those sold.
 - A treatment that ends before half of its time is paid in full only by a step that chooses that for it. A plain finish is refused until then, and no longer. A choice ends only the treatment that it names, which is known by its therapist, its starting minute and what was sold. The whole rest follows either way.
 - Everyone on the team, and anyone else who did some of the work that's counted, has exactly one total, which is the sum of their own work. The totals add up to all of that work.
 
@@ -77,9 +77,9 @@ Moves
 - An event names the therapist, client or booking that really changed, and time reports only rests that ended and bookings that it dropped.
 - A change that's refused leaves the board and the diary as they were.
 
-**Proved of the page,** by Stet's experimental model of pages: every step that's tried, every Undo or Redo, and every change that's heard from another tab is followed by a call to announce something. T and E first catch up with the clock.
+**Proved of the page,** by Stet's experimental model of pages: every step that's tried, every Undo or Redo, and every change that's heard from another tab is followed by a call to announce something. T, E, Undo and Redo first catch up with the clock. Undo and Redo go ahead only for a diary entry that's at most 5 minutes old.
 
-**Where the proofs stop.** They're about calls that return, so they don't rule out a panic. They take the time, in whole minutes, and the step that the page passes in. Undo and Redo put back a whole earlier board, so they can change the order or take back a rest, and the rules about steps don't cover them.
+**Where the proofs stop.** They're about calls that return, so they don't rule out a panic. They take the time, in whole minutes, and the step that the page passes in. Undo and Redo put back a whole earlier board, so they can change the order or take back a rest, and the rules about steps don't cover them. That the board which they put back differs by just that entry's change is only tested.
 
 **Checked at run time:** a saved board is read only if no ids or tickets repeat, no bookings overlap, and no treatment is across a rest, nor a walk-in across a booking. Otherwise a practice day stands in, which says so until a real board is begun.
 
@@ -90,7 +90,10 @@ Moves
 - That T and the mark show whoever has the next turn, and that a walk-in which is then sent really starts with them. Waking is tested with a fake clock, and not on a real device.
 - Expected waits, which are compared with a day that's played out minute by minute.
 - Where a day begins and ends, for paid minutes, and the warning on one that has lost some work.
-- Undo, saving, and two tabs open at once. A power cut is tested by taking back what a browser might lose, and was tried by hand by killing Chromium.
+- That any run of Undo and Redo reaches just the last 5 minutes, which is compared with a plain model, and that it repeats no old news in either tab.
+- That an early finish asks its question, and that only its **Pay in full** makes that choice.
+- That each key which opens a dialog does the same whether it's held or tapped.
+- Saving, and two tabs open at once. A power cut is tested by taking back what a browser might lose, and was tried by hand by killing Chromium.
 - That the caption never covers the card that the arrows go to.
 
 ## Where the brief was silent

@@ -163,6 +163,8 @@ test "the largest board that's kept can still be worked" {
   tab.press_in(card("Therapist 1"), "3")
   tab.click("Pay in full")
   expect heard(tab) == "Therapist 1 finished, 60 paid minutes. Resting until 9:10."
+  tab.press("ctrl+z")
+  expect heard(tab).ends_with("Now Therapist 1 is with a client until 10:00.")
   tab.click(role(:tab, "Bookings"))
   expect tab.is_visible("1–25 of 60")
 }
