@@ -17,8 +17,8 @@ A first visit opens a practice day, whose clock can be put forward. Choose **Use
 |-|-|
 | C, then the arrows | Goes to the cards, and between them |
 | 1, 2, 3, 4 | Moves a card to Available, With a client, Resting or Away. Enter opens its menu, and it can be dragged too |
-| N | Takes a walk-in, and says who would get them before you confirm |
-| S | Starts the next waiting client |
+| N | Takes a walk-in or a party, and says who would get them before you confirm |
+| S | Starts the next waiting client or party |
 | B | Makes a booking |
 | T, E, P | Says whose turn it is, the expected wait, or today's paid minutes |
 | Y, Shift+Y | Says why people were skipped at the last turn, or why this card's therapist last was |
@@ -33,6 +33,22 @@ T names the first in line who could take some walk-in now, and that card alone i
 T then reads the line, in which anyone available without that room is given with their earliest booking, as "Dũng, booked at 9:45", and with its date if that isn't today's. If some are available but none could start, it begins "Nobody can take a walk-in now." and no card is marked.
 
 Finishing before half of the minutes sold have passed, whether by key, menu or drag, first asks, as "Hoa has worked 12 of 90 minutes." **Pay the minutes worked** and **Pay in full** go by the time of the answer, and change nothing if another tab has ended that treatment meanwhile. **Cancel** has the focus, which then goes to that card. The menu's **Client left early** asks nothing.
+
+A card gives its place in line in words, and names its client, as "Cô Yến" or "client 8". A turn's announcement names only those who were passed over while available. Y gives everyone's reason.
+
+### Parties
+
+**Add a companion,** on the walk-in form, makes a party of up to four. Each member has their own ticket, treatment, length, request and name. A party that even the whole team couldn't take at once is refused, and so is a change to the team that would make a waiting one impossible.
+
+All start in the same minute, each with a different therapist. Of all the ways, the one with the therapists earliest in line is used, comparing each way's earliest, then its second, and so on. Among those, the first member gets the earliest who leaves the others served, then the second, and so on. Those who use a turn go to the back, in their old order. Anyone else ahead of the last who was chosen by turn is passed over, and their reason is about the client of the next one behind them who was chosen by turn.
+
+A start is one announcement and one Undo. The focus goes to the first member's therapist, or stays on the card where key 2 started it. Afterward the treatments are independent.
+
+A waiting party has one place in the queue. **Split** makes its members ordinary clients, in that place and in order. They can be removed singly, and a last one is ordinary.
+
+Therapists are **kept** for the earliest waiting party that those who aren't away could serve. They're the ones with whom it would be expected to start if nobody behind it were served, and that's worked out afresh each time. No later client or party gets one, even by name, unless the treatment and its rest end by that minute. Earlier clients, bookings and card moves aren't restricted. T and the mark treat being kept like a booking, as "Mai, kept for a party at 9:05". If both leave no room, T reads the booking.
+
+### Other screens
 
 The other screens have the bookings, any day's paid minutes, a diary of every change, and the team.
 
@@ -112,6 +128,8 @@ The owner has confirmed these:
 - T reads a booking that isn't today's with its date, and never names someone who hasn't rested.
 - Undo is for slips. A change can be undone or redone only until the board's clock is more than 5 minutes past the minute in which it was first made.
 - An Undo that moves a card adds where it is, as "Now Mai is available." Neither Undo nor Redo repeats a rest's end or a booking's lapse that was already told.
+- A Redo adds where the card is only if it has moved on since, as when its rest is over.
+- A reload, or a change in another tab, clears what can be undone. So does a rest's end or a lapse that another open tab notices first.
 
 These are the program's own choices:
 
@@ -125,8 +143,7 @@ These are the program's own choices:
 - An expected wait assumes that everything runs to time, and that nobody who is away comes back.
 - The six treatments are fixed. The last 3,000 finished ones and 1,000 diary entries are kept, so download the paid minutes that you need for longer. A day that has lost any treatments says so, and can't be downloaded.
 - A change outlasts a power cut. Earlier versions kept the board where it didn't, so theirs is copied over on the first visit. An earlier version, whether it's put back or still open in a tab, sees only the board as it was then.
-- Undo takes a change out of the diary too. A reload, or a change in another tab, clears what can be undone. So does a rest's end or a lapse that another open tab notices first.
-- A Redo adds where the card is only if it has moved on since, as when its rest is over.
+- Undo takes a change out of the diary too.
 
 ## The code
 
