@@ -38,7 +38,7 @@ test "the same board can be worked in Vietnamese" {
   for key in ["n", "enter"] { tab.press(key) }
   expect heard(tab)
     == "Tuấn nhận khách số 8: xoa bóp toàn thân, 60 phút, đến 10:00. "
-      + "Bỏ qua nhưng vẫn giữ chỗ: Mai, Dũng, Thảo, Lan và Minh."
+      + "Bỏ qua nhưng vẫn giữ chỗ: Dũng."
   tab.click("English")
   expect tab.name_of(card("Mai")) == "Mai. Away. Place 1 in line."
 }

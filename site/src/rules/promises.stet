@@ -60,6 +60,7 @@ pub spec fn goes_to_first_who_can(before: Board, turn: Turn, now: Minute) -> Boo
     and can_serve(before.line[place], turn.client, now, before.house.rest)
     and every ahead, skip in turn.skips {
       skip.person == person_of(before.line[ahead])
+        and skip.was_available == (before.line[ahead].state == :available)
         and if skip.reason == :not_asked_for {
           turn.client.asked_for is some(wanted) and wanted.id != skip.person.id
         } else {

@@ -10,7 +10,9 @@ pub data HouseRules is Json { rest: Rest = 10, is_request_a_turn: Bool = false }
 // A walk-in client. The name may be empty, and then they're called by their ticket.
 pub data Client is Json { key ticket: Int, name: Text, order: Order, asked_for: Person? }
 
-pub data Skip is Json { person: Person, reason: Obstacle }
+// A missing skill is the reason even for someone who is busy, so that's noted apart. A turn that was
+// saved before it was noted named everyone, and still does.
+pub data Skip is Json { person: Person, reason: Obstacle, was_available: Bool = true }
 
 // What's remembered of a turn, so that anyone can ask about it later.
 pub data Turn is Json {
@@ -55,12 +57,13 @@ pub fn skips_for(line: [Therapist], client: Client, now: Minute, rest: Rest) -> 
       and skip.person.name == line[place].name
       and obstacle_to(line[place], client, now, rest) == skip.reason
       and not can_serve(line[place], client, now, rest)
+      and skip.was_available == (line[place].state == :available)
   }
 
   var skips = List<Skip>()
   for therapist in line {
     reason = obstacle_to(therapist, client, now, rest) else break
-    skips.push(Skip { person: therapist.person(), reason })
+    skips.push(Skip { person: therapist.person(), reason, was_available: therapist.state == :available })
   }
 
   skips

@@ -134,9 +134,7 @@ test "a walk-in and its rest may end just as a booking starts" {
   tab = open_with_no_queue(away: ["Mai"])
   wait(5m)
   expect ask_whose_turn(tab) == (dung_is_next, ["Dũng"])
-  expect take_half_hour_walk_in(tab)
-    == "Dũng takes client 8: body massage, 30 minutes, until 9:35. "
-      + "Passed over, keeping their place: Mai."
+  expect take_half_hour_walk_in(tab) == "Dũng takes client 8: body massage, 30 minutes, until 9:35."
 }
 
 test "the mark moves by itself, in silence, and whoever is held keeps their place" {

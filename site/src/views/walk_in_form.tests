@@ -7,15 +7,20 @@ test "a walk-in goes to the first who can take them, and the skipped keep their 
   tab = open_tab("/")
   tab.press("n")
   expect tab.texts(css("#outcome"))
-    == ["Tuấn can start now. Passed over, keeping their place: Mai, Dũng, Thảo, Lan, and Minh."]
+    == ["Tuấn can start now. Passed over, keeping their place: Mai and Dũng."]
 
   tab.press("enter")
   expect heard(tab)
     == "Tuấn takes client 8: body massage, 60 minutes, until 10:00. "
-      + "Passed over, keeping their place: Mai, Dũng, Thảo, Lan, and Minh."
+      + "Passed over, keeping their place: Mai and Dũng."
   expect tab.is_focused(card("Tuấn"))
   expect lanes(tab) == "Mai Dũng | Lan Hoa Tuấn | Minh | Thảo"
   expect tab.texts(css(".place")) == ["1", "2", "4", "6", "7", "5", "3"]
+  tab.press("y")
+  expect heard(tab)
+    == "At 9:00, Tuấn took client 8: body massage, 60 minutes. Mai doesn't give that treatment. "
+      + "Dũng couldn't finish and rest before a booking at 9:45. Thảo was away. "
+      + "Lan was with a client. Minh was resting until 9:05. Nobody lost their place."
 }
 
 test "the form is filled in by arrows, and a short treatment fits before a booking" {

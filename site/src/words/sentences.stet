@@ -101,11 +101,12 @@ fn turn_text(turn: Turn) -> Text {
   with_turn_note(say(:takes(turn.taker.name, client, order, clock(turn.slot.end()))), turn)
 }
 
-// Names those who were passed over, and leaves the reasons until someone asks.
+// Names those who were passed over while available, and leaves the reasons until someone asks.
 pub fn with_turn_note(sentence: Str, turn: Turn) -> Text {
   if turn.client.asked_for is not none { return "{sentence} {request_text(turn)}" }
-  if turn.skips.is_empty() { return sentence }
-  "{sentence} {say(:passed_over(locale.list(turn.skips.map(skip => skip.person.name))))}"
+  names = turn.skips.filter(skip => skip.was_available).map(skip => skip.person.name)
+  if names.is_empty() { return sentence }
+  "{sentence} {say(:passed_over(locale.list(names)))}"
 }
 
 pub fn request_text(turn: Turn) -> Text {
