@@ -14,11 +14,27 @@ test "a card tells a screen reader its lane, its place and its times" {
   tab = open_tab("/")
   expect tab.name_of(card("Dũng")) == "Dũng. Available. Place 2 in line. Booked at 9:45."
   expect tab.name_of(card("Minh")) == "Minh. Resting. Place 5 in line. Until 9:05."
-  expect tab.name_of(card("Lan")) == "Lan. With a client. Place 4 in line. Body massage until 9:20."
+  expect tab.name_of(card("Lan"))
+    == "Lan. With a client. Place 4 in line. Body massage for Cô Yến, until 9:20."
   expect tab.texts(css(".countdown")) == ["20 minutes left", "78 minutes left", "5 minutes left"]
   (bar, track) =
     (tab.bounding_boxes(css(".progress > span"))[0], tab.bounding_boxes(css(".progress"))[0])
   expect (bar.width / track.width - 40.0 / 60.0).abs() < 0.01
+}
+
+test "a card names its client, whether they gave a name, took a ticket or booked" {
+  tab = open_tab("/")
+  tab.click("Skip 10 minutes")
+  tab.click("Skip 10 minutes")
+  tab.press_in(card("Dũng"), "2")
+  tab.reload()
+  expect tab.texts(css(".detail:not(.countdown)")) == [
+    "Body massage for Chị Hạnh, until 10:20",
+    "Body massage for Cô Yến, until 9:20",
+    "Body massage for client 6, until 10:18",
+  ]
+  tab.click("Tiếng Việt")
+  expect tab.name_of(card("Hoa")).contains("Xoa bóp toàn thân cho khách số 6, đến 10:18.")
 }
 
 test "every screen fits a phone" {

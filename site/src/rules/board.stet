@@ -12,7 +12,7 @@ import ./promises {
   tells_of_change, tells_of_move,
 }
 import ./refusals { Refusal }
-import ./therapists { Booking, Person, Session, Source, Therapist }
+import ./therapists { Booking, Person, Session, Therapist }
 import ./treatments { Minute, Order, Rest, Slot, Treatment, shortest_length, usual_lengths }
 import ./turns { Client, HouseRules, Match, Turn, can_serve, next_match, skips_for }
 
@@ -294,9 +294,9 @@ pub fn Board.apply(edit self, step: Step, now: Minute) -> Event {
   // A treatment that ends before half of its time is paid in full only if that was chosen for it.
   claim if succeeds and result is :finished(done, _) {
     sold = done.slot.order.minutes
-    session = Session { slot: done.slot, source: done.source }
     if 2 * (now - done.slot.start) < sold and done.paid_minutes >= sold {
-      step == :move_card(done.person.id, :end_as_chosen(session, :in_full))
+      step is :move_card(id, :end_as_chosen(session, :in_full))
+        and (id, session.slot, session.source) == (done.person.id, done.slot, done.source)
     }
   }
 
@@ -526,11 +526,10 @@ fn Board.give_turn(edit self, now: Minute) -> Turn? {
   client = @waiting.remove(position)
   skips = skips_for(@line, client, now, @house.rest)
   slot = client.slot(now, @house.rest)
-  source: Source = if client.asked_for is none { :in_turn } else { :by_name }
-  went_to_back = source == :in_turn or @house.is_request_a_turn
+  went_to_back = client.asked_for is none or @house.is_request_a_turn
 
   var taker = @line.remove(place)
-  taker.begin_walk_in(slot, source)
+  taker.begin_walk_in(client.session(now, @house.rest))
   turn = Turn { client, taker: taker.person(), slot, skips, went_to_back }
   @line.insert(if went_to_back { @line.size } else { place }, taker)
   turn

@@ -73,12 +73,20 @@ pub spec fn moves_only_the_taker(before: Board, after: Board, turn: Turn) -> Boo
   is_request = turn.client.asked_for is not none
   from = turn.skips.size
   to = if turn.went_to_back { before.line.size - 1 } else { from }
-  session = Session { slot: turn.slot, source: if is_request { :by_name } else { :in_turn } }
   turn.went_to_back == (not is_request or before.house.is_request_a_turn)
     and from < before.line.size == after.line.size
     and after.line[to].id == turn.taker.id
-    and after.line[to].state == :with_client(session)
+    and after.line[to].state == :with_client(session_of(turn))
     and after.line.without(to) == before.line.without(from)
+}
+
+spec fn session_of(turn: Turn) -> Session {
+  client = turn.client
+  Session {
+    slot: turn.slot,
+    source: if client.asked_for is none { :in_turn } else { :by_name },
+    client: if client.name == "" { :ticket(client.ticket) } else { :name(client.name) },
+  }
 }
 
 pub spec fn can_be_had(line: [Therapist], order: Order, asked_for: Int?) -> Bool {
@@ -168,7 +176,7 @@ pub spec fn begins_in_full(
 ) -> Bool {
   whole = Slot { order: begun.slot.order, start: now, rest: begun.slot.rest }
   begun.slot.start - 30 <= now
-    and after.state == :with_client(Session { slot: whole, source: :booked })
+    and after.state == :with_client(Session { slot: whole, source: :booked, client: :name(begun.client) })
     and every booking in before.bookings { begun.slot.start <= booking.slot.start }
 }
 
@@ -347,7 +355,8 @@ pub spec fn notes_forgotten_work(before: Board, after: Board) -> Bool {
 spec fn is_work_of(therapist: Therapist, done: Work, is_cut_short: Bool, now: Minute) -> Bool {
   (sold, worked) = (done.slot.order.minutes, max(now - done.slot.start, 0))
   done.person == person_of(therapist)
-    and therapist.state == :with_client(Session { slot: done.slot, source: done.source })
+    and therapist.state is :with_client(session)
+    and (session.slot, session.source) == (done.slot, done.source)
     and done.paid_minutes == if is_cut_short { min(worked, sold) } else { sold }
 }
 

@@ -15,7 +15,13 @@ pub data Booking is Json { key id: Int, client: Text, slot: Slot }
 // How a client came to this therapist.
 pub type Source = in_turn | by_name | booked
 
-pub data Session is Json { slot: Slot, source: Source }
+// What a client is called. It's put into words later, in the reader's language.
+pub type Called = name(Text) | ticket(Int)
+
+pub Called is Json
+
+// A treatment that an earlier version began has no client.
+pub data Session is Json { slot: Slot, source: Source, client: Called? = none }
 
 pub type State = available | with_client(Session) | resting(until: Minute) | away
 
@@ -125,11 +131,11 @@ pub fn Therapist.rested_by(self, now: Minute) -> Minute {
   max(now, @rested_at)
 }
 
-pub fn Therapist.begin_walk_in(edit self, slot: Slot, source: Source) {
-  proved require @can_take(slot)
-  claim identical(self, Therapist { ..old self, state: :with_client(Session { slot, source }) })
+pub fn Therapist.begin_walk_in(edit self, session: Session) {
+  proved require @can_take(session.slot)
+  claim identical(self, Therapist { ..old self, state: :with_client(session) })
 
-  @state = :with_client(Session { slot, source })
+  @state = :with_client(session)
 }
 
 // A booked client who is late still gets their whole treatment.
@@ -139,7 +145,8 @@ pub fn Therapist.begin_booking(edit self, now: Minute) -> Booking {
   booking = copy (@due_booking(now) else fail Refusal.no_booking_due)
   if @why_not_free(now) is some(obstacle) { fail Refusal.blocked(obstacle) }
   @bookings.retain(other => other.id != booking.id)
-  @state = :with_client(Session { slot: Slot { ..booking.slot, start: now }, source: :booked })
+  slot = Slot { ..booking.slot, start: now }
+  @state = :with_client(Session { slot, source: :booked, client: :name(booking.client) })
   booking
 }
 

@@ -1,7 +1,7 @@
 // Whose turn it is: a client goes to the first therapist in the line who can take them.
 import json { Json }
 import ./refusals { Obstacle }
-import ./therapists { Person, Therapist }
+import ./therapists { Called, Person, Session, Source, Therapist }
 import ./treatments { Minute, Order, Rest, Slot }
 
 // What each cooperative settles for itself.
@@ -28,6 +28,15 @@ pub data Turn is Json {
 pub data Match { position: Size, place: Size }
 
 pub fn Client.slot(self, start: Minute, rest: Rest) -> Slot { Slot { order: @order, start, rest } }
+
+pub fn Client.called(self) -> Called {
+  if @name.is_empty() { :ticket(@ticket) } else { :name(@name) }
+}
+
+pub fn Client.session(self, start: Minute, rest: Rest) -> Session {
+  source = if @asked_for is none { Source.in_turn } else { :by_name }
+  Session { slot: @slot(start, rest), source, client: @called() }
+}
 
 pub fn Client.accepts(self, therapist: Therapist) -> Bool {
   claim result == (@asked_for is none or @asked_for?.id == therapist.id)

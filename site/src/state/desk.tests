@@ -108,6 +108,7 @@ test "a board that the first version saved is still read" {
   tab.store(:local, "fair-turns", first_version.utf8())
   tab.visit("/")
   expect lanes(tab) == "Dũng Tuấn | Lan Hoa | Minh | Mai Thảo"
+  expect tab.name_of(card("Lan")) == "Lan. With a client. Place 4 in line. Body massage until 9:20."
 }
 
 test "that board is carried on from, even if there's no room to copy it" {

@@ -5,7 +5,7 @@ import ../rules/treatments { Minute, Slot }
 import ../state/desk
 import ../state/focus
 import ../words/labels { label }
-import ../words/sentences { capitalized, treatment_name }
+import ../words/sentences { called_text, capitalized, treatment_name }
 import ../words/times { clock, when }
 import ../state/lanes { lane_of }
 import ./card_keys { press_on_card }
@@ -71,8 +71,9 @@ fn activity(therapist: Therapist) -> Text? {
     :available | :away => none
     :resting(until) => label(:until(clock(until)))
     :with_client(session) => {
-      treatment = treatment_name(session.slot.order.treatment)
-      capitalized(label(:treatment_until(treatment, clock(session.slot.end()))))
+      (treatment, end) = (treatment_name(session.slot.order.treatment), clock(session.slot.end()))
+      client = session.client else return capitalized(label(:treatment_until(treatment, end)))
+      capitalized(label(:treatment_for(treatment, called_text(client), end)))
     }
   }
 }

@@ -4,7 +4,7 @@ import unicode
 import ../rules/board { Board }
 import ../rules/events { Event }
 import ../rules/refusals { Refusal }
-import ../rules/therapists { Therapist }
+import ../rules/therapists { Called, Therapist }
 import ../rules/treatments { Minute, Order, Treatment }
 import ../rules/turns { Client, Skip, Turn }
 import ./phrases { Phrase, say }
@@ -34,9 +34,14 @@ pub fn order_text(order: Order) -> Text {
   "{treatment_name(order.treatment)}, {say(:minutes(order.minutes))}"
 }
 
-pub fn client_name(client: Client) -> Text {
-  if client.name.is_empty() { say(:ticket(client.ticket)) } else { client.name }
+pub fn called_text(called: Called) -> Text {
+  match called {
+    :name(name) => name
+    :ticket(number) => say(:ticket(number))
+  }
 }
+
+pub fn client_name(client: Client) -> Text { called_text(client.called()) }
 
 pub fn event_text(event: Event, now: Minute) -> Text {
   phrase: Phrase = match event {
