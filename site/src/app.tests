@@ -6,7 +6,7 @@ with test_tabs
 test "a first visit shows a shift that's under way" {
   tab = open_tab("/")
   expect lanes(tab) == "Mai Dũng Tuấn | Lan Hoa | Minh | Thảo"
-  expect tab.texts(css(".place")) == ["1", "2", "6", "4", "7", "5", "3"]
+  expect tab.texts(css(".place")) == [1, 2, 6, 4, 7, 5, 3].map(it => "Place {it} in line")
   expect tab.texts(css(".next .name")) == ["Mai"]
 }
 

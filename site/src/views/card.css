@@ -1,6 +1,6 @@
 .therapist {
   display: grid;
-  grid-template-columns: auto minmax(0, 1fr) auto;
+  grid-template-columns: minmax(0, 1fr) auto;
   gap: 0.15rem 0.6rem;
   align-items: center;
   inline-size: 100%;
@@ -17,20 +17,11 @@
 .therapist.overdue { border-color: var(--lane); background: var(--warning-soft); }
 .overdue .countdown { font-weight: 700; }
 
-.place {
-  display: grid;
-  place-items: center;
-  inline-size: 1.9rem;
-  aspect-ratio: 1;
-  border-radius: 50%;
-  background: var(--lane);
-  color: var(--card);
-  font-weight: 700;
-}
+.place { color: var(--lane); font-weight: 700; }
 .name { font-size: 1.35rem; font-weight: 700; line-height: 1.25; overflow-wrap: anywhere; }
 .flag { white-space: nowrap; color: var(--lane); font-size: 0.85rem; font-weight: 700; }
 
-.detail, .progress, .booking, .skills { grid-column: 1 / -1; }
+.place, .detail, .progress, .booking, .skills { grid-column: 1 / -1; }
 .detail { overflow-wrap: anywhere; }
 .booking { display: flex; gap: 0.35rem; align-items: center; font-weight: 600; }
 .skills { color: var(--muted-foreground); font-size: 0.85rem; }

@@ -30,9 +30,9 @@ pub view Card(therapist: Therapist, is_tab_stop: Bool) {
     on.keydown={press_on_card(therapist, event)}
     on.click={@is_menu_open = true}
   >
-    <span class="place">"{@place}"</span>
     <span class="name">{therapist.name}</span>
     if @is_next { <span class="flag">{label(:next_turn)}</span> }
+    <span class="place">{label(:place(@place))}</span>
     if activity(therapist) is some(text) { <span class="detail">{text}</span> }
     if countdown(therapist, desk.now) is some(text) { <span class="detail countdown">{text}</span> }
     if therapist.state is :with_client(session) {

@@ -15,7 +15,7 @@ test "a walk-in goes to the first who can take them, and the skipped keep their 
       + "Passed over, keeping their place: Mai and Dũng."
   expect tab.is_focused(card("Tuấn"))
   expect lanes(tab) == "Mai Dũng | Lan Hoa Tuấn | Minh | Thảo"
-  expect tab.texts(css(".place")) == ["1", "2", "4", "6", "7", "5", "3"]
+  expect tab.texts(css(".place")) == [1, 2, 4, 6, 7, 5, 3].map(it => "Place {it} in line")
   tab.press("y")
   expect heard(tab)
     == "At 9:00, Tuấn took client 8: body massage, 60 minutes. Mai doesn't give that treatment. "
