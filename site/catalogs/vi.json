@@ -181,11 +181,13 @@
   "site/src/words/phrases.Phrase.ticket: client {number}": "khách số {number}",
   "site/src/words/phrases.Phrase.time_on_day: {time} on {day}": "{time} ngày {day}",
   "site/src/words/phrases.Phrase.takes: {name} takes {client}: {order}, until {time}.": "{name} nhận {client}: {order}, đến {time}.",
+  "site/src/words/phrases.Phrase.together: Together: {turns}": "Cùng lúc: {turns}",
   "site/src/words/phrases.Phrase.passed_over: Passed over, keeping their place: {names}.": "Bỏ qua nhưng vẫn giữ chỗ: {names}.",
   "site/src/words/phrases.Phrase.request_keeps_place: Asked for by name, so no turn is used.": "Khách yêu cầu đích danh nên không tính lượt.",
   "site/src/words/phrases.Phrase.request_uses_turn: Asked for by name, which uses a turn.": "Khách yêu cầu đích danh, có tính lượt.",
   "site/src/words/phrases.Phrase.queued: {client} is waiting: {order}.": "{client} đang chờ: {order}.",
   "site/src/words/phrases.Phrase.queued_for: {client} is waiting for {name}: {order}.": "{client} đang chờ {name}: {order}.",
+  "site/src/words/phrases.Phrase.queued_together: {clients} are waiting together.": "{clients} đang chờ cùng nhau.",
   "site/src/words/phrases.Phrase.client_left: {client} left the queue.": "{client} không chờ nữa.",
   "site/src/words/phrases.Phrase.came_back: {name} is available.": "{name} đang rảnh.",
   "site/src/words/phrases.Phrase.began_rest: {name} is resting until {time}.": "{name} nghỉ đến {time}.",
@@ -222,6 +224,7 @@
   "site/src/words/phrases.Phrase.busy: {name} won't be free and rested until {time}.": "Đến {time} {name} mới xong việc và nghỉ đủ.",
   "site/src/words/phrases.Phrase.nobody_can_start: No waiting client can start yet.": "Chưa có khách chờ nào bắt đầu được.",
   "site/src/words/phrases.Phrase.not_offered: Nobody on the team gives that treatment.": "Trong nhóm không ai làm dịch vụ đó.",
+  "site/src/words/phrases.Phrase.not_together: The team can't take these clients together.": "Nhóm không thể nhận những khách này cùng lúc.",
   "site/src/words/phrases.Phrase.name_taken: Someone on the team has that name. Add something to tell them apart.": "Trong nhóm đã có người tên đó. Hãy thêm chữ để phân biệt.",
   "site/src/words/phrases.Phrase.details_changed: {name}'s details were changed in another tab. Close this form and open it again.": "Thông tin của {name} đã được thay đổi ở một tab khác. Hãy đóng biểu mẫu này rồi mở lại.",
   "site/src/words/phrases.Phrase.needed_for_booking: {name} is needed for a booking at {time}. Cancel that first.": "{name} còn lịch hẹn lúc {time}. Hãy hủy hẹn đó trước.",

@@ -2,6 +2,7 @@
 import json { Json }
 import unicode
 import ./events { Event }
+import ./parties { Arrival, Arrivals, Share, can_take_together, is_alone, party_of, skips_in_party }
 import ./pay { Work, work_of }
 import ./promises {
   begins_in_full, came_with_time, can_be_had, changes_line_by_hand, could_start, drops_only_lapsed,
@@ -36,6 +37,7 @@ pub type CardMove =
 // Everything that a person can do to the board.
 pub type Step =
   | walk_in(name: Text, order: Order, asked_for: Int?)
+  | walk_in_together(Arrivals)
   | start_waiting_client
   | remove_client(ticket: Int)
   | move_card(id: Int, move: CardMove)
@@ -147,13 +149,19 @@ pub fn Board.next_match(self, now: Minute) -> Match? {
 
 pub fn Board.apply(edit self, step: Step, now: Minute) -> Event {
   // Only a turn moves anyone in the line. Resting, going away and serving a booking don't.
-  claim if succeeds and result is not :turn_taken(_) and not changes_line_by_hand(step) {
+  claim if succeeds
+      and result is not (:turn_taken(_) | :party_started(_))
+      and not changes_line_by_hand(step) {
     has_same_order(old @line, @line)
   }
 
   // And only a walk-in client makes a turn.
   claim if succeeds and result is :turn_taken(_) {
     step is :walk_in(_, _, _) | :start_waiting_client
+  }
+
+  claim if succeeds and result is :party_started(_) {
+    step is :walk_in_together(_) | :start_waiting_client
   }
 
   // Every turn, however it came about, passes over only those who can't take it, and they stay put.
@@ -364,7 +372,8 @@ pub fn Board.apply(edit self, step: Step, now: Minute) -> Event {
 
   match step {
     :walk_in(name, order, asked_for) => @walk_in(name, order, asked_for, now)
-    :start_waiting_client => :turn_taken(@give_turn(now) else fail Refusal.nobody_can_start)
+    :walk_in_together(arrivals) => @walk_in_together(arrivals, now)
+    :start_waiting_client => @start_next(now) else fail Refusal.nobody_can_start
     :remove_client(ticket) => @remove_client(ticket)
     :move_card(id, move) => @move_card(@find(id), move, now)
     :book(id, client, order, start) => @book(@find(id), client, order, start, now)
@@ -431,7 +440,6 @@ fn Board.find_unedited(self, seen: Therapist) -> Size {
   place
 }
 
-// Every walk-in joins the queue, and starts at once only if nobody ahead of them could.
 fn Board.walk_in(edit self, name: Str, order: Order, asked_for: Int?, now: Minute) -> Event {
   claim has_same_bookings(old @line, @line)
   claim has_same_skills(old @line, @line)
@@ -446,75 +454,75 @@ fn Board.walk_in(edit self, name: Str, order: Order, asked_for: Int?, now: Minut
     fail Refusal.not_offered
   }
 
-  if @waiting.is_empty() and @last_ticket >= last_short_ticket { @last_ticket = 0 }
-  @last_ticket += 1
-  client = Client { ticket: @last_ticket, name, order, asked_for: person }
-  @waiting.push(client)
-  if @next_match(now)?.position == @waiting.size - 1 and @give_turn(now) is some(turn) {
-    return :turn_taken(turn)
+  client = Client { ticket: @next_ticket(), name, order, asked_for: person }
+  @join_queue([client], now) else :client_queued(client)
+}
+
+fn Board.walk_in_together(edit self, arrivals: Arrivals, now: Minute) -> Event {
+  first = @next_ticket()
+  var party = List<Client>()
+  for member, arrival in arrivals {
+    Arrival { name, order, asked_for } = arrival
+    person = asked_for.map(id => @line[@find(id)].person())
+    party.push(Client { ticket: first + member, name, order, asked_for: person, party: first })
   }
 
-  :client_queued(client)
+  if not can_take_together(@line, party) { fail Refusal.not_together }
+  @join_queue(party, now) else :party_queued(party)
+}
+
+fn Board.next_ticket(self) -> Int {
+  if @waiting.is_empty() and @last_ticket >= last_short_ticket { 1 } else { @last_ticket + 1 }
+}
+
+// Newcomers join the queue, and start at once only if nobody ahead of them could.
+fn Board.join_queue(edit self, newcomers: [Client], now: Minute) -> Event? {
+  position = @waiting.size
+  @last_ticket = newcomers[newcomers.size - 1].ticket
+  @waiting.extend(newcomers)
+  if @next_match(now)?.position == position { @start_next(now) } else { none }
 }
 
 // This is the only place where a walk-in is given to a therapist.
-fn Board.give_turn(edit self, now: Minute) -> Turn? {
+fn Board.start_next(edit self, now: Minute) -> Event? {
+  Match { position, places } = try @next_match(now)
+  if is_alone(@waiting, @waiting[position]) { return :turn_taken(@give_turn(position, now)) }
+  :party_started(@start_party(party_of(@waiting, @waiting[position]), places, now))
+}
+
+fn Board.give_turn(edit self, position: Size, now: Minute) -> Turn {
   spec before = old self
   spec rest = before.house.rest
-
-  // Nobody is left waiting while someone could take them.
-  claim if result is none {
-    identical(self, before) and every client in @waiting {
-      every therapist in @line { not can_serve(therapist, client, now, rest) }
-    }
+  proved require position < @waiting.size
+  proved require any therapist in @line {
+    can_serve(therapist, @waiting[position], now, @house.rest)
   }
 
   // The client goes to the first in the line who can take them.
-  claim if result is some(turn) {
-    place = turn.skips.size
-    place < before.line.size
-      and before.line[place].id == turn.taker.id
-      and can_serve(before.line[place], turn.client, now, rest)
-      and every ahead in 0..place { not can_serve(before.line[ahead], turn.client, now, rest) }
-  }
+  spec chosen = result.skips.size
+  claim chosen < before.line.size
+    and before.line[chosen].id == result.taker.id
+    and can_serve(before.line[chosen], result.client, now, rest)
+    and every ahead in 0..chosen { not can_serve(before.line[ahead], result.client, now, rest) }
 
   // The treatment that's announced is the one on the taker's card, and has the house's rest.
-  claim if result is some(turn) {
-    taker = @line[if turn.went_to_back { @line.size - 1 } else { turn.skips.size }]
-    turn.slot == Slot { order: turn.client.order, start: now, rest }
-      and taker.state is :with_client(session)
-      and session.slot == turn.slot
-      and session.source != :booked
-  }
+  claim result.slot == Slot { order: result.client.order, start: now, rest }
+  claim @line[if result.went_to_back { @line.size - 1 } else { chosen }].state
+      is :with_client(session)
+    and session.slot == result.slot
+    and session.source != :booked
 
-  // No client is served ahead of one who came earlier and could have started.
-  claim if result is some(turn) {
-    any position, client in before.waiting {
-      client == turn.client
-        and @waiting == before.waiting[..position] + before.waiting[position + 1..]
-        and every earlier in 0..position {
-          every therapist in before.line {
-            not can_serve(therapist, before.waiting[earlier], now, rest)
-          }
-        }
-    }
-  }
+  claim result.client == before.waiting[position] and @waiting == before.waiting.without(position)
 
   // Whoever is skipped keeps their place, and nothing else about them changes.
   claim @line.size == before.line.size
-  claim if result is some(turn) {
-    every ahead in 0..turn.skips.size { @line[ahead] == before.line[ahead] }
-  }
+  claim every ahead in 0..chosen { @line[ahead] == before.line[ahead] }
 
   // The taker goes to the back, unless they were asked for and the house doesn't count that.
-  claim if result is some(turn) {
-    turn.went_to_back == (turn.client.asked_for is none or before.house.is_request_a_turn)
-  }
-
-  claim if result is some(turn) and turn.went_to_back {
-    @line[@line.size - 1].id == turn.taker.id and every behind in turn.skips.size + 1..@line.size {
-      @line[behind - 1] == before.line[behind]
-    }
+  claim result.went_to_back == (result.client.asked_for is none or before.house.is_request_a_turn)
+  claim if result.went_to_back {
+    @line[@line.size - 1].id == result.taker.id
+      and every behind in chosen + 1..@line.size { @line[behind - 1] == before.line[behind] }
   } else {
     has_same_order(before.line, @line)
   }
@@ -522,17 +530,32 @@ fn Board.give_turn(edit self, now: Minute) -> Turn? {
   claim has_same_bookings(before.line, @line)
   claim has_same_skills(before.line, @line)
 
-  Match { position, place } = try @next_match(now)
   client = @waiting.remove(position)
   skips = skips_for(@line, client, now, @house.rest)
-  slot = client.slot(now, @house.rest)
-  went_to_back = client.asked_for is none or @house.is_request_a_turn
-
+  place = skips.size
   var taker = @line.remove(place)
   taker.begin_walk_in(client.session(now, @house.rest))
-  turn = Turn { client, taker: taker.person(), slot, skips, went_to_back }
-  @line.insert(if went_to_back { @line.size } else { place }, taker)
+  turn = @house.turn(client, taker.person(), skips, now)
+  @line.insert(if turn.went_to_back { @line.size } else { place }, taker)
   turn
+}
+
+fn Board.start_party(edit self, party: [Client], way: [Size], now: Minute) -> List<Share> {
+  var shares = List<Share>()
+  for member, client in party {
+    place = way[member]
+    skips = skips_in_party(@line, party, way, member, now, @house.rest)
+    shares.push(Share { turn: @house.turn(client, @line[place].person(), skips, now), place })
+  }
+
+  for share in shares {
+    @line[share.place].begin_walk_in(share.turn.client.session(now, @house.rest))
+  }
+
+  to_back = shares.filter(it => it.turn.went_to_back).map(it => it.turn.taker.id)
+  @line = @line.filter(it => not to_back.has(it.id)) + @line.filter(it => to_back.has(it.id))
+  @waiting.retain(client => not party.has(client))
+  shares
 }
 
 fn Board.remove_client(edit self, ticket: Int) -> Event {

@@ -1,5 +1,6 @@
 // What the board reports after each change. These are announced, and kept in the diary.
 import json { Json }
+import ./parties { Share }
 import ./pay { Work }
 import ./therapists { Booking, Person }
 import ./treatments { Minute }
@@ -9,6 +10,8 @@ pub type Event =
   | turn_taken(Turn)
   | client_queued(Client)
   | client_left(Client)
+  | party_started(List<Share>)
+  | party_queued(List<Client>)
   | came_back(Person)
   | began_rest(Person, until: Minute)
   | went_away(Person)
@@ -26,14 +29,24 @@ pub type Event =
 
 pub Event is Json
 
-// The therapist whose card changed lane, if any did.
-pub fn Event.moved_card(self) -> Int? {
+// The therapists whose cards changed lane. A party's are in the order of its members.
+pub fn Event.moved_cards(self) -> List<Int> {
   match self {
-    :turn_taken(turn) => turn.taker.id
-    :finished(work, _) => work.person.id
-    :came_back(person) | :went_away(person) | :rest_ended(person) => person.id
-    :began_rest(person, _) | :booking_begun(person, _, _) => person.id
-    else => none
+    :turn_taken(turn) => [turn.taker.id]
+    :party_started(shares) => shares.map(share => share.turn.taker.id)
+    :finished(work, _) => [work.person.id]
+    :came_back(person) | :went_away(person) | :rest_ended(person) => [person.id]
+    :began_rest(person, _) | :booking_begun(person, _, _) => [person.id]
+    else => []
+  }
+}
+
+// A turn for each walk-in who started.
+pub fn Event.turns(self) -> List<Turn> {
+  match self {
+    :turn_taken(turn) => [turn]
+    :party_started(shares) => shares.map(share => share.turn)
+    else => []
   }
 }
 

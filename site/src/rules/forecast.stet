@@ -1,10 +1,11 @@
 // Expected waits. They come from playing the day forward on a copy of the board, so they go by the
 // same rules as the real turns. In that day everything runs to time, whatever is overdue happens
 // now, and nobody who is away comes back.
-import ./board { Board }
+import ./board { Board, Step }
 import ./events { Event }
 import ./therapists { Person, Therapist }
 import ./treatments { Minute, Order, Treatment, usual_order }
+import ./turns { Client }
 
 pub data Start { taker: Person, at: Minute }
 
@@ -15,7 +16,7 @@ pub fn expected_starts(board: Board, now: Minute) -> Map<Int, Start> {
     keep_to_time(edit future, time)
     while future.next_match(time) is not none {
       event = future.apply(:start_waiting_client, time) catch _ { panic("there is a match") }
-      if event is :turn_taken(turn) {
+      for turn in event.turns() {
         starts[turn.client.ticket] = Start { taker: turn.taker, at: time }
       }
     }
@@ -25,27 +26,33 @@ pub fn expected_starts(board: Board, now: Minute) -> Map<Int, Start> {
   }
 }
 
-// What would happen to a client who walked in now.
-pub data Preview { event: Event, start: Start? }
+// The start of each of these clients, or nothing if nobody here can take them.
+pub fn starts_of(clients: [Client], starts: Map<Int, Start>) -> List<Start> {
+  clients.filter_map(client => starts.get(client.ticket))
+}
 
-pub fn preview(board: Board, order: Order, asked_for: Int?, now: Minute) -> Preview {
+// What would happen to a client or a party who walked in now.
+pub data Preview { event: Event, starts: List<Start> }
+
+pub fn preview(board: Board, walk_in: Step, now: Minute) -> Preview {
   var future = board.without_work()
-  event = future.apply(:walk_in("", order, asked_for), now)
-  start: Start? = match event {
-    :turn_taken(turn) => Start { taker: turn.taker, at: now }
-    :client_queued(client) => expected_starts(future, now).get(client.ticket)
-    else => panic("a walk-in starts or waits")
+  event = future.apply(walk_in, now)
+  starts = match event {
+    :client_queued(client) => starts_of([client], expected_starts(future, now))
+    :party_queued(party) => starts_of(party, expected_starts(future, now))
+    else => event.turns().map(turn => Start { taker: turn.taker, at: now })
   }
 
-  Preview { event, start }
+  Preview { event, starts }
 }
 
 // When a new client would start, at the usual length, for each treatment that the team gives.
 pub fn usual_waits(board: Board, now: Minute) -> List<(Treatment, Start?)> {
   var waits = List<(Treatment, Start?)>()
   for treatment in Treatment.all {
-    found = preview(board, Order { ..usual_order, treatment }, none, now) catch _ { continue }
-    waits.push((treatment, found.start))
+    walk_in = Step.walk_in("", Order { ..usual_order, treatment }, none)
+    found = preview(board, walk_in, now) catch _ { continue }
+    waits.push((treatment, found.starts.first()))
   }
 
   waits

@@ -1,7 +1,7 @@
 import ./helpers { Happening, at, body, foot, happen, hoa, lan, minh, team }
 
 fn start_for(board: Board, order: Order, now: Minute, asked_for: Int? = none) -> (Text, Int)? {
-  start = try preview(board, order, asked_for, now).start
+  start = copy try preview(board, :walk_in("", order, asked_for), now).starts.first()
   (start.taker.name, start.at)
 }
 
@@ -49,8 +49,9 @@ fn punctual_day(take board: Board, now: Minute) -> Map<Int, Start> {
     }
 
     while board.next_match(time) is not none {
-      :turn_taken(turn) = board.apply(:start_waiting_client, time) else panic("there is a match")
-      starts[turn.client.ticket] = Start { taker: turn.taker, at: time }
+      for turn in board.apply(:start_waiting_client, time).turns() {
+        starts[turn.client.ticket] = Start { taker: turn.taker, at: time }
+      }
     }
 
     if board.waiting.is_empty() { break }

@@ -1,5 +1,6 @@
 import ./board { Board, CardMove, Step }
 import ./events { Event }
+import ./parties { Arrival, Arrivals }
 import ./treatments { Length, Minute, Order, Rest, Slot, Treatment }
 
 pub fn at(hour: Int, minute: Int) -> Minute { hour * 60 + minute }
@@ -25,6 +26,10 @@ pub fn team() -> Board {
 // An edit from a form that has only just been opened.
 pub fn revision(board: Board, id: Int, name: Str, skills: [Treatment]) -> Step {
   :revise_therapist(board.therapist(id) else panic("they're on the team"), name, skills)
+}
+
+pub fn together(arrivals: [Arrival]) -> Step {
+  :walk_in_together(Arrivals.of(arrivals.list()) else panic("a party has two to four"))
 }
 
 type Who = Int where 1 <= it <= 3

@@ -8,5 +8,5 @@ test "the end of a second rest is news, even five minutes after the first" {
   _ = day.tick(at(9, 5))
   _ = day.apply(:move_card(minh, :take_break), at(9, 5))
   old_news.note(day.diary, at(9, 10))
-  expect old_news.replay(edit day, at(9, 10)).map(it => it.moved_card()) == [some(minh)]
+  expect old_news.replay(edit day, at(9, 10)).flat_map(it => it.moved_cards()) == [minh]
 }

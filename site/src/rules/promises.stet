@@ -3,6 +3,7 @@
 import unicode
 import ./board { Board, CardMove, Step }
 import ./events { Event }
+import ./parties { is_alone, party_of, way_for }
 import ./pay { Work }
 import ./therapists { Booking, Person, Session, Therapist }
 import ./treatments { Minute, Order, Rest, Slot, Treatment }
@@ -103,7 +104,11 @@ pub spec fn is_stranded(client: Client, before: [Therapist], after: [Therapist])
 }
 
 pub spec fn could_start(board: Board, client: Client, now: Minute) -> Bool {
-  any therapist in board.line { can_serve(therapist, client, now, board.house.rest) }
+  if is_alone(board.waiting, client) {
+    any therapist in board.line { can_serve(therapist, client, now, board.house.rest) }
+  } else {
+    way_for(board.line, party_of(board.waiting, client), now, board.house.rest) is not none
+  }
 }
 
 // A newcomer joins at the back, and the one who starts is the earliest who could.
@@ -121,15 +126,30 @@ pub spec fn keeps_queue(
         and client.order == order
         and client.asked_for?.id == asked_for
     }
-    :start_waiting_client => event is :turn_taken(turn) and any position, client in before.waiting {
-      client == turn.client
-        and after.waiting == before.waiting.without(position)
+    :walk_in_together(_) if event is :party_queued(party) => after.waiting == before.waiting + party
+    :start_waiting_client => any position in 0..before.waiting.size {
+      leaves_queue(before.waiting, after.waiting, position, event)
         and every earlier in 0..position { not could_start(before, before.waiting[earlier], now) }
     }
     :remove_client(ticket) => any position, client in before.waiting {
       client.ticket == ticket and after.waiting == before.waiting.without(position)
     }
     else => after.waiting == before.waiting
+  }
+}
+
+// A client starts alone only if nobody is waiting with them, and otherwise their whole party does.
+spec fn leaves_queue(before: [Client], after: [Client], position: Int, event: Event) -> Bool {
+  client = before[position]
+  match event {
+    :turn_taken(turn) => {
+      turn.client == client and is_alone(before, client) and after == before.without(position)
+    }
+    :party_started(shares) => {
+      shares.map(it => it.turn.client) == before.filter(it => it.is_with(client))
+        and after == before.filter(it => not it.is_with(client))
+    }
+    else => false
   }
 }
 
@@ -176,7 +196,8 @@ pub spec fn begins_in_full(
 ) -> Bool {
   whole = Slot { order: begun.slot.order, start: now, rest: begun.slot.rest }
   begun.slot.start - 30 <= now
-    and after.state == :with_client(Session { slot: whole, source: :booked, client: :name(begun.client) })
+    and after.state
+      == :with_client(Session { slot: whole, source: :booked, client: :name(begun.client) })
     and every booking in before.bookings { begun.slot.start <= booking.slot.start }
 }
 
@@ -199,9 +220,9 @@ pub spec fn may_book(therapist: Therapist, slot: Slot, now: Minute) -> Bool {
 }
 
 pub spec fn tells_of_move(before: Therapist, after: Therapist, event: Event) -> Bool {
-  if after.state == before.state { return event.moved_card() != before.id }
+  if after.state == before.state { return not event.moved_cards().has(before.id) }
   person = person_of(before)
-  event.moved_card() == before.id and match after.state {
+  event.moved_cards().has(before.id) and match after.state {
     :available => event == :came_back(person)
     :away => event == :went_away(person)
     :resting(until) => {
@@ -210,6 +231,7 @@ pub spec fn tells_of_move(before: Therapist, after: Therapist, event: Event) -> 
     }
     :with_client(_) => {
       (event is :turn_taken(turn) and turn.taker == person)
+        or (event is :party_started(shares) and any share in shares { share.turn.taker == person })
         or (event is :booking_begun(taker, _, _) and taker == person)
     }
   }
@@ -217,7 +239,7 @@ pub spec fn tells_of_move(before: Therapist, after: Therapist, event: Event) -> 
 
 pub spec fn tells_of_change(before: Board, after: Board, step: Step, event: Event) -> Bool {
   match step {
-    :walk_in(_, _, _) | :start_waiting_client | :move_card(_, _) => true
+    :walk_in(_, _, _) | :walk_in_together(_) | :start_waiting_client | :move_card(_, _) => true
     :remove_client(ticket) => {
       event is :client_left(client) and client.ticket == ticket and before.waiting.has(client)
     }

@@ -27,6 +27,7 @@ pub type Refusal =
   | busy(until: Minute)
   | nobody_can_start
   | not_offered
+  | not_together
   | name_taken
   | details_changed
   | needed_for_booking(at: Minute)

@@ -1,5 +1,6 @@
 // Whose turn it is: a client goes to the first therapist in the line who can take them.
 import json { Json }
+import ./parties { is_alone, party_of, way_for }
 import ./refusals { Obstacle }
 import ./therapists { Called, Person, Session, Source, Therapist }
 import ./treatments { Minute, Order, Rest, Slot }
@@ -8,10 +9,17 @@ import ./treatments { Minute, Order, Rest, Slot }
 pub data HouseRules is Json { rest: Rest = 10, is_request_a_turn: Bool = false }
 
 // A walk-in client. The name may be empty, and then they're called by their ticket.
-pub data Client is Json { key ticket: Int, name: Text, order: Order, asked_for: Person? }
+pub data Client is Json {
+  key ticket: Int,
+  name: Text,
+  order: Order,
+  asked_for: Person?,
+  // Those who came together all have the first ticket that their party was given.
+  party: Int? = none,
+}
 
-// A missing skill is the reason even for someone who is busy, so that's noted apart. A turn that was
-// saved before it was noted named everyone, and still does.
+// A missing skill is the reason even for someone who is busy, so that's noted apart. A turn that
+// was saved before it was noted named everyone, and still does.
 pub data Skip is Json { person: Person, reason: Obstacle, was_available: Bool = true }
 
 // What's remembered of a turn, so that anyone can ask about it later.
@@ -19,13 +27,15 @@ pub data Turn is Json {
   client: Client,
   taker: Person,
   slot: Slot,
-  // Everyone who was ahead of the taker, in the line's order.
+  // Those who were passed over for this client, in the line's order. Outside a party, that's
+  // everyone who was ahead of the taker.
   skips: List<Skip>,
   went_to_back: Bool,
 }
 
-// A position in the queue of clients, and a place in the line of therapists.
-pub data Match { position: Size, place: Size }
+// A position in the queue of clients, and the place in line of the therapist for that client, or
+// for each member of their party.
+pub data Match { position: Size, places: List<Size> }
 
 pub fn Client.slot(self, start: Minute, rest: Rest) -> Slot { Slot { order: @order, start, rest } }
 
@@ -36,6 +46,10 @@ pub fn Client.called(self) -> Called {
 pub fn Client.session(self, start: Minute, rest: Rest) -> Session {
   source = if @asked_for is none { Source.in_turn } else { :by_name }
   Session { slot: @slot(start, rest), source, client: @called() }
+}
+
+pub fn Client.is_with(self, other: Client) -> Bool {
+  @ticket == other.ticket or (@party is not none and @party == other.party)
 }
 
 pub fn Client.accepts(self, therapist: Therapist) -> Bool {
@@ -56,6 +70,17 @@ pub fn obstacle_to(therapist: Therapist, client: Client, now: Minute, rest: Rest
   therapist.obstacle(client.slot(now, rest))
 }
 
+pub fn HouseRules.turn(self, client: Client, taker: Person, skips: [Skip], now: Minute) -> Turn {
+  went_to_back = client.asked_for is none or @is_request_a_turn
+  Turn { client, taker, slot: client.slot(now, @rest), skips, went_to_back }
+}
+
+// Returns none if they could take this client.
+pub fn skip_of(therapist: Therapist, client: Client, now: Minute, rest: Rest) -> Skip? {
+  reason = try obstacle_to(therapist, client, now, rest)
+  Skip { person: therapist.person(), reason, was_available: therapist.state == :available }
+}
+
 // Lists those who would be passed over for this client. That's the whole line if nobody can take
 // them, and otherwise the taker is the one who comes next.
 pub fn skips_for(line: [Therapist], client: Client, now: Minute, rest: Rest) -> List<Skip> {
@@ -70,30 +95,38 @@ pub fn skips_for(line: [Therapist], client: Client, now: Minute, rest: Rest) -> 
   }
 
   var skips = List<Skip>()
-  for therapist in line {
-    reason = obstacle_to(therapist, client, now, rest) else break
-    skips.push(Skip { person: therapist.person(), reason, was_available: therapist.state == :available })
-  }
-
+  for therapist in line { skips.push(skip_of(therapist, client, now, rest) else break) }
   skips
 }
 
-// Finds the client who has waited longest of those whom somebody can take now.
+// Finds the client or the party who has waited longest of those who can start now.
 pub fn next_match(line: [Therapist], waiting: [Client], now: Minute, rest: Rest) -> Match? {
   claim if result is some(found) {
     found.position < waiting.size
-      and found.place < line.size
-      and found.place == skips_for(line, waiting[found.position], now, rest).size
+      and places_for(line, waiting, waiting[found.position], now, rest) == found.places
   }
 
   claim every position in 0..(result?.position else waiting.size) {
-    every therapist in line { not can_serve(therapist, waiting[position], now, rest) }
+    places_for(line, waiting, waiting[position], now, rest) is none
   }
 
   for position, client in waiting {
-    place = skips_for(line, client, now, rest).size
-    if place < line.size { return Match { position, place } }
+    if places_for(line, waiting, client, now, rest) is some(places) {
+      return Match { position, places }
+    }
   }
 
   none
+}
+
+fn places_for(
+  line: [Therapist],
+  waiting: [Client],
+  client: Client,
+  now: Minute,
+  rest: Rest,
+) -> List<Size>? {
+  if not is_alone(waiting, client) { return way_for(line, party_of(waiting, client), now, rest) }
+  place = skips_for(line, client, now, rest).size
+  if place < line.size { [place] } else { none }
 }

@@ -38,7 +38,7 @@ test "a client who asks for someone by name goes to nobody else" {
 
 test "a client whom nobody can take doesn't hold up those behind" {
   waiting = [client(1, :cupping), client(2, :body), client(3, :foot)]
-  expect next_match(line(), waiting, at(9, 0), 10) == Match { position: 1, place: 2 }
+  expect next_match(line(), waiting, at(9, 0), 10) == Match { position: 1, places: [2] }
   expect next_match(line(), waiting[..1], at(9, 0), 10) is none
   expect next_match([], waiting, at(9, 0), 10) is none
 }

@@ -88,7 +88,7 @@ pub fn perform(step: Step) {
   var news: List<Text> = [event_text(event, minute)]
   if consequence(event, @board, minute) is some(text) { news.push(text) }
   report(news)
-  if event.moved_card() is some(id) { focus.go_to_card(id) }
+  if event.moved_cards().first() is some(id) { focus.go_to_card(id) }
 }
 
 pub fn undo() {
@@ -136,7 +136,7 @@ fn restore(take day: Day, deed: Entry, is_undo: Bool) {
   }
 
   report(news + events.map(event => event_text(event, @now)))
-  if deed.event.moved_card() is some(id) { focus.go_to_card(id) } else { focus.hold() }
+  if deed.event.moved_cards().first() is some(id) { focus.go_to_card(id) } else { focus.hold() }
 }
 
 pub fn start_practice() { start_over(fresh_practice(), say(:practice_begun)) }
@@ -225,7 +225,7 @@ fn hear_other_tab() {
 // Those whose cards aren't where a listener would take them to be, after hearing these events.
 fn moved_untold(events: [Event]) -> List<Therapist> {
   @board.line.filter(therapist => {
-    last_move: read Event? = events.last_where(event => event.moved_card() == therapist.id)
+    last_move: read Event? = events.last_where(event => event.moved_cards().has(therapist.id))
     told = if last_move is some(event) { lane_after(event) } else { @heard.lanes.get(therapist.id) }
     told is some(lane) and lane != lane_of(therapist.state)
   })

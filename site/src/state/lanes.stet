@@ -19,13 +19,13 @@ pub fn lane_of(state: State) -> Lane {
   }
 }
 
-// The lane that an event says its card has gone to.
+// The lane that an event says its cards have gone to.
 pub fn lane_after(event: Event) -> Lane? {
-  claim (result is none) == (event.moved_card() is none)
+  claim (result is none) == event.moved_cards().is_empty() or event == :party_started([])
 
   match event {
     :came_back(_) | :rest_ended(_) => :available
-    :turn_taken(_) | :booking_begun(_, _, _) => :with_client
+    :turn_taken(_) | :party_started(_) | :booking_begun(_, _, _) => :with_client
     :began_rest(_, _) | :finished(_, _) => :resting
     :went_away(_) => :away
     else => none

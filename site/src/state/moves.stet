@@ -53,7 +53,8 @@ fn take_client(id: Int) {
   }
 
   if therapist.due_booking(now) is not none { return move_card(therapist, :begin_booking) }
-  if board.next_match(now) is some(found) and board.line[found.place].id == therapist.id {
+  if board.next_match(now) is some(found)
+      and found.places.any(place => board.line[place].id == id) {
     return attempt(:start_waiting_client)
   }
 

@@ -1,6 +1,6 @@
 // The clients who are waiting, in the order that they came.
 import icons { Icon }
-import ../rules/forecast { expected_starts }
+import ../rules/forecast { expected_starts, starts_of }
 import ../state/desk
 import ../state/moves
 import ../words/labels { label }
@@ -28,7 +28,7 @@ pub view Queue() {
               <strong>{capitalized(name)}</strong>
               ": {order_text(client.order)}. "
               if client.asked_for is some(person) { {label(:asked_for(desk.name_of(person.id)))} }
-              <div class="muted">{start_text(@starts.get(client.ticket), desk.now)}</div>
+              <div class="muted">{start_text(starts_of([client], @starts), desk.now)}</div>
             </div>
             <button
               class="icon"

@@ -16,7 +16,7 @@ pub view WalkInForm(first_asked_for: Int?) {
 
   live asked_name = desk.name_of(@asked_for)
   live outcome: (Text, Bool) = (
-    preview_text(preview(desk.board, @order, @asked_for, desk.now), desk.now),
+    preview_text(preview(desk.board, :walk_in("", @order, @asked_for), desk.now), desk.now),
     false,
   ) catch refusal {
     (refusal_text(refusal, @asked_name, desk.now), true)

@@ -1,37 +1,46 @@
 // Puts what's expected to happen into words.
+import locale
 import ../rules/board { Board }
 import ../rules/events { Event }
-import ../rules/forecast { Preview, Start, expected_starts }
+import ../rules/forecast { Preview, Start, expected_starts, starts_of }
+import ../rules/parties { party_of }
 import ../rules/therapists { Therapist }
 import ../rules/treatments { Minute }
 import ./phrases { say }
-import ./sentences { capitalized, client_name, with_turn_note }
+import ./sentences { capitalized, client_names, with_party_note, with_turn_note }
 import ./times { clock }
 
-pub fn start_text(expected: Start?, now: Minute) -> Text {
-  start = expected else return say(:no_estimate)
-  if start.at <= now { return say(:can_start_now(start.taker.name)) }
-  say(:expected_wait(start.at - now, start.taker.name, clock(start.at)))
+// `starts` has one for a client, or one for each member of a party, which are all in one minute.
+pub fn start_text(starts: [Start], now: Minute) -> Text {
+  start = starts.first() else return say(:no_estimate)
+  if start.at <= now { return say(:can_start_now(taker_names(starts))) }
+  say(:expected_wait(start.at - now, taker_names(starts), clock(start.at)))
 }
 
-// For a client who has to join the queue, even if there's a therapist free for them.
-fn queued_text(expected: Start?, now: Minute) -> Text {
-  if expected is some(start) and start.at <= now {
-    return say(:after_those_ahead(start.taker.name))
+fn taker_names(starts: [Start]) -> Text { locale.list(starts.map(start => start.taker.name)) }
+
+// For those who have to join the queue, even if there are therapists free for them.
+fn queued_text(starts: [Start], now: Minute) -> Text {
+  if starts.first() is some(start) and start.at <= now {
+    return say(:after_those_ahead(taker_names(starts)))
   }
 
-  start_text(expected, now)
+  start_text(starts, now)
 }
 
 pub fn preview_text(preview: Preview, now: Minute) -> Text {
-  :turn_taken(turn) = preview.event else return queued_text(preview.start, now)
-  with_turn_note(start_text(preview.start, now), turn)
+  match preview.event {
+    :turn_taken(turn) => with_turn_note(start_text(preview.starts, now), turn)
+    :party_started(shares) => with_party_note(start_text(preview.starts, now), shares)
+    else => queued_text(preview.starts, now)
+  }
 }
 
 // What follows from an event that has just happened, if that's worth hearing.
 pub fn consequence(event: Event, board: Board, now: Minute) -> Text? {
   match event {
-    :client_queued(client) => queued_text(expected_starts(board, now).get(client.ticket), now)
+    :client_queued(client) => queued_text(starts_of([client], expected_starts(board, now)), now)
+    :party_queued(party) => queued_text(starts_of(party, expected_starts(board, now)), now)
     :booking_begun(person, _, _) => delay_text(try board.therapist(person.id), now)
     :finished(work, _) => delay_text(try board.therapist(work.person.id), now)
     else => none
@@ -45,8 +54,9 @@ fn delay_text(therapist: Therapist, now: Minute) -> Text? {
   say(:delayed(next.client, clock(next.slot.start), clock(therapist.rested_by(now))))
 }
 
-// Says so if a waiting client could start now.
+// Says so if a waiting client or party could start now.
 pub fn ready_text(board: Board, now: Minute) -> Text? {
   found = try board.next_match(now)
-  capitalized(say(:ready(client_name(board.waiting[found.position]), board.line[found.place].name)))
+  clients = client_names(party_of(board.waiting, board.waiting[found.position]))
+  capitalized(say(:ready(clients, locale.list(found.places.map(place => board.line[place].name)))))
 }

@@ -15,11 +15,13 @@ pub table Phrase                              | text: Literal? {
 
   // What has just happened.
   takes(name: Text, client: Text, order: Text, time: Text) | `{name} takes {client}: {order}, until {time}.`
+  together(turns: Text)                       | `Together: {turns}`
   passed_over(names: Text)                    | `Passed over, keeping their place: {names}.`
   request_keeps_place                         | `Asked for by name, so no turn is used.`
   request_uses_turn                           | `Asked for by name, which uses a turn.`
   queued(client: Text, order: Text)           | `{client} is waiting: {order}.`
   queued_for(client: Text, name: Text, order: Text) | `{client} is waiting for {name}: {order}.`
+  queued_together(clients: Text)              | `{clients} are waiting together.`
   client_left(client: Text)                   | `{client} left the queue.`
   came_back(name: Text)                       | `{name} is available.`
   began_rest(name: Text, time: Text)          | `{name} is resting until {time}.`
@@ -60,6 +62,7 @@ pub table Phrase                              | text: Literal? {
   busy(name: Text, time: Text)                | `{name} won't be free and rested until {time}.`
   nobody_can_start                            | `No waiting client can start yet.`
   not_offered                                 | `Nobody on the team gives that treatment.`
+  not_together                                | `The team can't take these clients together.`
   name_taken                                  | `Someone on the team has that name. Add something to tell them apart.`
   details_changed(name: Text)                 | `{name}'s details were changed in another tab. Close this form and open it again.`
   needed_for_booking(name: Text, time: Text)  | `{name} is needed for a booking at {time}. Cancel that first.`

@@ -3,6 +3,7 @@ import locale
 import unicode
 import ../rules/board { Board }
 import ../rules/events { Event }
+import ../rules/parties { Share }
 import ../rules/refusals { Refusal }
 import ../rules/therapists { Called, Therapist }
 import ../rules/treatments { Minute, Order, Treatment }
@@ -43,11 +44,15 @@ pub fn called_text(called: Called) -> Text {
 
 pub fn client_name(client: Client) -> Text { called_text(client.called()) }
 
+pub fn client_names(clients: [Client]) -> Text { locale.list(clients.map(client_name)) }
+
 pub fn event_text(event: Event, now: Minute) -> Text {
   phrase: Phrase = match event {
-    :turn_taken(turn) => return turn_text(turn)
+    :turn_taken(turn) => return with_turn_note(takes_text(turn), turn)
     :client_queued(client) => queued_phrase(client)
     :client_left(client) => :client_left(client_name(client))
+    :party_started(shares) => return party_text(shares)
+    :party_queued(party) => :queued_together(client_names(party))
     :came_back(person) => :came_back(person.name)
     :began_rest(person, until) => :began_rest(person.name, clock(until))
     :went_away(person) => :went_away(person.name)
@@ -101,15 +106,32 @@ fn queued_phrase(client: Client) -> Phrase {
   }
 }
 
-fn turn_text(turn: Turn) -> Text {
+fn takes_text(turn: Turn) -> Text {
   (client, order) = (client_name(turn.client), order_text(turn.slot.order))
-  with_turn_note(say(:takes(turn.taker.name, client, order, clock(turn.slot.end()))), turn)
+  say(:takes(turn.taker.name, client, order, clock(turn.slot.end())))
+}
+
+fn party_text(shares: [Share]) -> Text {
+  each = shares.map(share => with_request(takes_text(share.turn), share.turn))
+  with_party_note(say(:together(each.join(" "))), shares)
+}
+
+pub fn with_turn_note(sentence: Str, turn: Turn) -> Text {
+  if turn.client.asked_for is not none { return with_request(sentence, turn) }
+  with_passed_over(sentence, turn.skips)
+}
+
+pub fn with_party_note(sentence: Str, shares: [Share]) -> Text {
+  with_passed_over(sentence, shares.sorted_by(it => it.place).flat_map(it => it.turn.skips))
+}
+
+fn with_request(sentence: Str, turn: Turn) -> Text {
+  if turn.client.asked_for is none { sentence } else { "{sentence} {request_text(turn)}" }
 }
 
 // Names those who were passed over while available, and leaves the reasons until someone asks.
-pub fn with_turn_note(sentence: Str, turn: Turn) -> Text {
-  if turn.client.asked_for is not none { return "{sentence} {request_text(turn)}" }
-  names = turn.skips.filter(skip => skip.was_available).map(skip => skip.person.name)
+fn with_passed_over(sentence: Str, skips: [Skip]) -> Text {
+  names = skips.filter(skip => skip.was_available).map(skip => skip.person.name)
   if names.is_empty() { return sentence }
   "{sentence} {say(:passed_over(locale.list(names)))}"
 }
@@ -169,6 +191,7 @@ pub fn refusal_text(refusal: Refusal, name: Str, now: Minute) -> Text {
     :busy(until) => :busy(name, clock(until))
     :nobody_can_start => :nobody_can_start
     :not_offered => :not_offered
+    :not_together => :not_together
     :name_taken => :name_taken
     :details_changed => :details_changed(name)
     :needed_for_booking(at) => :needed_for_booking(name, when(at, now))
