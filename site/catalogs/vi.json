@@ -74,6 +74,9 @@
   "site/src/words/labels.Label.asks_for: Asks for": "Khách yêu cầu",
   "site/src/words/labels.Label.whoever_is_next: Whoever's turn it is": "Ai tới lượt cũng được",
   "site/src/words/labels.Label.optional_name: Client's name, if given": "Tên khách, nếu có",
+  "site/src/words/labels.Label.add_companion: Add a companion": "Thêm người đi cùng",
+  "site/src/words/labels.Label.companion: Companion {number}": "Người đi cùng {number}",
+  "site/src/words/labels.Label.remove_companion: Remove companion {number}": "Xóa người đi cùng {number}",
   "site/src/words/labels.Label.add_walk_in: Add walk-in": "Thêm khách",
   "site/src/words/labels.Label.cancel: Cancel": "Hủy",
   "site/src/words/labels.Label.waiting_clients: Waiting clients": "Khách đang chờ",

@@ -2,6 +2,7 @@
 // Hoa.
 import test_tabs { BrowserTab, css, open_tab, wait }
 import time
+import ./rules/treatments { Length, Treatment, usual_lengths }
 import ./state/voice { Speaker }
 import ./state/wall_clock { WallClock }
 
@@ -77,5 +78,37 @@ pub fn take_half_hour_walk_in(tab: BrowserTab) -> Text {
   tab.press("n")
   tab.click("30")
   tab.click("Add walk-in")
+  heard(tab)
+}
+
+// The names in the order of their places in line.
+pub fn in_line(tab: BrowserTab) -> Text {
+  (names, places) = (tab.texts(css(".therapist .name")), tab.texts(css(".therapist .place")))
+  List.filled_by(names.size, at => (places[at], names[at])).sorted().map(it => it.1).join(" ")
+}
+
+pub data Wish { treatment: Treatment, minutes: Length, asks_for: Text? }
+
+pub fn wish(treatment: Treatment, minutes: Length, asks_for: Text? = none) -> Wish {
+  Wish { treatment, minutes, asks_for }
+}
+
+// Fills in the form for a walk-in or a party, in either language, and leaves it open.
+pub fn fill_in(tab: BrowserTab, wishes: [Wish]) {
+  tab.press("n")
+  for member, wanted in wishes {
+    if member > 0 { tab.click(css("#add-companion")) }
+    tab.click(css("#treatment-{member}-{wanted.treatment.name}"))
+    length = usual_lengths.find(wanted.minutes) else panic("the form offers it")
+    tab.click(css("label:nth-of-type({length + 1}) > [name=length-{member}]"))
+    if wanted.asks_for is some(name) {
+      tab.type(css("fieldset:has(> label > [name=length-{member}]) + .pair select"), name)
+    }
+  }
+}
+
+pub fn walk_in(tab: BrowserTab, wishes: [Wish]) -> Text {
+  fill_in(tab, wishes)
+  tab.click(css("dialog footer .primary"))
   heard(tab)
 }

@@ -30,15 +30,17 @@ pub view Problem() {
   if sheets.problem is some(text) { <p class="outcome refused">{text}</p> }
 }
 
-// These are radio buttons so that the arrows choose, and Enter sends the form from anywhere.
-pub view OrderFields(edit order: Order) {
+// These are radio buttons so that the arrows choose, and Enter sends the form from anywhere. A form
+// with several orders gives each its own `group`.
+pub view OrderFields(edit order: Order, group: Int = 0) {
   <fieldset class="chips">
     <legend>{label(:treatment)}</legend>
     for treatment in Treatment.all key treatment {
       <label>
         <input
+          id="treatment-{group}-{treatment.name}"
           type="radio"
-          name="treatment"
+          name="treatment-{group}"
           checked={@order.treatment == treatment}
           on.change={@order.treatment = treatment}
         />
@@ -52,7 +54,7 @@ pub view OrderFields(edit order: Order) {
       <label>
         <input
           type="radio"
-          name="length"
+          name="length-{group}"
           checked={@order.minutes == minutes}
           on.change={@order.minutes = minutes}
         />

@@ -46,6 +46,9 @@ pub table Label                            | text: Literal? {
   asks_for                                 | `Asks for`
   whoever_is_next                          | `Whoever's turn it is`
   optional_name                            | `Client's name, if given`
+  add_companion                            | `Add a companion`
+  companion(number: Int)                   | `Companion {number}`
+  remove_companion(number: Int)            | `Remove companion {number}`
   add_walk_in                              | `Add walk-in`
   cancel                                   | `Cancel`
   waiting_clients                          | `Waiting clients`

@@ -1,0 +1,122 @@
+// Clients who come together, from the form to their start.
+import test_tabs { css, open_tab, role, wait }
+import ./desk_helpers { card, fill_in, heard, in_line, lanes, open_with_no_queue, walk_in, wish }
+
+with test_tabs
+
+test "a party starts together, and one Undo takes it all back" {
+  tab = open_with_no_queue(away: [])
+  fill_in(tab, [wish(:foot, 60), wish(:shoulders, 60)])
+  expect tab.texts(css("#outcome"))
+    == ["Tuấn and Mai can start now. Passed over, keeping their place: Dũng."]
+  tab.press("enter")
+  expect heard(tab)
+    == "Together: Tuấn takes client 8: foot massage, 60 minutes, until 10:00. "
+      + "Mai takes client 9: head and shoulders, 60 minutes, until 10:00. "
+      + "Passed over, keeping their place: Dũng."
+  expect tab.is_focused(card("Tuấn")) and tab.name_of(card("Tuấn")).contains("client 8")
+  expect in_line(tab) == "Dũng Thảo Lan Minh Hoa Mai Tuấn"
+  tab.press("ctrl+z")
+  expect heard(tab).starts_with("Undone: Together: Tuấn takes client 8")
+  expect heard(tab).ends_with("Now Mai is available. Now Tuấn is available.")
+  expect in_line(tab) == "Mai Dũng Thảo Lan Minh Tuấn Hoa" and tab.is_focused(card("Tuấn"))
+  expect lanes(tab) == "Mai Dũng Tuấn | Lan Hoa | Minh | Thảo"
+    and tab.is_visible("Nobody is waiting.")
+  tab.press("ctrl+shift+z")
+  expect heard(tab).starts_with("Done again: Together:") and heard(tab).ends_with("place: Dũng.")
+}
+
+test "the first member gets the earliest therapist who leaves the others served" {
+  tab = open_with_no_queue(away: [])
+  (minutes, first, second) = each(
+    (30, "Mai", "Dũng takes client 9: foot massage, 30 minutes, until 9:30."),
+    (45, "Dũng", "Mai takes client 9: foot massage, 45 minutes, until 9:45."),
+  )
+  expect walk_in(tab, [wish(:foot, 30), wish(:foot, minutes)])
+    == "Together: {first} takes client 8: foot massage, 30 minutes, until 9:30. {second}"
+  expect in_line(tab) == "Thảo Lan Minh Tuấn Hoa Mai Dũng" and tab.is_focused(card(first))
+}
+
+test "a member's request uses a turn only if the house counts it" {
+  tab = open_with_no_queue(away: [])
+  (is_counted, note, line) = each(
+    (false, "so no turn is used", "Mai Thảo Lan Minh Tuấn Hoa Dũng"),
+    (true, "which uses a turn", "Thảo Lan Minh Tuấn Hoa Mai Dũng"),
+  )
+  if is_counted {
+    tab.click(role(:tab, "Team"))
+    for control in ["A request by name uses a turn", "Save house rules"] { tab.click(control) }
+  }
+
+  expect walk_in(tab, [wish(:foot, 30, asks_for: "Mai"), wish(:body, 30)])
+    == "Together: Mai takes client 8: foot massage, 30 minutes, until 9:30. "
+      + "Asked for by name, {note}. Dũng takes client 9: body massage, 30 minutes, until 9:30."
+  expect in_line(tab) == line
+}
+
+test "a party that the team can't take is refused, and uses no ticket" {
+  tab = open_with_no_queue(away: [])
+  (stones, for_tuan) = (wish(:hot_stone, 60), wish(:body, 60, asks_for: "Tuấn"))
+  party = if each(true, false) { [stones, stones, stones].list() } else { [for_tuan, for_tuan] }
+  expect walk_in(tab, party) == "The team can't take these clients together."
+  expect tab.texts(css("#outcome.refused")) == ["The team can't take these clients together."]
+  tab.press("escape")
+  expect walk_in(tab, [stones, stones])
+    == "Client 8 and client 9 are waiting together. Nobody who is here can take them."
+}
+
+test "a party is entered by keyboard, and a companion begins with the previous member's order" {
+  tab = open_with_no_queue(away: [])
+  for key in ["n", "right", "tab", "left", "left", "tab", "tab", "tab", "enter"] { tab.press(key) }
+  expect tab.is_focused(css(".companion [name=treatment-1]:checked"))
+  for key in ["left", "tab", "tab", "tab"] { tab.press(key) }
+  tab.type(css("input:focus"), " Bà Tám ")
+  for key in ["tab", "tab", "enter", "enter"] { tab.press(key) }
+  expect heard(tab)
+    == "Together: Mai takes client 8: foot massage, 30 minutes, until 9:30. "
+      + "Dũng takes Bà Tám: body massage, 30 minutes, until 9:30. "
+      + "Tuấn takes client 10: body massage, 30 minutes, until 9:30."
+}
+
+test "a party has up to four, and removing a companion leaves the others as they were" {
+  tab = open_with_no_queue(away: [])
+  fill_in(tab, [
+    wish(:foot, 30),
+    wish(:cupping, 60),
+    wish(:body, 45, asks_for: "Tuấn"),
+    wish(:body, 30),
+  ])
+  expect not tab.is_visible("Add a companion")
+  tab.click("Remove companion 1")
+  expect tab.is_focused("Add a companion")
+  expect tab.texts(css(".companion label:has(> :checked)"))
+    == ["Body massage", "45", "Body massage", "30"]
+  expect tab.texts(css("#outcome")) == ["Mai, Tuấn, and Dũng can start now."]
+  for _ in 0..2 { tab.click("Remove companion 1") }
+  tab.click("Add walk-in")
+  expect heard(tab) == "Mai takes client 8: foot massage, 30 minutes, until 9:30."
+}
+
+test "an Enter that's held adds or removes one companion, and doesn't send the form" {
+  tab = open_with_no_queue(away: [])
+  tab.press("n")
+  for (button, companions) in [("Add a companion", 1), ("Remove companion 1", 0)] {
+    tab.focus(button)
+    tab.key_down("enter")
+    tab.key_repeat("enter")
+    tab.key_up("enter")
+    expect tab.is_visible(role(:dialog)) and tab.count(css(".companion")) == companions
+  }
+}
+
+test "two desks that both fill in a party don't share a therapist, and each hears of the other's" {
+  (tab, other) = (open_with_no_queue(away: []), open_tab("/"))
+  for desk in [tab, other] { fill_in(desk, [wish(:foot, 30), wish(:foot, 30)]) }
+  tab.press("enter")
+  wait(1s)
+  expect other.texts(css("dialog [aria-live] p")) == [heard(tab)]
+  other.press("enter")
+  expect heard(other)
+    == "Client 10 and client 11 are waiting together. About 30 minutes, with Lan and Tuấn at 9:30."
+  expect lanes(tab) == "Tuấn | Lan Hoa Mai Dũng | Minh | Thảo"
+}
