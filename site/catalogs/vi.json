@@ -84,6 +84,9 @@
   "site/src/words/labels.Label.asked_for: Asked for {name}.": "Yêu cầu {name}.",
   "site/src/words/labels.Label.remove: Remove": "Xóa",
   "site/src/words/labels.Label.remove_named: Remove {name}": "Xóa {name}",
+  "site/src/words/labels.Label.together: Together": "Đi cùng nhau",
+  "site/src/words/labels.Label.split: Split": "Tách",
+  "site/src/words/labels.Label.split_named: Split {names}": "Tách {names}",
   "site/src/words/labels.Label.client_asks_for: A client asks for {name}": "Có khách yêu cầu {name}",
   "site/src/words/labels.Label.key: key": "phím",
   "site/src/words/labels.Label.ask: Ask the board": "Hỏi bảng",
@@ -191,6 +194,7 @@
   "site/src/words/phrases.Phrase.queued: {client} is waiting: {order}.": "{client} đang chờ: {order}.",
   "site/src/words/phrases.Phrase.queued_for: {client} is waiting for {name}: {order}.": "{client} đang chờ {name}: {order}.",
   "site/src/words/phrases.Phrase.queued_together: {clients} are waiting together.": "{clients} đang chờ cùng nhau.",
+  "site/src/words/phrases.Phrase.split: {clients} are waiting separately.": "{clients} đang chờ riêng từng người.",
   "site/src/words/phrases.Phrase.client_left: {client} left the queue.": "{client} không chờ nữa.",
   "site/src/words/phrases.Phrase.came_back: {name} is available.": "{name} đang rảnh.",
   "site/src/words/phrases.Phrase.began_rest: {name} is resting until {time}.": "{name} nghỉ đến {time}.",

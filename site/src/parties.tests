@@ -120,3 +120,60 @@ test "two desks that both fill in a party don't share a therapist, and each hear
     == "Client 10 and client 11 are waiting together. About 30 minutes, with Lan and Tuấn at 9:30."
   expect lanes(tab) == "Tuấn | Lan Hoa Mai Dũng | Minh | Thảo"
 }
+
+const two_bodies = [wish(:body, 60), wish(:body, 60)]
+
+test "a party waits in one place, and starts as a waiting client does" {
+  tab = open_with_no_queue(away: [])
+  expect walk_in(tab, two_bodies)
+    == "Client 8 and client 9 are waiting together. About 5 minutes, with Minh and Tuấn at 9:05."
+  expect tab.count(css(".queue li")) == 1
+    and tab.texts(css(".queue .part > div")) == [
+      "Together About 5 minutes, with Minh and Tuấn at 9:05.",
+      "Client 8: body massage, 60 minutes.",
+      "Client 9: body massage, 60 minutes.",
+    ]
+  wait(5m)
+  expect heard(tab)
+    == "Minh has rested and is available. Client 8 and client 9 can start with Minh and Tuấn. Press S."
+  (from, key, focused) = each(("Mai", "s", "Minh"), ("Minh", "2", "Minh"), ("Tuấn", "2", "Tuấn"))
+  tab.press_in(card(from), key)
+  expect heard(tab)
+    == "Together: Minh takes client 8: body massage, 60 minutes, until 10:05. "
+      + "Tuấn takes client 9: body massage, 60 minutes, until 10:05. "
+      + "Passed over, keeping their place: Mai and Dũng."
+  expect tab.is_focused(card(focused)) and tab.is_visible("Nobody is waiting.")
+}
+
+test "a party that's split is ordinary clients, in its place and in order" {
+  tab = open_with_no_queue(away: [])
+  for wishes in [two_bodies.list(), [wish(:hot_stone, 60)]] { _ = walk_in(tab, wishes) }
+  tab.click("Split client 8 and client 9")
+  expect heard(tab)
+    == "Client 8 and client 9 are waiting separately. Client 8 can start with Tuấn. Press S."
+  expect tab.texts(css(".queue li strong")) == ["Client 8", "Client 9", "Client 10"]
+  expect tab.is_focused(css("#queue"))
+  tab.press("ctrl+z")
+  expect tab.count(css(".queue .party")) == 1
+}
+
+test "members are removed singly, and the last is an ordinary client" {
+  tab = open_with_no_queue(away: [])
+  _ = walk_in(tab, two_bodies)
+  (leaver, stayer) = each((8, 9), (9, 8))
+  tab.click("Remove client {leaver}")
+  expect heard(tab)
+    == "Client {leaver} left the queue. Client {stayer} can start with Tuấn. Press S."
+  expect tab.count(css(".queue .party")) == 0
+  tab.press("s")
+  expect heard(tab).starts_with("Tuấn takes client {stayer}: body massage")
+}
+
+test "the others stay together when the first of three leaves" {
+  tab = open_with_no_queue(away: [])
+  _ = walk_in(tab, two_bodies.list() + [wish(:body, 60)])
+  tab.click("Remove client 8")
+  expect tab.texts(css(".queue .muted")) == ["About 5 minutes, with Minh and Tuấn at 9:05."]
+  tab.click("Split client 9 and client 10")
+  expect heard(tab).starts_with("Client 9 and client 10 are waiting separately.")
+}

@@ -40,6 +40,7 @@ pub type Step =
   | walk_in_together(Arrivals)
   | start_waiting_client
   | remove_client(ticket: Int)
+  | split_party(party: Int)
   | move_card(id: Int, move: CardMove)
   | book(id: Int, client: Text, order: Order, start: Minute)
   | cancel_booking(id: Int, booking_id: Int)
@@ -351,9 +352,13 @@ pub fn Board.apply(edit self, step: Step, now: Minute) -> Event {
     succeeds == any before in old @line { before.id == id and may_leave(old self, before) }
   }
 
-  // A client can always be removed, anyone moved by hand, and the house rules set.
+  // A client can always be removed, a party split, anyone moved by hand, and the house rules set.
   claim if step is :remove_client(ticket) {
     succeeds == old @waiting.any(it => it.ticket == ticket)
+  }
+
+  claim if step is :split_party(party) {
+    succeeds == (old @waiting.count(it => it.party == party) >= 2)
   }
 
   claim if step is :put_in_line(id, _) { succeeds == old @line.any(it => it.id == id) }
@@ -375,6 +380,7 @@ pub fn Board.apply(edit self, step: Step, now: Minute) -> Event {
     :walk_in_together(arrivals) => @walk_in_together(arrivals, now)
     :start_waiting_client => @start_next(now) else fail Refusal.nobody_can_start
     :remove_client(ticket) => @remove_client(ticket)
+    :split_party(party) => @split_party(party)
     :move_card(id, move) => @move_card(@find(id), move, now)
     :book(id, client, order, start) => @book(@find(id), client, order, start, now)
     :cancel_booking(id, booking_id) => @cancel_booking(@find(id), booking_id)
@@ -561,6 +567,16 @@ fn Board.start_party(edit self, party: [Client], way: [Size], now: Minute) -> Li
 fn Board.remove_client(edit self, ticket: Int) -> Event {
   position = @waiting.find_where(client => client.ticket == ticket) else fail Refusal.gone
   :client_left(@waiting.remove(position))
+}
+
+fn Board.split_party(edit self, party: Int) -> Event {
+  members = @waiting.filter(client => client.party == party)
+  if members.size < 2 { fail Refusal.gone }
+  for edit client in @waiting {
+    if client.party == party { client.party = none }
+  }
+
+  :party_split(members)
 }
 
 fn Board.move_card(edit self, place: Size, move: CardMove, now: Minute) -> Event {

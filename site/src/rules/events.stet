@@ -12,6 +12,7 @@ pub type Event =
   | client_left(Client)
   | party_started(List<Share>)
   | party_queued(List<Client>)
+  | party_split(List<Client>)
   | came_back(Person)
   | began_rest(Person, until: Minute)
   | went_away(Person)

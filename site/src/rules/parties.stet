@@ -25,6 +25,11 @@ pub fn party_of(waiting: [Client], client: Client) -> List<Client> {
   waiting.filter(it => it.is_with(client))
 }
 
+// The places in the queue, each with a party or a client who is alone.
+pub fn parties_in(waiting: [Client]) -> List<List<Client>> {
+  waiting.chunks_by(client => client.party else client.ticket).map(party => party.list())
+}
+
 // Whether these therapists could take a whole party at once, if they were all free.
 pub fn can_take_together(team: [Therapist], party: [Client]) -> Bool {
   options = party.map(client => {

@@ -134,6 +134,11 @@ pub spec fn keeps_queue(
     :remove_client(ticket) => any position, client in before.waiting {
       client.ticket == ticket and after.waiting == before.waiting.without(position)
     }
+    :split_party(party) => {
+      after.waiting.size == before.waiting.size and every position, client in before.waiting {
+        after.waiting[position] == if client.party == party { Client { ..client, party: none } } else { client }
+      }
+    }
     else => after.waiting == before.waiting
   }
 }
@@ -243,6 +248,7 @@ pub spec fn tells_of_change(before: Board, after: Board, step: Step, event: Even
     :remove_client(ticket) => {
       event is :client_left(client) and client.ticket == ticket and before.waiting.has(client)
     }
+    :split_party(party) => event == :party_split(before.waiting.filter(it => it.party == party))
     :book(id, _, _, _) => event is :booked(person, _) and is_named(person, id, before.line)
     :cancel_booking(id, _) => {
       event is :booking_canceled(person, _) and is_named(person, id, before.line)

@@ -55,7 +55,10 @@ fn take_client(id: Int) {
   if therapist.due_booking(now) is not none { return move_card(therapist, :begin_booking) }
   if board.next_match(now) is some(found)
       and found.places.any(place => board.line[place].id == id) {
-    return attempt(:start_waiting_client)
+    attempt(:start_waiting_client)
+
+    // The focus stays here, even if this isn't the therapist of a party's first member.
+    return focus.go_to_card(id)
   }
 
   sheets.open(:walk_in(none))

@@ -56,6 +56,9 @@ pub table Label                            | text: Literal? {
   asked_for(name: Text)                    | `Asked for {name}.`
   remove                                   | `Remove`
   remove_named(name: Text)                 | `Remove {name}`
+  together | `Together`
+  split | `Split`
+  split_named(names: Text) | `Split {names}`
 
   // Questions and commands.
   ask                                      | `Ask the board`

@@ -22,6 +22,7 @@ pub table Phrase                              | text: Literal? {
   queued(client: Text, order: Text)           | `{client} is waiting: {order}.`
   queued_for(client: Text, name: Text, order: Text) | `{client} is waiting for {name}: {order}.`
   queued_together(clients: Text)              | `{clients} are waiting together.`
+  split(clients: Text) | `{clients} are waiting separately.`
   client_left(client: Text)                   | `{client} left the queue.`
   came_back(name: Text)                       | `{name} is available.`
   began_rest(name: Text, time: Text)          | `{name} is resting until {time}.`

@@ -53,6 +53,7 @@ pub fn event_text(event: Event, now: Minute) -> Text {
     :client_left(client) => :client_left(client_name(client))
     :party_started(shares) => return party_text(shares)
     :party_queued(party) => :queued_together(client_names(party))
+    :party_split(party) => :split(client_names(party))
     :came_back(person) => :came_back(person.name)
     :began_rest(person, until) => :began_rest(person.name, clock(until))
     :went_away(person) => :went_away(person.name)
