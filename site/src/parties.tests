@@ -177,3 +177,43 @@ test "the others stay together when the first of three leaves" {
   tab.click("Split client 9 and client 10")
   expect heard(tab).starts_with("Client 9 and client 10 are waiting separately.")
 }
+
+test "Y gives each reason for the client of the next therapist chosen by turn" {
+  tab = open_with_no_queue(away: [])
+  _ = walk_in(tab, [wish(:foot, 60), wish(:shoulders, 60)])
+  reasons = "Dũng couldn't finish and rest before a booking at 9:45. "
+    + "Thảo doesn't give that treatment. Lan was with a client. Minh doesn't give that treatment."
+  recap = "At 9:00, Tuấn took client 8: foot massage, 60 minutes."
+  tab.press("y")
+  expect heard(tab)
+    == "{recap} {reasons} At 9:00, Mai took client 9: head and shoulders, 60 minutes. "
+      + "Nobody lost their place."
+  tab.press_in(card("Minh"), "shift+y")
+  expect heard(tab) == "{recap} Minh doesn't give that treatment. Minh kept their place."
+  tab.click(role(:tab, "Diary"))
+  expect tab.texts(css(".diary li:first-child .reasons"))
+    == ["Client 8: {reasons} Nobody lost their place."]
+}
+
+test "those who are passed over are named in the line's order, whichever member it was for" {
+  tab = open_with_no_queue(away: [])
+  tab.press_in(card("Thảo"), "1")
+  wait(5m)
+  expect walk_in(tab, [wish(:acupressure, 30), wish(:cupping, 30)])
+    .ends_with(" place: Mai and Thảo.")
+  tab.press_in(card("Mai"), "shift+y")
+  expect heard(tab)
+    .starts_with("At 9:05, Dũng took client 9: cupping, 30 minutes. Mai doesn't give")
+  tab.press_in(card("Thảo"), "shift+y")
+  expect heard(tab)
+    .starts_with("At 9:05, Minh took client 8: acupressure, 30 minutes. Thảo doesn't")
+}
+
+test "nobody is passed over for a member who asked by name" {
+  tab = open_with_no_queue(away: [])
+  _ = walk_in(tab, [wish(:body, 60, asks_for: "Tuấn"), wish(:foot, 60)])
+  tab.press("y")
+  expect heard(tab)
+    == "At 9:00, Tuấn took client 8: body massage, 60 minutes. Asked for by name, so no turn is used. "
+      + "At 9:00, Mai took client 9: foot massage, 60 minutes. Nobody was passed over."
+}

@@ -76,33 +76,39 @@ fn Day.write(edit self, event: Event, now: Minute) {
   @diary.push(Entry { number, at: now, event })
 }
 
-pub fn last_turn(diary: [Entry]) -> Turn? {
-  claim result == diary.filter_map(turn_in).last()
-
-  for _, entry in reverse diary {
-    if entry.event is :turn_taken(turn) { return turn }
+// The latest walk-in's turn, or one for each member if it was a party.
+pub fn last_turns(diary: [Entry]) -> List<Turn> {
+  claim if result.is_empty() {
+    every entry in diary { entry.event.turns().is_empty() }
+  } else {
+    any at, entry in diary {
+      entry.event.turns() == result
+        and every later in at + 1..diary.size { diary[later].event.turns().is_empty() }
+    }
   }
 
-  none
-}
+  for _, entry in reverse diary {
+    turns = entry.event.turns()
+    if not turns.is_empty() { return turns }
+  }
 
-spec fn turn_in(entry: Entry) -> Turn? {
-  if entry.event is :turn_taken(turn) { turn } else { none }
+  []
 }
 
 // The latest turn in which this therapist was passed over.
 pub fn last_skip_of(diary: [Entry], id: Int) -> (Turn, Skip)? {
   claim if result is some((turn, skip)) {
     skip.person.id == id and turn.skips.has(skip) and any at, entry in diary {
-      entry.event == :turn_taken(turn) and is_never_skipped(diary[at + 1..], id)
+      entry.event.turns().has(turn) and is_never_skipped(diary[at + 1..], id)
     }
   } else {
     is_never_skipped(diary, id)
   }
 
   for _, entry in reverse diary {
-    :turn_taken(turn) = entry.event else continue
-    if turn.skips.first_where(skip => skip.person.id == id) is some(skip) { return (turn, skip) }
+    for turn in entry.event.turns() {
+      if turn.skips.first_where(skip => skip.person.id == id) is some(skip) { return (turn, skip) }
+    }
   }
 
   none
@@ -110,7 +116,7 @@ pub fn last_skip_of(diary: [Entry], id: Int) -> (Turn, Skip)? {
 
 spec fn is_never_skipped(diary: [Entry], id: Int) -> Bool {
   every entry in diary {
-    if entry.event is :turn_taken(turn) {
+    every turn in entry.event.turns() {
       every skip in turn.skips { skip.person.id != id }
     }
   }

@@ -32,11 +32,7 @@ pub view DiaryScreen() {
         <b>{when(entry.at, desk.now)}</b>
         <div>
           {event_text(entry.event, entry.at)}
-          if entry.event is :turn_taken(turn)
-              and turn.client.asked_for is none
-              and not turn.skips.is_empty() {
-            <p class="reasons">{reasons(turn)}</p>
-          }
+          for at, text in reasons(entry.event) key at { <p class="reasons">{text}</p> }
         </div>
       </li>
     }

@@ -1,7 +1,8 @@
 // Answers to the questions that anyone at the desk can ask.
 import locale
 import ../rules/board { Board }
-import ../rules/day { Entry, last_skip_of, last_turn }
+import ../rules/day { Entry, last_skip_of, last_turns }
+import ../rules/events { Event }
 import ../rules/forecast { usual_waits }
 import ../rules/pay { Total }
 import ../rules/therapists { Person, Therapist }
@@ -37,9 +38,22 @@ fn name_in_line(board: Board, therapist: Therapist, now: Minute) -> Text {
   }
 }
 
+// In a party, each reason follows the client whom it's about.
 pub fn why_last_turn(diary: [Entry], now: Minute) -> Text {
-  turn = last_turn(diary) else return say(:no_turns_yet)
-  "{turn_recap(turn, now)} {reasons(turn)}"
+  turns = last_turns(diary)
+  if turns.is_empty() { return say(:no_turns_yet) }
+  var parts = List<Text>()
+  for turn in turns {
+    parts.push(turn_recap(turn, now))
+    if turn.client.asked_for is none { parts += turn.skips.map(skip_text) } else { parts.push(request_text(turn)) }
+  }
+
+  by_turn = turns.filter(turn => turn.client.asked_for is none)
+  if not by_turn.is_empty() {
+    parts.push(say(if by_turn.all(it => it.skips.is_empty()) { :nobody_skipped } else { :each_kept_place }))
+  }
+
+  parts.join(" ")
 }
 
 pub fn why_skipped(diary: [Entry], person: Person, now: Minute) -> Text {
@@ -58,10 +72,13 @@ fn turn_recap(turn: Turn, now: Minute) -> Text {
   )
 }
 
-pub fn reasons(turn: Turn) -> Text {
-  if turn.client.asked_for is not none { return request_text(turn) }
-  if turn.skips.is_empty() { return say(:nobody_skipped) }
-  (turn.skips.map(skip_text) + [say(:each_kept_place)]).join(" ")
+// For the diary, which has already said who started. There's one for each client for whom someone
+// was passed over.
+pub fn reasons(event: Event) -> List<Text> {
+  event.turns().filter(turn => turn.client.asked_for is none and not turn.skips.is_empty()).map(turn => {
+    text = (turn.skips.map(skip_text) + [say(:each_kept_place)]).join(" ")
+    if event is :party_started(_) { "{capitalized(client_name(turn.client))}: {text}" } else { text }
+  })
 }
 
 pub fn expected_waits(board: Board, now: Minute) -> Text {
