@@ -237,6 +237,7 @@
   "site/src/words/phrases.Phrase.needed_for_booking: {name} is needed for a booking at {time}. Cancel that first.": "{name} còn lịch hẹn lúc {time}. Hãy hủy hẹn đó trước.",
   "site/src/words/phrases.Phrase.is_asked_for: A waiting client has asked for {name}.": "Có khách đang chờ đã yêu cầu {name}.",
   "site/src/words/phrases.Phrase.only_giver: A waiting client needs a treatment that only {name} gives.": "Có khách đang chờ dịch vụ mà chỉ {name} làm được.",
+  "site/src/words/phrases.Phrase.needed_by_party: A waiting party needs {name}.": "Có nhóm khách đang chờ cần {name}.",
   "site/src/words/phrases.Phrase.gone: That's no longer on the board.": "Mục đó không còn trên bảng.",
   "site/src/words/phrases.Phrase.booking_due: {name}'s booking for {client} is due.": "Đã đến giờ hẹn của {name} với {client}.",
   "site/src/words/phrases.Phrase.changed_elsewhere: The board was changed in another tab.": "Bảng vừa được thay đổi ở một tab khác.",

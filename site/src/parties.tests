@@ -217,3 +217,20 @@ test "nobody is passed over for a member who asked by name" {
     == "At 9:00, Tuấn took client 8: body massage, 60 minutes. Asked for by name, so no turn is used. "
       + "At 9:00, Mai took client 9: foot massage, 60 minutes. Nobody was passed over."
 }
+
+test "the team can't be changed so that a waiting party is impossible" {
+  tab = open_with_no_queue(away: [])
+  _ = walk_in(tab, [wish(:hot_stone, 60), wish(:hot_stone, 60)])
+  tab.click(role(:tab, "Team"))
+  tab.click("Remove Thảo")
+  expect heard(tab) == "A waiting party needs Thảo."
+  for control in ["Edit Thảo", "Hot stones", "Save"] { tab.click(control) }
+  expect tab.texts(css("dialog .refused")) == ["A waiting party needs Thảo."]
+  for control in ["Hot stones", "Body massage", "Save"] { tab.click(control) }
+  expect heard(tab) == "Thảo's details are saved."
+  tab.click("Remove Tuấn")
+  expect heard(tab) == "Tuấn has left the team."
+  tab.click(role(:tab, "Board"))
+  tab.press_in(card("Thảo"), "1")
+  expect tab.texts(css(".queue .muted")) == ["About 220 minutes, with Thảo and Hoa at 12:40."]
+}

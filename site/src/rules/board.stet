@@ -10,7 +10,7 @@ import ./promises {
   has_same_order, has_same_skills, is_name_free, is_stranded, keeps_bookings, keeps_details,
   keeps_order_by_hand, keeps_queue, keeps_rest, may_be_sent, may_begin_booking, may_book, may_end,
   may_give_only, may_leave, moves_only_the_taker, notes_forgotten_work, records_work,
-  tells_of_change, tells_of_move,
+  serves_every_party, tells_of_change, tells_of_move,
 }
 import ./refusals { Refusal }
 import ./therapists { Booking, Person, Session, Therapist }
@@ -335,8 +335,8 @@ pub fn Board.apply(edit self, step: Step, now: Minute) -> Event {
     }
   }
 
-  // A change to the team is refused only for a client who needs that therapist, for its name, or
-  // because it would overwrite details that its author hasn't seen.
+  // A change to the team is refused only for a client or a party who needs that therapist, for its
+  // name, or because it would overwrite details that its author hasn't seen.
   claim if step is :add_therapist(name, _) { succeeds == is_name_free(old @line, name, none) }
   claim if step is :revise_therapist(seen, name, skills) {
     succeeds == any before in old @line {
@@ -345,11 +345,24 @@ pub fn Board.apply(edit self, step: Step, now: Minute) -> Event {
         and before.skills == seen.skills
         and is_name_free(old @line, name, seen.id)
         and may_give_only(old self, before, skills)
+        and serves_every_party(
+          old @line.map(it => if it.id == seen.id { it.revised(name, skills) } else { it }),
+          old @waiting,
+        )
     }
   }
 
   claim if step is :remove_therapist(id) {
-    succeeds == any before in old @line { before.id == id and may_leave(old self, before) }
+    succeeds == any place, before in old @line {
+      before.id == id
+        and may_leave(old self, before)
+        and serves_every_party(old @line.without(place), old @waiting)
+    }
+  }
+
+  // So no such change leaves a waiting party that the team can't take.
+  claim if succeeds and step is :revise_therapist(_, _, _) | :remove_therapist(_) {
+    serves_every_party(@line, @waiting)
   }
 
   // A client can always be removed, a party split, anyone moved by hand, and the house rules set.
@@ -681,19 +694,27 @@ fn Board.check_name(self, name: Str, own_id: Int?) {
 
 fn Board.revise_therapist(edit self, place: Size, name: Str, skills: [Treatment]) -> Event {
   spec before = old @line[place]
+  spec revised = old @line.map(it => if it.id == before.id { it.revised(name, skills) } else { it })
   claim succeeds
-    == (is_name_free(old @line, name, before.id) and may_give_only(old self, before, skills))
+    == (is_name_free(old @line, name, before.id)
+      and may_give_only(old self, before, skills)
+      and serves_every_party(revised, old @waiting))
   claim every client in old @waiting { not is_stranded(client, old @line, @line) }
 
   @check_name(name, @line[place].id)
   @check_not_awaited(@line[place], skills)
-  @line[place].revise(name, skills)
+  var team = @line
+  team[place].revise(name, skills)
+  @check_parties(team)
+  @line = team
   :revised(@line[place].person())
 }
 
 // No client is left without their therapist. The work that they did stays on record.
 fn Board.remove_therapist(edit self, place: Size) -> Event {
-  claim succeeds == may_leave(old self, old @line[place])
+  claim succeeds
+    == (may_leave(old self, old @line[place])
+      and serves_every_party(old @line.without(place), old @waiting))
   claim every client in old @waiting { not is_stranded(client, old @line, @line) }
 
   therapist = @line[place]
@@ -701,7 +722,22 @@ fn Board.remove_therapist(edit self, place: Size) -> Event {
   if therapist.next_booking() is some(next) { fail Refusal.needed_for_booking(next.slot.start) }
   if @waiting.any(client => client.asked_for?.id == therapist.id) { fail Refusal.asked_for }
   @check_not_awaited(therapist, [])
-  :left_team(@line.remove(place).person())
+  var team = @line
+  leaver = team.remove(place)
+  @check_parties(team)
+  @line = team
+  :left_team(leaver.person())
+}
+
+// Fails if a waiting party couldn't be taken at once by this team.
+fn Board.check_parties(self, team: [Therapist]) {
+  claim succeeds == serves_every_party(team, @waiting)
+
+  for client in @waiting {
+    if not is_alone(@waiting, client) and not can_take_together(team, party_of(@waiting, client)) {
+      fail Refusal.needed_by_party
+    }
+  }
 }
 
 // Fails if a waiting client would have nobody to go to, were this therapist to give only `kept`.

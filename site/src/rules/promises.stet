@@ -3,7 +3,7 @@
 import unicode
 import ./board { Board, CardMove, Step }
 import ./events { Event }
-import ./parties { is_alone, party_of, way_for }
+import ./parties { can_take_together, is_alone, party_of, way_for }
 import ./pay { Work }
 import ./therapists { Booking, Person, Session, Therapist }
 import ./treatments { Minute, Order, Rest, Slot, Treatment }
@@ -101,6 +101,12 @@ pub spec fn can_be_had(line: [Therapist], order: Order, asked_for: Int?) -> Bool
 pub spec fn is_stranded(client: Client, before: [Therapist], after: [Therapist]) -> Bool {
   can_be_had(before, client.order, client.asked_for?.id)
     and not can_be_had(after, client.order, client.asked_for?.id)
+}
+
+pub spec fn serves_every_party(team: [Therapist], waiting: [Client]) -> Bool {
+  every client in waiting {
+    is_alone(waiting, client) or can_take_together(team, party_of(waiting, client))
+  }
 }
 
 pub spec fn could_start(board: Board, client: Client, now: Minute) -> Bool {

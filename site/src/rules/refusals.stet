@@ -33,4 +33,5 @@ pub type Refusal =
   | needed_for_booking(at: Minute)
   | asked_for
   | only_giver
+  | needed_by_party
   | gone

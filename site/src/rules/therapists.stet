@@ -233,6 +233,10 @@ pub fn Therapist.drop_missed_booking(edit self, now: Minute) -> Booking? {
   booking
 }
 
+pub spec fn Therapist.revised(self, name: Str, skills: [Treatment]) -> Therapist {
+  Therapist { ..self, name, skills }
+}
+
 pub fn Therapist.revise(edit self, name: Str, skills: [Treatment]) {
   if @bookings.first_where(it => not skills.has(it.slot.order.treatment)) is some(booking) {
     fail Refusal.needed_for_booking(booking.slot.start)

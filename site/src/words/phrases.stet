@@ -69,6 +69,7 @@ pub table Phrase                              | text: Literal? {
   needed_for_booking(name: Text, time: Text)  | `{name} is needed for a booking at {time}. Cancel that first.`
   is_asked_for(name: Text)                    | `A waiting client has asked for {name}.`
   only_giver(name: Text)                      | `A waiting client needs a treatment that only {name} gives.`
+  needed_by_party(name: Text) | `A waiting party needs {name}.`
   gone                                        | `That's no longer on the board.`
 
   // What is due, or expected.

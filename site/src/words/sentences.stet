@@ -198,6 +198,7 @@ pub fn refusal_text(refusal: Refusal, name: Str, now: Minute) -> Text {
     :needed_for_booking(at) => :needed_for_booking(name, when(at, now))
     :asked_for => :is_asked_for(name)
     :only_giver => :only_giver(name)
+    :needed_by_party => :needed_by_party(name)
     :gone => :gone
   })
 }
