@@ -113,6 +113,7 @@
   "site/src/words/labels.Label.rule_skips: Anyone who is passed over keeps their place, whether for a skill, a booking, a rest or being away.": "Ai bị bỏ qua vẫn giữ chỗ, dù là do tay nghề, có hẹn, đang nghỉ hay vắng mặt.",
   "site/src/words/labels.Label.rule_rests: A rest follows every client, and can't be cut short. A walk-in and its rest have to end before the next booking.": "Sau mỗi khách phải nghỉ, và không được nghỉ ngắn hơn. Suất làm và giờ nghỉ phải xong trước lịch hẹn kế tiếp.",
   "site/src/words/labels.Label.rule_requests: A booking doesn't use a turn. Nor does a client who asks for someone by name, unless the house rules say so.": "Khách hẹn trước không tính lượt. Khách yêu cầu đích danh cũng vậy, trừ khi nội quy định khác.",
+  "site/src/words/labels.Label.rule_parties: Clients who come together start together, with the therapists earliest in line. Those whom a waiting party expects are kept for it, and take a later client only if they can finish and rest in time.": "Khách đi cùng nhau được bắt đầu cùng lúc, với những người đứng đầu hàng. Ai được giữ cho một nhóm khách đang chờ thì chỉ nhận khách đến sau nếu kịp làm xong và nghỉ.",
   "site/src/words/labels.Label.rule_pay: A finished treatment pays the minutes that were sold. If the client leaves early, it pays the minutes worked. A finish before half of the time asks which to pay.": "Suất làm xong được tính đủ số phút đã bán. Nếu khách về sớm thì tính số phút đã làm. Nếu báo xong khi chưa được nửa thời gian, bảng sẽ hỏi cách tính.",
   "site/src/words/labels.Label.screens: Screens": "Các màn hình",
   "site/src/words/labels.Label.board: Board": "Bảng",
@@ -218,6 +219,7 @@
   "site/src/words/phrases.Phrase.was_with_client: {name} was with a client.": "{name} lúc đó đang có khách.",
   "site/src/words/phrases.Phrase.was_resting: {name} was resting until {time}.": "{name} lúc đó đang nghỉ đến {time}.",
   "site/src/words/phrases.Phrase.was_booked: {name} couldn't finish and rest before a booking at {time}.": "{name} không kịp làm xong và nghỉ trước lịch hẹn lúc {time}.",
+  "site/src/words/phrases.Phrase.was_kept: {name} was kept for a party at {time}.": "{name} lúc đó được giữ cho một nhóm khách lúc {time}.",
   "site/src/words/phrases.Phrase.must_finish: {name} is with a client. Finish first, with key 3.": "{name} đang có khách. Hãy báo xong trước, bằng phím 3.",
   "site/src/words/phrases.Phrase.must_rest: {name} has to rest until {time}.": "{name} phải nghỉ đến {time}.",
   "site/src/words/phrases.Phrase.clashes: {name} has a booking at {time}, and needs a rest between clients.": "{name} có hẹn lúc {time}, và cần nghỉ giữa hai khách.",
@@ -249,6 +251,7 @@
   "site/src/words/phrases.Phrase.none_available: Nobody is available.": "Không có ai rảnh.",
   "site/src/words/phrases.Phrase.the_line: The line: {names}.": "Thứ tự: {names}.",
   "site/src/words/phrases.Phrase.name_booked: {name}, booked at {time}": "{name}, có hẹn lúc {time}",
+  "site/src/words/phrases.Phrase.name_kept: {name}, kept for a party at {time}": "{name}, được giữ cho một nhóm khách lúc {time}",
   "site/src/words/phrases.Phrase.name_with_client: {name}, with a client": "{name}, đang có khách",
   "site/src/words/phrases.Phrase.name_resting: {name}, resting": "{name}, đang nghỉ",
   "site/src/words/phrases.Phrase.name_away: {name}, away": "{name}, vắng mặt",

@@ -2,6 +2,7 @@
 import json { Json }
 import unicode
 import ./events { Event }
+import ./keeping { Keeping, keeping_on }
 import ./parties { Arrival, Arrivals, Share, can_take_together, is_alone, party_of, skips_in_party }
 import ./pay { Work, work_of }
 import ./promises {
@@ -86,17 +87,25 @@ pub fn Board.new() -> Board { Board {} }
 // A light copy, for trying things out on.
 pub fn Board.without_work(self) -> Board { Board { ..self, work: [] } }
 
+// The same, without the clients who came after this ticket.
+pub fn Board.up_to(self, ticket: Int) -> Board {
+  Board { ..self, work: [], waiting: @waiting.filter(client => client.ticket <= ticket) }
+}
+
 pub fn Board.therapist(self, id: Int) -> read Therapist? { @line.first_where(it => it.id == id) }
 
-// The first in line who could take some walk-in now, whoever is waiting.
+// The first in line who could take some new walk-in now. A waiting party counts only for those who
+// are kept for it, and other waiting clients don't.
 pub fn Board.next_in_turn(self, now: Minute) -> read Therapist? {
+  spec keeping = keeping_on(self, now)
+
   // Whoever is named could take a half-hour walk-in of any treatment that they give.
   claim if result is some(next) {
     not next.skills.is_empty() and every client: Client {
       if client.asked_for is none
           and client.order.minutes == 30
           and next.skills.has(client.order.treatment) {
-        can_serve(next, client, now, @house.rest)
+        can_serve(next, client, now, @house.rest, keeping)
       }
     }
   }
@@ -104,22 +113,33 @@ pub fn Board.next_in_turn(self, now: Minute) -> read Therapist? {
   // Nobody ahead of them could start any walk-in. If nobody is named, nobody at all could.
   claim if result is some(next) {
     any place, therapist in @line {
-      therapist == next and none_can_start(@line[..place], now, @house.rest)
+      therapist == next and none_can_start(@line[..place], now, @house.rest, keeping)
     }
   } else {
-    none_can_start(@line, now, @house.rest)
+    none_can_start(@line, now, @house.rest, keeping)
   }
 
-  @line.first_where(therapist => therapist.skills.any(treatment => {
-    order = Order { treatment, minutes: shortest_length }
-    therapist.obstacle(Slot { order, start: now, rest: @house.rest }) is none
-  }))
+  kept = keeping_on(self, now)
+  @line.first_where(
+    therapist => not @is_kept(therapist, kept, now) and therapist.skills.any(treatment => {
+      order = Order { treatment, minutes: shortest_length }
+      therapist.obstacle(Slot { order, start: now, rest: @house.rest }) is none
+    })
+  )
 }
 
-spec fn none_can_start(therapists: [Therapist], now: Minute, rest: Rest) -> Bool {
+spec fn none_can_start(
+  therapists: [Therapist],
+  now: Minute,
+  rest: Rest,
+  keeping: Keeping?,
+) -> Bool {
   every therapist in therapists {
     every client: Client {
-      if usual_lengths.has(client.order.minutes) { not can_serve(therapist, client, now, rest) }
+      is_new = if keeping is some(kept) { kept.last_ticket < client.ticket } else { true }
+      if is_new and usual_lengths.has(client.order.minutes) {
+        not can_serve(therapist, client, now, rest, keeping)
+      }
     }
   }
 }
@@ -136,6 +156,11 @@ pub fn Board.booking_that_holds(self, therapist: Therapist, now: Minute) -> Book
   therapist.booking_before(now + shortest_length + @house.rest)
 }
 
+// Whether being kept for a party leaves no such room.
+pub fn Board.is_kept(self, therapist: Therapist, keeping: Keeping?, now: Minute) -> Bool {
+  keeping is some(kept) and kept.is_before(therapist.id, now + shortest_length + @house.rest)
+}
+
 // Whether all the work that began at `from` or later is still on record.
 pub fn Board.has_all_work_from(self, from: Int) -> Bool {
   latest = @latest_forgotten else return true
@@ -145,10 +170,12 @@ pub fn Board.has_all_work_from(self, from: Int) -> Bool {
 pub fn Board.place_of(self, id: Int) -> Size? { @line.find_where(it => it.id == id) }
 
 pub fn Board.next_match(self, now: Minute) -> Match? {
-  next_match(@line, @waiting, now, @house.rest)
+  next_match(@line, @waiting, now, @house.rest, keeping_on(self, now))
 }
 
 pub fn Board.apply(edit self, step: Step, now: Minute) -> Event {
+  spec keeping = keeping_on(old self, now)
+
   // Only a turn moves anyone in the line. Resting, going away and serving a booking don't.
   claim if succeeds
       and result is not (:turn_taken(_) | :party_started(_))
@@ -169,12 +196,14 @@ pub fn Board.apply(edit self, step: Step, now: Minute) -> Event {
   claim if succeeds and result is :turn_taken(turn) {
     every ahead in 0..turn.skips.size {
       @line[ahead] == old @line[ahead]
-        and not can_serve(@line[ahead], turn.client, now, @house.rest)
+        and not can_serve(@line[ahead], turn.client, now, @house.rest, keeping)
     }
   }
 
   // The client goes to the first in line who can take them, and each skip has its true reason.
-  claim if succeeds and result is :turn_taken(turn) { goes_to_first_who_can(old self, turn, now) }
+  claim if succeeds and result is :turn_taken(turn) {
+    goes_to_first_who_can(old self, turn, now, keeping)
+  }
 
   // The taker goes to the back, unless it's a request that doesn't count. The rest keep their
   // order.
@@ -206,21 +235,21 @@ pub fn Board.apply(edit self, step: Step, now: Minute) -> Event {
 
   // They start at once if they could and nobody who is waiting could, and otherwise they wait.
   claim if succeeds and step is :walk_in(name, _, _) {
-    is_anyone_ahead = any waiter in old @waiting { could_start(old self, waiter, now) }
+    is_anyone_ahead = any waiter in old @waiting { could_start(old self, waiter, now, keeping) }
     match result {
       :turn_taken(turn) => turn.client.name == name and not is_anyone_ahead
-      :client_queued(client) => is_anyone_ahead or not could_start(old self, client, now)
+      :client_queued(client) => is_anyone_ahead or not could_start(old self, client, now, keeping)
       else => false
     }
   }
 
   // A waiting client is started whenever one could be.
   claim if step == :start_waiting_client {
-    succeeds == any waiter in old @waiting { could_start(old self, waiter, now) }
+    succeeds == any waiter in old @waiting { could_start(old self, waiter, now, keeping) }
   }
 
   // Nobody is lost from the queue, or loses their place in it.
-  claim if succeeds { keeps_queue(old self, self, step, result, now) }
+  claim if succeeds { keeps_queue(old self, self, step, result, now, keeping) }
 
   // Nor is anyone left waiting for a treatment that they can no longer have.
   claim every client in old @waiting { not is_stranded(client, old @line, @line) }
@@ -391,7 +420,8 @@ pub fn Board.apply(edit self, step: Step, now: Minute) -> Event {
   match step {
     :walk_in(name, order, asked_for) => @walk_in(name, order, asked_for, now)
     :walk_in_together(arrivals) => @walk_in_together(arrivals, now)
-    :start_waiting_client => @start_next(now) else fail Refusal.nobody_can_start
+    :start_waiting_client =>
+      @start_next(now, keeping_on(self, now)) else fail Refusal.nobody_can_start
     :remove_client(ticket) => @remove_client(ticket)
     :split_party(party) => @split_party(party)
     :move_card(id, move) => @move_card(@find(id), move, now)
@@ -496,33 +526,40 @@ fn Board.next_ticket(self) -> Int {
 
 // Newcomers join the queue, and start at once only if nobody ahead of them could.
 fn Board.join_queue(edit self, newcomers: [Client], now: Minute) -> Event? {
-  position = @waiting.size
+  (position, keeping) = (@waiting.size, keeping_on(self, now))
   @last_ticket = newcomers[newcomers.size - 1].ticket
   @waiting.extend(newcomers)
-  if @next_match(now)?.position == position { @start_next(now) } else { none }
+  if next_match(@line, @waiting, now, @house.rest, keeping)?.position != position { return none }
+  @start_next(now, keeping)
 }
 
-// This is the only place where a walk-in is given to a therapist.
-fn Board.start_next(edit self, now: Minute) -> Event? {
-  Match { position, places } = try @next_match(now)
-  if is_alone(@waiting, @waiting[position]) { return :turn_taken(@give_turn(position, now)) }
-  :party_started(@start_party(party_of(@waiting, @waiting[position]), places, now))
+// This is the only place where a walk-in is given to a therapist. Like `move_card`, it's public for
+// the forecast, which can't go through `apply` since that asks it who is kept.
+pub fn Board.start_next(edit self, now: Minute, keeping: Keeping?) -> Event? {
+  Match { position, places } = try next_match(@line, @waiting, now, @house.rest, keeping)
+  if is_alone(@waiting, @waiting[position]) {
+    return :turn_taken(@give_turn(position, now, keeping))
+  }
+
+  :party_started(@start_party(party_of(@waiting, @waiting[position]), places, now, keeping))
 }
 
-fn Board.give_turn(edit self, position: Size, now: Minute) -> Turn {
+fn Board.give_turn(edit self, position: Size, now: Minute, keeping: Keeping?) -> Turn {
   spec before = old self
   spec rest = before.house.rest
   proved require position < @waiting.size
   proved require any therapist in @line {
-    can_serve(therapist, @waiting[position], now, @house.rest)
+    can_serve(therapist, @waiting[position], now, @house.rest, keeping)
   }
 
   // The client goes to the first in the line who can take them.
   spec chosen = result.skips.size
   claim chosen < before.line.size
     and before.line[chosen].id == result.taker.id
-    and can_serve(before.line[chosen], result.client, now, rest)
-    and every ahead in 0..chosen { not can_serve(before.line[ahead], result.client, now, rest) }
+    and can_serve(before.line[chosen], result.client, now, rest, keeping)
+    and every ahead in 0..chosen {
+      not can_serve(before.line[ahead], result.client, now, rest, keeping)
+    }
 
   // The treatment that's announced is the one on the taker's card, and has the house's rest.
   claim result.slot == Slot { order: result.client.order, start: now, rest }
@@ -550,7 +587,7 @@ fn Board.give_turn(edit self, position: Size, now: Minute) -> Turn {
   claim has_same_skills(before.line, @line)
 
   client = @waiting.remove(position)
-  skips = skips_for(@line, client, now, @house.rest)
+  skips = skips_for(@line, client, now, @house.rest, keeping)
   place = skips.size
   var taker = @line.remove(place)
   taker.begin_walk_in(client.session(now, @house.rest))
@@ -559,11 +596,17 @@ fn Board.give_turn(edit self, position: Size, now: Minute) -> Turn {
   turn
 }
 
-fn Board.start_party(edit self, party: [Client], way: [Size], now: Minute) -> List<Share> {
+fn Board.start_party(
+  edit self,
+  party: [Client],
+  way: [Size],
+  now: Minute,
+  keeping: Keeping?,
+) -> List<Share> {
   var shares = List<Share>()
   for member, client in party {
     place = way[member]
-    skips = skips_in_party(@line, party, way, member, now, @house.rest)
+    skips = skips_in_party(@line, party, way, member, now, @house.rest, keeping)
     shares.push(Share { turn: @house.turn(client, @line[place].person(), skips, now), place })
   }
 
@@ -592,7 +635,7 @@ fn Board.split_party(edit self, party: Int) -> Event {
   :party_split(members)
 }
 
-fn Board.move_card(edit self, place: Size, move: CardMove, now: Minute) -> Event {
+pub fn Board.move_card(edit self, place: Size, move: CardMove, now: Minute) -> Event {
   spec step = Step.move_card(old @line[place].id, move)
   claim if succeeds {
     every before in old @line {

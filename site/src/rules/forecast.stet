@@ -3,6 +3,7 @@
 // now, and nobody who is away comes back.
 import ./board { Board, Step }
 import ./events { Event }
+import ./keeping { Keeping, keeping_on }
 import ./therapists { Person, Therapist }
 import ./treatments { Minute, Order, Treatment, usual_order }
 import ./turns { Client }
@@ -11,11 +12,19 @@ pub data Start { taker: Person, at: Minute }
 
 // When each waiting client should start, by ticket. One whom nobody here can take is left out.
 pub fn expected_starts(board: Board, now: Minute) -> Map<Int, Start> {
-  var future = board.without_work(), time = now, starts = Map<Int, Start>()
+  play_forward(board.without_work(), now, keeping_on)
+}
+
+// `keeping_at` says who is kept for a party, and is asked afresh for each start.
+pub fn play_forward(
+  take future: Board,
+  now: Minute,
+  keeping_at: fn(Board, Minute) -> Keeping?,
+) -> Map<Int, Start> {
+  var time = now, starts = Map<Int, Start>()
   loop {
     keep_to_time(edit future, time)
-    while future.next_match(time) is not none {
-      event = future.apply(:start_waiting_client, time) catch _ { panic("there is a match") }
+    while future.start_next(time, keeping_at(future, time)) is some(event) {
       for turn in event.turns() {
         starts[turn.client.ticket] = Start { taker: turn.taker, at: time }
       }
@@ -61,13 +70,13 @@ pub fn usual_waits(board: Board, now: Minute) -> List<(Treatment, Start?)> {
 // Finishes the treatments, ends the rests and begins the bookings whose time has come.
 fn keep_to_time(edit future: Board, time: Minute) {
   _ = future.tick(time)
-  for therapist in copy future.line {
+  for place, therapist in copy future.line {
     if therapist.state is :with_client(session) and session.slot.end() <= time {
-      _ = future.apply(:move_card(therapist.id, :finish), time) catch _ {
+      _ = future.move_card(place, :finish, time) catch _ {
         panic("a treatment can always be finished")
       }
     } else if is_booking_ready(therapist, time) {
-      _ = future.apply(:move_card(therapist.id, :begin_booking), time) catch _ {
+      _ = future.move_card(place, :begin_booking, time) catch _ {
         panic("a rested therapist can begin a booking that's due")
       }
     }

@@ -1,5 +1,6 @@
 // Clients who came together start in the same minute, each with a different therapist.
 import json { Json }
+import ./keeping { Keeping }
 import ./therapists { Therapist }
 import ./treatments { Minute, Order, Rest }
 import ./turns { Client, Skip, Turn, obstacle_to, skip_of }
@@ -40,9 +41,17 @@ pub fn can_take_together(team: [Therapist], party: [Client]) -> Bool {
 }
 
 // The place of each member's therapist, if the whole party could start now.
-pub fn way_for(line: [Therapist], party: [Client], now: Minute, rest: Rest) -> List<Size>? {
+pub fn way_for(
+  line: [Therapist],
+  party: [Client],
+  now: Minute,
+  rest: Rest,
+  keeping: Keeping?,
+) -> List<Size>? {
   earliest_way(
-    party.map(client => places_where(line, it => obstacle_to(it, client, now, rest) is none))
+    party.map(
+      client => places_where(line, it => obstacle_to(it, client, now, rest, keeping) is none)
+    )
   )
 }
 
@@ -64,6 +73,7 @@ pub fn skips_in_party(
   member: Size,
   now: Minute,
   rest: Rest,
+  keeping: Keeping?,
 ) -> List<Skip> {
   var skips = List<Skip>()
   if party[member].asked_for is not none { return skips }
@@ -71,7 +81,7 @@ pub fn skips_in_party(
     if way.find(place) is some(other) {
       if party[other].asked_for is none { break }
     } else {
-      skip = skip_of(line[place], party[member], now, rest)
+      skip = skip_of(line[place], party[member], now, rest, keeping)
       skips.insert(0, skip else panic("an earlier way would have used them"))
     }
   }

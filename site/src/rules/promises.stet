@@ -3,8 +3,10 @@
 import unicode
 import ./board { Board, CardMove, Step }
 import ./events { Event }
+import ./keeping { Keeping }
 import ./parties { can_take_together, is_alone, party_of, way_for }
 import ./pay { Work }
+import ./refusals { Obstacle }
 import ./therapists { Booking, Person, Session, Therapist }
 import ./treatments { Minute, Order, Rest, Slot, Treatment }
 import ./turns { Client, Turn, can_serve }
@@ -53,21 +55,40 @@ pub spec fn keeps_order_by_hand(before: [Therapist], after: [Therapist], step: S
   }
 }
 
-pub spec fn goes_to_first_who_can(before: Board, turn: Turn, now: Minute) -> Bool {
+pub spec fn goes_to_first_who_can(
+  before: Board,
+  turn: Turn,
+  now: Minute,
+  keeping: Keeping?,
+) -> Bool {
   place = turn.skips.size
   turn.slot == Slot { order: turn.client.order, start: now, rest: before.house.rest }
     and place < before.line.size
     and turn.taker == person_of(before.line[place])
-    and can_serve(before.line[place], turn.client, now, before.house.rest)
+    and can_serve(before.line[place], turn.client, now, before.house.rest, keeping)
     and every ahead, skip in turn.skips {
       skip.person == person_of(before.line[ahead])
         and skip.was_available == (before.line[ahead].state == :available)
-        and if skip.reason == :not_asked_for {
-          turn.client.asked_for is some(wanted) and wanted.id != skip.person.id
-        } else {
-          before.line[ahead].really_has(skip.reason, turn.slot)
-        }
+        and is_true_reason(skip.reason, before.line[ahead], turn, keeping)
     }
+}
+
+spec fn is_true_reason(
+  reason: Obstacle,
+  therapist: Therapist,
+  turn: Turn,
+  keeping: Keeping?,
+) -> Bool {
+  match reason {
+    :not_asked_for => turn.client.asked_for is some(wanted) and wanted.id != therapist.id
+    :kept(at) => {
+      keeping is some(kept)
+        and kept.therapists.has(therapist.id)
+        and kept.last_ticket < turn.client.ticket
+        and kept.at == at < turn.slot.start + turn.slot.order.minutes + turn.slot.rest
+    }
+    else => therapist.really_has(reason, turn.slot)
+  }
 }
 
 pub spec fn moves_only_the_taker(before: Board, after: Board, turn: Turn) -> Bool {
@@ -109,11 +130,11 @@ pub spec fn serves_every_party(team: [Therapist], waiting: [Client]) -> Bool {
   }
 }
 
-pub spec fn could_start(board: Board, client: Client, now: Minute) -> Bool {
+pub spec fn could_start(board: Board, client: Client, now: Minute, keeping: Keeping?) -> Bool {
   if is_alone(board.waiting, client) {
-    any therapist in board.line { can_serve(therapist, client, now, board.house.rest) }
+    any therapist in board.line { can_serve(therapist, client, now, board.house.rest, keeping) }
   } else {
-    way_for(board.line, party_of(board.waiting, client), now, board.house.rest) is not none
+    way_for(board.line, party_of(board.waiting, client), now, board.house.rest, keeping) is not none
   }
 }
 
@@ -124,6 +145,7 @@ pub spec fn keeps_queue(
   step: Step,
   event: Event,
   now: Minute,
+  keeping: Keeping?,
 ) -> Bool {
   match step {
     :walk_in(name, order, asked_for) if event is :client_queued(client) => {
@@ -135,14 +157,17 @@ pub spec fn keeps_queue(
     :walk_in_together(_) if event is :party_queued(party) => after.waiting == before.waiting + party
     :start_waiting_client => any position in 0..before.waiting.size {
       leaves_queue(before.waiting, after.waiting, position, event)
-        and every earlier in 0..position { not could_start(before, before.waiting[earlier], now) }
+        and every earlier in 0..position {
+          not could_start(before, before.waiting[earlier], now, keeping)
+        }
     }
     :remove_client(ticket) => any position, client in before.waiting {
       client.ticket == ticket and after.waiting == before.waiting.without(position)
     }
     :split_party(party) => {
       after.waiting.size == before.waiting.size and every position, client in before.waiting {
-        after.waiting[position] == if client.party == party { Client { ..client, party: none } } else { client }
+        after.waiting[position]
+          == if client.party == party { Client { ..client, party: none } } else { client }
       }
     }
     else => after.waiting == before.waiting

@@ -11,6 +11,7 @@ pub type Obstacle =
   | with_client
   | resting(until: Minute)
   | booked(at: Minute)
+  | kept(at: Minute)
 
 pub Obstacle is Json
 

@@ -82,7 +82,7 @@ pub fn Therapist.obstacle(self, slot: Slot) -> Obstacle? {
 
 pub spec fn Therapist.really_has(self, obstacle: Obstacle, slot: Slot) -> Bool {
   match obstacle {
-    :not_asked_for => false
+    :not_asked_for | :kept(_) => false
     :lacks_skill => not @skills.has(slot.order.treatment)
     :away => @state == :away
     :with_client => @state is :with_client(_)

@@ -1,5 +1,6 @@
 // Whose turn it is: a client goes to the first therapist in the line who can take them.
 import json { Json }
+import ./keeping { Keeping }
 import ./parties { is_alone, party_of, way_for }
 import ./refusals { Obstacle }
 import ./therapists { Called, Person, Session, Source, Therapist }
@@ -59,15 +60,37 @@ pub fn Client.accepts(self, therapist: Therapist) -> Bool {
   wanted.id == therapist.id
 }
 
-pub spec fn can_serve(therapist: Therapist, client: Client, now: Minute, rest: Rest) -> Bool {
-  client.accepts(therapist) and therapist.can_take(Slot { order: client.order, start: now, rest })
+pub spec fn can_serve(
+  therapist: Therapist,
+  client: Client,
+  now: Minute,
+  rest: Rest,
+  keeping: Keeping?,
+) -> Bool {
+  client.accepts(therapist)
+    and therapist.can_take(Slot { order: client.order, start: now, rest })
+    and if keeping is some(kept)
+        and kept.therapists.has(therapist.id)
+        and kept.last_ticket < client.ticket {
+          now + client.order.minutes + rest <= kept.at
+        }
 }
 
-pub fn obstacle_to(therapist: Therapist, client: Client, now: Minute, rest: Rest) -> Obstacle? {
-  claim (result is none) == can_serve(therapist, client, now, rest)
+pub fn obstacle_to(
+  therapist: Therapist,
+  client: Client,
+  now: Minute,
+  rest: Rest,
+  keeping: Keeping?,
+) -> Obstacle? {
+  claim (result is none) == can_serve(therapist, client, now, rest, keeping)
 
   if not client.accepts(therapist) { return :not_asked_for }
-  therapist.obstacle(client.slot(now, rest))
+  slot = client.slot(now, rest)
+  if therapist.obstacle(slot) is some(obstacle) { return obstacle }
+  kept = try keeping
+  is_later = kept.last_ticket < client.ticket
+  if is_later and kept.is_before(therapist.id, slot.end_of_rest()) { :kept(kept.at) } else { none }
 }
 
 pub fn HouseRules.turn(self, client: Client, taker: Person, skips: [Skip], now: Minute) -> Turn {
@@ -76,42 +99,63 @@ pub fn HouseRules.turn(self, client: Client, taker: Person, skips: [Skip], now: 
 }
 
 // Returns none if they could take this client.
-pub fn skip_of(therapist: Therapist, client: Client, now: Minute, rest: Rest) -> Skip? {
-  reason = try obstacle_to(therapist, client, now, rest)
+pub fn skip_of(
+  therapist: Therapist,
+  client: Client,
+  now: Minute,
+  rest: Rest,
+  keeping: Keeping?,
+) -> Skip? {
+  reason = try obstacle_to(therapist, client, now, rest, keeping)
   Skip { person: therapist.person(), reason, was_available: therapist.state == :available }
 }
 
 // Lists those who would be passed over for this client. That's the whole line if nobody can take
 // them, and otherwise the taker is the one who comes next.
-pub fn skips_for(line: [Therapist], client: Client, now: Minute, rest: Rest) -> List<Skip> {
+pub fn skips_for(
+  line: [Therapist],
+  client: Client,
+  now: Minute,
+  rest: Rest,
+  keeping: Keeping?,
+) -> List<Skip> {
   claim result.size <= line.size
-  claim result.size == line.size or can_serve(line[result.size], client, now, rest)
+  claim result.size == line.size or can_serve(line[result.size], client, now, rest, keeping)
   claim every place, skip in result {
     skip.person.id == line[place].id
       and skip.person.name == line[place].name
-      and obstacle_to(line[place], client, now, rest) == skip.reason
-      and not can_serve(line[place], client, now, rest)
+      and obstacle_to(line[place], client, now, rest, keeping) == skip.reason
+      and not can_serve(line[place], client, now, rest, keeping)
       and skip.was_available == (line[place].state == :available)
   }
 
   var skips = List<Skip>()
-  for therapist in line { skips.push(skip_of(therapist, client, now, rest) else break) }
+  for therapist in line {
+    skips.push(skip_of(therapist, client, now, rest, keeping) else break)
+  }
+
   skips
 }
 
 // Finds the client or the party who has waited longest of those who can start now.
-pub fn next_match(line: [Therapist], waiting: [Client], now: Minute, rest: Rest) -> Match? {
+pub fn next_match(
+  line: [Therapist],
+  waiting: [Client],
+  now: Minute,
+  rest: Rest,
+  keeping: Keeping?,
+) -> Match? {
   claim if result is some(found) {
     found.position < waiting.size
-      and places_for(line, waiting, waiting[found.position], now, rest) == found.places
+      and places_for(line, waiting, waiting[found.position], now, rest, keeping) == found.places
   }
 
   claim every position in 0..(result?.position else waiting.size) {
-    places_for(line, waiting, waiting[position], now, rest) is none
+    places_for(line, waiting, waiting[position], now, rest, keeping) is none
   }
 
   for position, client in waiting {
-    if places_for(line, waiting, client, now, rest) is some(places) {
+    if places_for(line, waiting, client, now, rest, keeping) is some(places) {
       return Match { position, places }
     }
   }
@@ -125,8 +169,12 @@ fn places_for(
   client: Client,
   now: Minute,
   rest: Rest,
+  keeping: Keeping?,
 ) -> List<Size>? {
-  if not is_alone(waiting, client) { return way_for(line, party_of(waiting, client), now, rest) }
-  place = skips_for(line, client, now, rest).size
+  if not is_alone(waiting, client) {
+    return way_for(line, party_of(waiting, client), now, rest, keeping)
+  }
+
+  place = skips_for(line, client, now, rest, keeping).size
   if place < line.size { [place] } else { none }
 }

@@ -21,7 +21,7 @@ fn client(ticket: Int, treatment: Treatment, asked_for: Person? = none) -> Clien
 }
 
 fn reasons(client: Client) -> List<(Text, Obstacle)> {
-  skips_for(line(), client, at(9, 0), 10).map(skip => (skip.person.name, skip.reason))
+  skips_for(line(), client, at(9, 0), 10, none).map(skip => (skip.person.name, skip.reason))
 }
 
 test "each therapist who is passed over has a reason" {
@@ -38,7 +38,7 @@ test "a client who asks for someone by name goes to nobody else" {
 
 test "a client whom nobody can take doesn't hold up those behind" {
   waiting = [client(1, :cupping), client(2, :body), client(3, :foot)]
-  expect next_match(line(), waiting, at(9, 0), 10) == Match { position: 1, places: [2] }
-  expect next_match(line(), waiting[..1], at(9, 0), 10) is none
-  expect next_match([], waiting, at(9, 0), 10) is none
+  expect next_match(line(), waiting, at(9, 0), 10, none) == Match { position: 1, places: [2] }
+  expect next_match(line(), waiting[..1], at(9, 0), 10, none) is none
+  expect next_match([], waiting, at(9, 0), 10, none) is none
 }

@@ -45,6 +45,7 @@ live store = storage.slot(board_key, @first_visit, area: @area, on.outside_chang
 pub var now: Minute = minute_of(WallClock.now())
 pub live board = @store.value.day.board
 pub live diary = @store.value.day.diary
+pub live next_in_turn = @board.next_in_turn(@now)?.id
 pub live is_practice = @store.value.is_practice
 pub live can_practice = @store.value.has_nothing_to_lose()
 

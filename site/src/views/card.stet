@@ -14,7 +14,7 @@ import ./card_menu { CardMenu }
 pub view Card(therapist: Therapist, is_tab_stop: Bool) {
   var is_menu_open = false
   live place = (desk.board.place_of(therapist.id) else 0) + 1
-  live is_next = desk.board.next_in_turn(desk.now)?.id == therapist.id
+  live is_next = desk.next_in_turn == therapist.id
 
   <button
     id="card-{therapist.id}"

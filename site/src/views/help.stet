@@ -5,7 +5,9 @@ import ../state/sheets
 import ../words/labels { Label, label }
 import ./modal { Modal }
 
-const rules: List<Label> = [:rule_turns, :rule_skips, :rule_rests, :rule_requests, :rule_pay]
+const rules: List<Label> = [
+  :rule_turns, :rule_skips, :rule_rests, :rule_requests, :rule_parties, :rule_pay,
+]
 
 pub view Help() {
   <Modal title={label(:help)}>

@@ -60,6 +60,7 @@ view Party(number: Int, members: [Client], outlook: Str) {
 
 view Waiter(client: Client, outlook: Text? = none) {
   name = client_name(client)
+
   <div>
     <strong>{capitalized(name)}</strong>
     ": {order_text(client.order)}. "

@@ -4,6 +4,7 @@ import ../rules/board { Board }
 import ../rules/day { Entry, last_skip_of, last_turns }
 import ../rules/events { Event }
 import ../rules/forecast { usual_waits }
+import ../rules/keeping { Keeping, keeping_on }
 import ../rules/pay { Total }
 import ../rules/therapists { Person, Therapist }
 import ../rules/treatments { Minute, usual_order }
@@ -22,14 +23,18 @@ pub fn whose_turn(board: Board, now: Minute) -> Text {
     say(:none_available)
   }
 
-  names = board.line.map(it => name_in_line(board, it, now))
+  keeping = keeping_on(board, now)
+  names = board.line.map(it => name_in_line(board, it, keeping, now))
   "{next} {say(:the_line(names.join("; ")))}"
 }
 
-fn name_in_line(board: Board, therapist: Therapist, now: Minute) -> Text {
+fn name_in_line(board: Board, therapist: Therapist, keeping: Keeping?, now: Minute) -> Text {
   match therapist.state {
     :available if board.booking_that_holds(therapist, now) is some(booking) => {
       say(:name_booked(therapist.name, when(booking.slot.start, now)))
+    }
+    :available if keeping is some(kept) and board.is_kept(therapist, keeping, now) => {
+      say(:name_kept(therapist.name, when(kept.at, now)))
     }
     :available => therapist.name
     :with_client(_) => say(:name_with_client(therapist.name))
@@ -45,12 +50,18 @@ pub fn why_last_turn(diary: [Entry], now: Minute) -> Text {
   var parts = List<Text>()
   for turn in turns {
     parts.push(turn_recap(turn, now))
-    if turn.client.asked_for is none { parts += turn.skips.map(skip_text) } else { parts.push(request_text(turn)) }
+    if turn.client.asked_for is none {
+      parts += turn.skips.map(skip_text)
+    } else {
+      parts.push(request_text(turn))
+    }
   }
 
   by_turn = turns.filter(turn => turn.client.asked_for is none)
   if not by_turn.is_empty() {
-    parts.push(say(if by_turn.all(it => it.skips.is_empty()) { :nobody_skipped } else { :each_kept_place }))
+    parts.push(
+      say(if by_turn.all(it => it.skips.is_empty()) { :nobody_skipped } else { :each_kept_place })
+    )
   }
 
   parts.join(" ")
@@ -75,10 +86,16 @@ fn turn_recap(turn: Turn, now: Minute) -> Text {
 // For the diary, which has already said who started. There's one for each client for whom someone
 // was passed over.
 pub fn reasons(event: Event) -> List<Text> {
-  event.turns().filter(turn => turn.client.asked_for is none and not turn.skips.is_empty()).map(turn => {
-    text = (turn.skips.map(skip_text) + [say(:each_kept_place)]).join(" ")
-    if event is :party_started(_) { "{capitalized(client_name(turn.client))}: {text}" } else { text }
-  })
+  event.turns()
+    .filter(turn => turn.client.asked_for is none and not turn.skips.is_empty())
+    .map(turn => {
+      text = (turn.skips.map(skip_text) + [say(:each_kept_place)]).join(" ")
+      if event is :party_started(_) {
+        "{capitalized(client_name(turn.client))}: {text}"
+      } else {
+        text
+      }
+    })
 }
 
 pub fn expected_waits(board: Board, now: Minute) -> Text {

@@ -1,5 +1,8 @@
 import messages
-import ../rules/helpers { Happening, at, body, foot, happen, hoa, lan, minh, revision, team }
+import ../rules/helpers {
+  Happening, at, body, foot, happen, hoa, lan, minh, revision, team, together,
+}
+import ../rules/parties { Arrival }
 import ../rules/treatments { Order, Rest, Treatment, usual_lengths }
 import ../rules/turns { HouseRules }
 
@@ -71,4 +74,22 @@ test "a waiting client makes no difference to whose turn it is" {
   _ = board.apply(:walk_in("", body(60), lan), at(9, 0))
   _ = board.apply(:move_card(lan, :come_back), at(9, 0))
   expect whose_turn(board, at(9, 0)) == "Lan has the next turn. The line: Lan; Minh; Hoa."
+}
+
+// Minh is kept for 9:40, when Hoa will have rested.
+test "T reads being kept only if it leaves no room, and a booking that leaves none comes first" {
+  var board = team()
+  _ = board.apply(:move_card(lan, :go_away), at(9, 0))
+  _ = board.apply(:walk_in("", foot, hoa), at(9, 0))
+  _ = board.apply(together([Arrival { order: foot }, Arrival { order: foot }]), at(9, 0))
+  expect whose_turn(board, at(9, 0))
+    .starts_with("Minh has the next turn. The line: Lan, away; Minh;")
+  expect whose_turn(board, at(9, 1)).contains("; Minh, kept for a party at 9:40;")
+
+  // Now he's kept for 9:26, after a booking of his own.
+  var booked = team()
+  _ = booked.apply(:book(minh, "Mr Nam", body(15), at(9, 1)), at(9, 0))
+  _ = booked.apply(together([Arrival { order: foot }, Arrival { order: foot }]), at(9, 0))
+  expect whose_turn(booked, at(9, 0))
+    == "Lan has the next turn. The line: Lan; Minh, booked at 9:01; Hoa, kept for a party at 9:26."
 }

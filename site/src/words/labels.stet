@@ -56,9 +56,9 @@ pub table Label                            | text: Literal? {
   asked_for(name: Text)                    | `Asked for {name}.`
   remove                                   | `Remove`
   remove_named(name: Text)                 | `Remove {name}`
-  together | `Together`
-  split | `Split`
-  split_named(names: Text) | `Split {names}`
+  together                                 | `Together`
+  split                                    | `Split`
+  split_named(names: Text)                 | `Split {names}`
 
   // Questions and commands.
   ask                                      | `Ask the board`
@@ -87,6 +87,7 @@ pub table Label                            | text: Literal? {
   rule_skips                               | `Anyone who is passed over keeps their place, whether for a skill, a booking, a rest or being away.`
   rule_rests                               | `A rest follows every client, and can't be cut short. A walk-in and its rest have to end before the next booking.`
   rule_requests                            | `A booking doesn't use a turn. Nor does a client who asks for someone by name, unless the house rules say so.`
+  rule_parties                             | `Clients who come together start together, with the therapists earliest in line. Those whom a waiting party expects are kept for it, and take a later client only if they can finish and rest in time.`
   rule_pay                                 | `A finished treatment pays the minutes that were sold. If the client leaves early, it pays the minutes worked. A finish before half of the time asks which to pay.`
 
   // Paid minutes.

@@ -22,7 +22,7 @@ pub table Phrase                              | text: Literal? {
   queued(client: Text, order: Text)           | `{client} is waiting: {order}.`
   queued_for(client: Text, name: Text, order: Text) | `{client} is waiting for {name}: {order}.`
   queued_together(clients: Text)              | `{clients} are waiting together.`
-  split(clients: Text) | `{clients} are waiting separately.`
+  split(clients: Text)                        | `{clients} are waiting separately.`
   client_left(client: Text)                   | `{client} left the queue.`
   came_back(name: Text)                       | `{name} is available.`
   began_rest(name: Text, time: Text)          | `{name} is resting until {time}.`
@@ -48,6 +48,7 @@ pub table Phrase                              | text: Literal? {
   was_with_client(name: Text)                 | `{name} was with a client.`
   was_resting(name: Text, time: Text)         | `{name} was resting until {time}.`
   was_booked(name: Text, time: Text)          | `{name} couldn't finish and rest before a booking at {time}.`
+  was_kept(name: Text, time: Text)            | `{name} was kept for a party at {time}.`
 
   // Why a change was refused.
   must_finish(name: Text)                     | `{name} is with a client. Finish first, with key 3.`
@@ -69,7 +70,7 @@ pub table Phrase                              | text: Literal? {
   needed_for_booking(name: Text, time: Text)  | `{name} is needed for a booking at {time}. Cancel that first.`
   is_asked_for(name: Text)                    | `A waiting client has asked for {name}.`
   only_giver(name: Text)                      | `A waiting client needs a treatment that only {name} gives.`
-  needed_by_party(name: Text) | `A waiting party needs {name}.`
+  needed_by_party(name: Text)                 | `A waiting party needs {name}.`
   gone                                        | `That's no longer on the board.`
 
   // What is due, or expected.
@@ -89,6 +90,7 @@ pub table Phrase                              | text: Literal? {
   none_available                              | `Nobody is available.`
   the_line(names: Text)                       | `The line: {names}.`
   name_booked(name: Text, time: Text)         | `{name}, booked at {time}`
+  name_kept(name: Text, time: Text)           | `{name}, kept for a party at {time}`
   name_with_client(name: Text)                | `{name}, with a client`
   name_resting(name: Text)                    | `{name}, resting`
   name_away(name: Text)                       | `{name}, away`

@@ -1,0 +1,35 @@
+// Later clients mustn't take each therapist who comes free, or a party would never start.
+import ./board { Board }
+import ./forecast { play_forward, starts_of }
+import ./parties { can_take_together, is_alone, party_of }
+import ./treatments { Minute }
+import ./turns { Client }
+
+// The ids of the therapists who are kept for a party, and the minute that they're kept for.
+// Whoever has a ticket after `last_ticket` came later than that party.
+pub data Keeping { therapists: List<Int>, at: Minute, last_ticket: Int }
+
+// Whether this therapist is kept for a minute that comes before `end`.
+pub fn Keeping.is_before(self, id: Int, end: Int) -> Bool { @therapists.has(id) and @at < end }
+
+// It's for the earliest party that those who aren't away could serve, and it's when and with whom
+// they'd be expected to start if nobody behind them were served.
+pub fn keeping_on(board: Board, now: Minute) -> Keeping? {
+  party = try first_party_to_serve(board)
+  last_ticket = party[party.size - 1].ticket
+
+  // Nobody is behind the party there, and nobody is kept for one that's ahead of it.
+  starts = starts_of(party, play_forward(board.up_to(last_ticket), now, (_, _) => none))
+  first = starts.first() else panic("those who are here are all free in the end")
+  Keeping { therapists: starts.map(start => start.taker.id), at: first.at, last_ticket }
+}
+
+fn first_party_to_serve(board: Board) -> List<Client>? {
+  for client in board.waiting {
+    if is_alone(board.waiting, client) { continue }
+    party = party_of(board.waiting, client)
+    if can_take_together(board.line.filter(it => it.state != :away), party) { return party }
+  }
+
+  none
+}
