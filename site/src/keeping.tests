@@ -100,3 +100,21 @@ test "a party is worded in Vietnamese too" {
   tab.click("Tách khách số 8 và khách số 9")
   expect heard(tab).starts_with("Khách số 8 và khách số 9 đang chờ riêng từng người.")
 }
+
+// Lan's treatment runs over, so the party's minute slips until Mai's booking is in its way.
+test "it's said when time alone lets a waiting client have someone who was kept" {
+  tab = open_with_no_queue(away: [])
+  tab.press_in(card("Mai"), "b")
+  tab.type("Client's name", "Anh Nam")
+  tab.type("Time", "10:15")
+  for control in ["Foot massage", "Book"] { tab.click(control) }
+  _ = walk_in(tab, [wish(:foot, 30, asks_for: "Mai"), wish(:foot, 30, asks_for: "Lan")])
+  expect walk_in(tab, [wish(:foot, 30, asks_for: "Mai")]).starts_with("Client 10 is waiting")
+  wait(25m)
+  expect heard(tab) == "Time is up for Lan's client."
+  wait(1m)
+  expect heard(tab) == "Client 10 can start with Mai. Press S."
+  said = tab.texts(css("[aria-live] p"))
+  wait(2m)
+  expect tab.texts(css("[aria-live] p")) == said
+}

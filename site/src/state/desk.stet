@@ -188,8 +188,14 @@ fn present_minute() -> Minute { minute_of(WallClock.now()) + @store.value.minute
 // Call this before going by `board` or `now` in a handler, since the tab may have been asleep.
 pub fn keep_up() {
   @store.read_again()
+  before = @now
   news = catch_up()
-  if not news.is_empty() { report(news) }
+  if not news.is_empty() or has_become_ready(before) { report(news) }
+}
+
+// As a treatment runs over, someone may stop being kept for a party, with no event to say so.
+fn has_become_ready(before: Minute) -> Bool {
+  before < @now and @board.next_match(@now) is not none and @board.next_match(before) is none
 }
 
 // Brings the board up to the present minute, and returns whatever that brings.
