@@ -50,7 +50,7 @@
   "site/src/words/phrases.Phrase.next_turn: {name} has the next turn.": "Tới lượt {name}.",
   "site/src/words/labels.Label.until: Until {time}": "Đến {time}",
   "site/src/words/labels.Label.treatment_until: {treatment} until {time}": "{treatment} đến {time}",
-  "site/src/words/labels.Label.treatment_for: {treatment} for {client}, until {time}": "{treatment} cho {client}, đến {time}",
+  "site/src/words/labels.Label.for_client: For {client}": "Cho {client}",
   "site/src/words/labels.Label.minutes_left: {count, plural, one {# minute} other {# minutes}} left": "Còn {count} phút",
   "site/src/words/labels.Label.time_is_up: {over, plural, =0 {Time is up} one {# minute over} other {# minutes over}}": "{over, plural, =0 {Đã hết giờ} other {Quá # phút}}",
   "site/src/words/phrases.Phrase.time_is_up: Time is up for {name}'s client.": "Khách của {name} đã hết giờ.",

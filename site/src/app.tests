@@ -15,7 +15,7 @@ test "a card tells a screen reader its lane, its place and its times" {
   expect tab.name_of(card("Dũng")) == "Dũng. Available. Place 2 in line. Booked at 9:45."
   expect tab.name_of(card("Minh")) == "Minh. Resting. Place 5 in line. Until 9:05."
   expect tab.name_of(card("Lan"))
-    == "Lan. With a client. Place 4 in line. Body massage for Cô Yến, until 9:20."
+    == "Lan. With a client. Place 4 in line. Body massage until 9:20. For Cô Yến."
   expect tab.texts(css(".countdown")) == ["20 minutes left", "78 minutes left", "5 minutes left"]
   (bar, track) =
     (tab.bounding_boxes(css(".progress > span"))[0], tab.bounding_boxes(css(".progress"))[0])
@@ -28,13 +28,9 @@ test "a card names its client, whether they gave a name, took a ticket or booked
   tab.click("Skip 10 minutes")
   tab.press_in(card("Dũng"), "2")
   tab.reload()
-  expect tab.texts(css(".detail:not(.countdown)")) == [
-    "Body massage for Chị Hạnh, until 10:20",
-    "Body massage for Cô Yến, until 9:20",
-    "Body massage for client 6, until 10:18",
-  ]
+  expect tab.texts(css(".therapist .client")) == ["For Chị Hạnh", "For Cô Yến", "For client 6"]
   tab.click("Tiếng Việt")
-  expect tab.name_of(card("Hoa")).contains("Xoa bóp toàn thân cho khách số 6, đến 10:18.")
+  expect tab.name_of(card("Hoa")).contains("Xoa bóp toàn thân đến 10:18. Cho khách số 6.")
 }
 
 test "every screen fits a phone" {
@@ -44,6 +40,16 @@ test "every screen fits a phone" {
     tab.click(role(:tab, screen))
     expect not tab.overflows_horizontally(css("html"))
   }
+}
+
+test "so does a party, on the form and in the queue" {
+  tab = open_tab("/")
+  tab.resize(360, 740)
+  tab.press("n")
+  for _ in 0..3 { tab.click("Add a companion") }
+  expect not tab.overflows_horizontally(css("dialog"))
+  tab.press("enter")
+  expect tab.count(css(".queue .member")) == 4 and not tab.overflows_horizontally(css("html"))
 }
 
 test "the same board can be worked in Vietnamese" {

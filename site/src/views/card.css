@@ -22,7 +22,7 @@
 .flag { white-space: nowrap; color: var(--lane); font-size: 0.85rem; font-weight: 700; }
 
 .place, .detail, .progress, .booking, .skills { grid-column: 1 / -1; }
-.detail { overflow-wrap: anywhere; }
+.client { font-weight: 600; overflow-wrap: anywhere; }
 .booking { display: flex; gap: 0.35rem; align-items: center; font-weight: 600; }
 .skills { color: var(--muted-foreground); font-size: 0.85rem; }
 

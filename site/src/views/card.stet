@@ -34,6 +34,7 @@ pub view Card(therapist: Therapist, is_tab_stop: Bool) {
     if @is_next { <span class="flag">{label(:next_turn)}</span> }
     <span class="place">{label(:place(@place))}</span>
     if activity(therapist) is some(text) { <span class="detail">{text}</span> }
+    if client_text(therapist) is some(text) { <span class="detail client">{text}</span> }
     if countdown(therapist, desk.now) is some(text) { <span class="detail countdown">{text}</span> }
     if therapist.state is :with_client(session) {
       <span class="progress">
@@ -60,6 +61,7 @@ fn summary(therapist: Therapist, place: Int, now: Minute) -> Text {
     label(lane_of(therapist.state).title),
     label(:place(place)),
     activity(therapist),
+    client_text(therapist),
     if is_overdue(therapist, now) { label(:time_is_up(0)) } else { none },
     booking_text(therapist, now),
   ]
@@ -71,11 +73,15 @@ fn activity(therapist: Therapist) -> Text? {
     :available | :away => none
     :resting(until) => label(:until(clock(until)))
     :with_client(session) => {
-      (treatment, end) = (treatment_name(session.slot.order.treatment), clock(session.slot.end()))
-      client = session.client else return capitalized(label(:treatment_until(treatment, end)))
-      capitalized(label(:treatment_for(treatment, called_text(client), end)))
+      treatment = treatment_name(session.slot.order.treatment)
+      capitalized(label(:treatment_until(treatment, clock(session.slot.end()))))
     }
   }
+}
+
+fn client_text(therapist: Therapist) -> Text? {
+  :with_client(session) = therapist.state else return none
+  label(:for_client(called_text(try session.client)))
 }
 
 fn countdown(therapist: Therapist, now: Minute) -> Text? {
