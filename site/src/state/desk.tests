@@ -1,7 +1,8 @@
 import test_tabs { css, open_blank_tab, open_tab, role, wait }
 import ../desk_helpers { card, heard, lanes }
 import ../rules/board { max_work_kept }
-import ../rules/helpers { body, foot }
+import ../rules/helpers { body, foot, together }
+import ../rules/parties { Arrival }
 import ../rules/treatments { Treatment }
 
 with test_tabs
@@ -168,6 +169,31 @@ test "the largest board that's kept can still be worked" {
   expect heard(tab).ends_with("Now Therapist 1 is with a client until 10:00.")
   tab.click(role(:tab, "Bookings"))
   expect tab.is_visible("1–25 of 60")
+}
+
+// Ten parties of two to four join that queue, each with a client behind it.
+fn largest_day_with_parties(now: Minute) -> Day {
+  var day = largest_day(now)
+  for n in 0..10 {
+    party = List.filled_by(2 + n % 3, member => Arrival { order: body(45 + 15 * member) })
+    for step in [together(party), :walk_in("", foot, none)] { _ = day.apply(step, now) }
+  }
+
+  day
+}
+
+test "so it can with a long queue of parties" {
+  set_time_limit(120s)
+  tab = open_blank_tab()
+  saved = json.encode(Saved { day: largest_day_with_parties(minute_of(Clock.now())) })
+  tab.store(:local, "fair-turns", saved)
+  tab.visit("/")
+  expect tab.count(css(".queue li")) == 35
+  tab.press("n")
+  for _ in 0..3 { tab.click("Add a companion") }
+  expected = tab.texts(css("#outcome"))[0]
+  tab.press("enter")
+  expect heard(tab).ends_with("are waiting together. {expected}") and expected.starts_with("About ")
 }
 
 // The first 20 treatments of February 23 have made way for later ones.
