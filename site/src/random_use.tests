@@ -23,6 +23,7 @@ type Minutes = Int where 1 <= it <= 15
 type Deed =
   | send_by_key(Who, Lane)
   | walk_in(is_foot: Bool, asked_for: Who?)
+  | pair(is_foot: Bool)
   | start_waiting_client
   | undo
   | redo
@@ -78,8 +79,16 @@ fn expect_told(change: Change) {
   for (name, lane) in change.moved { expect tells_of(change.news, name, lane) }
 }
 
-// A person's step moves one card at most, and it's never met with silence.
-fn expect_followed(change: Change) {
+// A person's step moves one card at most, or a pair's two, and it's never met with silence.
+fn expect_followed(change: Change, sent: Who? = none) {
+  if change.news.contains("Together: ") {
+    expect change.moved.size == 2 and change.focus is not none
+    focus = change.focus else ""
+    is_sent = sent?.called == focus and change.moved.any(it => it.0 == focus)
+    expect is_sent or change.news.contains("Together: {focus} takes ")
+    return
+  }
+
   expect not change.news.is_empty() and change.moved.size <= 1
   for (name, _) in change.moved { expect change.focus == name }
 }
@@ -108,6 +117,15 @@ fn act(tab: BrowserTab, deed: Deed) {
       expect_followed(change)
       if tab.is_visible(role(:dialog)) { tab.press("escape") }
     }
+    :pair(is_foot) => {
+      tab.press("n")
+      if is_foot { tab.click("Foot massage") }
+      tab.click("Add a companion")
+      tab.press("enter")
+      change = change_since(tab, before)
+      expect_told(change)
+      expect_followed(change)
+    }
     :start_waiting_client => {
       tab.press("s")
       change = change_since(tab, before)
@@ -121,7 +139,8 @@ fn act(tab: BrowserTab, deed: Deed) {
       expect_followed(change)
       opening = if deed == :undo { "Undone:" } else { "Done again:" }
       for (name, _) in change.moved {
-        expect change.news.starts_with("{opening} {name} ")
+        first = if change.moved.size == 2 { "Together:" } else { name }
+        expect change.news.starts_with("{opening} {first} ")
         expect deed == :redo or change.news.contains("Now {name} is ")
       }
     }
@@ -158,7 +177,7 @@ fn act(tab: BrowserTab, deed: Deed) {
 
 fn expect_card_sent(change: Change, who: Who) {
   expect_told(change)
-  expect_followed(change)
+  expect_followed(change, sent: who)
   if change.moved.is_empty() { expect change.focus == who.called }
 }
 
