@@ -3,9 +3,14 @@ import json { Json }
 import unicode
 import ./events { Event }
 import ./keeping { Keeping, keeping_on }
-import ./parties { Arrival, Arrivals, Share, can_take_together, is_alone, party_of, skips_in_party }
+import ./parties {
+  Arrival, Arrivals, Share, can_take_together, is_alone, party_of, skips_in_party,
+  parties_stay_apart, suits_team, way_for, can_start_in,
+}
 import ./pay { Work, work_of }
 import ./promises {
+  are_the_party, is_in_time, is_fair_start, uses_turn, only_starts_clients, is_fair_share,
+  changes_by_its_turn, could_share_out, moves_only_the_takers, starts_together, leaves_queue,
   begins_in_full, came_with_time, can_be_had, changes_line_by_hand, could_start, drops_only_lapsed,
   ends_only_rests, ends_treatment, goes_to_first_who_can, goes_where_sent, has_same_bookings,
   has_same_order, has_same_skills, is_name_free, is_stranded, keeps_bookings, keeps_details,
@@ -79,6 +84,10 @@ pub type Board {
     every j, b in @waiting { i == j or a.ticket != b.ticket }
   }
   claim every client in @waiting { client.ticket <= @last_ticket }
+  // So a newcomer is never taken for one of a party that was already waiting.
+  claim every client in @waiting {
+    if client.party is some(first) { first <= client.ticket }
+  }
 
 pub Board is Json
 
@@ -215,6 +224,49 @@ pub fn Board.apply(edit self, step: Step, now: Minute) -> Event {
       before.id != turn.taker.id or every booking in before.bookings {
         now + turn.client.order.minutes + old @house.rest <= booking.slot.start
       }
+    }
+  }
+
+  // A party starts in this one minute, each member with a different therapist who could take them.
+  claim if succeeds and result is :party_started(shares) {
+    starts_together(old self, shares, now, keeping)
+  }
+
+  // Those who use a turn go to the back in their old order, and the rest keep theirs.
+  claim if succeeds and result is :party_started(shares) {
+    moves_only_the_takers(old @line, @line, shares)
+  }
+
+  // No later walk-in, or its rest, runs past the minute for which its therapist is kept.
+  claim if succeeds and keeping is some(kept) {
+    every turn in result.turns() {
+      if step != :start_waiting_client or turn.client.ticket > kept.last_ticket {
+        is_in_time(turn, kept)
+      }
+    }
+  }
+
+  // Everyone who walks in together either starts or waits, as they asked, and is in the one party.
+  claim if succeeds and step is :walk_in_together(arrivals) {
+    match result {
+      :party_started(shares) => are_the_party(shares.map(it => it.turn.client), arrivals)
+      :party_queued(party) => are_the_party(party, arrivals)
+      else => false
+    }
+  }
+
+  // They're turned away only if the whole team couldn't take them at once.
+  claim if step is :walk_in_together(arrivals) {
+    succeeds == any way: List<Size> { could_share_out(way, old @line, arrivals) }
+  }
+
+  // They start at once if they could and nobody who is waiting could, and otherwise they wait.
+  claim if succeeds and step is :walk_in_together(_) {
+    is_anyone_ahead = any waiter in old @waiting { could_start(old self, waiter, now, keeping) }
+    if result is :party_queued(party) {
+      is_anyone_ahead or way_for(old @line, party, now, old @house.rest, keeping) is none
+    } else {
+      not is_anyone_ahead
     }
   }
 
@@ -490,9 +542,14 @@ fn Board.find_unedited(self, seen: Therapist) -> Size {
 }
 
 fn Board.walk_in(edit self, name: Str, order: Order, asked_for: Int?, now: Minute) -> Event {
-  claim has_same_bookings(old @line, @line)
-  claim has_same_skills(old @line, @line)
-  claim if succeeds and result is not :client_queued(_) { @waiting == old @waiting }
+  spec kept = keeping_on(old self, now)
+  claim if succeeds and result is :turn_taken(turn) {
+    @waiting == old @waiting
+      and is_fair_start(old self, self, result, now, kept)
+      and if kept is some(it) { is_in_time(turn, it) }
+  } else {
+    @line == old @line and (fails or result is :client_queued(_))
+  }
 
   var person: Person? = none
   if asked_for is some(id) {
@@ -508,12 +565,52 @@ fn Board.walk_in(edit self, name: Str, order: Order, asked_for: Int?, now: Minut
 }
 
 fn Board.walk_in_together(edit self, arrivals: Arrivals, now: Minute) -> Event {
+  spec before = old self
+  spec kept = keeping_on(before, now)
+  spec is_anyone_ahead = any waiter in before.waiting { could_start(before, waiter, now, kept) }
+  claim succeeds == any way: List<Size> { could_share_out(way, before.line, arrivals) }
+  claim if fails { identical(self, before) }
+  claim identical(self, Board {
+    ..before,
+    line: @line,
+    waiting: @waiting,
+    last_ticket: @last_ticket,
+  })
+
+  claim if succeeds {
+    match result {
+      :party_started(shares) => {
+        are_the_party(shares.map(it => it.turn.client), arrivals)
+          and not is_anyone_ahead
+          and is_fair_start(before, self, result, now, kept)
+          and @waiting == before.waiting
+      }
+      :party_queued(party) => {
+        are_the_party(party, arrivals)
+          and (is_anyone_ahead or way_for(before.line, party, now, before.house.rest, kept) is none)
+          and (@line, @waiting) == (before.line, before.waiting + party)
+      }
+      else => false
+    }
+  }
+
+  claim if succeeds and kept is some(it) {
+    every turn in result.turns() { is_in_time(turn, it) }
+  }
+
   first = @next_ticket()
   var party = List<Client>()
   for member, arrival in arrivals {
+    invariant are_the_party(party, arrivals[..member]) and (member == 0 or party[0].ticket == first)
+
     Arrival { name, order, asked_for } = arrival
     person = asked_for.map(id => @line[@find(id)].person())
     party.push(Client { ticket: first + member, name, order, asked_for: person, party: first })
+  }
+
+  prove are_the_party(party, arrivals)
+  prove every way: List<Size> {
+    suits_team(way, @line, party) == could_share_out(way, @line, arrivals)
   }
 
   if not can_take_together(@line, party) { fail Refusal.not_together }
@@ -526,22 +623,105 @@ fn Board.next_ticket(self) -> Int {
 
 // Newcomers join the queue, and start at once only if nobody ahead of them could.
 fn Board.join_queue(edit self, newcomers: [Client], now: Minute) -> Event? {
+  proved require not newcomers.is_empty() and every member, client in newcomers {
+    client.ticket == @next_ticket() + member
+      and client.party == if newcomers.size == 1 { none } else { some(@next_ticket()) }
+  }
+
+  spec before = old self
+  spec kept = keeping_on(before, now)
+  spec is_anyone_ahead = any waiter in before.waiting { could_start(before, waiter, now, kept) }
+  claim if result is some(event) {
+    not is_anyone_ahead
+      and @waiting == before.waiting
+      and is_fair_start(before, self, event, now, kept)
+      and match event {
+        :turn_taken(turn) => newcomers == [turn.client]
+        :party_started(shares) =>
+          newcomers.size > 1 and shares.map(it => it.turn.client) == newcomers
+        else => false
+      }
+  } else {
+    @waiting == before.waiting + newcomers and @line == before.line
+  }
+
+  claim identical(self, Board {
+    ..before,
+    line: @line,
+    waiting: @waiting,
+    last_ticket: @last_ticket,
+  })
+
+  claim if result is some(event) and kept is some(it) {
+    every turn in event.turns() { is_in_time(turn, it) }
+  }
+
+  claim if result is none and not is_anyone_ahead {
+    if newcomers.size == 1 {
+      not could_start(before, newcomers[0], now, kept)
+    } else {
+      way_for(before.line, newcomers, now, before.house.rest, kept) is none
+    }
+  }
+
   (position, keeping) = (@waiting.size, keeping_on(self, now))
   @last_ticket = newcomers[newcomers.size - 1].ticket
   @waiting.extend(newcomers)
+  proof parties_stay_apart(before.waiting, newcomers)
+  prove every client in newcomers { is_alone(@waiting, client) == (newcomers.size == 1) }
+  prove every waiter in before.waiting {
+    could_start(self, waiter, now, keeping) == could_start(before, waiter, now, keeping)
+  }
+
   if next_match(@line, @waiting, now, @house.rest, keeping)?.position != position { return none }
-  @start_next(now, keeping)
+  event = try @start_next(now, keeping)
+  prove event.turns().map(it => it.client) == newcomers
+  prove if keeping is some(it) {
+    every turn in event.turns() { it.last_ticket < turn.client.ticket }
+  }
+
+  event
 }
 
 // This is the only place where a walk-in is given to a therapist. Like `move_card`, it's public for
 // the forecast, which can't go through `apply` since that asks it who is kept.
 pub fn Board.start_next(edit self, now: Minute, keeping: Keeping?) -> Event? {
+  spec before = old self
+  spec found = next_match(before.line, before.waiting, now, before.house.rest, keeping)
+  claim identical(self, Board { ..before, line: @line, waiting: @waiting })
+
+  // Nobody is left waiting who could start.
+  claim (result is none)
+    == every client in before.waiting { not could_start(before, client, now, keeping) }
+  claim if result is none { identical(self, before) }
+
+  // Nobody is served ahead of one who came earlier and could have started.
+  claim if result is some(event) {
+    found is some(Match { position, .. })
+      and could_start(before, before.waiting[position], now, keeping)
+      and leaves_queue(before.waiting, @waiting, position, event)
+      and every earlier in 0..position {
+        not could_start(before, before.waiting[earlier], now, keeping)
+      }
+  }
+
+  claim if result is some(event) { is_fair_start(before, self, event, now, keeping) }
+  claim if result is some(event) and keeping is some(kept) {
+    every turn in event.turns() {
+      if turn.client.ticket > kept.last_ticket { is_in_time(turn, kept) }
+    }
+  }
+
   Match { position, places } = try next_match(@line, @waiting, now, @house.rest, keeping)
   if is_alone(@waiting, @waiting[position]) {
     return :turn_taken(@give_turn(position, now, keeping))
   }
 
-  :party_started(@start_party(party_of(@waiting, @waiting[position]), places, now, keeping))
+  party = party_of(@waiting, @waiting[position])
+  spec first = @waiting[position]
+  prove every client in @waiting { party.has(client) == client.is_with(first) }
+  prove @waiting.filter(it => not party.has(it)) == @waiting.filter(it => not it.is_with(first))
+  :party_started(@start_party(party, places, now, keeping))
 }
 
 fn Board.give_turn(edit self, position: Size, now: Minute, keeping: Keeping?) -> Turn {
@@ -603,21 +783,104 @@ fn Board.start_party(
   now: Minute,
   keeping: Keeping?,
 ) -> List<Share> {
+  proved require can_start_in(way, @line, party, now, @house.rest, keeping)
+  claim result.map(it => it.turn.client) == party
+  claim if keeping is some(kept) {
+    every share in result {
+      if share.turn.client.ticket > kept.last_ticket { is_in_time(share.turn, kept) }
+    }
+  }
+
+  claim starts_together(old self, result, now, keeping)
+  claim moves_only_the_takers(old @line, @line, result)
+  claim @waiting == old @waiting.filter(it => not party.has(it))
+  claim only_starts_clients(old @line, @line, :party_started(result), now)
+
+  shares = @share_out(party, way, now, keeping)
+  @line = line_after(@line, shares)
+  @waiting.retain(client => not party.has(client))
+  shares
+}
+
+fn Board.share_out(
+  self,
+  party: [Client],
+  way: [Size],
+  now: Minute,
+  keeping: Keeping?,
+) -> List<Share> {
+  proved require can_start_in(way, @line, party, now, @house.rest, keeping)
+  claim result.size == party.size and every member, share in result {
+    share.place == way[member] and share.turn.client == party[member]
+  }
+
+  claim starts_together(self, result, now, keeping)
+
   var shares = List<Share>()
   for member, client in party {
+    invariant shares.size == member and every done, share in shares {
+      share.place == way[done]
+        and share.turn.client == party[done]
+        and is_fair_share(self, share, way, now, keeping)
+    }
+
     place = way[member]
     skips = skips_in_party(@line, party, way, member, now, @house.rest, keeping)
     shares.push(Share { turn: @house.turn(client, @line[place].person(), skips, now), place })
   }
 
-  for share in shares {
-    @line[share.place].begin_walk_in(share.turn.client.session(now, @house.rest))
+  prove shares.map(it => it.place) == way
+  shares
+}
+
+// Each taker begins their treatment, and those who use a turn go to the back in their old order.
+fn line_after(take line: List<Therapist>, shares: [Share]) -> List<Therapist> {
+  spec before = old line
+  proved require has_distinct_ids(line)
+  proved require every member, share in shares {
+    share.place < line.size
+      and line[share.place].id == share.turn.taker.id
+      and line[share.place].can_take(share.turn.slot)
+      and share.turn.slot.order == share.turn.client.order
+      and every earlier in 0..member { shares[earlier].place != share.place }
+  }
+
+  claim moves_only_the_takers(before, result, shares)
+  claim has_distinct_ids(result)
+  claim every after in result {
+    any was in before { was.id == after.id }
+  }
+
+  claim every was in before {
+    any after in result { was.id == after.id }
+  }
+
+  for edit therapist in line {
+    turn = shares.first_where(it => it.turn.taker.id == therapist.id)?.turn else continue
+    therapist.begin_walk_in(turn.client.session(turn.slot.start, turn.slot.rest))
+  }
+
+  prove line.size == before.size and every place, was in before {
+    changes_by_its_turn(was, line[place], shares) and line[place].id == was.id
   }
 
   to_back = shares.filter(it => it.turn.went_to_back).map(it => it.turn.taker.id)
-  @line = @line.filter(it => not to_back.has(it.id)) + @line.filter(it => to_back.has(it.id))
-  @waiting.retain(client => not party.has(client))
-  shares
+  stay = line.filter(it => not to_back.has(it.id))
+  go = line.filter(it => to_back.has(it.id))
+  spec ids = line.map(it => it.id)
+  prove ids == before.map(it => it.id)
+  prove every id: Int { to_back.has(id) == uses_turn(id, shares) }
+  prove stay.map(it => it.id) == ids.filter(id => not to_back.has(id))
+  prove go.map(it => it.id) == ids.filter(id => to_back.has(id))
+  prove stay.map(it => it.id) == ids.filter(id => not uses_turn(id, shares))
+  prove go.map(it => it.id) == ids.filter(id => uses_turn(id, shares))
+  stay + go
+}
+
+spec fn has_distinct_ids(line: [Therapist]) -> Bool {
+  every i, a in line {
+    every j, b in line { i == j or a.id != b.id }
+  }
 }
 
 fn Board.remove_client(edit self, ticket: Int) -> Event {
@@ -743,6 +1006,14 @@ fn Board.revise_therapist(edit self, place: Size, name: Str, skills: [Treatment]
       and may_give_only(old self, before, skills)
       and serves_every_party(revised, old @waiting))
   claim every client in old @waiting { not is_stranded(client, old @line, @line) }
+  claim if succeeds { serves_every_party(@line, @waiting) }
+  claim if succeeds {
+    @line.size == old @line.size and every at, was in old @line {
+      @line[at] == if at == place { was.revised(name, skills) } else { was }
+    }
+  } else {
+    @line == old @line
+  }
 
   @check_name(name, @line[place].id)
   @check_not_awaited(@line[place], skills)
@@ -759,6 +1030,8 @@ fn Board.remove_therapist(edit self, place: Size) -> Event {
     == (may_leave(old self, old @line[place])
       and serves_every_party(old @line.without(place), old @waiting))
   claim every client in old @waiting { not is_stranded(client, old @line, @line) }
+  claim if succeeds { serves_every_party(@line, @waiting) }
+  claim @line == if succeeds { old @line.without(place) } else { old @line }
 
   therapist = @line[place]
   if therapist.state is :with_client(_) { fail Refusal.blocked(:with_client) }

@@ -4,7 +4,7 @@ import unicode
 import ./board { Board, CardMove, Step }
 import ./events { Event }
 import ./keeping { Keeping }
-import ./parties { can_take_together, is_alone, party_of, way_for }
+import ./parties { Arrival, Share, can_take_together, is_alone, party_of, way_for }
 import ./pay { Work }
 import ./refusals { Obstacle }
 import ./therapists { Booking, Person, Session, Therapist }
@@ -102,6 +102,130 @@ pub spec fn moves_only_the_taker(before: Board, after: Board, turn: Turn) -> Boo
     and after.line.without(to) == before.line.without(from)
 }
 
+pub spec fn starts_together(
+  before: Board,
+  shares: [Share],
+  now: Minute,
+  keeping: Keeping?,
+) -> Bool {
+  opaque
+  every member, share in shares {
+    is_fair_share(before, share, shares.map(it => it.place), now, keeping)
+      and every earlier in 0..member { shares[earlier].place != share.place }
+  }
+}
+
+// It's a turn by the same rules as any other, and it passes over nobody who was chosen.
+pub spec fn is_fair_share(
+  before: Board,
+  share: Share,
+  chosen: [Size],
+  now: Minute,
+  keeping: Keeping?,
+) -> Bool {
+  turn = share.turn
+  share.place < before.line.size
+    and turn.taker == person_of(before.line[share.place])
+    and turn.slot == Slot { order: turn.client.order, start: now, rest: before.house.rest }
+    and can_serve(before.line[share.place], turn.client, now, before.house.rest, keeping)
+    and turn.went_to_back == (turn.client.asked_for is none or before.house.is_request_a_turn)
+    and every skip in turn.skips {
+      any ahead in 0..share.place {
+        not chosen.has(ahead)
+          and skip.person == person_of(before.line[ahead])
+          and skip.was_available == (before.line[ahead].state == :available)
+          and is_true_reason(skip.reason, before.line[ahead], turn, keeping)
+      }
+    }
+}
+
+pub spec fn moves_only_the_takers(
+  before: [Therapist],
+  after: [Therapist],
+  shares: [Share],
+) -> Bool {
+  opaque
+  ids = before.map(it => it.id)
+  in_order = ids.filter(id => not uses_turn(id, shares)) + ids.filter(id => uses_turn(id, shares))
+  after.map(it => it.id) == in_order and every was in before {
+    every now in after { was.id != now.id or changes_by_its_turn(was, now, shares) }
+  }
+}
+
+pub spec fn uses_turn(id: Int, shares: [Share]) -> Bool {
+  any share in shares { share.turn.taker.id == id and share.turn.went_to_back }
+}
+
+pub spec fn changes_by_its_turn(before: Therapist, after: Therapist, shares: [Share]) -> Bool {
+  (before == after or any share in shares { share.turn.taker.id == before.id })
+    and every share in shares {
+      if share.turn.taker.id == before.id { after == before.with_client(session_of(share.turn)) }
+    }
+}
+
+// All that a start promises of the line, whether it's of one client or of a party.
+pub spec fn is_fair_start(
+  before: Board,
+  after: Board,
+  event: Event,
+  now: Minute,
+  keeping: Keeping?,
+) -> Bool {
+  only_starts_clients(before.line, after.line, event, now) and match event {
+    :turn_taken(turn) => goes_to_first_who_can(before, turn, now, keeping)
+      and moves_only_the_taker(before, after, turn)
+    :party_started(shares) => starts_together(before, shares, now, keeping)
+      and moves_only_the_takers(before.line, after.line, shares)
+    else => false
+  }
+}
+
+pub spec fn is_in_time(turn: Turn, kept: Keeping) -> Bool {
+  if kept.therapists.has(turn.taker.id) {
+    turn.slot.start + turn.slot.order.minutes + turn.slot.rest <= kept.at
+  }
+}
+
+// Only an available card changes, and only in its state.
+pub spec fn only_starts_clients(
+  before: [Therapist],
+  after: [Therapist],
+  event: Event,
+  now: Minute,
+) -> Bool {
+  has_same_skills(before, after) and every was in before {
+    every card in after {
+      if was.id == card.id {
+        tells_of_move(was, card, event)
+          and (card.name, card.skills, card.bookings, card.rested_at)
+            == (was.name, was.skills, was.bookings, was.rested_at)
+          and (card.state == was.state or (was.state == :available and was.rested_at <= now))
+      }
+    }
+  }
+}
+
+pub spec fn are_the_party(clients: [Client], arrivals: [Arrival]) -> Bool {
+  clients.size == arrivals.size and every member, client in clients {
+    client.name == arrivals[member].name
+      and client.order == arrivals[member].order
+      and client.asked_for?.id == arrivals[member].asked_for
+      and client.party == clients[0].ticket
+      and client.ticket == clients[0].ticket + member
+  }
+}
+
+// Each has a different place in line, where there's someone whom they'd accept and who gives their
+// treatment.
+pub spec fn could_share_out(way: [Size], line: [Therapist], arrivals: [Arrival]) -> Bool {
+  way.size == arrivals.size and every member, place in way {
+    place < line.size
+      and line[place].skills.has(arrivals[member].order.treatment)
+      and (arrivals[member].asked_for is none or arrivals[member].asked_for == line[place].id)
+      and every earlier in 0..member { way[earlier] != place }
+  }
+}
+
 spec fn session_of(turn: Turn) -> Session {
   client = turn.client
   Session {
@@ -125,6 +249,7 @@ pub spec fn is_stranded(client: Client, before: [Therapist], after: [Therapist])
 }
 
 pub spec fn serves_every_party(team: [Therapist], waiting: [Client]) -> Bool {
+  opaque
   every client in waiting {
     is_alone(waiting, client) or can_take_together(team, party_of(waiting, client))
   }
@@ -175,14 +300,15 @@ pub spec fn keeps_queue(
 }
 
 // A client starts alone only if nobody is waiting with them, and otherwise their whole party does.
-spec fn leaves_queue(before: [Client], after: [Client], position: Int, event: Event) -> Bool {
+pub spec fn leaves_queue(before: [Client], after: [Client], position: Int, event: Event) -> Bool {
   client = before[position]
   match event {
     :turn_taken(turn) => {
       turn.client == client and is_alone(before, client) and after == before.without(position)
     }
     :party_started(shares) => {
-      shares.map(it => it.turn.client) == before.filter(it => it.is_with(client))
+      not is_alone(before, client)
+        and shares.map(it => it.turn.client) == before.filter(it => it.is_with(client))
         and after == before.filter(it => not it.is_with(client))
     }
     else => false

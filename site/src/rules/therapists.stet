@@ -131,6 +131,10 @@ pub fn Therapist.rested_by(self, now: Minute) -> Minute {
   max(now, @rested_at)
 }
 
+pub spec fn Therapist.with_client(self, session: Session) -> Therapist {
+  Therapist { ..self, state: :with_client(session) }
+}
+
 pub fn Therapist.begin_walk_in(edit self, session: Session) {
   proved require @can_take(session.slot)
   claim identical(self, Therapist { ..old self, state: :with_client(session) })

@@ -22,7 +22,7 @@ pub table Label                            | text: Literal? {
   next_turn                                | `Next turn`
   until(time: Text)                        | `Until {time}`
   treatment_until(treatment: Text, time: Text) | `{treatment} until {time}`
-  for_client(client: Text) | `For {client}`
+  for_client(client: Text)                 | `For {client}`
   minutes_left(count: Int)                 | `{count, plural, one {# minute} other {# minutes}} left`
   time_is_up(over: Int)                    | `{over, plural, =0 {Time is up} one {# minute over} other {# minutes over}}`
   booked_at(time: Text)                    | `Booked at {time}`
