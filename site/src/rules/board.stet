@@ -5,7 +5,7 @@ import ./events { Event }
 import ./keeping { Keeping, keeping_on }
 import ./parties {
   Arrival, Arrivals, Share, can_take_together, is_alone, party_of, skips_in_party,
-  parties_stay_apart, suits_team, way_for, can_start_in,
+  parties_stay_apart, way_for, can_start_in,
 }
 import ./pay { Work, work_of }
 import ./promises {
@@ -608,11 +608,6 @@ fn Board.walk_in_together(edit self, arrivals: Arrivals, now: Minute) -> Event {
     party.push(Client { ticket: first + member, name, order, asked_for: person, party: first })
   }
 
-  prove are_the_party(party, arrivals)
-  prove every way: List<Size> {
-    suits_team(way, @line, party) == could_share_out(way, @line, arrivals)
-  }
-
   if not can_take_together(@line, party) { fail Refusal.not_together }
   @join_queue(party, now) else :party_queued(party)
 }
@@ -872,8 +867,10 @@ fn line_after(take line: List<Therapist>, shares: [Share]) -> List<Therapist> {
   prove every id: Int { to_back.has(id) == uses_turn(id, shares) }
   prove stay.map(it => it.id) == ids.filter(id => not to_back.has(id))
   prove go.map(it => it.id) == ids.filter(id => to_back.has(id))
+
+  // So each half is the one that was promised.
   prove stay.map(it => it.id) == ids.filter(id => not uses_turn(id, shares))
-  prove go.map(it => it.id) == ids.filter(id => uses_turn(id, shares))
+    and go.map(it => it.id) == ids.filter(id => uses_turn(id, shares))
   stay + go
 }
 

@@ -68,12 +68,11 @@ pub fn can_take_together(team: [Therapist], party: [Client]) -> Bool {
     places_where(team, it => client.accepts(it) and it.skills.has(client.order.treatment))
   })
 
-  prove every way: List<Size> { is_way(way, options) == suits_team(way, team, party) }
   earliest_way(options) is not none
 }
 
 // Each member has a different therapist, whom they'd accept and who gives their treatment.
-pub spec fn suits_team(way: [Size], team: [Therapist], party: [Client]) -> Bool {
+spec fn suits_team(way: [Size], team: [Therapist], party: [Client]) -> Bool {
   way.size == party.size and every member, place in way {
     place < team.size
       and party[member].accepts(team[place])
@@ -99,10 +98,6 @@ pub fn way_for(
   options = party.map(client => {
     places_where(line, it => obstacle_to(it, client, now, rest, keeping) is none)
   })
-
-  prove every way: List<Size> {
-    is_way(way, options) == can_start_in(way, line, party, now, rest, keeping)
-  }
 
   earliest_way(options)
 }

@@ -74,12 +74,14 @@ proof fn few_are_enough(way: [Size], options: [List<Size>], few: [List<Size>], m
   claim any other: List<Size> { is_way(other, few) }
 
   if moved == way.size {
+    // Everyone has been moved, so this is the way.
     prove is_way(way, few)
   } else if few[moved].has(way[moved]) {
     few_are_enough(way, options, few, moved + 1)
   } else if few[moved].first_where(it => not way.has(it)) is some(free) {
     few_are_enough(way[..moved] + [free] + way[moved + 1..], options, few, moved + 1)
   } else {
+    // The others are too few to have taken them all.
     pigeonhole(few[moved], it => it, way)
   }
 }
