@@ -4,19 +4,19 @@ import unicode
 import ./events { Event }
 import ./keeping { Keeping, keeping_on }
 import ./parties {
-  Arrival, Arrivals, Share, can_take_together, is_alone, party_of, skips_in_party,
-  parties_stay_apart, way_for, can_start_in,
+  Arrival, Arrivals, Share, can_start_in, can_take_together, is_alone, parties_stay_apart, party_of,
+  skips_in_party, way_for,
 }
 import ./pay { Work, work_of }
 import ./promises {
-  are_the_party, is_in_time, is_fair_start, uses_turn, only_starts_clients, is_fair_share,
-  changes_by_its_turn, could_share_out, moves_only_the_takers, starts_together, leaves_queue,
-  begins_in_full, came_with_time, can_be_had, changes_line_by_hand, could_start, drops_only_lapsed,
-  ends_only_rests, ends_treatment, goes_to_first_who_can, goes_where_sent, has_same_bookings,
-  has_same_order, has_same_skills, is_name_free, is_stranded, keeps_bookings, keeps_details,
-  keeps_order_by_hand, keeps_queue, keeps_rest, may_be_sent, may_begin_booking, may_book, may_end,
-  may_give_only, may_leave, moves_only_the_taker, notes_forgotten_work, records_work,
-  serves_every_party, tells_of_change, tells_of_move,
+  are_the_party, begins_in_full, came_with_time, can_be_had, changes_by_its_turn,
+  changes_line_by_hand, could_share_out, could_start, drops_only_lapsed, ends_only_rests,
+  ends_treatment, goes_to_first_who_can, goes_where_sent, has_same_bookings, has_same_order,
+  has_same_skills, is_fair_share, is_fair_start, is_in_time, is_name_free, is_stranded,
+  keeps_bookings, keeps_details, keeps_order_by_hand, keeps_queue, keeps_rest, leaves_queue,
+  may_be_sent, may_begin_booking, may_book, may_end, may_give_only, may_leave, moves_only_the_taker,
+  moves_only_the_takers, notes_forgotten_work, only_starts_clients, records_work,
+  serves_every_party, starts_together, tells_of_change, tells_of_move, uses_turn,
 }
 import ./refusals { Refusal }
 import ./therapists { Booking, Person, Session, Therapist }

@@ -151,6 +151,17 @@ pub fn skips_in_party(
     }
   }
 
+  // Nobody's skip goes unrecorded.
+  claim every place in 0..way[member] {
+    is_next_by_turn = party[member].asked_for is none and every other, chosen in way {
+      if place < chosen < way[member] { party[other].asked_for is not none }
+    }
+
+    if is_next_by_turn and not way.has(place) {
+      any skip in result { skip.person.id == line[place].id }
+    }
+  }
+
   var skips = List<Skip>()
   if party[member].asked_for is not none { return skips }
   for place in reverse 0..way[member] {

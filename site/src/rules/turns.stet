@@ -171,6 +171,14 @@ fn places_for(
   rest: Rest,
   keeping: Keeping?,
 ) -> List<Size>? {
+  claim if is_alone(waiting, client) {
+    (result is none)
+        == every therapist in line { not can_serve(therapist, client, now, rest, keeping) }
+      and if result is some(places) { places == [skips_for(line, client, now, rest, keeping).size] }
+  } else {
+    result == way_for(line, party_of(waiting, client), now, rest, keeping)
+  }
+
   if not is_alone(waiting, client) {
     return way_for(line, party_of(waiting, client), now, rest, keeping)
   }

@@ -110,6 +110,8 @@ test "a board that the first version saved is still read" {
   tab.visit("/")
   expect lanes(tab) == "Dũng Tuấn | Lan Hoa | Minh | Mai Thảo"
   expect tab.name_of(card("Lan")) == "Lan. With a client. Place 4 in line. Body massage until 9:20."
+  tab.click(role(:tab, "Diary"))
+  expect tab.has_text(css(".diary"), "Passed over, keeping their place: Mai, Dũng, Thảo, and Lan.")
 }
 
 test "that board is carried on from, even if there's no room to copy it" {
