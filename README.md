@@ -28,7 +28,7 @@ A first visit opens a practice day, whose clock can be put forward. Choose **Use
 
 A key that opens a form or a question does nothing more until it's released.
 
-T names the first in line who could take some walk-in now, and that card alone is marked **Next turn**. They have to be available and rested, with room for 30 minutes and the house's rest before each of their bookings. A late client's booking counts, and waiting clients don't. The mark moves with the clock, in silence, and catches up within a second when the device wakes. T, like every command, first reads the time afresh. A longer treatment, or one that they don't give, may still go to someone else.
+T names the first in line who could take some walk-in now, and that card alone is marked **Next turn**. They have to be available and rested, with room for 30 minutes and the house's rest before each of their bookings. A late client's booking counts, and so does being kept for a party (below), but other waiting clients don't. The mark moves with the clock, in silence, and catches up within a second when the device wakes. T, like every command, first reads the time afresh. A longer treatment, or one that they don't give, may still go to someone else.
 
 T then reads the line, in which anyone available without that room is given with their earliest booking, as "Dũng, booked at 9:45", and with its date if that isn't today's. If some are available but none could start, it begins "Nobody can take a walk-in now." and no card is marked.
 
@@ -58,12 +58,20 @@ The other screens have the bookings, any day's paid minutes, a diary of every ch
 
 Turns
 
-- A walk-in goes to the first therapist in line who has the skill, is available and rested, and can finish and rest again before any booking. One who asks for someone by name goes to nobody else.
-- Whoever has the next turn could take a 30-minute walk-in of any treatment that they give, and nobody ahead of them could take one of any length on the form. If nobody has it, nobody could.
+- A walk-in goes to the first therapist in line who has the skill, is available and rested, and can finish and rest again before any booking, and before any party that they're kept for. One who asks for someone by name goes to nobody else.
+- Whoever has the next turn could take a 30-minute walk-in of any treatment that they give, and nobody ahead of them could take a new one of any length on the form. If nobody has it, nobody could.
 - Whoever is skipped keeps their place, and the reason that's recorded is true. The one who takes the turn goes to the back, unless they were asked for by name and the house doesn't count that. The others keep their order.
-- No other step changes the order, except adding, removing or moving someone on the Team screen, which leaves the others in theirs.
+- No other step changes the order, except a party's start, and adding, removing or moving someone on the Team screen, which leaves the others in theirs.
 - A walk-in is turned away only if nobody whom they'd accept gives the treatment. They start at once if they could and nobody who is waiting could, and otherwise join the back of the queue.
-- Starting a waiting client starts the earliest who could, whenever there is one. Nobody else leaves the queue, unless they're removed.
+- Starting a waiting client starts the earliest client or party who could, whenever there is one. Nobody else leaves the queue, unless they're removed.
+
+Parties
+
+- A party is turned away just when the whole team couldn't take it at once. Otherwise each member gets a ticket of their own, with what they asked for. It starts at once if it could and nobody who is waiting could, and otherwise joins the back of the queue.
+- It starts whole, in one minute, each member with a different therapist who could take them by the rules above. If there's any such way, one is found. That it's the earliest way is only tested.
+- Those who use a turn go to the back in their old order. Everyone else keeps their order, and nobody else's card changes. Any reason that's recorded for a skip is true. That everyone who is passed over has one is checked on every call.
+- No member starts alone while another is waiting. Splitting a party, or removing a member, leaves everyone else in the queue in their order.
+- Therapists are kept whenever those who aren't away could serve a waiting party, and it's for the earliest. No client with a later ticket is given one of them unless the treatment and its rest end by the minute that they're kept for. Working out who they are, and that minute, is only tested.
 
 Bookings and rests
 
@@ -77,19 +85,19 @@ Pay
 
 - A treatment ends only by being finished or cut short, which records that one piece of work. Nothing else changes the record, and the oldest piece makes way only when 3,000 are kept. The board notes when the latest piece to go began.
 - A treatment that's finished, or paid in full by choice, pays the minutes sold. Any other pays the minutes worked, up to those sold.
-- A treatment that ends before half of its time is paid in full only by a step that chooses that for it. A plain finish is refused until then, and no longer. A choice ends only the treatment that it names, which is known by its therapist, its starting minute and what was sold. The whole rest follows either way.
+- A treatment that ends before half of its time is paid in full only by a step that chooses that for it. A plain finish is refused until then, and no longer. A choice ends only the treatment that it names, which is known by its therapist, its client, its starting minute and what was sold. The whole rest follows either way.
 - Everyone on the team, and anyone else who did some of the work that's counted, has exactly one total, which is the sum of their own work. The totals add up to all of that work.
 
 The team
 
-- No change to the team leaves a waiting client without someone whom they'd accept and who gives their treatment.
+- No change to the team leaves a waiting client without someone whom they'd accept and who gives their treatment. No edit or removal leaves a waiting party that the team couldn't take at once.
 - An edit is refused if the therapist's name or skills are no longer those that it began from, as when another tab has changed them since the form opened.
-- Nobody is given a name that someone else has. Otherwise, adding, editing or removing a therapist is refused only for a client who is with them, booked with them, or waiting for them or for a treatment that only they give.
+- Nobody is given a name that someone else has. Otherwise, adding, editing or removing a therapist is refused only for a client who is with them, booked with them, or waiting for them or for a treatment that only they give, or for a waiting party that needs them.
 
 Moves
 
 - A card can be sent to rest, away or back, unless it's there already or a client or a required rest is in the way. Someone who comes back from away before their rest is over goes on resting.
-- A step moves only the card that its event names. Time moves a card only when its rest is over. Each move, and each booking that lapses, has an event, which goes into the diary.
+- A step moves only the cards that its event names. Time moves a card only when its rest is over. Each move, and each booking that lapses, has an event, which goes into the diary.
 - An event names the therapist, client or booking that really changed, and time reports only rests that ended and bookings that it dropped.
 - A change that's refused leaves the board and the diary as they were.
 
@@ -105,6 +113,7 @@ Moves
 - Everything else on the page, such as the wording of each reason, and what the forms pass to the rules.
 - That T and the mark show whoever has the next turn, and that a walk-in which is then sent really starts with them. Waking is tested with a fake clock, and not on a real device.
 - Expected waits, which are compared with a day that's played out minute by minute.
+- Which therapists a party gets, whose client each reason is about, and who is kept and for when. These are compared on random days with a plain model that tries every way.
 - Where a day begins and ends, for paid minutes, and the warning on one that has lost some work.
 - That any run of Undo and Redo reaches just the last 5 minutes, which is compared with a plain model, and that it repeats no old news in either tab.
 - That an early finish asks its question, and that only its **Pay in full** makes that choice.
@@ -141,7 +150,12 @@ These are the program's own choices:
 - A booked client can start up to 30 minutes early. A late one, or a treatment that runs over, can delay the next booking, and the board says so.
 - A booking holds its therapist until it's begun or canceled, or until it lapses. It lapses once its whole length has passed since it was due, and since the rest after their last client ended, and never while they're with a client. Time on a break counts toward that. A later booking doesn't lapse before an earlier one.
 - An expected wait assumes that everything runs to time, and that nobody who is away comes back.
+- A kept therapist who has time for a later client takes them in turn, and goes to the back as usual. If someone stops being kept as a treatment runs over, the board says when a waiting client can then start.
+- A member's request passes over nobody, even if the house counts it as a turn. Y gives each member in order, followed by the reasons that are about them.
+- A team change that an ordinary waiting client would block is refused in the same words when that client is in a party.
+- A treatment that an earlier version began has no client on its card, and its diary entry still names everyone who was passed over.
 - The six treatments are fixed. The last 3,000 finished ones and 1,000 diary entries are kept, so download the paid minutes that you need for longer. A day that has lost any treatments says so, and can't be downloaded.
+- The version before parties can't read a board that has had one, and puts a practice day in its place, keeping the saved text aside. So reload every open tab after updating.
 - A change outlasts a power cut. Earlier versions kept the board where it didn't, so theirs is copied over on the first visit. An earlier version, whether it's put back or still open in a tab, sees only the board as it was then.
 - Undo takes a change out of the diary too.
 
