@@ -17,6 +17,7 @@ A first visit opens a practice day, whose clock can be put forward. Choose **Use
 |-|-|
 | C, then the arrows | Goes to the cards, and between them |
 | 1, 2, 3, 4 | Moves a card to Available, With a client, Resting or Away. Enter opens its menu, and it can be dragged too |
+| M | Adds 15 minutes to this card's treatment. It's in the card's menu too |
 | N | Takes a walk-in or a party, and says who would get them before you confirm |
 | S | Starts the next waiting client or party |
 | B | Makes a booking |
@@ -36,9 +37,18 @@ Finishing before half of the minutes sold have passed, whether by key, menu or d
 
 A card gives its place in line in words, and names its client, as "Cô Yến" or "client 8". A turn's announcement names only those who were passed over while available. Y gives everyone's reason.
 
+### Adding minutes
+
+M on a card, or **Add 15 minutes** in its menu, lengthens that therapist's treatment, however the client came, up to 180 minutes in all. The minutes go on the planned end, even if time is already up, and a held key adds them once. The new length counts as the minutes sold. No turn is used, and the rest of a party is left alone. Each addition is one announcement, one diary entry and one Undo. Y and earlier entries still give the treatment as it began.
+
+Two older rules come first. The minutes are refused if the treatment and its rest would then run past:
+
+- **The therapist's next booking,** as "Hoa has a booking at 11:00, and needs a rest between clients."
+- **The minute that they're kept for,** if this client walked in after that party. An earlier or a booked client can have the minutes, and the party then waits longer.
+
 ### Parties
 
-**Add a companion,** on the walk-in form, makes a party of up to four. Each member has their own ticket, treatment, length, request and name. A party that even the whole team couldn't take at once is refused, and so is a change to the team that would make a waiting one impossible.
+**Add a companion,** on the walk-in form, makes a party of up to four. Each member has their own ticket, treatment, length, request and name. A party that even the whole team couldn't take at once is refused, and so is a change to the team that would make a waiting one impossible. The form's preview and its buttons stay in view while the members scroll.
 
 All start in the same minute, each with a different therapist. Of all the ways, the one with the therapists earliest in line is used, comparing each way's earliest, then its second, and so on. Among those, the first member gets the earliest who leaves the others served, then the second, and so on. Those who use a turn go to the back, in their old order. Anyone else ahead of the last who was chosen by turn is passed over, and their reason is about the client of the next one behind them who was chosen by turn.
 
@@ -46,7 +56,7 @@ A start is one announcement and one Undo. The focus goes to the first member's t
 
 A waiting party has one place in the queue. **Split** makes its members ordinary clients, in that place and in order. They can be removed singly, and a last one is ordinary.
 
-Therapists are **kept** for the earliest waiting party that those who aren't away could serve. They're the ones with whom it would be expected to start if nobody behind it were served, and that's worked out afresh each time. No later client or party gets one, even by name, unless the treatment and its rest end by that minute. Earlier clients, bookings and card moves aren't restricted. T and the mark treat being kept like a booking, as "Mai, kept for a party at 9:05". If both leave no room, T reads the booking.
+Therapists are **kept** for the earliest waiting party that those who aren't away could serve. They're the ones with whom it would be expected to start if nobody behind it were served, and that's worked out afresh each time. No later client or party gets one, even by name, unless the treatment and its rest end by that minute. Earlier clients, bookings and card moves aren't restricted. T and the mark treat being kept like a booking, as "Mai, kept for a party at 9:05". If both leave no room, T reads the booking. Wherever T would call someone kept, their card shows and says **Kept for a party**.
 
 ### Other screens
 
@@ -123,6 +133,8 @@ Moves
 
 ## Where the brief was silent
 
+**A question for the owner:** may added minutes make the next booking wait, when the client on the table also booked? For now they may not, since no two bookings overlap. Only lateness delays a booking.
+
 The owner has confirmed these:
 
 - A request by name uses no turn, unless a house rule makes it count.
@@ -139,6 +151,11 @@ The owner has confirmed these:
 - An Undo that moves a card adds where it is, as "Now Mai is available." Neither Undo nor Redo repeats a rest's end or a booking's lapse that was already told.
 - A Redo adds where the card is only if it has moved on since, as when its rest is over.
 - A reload, or a change in another tab, clears what can be undone. So does a rest's end or a lapse that another open tab notices first.
+- A kept therapist who has time for a later client takes them in turn, and goes to the back as usual. If someone stops being kept as a treatment runs over, the board says when a waiting client can then start.
+- A member's request passes over nobody, even if the house counts it as a turn. Y gives each member in order, followed by the reasons that are about them.
+- A team change that an ordinary waiting client would block is refused in the same words when that client is in a party.
+- A treatment that an earlier version began has no client on its card, and its diary entry still names everyone who was passed over.
+- The version before parties can't read a board that has had one, and puts a practice day in its place, keeping the saved text aside. So reload every open tab after updating.
 
 These are the program's own choices:
 
@@ -150,12 +167,7 @@ These are the program's own choices:
 - A booked client can start up to 30 minutes early. A late one, or a treatment that runs over, can delay the next booking, and the board says so.
 - A booking holds its therapist until it's begun or canceled, or until it lapses. It lapses once its whole length has passed since it was due, and since the rest after their last client ended, and never while they're with a client. Time on a break counts toward that. A later booking doesn't lapse before an earlier one.
 - An expected wait assumes that everything runs to time, and that nobody who is away comes back.
-- A kept therapist who has time for a later client takes them in turn, and goes to the back as usual. If someone stops being kept as a treatment runs over, the board says when a waiting client can then start.
-- A member's request passes over nobody, even if the house counts it as a turn. Y gives each member in order, followed by the reasons that are about them.
-- A team change that an ordinary waiting client would block is refused in the same words when that client is in a party.
-- A treatment that an earlier version began has no client on its card, and its diary entry still names everyone who was passed over.
 - The six treatments are fixed. The last 3,000 finished ones and 1,000 diary entries are kept, so download the paid minutes that you need for longer. A day that has lost any treatments says so, and can't be downloaded.
-- The version before parties can't read a board that has had one, and puts a practice day in its place, keeping the saved text aside. So reload every open tab after updating.
 - A change outlasts a power cut. Earlier versions kept the board where it didn't, so theirs is copied over on the first visit. An earlier version, whether it's put back or still open in a tab, sees only the board as it was then.
 - Undo takes a change out of the diary too.
 
