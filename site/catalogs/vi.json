@@ -201,6 +201,8 @@
   "site/src/words/phrases.Phrase.began_rest: {name} is resting until {time}.": "{name} nghỉ đến {time}.",
   "site/src/words/phrases.Phrase.went_away: {name} is away.": "{name} vắng mặt.",
   "site/src/words/phrases.Phrase.is_with_client: {name} is with a client until {time}.": "{name} đang có khách đến {time}.",
+  "site/src/words/phrases.Phrase.adds: {name} adds {count} minutes: {order}, until {time}.": "{name} làm thêm {count} phút: {order}, đến {time}.",
+  "site/src/words/phrases.Phrase.adds_for: {name} adds {count} minutes for {client}: {order}, until {time}.": "{name} làm thêm {count} phút cho {client}: {order}, đến {time}.",
   "site/src/words/phrases.Phrase.finished: {name} finished, {paid, plural, one {# paid minute} other {# paid minutes}}. Resting until {time}.": "{name} đã xong, {paid} phút công. Nghỉ đến {time}.",
   "site/src/words/phrases.Phrase.rest_ended: {name} has rested and is available.": "{name} đã nghỉ xong và đang rảnh.",
   "site/src/words/phrases.Phrase.booked: {name} is booked for {client} at {time}: {order}.": "{name} có hẹn với {client} lúc {time}: {order}.",
@@ -227,6 +229,7 @@
   "site/src/words/phrases.Phrase.has_no_client: {name} has no client.": "{name} không có khách.",
   "site/src/words/phrases.Phrase.has_worked: {name} has worked {worked} of {sold} minutes.": "{name} đã làm {worked} trong {sold} phút.",
   "site/src/words/phrases.Phrase.not_under_way: That treatment is no longer under way, so nothing was changed.": "Suất đó không còn đang làm nữa, nên không có gì thay đổi.",
+  "site/src/words/phrases.Phrase.too_long: A treatment can't be longer than {most} minutes.": "Một suất không được dài quá {most} phút.",
   "site/src/words/phrases.Phrase.no_booking_due: {name} has no booking due.": "{name} chưa đến giờ hẹn nào.",
   "site/src/words/phrases.Phrase.in_the_past: That time has already passed.": "Giờ đó đã qua rồi.",
   "site/src/words/phrases.Phrase.too_far_ahead: That's over a year away. Check the date.": "Ngày đó còn hơn một năm nữa. Hãy xem lại.",

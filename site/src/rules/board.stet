@@ -12,11 +12,11 @@ import ./promises {
   are_the_party, begins_in_full, came_with_time, can_be_had, changes_by_its_turn,
   changes_line_by_hand, could_share_out, could_start, drops_only_lapsed, ends_only_rests,
   ends_treatment, goes_to_first_who_can, goes_where_sent, has_same_bookings, has_same_order,
-  has_same_skills, is_fair_share, is_fair_start, is_in_time, is_name_free, is_stranded,
-  keeps_bookings, keeps_details, keeps_order_by_hand, keeps_queue, keeps_rest, leaves_queue,
-  may_be_sent, may_begin_booking, may_book, may_end, may_give_only, may_leave, moves_only_the_taker,
-  moves_only_the_takers, notes_forgotten_work, only_starts_clients, records_work,
-  serves_every_party, starts_together, tells_of_change, tells_of_move, uses_turn,
+  has_same_skills, is_fair_share, is_fair_start, is_in_time, is_lengthened, is_name_free,
+  is_stranded, keeps_bookings, keeps_details, keeps_order_by_hand, keeps_queue, keeps_rest,
+  leaves_queue, may_add_minutes, may_be_sent, may_begin_booking, may_book, may_end, may_give_only,
+  may_leave, moves_only_the_taker, moves_only_the_takers, notes_forgotten_work, only_starts_clients,
+  records_work, serves_every_party, starts_together, tells_of_change, tells_of_move, uses_turn,
 }
 import ./refusals { Refusal }
 import ./therapists { Booking, Person, Session, Therapist }
@@ -48,6 +48,7 @@ pub type Step =
   | remove_client(ticket: Int)
   | split_party(party: Int)
   | move_card(id: Int, move: CardMove)
+  | add_minutes(id: Int)
   | book(id: Int, client: Text, order: Order, start: Minute)
   | cancel_booking(id: Int, booking_id: Int)
   | add_therapist(name: Text, skills: List<Treatment>)
@@ -373,7 +374,32 @@ pub fn Board.apply(edit self, step: Step, now: Minute) -> Event {
   claim every before in old @line {
     every after in @line {
       if before.id == after.id and before.state is :with_client(_) {
-        after.state == before.state or ends_treatment(step, before.id)
+        after.state == before.state
+          or ends_treatment(step, before.id)
+          or (step == :add_minutes(before.id) and is_lengthened(before, after))
+      }
+    }
+  }
+
+  // Minutes are added whenever they fit.
+  claim if step is :add_minutes(id) {
+    succeeds == any before in old @line { before.id == id and may_add_minutes(before) }
+  }
+
+  // They change that treatment's length, and nothing else on the board.
+  claim if succeeds and step is :add_minutes(id) {
+    identical(self, Board { ..old self, line: @line }) and every place, before in old @line {
+      if before.id == id { is_lengthened(before, @line[place]) } else { @line[place] == before }
+    }
+  }
+
+  // A booked client never finds that any of their time was sold to the one before them.
+  claim if succeeds and result is :minutes_added(person, session) {
+    every therapist in @line {
+      therapist.id != person.id or every booking in therapist.bookings {
+        every minute: Int {
+          not (session.slot.holds(minute) and booking.slot.holds(minute))
+        }
       }
     }
   }
@@ -477,6 +503,7 @@ pub fn Board.apply(edit self, step: Step, now: Minute) -> Event {
     :remove_client(ticket) => @remove_client(ticket)
     :split_party(party) => @split_party(party)
     :move_card(id, move) => @move_card(@find(id), move, now)
+    :add_minutes(id) => @add_minutes(@find(id))
     :book(id, client, order, start) => @book(@find(id), client, order, start, now)
     :cancel_booking(id, booking_id) => @cancel_booking(@find(id), booking_id)
     :add_therapist(name, skills) => @add_therapist(name, skills)
@@ -948,6 +975,11 @@ fn pay_for(therapist: Therapist, ending: CardMove, now: Minute) -> Pay {
   }
 
   :in_full
+}
+
+fn Board.add_minutes(edit self, place: Size) -> Event {
+  edit therapist = @line[place]
+  :minutes_added(therapist.person(), therapist.add_minutes())
 }
 
 fn Board.book(

@@ -59,6 +59,38 @@ test "a finished treatment pays what was sold, and one that's cut short what was
   expect board.work.map(it => it.paid_minutes) == [25, 60, 60]
 }
 
+test "added minutes are paid once, use no turn, and are followed by the rest that was owed" {
+  var board = team()
+  _ = board.apply(:walk_in("", body(60), lan), at(9, 0))
+  _ = board.apply(:set_house_rules(HouseRules { rest: 5, is_request_a_turn: true }), at(9, 0))
+  for _ in 0..2 { _ = board.apply(:add_minutes(lan), at(9, 50)) }
+  _ = board.apply(:move_card(lan, :finish), at(10, 40))
+  expect board.work.map(it => it.paid_minutes) == [90] and names(board) == "Lan Minh Hoa"
+  expect board.line[0].state == :resting(at(10, 50))
+  expect board.apply(:add_minutes(lan), at(10, 40)) fails Refusal.has_no_client
+}
+
+test "minutes are added whole or not at all, up to 180" {
+  var board = team()
+  for minutes in [165, 166] { _ = board.apply(:walk_in("", body(minutes), none), at(9, 0)) }
+  _ = board.apply(:add_minutes(lan), at(9, 0))
+  expect board.apply(:add_minutes(each(lan, minh)), at(9, 0)) fails Refusal.too_long
+}
+
+test "added minutes and the rest have to be over before a booking, however the client came" {
+  var board = team()
+  _ = board.apply(:book(lan, "Mr Nam", body(60), at(10, 25)), at(9, 0))
+  _ = board.apply(:book(lan, "Ms Thu", body(60), at(15, 0)), at(9, 0))
+  steps: List<Step> = each(
+    [Step.walk_in("", body(60), none)].list(),
+    [Step.walk_in("", body(60), lan)].list(),
+    [Step.book(lan, "Mr Sơn", body(60), at(9, 0)), :move_card(lan, :begin_booking)].list(),
+  )
+  for step in steps { _ = board.apply(step, at(9, 0)) }
+  _ = board.apply(:add_minutes(lan), at(9, 30))
+  expect board.apply(:add_minutes(lan), at(9, 30)) fails Refusal.blocked(:booked(625))
+}
+
 test "tickets start again after 99, and only so much work is kept" {
   var board = team()
   for round in 0..=max_work_kept {
@@ -85,6 +117,9 @@ test "by the day's announcements, nobody lost a rest, a booking or a place" (day
         :booked(person, booking) => promised[booking.id] = (person.id, booking.slot.start)
         :booking_begun(_, booking, _) | :booking_missed(_, booking) => {
           _ = promised.swap_remove(booking.id)
+        }
+        :minutes_added(person, session) => {
+          expect promised.all((_, it) => it.0 != person.id or it.1 >= session.slot.end() + 10)
         }
         :turn_taken(turn) => {
           id = turn.taker.id

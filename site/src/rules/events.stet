@@ -2,7 +2,7 @@
 import json { Json }
 import ./parties { Share }
 import ./pay { Work }
-import ./therapists { Booking, Person }
+import ./therapists { Booking, Person, Session }
 import ./treatments { Minute }
 import ./turns { Client, HouseRules, Turn }
 
@@ -16,6 +16,7 @@ pub type Event =
   | came_back(Person)
   | began_rest(Person, until: Minute)
   | went_away(Person)
+  | minutes_added(Person, Session)
   | finished(Work, rests_until: Minute)
   | rest_ended(Person)
   | booked(Person, Booking)

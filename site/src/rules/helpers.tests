@@ -39,6 +39,7 @@ pub type Happening =
   | walk_in(is_foot: Bool, minutes: Length, asked_for: Who?)
   | start_waiting_client
   | move_card(Who, CardMove)
+  | add_minutes(Who)
   | book(Who, minutes: Length, minutes_ahead: u8)
   | wait(minutes: Rest)
 
@@ -55,6 +56,7 @@ pub fn happen(edit board: Board, edit now: Minute, happening: Happening) -> List
       :move_card(who, :end_as_chosen(session, pay))
     }
     :move_card(who, move) => :move_card(who, move)
+    :add_minutes(who) => :add_minutes(who)
     :book(who, minutes, ahead) => :book(who, "Mr Nam", body(minutes), now + ahead)
     :wait(minutes) => {
       now += minutes

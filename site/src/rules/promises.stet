@@ -20,11 +20,31 @@ pub spec fn has_same_order(before: [Therapist], after: [Therapist]) -> Bool {
 pub spec fn keeps_rest(before: Therapist, after: Therapist, now: Minute) -> Bool {
   if before.state is :with_client(session) {
     after.rested_at >= before.rested_at
-      and (after.state == before.state or after.rested_at >= now + session.slot.rest)
+      and (after.state == before.state
+        or is_lengthened(before, after)
+        or after.rested_at >= now + session.slot.rest)
   } else {
     after.rested_at == before.rested_at
       and (after.state is not :with_client(_) or before.rested_at <= now)
   }
+}
+
+// It's the same treatment, with the same client, start and rest, and is 15 minutes longer.
+pub spec fn is_lengthened(before: Therapist, after: Therapist) -> Bool {
+  before.state is :with_client(was)
+    and after.state is :with_client(longer)
+    and longer.slot.order.minutes == was.slot.order.minutes + 15
+    and longer.slot.order.treatment == was.slot.order.treatment
+    and longer.slot == Slot { ..was.slot, order: longer.slot.order }
+    and after == before.with_client(Session { ..was, slot: longer.slot })
+}
+
+// It would last at most 180 minutes, and they'd have rested before each of their bookings.
+pub spec fn may_add_minutes(therapist: Therapist) -> Bool {
+  :with_client(session) = therapist.state else return false
+  minutes = session.slot.order.minutes + 15
+  rested = session.slot.start + minutes + session.slot.rest
+  minutes <= 180 and every booking in therapist.bookings { rested <= booking.slot.start }
 }
 
 pub spec fn changes_line_by_hand(step: Step) -> Bool {
@@ -384,6 +404,12 @@ pub spec fn may_book(therapist: Therapist, slot: Slot, now: Minute) -> Bool {
 pub spec fn tells_of_move(before: Therapist, after: Therapist, event: Event) -> Bool {
   if after.state == before.state { return not event.moved_cards().has(before.id) }
   person = person_of(before)
+  if is_lengthened(before, after) {
+    return event is :minutes_added(told, longer)
+      and told == person
+      and after.state == :with_client(longer)
+  }
+
   event.moved_cards().has(before.id) and match after.state {
     :available => event == :came_back(person)
     :away => event == :went_away(person)
@@ -406,6 +432,7 @@ pub spec fn tells_of_change(before: Board, after: Board, step: Step, event: Even
       event is :client_left(client) and client.ticket == ticket and before.waiting.has(client)
     }
     :split_party(party) => event == :party_split(before.waiting.filter(it => it.party == party))
+    :add_minutes(id) => event is :minutes_added(person, _) and is_named(person, id, before.line)
     :book(id, _, _, _) => event is :booked(person, _) and is_named(person, id, before.line)
     :cancel_booking(id, _) => {
       event is :booking_canceled(person, _) and is_named(person, id, before.line)

@@ -1,7 +1,7 @@
 // One therapist's card: their skills, what they're doing, and what they've promised to do.
 import json { Json }
 import ./refusals { Obstacle, Refusal }
-import ./treatments { Minute, Rest, Slot, Treatment }
+import ./treatments { Length, Minute, Rest, Slot, Treatment, extra_minutes }
 
 // How long before a booking's time its client can be taken in.
 pub const early_minutes = 30
@@ -152,6 +152,20 @@ pub fn Therapist.begin_booking(edit self, now: Minute) -> Booking {
   slot = Slot { ..booking.slot, start: now }
   @state = :with_client(Session { slot, source: :booked, client: :name(booking.client) })
   booking
+}
+
+// The minutes go on the planned end, even if that has passed. They're never taken from a booking.
+pub fn Therapist.add_minutes(edit self) -> Session {
+  :with_client(session) = copy @state else fail Refusal.has_no_client
+  var longer = session
+  longer.slot.order.minutes =
+    Length.of(session.slot.order.minutes + extra_minutes) else fail Refusal.too_long
+  if @booking_before(longer.slot.end_of_rest()) is some(booking) {
+    fail Refusal.blocked(:booked(booking.slot.start))
+  }
+
+  @state = :with_client(longer)
+  longer
 }
 
 // The rest is counted from now, so a treatment that runs over doesn't eat into it.

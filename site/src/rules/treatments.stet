@@ -8,12 +8,17 @@ pub type Treatment = body | foot | shoulders | acupressure | hot_stone | cupping
 // The board counts in whole minutes from the start of 1970, so midnight is nothing special.
 pub type Minute = Int where 0 <= it <= end_of_calendar
 
-pub type Length = Int where 15 <= it <= 180
+pub const longest_length = 180
+
+pub type Length = Int where 15 <= it <= longest_length
 pub type Rest = Int where 5 <= it <= 60
 
 // The lengths that the forms offer.
 pub const shortest_length: Length = 30
 pub const usual_lengths: List<Length> = [shortest_length, 45, 60, 90, 120]
+
+// What a client who asks for longer is given each time.
+pub const extra_minutes = 15
 
 pub data Order is Json { treatment: Treatment, minutes: Length }
 

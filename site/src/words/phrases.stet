@@ -28,6 +28,8 @@ pub table Phrase                              | text: Literal? {
   began_rest(name: Text, time: Text)          | `{name} is resting until {time}.`
   went_away(name: Text)                       | `{name} is away.`
   is_with_client(name: Text, time: Text)      | `{name} is with a client until {time}.`
+  adds(name: Text, count: Int, order: Text, time: Text) | `{name} adds {count} minutes: {order}, until {time}.`
+  adds_for(name: Text, count: Int, client: Text, order: Text, time: Text) | `{name} adds {count} minutes for {client}: {order}, until {time}.`
   finished(name: Text, paid: Int, time: Text) | `{name} finished, {paid, plural, one {# paid minute} other {# paid minutes}}. Resting until {time}.`
   rest_ended(name: Text)                      | `{name} has rested and is available.`
   booked(name: Text, client: Text, time: Text, order: Text) | `{name} is booked for {client} at {time}: {order}.`
@@ -58,6 +60,7 @@ pub table Phrase                              | text: Literal? {
   has_no_client(name: Text)                   | `{name} has no client.`
   has_worked(name: Text, worked: Int, sold: Int) | `{name} has worked {worked} of {sold} minutes.`
   not_under_way                               | `That treatment is no longer under way, so nothing was changed.`
+  too_long(most: Int)                         | `A treatment can't be longer than {most} minutes.`
   no_booking_due(name: Text)                  | `{name} has no booking due.`
   in_the_past                                 | `That time has already passed.`
   too_far_ahead                               | `That's over a year away. Check the date.`

@@ -5,8 +5,8 @@ import ../rules/board { Board }
 import ../rules/events { Event }
 import ../rules/parties { Share }
 import ../rules/refusals { Refusal }
-import ../rules/therapists { Called, Therapist }
-import ../rules/treatments { Minute, Order, Treatment }
+import ../rules/therapists { Called, Person, Session, Therapist }
+import ../rules/treatments { Minute, Order, Treatment, extra_minutes, longest_length }
 import ../rules/turns { Client, Skip, Turn }
 import ./phrases { Phrase, say }
 import ./times { clock, when }
@@ -57,6 +57,7 @@ pub fn event_text(event: Event, now: Minute) -> Text {
     :came_back(person) => :came_back(person.name)
     :began_rest(person, until) => :began_rest(person.name, clock(until))
     :went_away(person) => :went_away(person.name)
+    :minutes_added(person, session) => added_phrase(person, session)
     :finished(work, until) => :finished(work.person.name, work.paid_minutes, clock(until))
     :rest_ended(person) => :rest_ended(person.name)
     :booked(person, booking) => {
@@ -104,6 +105,15 @@ fn queued_phrase(client: Client) -> Phrase {
     :queued_for(name, person.name, order)
   } else {
     :queued(name, order)
+  }
+}
+
+fn added_phrase(person: Person, session: Session) -> Phrase {
+  (order, end) = (order_text(session.slot.order), clock(session.slot.end()))
+  if session.client is some(called) {
+    :adds_for(person.name, extra_minutes, called_text(called), order, end)
+  } else {
+    :adds(person.name, extra_minutes, order, end)
   }
 }
 
@@ -188,6 +198,7 @@ pub fn refusal_text(refusal: Refusal, name: Str, now: Minute) -> Text {
       :has_worked(name, max(now - session.slot.start, 0), session.slot.order.minutes)
     }
     :not_under_way => :not_under_way
+    :too_long => :too_long(longest_length)
     :no_booking_due => :no_booking_due(name)
     :in_the_past => :in_the_past
     :too_far_ahead => :too_far_ahead
