@@ -225,6 +225,7 @@
   "site/src/words/phrases.Phrase.must_finish: {name} is with a client. Finish first, with key 3.": "{name} đang có khách. Hãy báo xong trước, bằng phím 3.",
   "site/src/words/phrases.Phrase.must_rest: {name} has to rest until {time}.": "{name} phải nghỉ đến {time}.",
   "site/src/words/phrases.Phrase.clashes: {name} has a booking at {time}, and needs a rest between clients.": "{name} có hẹn lúc {time}, và cần nghỉ giữa hai khách.",
+  "site/src/words/phrases.Phrase.is_kept: {name} is kept for a party at {time}, and needs a rest between clients.": "{name} được giữ cho một nhóm khách lúc {time}, và cần nghỉ giữa hai khách.",
   "site/src/words/phrases.Phrase.already_there: {name}'s card is already there.": "Thẻ của {name} đã ở đó rồi.",
   "site/src/words/phrases.Phrase.has_no_client: {name} has no client.": "{name} không có khách.",
   "site/src/words/phrases.Phrase.has_worked: {name} has worked {worked} of {sold} minutes.": "{name} đã làm {worked} trong {sold} phút.",

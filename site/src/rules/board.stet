@@ -383,7 +383,9 @@ pub fn Board.apply(edit self, step: Step, now: Minute) -> Event {
 
   // Minutes are added whenever they fit.
   claim if step is :add_minutes(id) {
-    succeeds == any before in old @line { before.id == id and may_add_minutes(before) }
+    succeeds == any before in old @line {
+      before.id == id and may_add_minutes(before, keeping, old @last_ticket)
+    }
   }
 
   // They change that treatment's length, and nothing else on the board.
@@ -503,7 +505,7 @@ pub fn Board.apply(edit self, step: Step, now: Minute) -> Event {
     :remove_client(ticket) => @remove_client(ticket)
     :split_party(party) => @split_party(party)
     :move_card(id, move) => @move_card(@find(id), move, now)
-    :add_minutes(id) => @add_minutes(@find(id))
+    :add_minutes(id) => @add_minutes(@find(id), now)
     :book(id, client, order, start) => @book(@find(id), client, order, start, now)
     :cancel_booking(id, booking_id) => @cancel_booking(@find(id), booking_id)
     :add_therapist(name, skills) => @add_therapist(name, skills)
@@ -977,9 +979,19 @@ fn pay_for(therapist: Therapist, ending: CardMove, now: Minute) -> Pay {
   :in_full
 }
 
-fn Board.add_minutes(edit self, place: Size) -> Event {
+fn Board.add_minutes(edit self, place: Size, now: Minute) -> Event {
+  kept_at = @kept_ahead_of_client(@line[place], now)
   edit therapist = @line[place]
-  :minutes_added(therapist.person(), therapist.add_minutes())
+  :minutes_added(therapist.person(), therapist.add_minutes(kept_at))
+}
+
+// The minute that this therapist is kept for, if their client walked in after that party. A ticket
+// above the last one was given before the tickets started again, and so before any who are waiting.
+fn Board.kept_ahead_of_client(self, therapist: Therapist, now: Minute) -> Minute? {
+  :with_client(session) = therapist.state else return none
+  (ticket, kept) = (try session.known_ticket(), try keeping_on(self, now))
+  is_later = kept.last_ticket < ticket <= @last_ticket
+  if is_later and kept.therapists.has(therapist.id) { kept.at } else { none }
 }
 
 fn Board.book(

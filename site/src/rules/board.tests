@@ -1,4 +1,4 @@
-import ./helpers { Happening, at, body, foot, happen, hoa, lan, minh, revision, team }
+import ./helpers { Happening, at, body, foot, happen, hoa, lan, minh, revision, team, together }
 
 fn names(board: Board) -> Text { board.line.map(it => it.name).join(" ") }
 
@@ -89,6 +89,49 @@ test "added minutes and the rest have to be over before a booking, however the c
   for step in steps { _ = board.apply(step, at(9, 0)) }
   _ = board.apply(:add_minutes(lan), at(9, 30))
   expect board.apply(:add_minutes(lan), at(9, 30)) fails Refusal.blocked(:booked(625))
+}
+
+// Lan is busy until 10:00, so Minh is kept for 10:10, and has room for a later client meanwhile.
+fn keep_minh_and_lan(edit board: Board) {
+  _ = board.apply(:walk_in("Ms Thu", body(60), lan), at(9, 0))
+  party = [lan, minh].map(id => Arrival { order: body(60), asked_for: id })
+  _ = board.apply(together(party), at(9, 0))
+}
+
+test "a later client gets no minutes that would hold up a party, but an earlier one does" {
+  var board = team()
+  keep_minh_and_lan(edit board)
+  _ = board.apply(:walk_in(each("", "Mr Sơn"), body(45), minh), at(9, 0))
+  _ = board.apply(:add_minutes(minh), at(9, 0))
+  expect board.apply(:add_minutes(minh), at(9, 0)) fails Refusal.blocked(:kept(610))
+  for id in [lan, minh] { _ = board.apply(:add_minutes(id), at(9, 0)) }
+  expect board.apply(:add_minutes(minh), at(9, 0)) fails Refusal.blocked(:kept(625))
+}
+
+test "nor is a booked client held to a party's minute, or a later one whose therapist isn't kept" {
+  var board = team()
+  keep_minh_and_lan(edit board)
+  _ = board.apply(:book(minh, "Mr Nam", body(60), at(9, 0)), at(9, 0))
+  _ = board.apply(:move_card(minh, :begin_booking), at(9, 0))
+  _ = board.apply(:walk_in("", body(60), hoa), at(9, 0))
+  expect board.apply(:add_minutes(each(minh, hoa)), at(9, 0)) is :minutes_added(_, _)
+}
+
+test "a client is still the earlier one when the tickets have started again" {
+  var board = Board { ..team(), last_ticket: 98 }
+  keep_minh_and_lan(edit board)
+  expect board.waiting.map(it => it.ticket) == [1, 2]
+  expect board.apply(:add_minutes(lan), at(9, 0)) is :minutes_added(_, _)
+}
+
+test "a later client whom an earlier version started is known by the ticket on their card" {
+  var board = team()
+  keep_minh_and_lan(edit board)
+  _ = board.apply(:walk_in("", body(60), minh), at(9, 0))
+  saved = json.encode(board).replace(`},"ticket":4`, "}")
+  expect saved != json.encode(board)
+  board = json.decode<Board>(saved)
+  expect board.apply(:add_minutes(minh), at(9, 0)) fails Refusal.blocked(:kept(610))
 }
 
 test "tickets start again after 99, and only so much work is kept" {

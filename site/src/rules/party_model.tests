@@ -14,8 +14,14 @@ type Party = List<Client>
 // The ids of those who are kept, from every party behind `position` in the queue.
 data Kept { ids: List<Int>, at: Int, position: Int }
 
-// `floor` has only the therapists. Its own queue stays empty.
-data Model { floor: Board, queue: List<Party> = [], is_request_a_turn: Bool }
+// `floor` has only the therapists. Its own queue stays empty. `serving` has the ticket of each
+// therapist's latest walk-in.
+data Model {
+  floor: Board,
+  queue: List<Party> = [],
+  serving: Map<Int, Int> = Map(),
+  is_request_a_turn: Bool,
+}
 
 fn gives(therapist: Therapist, client: Client) -> Bool {
   therapist.skills.has(client.order.treatment)
@@ -64,6 +70,7 @@ fn Model.start(edit self, position: Int, places: [Int], now: Minute) -> List<(In
   for place in places.sorted() {
     client = party[places.find(place) else panic("it's one of them")]
     expect @floor.apply(:walk_in("", client.order, line[place]), now) is :turn_taken(_)
+    @serving[line[place]] = client.ticket
     if client.asked_for is none or @is_request_a_turn {
       _ = @floor.apply(:put_in_line(line[place], line.size), now)
     }
@@ -104,6 +111,17 @@ fn Model.kept(self, now: Minute) -> Kept? {
   }
 }
 
+fn Model.can_add_minutes(self, id: Int, now: Minute) -> Bool {
+  therapist = @floor.therapist(id) else panic("nobody leaves")
+  :with_client(session) = therapist.state else return false
+  minutes = session.slot.order.minutes + 15
+  rested = session.slot.start + minutes + 10
+  if minutes > 180 or therapist.bookings.any(it => it.slot.start < rested) { return false }
+  kept = @kept(now) else return true
+  is_later = @serving.get(id) is some(ticket) and ticket > @queue[kept.position][0].ticket
+  not (is_later and kept.ids.has(id) and rested > kept.at)
+}
+
 // Each ticket that starts, with its therapist and its minute.
 fn punctual_day(take model: Model, now: Minute) -> List<(Int, Int, Int)> {
   var starts = List<(Int, Int, Int)>(), time = now
@@ -134,6 +152,7 @@ type Happening =
   | remove(Few, member: Few)
   | come_or_go(Who)
   | finish(Who)
+  | add_minutes(Who)
   | book(Who, ahead: Few)
   | wait(Few)
 
@@ -232,6 +251,14 @@ fn arrive(edit board: Board, edit model: Model, wishes: [Wish], now: Minute) {
   }
 }
 
+fn add_minutes(edit board: Board, edit model: Model, id: Int, now: Minute) {
+  if model.can_add_minutes(id, now) {
+    (_, _) = (board.apply(:add_minutes(id), now), model.floor.apply(:add_minutes(id), now))
+  } else {
+    expect board.apply(:add_minutes(id), now) fails _
+  }
+}
+
 fn happen(edit board: Board, edit model: Model, edit now: Minute, happening: Happening) {
   step: Step = match happening {
     :walk_in(wish) => return arrive(edit board, edit model, [wish], now)
@@ -262,6 +289,7 @@ fn happen(edit board: Board, edit model: Model, edit now: Minute, happening: Hap
       :move_card(who, if board.therapist(who)?.state == :away { :come_back } else { :go_away })
     }
     :finish(who) => :move_card(who, :cut_short)
+    :add_minutes(who) => return add_minutes(edit board, edit model, who, now)
     :book(who, ahead) => {
       :book(who, "Mr Nam", Order { treatment: :body, minutes: 20 }, now + 20 * ahead)
     }
@@ -309,4 +337,15 @@ test "expected waits are what the model does on a day that runs to time" (
     live_through([Happening.pair(first.0, first.1)].list() + day, is_request_a_turn)
   expect expected_starts(board, now).map((ticket, start) => (ticket, start.taker.id, Int(start.at)))
     == punctual_day(model, now)
+}
+
+test "at the end of any day, everyone gets just the minutes that the model allows" (
+  first: (Wish, Wish),
+  day: Happenings,
+) {
+  set_time_limit(120s)
+  var (board, model, now) = live_through([Happening.pair(first.0, first.1)].list() + day, false)
+  for _ in 0..3 {
+    for id in 1..=5 { add_minutes(edit board, edit model, id, now) }
+  }
 }

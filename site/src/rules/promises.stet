@@ -39,12 +39,21 @@ pub spec fn is_lengthened(before: Therapist, after: Therapist) -> Bool {
     and after == before.with_client(Session { ..was, slot: longer.slot })
 }
 
-// It would last at most 180 minutes, and they'd have rested before each of their bookings.
-pub spec fn may_add_minutes(therapist: Therapist) -> Bool {
+// It would last at most 180 minutes, and they'd have rested before each of their bookings, and
+// before any party that they're kept for and that their client came after.
+pub spec fn may_add_minutes(therapist: Therapist, keeping: Keeping?, last_ticket: Int) -> Bool {
   :with_client(session) = therapist.state else return false
   minutes = session.slot.order.minutes + 15
   rested = session.slot.start + minutes + session.slot.rest
-  minutes <= 180 and every booking in therapist.bookings { rested <= booking.slot.start }
+  minutes <= 180
+    and (every booking in therapist.bookings { rested <= booking.slot.start })
+    and if keeping is some(kept) and kept.therapists.has(therapist.id) and kept.at < rested {
+      every ticket in kept.last_ticket + 1..=last_ticket { not has_ticket(session, ticket) }
+    }
+}
+
+spec fn has_ticket(session: Session, ticket: Int) -> Bool {
+  session.ticket == ticket or (session.ticket is none and session.client == :ticket(ticket))
 }
 
 pub spec fn changes_line_by_hand(step: Step) -> Bool {
@@ -252,6 +261,7 @@ spec fn session_of(turn: Turn) -> Session {
     slot: turn.slot,
     source: if client.asked_for is none { :in_turn } else { :by_name },
     client: if client.name == "" { :ticket(client.ticket) } else { :name(client.name) },
+    ticket: client.ticket,
   }
 }
 

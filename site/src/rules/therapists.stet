@@ -20,8 +20,14 @@ pub type Called = name(Text) | ticket(Int)
 
 pub Called is Json
 
-// A treatment that an earlier version began has no client.
-pub data Session is Json { slot: Slot, source: Source, client: Called? = none }
+// A treatment that an earlier version began may have no client, and has no ticket. Nor has a booked
+// client a ticket.
+pub data Session is Json { slot: Slot, source: Source, client: Called? = none, ticket: Int? = none }
+
+// An earlier version kept a walk-in's ticket only if it was what they were called.
+pub fn Session.known_ticket(self) -> Int? {
+  if @ticket is none and @client is some(:ticket(number)) { number } else { @ticket }
+}
 
 pub type State = available | with_client(Session) | resting(until: Minute) | away
 
@@ -154,8 +160,9 @@ pub fn Therapist.begin_booking(edit self, now: Minute) -> Booking {
   booking
 }
 
-// The minutes go on the planned end, even if that has passed. They're never taken from a booking.
-pub fn Therapist.add_minutes(edit self) -> Session {
+// The minutes go on the planned end, even if that has passed. They're never taken from a booking,
+// or from a party that expects this therapist at `kept_at`.
+pub fn Therapist.add_minutes(edit self, kept_at: Minute?) -> Session {
   :with_client(session) = copy @state else fail Refusal.has_no_client
   var longer = session
   longer.slot.order.minutes =
@@ -164,6 +171,7 @@ pub fn Therapist.add_minutes(edit self) -> Session {
     fail Refusal.blocked(:booked(booking.slot.start))
   }
 
+  if kept_at is some(at) and at < longer.slot.end_of_rest() { fail Refusal.blocked(:kept(at)) }
   @state = :with_client(longer)
   longer
 }

@@ -46,7 +46,7 @@ pub fn Client.called(self) -> Called {
 
 pub fn Client.session(self, start: Minute, rest: Rest) -> Session {
   source = if @asked_for is none { Source.in_turn } else { :by_name }
-  Session { slot: @slot(start, rest), source, client: @called() }
+  Session { slot: @slot(start, rest), source, client: @called(), ticket: @ticket }
 }
 
 pub fn Client.is_with(self, other: Client) -> Bool {

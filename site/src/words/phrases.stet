@@ -56,6 +56,7 @@ pub table Phrase                              | text: Literal? {
   must_finish(name: Text)                     | `{name} is with a client. Finish first, with key 3.`
   must_rest(name: Text, time: Text)           | `{name} has to rest until {time}.`
   clashes(name: Text, time: Text)             | `{name} has a booking at {time}, and needs a rest between clients.`
+  is_kept(name: Text, time: Text)             | `{name} is kept for a party at {time}, and needs a rest between clients.`
   already_there(name: Text)                   | `{name}'s card is already there.`
   has_no_client(name: Text)                   | `{name} has no client.`
   has_worked(name: Text, worked: Int, sold: Int) | `{name} has worked {worked} of {sold} minutes.`

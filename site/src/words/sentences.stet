@@ -191,7 +191,7 @@ pub fn refusal_text(refusal: Refusal, name: Str, now: Minute) -> Text {
     :blocked(:with_client) => :must_finish(name)
     :blocked(:resting(until)) => :must_rest(name, clock(until))
     :blocked(:booked(at)) => :clashes(name, when(at, now))
-    :blocked(:kept(at)) => :was_kept(name, clock(at))
+    :blocked(:kept(at)) => :is_kept(name, clock(at))
     :already_there => :already_there(name)
     :has_no_client => :has_no_client(name)
     :too_early(_, session) => {
