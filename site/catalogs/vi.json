@@ -57,7 +57,7 @@
   "site/src/words/labels.Label.booked_at: Booked at {time}": "Có hẹn lúc {time}",
   "site/src/words/labels.Label.latest: Latest announcement": "Thông báo mới nhất",
   "site/src/words/labels.Label.welcome: Every change is announced here. Press N for a walk-in, or ? for all the keys.": "Mọi thay đổi đều được báo ở đây. Nhấn N khi có khách đến, hoặc ? để xem các phím.",
-  "site/src/words/labels.Label.card_keys: Arrows go between cards. 1 to 4 move a card to that lane, and Enter opens its menu.": "Phím mũi tên để đi giữa các thẻ. Phím 1 đến 4 chuyển thẻ sang cột đó, Enter mở menu của thẻ.",
+  "site/src/words/labels.Label.card_keys: Arrows go between cards. 1 to 4 move a card to that lane, M adds 15 minutes, and Enter opens its menu.": "Phím mũi tên để đi giữa các thẻ. Phím 1 đến 4 chuyển thẻ sang cột đó, phím M thêm 15 phút, Enter mở menu của thẻ.",
   "site/src/words/labels.Label.take_client: Take a client": "Nhận khách",
   "site/src/words/labels.Label.take_break: Take a break": "Nghỉ giải lao",
   "site/src/words/labels.Label.go_away: Go away": "Báo vắng",
@@ -65,6 +65,7 @@
   "site/src/words/labels.Label.end_rest: End the rest": "Thôi nghỉ",
   "site/src/words/labels.Label.finish: Finish, and rest": "Làm xong, và nghỉ",
   "site/src/words/labels.Label.cut_short: Client left early: pay the minutes worked": "Khách về sớm: tính số phút đã làm",
+  "site/src/words/labels.Label.add_minutes: Add 15 minutes": "Thêm 15 phút",
   "site/src/words/labels.Label.pay_worked: Pay the minutes worked": "Tính số phút đã làm",
   "site/src/words/labels.Label.pay_in_full: Pay in full": "Tính đủ cả suất",
   "site/src/words/labels.Label.new_walk_in: New walk-in": "Khách mới đến",

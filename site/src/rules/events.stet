@@ -43,6 +43,11 @@ pub fn Event.moved_cards(self) -> List<Int> {
   }
 }
 
+// The therapist whose card takes the focus.
+pub fn Event.card_to_focus(self) -> Int? {
+  if self is :minutes_added(person, _) { person.id } else { @moved_cards().first() }
+}
+
 // A turn for each walk-in who started.
 pub fn Event.turns(self) -> List<Turn> {
   match self {

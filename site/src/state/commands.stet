@@ -7,6 +7,7 @@ import ../words/times { day_of }
 import ./announcer { announce }
 import ./desk
 import ./focus
+import ./held_key
 import ./moves
 import ./sheets
 import ./voice
@@ -16,6 +17,7 @@ pub table Command | title: Label   | keys: Str {
   walk_in         | :new_walk_in   | "n"
   start_client    | :start_client  | "s"
   book            | :new_booking   | "b"
+  add_minutes     | :add_minutes   | "m"
   whose_turn      | :whose_turn    | "t"
   why             | :why           | "y"
   why_this_card   | :why_this_card | "shift+y"
@@ -43,6 +45,7 @@ pub fn run(command: Command) {
     :walk_in => sheets.open(:walk_in(none))
     :start_client => moves.attempt(:start_waiting_client)
     :book => sheets.open(:booking(moves.first_stop else return announce(say(:no_team))))
+    :add_minutes => add_minutes(sheets.card_in_use() else return announce(say(:choose_a_card)))
     :whose_turn => announce(answers.whose_turn(desk.board, desk.now))
     :why => announce(answers.why_last_turn(desk.diary, desk.now))
     :why_this_card => explain_skip(focus.current_card)
@@ -56,6 +59,12 @@ pub fn run(command: Command) {
     :palette => sheets.open(:palette)
     :help => sheets.open(:help)
   }
+}
+
+// An Enter that's still held would go on to open the card's menu, and pick its first item.
+pub fn add_minutes(id: Int) {
+  held_key.ignore_until_released()
+  moves.attempt(:add_minutes(id), desk.name_of(id))
 }
 
 pub fn explain_skip(id: Int?) {

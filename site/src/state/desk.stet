@@ -89,7 +89,7 @@ pub fn perform(step: Step) {
   var news: List<Text> = [event_text(event, minute)]
   if consequence(event, @board, minute) is some(text) { news.push(text) }
   report(news)
-  if event.moved_cards().first() is some(id) { focus.go_to_card(id) }
+  if event.card_to_focus() is some(id) { focus.go_to_card(id) }
 }
 
 pub fn undo() {
@@ -136,8 +136,15 @@ fn restore(take day: Day, deed: Entry, is_undo: Bool) {
     news.push(say(:now(state_text(therapist))))
   }
 
+  // The entry gives the end that has just been taken back, and not the one that stands.
+  if is_undo
+      and deed.event is :minutes_added(person, _)
+      and @board.therapist(person.id) is some(it) {
+    news.push(say(:now(state_text(it))))
+  }
+
   report(news + events.map(event => event_text(event, @now)))
-  if deed.event.moved_cards().first() is some(id) { focus.go_to_card(id) } else { focus.hold() }
+  if deed.event.card_to_focus() is some(id) { focus.go_to_card(id) } else { focus.hold() }
 }
 
 pub fn start_practice() { start_over(fresh_practice(), say(:practice_begun)) }

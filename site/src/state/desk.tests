@@ -114,6 +114,14 @@ test "a board that the first version saved is still read" {
   expect tab.has_text(css(".diary"), "Passed over, keeping their place: Mai, Dũng, Thảo, and Lan.")
 }
 
+test "its treatments can be lengthened, though they name no client" {
+  tab = open_blank_tab()
+  tab.store(:local, "fair-turns", first_version.utf8())
+  tab.visit("/")
+  tab.press_in(card("Lan"), "m")
+  expect heard(tab) == "Lan adds 15 minutes: body massage, 75 minutes, until 9:35."
+}
+
 test "that board is carried on from, even if there's no room to copy it" {
   tab = open_blank_tab()
   tab.store(:local, "fair-turns", first_version.utf8())

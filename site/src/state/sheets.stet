@@ -35,12 +35,15 @@ pub fn ask(question: Str, detail: Str, accept: Str) -> Bool {
   answer
 }
 
-pub fn open(sheet: Sheet) {
+// The card that has the focus, or that had it when the open dialog was asked for.
+pub fn card_in_use() -> Int? {
   // The palette is closed before its command runs, but it's still drawn, and still has the focus.
-  if Window.find("dialog[open]", "").is_empty() {
-    @came_from_card = focus.focused_card() is not none
-  }
+  if Window.find("dialog[open]", "").is_empty() { return focus.focused_card() }
+  if @came_from_card { focus.current_card } else { none }
+}
 
+pub fn open(sheet: Sheet) {
+  @came_from_card = card_in_use() is not none
   held_key.ignore_until_released()
   (@shown, @problem) = (sheet, none)
 }

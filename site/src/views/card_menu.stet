@@ -22,6 +22,10 @@ pub view CardMenu(therapist: Therapist, on.close) {
     }
     if therapist.state is :with_client(_) {
       <MenuItem on.click={moves.move_card(therapist, :cut_short)}>{label(:cut_short)}</MenuItem>
+      <MenuItem aria-keyshortcuts="m" on.click={commands.add_minutes(therapist.id)}>
+        {label(:add_minutes)}
+        <kbd class="end" aria-hidden="true">"M"</kbd>
+      </MenuItem>
     }
     <MenuItem on.click={sheets.open(:walk_in(therapist.id))}>
       {label(:client_asks_for(therapist.name))}

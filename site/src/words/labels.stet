@@ -26,7 +26,7 @@ pub table Label                            | text: Literal? {
   minutes_left(count: Int)                 | `{count, plural, one {# minute} other {# minutes}} left`
   time_is_up(over: Int)                    | `{over, plural, =0 {Time is up} one {# minute over} other {# minutes over}}`
   booked_at(time: Text)                    | `Booked at {time}`
-  card_keys                                | `Arrows go between cards. 1 to 4 move a card to that lane, and Enter opens its menu.`
+  card_keys                                | `Arrows go between cards. 1 to 4 move a card to that lane, M adds 15 minutes, and Enter opens its menu.`
   take_client                              | `Take a client`
   take_break                               | `Take a break`
   go_away                                  | `Go away`
@@ -34,6 +34,7 @@ pub table Label                            | text: Literal? {
   end_rest                                 | `End the rest`
   finish                                   | `Finish, and rest`
   cut_short                                | `Client left early: pay the minutes worked`
+  add_minutes                              | `Add 15 minutes`
   pay_worked                               | `Pay the minutes worked`
   pay_in_full                              | `Pay in full`
   client_asks_for(name: Text)              | `A client asks for {name}`
