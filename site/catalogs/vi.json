@@ -231,6 +231,7 @@
   "site/src/words/phrases.Phrase.has_no_client: {name} has no client.": "{name} không có khách.",
   "site/src/words/phrases.Phrase.has_worked: {name} has worked {worked} of {sold} minutes.": "{name} đã làm {worked} trong {sold} phút.",
   "site/src/words/phrases.Phrase.not_under_way: That treatment is no longer under way, so nothing was changed.": "Suất đó không còn đang làm nữa, nên không có gì thay đổi.",
+  "site/src/words/phrases.Phrase.length_changed: That treatment's length was changed in another tab, so it's still under way. Finish it again.": "Thời lượng của suất đó đã được đổi ở một tab khác, nên suất vẫn chưa kết thúc. Hãy báo xong lại.",
   "site/src/words/phrases.Phrase.too_long: A treatment can't be longer than {most} minutes.": "Một suất không được dài quá {most} phút.",
   "site/src/words/phrases.Phrase.no_booking_due: {name} has no booking due.": "{name} chưa đến giờ hẹn nào.",
   "site/src/words/phrases.Phrase.in_the_past: That time has already passed.": "Giờ đó đã qua rồi.",

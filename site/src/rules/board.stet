@@ -966,8 +966,13 @@ pub fn Board.move_card(edit self, place: Size, move: CardMove, now: Minute) -> E
 // A finish before half of the time may be a slip, so someone has to choose what it pays.
 fn pay_for(therapist: Therapist, ending: CardMove, now: Minute) -> Pay {
   if ending is :end_as_chosen(session, chosen) {
-    if therapist.state != :with_client(session) { fail Refusal.not_under_way }
-    return chosen
+    :with_client(current) = therapist.state else fail Refusal.not_under_way
+    if current == session { return chosen }
+
+    // Another tab has changed the length since the question gave it, or begun another treatment.
+    var resized = session
+    resized.slot.order.minutes = current.slot.order.minutes
+    fail if resized == current { Refusal.length_changed } else { Refusal.not_under_way }
   }
 
   if ending == :cut_short { return :minutes_worked }

@@ -22,6 +22,7 @@ pub type Refusal =
   | has_no_client
   | too_early(therapist: Int, Session)
   | not_under_way
+  | length_changed
   | too_long
   | no_booking_due
   | in_the_past

@@ -90,6 +90,18 @@ test "an answer ends no treatment but the one that was asked about" {
   expect paid(tab).contains("Hoa 57;")
 }
 
+test "nor does it pay for a length that the question didn't give" {
+  (tab, other) = (open_with_no_queue(away: []), open_tab("/"))
+  tab.press_in(card("Hoa"), "3")
+  other.press_in(card("Hoa"), "m")
+  wait(1s)
+  tab.click(each("Pay in full", "Pay the minutes worked"))
+  expect heard(tab)
+    == "That treatment's length was changed in another tab, so it's still under way. Finish it again."
+  tab.press("3")
+  expect_question(tab, "Hoa has worked 12 of 105 minutes.")
+}
+
 test "the question is asked in Vietnamese too" {
   tab = open_with_no_queue(away: [])
   tab.click("Tiếng Việt")

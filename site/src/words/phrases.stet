@@ -61,6 +61,7 @@ pub table Phrase                              | text: Literal? {
   has_no_client(name: Text)                   | `{name} has no client.`
   has_worked(name: Text, worked: Int, sold: Int) | `{name} has worked {worked} of {sold} minutes.`
   not_under_way                               | `That treatment is no longer under way, so nothing was changed.`
+  length_changed                              | `That treatment's length was changed in another tab, so it's still under way. Finish it again.`
   too_long(most: Int)                         | `A treatment can't be longer than {most} minutes.`
   no_booking_due(name: Text)                  | `{name} has no booking due.`
   in_the_past                                 | `That time has already passed.`

@@ -198,6 +198,7 @@ pub fn refusal_text(refusal: Refusal, name: Str, now: Minute) -> Text {
       :has_worked(name, max(now - session.slot.start, 0), session.slot.order.minutes)
     }
     :not_under_way => :not_under_way
+    :length_changed => :length_changed
     :too_long => :too_long(longest_length)
     :no_booking_due => :no_booking_due(name)
     :in_the_past => :in_the_past
