@@ -47,6 +47,7 @@
   "site/src/words/labels.Label.nobody: Nobody": "Không có ai",
   "site/src/words/labels.Label.place: Place {number} in line": "Thứ {number} trong hàng",
   "site/src/words/labels.Label.next_turn: Next turn": "Tới lượt",
+  "site/src/words/labels.Label.kept: Kept for a party": "Được giữ cho một nhóm khách",
   "site/src/words/phrases.Phrase.next_turn: {name} has the next turn.": "Tới lượt {name}.",
   "site/src/words/labels.Label.until: Until {time}": "Đến {time}",
   "site/src/words/labels.Label.treatment_until: {treatment} until {time}": "{treatment} đến {time}",

@@ -68,6 +68,13 @@ pub fn marked(tab: BrowserTab) -> List<Text> {
   names
 }
 
+// Those whose cards show that they're kept, which have to be the ones that say it.
+pub fn shown_kept(tab: BrowserTab) -> List<Text> {
+  names = tab.texts(css(".therapist:has(.kept) .name"))
+  expect tab.texts(css(".therapist[aria-label*='Kept for a party'] .name")) == names
+  names
+}
+
 // What T says, and whose cards have the mark.
 pub fn ask_whose_turn(tab: BrowserTab) -> (Text, List<Text>) {
   tab.press("t")

@@ -1,7 +1,7 @@
 // Therapists who are kept for a waiting party.
 import test_tabs { css, role, wait }
 import ./desk_helpers {
-  ask_whose_turn, card, heard, in_line, marked, open_with_no_queue, walk_in, wish,
+  ask_whose_turn, card, heard, in_line, marked, open_with_no_queue, shown_kept, walk_in, wish,
 }
 
 with test_tabs
@@ -43,6 +43,42 @@ test "T, the mark and Y treat being kept like a booking" {
     == "At 9:00, Dũng took client 10: foot massage, 30 minutes. "
       + "Mai was kept for a party at 9:05. Nobody lost their place."
   expect in_line(tab).starts_with("Mai ")
+}
+
+test "a kept therapist's card shows and says so, until the party is split" {
+  tab = open_with_no_queue(away: [])
+  _ = walk_in(tab, two_shoulders)
+  expect shown_kept(tab) == ["Mai"] and tab.texts(css(".kept")) == ["Kept for a party"]
+  expect tab.name_of(card("Mai")) == "Mai. Available. Place 1 in line. Kept for a party."
+  tab.click("Split client 8 and client 9")
+  expect shown_kept(tab) == [] and marked(tab) == ["Mai"]
+}
+
+test "it doesn't while they have room for a walk-in" {
+  tab = open_with_no_queue(away: [])
+  tab.press_in(card("Lan"), "m")
+  party = [wish(:foot, 30, asks_for: "Mai"), wish(:foot, 30, asks_for: "Lan")]
+  expect walk_in(tab, party).ends_with("with Mai and Lan at 9:45.")
+  wait(5m)
+  expect shown_kept(tab) == [] and marked(tab) == ["Mai"]
+  wait(1m)
+  expect shown_kept(tab) == ["Mai"] and marked(tab) == ["Minh"]
+}
+
+// With a longer rest, neither Mai's booking nor the party after it leaves room for a walk-in.
+test "nor does it where T reads a booking" {
+  tab = open_with_no_queue(away: [])
+  tab.press_in(card("Mai"), "b")
+  tab.type("Client's name", "Anh Nam")
+  tab.type("Time", "09:05")
+  for control in ["Foot massage", "30", "Book", role(:tab, "Team")] { tab.click(control) }
+  tab.type("Minutes of rest after each client", "20")
+  for control in ["Save house rules", role(:tab, "Board")] { tab.click(control) }
+  _ = walk_in(tab, [wish(:foot, 30, asks_for: "Mai"), wish(:foot, 30, asks_for: "Tuấn")])
+  (answer, _) = ask_whose_turn(tab)
+  expect answer.contains("Mai, booked at 9:05;")
+    and answer.contains("Tuấn, kept for a party at 9:45;")
+  expect shown_kept(tab) == ["Tuấn"]
 }
 
 test "a kept therapist takes a later client, even by name, only if they'd have rested in time" {
@@ -94,6 +130,7 @@ test "a party is worded in Vietnamese too" {
   expect walk_in(tab, two_shoulders)
     == "Khách số 8 và khách số 9 đang chờ cùng nhau. Khoảng 5 phút, Mai và Minh nhận lúc 9:05."
   expect ask_whose_turn(tab).0.contains("Mai, được giữ cho một nhóm khách lúc 9:05;")
+  expect tab.name_of(card("Mai")).ends_with("Được giữ cho một nhóm khách.")
   expect walk_in(tab, [wish(:foot, 30), wish(:foot, 30)])
     == "Cùng lúc: Dũng nhận khách số 10: xoa bóp chân, 30 phút, đến 9:30. "
       + "Tuấn nhận khách số 11: xoa bóp chân, 30 phút, đến 9:30. Bỏ qua nhưng vẫn giữ chỗ: Mai."

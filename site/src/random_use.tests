@@ -2,7 +2,7 @@
 // focus would be.
 import random
 import test_tabs { BrowserTab, css, open_tab, role, wait }
-import ./desk_helpers { Listener, card, marked }
+import ./desk_helpers { Listener, card, marked, shown_kept }
 import ./state/lanes { Lane }
 import ./state/voice { Speaker }
 
@@ -187,6 +187,10 @@ fn expect_t_names_the_marked(tab: BrowserTab) {
   change = change_since(tab, before)
   opening = if marked(tab) is [name] { "{name} has the next turn." } else { "Nobody " }
   expect change.news.starts_with(opening) and change.focus == before.focus
+  kept = shown_kept(tab)
+  for who in Who.all {
+    expect change.news.contains("{who.called}, kept for a party") == kept.has(who.called)
+  }
 }
 
 fn open_with_voice() -> BrowserTab {

@@ -167,8 +167,18 @@ pub fn Board.booking_that_holds(self, therapist: Therapist, now: Minute) -> Book
 }
 
 // Whether being kept for a party leaves no such room.
-pub fn Board.is_kept(self, therapist: Therapist, keeping: Keeping?, now: Minute) -> Bool {
+fn Board.is_kept(self, therapist: Therapist, keeping: Keeping?, now: Minute) -> Bool {
   keeping is some(kept) and kept.is_before(therapist.id, now + shortest_length + @house.rest)
+}
+
+// Whether that's the reason to give for this therapist. Their lane, or a booking, comes first.
+pub fn Board.is_called_kept(self, therapist: Therapist, keeping: Keeping?, now: Minute) -> Bool {
+  // Nobody is called kept who could take a new walk-in.
+  claim if result { none_can_start([therapist], now, @house.rest, keeping) }
+
+  therapist.state == :available
+    and @booking_that_holds(therapist, now) is none
+    and @is_kept(therapist, keeping, now)
 }
 
 // Whether all the work that began at `from` or later is still on record.

@@ -8,6 +8,7 @@ import extra/undo { History }
 import ../rules/board { Step }
 import ../rules/day { Day, Entry, recent_deed }
 import ../rules/events { Event }
+import ../rules/keeping { keeping_on }
 import ../rules/old_news { OldNews }
 import ../rules/pay { Total, totals, work_between }
 import ../rules/practice { practice_day }
@@ -46,6 +47,7 @@ pub var now: Minute = minute_of(WallClock.now())
 pub live board = @store.value.day.board
 pub live diary = @store.value.day.diary
 pub live next_in_turn = @board.next_in_turn(@now)?.id
+pub live keeping = keeping_on(@board, @now)
 pub live is_practice = @store.value.is_practice
 pub live can_practice = @store.value.has_nothing_to_lose()
 

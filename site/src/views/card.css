@@ -21,9 +21,9 @@
 .name { font-size: 1.35rem; font-weight: 700; line-height: 1.25; overflow-wrap: anywhere; }
 .flag { white-space: nowrap; color: var(--lane); font-size: 0.85rem; font-weight: 700; }
 
-.place, .detail, .progress, .booking, .skills { grid-column: 1 / -1; }
+.place, .detail, .progress, .kept, .booking, .skills { grid-column: 1 / -1; }
 .client { font-weight: 600; overflow-wrap: anywhere; }
-.booking { display: flex; gap: 0.35rem; align-items: center; font-weight: 600; }
+.kept, .booking { display: flex; gap: 0.35rem; align-items: center; font-weight: 600; }
 .skills { color: var(--muted-foreground); font-size: 0.85rem; }
 
 .progress { block-size: 0.4rem; margin-block: 0.2rem; border-radius: 1rem; background: var(--accent); }

@@ -15,13 +15,14 @@ pub view Card(therapist: Therapist, is_tab_stop: Bool) {
   var is_menu_open = false
   live place = (desk.board.place_of(therapist.id) else 0) + 1
   live is_next = desk.next_in_turn == therapist.id
+  live is_kept = desk.board.is_called_kept(therapist, desk.keeping, desk.now)
 
   <button
     id="card-{therapist.id}"
     class="plain therapist"
     class.next={@is_next}
     class.overdue={is_overdue(therapist, desk.now)}
-    aria-label={summary(therapist, @place, desk.now)}
+    aria-label={summary(therapist, @place, @is_kept, desk.now)}
     aria-describedby="skills-{therapist.id}"
     aria-haspopup="menu"
     aria-expanded={@is_menu_open}
@@ -33,6 +34,7 @@ pub view Card(therapist: Therapist, is_tab_stop: Bool) {
     <span class="name">{therapist.name}</span>
     if @is_next { <span class="flag">{label(:next_turn)}</span> }
     <span class="place">{label(:place(@place))}</span>
+    if @is_kept { <span class="kept"><Icon name={icons.users}/>{label(:kept)}</span> }
     if activity(therapist) is some(text) { <span class="detail">{text}</span> }
     if client_text(therapist) is some(text) { <span class="detail client">{text}</span> }
     if countdown(therapist, desk.now) is some(text) { <span class="detail countdown">{text}</span> }
@@ -55,11 +57,12 @@ pub view Card(therapist: Therapist, is_tab_stop: Bool) {
 
 // What a screen reader says for the card. It leaves out the countdown, since a name that changed
 // every minute would be read again every minute.
-fn summary(therapist: Therapist, place: Int, now: Minute) -> Text {
+fn summary(therapist: Therapist, place: Int, is_kept: Bool, now: Minute) -> Text {
   parts: List<Text?> = [
     therapist.name,
     label(lane_of(therapist.state).title),
     label(:place(place)),
+    if is_kept { label(:kept) } else { none },
     activity(therapist),
     client_text(therapist),
     if is_overdue(therapist, now) { label(:time_is_up(0)) } else { none },

@@ -33,7 +33,7 @@ fn name_in_line(board: Board, therapist: Therapist, keeping: Keeping?, now: Minu
     :available if board.booking_that_holds(therapist, now) is some(booking) => {
       say(:name_booked(therapist.name, when(booking.slot.start, now)))
     }
-    :available if keeping is some(kept) and board.is_kept(therapist, keeping, now) => {
+    :available if keeping is some(kept) and board.is_called_kept(therapist, keeping, now) => {
       say(:name_kept(therapist.name, when(kept.at, now)))
     }
     :available => therapist.name

@@ -20,6 +20,7 @@ pub table Label                            | text: Literal? {
   key                                      | `key`
   place(number: Int)                       | `Place {number} in line`
   next_turn                                | `Next turn`
+  kept                                     | `Kept for a party`
   until(time: Text)                        | `Until {time}`
   treatment_until(treatment: Text, time: Text) | `{treatment} until {time}`
   for_client(client: Text)                 | `For {client}`
