@@ -30,6 +30,7 @@
 .page { display: grid; grid-template-columns: minmax(0, 1fr); gap: 0.75rem; max-inline-size: 84rem; margin-inline: auto; padding: 0.75rem 1rem 3rem; }
 
 .modal { inline-size: min(38rem, 100vw - 1.5rem); scroll-padding-block: 3rem; }
+.modal[open]:has(.members) { display: flex; flex-direction: column; }
 
 .pair { display: grid; grid-template-columns: repeat(auto-fit, minmax(min(14rem, 100%), 1fr)); gap: 0.8rem 1rem; }
 

@@ -45,26 +45,28 @@ pub view WalkInForm(first_asked_for: Int?) {
 
   <Modal title={label(:new_walk_in)} described_by="outcome">
     <form on.submit={sheets.submit(step_for(@members), @asked_name)}>
-      // allow(old-index): the first member is never removed.
-      <MemberFields arrival={edit @members[0]} member={0}/>
-      for member in 1..@members.size {
-        <fieldset class="companion">
-          <legend>{label(:companion(member))}</legend>
-          <MemberFields arrival={edit @members[member]} member={member}/>
+      <div class="members">
+        // allow(old-index): the first member is never removed.
+        <MemberFields arrival={edit @members[0]} member={0}/>
+        for member in 1..@members.size {
+          <fieldset class="companion">
+            <legend>{label(:companion(member))}</legend>
+            <MemberFields arrival={edit @members[member]} member={member}/>
+            <div class="row">
+              <button type="button" on.click={remove_companion(member)}>
+                {label(:remove_companion(member))}
+              </button>
+            </div>
+          </fieldset>
+        }
+        if @members.size < largest_party {
           <div class="row">
-            <button type="button" on.click={remove_companion(member)}>
-              {label(:remove_companion(member))}
+            <button id="add-companion" type="button" on.click={add_companion()}>
+              {label(:add_companion)}
             </button>
           </div>
-        </fieldset>
-      }
-      if @members.size < largest_party {
-        <div class="row">
-          <button id="add-companion" type="button" on.click={add_companion()}>
-            {label(:add_companion)}
-          </button>
-        </div>
-      }
+        }
+      </div>
       <p id="outcome" class="outcome" class.refused={@outcome.1} role="status">{@outcome.0}</p>
       <FormButtons accept={label(:add_walk_in)}/>
     </form>

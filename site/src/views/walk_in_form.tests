@@ -1,4 +1,4 @@
-import test_tabs { css, open_tab, role, wait }
+import test_tabs { BoundingBox, BrowserTab, css, open_tab, role, wait }
 import ../desk_helpers { card, heard, lanes }
 
 with test_tabs
@@ -135,4 +135,44 @@ test "sending one card to a client doesn't start a client who is waiting for ano
   wait(5m)
   tab.press_in(card("Mai"), "2")
   expect tab.is_visible(role(:dialog, "New walk-in")) and tab.count(css(".queue li")) == 1
+}
+
+fn is_within(inner: BoundingBox, outer: BoundingBox) -> Bool {
+  outer.y <= inner.y and inner.y + inner.height <= outer.y + outer.height
+}
+
+fn expect_all_in_view(tab: BrowserTab, window: BoundingBox) {
+  (dialog, members) = (tab.bounding_box(role(:dialog)), tab.bounding_box(css(".members")))
+  expect is_within(dialog, window)
+  for part in tab.bounding_boxes(css("#outcome, dialog footer")) {
+    expect is_within(part, dialog) and not part.overlaps(members)
+  }
+
+  if tab.is_focused("Add walk-in") { return }
+
+  // A radio button's ring is drawn round its label.
+  for field in tab.bounding_boxes(css(".members :focus, .members .chips label:has(:focus)")) {
+    expect is_within(field, members) and is_within(field, dialog)
+  }
+}
+
+test "the preview and the buttons stay in view, and never cover the field that has the focus" {
+  set_time_limit(120s)
+  tab = open_tab("/")
+  (width, height, companions) = each((1280, 800, 1), (1280, 800, 2), (1280, 800, 3), (360, 640, 1))
+  tab.resize(width, height)
+  window = BoundingBox { x: 0.0, y: 0.0, width: F64(width), height: F64(height) }
+  tab.press("n")
+  for _ in 0..companions {
+    tab.press_in("Add a companion", "enter")
+    expect_all_in_view(tab, window)
+  }
+
+  tab.focus(css("#treatment-0-body"))
+  for (key, last) in [("tab", "Add walk-in"), ("shift+tab", css("#treatment-0-body"))] {
+    while not tab.is_focused(last) {
+      tab.press(key)
+      expect_all_in_view(tab, window)
+    }
+  }
 }
