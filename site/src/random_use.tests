@@ -25,6 +25,7 @@ type Deed =
   | walk_in(is_foot: Bool, asked_for: Who?)
   | pair(is_foot: Bool)
   | start_waiting_client
+  | add_minutes(Who)
   | undo
   | redo
   | wait_on_card(Who, Minutes)
@@ -131,6 +132,12 @@ fn act(tab: BrowserTab, deed: Deed) {
       change = change_since(tab, before)
       expect_told(change)
       expect_followed(change)
+    }
+    :add_minutes(who) => {
+      tab.press_in(card(who.called), "m")
+      change = change_since(tab, before)
+      expect_card_sent(change, who)
+      expect change.moved.is_empty()
     }
     :undo | :redo => {
       tab.press(if deed == :undo { "ctrl+z" } else { "ctrl+shift+z" })

@@ -204,6 +204,9 @@ test "so it can with a long queue of parties" {
   expected = tab.texts(css("#outcome"))[0]
   tab.press("enter")
   expect heard(tab).ends_with("are waiting together. {expected}") and expected.starts_with("About ")
+  tab.press_in(card("Therapist 20"), "m")
+  expect heard(tab)
+    == "Therapist 20 adds 15 minutes for client 70: body massage, 75 minutes, until 10:15."
 }
 
 // The first 20 treatments of February 23 have made way for later ones.
