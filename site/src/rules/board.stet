@@ -405,17 +405,6 @@ pub fn Board.apply(edit self, step: Step, now: Minute) -> Event {
     }
   }
 
-  // A booked client never finds that any of their time was sold to the one before them.
-  claim if succeeds and result is :minutes_added(person, session) {
-    every therapist in @line {
-      therapist.id != person.id or every booking in therapist.bookings {
-        every minute: Int {
-          not (session.slot.holds(minute) and booking.slot.holds(minute))
-        }
-      }
-    }
-  }
-
   // A finish records that one piece of work, and nothing else changes the record.
   claim if succeeds { records_work(old self, self, step, result, now) }
 
@@ -995,6 +984,20 @@ fn pay_for(therapist: Therapist, ending: CardMove, now: Minute) -> Pay {
 }
 
 fn Board.add_minutes(edit self, place: Size, now: Minute) -> Event {
+  spec before = old @line[place]
+  claim succeeds == may_add_minutes(before, keeping_on(old self, now), old @last_ticket)
+  claim identical(self, Board { ..old self, line: @line })
+  claim if fails { identical(self, old self) }
+  claim if succeeds {
+    result is :minutes_added(person, longer)
+      and person == before.person()
+      and @line[place] == before.with_client(longer)
+  }
+
+  claim if succeeds { is_lengthened(before, @line[place]) }
+  claim @line.size == old @line.size
+    and every at, was in old @line { at == place or @line[at] == was }
+
   kept_at = @kept_ahead_of_client(@line[place], now)
   edit therapist = @line[place]
   :minutes_added(therapist.person(), therapist.add_minutes(kept_at))

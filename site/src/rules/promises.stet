@@ -42,18 +42,20 @@ pub spec fn is_lengthened(before: Therapist, after: Therapist) -> Bool {
 // It would last at most 180 minutes, and they'd have rested before each of their bookings, and
 // before any party that they're kept for and that their client came after.
 pub spec fn may_add_minutes(therapist: Therapist, keeping: Keeping?, last_ticket: Int) -> Bool {
+  opaque
   :with_client(session) = therapist.state else return false
   minutes = session.slot.order.minutes + 15
   rested = session.slot.start + minutes + session.slot.rest
   minutes <= 180
     and (every booking in therapist.bookings { rested <= booking.slot.start })
     and if keeping is some(kept) and kept.therapists.has(therapist.id) and kept.at < rested {
-      every ticket in kept.last_ticket + 1..=last_ticket { not has_ticket(session, ticket) }
+      not has_ticket_between(session, kept.last_ticket, last_ticket)
     }
 }
 
-spec fn has_ticket(session: Session, ticket: Int) -> Bool {
-  session.ticket == ticket or (session.ticket is none and session.client == :ticket(ticket))
+spec fn has_ticket_between(session: Session, after: Int, last: Int) -> Bool {
+  if session.ticket is some(ticket) { return after < ticket <= last }
+  session.client is some(:ticket(number)) and after < number <= last
 }
 
 pub spec fn changes_line_by_hand(step: Step) -> Bool {

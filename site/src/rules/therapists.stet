@@ -163,6 +163,15 @@ pub fn Therapist.begin_booking(edit self, now: Minute) -> Booking {
 // The minutes go on the planned end, even if that has passed. They're never taken from a booking,
 // or from a party that expects this therapist at `kept_at`.
 pub fn Therapist.add_minutes(edit self, kept_at: Minute?) -> Session {
+  // A booked client never finds that any of their time was sold to the one before them.
+  claim if succeeds {
+    @state == :with_client(result) and every booking in @bookings {
+      every minute: Int {
+        not (result.slot.holds(minute) and booking.slot.holds(minute))
+      }
+    }
+  }
+
   :with_client(session) = copy @state else fail Refusal.has_no_client
   var longer = session
   longer.slot.order.minutes =

@@ -34,7 +34,9 @@ pub view Card(therapist: Therapist, is_tab_stop: Bool) {
     <span class="name">{therapist.name}</span>
     if @is_next { <span class="flag">{label(:next_turn)}</span> }
     <span class="place">{label(:place(@place))}</span>
-    if @is_kept { <span class="kept"><Icon name={icons.users}/>{label(:kept)}</span> }
+    if @is_kept {
+      <span class="kept"><Icon name={icons.users}/>{label(:kept)}</span>
+    }
     if activity(therapist) is some(text) { <span class="detail">{text}</span> }
     if client_text(therapist) is some(text) { <span class="detail client">{text}</span> }
     if countdown(therapist, desk.now) is some(text) { <span class="detail countdown">{text}</span> }
