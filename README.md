@@ -33,7 +33,7 @@ T names the first in line who could take some walk-in now, and that card alone i
 
 T then reads the line, in which anyone available without that room is given with their earliest booking, as "Dũng, booked at 9:45", and with its date if that isn't today's. If some are available but none could start, it begins "Nobody can take a walk-in now." and no card is marked.
 
-Finishing before half of the minutes sold have passed, whether by key, menu or drag, first asks, as "Hoa has worked 12 of 90 minutes." **Pay the minutes worked** and **Pay in full** go by the time of the answer, and change nothing if another tab has ended that treatment meanwhile. **Cancel** has the focus, which then goes to that card. The menu's **Client left early** asks nothing.
+Finishing before half of the minutes sold have passed, whether by key, menu or drag, first asks, as "Hoa has worked 12 of 90 minutes." **Pay the minutes worked** and **Pay in full** go by the time of the answer, and change nothing if another tab has ended that treatment, or changed its length, meanwhile. **Cancel** has the focus, which then goes to that card. The menu's **Client left early** asks nothing.
 
 A card gives its place in line in words, and names its client, as "Cô Yến" or "client 8". A turn's announcement names only those who were passed over while available. Y gives everyone's reason.
 
@@ -91,6 +91,12 @@ Bookings and rests
 - Time drops only bookings that have lapsed, and none before all of the time that was booked is over. A therapist's earliest booking is never kept once it has lapsed.
 - Every treatment is followed by a rest. No move of a card shortens that rest, and no treatment begins during it.
 
+Added minutes
+
+- They make that one treatment 15 minutes longer, and change nothing else on the board. No other step changes a treatment that's under way, except to end it.
+- They're added just when it would then last at most 180 minutes, and it and its rest would end before each of the therapist's bookings, and before any party that they're kept for and whose tickets come before their client's. That the tickets tell who came first is only tested.
+- They never take any of a booking's time. The rules on pay and rests go by the new length.
+
 Pay
 
 - A treatment ends only by being finished or cut short, which records that one piece of work. Nothing else changes the record, and the oldest piece makes way only when 3,000 are kept. The board notes when the latest piece to go began.
@@ -121,15 +127,16 @@ Moves
 
 - That each move is announced in the right words and reaches a live region that isn't silenced, and that the focus stays with the moved card. These have examples, and random sessions of keys, menus, drags, Undo, waiting and another tab. They include that tab's Undo, and changes that this one slept through.
 - Everything else on the page, such as the wording of each reason, and what the forms pass to the rules.
+- That a card says **Kept for a party** just where T does. It's proved that nobody who is called kept could take a new walk-in of any length on the form.
 - That T and the mark show whoever has the next turn, and that a walk-in which is then sent really starts with them. Waking is tested with a fake clock, and not on a real device.
 - Expected waits, which are compared with a day that's played out minute by minute.
-- Which therapists a party gets, whose client each reason is about, and who is kept and for when. These are compared on random days with a plain model that tries every way.
+- Which therapists a party gets, whose client each reason is about, who is kept and for when, and which clients came after that party. These are compared on random days with a plain model that tries every way.
 - Where a day begins and ends, for paid minutes, and the warning on one that has lost some work.
 - That any run of Undo and Redo reaches just the last 5 minutes, which is compared with a plain model, and that it repeats no old news in either tab.
 - That an early finish asks its question, and that only its **Pay in full** makes that choice.
-- That each key which opens a dialog does the same whether it's held or tapped.
+- That each key which opens a dialog does the same whether it's held or tapped, and that a held key adds minutes once.
 - Saving, and two tabs open at once. A power cut is tested by taking back what a browser might lose, and was tried by hand by killing Chromium.
-- That the caption never covers the card that the arrows go to.
+- That the caption never covers the card that the arrows go to, and that the walk-in form's preview and buttons stay in view without covering a field.
 
 ## Where the brief was silent
 
@@ -168,6 +175,10 @@ These are the program's own choices:
 - A booking holds its therapist until it's begun or canceled, or until it lapses. It lapses once its whole length has passed since it was due, and since the rest after their last client ended, and never while they're with a client. Time on a break counts toward that. A later booking doesn't lapse before an earlier one.
 - An expected wait assumes that everything runs to time, and that nobody who is away comes back.
 - The six treatments are fixed. The last 3,000 finished ones and 1,000 diary entries are kept, so download the paid minutes that you need for longer. A day that has lost any treatments says so, and can't be downloaded.
+- M works only while a card has the focus, or had it when the palette opened. Undoing it adds the end that now stands, as "Now Lan is with a client until 9:20."
+- For added minutes, a client came after a party if their ticket did. A named client whom an earlier version started has no ticket on record, and counts as earlier. One who is still on the table 99 tickets later can be taken for a later client.
+- The version before added minutes can't read a board whose diary has any, and treats it as the version before parties does. So reload every open tab after this update too.
+- In a window under 480 pixels high, the whole walk-in form scrolls, to leave room for its fields.
 - A change outlasts a power cut. Earlier versions kept the board where it didn't, so theirs is copied over on the first visit. An earlier version, whether it's put back or still open in a tab, sees only the board as it was then.
 - Undo takes a change out of the diary too.
 
