@@ -64,12 +64,12 @@ The other screens have the bookings, any day's paid minutes, a diary of every ch
 
 ## The rules
 
-**Proved** of every step that a person can take, and of the passing of time, in site/src/rules:
+**Proved** of the passing of time, and of every change that a person can make apart from Undo and Redo, in site/src/rules:
 
 Turns
 
-- A walk-in goes to the first therapist in line who has the skill, is available and rested, and can finish and rest again before any booking, and before any party that they're kept for. One who asks for someone by name goes to nobody else.
-- Whoever has the next turn could take a 30-minute walk-in of any treatment that they give, and nobody ahead of them could take a new one of any length on the form. If nobody has it, nobody could.
+- A walk-in goes to the first therapist in line who has the skill, is available and rested, and can finish and rest again before any booking, and before any earlier party that they're kept for. One who asks for someone by name goes to nobody else.
+- Whoever has the next turn could take a 30-minute walk-in of any treatment that they give. Nobody ahead of them could take a new walk-in of any length on the form, and if nobody has the next turn, nobody at all could.
 - Whoever is skipped keeps their place, and the reason that's recorded is true. The one who takes the turn goes to the back, unless they were asked for by name and the house doesn't count that. The others keep their order.
 - No other step changes the order, except a party's start, and adding, removing or moving someone on the Team screen, which leaves the others in theirs.
 - A walk-in is turned away only if nobody whom they'd accept gives the treatment. They start at once if they could and nobody who is waiting could, and otherwise join the back of the queue.
@@ -77,11 +77,11 @@ Turns
 
 Parties
 
-- A party is turned away just when the whole team couldn't take it at once. Otherwise each member gets a ticket of their own, with what they asked for. It starts at once if it could and nobody who is waiting could, and otherwise joins the back of the queue.
-- It starts whole, in one minute, each member with a different therapist who could take them by the rules above. If there's any such way, one is found. That it's the earliest way is only tested.
-- Those who use a turn go to the back in their old order. Everyone else keeps their order, and nobody else's card changes. Any reason that's recorded for a skip is true. That everyone who is passed over has one is checked on every call.
+- A party is turned away if, and only if, the whole team couldn't take it at once. Otherwise each member gets a ticket of their own, with what they asked for. It starts at once if it could and nobody who is waiting could, and otherwise joins the back of the queue.
+- It starts whole, in one minute, each member with a different therapist who could take them by the rules above. If there's any way to share them out, one is found. That it uses the therapists earliest in line is only tested.
+- Those who use a turn go to the back in their old order. Everyone else keeps their order, and nobody else's card changes. Any reason that's recorded for a skip is true. That there's a reason for each skip is checked on every call. That every skip is then recorded is only tested.
 - No member starts alone while another is waiting. Splitting a party, or removing a member, leaves everyone else in the queue in their order.
-- Therapists are kept whenever those who aren't away could serve a waiting party, and it's for the earliest. No client with a later ticket is given one of them unless the treatment and its rest end by the minute that they're kept for. Working out who they are, and that minute, is only tested.
+- The party that therapists are kept for is the earliest waiting one that those who aren't away could serve. No later client is given a kept therapist, unless the treatment and its rest end by the minute that they're kept for.
 
 Bookings and rests
 
@@ -94,12 +94,12 @@ Bookings and rests
 Added minutes
 
 - They make that one treatment 15 minutes longer, and change nothing else on the board. No other step changes a treatment that's under way, except to end it.
-- They're added just when it would then last at most 180 minutes, and it and its rest would end before each of the therapist's bookings, and before any party that they're kept for and whose tickets come before their client's. That the tickets tell who came first is only tested.
-- They never take any of a booking's time. The rules on pay and rests go by the new length.
+- They're refused if there's no client, or the treatment would last over 180 minutes. They're also refused if it and its rest would run past the therapist's next booking, or past an earlier party that the therapist is kept for. Otherwise they're always added.
+- The longer treatment and its rest are never planned across a booking. The rules on pay and rests go by the new length.
 
 Pay
 
-- A treatment ends only by being finished or cut short, which records that one piece of work. Nothing else changes the record, and the oldest piece makes way only when 3,000 are kept. The board notes when the latest piece to go began.
+- A treatment ends only by being finished or cut short, which records that one piece of work. Nothing else changes the record, and the oldest piece makes way only when 3,000 are kept. The board notes how far the dropped work reaches.
 - A treatment that's finished, or paid in full by choice, pays the minutes sold. Any other pays the minutes worked, up to those sold.
 - A treatment that ends before half of its time is paid in full only by a step that chooses that for it. A plain finish is refused until then, and no longer. A choice ends only the treatment that it names, which is known by its therapist, its client, its starting minute and what was sold. The whole rest follows either way.
 - Everyone on the team, and anyone else who did some of the work that's counted, has exactly one total, which is the sum of their own work. The totals add up to all of that work.
@@ -108,7 +108,8 @@ The team
 
 - No change to the team leaves a waiting client without someone whom they'd accept and who gives their treatment. No edit or removal leaves a waiting party that the team couldn't take at once.
 - An edit is refused if the therapist's name or skills are no longer those that it began from, as when another tab has changed them since the form opened.
-- Nobody is given a name that someone else has. Otherwise, adding, editing or removing a therapist is refused only for a client who is with them, booked with them, or waiting for them or for a treatment that only they give, or for a waiting party that needs them.
+- Nobody is given a name that someone else on the team has. Names that only sound the same, such as Hòa and Hoà, count as different.
+- Apart from those, a change to the team is refused only when the therapist is needed: by the client who is with them, by a booking, or by a waiting client or party.
 
 Moves
 
@@ -117,11 +118,16 @@ Moves
 - An event names the therapist, client or booking that really changed, and time reports only rests that ended and bookings that it dropped.
 - A change that's refused leaves the board and the diary as they were.
 
-**Proved of the page,** by Stet's experimental model of pages: every step that's tried, every Undo or Redo, and every change that's heard from another tab is followed by a call to announce something. T, E, Undo and Redo first catch up with the clock. Undo and Redo go ahead only for a diary entry that's at most 5 minutes old.
+**Proved of the page,** by Stet's experimental model of pages: every step that's tried, every Undo or Redo, and every change that's heard from another tab is followed by a call to announce something. T, E, Undo and Redo first call the code that catches up with the clock. What those calls then do is only tested. Undo and Redo go ahead only for a diary entry that's at most 5 minutes old.
 
-**Where the proofs stop.** They're about calls that return, so they don't rule out a panic. They take the time, in whole minutes, and the step that the page passes in. Undo and Redo put back a whole earlier board, so they can change the order or take back a rest, and the rules about steps don't cover them. That the board which they put back differs by just that entry's change is only tested.
+**Where the proofs stop:**
 
-**Checked at run time:** a saved board is read only if no ids or tickets repeat, no bookings overlap, and no treatment is across a rest, nor a walk-in across a booking. Otherwise a practice day stands in, which says so until a real board is begun.
+- Every rule about being kept for a party takes three things on trust: who is kept, for which minute, and that a higher ticket means a later client. Those are only tested.
+- Undo and Redo put back a whole earlier board, so they can change the order or take back a rest. That they undo or redo just the one change is only tested.
+- The proofs trust the page to pass in the right time and the change that was asked for.
+- They don't rule out a panic, or a slow answer. REVIEWS.md has a case of the latter.
+
+**Checked at run time:** a saved board is read only if no ids or tickets repeat, no bookings overlap, and no treatment is across a rest, nor a walk-in across a booking. Otherwise the page opens on a practice day, which says so until a real board is begun. A tab that's already open says the same, but goes on showing the last board that it read.
 
 **Only tested:**
 
