@@ -62,6 +62,19 @@ pub fn open_with_no_queue(away: [Text]) -> BrowserTab {
   tab
 }
 
+// A desk's screen, two laptops', a zoomed one's, a phone's and a magnifier's.
+pub const window_sizes: List<(Int, Int)> = [
+  (1366, 800), (1366, 650), (1366, 480), (853, 533), (390, 800), (640, 400),
+]
+
+// Asking for a size moves the test to Chromium, since the simulated browser lays nothing out.
+pub fn open_in_window(size: (Int, Int), browser: Str = "tab") -> BrowserTab {
+  tab = open_tab("/", browser: browser)
+  tab.resize(size.0, size.1)
+  expect tab.bounding_box(css("html")).width <= F64(size.0)
+  tab
+}
+
 pub fn marked(tab: BrowserTab) -> List<Text> {
   names = tab.texts(css(".therapist:has(.flag) .name"))
   expect tab.texts(css(".next .name")) == names

@@ -1,5 +1,5 @@
 import test_tabs { BoundingBox, BrowserTab, css, open_tab, role, wait }
-import ../desk_helpers { card, heard, lanes }
+import ../desk_helpers { card, heard, lanes, open_in_window, window_sizes }
 
 with test_tabs
 
@@ -175,4 +175,23 @@ test "the preview and the buttons stay in view, and never cover the field that h
       expect_all_in_view(tab, window)
     }
   }
+}
+
+test "the form opens on the chosen treatment, whatever the window's size" {
+  set_time_limit(120s)
+  tab = open_in_window(window_sizes[each(0..window_sizes.size)])
+  (keys, order) =
+    each(("enter", "60 minutes, until 10:00"), ("tab right enter", "90 minutes, until 10:30"))
+  tab.press("n")
+  expect tab.is_focused(role(:radio, "Body massage"))
+  for key in keys.words() { tab.press(key) }
+  expect heard(tab).starts_with("Tuấn takes client 8: body massage, {order}.")
+}
+
+test "so it does from key 2, and in Vietnamese" {
+  set_time_limit(120s)
+  tab = open_in_window((1366, 650))
+  if each(false, true) { tab.click("Tiếng Việt") }
+  tab.press_in(card("Mai"), each("n", "2"))
+  expect tab.is_focused(css("#treatment-0-body:checked"))
 }
