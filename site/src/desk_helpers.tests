@@ -68,8 +68,8 @@ pub const window_sizes: List<(Int, Int)> = [
 ]
 
 // Asking for a size moves the test to Chromium, since the simulated browser lays nothing out.
-pub fn open_in_window(size: (Int, Int), browser: Str = "tab") -> BrowserTab {
-  tab = open_tab("/", browser: browser)
+pub fn open_in_window(size: (Int, Int)) -> BrowserTab {
+  tab = open_tab("/")
   tab.resize(size.0, size.1)
   expect tab.bounding_box(css("html")).width <= F64(size.0)
   tab

@@ -1,5 +1,5 @@
 import test_tabs { BrowserTab, css, open_tab, role, wait }
-import ../desk_helpers { card, lanes }
+import ../desk_helpers { card, lanes, open_in_window, window_sizes }
 
 with test_tabs
 
@@ -64,6 +64,11 @@ fn opening_keys() -> List<(Spot, Text)> {
 
 fn open_at(spot: Spot, browser: Str) -> BrowserTab {
   tab = open_tab("/", browser: browser)
+  go_to(tab, spot)
+  tab
+}
+
+fn go_to(tab: BrowserTab, spot: Spot) {
   match spot {
     :on_card(name) => tab.focus(card(name))
     :on_button(screen, button) => {
@@ -79,8 +84,6 @@ fn open_at(spot: Spot, browser: Str) -> BrowserTab {
       tab.type(css("dialog input"), search)
     }
   }
-
-  tab
 }
 
 fn typed(tab: BrowserTab) -> Text? {
@@ -112,4 +115,43 @@ test "a key that goes down in a form still repeats, even the one that opened it"
   tab.key_down("b")
   for _ in 0..2 { tab.key_repeat("b") }
   expect tab.value("Client's name") == "bbb"
+}
+
+// Each dialog, by the keys that open it. The second is the walk-in form with a companion.
+const dialogs: List<(Spot, Text)> = [
+  (:on_card("Mai"), "n"),
+  (:on_card("Mai"), "n tab tab tab tab enter"),
+  (:on_card("Mai"), "b"),
+  (:on_card("Mai"), "?"),
+  (:on_card("Mai"), "ctrl+k"),
+  (:on_card("Hoa"), "3"),
+  (:on_button("Team", "Edit Mai"), "enter"),
+  (:on_button("Board", "Use your own team"), "enter"),
+]
+
+// What has the focus at first, and after each Tab, until it has been all the way round. A date or a
+// time has several stops, and the browser may add its own, outside the page, after the last.
+fn focus_trail(tab: BrowserTab, spot: Spot, opening: Str) -> List<Text> {
+  go_to(tab, spot)
+  for key in opening.words() { tab.press(key) }
+  stops = tab.count(css("dialog :is(button, select, input:not([type=radio]), :checked)")) + 7
+  var trail: List<Text> = [tab.name_of(css("dialog :focus"))]
+  while trail.size < stops {
+    tab.press("tab")
+    if tab.count(css(":focus")) > 0 { trail.push(tab.name_of(css(":focus"))) }
+  }
+
+  tab.press("escape")
+  trail
+}
+
+test "in every dialog, the focus starts and goes as in a window where nothing scrolls" {
+  set_time_limit(120s)
+  (spot, opening) = dialogs[each(0..dialogs.size)]
+  tab = open_in_window((1366, 2000))
+  expected = focus_trail(tab, spot, opening)
+  for (width, height) in window_sizes {
+    tab.resize(width, height)
+    expect (height, focus_trail(tab, spot, opening)) == (height, expected)
+  }
 }
