@@ -1,4 +1,5 @@
 // Which dialog is open.
+import browser
 import widgets/dialog
 import ../rules/board { Step }
 import ../rules/therapists { Session, Therapist }
@@ -26,6 +27,14 @@ var is_asking = false
 
 // The palette and a question are the dialogs with no live region of their own.
 pub live is_page_silenced = @is_asking or @shown is some(:palette)
+
+// Tab would stop at a dialog itself, but only in a window where it scrolls. This is set from here
+// since a question and the palette take no attributes.
+task keep_tab_off_dialogs {
+  document.on_focusin(_ => {
+    if document.query_selector("dialog[open]") is some(it) { it.set_attribute("tabindex", "-1") }
+  })
+}
 
 pub fn ask(question: Str, detail: Str, accept: Str) -> Bool {
   held_key.ignore_until_released()

@@ -150,7 +150,7 @@ test "in every dialog, the focus starts and goes as in a window where nothing sc
   (spot, opening) = dialogs[each(0..dialogs.size)]
   tab = open_in_window((1366, 2000))
   expected = focus_trail(tab, spot, opening)
-  for (width, height) in window_sizes {
+  for (width, height) in window_sizes + [(320, 200)] {
     tab.resize(width, height)
     expect (height, focus_trail(tab, spot, opening)) == (height, expected)
   }

@@ -31,8 +31,9 @@ pub view Problem() {
 }
 
 // These are radio buttons so that the arrows choose, and Enter sends the form from anywhere. A form
-// with several orders gives each its own `group`.
-pub view OrderFields(edit order: Order, group: Int = 0) {
+// with several orders gives each its own `group`. With `takes_focus`, the form opens on the chosen
+// treatment.
+pub view OrderFields(edit order: Order, group: Int = 0, takes_focus: Bool = false) {
   <fieldset class="chips">
     <legend>{label(:treatment)}</legend>
     for treatment in Treatment.all key treatment {
@@ -42,6 +43,7 @@ pub view OrderFields(edit order: Order, group: Int = 0) {
           type="radio"
           name="treatment-{group}"
           checked={@order.treatment == treatment}
+          autofocus={takes_focus and @order.treatment == treatment}
           on.change={@order.treatment = treatment}
         />
         {capitalized(treatment_name(treatment))}

@@ -45,7 +45,8 @@ pub view WalkInForm(first_asked_for: Int?) {
 
   <Modal title={label(:new_walk_in)} described_by="outcome">
     <form on.submit={sheets.submit(step_for(@members), @asked_name)}>
-      <div class="members">
+      // A browser would stop at this box too, but only in a window where it scrolls.
+      <div class="members" tabindex="-1">
         // allow(old-index): the first member is never removed.
         <MemberFields arrival={edit @members[0]} member={0}/>
         for member in 1..@members.size {
@@ -74,7 +75,7 @@ pub view WalkInForm(first_asked_for: Int?) {
 }
 
 view MemberFields(edit arrival: Arrival, member: Int) {
-  <OrderFields order={edit @arrival.order} group={member}/>
+  <OrderFields order={edit @arrival.order} group={member} takes_focus={member == 0}/>
   <div class="pair">
     <label>
       {label(:asks_for)}
