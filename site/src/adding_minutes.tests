@@ -1,6 +1,6 @@
 // Giving a client 15 minutes more. Lan has been with Cô Yến since 8:20, for 60 minutes.
 import test_tabs { BrowserTab, css, open_tab, role, wait }
-import ./desk_helpers { Listener, card, heard, in_line, open_with_no_queue, walk_in, wish }
+import ./desk_helpers { Listener, card, diary, heard, in_line, open_with_no_queue, walk_in, wish }
 import ./state/voice { Speaker }
 
 with test_tabs, Speaker = Listener {}
@@ -15,14 +15,6 @@ fn press_m(tab: BrowserTab, name: Str) -> Text {
 
 fn countdown(tab: BrowserTab, name: Str) -> Text {
   tab.texts(css(".therapist[aria-label^='{name}.'] .countdown"))[0]
-}
-
-// The newest comes first.
-fn diary(tab: BrowserTab) -> List<Text> {
-  tab.click(role(:tab, "Diary"))
-  entries = tab.texts(css(".diary li > div"))
-  tab.click(role(:tab, "Board"))
-  entries
 }
 
 test "M moves the treatment's end, and it's paid once at its new length" {

@@ -1,6 +1,6 @@
 // Page tests begin at 9:00 on the practice day, whose line is Mai, Dũng, Thảo, Lan, Minh, Tuấn,
 // Hoa.
-import test_tabs { BrowserTab, css, open_tab, wait }
+import test_tabs { BrowserTab, css, open_tab, role, wait }
 import time
 import ./rules/treatments { Length, Treatment, usual_lengths }
 import ./state/voice { Speaker }
@@ -105,6 +105,14 @@ pub fn take_half_hour_walk_in(tab: BrowserTab) -> Text {
 pub fn in_line(tab: BrowserTab) -> Text {
   (names, places) = (tab.texts(css(".therapist .name")), tab.texts(css(".therapist .place")))
   List.filled_by(names.size, at => (places[at], names[at])).sorted().map(it => it.1).join(" ")
+}
+
+// The newest comes first.
+pub fn diary(tab: BrowserTab) -> List<Text> {
+  tab.click(role(:tab, "Diary"))
+  entries = tab.texts(css(".diary li > div"))
+  tab.click(role(:tab, "Board"))
+  entries
 }
 
 pub data Wish { treatment: Treatment, minutes: Length, asks_for: Text? }

@@ -1,0 +1,79 @@
+// A second tab that nobody touches, while the first is worked just as the minute turns.
+import test_tabs { BrowserTab, TabStorageArea, open_tab, wait }
+import ./desk_helpers { card, diary, fill_in, heard, in_line, lanes, open_with_no_queue, wish }
+
+with test_tabs
+
+type Stored = List<(TabStorageArea, Text, Text?)>
+
+fn stored_in(tab: BrowserTab) -> Stored {
+  [TabStorageArea.local, :unsent].flat_map(
+    area => tab.stored_keys(area).map(key => (area, copy key, tab.stored(area, key)))
+  )
+}
+
+// A real tab sees another's write only a moment later, and a test's sees it at once. So these two
+// have a browser each, and `pass_writes` carries their writes across.
+data Tabs { worked: BrowserTab, idle: BrowserTab, shared: Stored }
+
+fn beside(worked: BrowserTab) -> Tabs {
+  (idle, shared) = (open_tab("/", browser: "idle"), stored_in(worked))
+  for (area, key, text) in shared { idle.store(area, key, text) }
+  idle.reload()
+  Tabs { worked, idle, shared }
+}
+
+// Where both have written, the idle tab's write is the later one, and stands.
+fn Tabs.pass_writes(edit self) {
+  while stored_in(@worked) != stored_in(@idle) {
+    late = stored_in(@idle).filter(it => not @shared.has(it))
+    early = stored_in(@worked).filter(it => not @shared.has(it))
+    for (area, key, text) in early {
+      if not late.any(it => (it.0, it.1) == (area, key)) { @idle.store(area, key, text) }
+    }
+
+    for (area, key, text) in late { @worked.store(area, key, text) }
+    @shared += early + late
+  }
+
+  @shared = stored_in(@worked)
+}
+
+// The page's clock starts just after 9:00.
+fn wait_until(since_nine: Duration) {
+  wait(since_nine - Duration.from_ms(Clock.now().ms() % 3_600_000))
+}
+
+const instants = [5m - 1ms, 5m, 5m + 1ms]
+
+test "a finish stays, and a rest ends too, at any instant around that minute" {
+  var tabs = beside(open_with_no_queue(away: []))
+  wait_until(instants[each(0..instants.size)])
+  tabs.worked.press_in(card("Lan"), "3")
+  wait(100ms)
+  tabs.pass_writes()
+  for tab in [tabs.worked, tabs.idle] {
+    for _ in 0..2 {
+      expect lanes(tab) == "Mai Dũng Minh Tuấn | Hoa | Lan | Thảo"
+      news = diary(tab)[..3].map(it => it.cut(',').0.text()).sorted()
+      expect news
+        == ["Chú Khoa left the queue.", "Lan finished", "Minh has rested and is available."]
+      tab.press("p")
+      expect heard(tab).contains("Lan 120;") and heard(tab).ends_with("In all, 300.")
+      tab.reload()
+    }
+  }
+}
+
+test "so does a walk-in" {
+  var tabs = beside(open_with_no_queue(away: []))
+  fill_in(tabs.worked, [wish(:foot, 60)])
+  wait_until(instants[each(0..instants.size)])
+  tabs.worked.press("enter")
+  wait(100ms)
+  tabs.pass_writes()
+  for tab in [tabs.worked, tabs.idle] {
+    expect lanes(tab) == "Dũng Minh Tuấn | Lan Hoa Mai |  | Thảo"
+    expect tab.name_of(card("Mai")).ends_with("For client 8.") and in_line(tab).ends_with(" Mai")
+  }
+}
