@@ -1,5 +1,5 @@
 // A second tab that nobody touches, while the first is worked just as the minute turns.
-import test_tabs { BrowserTab, TabStorageArea, open_tab, wait }
+import test_tabs { BrowserTab, TabStorageArea, css, open_tab, role, wait }
 import ./desk_helpers { card, diary, fill_in, heard, in_line, lanes, open_with_no_queue, wish }
 
 with test_tabs
@@ -75,5 +75,55 @@ test "so does a walk-in" {
   for tab in [tabs.worked, tabs.idle] {
     expect lanes(tab) == "Dũng Minh Tuấn | Lan Hoa Mai |  | Thảo"
     expect tab.name_of(card("Mai")).ends_with("For client 8.") and in_line(tab).ends_with(" Mai")
+  }
+}
+
+// Each kind of change, as the keys that lead up to it from a screen's control. The last one makes
+// it.
+const changes: List<(Text, Text, Text)> = [
+  ("Board", css("#card-1"), "m"),
+  ("Board", css("#card-5"), "4"),
+  ("Board", css("#card-2"), "4"),
+  ("Board", css("#card-5"), "4 ctrl+z"),
+  ("Board", css("#card-5"), "4 ctrl+z ctrl+shift+z"),
+  ("Board", css("#card-3"), "3 shift+tab enter"),
+  ("Board", css("#card-5"), "b a enter"),
+  ("Board", css("#card-5"), "n tab tab tab tab enter enter"),
+  ("Board", "Remove Chú Khoa", "enter"),
+  ("Board", "Skip 10 minutes", "enter"),
+  ("Board", "Start it again", "enter"),
+  ("Board", "Use your own team", "enter tab enter"),
+  ("Bookings", "Cancel Chị Hạnh at 9:45", "enter"),
+  ("Team", "Edit Mai", "enter a enter"),
+  ("Team", "Save house rules", "enter"),
+]
+
+fn board_and_diary(tab: BrowserTab) -> (Text, List<Text>, List<Text>) {
+  tab.click(role(:tab, "Board"))
+  (lanes(tab), tab.texts(css(".therapist, .queue li, .clock")), diary(tab))
+}
+
+test "whatever the change, it all ends as it would with no second tab" {
+  set_time_limit(120s)
+  (screen, control, chords) = changes[each(0..changes.size)]
+  (alone, keys) = (open_tab("/", browser: "alone"), chords.words().list())
+  var tabs = beside(open_tab("/"))
+  wait(3m)
+  for tab in [alone, tabs.worked] {
+    tab.click(role(:tab, screen))
+    tab.focus(control)
+    for key in keys[..keys.size - 1] { tab.press(key) }
+  }
+
+  tabs.pass_writes()
+  wait_until(5m + each(-1ms, 1ms))
+  for tab in [alone, tabs.worked] { tab.press(keys[keys.size - 1]) }
+  wait(100ms)
+  tabs.pass_writes()
+  expected = board_and_diary(alone)
+  for tab in [tabs.worked, tabs.idle] {
+    expect board_and_diary(tab) == expected
+    tab.reload()
+    expect board_and_diary(tab) == expected
   }
 }

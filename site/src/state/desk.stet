@@ -196,6 +196,9 @@ fn present_minute() -> Minute { minute_of(WallClock.now()) + @store.value.minute
 
 // Call this before going by `board` or `now` in a handler, since the tab may have been asleep.
 pub fn keep_up() {
+  // This runs in tabs that nobody touches, where saving the board could erase another's change.
+  claim never uses Storage.set
+
   @store.read_again()
   before = @now
   news = catch_up()
@@ -225,6 +228,7 @@ fn catch_up() -> List<Text> {
 
 fn hear_other_tab() {
   claim announce called
+  claim never uses Storage.set
 
   @history.clear()
   var unheard = @diary.filter(it => it.number > @heard.entry and not @old_news.has(it.event, it.at))
