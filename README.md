@@ -163,7 +163,7 @@ The owner has confirmed these:
 - Undo is for slips. A change can be undone or redone only until the board's clock is more than 5 minutes past the minute in which it was first made.
 - An Undo that moves a card adds where it is, as "Now Mai is available." Neither Undo nor Redo repeats a rest's end or a booking's lapse that was already told.
 - A Redo adds where the card is only if it has moved on since, as when its rest is over.
-- A reload, or a change in another tab, clears what can be undone. So does a rest's end or a lapse that another open tab notices first.
+- A reload, or a person's change in another tab, clears what can be undone.
 - A kept therapist who has time for a later client takes them in turn, and goes to the back as usual. If someone stops being kept as a treatment runs over, the board says when a waiting client can then start.
 - A member's request passes over nobody, even if the house counts it as a turn. Y gives each member in order, followed by the reasons that are about them.
 - A team change that an ordinary waiting client would block is refused in the same words when that client is in a party.
@@ -185,6 +185,8 @@ These are the program's own choices:
 - For added minutes, a client came after a party if their ticket did. A named client whom an earlier version started has no ticket on record, and counts as earlier. One who is still on the table 99 tickets later can be taken for a later client.
 - The version before added minutes can't read a board whose diary has any, and treats it as the version before parties does. So reload every open tab after this update too.
 - In a window under 480 pixels high, the whole walk-in form scrolls, to leave room for its fields.
+- A tab that nobody touches never saves the board. Each tab ends rests and drops lapsed bookings for itself, and those are saved with a person's next change. A tab that's still open on an earlier version does save them, and can erase a change, so reload it.
+- If two people make changes in different tabs within about a tenth of a second, only the later one may be kept, since a browser has no lock on its storage. The other tab then says that the board was changed, and not that a change was lost.
 - A change outlasts a power cut. Earlier versions kept the board where it didn't, so theirs is copied over on the first visit. An earlier version, whether it's put back or still open in a tab, sees only the board as it was then.
 - Undo takes a change out of the diary too.
 

@@ -27,13 +27,10 @@ fn beside(worked: BrowserTab) -> Tabs {
 fn Tabs.pass_writes(edit self) {
   while stored_in(@worked) != stored_in(@idle) {
     late = stored_in(@idle).filter(it => not @shared.has(it))
-    early = stored_in(@worked).filter(it => not @shared.has(it))
-    for (area, key, text) in early {
-      if not late.any(it => (it.0, it.1) == (area, key)) { @idle.store(area, key, text) }
-    }
-
+    rest = stored_in(@worked).filter(it => late.all(over => (over.0, over.1) != (it.0, it.1)))
+    for (area, key, text) in rest.filter(it => not @shared.has(it)) { @idle.store(area, key, text) }
     for (area, key, text) in late { @worked.store(area, key, text) }
-    @shared += early + late
+    @shared = late + rest
   }
 
   @shared = stored_in(@worked)
@@ -81,14 +78,14 @@ test "so does a walk-in" {
 // Each kind of change, as the keys that lead up to it from a screen's control. The last one makes
 // it.
 const changes: List<(Text, Text, Text)> = [
-  ("Board", css("#card-1"), "m"),
-  ("Board", css("#card-5"), "4"),
-  ("Board", css("#card-2"), "4"),
-  ("Board", css("#card-5"), "4 ctrl+z"),
-  ("Board", css("#card-5"), "4 ctrl+z ctrl+shift+z"),
-  ("Board", css("#card-3"), "3 shift+tab enter"),
-  ("Board", css("#card-5"), "b a enter"),
-  ("Board", css("#card-5"), "n tab tab tab tab enter enter"),
+  ("Board", card("Lan"), "m"),
+  ("Board", card("Mai"), "4"),
+  ("Board", card("Minh"), "4"),
+  ("Board", card("Mai"), "4 ctrl+z"),
+  ("Board", card("Mai"), "4 ctrl+z ctrl+shift+z"),
+  ("Board", card("Hoa"), "3 shift+tab enter"),
+  ("Board", card("Tuấn"), "b a enter"),
+  ("Board", card("Mai"), "n tab tab tab tab enter enter"),
   ("Board", "Remove Chú Khoa", "enter"),
   ("Board", "Skip 10 minutes", "enter"),
   ("Board", "Start it again", "enter"),
@@ -117,7 +114,9 @@ test "whatever the change, it all ends as it would with no second tab" {
 
   tabs.pass_writes()
   wait_until(5m + each(-1ms, 1ms))
+  before = alone.stored(:unsent, "fair-turns")
   for tab in [alone, tabs.worked] { tab.press(keys[keys.size - 1]) }
+  expect alone.stored(:unsent, "fair-turns") != before
   wait(100ms)
   tabs.pass_writes()
   expected = board_and_diary(alone)
@@ -125,5 +124,52 @@ test "whatever the change, it all ends as it would with no second tab" {
     expect board_and_diary(tab) == expected
     tab.reload()
     expect board_and_diary(tab) == expected
+  }
+}
+
+const minh_is_back = "Minh has rested and is available. Chú Khoa can start with Minh. Press S."
+
+test "either tab keeps time if the other is closed, and both do if neither is" {
+  var tabs = [open_tab("/"), open_tab("/")].list()
+  if each(false, true) { tabs[0].press_in(card("Mai"), "4") }
+  wait(2m)
+  if each(some(0), some(1), none) is some(closed) { tabs.remove(closed).close() }
+  wait(3m)
+  for tab in tabs { expect heard(tab) == minh_is_back }
+}
+
+test "the idle tab doesn't tell of a rest's end again when the change reaches it" {
+  var tabs = beside(open_with_no_queue(away: []))
+  wait_until(5m - 1ms)
+  tabs.worked.press_in(card("Lan"), "3")
+  wait(100ms)
+  tabs.pass_writes()
+  expect heard(tabs.idle) == "The board was changed in another tab. Lan is resting until 9:14."
+  expect heard(tabs.worked) == "Minh has rested and is available."
+}
+
+test "Undo outlasts a rest's end, though a second tab saw it too" {
+  (_, tab) = (open_tab("/"), open_tab("/"))
+  wait(3m)
+  tab.press_in(card("Mai"), "4")
+  wait(3m)
+  tab.press("ctrl+z")
+  expect heard(tab).starts_with("Undone: Mai is away. Now Mai is available.")
+}
+
+fn newest_entry(tab: BrowserTab) -> Text {
+  tab.click(role(:tab, "Diary"))
+  tab.texts(css(".diary li"))[0]
+}
+
+test "a rest's end keeps its minute, and isn't told again, after a reload or in a new tab" {
+  tab = open_tab("/")
+  if each(false, true) { tab.press_in(card("Mai"), "4") }
+  wait(12m)
+  tab.reload()
+  for opened in [tab, open_tab("/")] {
+    wait(1s)
+    expect opened.has_text(css("#caption"), "Every change is announced here.")
+    expect newest_entry(opened) == "9:05 Minh has rested and is available."
   }
 }

@@ -12,8 +12,7 @@ import ./words/times { minute_of }
 
 with test_tabs, Speaker = Listener {}, WallClock = SleepyClock {}
 
-// A tab that hears of the clock's changes from another has nothing left to undo, so this has `tab`
-// look at the clock first.
+// A key has `tab` look at the clock at once.
 fn pass_time(tab: BrowserTab, length: Duration) {
   sleep_device(length)
   tab.press("c")

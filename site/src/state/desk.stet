@@ -23,35 +23,45 @@ import ./announcer { announce }
 import ./focus
 import ./lanes { Lane, lane_after, lane_of }
 import ./saving { board_key, has_unread_board, prepare_area }
+import ./ticks { ticks_key }
 import ./wall_clock { WallClock }
 
 // More entries than this from another tab are left to the diary.
 const most_read_at_once = 8
 
-// Only a practice day's clock can be put forward.
-data Saved is Json { day: Day, is_practice: Bool = false, minutes_ahead: u32 = 0 }
-
-fn fresh_practice() -> Saved {
-  Saved { day: practice_day(minute_of(WallClock.now())), is_practice: true }
+// Only a practice day's clock can be put forward. `revision` counts the saves.
+data Saved is Json {
+  day: Day,
+  is_practice: Bool = false,
+  minutes_ahead: u32 = 0,
+  revision: Int = 0,
 }
+
+fn practice_from(minute: Minute) -> Saved { Saved { day: practice_day(minute), is_practice: true } }
 
 fn Saved.has_nothing_to_lose(self) -> Bool {
   @is_practice or (@day.board.line.is_empty() and @day.board.work.is_empty())
 }
 
-var first_visit = fresh_practice()
+var first_minute = ticks.made.practice_from else minute_of(WallClock.now())
+var first_visit = practice_from(@first_minute)
 var area = prepare_area()
 live store = storage.slot(board_key, @first_visit, area: @area, on.outside_change: hear_other_tab())
 
+// A hidden tab's timers are slowed, so it also looks at the clock when another tab has news from
+// it.
+live _other_clocks = storage.watch(ticks_key, on.outside_change: keep_up())
+
 pub var now: Minute = minute_of(WallClock.now())
-pub live board = @store.value.day.board
-pub live diary = @store.value.day.diary
+live present_day = ticks.made.play(@store.value.day, @store.value.revision)
+pub live board = @present_day.board
+pub live diary = @present_day.diary
 pub live next_in_turn = @board.next_in_turn(@now)?.id
 pub live keeping = keeping_on(@board, @now)
 pub live is_practice = @store.value.is_practice
 pub live can_practice = @store.value.has_nothing_to_lose()
 
-// The practice day that stands in for an unreadable board is soon saved, and can itself be read.
+// The practice day that stands in for an unreadable board may be saved, and can then be read.
 var was_unreadable = has_unread_board(@area)
 pub live is_unreadable = @was_unreadable and @is_practice
 
@@ -80,13 +90,25 @@ pub fn totals_on(day: Date) -> List<Total> {
   totals(@team.map(it => it.person()), work_between(@board.work, from, to))
 }
 
+// This is only for what a person does. What time has done since the last save goes along with it.
+fn save<R: Owned, E>(make_change: pure fn(edit Saved) -> R fails E) -> R fails E {
+  made = copy ticks.made
+  @store.change(saved => {
+    revision = saved.revision
+    saved.day = made.play(saved.day, revision)
+    outcome = make_change(edit saved)
+    saved.revision = revision + 1
+    outcome
+  })
+}
+
 // Fails with a Refusal, which is the caller's to explain.
 pub fn perform(step: Step) {
   claim if succeeds { announce called }
 
   keep_up()
   minute = @now
-  (before, event) = @store.change(saved => (copy saved.day, saved.day.apply(step, minute)))
+  (before, event) = save(saved => (copy saved.day, saved.day.apply(step, minute)))
   @history.record(before)
   var news: List<Text> = [event_text(event, minute)]
   if consequence(event, @board, minute) is some(text) { news.push(text) }
@@ -123,7 +145,7 @@ fn newest_day() -> Day {
   known = copy @store.value.day
   @store.read_again()
   if @store.value.day != known { @history.clear() }
-  @store.value.day
+  @present_day
 }
 
 fn restore(take day: Day, deed: Entry, is_undo: Bool) {
@@ -131,7 +153,7 @@ fn restore(take day: Day, deed: Entry, is_undo: Bool) {
 
   // The day catches up before it's saved, so that no other tab sees it behind the clock.
   events = @old_news.replay(edit day, @now)
-  @store.change(saved => saved.day = day)
+  save(saved => saved.day = day)
   text = event_text(deed.event, deed.at)
   var news: List<Text> = [say(if is_undo { :undone(text) } else { :redone(text) })]
   for therapist in moved_untold(if is_undo { [] } else { [deed.event] + events }) {
@@ -149,25 +171,29 @@ fn restore(take day: Day, deed: Entry, is_undo: Bool) {
   if deed.event.card_to_focus() is some(id) { focus.go_to_card(id) } else { focus.hold() }
 }
 
-pub fn start_practice() { start_over(fresh_practice(), say(:practice_begun)) }
+pub fn start_practice() {
+  start_over(practice_from(minute_of(WallClock.now())), say(:practice_begun))
+}
 
 pub fn end_practice() { start_over(Saved { day: Day() }, say(:practice_ended)) }
 
+data InRealUse {}
+
 // This checks the newest value, since another tab may have begun a real board.
 fn start_over(fresh: Saved, news: Str) {
-  was_replaced = @store.change(saved => {
-    if not saved.has_nothing_to_lose() { return false }
+  save(saved => {
+    if not saved.has_nothing_to_lose() { fail InRealUse {} }
     saved = fresh
-    true
-  })
+  }) catch _ {
+    return announce(say(:board_is_real), is_refusal: true)
+  }
 
-  if not was_replaced { return announce(say(:board_is_real), is_refusal: true) }
   @history.clear()
   report([news] + catch_up())
 }
 
 pub fn skip_ahead(minutes: u32) {
-  @store.change(saved => if saved.is_practice { saved.minutes_ahead += minutes })
+  save(saved => if saved.is_practice { saved.minutes_ahead += minutes })
   news = catch_up()
   report([say(:time_is(clock(@now)))] + news)
 }
@@ -197,7 +223,7 @@ fn present_minute() -> Minute { minute_of(WallClock.now()) + @store.value.minute
 // Call this before going by `board` or `now` in a handler, since the tab may have been asleep.
 pub fn keep_up() {
   // This runs in tabs that nobody touches, where saving the board could erase another's change.
-  claim never uses Storage.set
+  claim never uses Storage.set except [ticks.add]
 
   @store.read_again()
   before = @now
@@ -212,33 +238,42 @@ fn has_become_ready(before: Minute) -> Bool {
 
 // Brings the board up to the present minute, and returns whatever that brings.
 fn catch_up() -> List<Text> {
-  (before, minute) = (@now, present_minute())
-  @now = minute
-  var news = List<Text>()
+  before = @now
+  pass_time().map(event => event_text(event, @now)) + reminders(@board, before, @now)
+}
 
-  // Most minutes change nothing, and then there's nothing to save.
+// Another tab's change may have come just before news that this one has told, and taken it back.
+fn pass_time() -> List<Event> {
+  @now = present_minute()
+
+  // Most minutes change nothing, and then there's nothing to note.
   var trial = @board.without_work()
-  if not trial.tick(minute).is_empty() {
-    news = @store.change(saved => saved.day.tick(minute)).map(event => event_text(event, minute))
-    focus.hold()
-  }
+  if trial.tick(@now).is_empty() { return [] }
+  last = @diary.last()?.number else 0
+  ticks.add(@store.value.revision, @now, if @store.found is none { @first_minute } else { none })
+  focus.hold()
+  news_after(last).map(entry => entry.event)
+}
 
-  news + reminders(@board, before, minute)
+fn news_after(number: Int) -> List<Entry> {
+  @diary.filter(it => it.number > number and not @old_news.has(it.event, it.at))
 }
 
 fn hear_other_tab() {
   claim announce called
-  claim never uses Storage.set
+  claim never uses Storage.set except [ticks.add]
 
   @history.clear()
-  var unheard = @diary.filter(it => it.number > @heard.entry and not @old_news.has(it.event, it.at))
+  var unheard = news_after(@heard.entry)
   if unheard.size > most_read_at_once { unheard.clear() }
   var news = unheard.map(entry => event_text(entry.event, entry.at))
   if news.is_empty() { news.push(say(:changed_elsewhere)) }
+  before = @now
+  events = pass_time()
 
   // Undo moves a card without leaving an entry, so this goes by the cards themselves too.
-  news += moved_untold(unheard.map(entry => entry.event)).map(state_text)
-  report(news + catch_up())
+  news += moved_untold(unheard.map(entry => entry.event) + events).map(state_text)
+  report(news + events.map(event => event_text(event, @now)) + reminders(@board, before, @now))
   focus.hold()
 }
 
