@@ -1,7 +1,7 @@
 import test_tabs { css, open_tab, role, wait }
 import ../desk_helpers {
   ask_whose_turn, card, dung_is_next, heard, marked, minh_is_next, open_with_no_queue,
-  take_half_hour_walk_in,
+  take_half_hour_walk_in, walk_in, wish,
 }
 
 with test_tabs
@@ -119,6 +119,52 @@ test "it's the latest skip that's explained" {
   expect heard(tab)
     == "At 9:00, Tuấn took client 8: body massage, 60 minutes. "
       + "Minh was resting until 9:05. Minh kept their place."
+}
+
+test "a request by name doesn't hide the last real skip, even if it counts as a turn" {
+  tab = open_tab("/")
+  if each(false, true) {
+    for control in [role(:tab, "Team"), role(:checkbox), "Save house rules"] { tab.click(control) }
+  }
+
+  for key in ["n", "enter"] { tab.press(key) }
+  wait(6m)
+  tab.press("s")
+
+  // Every version has saved a reason for those ahead of the one who was asked for.
+  expect tab.stored(:unsent, "fair-turns") is some(saved)
+    and saved.contains(`"name":"Dũng"},"reason":"not_asked_for"`)
+  tab.reload()
+  if each(true, false) {
+    tab.press_in(card("Dũng"), "shift+y")
+  } else {
+    for control in [card("Dũng"), "Why was Dũng skipped?"] { tab.click(control) }
+  }
+
+  expect heard(tab)
+    == "At 9:00, Tuấn took client 8: body massage, 60 minutes. "
+      + "Dũng couldn't finish and rest before a booking at 9:45. Dũng kept their place."
+  tab.press("y")
+  expect heard(tab).starts_with("At 9:06, Minh took Chú Khoa: acupressure, 60 minutes.")
+}
+
+test "someone who was only ahead of a request was never passed over" {
+  tab = open_tab("/")
+  for button in ["Use your own team", "Begin"] { tab.click(button) }
+  for name in ["An", "Bình"] {
+    tab.click("Add a therapist")
+    tab.type("Name", name)
+    tab.press("enter")
+  }
+
+  tab.press("c")
+  for name in ["An", "Bình"] { tab.press_in(card(name), "1") }
+  expect walk_in(tab, [wish(:body, 60, asks_for: "Bình")]).starts_with("Bình takes client 1")
+  tab.press_in(card("An"), "shift+y")
+  expect heard(tab) == "The diary has no turn in which An was passed over."
+  tab.click("Tiếng Việt")
+  tab.press_in(card("An"), "shift+y")
+  expect heard(tab) == "Nhật ký không có lượt nào An bị bỏ qua."
 }
 
 test "someone whose booking leaves no room for a walk-in doesn't have the next turn" {
