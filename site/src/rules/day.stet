@@ -105,6 +105,9 @@ pub fn last_skip_of(diary: [Entry], id: Int) -> (Turn, Skip)? {
     is_never_skipped(diary, id)
   }
 
+  // Nobody is told that they missed a client who was never theirs to have.
+  claim if result is some((turn, _)) { turn.client.asked_for is none }
+
   for _, entry in reverse diary {
     for turn in entry.event.turns() {
       if turn.skips.first_where(skip => skip.person.id == id) is some(skip) { return (turn, skip) }
@@ -117,7 +120,7 @@ pub fn last_skip_of(diary: [Entry], id: Int) -> (Turn, Skip)? {
 spec fn is_never_skipped(diary: [Entry], id: Int) -> Bool {
   every entry in diary {
     every turn in entry.event.turns() {
-      every skip in turn.skips { skip.person.id != id }
+      turn.client.asked_for is not none or every skip in turn.skips { skip.person.id != id }
     }
   }
 }
