@@ -165,7 +165,8 @@ The owner has confirmed these:
 - A Redo adds where the card is only if it has moved on since, as when its rest is over.
 - A reload, or a person's change in another tab, clears what can be undone.
 - A kept therapist who has time for a later client takes them in turn, and goes to the back as usual. If someone stops being kept as a treatment runs over, the board says when a waiting client can then start.
-- A member's request passes over nobody, even if the house counts it as a turn. Y gives each member in order, followed by the reasons that are about them.
+- A request by name passes over nobody, alone or in a party, even if the house counts it as a turn. So Shift+Y gives the last skip for a client who went by turn.
+- Y gives each member of a party in order, followed by the reasons that are about them.
 - A team change that an ordinary waiting client would block is refused in the same words when that client is in a party.
 - A treatment that an earlier version began has no client on its card, and its diary entry still names everyone who was passed over.
 - The version before parties can't read a board that has had one, and puts a practice day in its place, keeping the saved text aside. So reload every open tab after updating.

@@ -110,7 +110,9 @@ pub fn last_skip_of(diary: [Entry], id: Int) -> (Turn, Skip)? {
 
   for _, entry in reverse diary {
     for turn in entry.event.turns() {
-      if turn.skips.first_where(skip => skip.person.id == id) is some(skip) { return (turn, skip) }
+      if turn.passed_over().first_where(it => it.person.id == id) is some(skip) {
+        return (turn, skip)
+      }
     }
   }
 

@@ -28,10 +28,15 @@ pub data Turn is Json {
   client: Client,
   taker: Person,
   slot: Slot,
-  // Those who were passed over for this client, in the line's order. Outside a party, that's
-  // everyone who was ahead of the taker.
+  // Why others didn't get this client, in the line's order. Outside a party, that's everyone who
+  // was ahead of the taker. For what to tell them, see `passed_over`.
   skips: List<Skip>,
   went_to_back: Bool,
+}
+
+// A request by name passes over nobody, even if the house counts it as a turn.
+pub fn Turn.passed_over(self) -> List<Skip> {
+  if @client.asked_for is none { @skips } else { [] }
 }
 
 // A position in the queue of clients, and the place in line of the therapist for that client, or

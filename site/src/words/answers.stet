@@ -86,16 +86,14 @@ fn turn_recap(turn: Turn, now: Minute) -> Text {
 // For the diary, which has already said who started. There's one for each client for whom someone
 // was passed over.
 pub fn reasons(event: Event) -> List<Text> {
-  event.turns()
-    .filter(turn => turn.client.asked_for is none and not turn.skips.is_empty())
-    .map(turn => {
-      text = (turn.skips.map(skip_text) + [say(:each_kept_place)]).join(" ")
-      if event is :party_started(_) {
-        "{capitalized(client_name(turn.client))}: {text}"
-      } else {
-        text
-      }
-    })
+  event.turns().filter(turn => not turn.passed_over().is_empty()).map(turn => {
+    text = (turn.skips.map(skip_text) + [say(:each_kept_place)]).join(" ")
+    if event is :party_started(_) {
+      "{capitalized(client_name(turn.client))}: {text}"
+    } else {
+      text
+    }
+  })
 }
 
 pub fn expected_waits(board: Board, now: Minute) -> Text {
