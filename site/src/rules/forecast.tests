@@ -1,4 +1,4 @@
-import ./helpers { Happening, at, body, foot, happen, hoa, lan, minh, team }
+import ./helpers { Happening, at, body, booked_up_day, foot, happen, hoa, lan, minh, team }
 
 fn start_for(board: Board, order: Order, now: Minute, asked_for: Int? = none) -> (Text, Int)? {
   start = copy try preview(board, :walk_in("", order, asked_for), now).starts.first()
@@ -65,4 +65,23 @@ test "the forecast is what happens on a day that runs to time" (day: List<Happen
   var board = busy_team(), now: Minute = at(9, 0)
   for happening in day { _ = happen(edit board, edit now, happening) }
   expect expected_starts(board, now) == punctual_day(board, now)
+}
+
+// The forecast's starts, and each minute at which it looks for one, which is where its time goes.
+fn starts_and_work(board: Board, now: Minute) -> (List<Start>, List<Minute>) {
+  var looked_at = List<Minute>()
+  starts = play_forward(board, now, (future, time) => {
+    looked_at.push(time)
+    keeping_on(future, time)
+  })
+
+  (starts.values(), looked_at)
+}
+
+test "a client who waits for someone away changes no wait, and adds no work" {
+  set_time_limit(120s)
+  (starts, work) = starts_and_work(booked_up_day(at(9, 0), true).board, at(9, 0))
+  (usual_starts, usual_work) = starts_and_work(booked_up_day(at(9, 0), false).board, at(9, 0))
+  expect starts == usual_starts and starts.size == 13
+  expect work.size == usual_work.size
 }

@@ -1,4 +1,5 @@
 import ./board { Board, CardMove, Step }
+import ./day { Day }
 import ./events { Event }
 import ./parties { Arrival, Arrivals }
 import ./treatments { Length, Minute, Order, Rest, Slot, Treatment }
@@ -65,4 +66,30 @@ pub fn happen(edit board: Board, edit now: Minute, happening: Happening) -> List
   }
 
   [board.apply(step, now) catch _ { return [] }]
+}
+
+// Twenty therapists with a booking on each of the next 30 days. The last is away, and the others
+// began an hour's treatment a minute apart. Ten clients are waiting, and then a party of three.
+pub fn booked_up_day(now: Minute, is_away_awaited: Bool) -> Day {
+  var day = Day()
+  for id in 1..=20 {
+    _ = day.apply(:add_therapist("Therapist {id}", Treatment.all.list()), now - 20)
+  }
+
+  for id in 1..=20 {
+    for days in 1..=30 {
+      _ = day.apply(:book(id, "Mr Nam", body(60), now + days * 24 * 60), now - 20)
+    }
+  }
+
+  for id in reverse 1..=19 {
+    for step in [Step.move_card(id, :come_back), :walk_in("", body(60), id)] {
+      _ = day.apply(step, now - id)
+    }
+  }
+
+  if is_away_awaited { _ = day.apply(:walk_in("", body(60), 20), now) }
+  for _ in 0..10 { _ = day.apply(:walk_in("", body(60), none), now) }
+  _ = day.apply(together(List.filled(3, Arrival { order: body(60) })), now)
+  day
 }

@@ -1,7 +1,7 @@
 import test_tabs { css, open_blank_tab, open_tab, role, wait }
 import ../desk_helpers { card, heard, lanes }
 import ../rules/board { max_work_kept }
-import ../rules/helpers { body, foot, together }
+import ../rules/helpers { body, booked_up_day, foot, together }
 import ../rules/parties { Arrival }
 import ../rules/treatments { Treatment }
 
@@ -207,6 +207,19 @@ test "so it can with a long queue of parties" {
   tab.press_in(card("Therapist 20"), "m")
   expect heard(tab)
     == "Therapist 20 adds 15 minutes for client 70: body massage, 75 minutes, until 10:15."
+}
+
+test "a board that's booked for a month gives the same waits, whoever waits for someone away" {
+  set_time_limit(120s)
+  tab = open_blank_tab()
+  (is_away_awaited, waiting) = each((true, 14), (false, 13))
+  day = booked_up_day(minute_of(Clock.now()), is_away_awaited)
+  tab.store(:local, "fair-turns", json.encode(Saved { day }))
+  tab.visit("/")
+  tab.press("e")
+  expect heard(tab).starts_with(
+    "{waiting} clients are waiting. For a new client, at 60 minutes: Body massage, about 64 minutes."
+  )
 }
 
 // The first 20 treatments of February 23 have made way for later ones.
