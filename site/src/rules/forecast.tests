@@ -1,4 +1,7 @@
-import ./helpers { Happening, at, body, booked_up_day, foot, happen, hoa, lan, minh, team }
+import ./helpers {
+  Happening, Who, at, body, booked_up_day, foot, happen, hoa, lan, minh, team, together,
+}
+import ./parties { Arrival }
 
 fn start_for(board: Board, order: Order, now: Minute, asked_for: Int? = none) -> (Text, Int)? {
   start = copy try preview(board, :walk_in("", order, asked_for), now).starts.first()
@@ -84,4 +87,38 @@ test "a client who waits for someone away changes no wait, and adds no work" {
   (usual_starts, usual_work) = starts_and_work(booked_up_day(at(9, 0), false).board, at(9, 0))
   expect starts == usual_starts and starts.size == 13
   expect work.size == usual_work.size
+}
+
+// Each member is whether they want a foot massage, which Lan doesn't give, and whom they ask for.
+type Party = List<(Bool, Who?)> where 1 <= it.size <= 3
+type Queue = List<Party> where it.size <= 5
+
+test "whoever is away or waiting, the forecast looks no further than its last start" (
+  away: List<Who>,
+  day: List<Happening>,
+  queue: Queue,
+) {
+  var board = team(), now: Minute = at(9, 0)
+  for id in Set.of(away) { _ = board.apply(:move_card(id, :go_away), now) }
+  for happening in day { _ = happen(edit board, edit now, happening) }
+  for id in [lan, minh, hoa] {
+    _ = board.apply(:book(id, "Mr Nam", body(60), now + 5000), now)
+  }
+
+  for party in queue {
+    arrivals = party.map(((is_foot, asked_for)) => {
+      Arrival { order: if is_foot { foot } else { body(60) }, asked_for }
+    })
+
+    step = if arrivals is [only] {
+      Step.walk_in("", only.order, only.asked_for)
+    } else {
+      together(arrivals)
+    }
+
+    _ = board.apply(step, now) catch _ { continue }
+  }
+
+  (starts, work) = starts_and_work(board, now)
+  expect work.last() == (starts.last()?.at else now)
 }

@@ -33,7 +33,7 @@ pub fn together(arrivals: [Arrival]) -> Step {
   :walk_in_together(Arrivals.of(arrivals.list()) else panic("a party has two to four"))
 }
 
-type Who = Int where 1 <= it <= 3
+pub type Who = Int where 1 <= it <= 3
 
 // Something that might happen at the desk, drawn from few enough choices that they collide.
 pub type Happening =
