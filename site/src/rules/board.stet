@@ -4,8 +4,8 @@ import unicode
 import ./events { Event }
 import ./keeping { Keeping, keeping_on }
 import ./parties {
-  Arrival, Arrivals, Share, can_start_in, can_take_together, is_alone, parties_stay_apart, party_of,
-  skips_in_party, way_for,
+  Arrival, Arrivals, Share, can_start_in, can_take_together, is_alone, parties_in,
+  parties_stay_apart, party_of, skips_in_party, way_for,
 }
 import ./pay { Work, work_of }
 import ./promises {
@@ -100,6 +100,13 @@ pub fn Board.without_work(self) -> Board { Board { ..self, work: [] } }
 // The same, without the clients who came after this ticket.
 pub fn Board.up_to(self, ticket: Int) -> Board {
   Board { ..self, work: [], waiting: @waiting.filter(client => client.ticket <= ticket) }
+}
+
+// A copy without the clients and parties who can't start until someone who is away comes back.
+pub fn Board.without_stalled(self) -> Board {
+  here = @line.filter(it => it.state != :away)
+  stalled = parties_in(@waiting).filter(party => not can_take_together(here, party)).flatten()
+  Board { ..self, waiting: @waiting.filter(client => not stalled.has(client)) }
 }
 
 pub fn Board.therapist(self, id: Int) -> read Therapist? { @line.first_where(it => it.id == id) }

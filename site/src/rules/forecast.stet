@@ -17,11 +17,12 @@ pub fn expected_starts(board: Board, now: Minute) -> Map<Int, Start> {
 
 // `keeping_at` says who is kept for a party, and is asked afresh for each start.
 pub fn play_forward(
-  take future: Board,
+  board: Board,
   now: Minute,
   keeping_at: fn(Board, Minute) -> Keeping?,
 ) -> Map<Int, Start> {
-  var time = now, starts = Map<Int, Start>()
+  // Anyone who can never start would keep this going until the last booking, maybe a year away.
+  var future = board.without_stalled(), time = now, starts = Map<Int, Start>()
   loop {
     keep_to_time(edit future, time)
     while future.start_next(time, keeping_at(future, time)) is some(event) {
