@@ -49,3 +49,57 @@ test "it's said in Vietnamese too" {
   tab.click("Tiếng Việt")
   expect press_at(tab, 35m, "m").ends_with("75 phút, đến 9:35. Khách của Lan đã hết giờ.")
 }
+
+type Deed = add_minutes | finish | undo | redo | soon_after | long_after | clock_put_back | reload
+type Deeds = List<Deed> where it.size <= 8
+
+// It's none unless Lan's card shows that time is up, and changes with her treatment's end.
+fn overdue_card(tab: BrowserTab) -> Text? {
+  if tab.count(css("#card-1.overdue")) == 1 { tab.name_of(card("Lan")) } else { none }
+}
+
+fn act(tab: BrowserTab, deed: Deed) {
+  match deed {
+    :add_minutes => tab.press_in(card("Lan"), "m")
+    :finish => {
+      tab.press_in(card("Lan"), "3")
+      if tab.is_visible("Pay in full") { tab.click("Pay in full") }
+    }
+    :undo => tab.press("ctrl+z")
+    :redo => tab.press("ctrl+shift+z")
+    :soon_after => sleep_device(2m)
+    :long_after => sleep_device(16m)
+    :clock_put_back => sleep_device(-2m)
+    :reload => tab.reload()
+  }
+}
+
+fn times_said() -> Int {
+  Speaker.speak.calls.count(it => it.args.text.contains(time_is_up))
+}
+
+test "each tab says that time is up just when its card comes to show that" (deeds: Deeds) {
+  set_time_limit(120s)
+  (tab, other) = (open_with_no_queue(away: []), open_tab("/"))
+  tab.press("v")
+  sleep_device(19m)
+  wait(2s)
+  for deed in deeds {
+    (before, said) = (overdue_card(tab), times_said())
+    act(tab, deed)
+    wait(2s)
+    after = overdue_card(tab)
+    expect overdue_card(other) == after
+    tabs_to_tell = if after is none {
+      0
+    } else if after != before {
+      2
+    } else if deed == :reload {
+      1
+    } else {
+      0
+    }
+
+    expect times_said() - said == tabs_to_tell
+  }
+}
