@@ -35,6 +35,8 @@ T then reads the line, in which anyone available without that room is given with
 
 Finishing before half of the minutes sold have passed, whether by key, menu or drag, first asks, as "Hoa has worked 12 of 90 minutes." **Pay the minutes worked** and **Pay in full** go by the time of the answer, and change nothing if another tab has ended that treatment, or changed its length, meanwhile. **Cancel** has the focus, which then goes to that card. The menu's **Client left early** asks nothing.
 
+Whenever a card comes to show that time is up, the page says "Time is up for Lan's client." That's so when the clock reaches the end, when the page opens after it, and when M, Undo or Redo, here or in another tab, moves an end or brings a treatment back and that end has come. It's said even if it was said before.
+
 A card gives its place in line in words, and names its client, as "Cô Yến" or "client 8". A turn's announcement names only those who were passed over while available. Y gives everyone's reason.
 
 ### Adding minutes

@@ -44,6 +44,12 @@ test "so does Redo" {
   expect press_at(tab, 36m, "ctrl+shift+z") == "Done again: {addition} {time_is_up}"
 }
 
+test "so does a page that opens after the end" {
+  open_with_no_queue(away: []).close()
+  sleep_device(25m)
+  expect heard(open_tab("/")) == "Minh has rested and is available. {time_is_up}"
+}
+
 test "it's said in Vietnamese too" {
   tab = open_with_no_queue(away: [])
   tab.click("Tiếng Việt")

@@ -48,8 +48,7 @@ var first_visit = practice_from(@first_minute)
 var area = prepare_area()
 live store = storage.slot(board_key, @first_visit, area: @area, on.outside_change: hear_other_tab())
 
-// A hidden tab's timers are slowed, so it also looks at the clock when another tab has news from
-// it.
+// A hidden tab's timers are slowed, so it also looks at the clock when another tab notes a tick.
 live _other_clocks = storage.watch(ticks_key, on.outside_change: keep_up())
 
 pub var now: Minute = minute_of(WallClock.now())
@@ -73,10 +72,14 @@ data Heard { entry: Int = 0, lanes: Map<Int, Lane> = Map() }
 
 var heard = Heard {}
 var old_news = OldNews()
+
+// For each card that shows that time is up, the end that this tab has said it of.
+var told_overdue = Map<Int, Int>()
 var history = History<Day>.new(max_steps: 20)
 
 // However the diary was changed or a card was moved, something has been announced since.
 tested claim @heard == all_heard()
+tested claim @told_overdue == all_overdue()
 
 fn by_name(take therapists: List<Therapist>) -> List<Therapist> {
   locale.sort_by(edit therapists, it => it.name)
@@ -239,7 +242,7 @@ fn has_become_ready(before: Minute) -> Bool {
 // Brings the board up to the present minute, and returns whatever that brings.
 fn catch_up() -> List<Text> {
   before = @now
-  pass_time().map(event => event_text(event, @now)) + reminders(@board, before, @now)
+  pass_time().map(event => event_text(event, @now)) + fallen_due(before)
 }
 
 // Another tab's change may have come just before news that this one has told, and taken it back.
@@ -259,6 +262,17 @@ fn news_after(number: Int) -> List<Entry> {
   @diary.filter(it => it.number > number and not @old_news.has(it.event, it.at))
 }
 
+// The caller has to announce these, since they're given only once.
+fn fallen_due(before: Minute) -> List<Text> {
+  due = reminders(@board, @told_overdue, before, @now)
+  @told_overdue = all_overdue()
+  due
+}
+
+fn all_overdue() -> Map<Int, Int> {
+  Map.of(@board.line.filter_map(it => (it.id, try it.overdue_since(@now))), it => it)
+}
+
 fn hear_other_tab() {
   claim announce called
   claim never uses Storage.set except [ticks.add]
@@ -273,7 +287,7 @@ fn hear_other_tab() {
 
   // Undo moves a card without leaving an entry, so this goes by the cards themselves too.
   news += moved_untold(unheard.map(entry => entry.event) + events).map(state_text)
-  report(news + events.map(event => event_text(event, @now)) + reminders(@board, before, @now))
+  report(news + events.map(event => event_text(event, @now)) + fallen_due(before))
   focus.hold()
 }
 
@@ -288,6 +302,9 @@ fn moved_untold(events: [Event]) -> List<Therapist> {
 
 fn report(take news: List<Text>) {
   note_all_heard()
+
+  // A change can move a treatment's end, or bring one back, with no minute passing.
+  news += fallen_due(@now)
   if ready_text(@board, @now) is some(text) { news.push(text) }
   announce(news.join(" "))
 }

@@ -100,7 +100,7 @@ fn countdown(therapist: Therapist, now: Minute) -> Text? {
 }
 
 fn is_overdue(therapist: Therapist, now: Minute) -> Bool {
-  therapist.state is :with_client(session) and session.slot.end() <= now
+  therapist.overdue_since(now) is not none
 }
 
 fn booking_text(therapist: Therapist, now: Minute) -> Text? {

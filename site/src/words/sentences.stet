@@ -151,11 +151,12 @@ pub fn request_text(turn: Turn) -> Text {
   say(if turn.went_to_back { :request_uses_turn } else { :request_keeps_place })
 }
 
-// What has fallen due since `before`. It's only a person who ends a treatment or begins a booking.
-pub fn reminders(board: Board, before: Minute, now: Minute) -> List<Text> {
+// The bookings that have fallen due since `before`, and the treatments whose time is up, unless
+// `told` has that end for their therapist. It's only a person who ends one or begins the other.
+pub fn reminders(board: Board, told: Map<Int, Int>, before: Minute, now: Minute) -> List<Text> {
   var due = List<Text>()
   for therapist in board.line {
-    if therapist.state is :with_client(session) and before < session.slot.end() <= now {
+    if therapist.overdue_since(now) is some(end) and told.get(therapist.id) != end {
       due.push(say(:time_is_up(therapist.name)))
     }
 
