@@ -27,7 +27,7 @@ A first visit opens a practice day, whose clock can be put forward. Choose **Use
 | Ctrl+Z, Ctrl+Shift+Z | Undoes or redoes, up to 20 changes from the last 5 minutes |
 | ?, Ctrl+K | Lists the keys and rules, or finds a command |
 
-A key that opens a form or a question does nothing more until it's released.
+A key that opens a form or a question does nothing more until it's released. The same keys do the same thing in every dialog, whatever the window's size, and the walk-in form opens on the chosen treatment.
 
 T names the first in line who could take some walk-in now, and that card alone is marked **Next turn**. They have to be available and rested, with room for 30 minutes and the house's rest before each of their bookings. A late client's booking counts, and so does being kept for a party (below), but other waiting clients don't. The mark moves with the clock, in silence, and catches up within a second when the device wakes. T, like every command, first reads the time afresh. A longer treatment, or one that they don't give, may still go to someone else.
 
@@ -72,6 +72,7 @@ Turns
 
 - A walk-in goes to the first therapist in line who has the skill, is available and rested, and can finish and rest again before any booking, and before any earlier party that they're kept for. One who asks for someone by name goes to nobody else.
 - Whoever has the next turn could take a 30-minute walk-in of any treatment that they give. Nobody ahead of them could take a new walk-in of any length on the form, and if nobody has the next turn, nobody at all could.
+- The skip that's looked up for Shift+Y is that therapist's latest in the diary, of those for a client who asked for nobody. None is found only if there's none.
 - Whoever is skipped keeps their place, and the reason that's recorded is true. The one who takes the turn goes to the back, unless they were asked for by name and the house doesn't count that. The others keep their order.
 - No other step changes the order, except a party's start, and adding, removing or moving someone on the Team screen, which leaves the others in theirs.
 - A walk-in is turned away only if nobody whom they'd accept gives the treatment. They start at once if they could and nobody who is waiting could, and otherwise join the back of the queue.
@@ -120,14 +121,14 @@ Moves
 - An event names the therapist, client or booking that really changed, and time reports only rests that ended and bookings that it dropped.
 - A change that's refused leaves the board and the diary as they were.
 
-**Proved of the page,** by Stet's experimental model of pages: every step that's tried, every Undo or Redo, and every change that's heard from another tab is followed by a call to announce something. T, E, Undo and Redo first call the code that catches up with the clock. What those calls then do is only tested. Undo and Redo go ahead only for a diary entry that's at most 5 minutes old.
+**Proved of the page,** by Stet's experimental model of pages: every step that's tried, every Undo or Redo, and every change that's heard from another tab is followed by a call to announce something. T, E, Undo and Redo first call the code that catches up with the clock. What those calls then do is only tested. Undo and Redo go ahead only for a diary entry that's at most 5 minutes old. Catching up with the clock, and hearing from another tab, write to storage only through the code that notes time's minutes. That it leaves the saved board alone is only tested.
 
 **Where the proofs stop:**
 
 - Every rule about being kept for a party takes three things on trust: who is kept, for which minute, and that a higher ticket means a later client. Those are only tested.
 - Undo and Redo put back a whole earlier board, so they can change the order or take back a rest. That they undo or redo just the one change is only tested.
 - The proofs trust the page to pass in the right time and the change that was asked for.
-- They don't rule out a panic, or a slow answer. REVIEWS.md has a case of the latter.
+- They don't rule out a panic, or a slow answer.
 
 **Checked at run time:** a saved board is read only if no ids or tickets repeat, no bookings overlap, and no treatment is across a rest, nor a walk-in across a booking. Otherwise the page opens on a practice day, which says so until a real board is begun. A tab that's already open says the same, but goes on showing the last board that it read.
 
@@ -137,18 +138,18 @@ Moves
 - Everything else on the page, such as the wording of each reason, and what the forms pass to the rules.
 - That a card says **Kept for a party** just where T does. It's proved that nobody who is called kept could take a new walk-in of any length on the form.
 - That T and the mark show whoever has the next turn, and that a walk-in which is then sent really starts with them. Waking is tested with a fake clock, and not on a real device.
-- Expected waits, which are compared with a day that's played out minute by minute.
+- Expected waits, which are compared with a day that's played out minute by minute. Working them out goes no further than the last start, whoever is waiting for someone away.
+- That time is said to be up just when a card comes to show it, in random sessions with two tabs.
+- That the focus starts in the same place in every dialog, and that Tab visits the same things, in seven sizes of window.
 - Which therapists a party gets, whose client each reason is about, who is kept and for when, and which clients came after that party. These are compared on random days with a plain model that tries every way.
 - Where a day begins and ends, for paid minutes, and the warning on one that has lost some work.
 - That any run of Undo and Redo reaches just the last 5 minutes, which is compared with a plain model, and that it repeats no old news in either tab.
 - That an early finish asks its question, and that only its **Pay in full** makes that choice.
 - That each key which opens a dialog does the same whether it's held or tapped, and that a held key adds minutes once.
-- Saving, and two tabs open at once. A power cut is tested by taking back what a browser might lose, and was tried by hand by killing Chromium.
+- Saving, and two tabs open at once. Fifteen kinds of change are made just as a rest ends, beside an idle tab whose writes come last. A power cut is tested by taking back what a browser might lose, and was tried by hand by killing Chromium.
 - That the caption never covers the card that the arrows go to, and that the walk-in form's preview and buttons stay in view without covering a field.
 
 ## Where the brief was silent
-
-**A question for the owner:** may added minutes make the next booking wait, when the client on the table also booked? For now they may not, since no two bookings overlap. Only lateness delays a booking.
 
 The owner has confirmed these:
 
@@ -172,6 +173,14 @@ The owner has confirmed these:
 - A team change that an ordinary waiting client would block is refused in the same words when that client is in a party.
 - A treatment that an earlier version began has no client on its card, and its diary entry still names everyone who was passed over.
 - The version before parties can't read a board that has had one, and puts a practice day in its place, keeping the saved text aside. So reload every open tab after updating.
+- Added minutes may not make the next booking wait, even when the client on the table also booked.
+- M works only while a card has the focus, or had it when the palette opened. Undoing it adds the end that now stands, as "Now Lan is with a client until 9:20."
+- For added minutes, a client came after a party if their ticket did. A named client whom an earlier version started has no ticket on record, and counts as earlier. One who is still on the table 99 tickets later can be taken for a later client.
+- The version before added minutes can't read a board whose diary has any, and treats it as the version before parties does. So reload every open tab after this update too.
+- The browser's own voice speaks only announcements. It leaves out the cards, their menus, the walk-in's preview and the warning that a change couldn't be saved, so it doesn't replace a screen reader.
+- In high contrast, the Bookings timeline has no bars.
+- A card that's left with a client overnight keeps yesterday's booking, which can still be begun and paid. Cancel it to free that therapist.
+- Only T speaks the next turn. A card shows the mark, but its spoken name leaves that out.
 
 These are the program's own choices:
 
@@ -184,12 +193,9 @@ These are the program's own choices:
 - A booking holds its therapist until it's begun or canceled, or until it lapses. It lapses once its whole length has passed since it was due, and since the rest after their last client ended, and never while they're with a client. Time on a break counts toward that. A later booking doesn't lapse before an earlier one.
 - An expected wait assumes that everything runs to time, and that nobody who is away comes back.
 - The six treatments are fixed. The last 3,000 finished ones and 1,000 diary entries are kept, so download the paid minutes that you need for longer. A day that has lost any treatments says so, and can't be downloaded.
-- M works only while a card has the focus, or had it when the palette opened. Undoing it adds the end that now stands, as "Now Lan is with a client until 9:20."
-- For added minutes, a client came after a party if their ticket did. A named client whom an earlier version started has no ticket on record, and counts as earlier. One who is still on the table 99 tickets later can be taken for a later client.
-- The version before added minutes can't read a board whose diary has any, and treats it as the version before parties does. So reload every open tab after this update too.
 - In a window under 480 pixels high, the whole walk-in form scrolls, to leave room for its fields.
 - A tab that nobody touches never saves the board. Each tab ends rests and drops lapsed bookings for itself, and those are saved with a person's next change. A tab that's still open on an earlier version does save them, and can erase a change, so reload it.
-- If two people make changes in different tabs within about a tenth of a second, only the later one may be kept, since a browser has no lock on its storage. The other tab then says that the board was changed, and not that a change was lost.
+- If two people make changes in different tabs within a fraction of a second, only the later one may be kept, since a browser has no lock on its storage. The other tab then says that the board was changed, and not that a change was lost.
 - A change outlasts a power cut. Earlier versions kept the board where it didn't, so theirs is copied over on the first visit. An earlier version, whether it's put back or still open in a tab, sees only the board as it was then.
 - Undo takes a change out of the diary too.
 

@@ -1,5 +1,7 @@
 # Reviews
 
+The three bugs below have since been fixed, and so have points 4 and 8. The owner left the other points as they are. README.md says what holds today.
+
 ## 2027-01-09, after "Give a client 15 minutes more"
 
 I read the code and worked the built page in Chromium, in Vietnam's time zone. I found one bug, which is about speed. I found no wrong turn, wrong pay or lost change.
