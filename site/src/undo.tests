@@ -26,7 +26,7 @@ test "a treatment that began an hour ago can't be undone" {
   tab.press("ctrl+z")
   expect heard(tab)
     == "Undone: Tuấn finished, 60 paid minutes. Resting until 10:10. "
-      + "Now Tuấn is with a client until 10:00."
+      + "Now Tuấn is with a client until 10:00. Time is up for Tuấn's client."
   tab.press("ctrl+z")
   expect heard(tab) == "It's too late to undo that."
   expect tab.name_of(card("Tuấn")).starts_with("Tuấn. With a client. Place 7 in line.")
