@@ -133,7 +133,11 @@ pub fn Therapist.due_booking(self, now: Minute) -> Booking? {
 
 // When their treatment was due to end, if its time is up.
 pub fn Therapist.overdue_since(self, now: Minute) -> Int? {
-  if @state is :with_client(session) and session.slot.end() <= now { session.slot.end() } else { none }
+  if @state is :with_client(session) and session.slot.end() <= now {
+    session.slot.end()
+  } else {
+    none
+  }
 }
 
 // When they'll have finished and rested. A treatment that has run over is taken to end now.
