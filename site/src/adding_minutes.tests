@@ -45,7 +45,8 @@ test "the menu adds them too, and each addition is one announcement, entry and U
   expect heard(tab) == second_addition and tab.is_focused(card("Lan"))
   expect Speaker.speak.calls.map(it => it.args.text)
     == ["Speaking aloud is on.", first_addition, second_addition]
-  expect diary(tab)[..2] == [second_addition, first_addition] and diary(tab)[2..] == before
+  expect diary(tab)[..2] == ["9:00 {second_addition}", "9:00 {first_addition}"]
+    and diary(tab)[2..] == before
   tab.press("ctrl+z")
   expect heard(tab) == "Undone: {second_addition} Now Lan is with a client until 9:35."
   expect countdown(tab, "Lan") == "35 minutes left" and tab.is_focused(card("Lan"))
@@ -129,7 +130,7 @@ test "in a party only that member gets longer, and Y gives both as they began" {
   expect heard(tab)
     == "At 9:00, Mai took client 8: foot massage, 30 minutes. "
       + "At 9:00, Dũng took client 9: foot massage, 30 minutes. Nobody was passed over."
-  expect diary(tab)[1] == start
+  expect diary(tab)[1] == "9:00 {start}"
 }
 
 test "a booked client can have them" {

@@ -6,7 +6,7 @@ import ./rules/treatments { Length, Treatment, usual_lengths }
 import ./state/voice { Speaker }
 import ./state/wall_clock { WallClock }
 
-with WallClock = SleepyClock {}
+with Speaker = Listener {}, WallClock = SleepyClock {}
 
 // A live region keeps only its last few lines, so the voice is turned on to get them all.
 pub data Listener {}
@@ -14,6 +14,11 @@ pub data Listener {}
 pub Listener is Speaker {
   fn speak(self, _text: Str, _language: Str) {}
   fn hush(self) {}
+}
+
+// How many announcements have had these words, in all the tabs whose voice is on.
+pub fn times_said(words: Str) -> Int {
+  Speaker.speak.calls.count(it => it.args.text.contains(words))
 }
 
 // It shows 9:00 until a test moves it.
@@ -29,6 +34,13 @@ pub SleepyClock is WallClock {
 pub fn sleep_device(length: Duration) {
   wait(1500ms)
   WallClock.slept += length
+}
+
+// The device sleeps until then, and the key has `tab` look at the clock at once.
+pub fn press_at(tab: BrowserTab, past_nine: Duration, key: Str) -> ignorable Text {
+  sleep_device(past_nine - WallClock.slept)
+  tab.press(key)
+  heard(tab)
 }
 
 pub fn card(name: Str) -> Text { css(".therapist[aria-label^='{name}.']") }
@@ -107,10 +119,10 @@ pub fn in_line(tab: BrowserTab) -> Text {
   List.filled_by(names.size, at => (places[at], names[at])).sorted().map(it => it.1).join(" ")
 }
 
-// The newest comes first.
+// Each entry with its time, as "9:05 Minh has rested and is available." The newest comes first.
 pub fn diary(tab: BrowserTab) -> List<Text> {
   tab.click(role(:tab, "Diary"))
-  entries = tab.texts(css(".diary li > div"))
+  entries = tab.texts(css(".diary li"))
   tab.click(role(:tab, "Board"))
   entries
 }
@@ -120,6 +132,8 @@ pub data Wish { treatment: Treatment, minutes: Length, asks_for: Text? }
 pub fn wish(treatment: Treatment, minutes: Length, asks_for: Text? = none) -> Wish {
   Wish { treatment, minutes, asks_for }
 }
+
+pub const two_bodies = [wish(:body, 60), wish(:body, 60)]
 
 // Fills in the form for a walk-in or a party, in either language, and leaves it open.
 pub fn fill_in(tab: BrowserTab, wishes: [Wish]) {

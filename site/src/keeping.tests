@@ -1,12 +1,12 @@
 // Therapists who are kept for a waiting party.
 import test_tabs { css, role, wait }
 import ./desk_helpers {
-  ask_whose_turn, card, heard, in_line, marked, open_with_no_queue, shown_kept, walk_in, wish,
+  ask_whose_turn, card, heard, in_line, marked, open_with_no_queue, shown_kept, two_bodies, walk_in,
+  wish,
 }
 
 with test_tabs
 
-const two_bodies = [wish(:body, 60), wish(:body, 60)]
 const two_shoulders = [wish(:shoulders, 60), wish(:shoulders, 60)]
 
 const for_tuan_and_dung = [

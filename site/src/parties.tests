@@ -1,6 +1,8 @@
 // Clients who come together, from the form to their start.
 import test_tabs { css, open_tab, role, wait }
-import ./desk_helpers { card, fill_in, heard, in_line, lanes, open_with_no_queue, walk_in, wish }
+import ./desk_helpers {
+  card, fill_in, heard, in_line, lanes, open_with_no_queue, two_bodies, walk_in, wish,
+}
 
 with test_tabs
 
@@ -120,8 +122,6 @@ test "two desks that both fill in a party don't share a therapist, and each hear
     == "Client 10 and client 11 are waiting together. About 30 minutes, with Lan and Tuấn at 9:30."
   expect lanes(tab) == "Tuấn | Lan Hoa Mai Dũng | Minh | Thảo"
 }
-
-const two_bodies = [wish(:body, 60), wish(:body, 60)]
 
 test "a party waits in one place, and starts as a waiting client does" {
   tab = open_with_no_queue(away: [])

@@ -2,7 +2,7 @@
 import json
 import test_tabs { BrowserTab, css, open_blank_tab, open_tab, role, wait }
 import ./desk_helpers {
-  Listener, SleepyClock, card, heard, lanes, open_with_no_queue, sleep_device,
+  Listener, SleepyClock, card, diary, heard, lanes, open_with_no_queue, press_at, times_said,
 }
 import ./rules/helpers { lan }
 import ./rules/practice { practice_day }
@@ -12,16 +12,10 @@ import ./words/times { minute_of }
 
 with test_tabs, Speaker = Listener {}, WallClock = SleepyClock {}
 
-// A key has `tab` look at the clock at once.
-fn pass_time(tab: BrowserTab, length: Duration) {
-  sleep_device(length)
-  tab.press("c")
-}
-
 test "a treatment that began an hour ago can't be undone" {
   tab = open_with_no_queue(away: [])
   for key in ["n", "enter"] { tab.press(key) }
-  pass_time(tab, 60m)
+  press_at(tab, 60m, "c")
   tab.press_in(card("Tuấn"), "3")
   tab.press("ctrl+z")
   expect heard(tab)
@@ -38,7 +32,7 @@ test "a treatment that began an hour ago can't be undone" {
 
 test "it's too late to undo in the sixth minute" {
   tab = open_with_no_queue(away: ["Mai"])
-  pass_time(tab, 6m)
+  press_at(tab, 6m, "c")
   tab.press("ctrl+z")
   expect heard(tab) == "It's too late to undo that."
   expect lanes(tab) == "Dũng Minh Tuấn | Lan Hoa |  | Mai Thảo"
@@ -47,9 +41,8 @@ test "it's too late to undo in the sixth minute" {
 test "the time to redo runs from the change, and not from its Undo" {
   tab = open_with_no_queue(away: [])
   tab.press_in(card("Lan"), "3")
-  pass_time(tab, 3m)
-  tab.press("ctrl+z")
-  pass_time(tab, 3m)
+  press_at(tab, 3m, "ctrl+z")
+  press_at(tab, 6m, "c")
   for _ in 0..2 {
     tab.press("ctrl+shift+z")
     expect heard(tab) == "It's too late to redo that."
@@ -59,8 +52,7 @@ test "the time to redo runs from the change, and not from its Undo" {
 
 test "Undo says where the card is, and doesn't repeat the end of a rest" {
   tab = open_with_no_queue(away: ["Mai"])
-  pass_time(tab, 5m)
-  expect heard(tab) == "Minh has rested and is available."
+  expect press_at(tab, 5m, "c") == "Minh has rested and is available."
   tab.click("Undo")
   expect heard(tab) == "Undone: Mai is away. Now Mai is available." and tab.is_focused(card("Mai"))
   expect lanes(tab) == "Mai Dũng Minh Tuấn | Lan Hoa |  | Thảo"
@@ -71,9 +63,8 @@ test "Undo says where the card is, and doesn't repeat the end of a rest" {
 test "nor does Redo repeat it, in this tab or in another" {
   (tab, other) = (open_with_no_queue(away: []), open_tab("/"))
   tab.press_in(card("Lan"), "3")
-  pass_time(tab, 3m)
-  tab.press("ctrl+z")
-  pass_time(tab, 2m)
+  press_at(tab, 3m, "ctrl+z")
+  press_at(tab, 5m, "c")
   tab.press("ctrl+shift+z")
   expect heard(tab) == "Done again: Lan finished, 60 paid minutes. Resting until 9:10."
   expect heard(other) == "The board was changed in another tab. Lan is resting until 9:10."
@@ -81,7 +72,7 @@ test "nor does Redo repeat it, in this tab or in another" {
 
 test "a rest's end that hasn't been told yet is still told" {
   tab = open_with_no_queue(away: ["Minh"])
-  pass_time(tab, 5m)
+  press_at(tab, 5m, "c")
   tab.press("ctrl+z")
   expect heard(tab)
     == "Undone: Minh is away. Now Minh is available. Minh has rested and is available."
@@ -90,7 +81,7 @@ test "a rest's end that hasn't been told yet is still told" {
 test "Redo says where the card is if its rest is over, since that isn't told again" {
   (tab, other) = (open_with_no_queue(away: ["Minh"]), open_tab("/"))
   tab.press("1")
-  pass_time(tab, 5m)
+  press_at(tab, 5m, "c")
   for key in ["ctrl+z", "ctrl+shift+z"] { tab.press(key) }
   expect heard(tab) == "Done again: Minh is resting until 9:05. Now Minh is available."
   expect heard(other) == "Minh is resting until 9:05. Minh is available."
@@ -102,16 +93,11 @@ test "Undo and Redo say the same in Vietnamese" {
   for name in ["Tuấn", "Mai"] { tab.press_in(card(name), "4") }
   tab.press("ctrl+z")
   expect heard(tab) == "Đã hoàn tác: Mai vắng mặt. Bây giờ Mai đang rảnh."
-  pass_time(tab, 6m)
+  press_at(tab, 6m, "c")
   tab.press("ctrl+z")
   expect heard(tab) == "Đã quá muộn để hoàn tác việc đó."
   tab.press("ctrl+shift+z")
   expect heard(tab) == "Đã quá muộn để làm lại việc đó."
-}
-
-fn diary(tab: BrowserTab) -> List<Text> {
-  tab.click(role(:tab, "Diary"))
-  tab.texts(css(".diary li"))
 }
 
 type Pause = Int where 1 <= it <= 6
@@ -150,7 +136,7 @@ test "any run of Undo and Redo reaches just the changes of the last 5 minutes" (
           == (pass_on(tab, edit undone, edit done, minute, "redo")?.after else before)
       }
       :pause(minutes) => {
-        pass_time(tab, 1m * minutes)
+        press_at(tab, WallClock.slept + 1m * minutes, "c")
         minute += minutes
       }
       :skip_ahead => {
@@ -204,10 +190,6 @@ fn open_just_before_news() -> BrowserTab {
   tab.visit("/")
   tab.press("v")
   tab
-}
-
-fn times_said(words: Str) -> Int {
-  Speaker.speak.calls.count(it => it.args.text.contains(words))
 }
 
 type Slip = move_lan | move_dung | rename_lan | undo | redo | minute_passes
@@ -267,6 +249,6 @@ fn make_slip(tab: BrowserTab, slip: Slip) {
     }
     :undo => tab.press("ctrl+z")
     :redo => tab.press("ctrl+shift+z")
-    :minute_passes => pass_time(tab, 1m)
+    :minute_passes => press_at(tab, WallClock.slept + 1m, "c")
   }
 }

@@ -1,7 +1,7 @@
 // What the board says just after the date has jumped, as it does when a device wakes.
-import test_tabs { css, open_tab, role, wait }
+import test_tabs { css, open_tab, wait }
 import ./desk_helpers {
-  SleepyClock, ask_whose_turn, card, dung_is_next, heard, lanes, marked, minh_is_next,
+  SleepyClock, ask_whose_turn, card, diary, dung_is_next, heard, lanes, marked, minh_is_next,
   open_with_no_queue, sleep_device, take_half_hour_walk_in,
 }
 import ./state/wall_clock { WallClock }
@@ -94,8 +94,7 @@ test "a tab that slept through a rest's end gives it the minute at which another
   WallClock.slept += 7m
   tab.store(:local, "fair-turns-ticks", other.stored(:local, "fair-turns-ticks"), is_heard: false)
   expect heard(tab).starts_with("Minh has rested and is available.")
-  tab.click(role(:tab, "Diary"))
-  expect tab.texts(css(".diary li"))[0] == "9:05 Minh has rested and is available."
+  expect diary(tab)[0] == "9:05 Minh has rested and is available."
 }
 
 test "Undo goes by the real time on waking, to the end of the fifth minute" {

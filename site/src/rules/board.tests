@@ -1,6 +1,6 @@
-import ./helpers { Happening, at, body, foot, happen, hoa, lan, minh, revision, team, together }
-
-fn names(board: Board) -> Text { board.line.map(it => it.name).join(" ") }
+import ./helpers {
+  Happening, at, body, foot, happen, hoa, lan, minh, names, revision, team, together,
+}
 
 fn taker(edit board: Board, step: Step, now: Minute) -> Text {
   if board.apply(step, now) is :turn_taken(turn) { turn.taker.name } else { "nobody" }

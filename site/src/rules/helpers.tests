@@ -24,6 +24,9 @@ pub fn team() -> Board {
   board
 }
 
+// The names in the order of the line.
+pub fn names(board: Board) -> Text { board.line.map(it => it.name).join(" ") }
+
 // An edit from a form that has only just been opened.
 pub fn revision(board: Board, id: Int, name: Str, skills: [Treatment]) -> Step {
   :revise_therapist(board.therapist(id) else panic("they're on the team"), name, skills)

@@ -1,9 +1,7 @@
 import ./board { Board, Step }
-import ./helpers { at, body, foot, hoa, lan, minh, team, together }
+import ./helpers { at, body, foot, hoa, lan, minh, names, team, together }
 import ./refusals { Refusal }
 import ./turns { HouseRules }
-
-fn names(board: Board) -> Text { board.line.map(it => it.name).join(" ") }
 
 fn takers(edit board: Board, step: Step, now: Minute) -> List<Text> {
   board.apply(step, now).turns().map(turn => turn.taker.name)
