@@ -1,6 +1,8 @@
 // Giving a client 15 minutes more. Lan has been with Cô Yến since 8:20, for 60 minutes.
 import test_tabs { BrowserTab, css, open_tab, role, wait }
-import ./desk_helpers { Listener, card, diary, heard, in_line, open_with_no_queue, walk_in, wish }
+import ./desk_helpers {
+  Listener, card, diary, heard, in_line, open_with_no_queue, saved_text, walk_in, wish,
+}
 import ./state/voice { Speaker }
 
 with test_tabs, Speaker = Listener {}
@@ -101,14 +103,14 @@ test "a refusal says why, and isn't in the diary" {
   expect press_m(tab, "Lan").ends_with("180 minutes, until 11:20.")
   expect press_m(tab, "Hoa").ends_with("105 minutes, until 10:33.")
   expect press_m(tab, "Hoa").ends_with("120 minutes, until 10:48.")
-  before = tab.stored(:unsent, "fair-turns")
+  before = saved_text(tab)
   (name, reason) = each(
     ("Lan", "A treatment can't be longer than 180 minutes."),
     ("Mai", "Mai has no client."),
     ("Hoa", "Hoa has a booking at 11:00, and needs a rest between clients."),
   )
   expect press_m(tab, name) == reason and tab.is_focused(card(name))
-  expect tab.stored(:unsent, "fair-turns") == before
+  expect saved_text(tab) == before
   expect diary(tab)[0].ends_with("120 minutes, until 10:48.")
 }
 

@@ -1,8 +1,11 @@
 // Page tests begin at 9:00 on the practice day, whose line is Mai, Dũng, Thảo, Lan, Minh, Tuấn,
 // Hoa.
-import test_tabs { BrowserTab, css, open_tab, role, wait }
+import json
+import test_tabs { BrowserTab, css, open_blank_tab, open_tab, role, wait }
 import time
+import ./rules/day { Day }
 import ./rules/treatments { Length, Treatment, usual_lengths }
+import ./state/desk { Saved }
 import ./state/voice { Speaker }
 import ./state/wall_clock { WallClock }
 
@@ -72,6 +75,33 @@ pub fn open_with_no_queue(away: [Text]) -> BrowserTab {
   tab.click("Remove Chú Khoa")
   for name in away { tab.press_in(card(name), "4") }
   tab
+}
+
+pub fn text_to_save(day: Day) -> Text { json.encode(Saved { day }) }
+
+pub fn saved_text(tab: BrowserTab) -> Text? { tab.stored(:unsent, "fair-turns") }
+
+// Opens the page on a board that this version saved. A test can't reach that area before a visit.
+pub fn open_saved(text: Str) -> BrowserTab {
+  tab = open_tab("/")
+  tab.store(:unsent, "fair-turns", text, is_heard: false)
+  tab.reload()
+  tab
+}
+
+// Opens it on one that an earlier version left, in the area that those versions used.
+pub fn open_after_update(text: Str, is_storage_full: Bool = false) -> BrowserTab {
+  tab = open_blank_tab()
+  tab.store(:local, "fair-turns", text)
+  tab.set_storage_full(is_storage_full)
+  tab.visit("/")
+  tab
+}
+
+// For tabs that have a browser each, so that a test decides when a save arrives, and whether the
+// tab that it reaches is awake to hear of it.
+pub fn pass_save(from: BrowserTab, to: BrowserTab, is_heard: Bool = true) {
+  to.store(:unsent, "fair-turns", saved_text(from), is_heard: is_heard)
 }
 
 // A desk's screen, two laptops', a zoomed one's, a phone's and a magnifier's.

@@ -2,7 +2,7 @@
 // focus would be.
 import random
 import test_tabs { BrowserTab, css, open_tab, role, wait }
-import ./desk_helpers { Listener, card, marked, shown_kept }
+import ./desk_helpers { Listener, card, marked, pass_save, shown_kept }
 import ./state/lanes { Lane }
 import ./state/voice { Speaker }
 
@@ -170,10 +170,10 @@ fn act(tab: BrowserTab, deed: Deed) {
 
       // It's in a browser of its own, so that its voice is off.
       other = open_tab("/", browser: "other")
-      other.store(:unsent, "fair-turns", tab.stored(:unsent, "fair-turns"))
+      pass_save(tab, other)
       other.press_in(card(who.called), lane.digit)
       confirm_any_form(other)
-      tab.store(:unsent, "fair-turns", other.stored(:unsent, "fair-turns"))
+      pass_save(other, tab)
       other.close()
       change = change_since(tab, before)
       expect_told(change)
@@ -253,7 +253,7 @@ test "so it is whatever another tab does, even while this one sleeps" (deeds: El
     act_elsewhere(other, deed)
     if not is_heard and at < deeds.size - 1 { continue }
     before = look(tab)
-    tab.store(:unsent, "fair-turns", other.stored(:unsent, "fair-turns"))
+    pass_save(other, tab)
     change = change_since(tab, before)
     expect_told(change)
     expect change.focus == "Mai"

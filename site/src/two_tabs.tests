@@ -1,6 +1,8 @@
 // A second tab that nobody touches, while the first is worked just as the minute turns.
 import test_tabs { BrowserTab, TabStorageArea, css, open_tab, role, wait }
-import ./desk_helpers { card, diary, fill_in, heard, in_line, lanes, open_with_no_queue, wish }
+import ./desk_helpers {
+  card, diary, fill_in, heard, in_line, lanes, open_with_no_queue, saved_text, wish,
+}
 
 with test_tabs
 
@@ -120,9 +122,9 @@ test "whatever the change, it all ends as it would with no second tab" {
 
   tabs.pass_writes()
   wait_until(5m + each(-1ms, 1ms))
-  before = alone.stored(:unsent, "fair-turns")
+  before = saved_text(alone)
   for tab in [alone, tabs.worked] { tab.press(keys[keys.size - 1]) }
-  expect alone.stored(:unsent, "fair-turns") != before
+  expect saved_text(alone) != before
   wait(100ms)
   tabs.pass_writes()
   expected = board_and_diary(alone)

@@ -1,8 +1,8 @@
 // What Undo and Redo may change, and what they say.
-import json
-import test_tabs { BrowserTab, css, open_blank_tab, open_tab, role, wait }
+import test_tabs { BrowserTab, css, open_tab, role, wait }
 import ./desk_helpers {
-  Listener, SleepyClock, card, diary, heard, lanes, open_with_no_queue, press_at, times_said,
+  Listener, SleepyClock, card, diary, heard, lanes, open_saved, open_with_no_queue, press_at,
+  text_to_save, times_said,
 }
 import ./rules/helpers { lan }
 import ./rules/practice { practice_day }
@@ -185,9 +185,7 @@ fn open_just_before_news() -> BrowserTab {
   var day = practice_day(now - 103)
   _ = day.apply(:move_card(lan, :finish), now - 9)
   _ = day.tick(now)
-  tab = open_blank_tab()
-  tab.store(:local, "fair-turns", `{"day":` + json.encode(day) + `}`)
-  tab.visit("/")
+  tab = open_saved(text_to_save(day))
   tab.press("v")
   tab
 }

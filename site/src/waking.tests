@@ -2,7 +2,7 @@
 import test_tabs { css, open_tab, wait }
 import ./desk_helpers {
   SleepyClock, ask_whose_turn, card, diary, dung_is_next, heard, lanes, marked, minh_is_next,
-  open_with_no_queue, sleep_device, take_half_hour_walk_in,
+  open_with_no_queue, pass_save, sleep_device, take_half_hour_walk_in,
 }
 import ./state/wall_clock { WallClock }
 
@@ -79,7 +79,7 @@ test "a tab that slept through another's change goes by it, and by the time" {
   other.press_in(card("Thảo"), "3")
   sleep_device(6m)
   wait(1m)
-  tab.store(:unsent, "fair-turns", other.stored(:unsent, "fair-turns"), is_heard: false)
+  pass_save(other, tab, is_heard: false)
   sleep_device(5m)
   tab.press("t")
   wait(1s)

@@ -1,6 +1,6 @@
 import test_tabs { css, open_tab, role, wait }
 import ../desk_helpers {
-  ask_whose_turn, card, dung_is_next, heard, marked, minh_is_next, open_with_no_queue,
+  ask_whose_turn, card, dung_is_next, heard, marked, minh_is_next, open_with_no_queue, saved_text,
   take_half_hour_walk_in, walk_in, wish,
 }
 
@@ -132,7 +132,7 @@ test "a request by name doesn't hide the last real skip, even if it counts as a 
   tab.press("s")
 
   // Every version has saved a reason for those ahead of the one who was asked for.
-  expect tab.stored(:unsent, "fair-turns") is some(saved)
+  expect saved_text(tab) is some(saved)
     and saved.contains(`"name":"Dũng"},"reason":"not_asked_for"`)
   tab.reload()
   if each(true, false) {

@@ -30,7 +30,7 @@ import ./wall_clock { WallClock }
 const most_read_at_once = 8
 
 // Only a practice day's clock can be put forward. `revision` counts the saves.
-data Saved is Json {
+pub data Saved is Json {
   day: Day,
   is_practice: Bool = false,
   minutes_ahead: u32 = 0,

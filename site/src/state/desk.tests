@@ -1,5 +1,7 @@
-import test_tabs { css, open_blank_tab, open_tab, role, wait }
-import ../desk_helpers { card, heard, lanes }
+import test_tabs { css, open_tab, role, wait }
+import ../desk_helpers {
+  card, heard, lanes, open_after_update, open_saved, pass_save, text_to_save,
+}
 import ../rules/board { max_work_kept }
 import ../rules/helpers { body, booked_up_day, foot, together }
 import ../rules/parties { Arrival }
@@ -37,7 +39,7 @@ test "undo never erases what another tab has done, even if this one missed it" {
   (tab, other) = (open_tab("/"), open_tab("/", browser: "other"))
   tab.press_in(card("Mai"), "4")
   other.press_in(card("Thảo"), "1")
-  tab.store(:unsent, "fair-turns", other.stored(:unsent, "fair-turns"), is_heard: each(true, false))
+  pass_save(other, tab, is_heard: each(true, false))
   tab.press("ctrl+z")
   wait(1s)
   expect tab.texts(css("[aria-live] p")).has("There's nothing to undo.")
@@ -48,7 +50,7 @@ test "a tab that missed another's change builds on it, and can't undo past it" {
   (tab, other) = (open_tab("/"), open_tab("/", browser: "other"))
   tab.press_in(card("Mai"), "4")
   other.press_in(card("Thảo"), "1")
-  tab.store(:unsent, "fair-turns", other.stored(:unsent, "fair-turns"), is_heard: false)
+  pass_save(other, tab, is_heard: false)
   tab.press_in(card("Tuấn"), "4")
   wait(1s)
   expect tab.texts(css("[aria-live] p")).has("Tuấn is away.")
@@ -67,7 +69,7 @@ test "a card that's moved by Undo in another tab is announced here" {
 test "after too many changes in another tab to read out, each moved card is still told" {
   (tab, other) = (open_tab("/"), open_tab("/", browser: "other"))
   for key in "414141414".chars { other.press_in(card("Mai"), "{key}") }
-  tab.store(:unsent, "fair-turns", other.stored(:unsent, "fair-turns"))
+  pass_save(other, tab)
   expect heard(tab) == "The board was changed in another tab. Mai is away."
 }
 
@@ -102,12 +104,10 @@ test "a change that has been announced outlasts a power cut" {
 }
 
 // The practice day, as the page saved it before the ids had their claims.
-const first_version: [u8] = embed "golden/first_version.json"
+const first_version: Str = embed "golden/first_version.json"
 
 test "a board that the first version saved is still read" {
-  tab = open_blank_tab()
-  tab.store(:local, "fair-turns", first_version.utf8())
-  tab.visit("/")
+  tab = open_after_update(first_version)
   expect lanes(tab) == "Dũng Tuấn | Lan Hoa | Minh | Mai Thảo"
   expect tab.name_of(card("Lan")) == "Lan. With a client. Place 4 in line. Body massage until 9:20."
   tab.click(role(:tab, "Diary"))
@@ -115,18 +115,13 @@ test "a board that the first version saved is still read" {
 }
 
 test "its treatments can be lengthened, though they name no client" {
-  tab = open_blank_tab()
-  tab.store(:local, "fair-turns", first_version.utf8())
-  tab.visit("/")
+  tab = open_after_update(first_version)
   tab.press_in(card("Lan"), "m")
   expect heard(tab) == "Lan adds 15 minutes: body massage, 75 minutes, until 9:35."
 }
 
 test "that board is carried on from, even if there's no room to copy it" {
-  tab = open_blank_tab()
-  tab.store(:local, "fair-turns", first_version.utf8())
-  tab.set_storage_full(each(false, true))
-  tab.visit("/")
+  tab = open_after_update(first_version, is_storage_full: each(false, true))
   tab.set_storage_full(false)
   for name in ["Dũng", "Tuấn"] {
     tab.press_in(card(name), "4")
@@ -164,11 +159,11 @@ fn largest_day(now: Minute) -> Day {
 
 test "the largest board that's kept can still be worked" {
   set_time_limit(120s)
-  tab = open_blank_tab()
-  saved = json.encode(Saved { day: largest_day(minute_of(Clock.now())) })
+  saved = text_to_save(largest_day(minute_of(Clock.now())))
   expect saved.size < 1_500_000
-  tab.store(:local, "fair-turns", saved)
-  tab.visit("/")
+
+  // After an update, the browser has to hold it twice.
+  tab = if each(false, true) { open_after_update(saved) } else { open_saved(saved) }
   expect tab.count(css(".queue li")) == 15
   tab.press("t")
   expect heard(tab).starts_with("Nobody is available. The line: Therapist 1, with a client;")
@@ -194,10 +189,7 @@ fn largest_day_with_parties(now: Minute) -> Day {
 
 test "so it can with a long queue of parties" {
   set_time_limit(120s)
-  tab = open_blank_tab()
-  saved = json.encode(Saved { day: largest_day_with_parties(minute_of(Clock.now())) })
-  tab.store(:local, "fair-turns", saved)
-  tab.visit("/")
+  tab = open_saved(text_to_save(largest_day_with_parties(minute_of(Clock.now()))))
   expect tab.count(css(".queue li")) == 35
   tab.press("n")
   for _ in 0..3 { tab.click("Add a companion") }
@@ -211,11 +203,8 @@ test "so it can with a long queue of parties" {
 
 test "a board that's booked for a month gives the same waits, whoever waits for someone away" {
   set_time_limit(120s)
-  tab = open_blank_tab()
   (is_away_awaited, waiting) = each((true, 14), (false, 13))
-  day = booked_up_day(minute_of(Clock.now()), is_away_awaited)
-  tab.store(:local, "fair-turns", json.encode(Saved { day }))
-  tab.visit("/")
+  tab = open_saved(text_to_save(booked_up_day(minute_of(Clock.now()), is_away_awaited)))
   tab.press("e")
   expect heard(tab).starts_with(
     "{waiting} clients are waiting. For a new client, at 60 minutes: Body massage, about 64 minutes."
@@ -225,9 +214,7 @@ test "a board that's booked for a month gives the same waits, whoever waits for 
 // The first 20 treatments of February 23 have made way for later ones.
 test "a day whose work is no longer all kept isn't passed off as whole" {
   set_time_limit(120s)
-  tab = open_blank_tab()
-  tab.store(:local, "fair-turns", json.encode(Saved { day: largest_day(minute_of(Clock.now())) }))
-  tab.visit("/")
+  tab = open_saved(text_to_save(largest_day(minute_of(Clock.now()))))
   tab.click(role(:tab, "Paid minutes"))
   tab.type("Day", "2027-02-23")
   expect tab.texts(role(:alert)).any(it => it.starts_with("Some of this day's treatments"))

@@ -1,5 +1,5 @@
 import test_tabs { BrowserTab, css, open_tab, role }
-import ../desk_helpers { card, heard, lanes }
+import ../desk_helpers { card, heard, lanes, pass_save }
 
 with test_tabs
 
@@ -135,7 +135,7 @@ test "a form is saved just when the details are still as it found them" (
   found = first_member(tab)
   tab.click("Edit Mai")
   for deed in deeds { do_meanwhile(other, deed) }
-  tab.store(:unsent, "fair-turns", other.stored(:unsent, "fair-turns"), is_heard: is_heard)
+  pass_save(other, tab, is_heard: is_heard)
   tab.type("Name", "Mai Anh")
   tab.click("Save")
   if first_member(other) == found {
