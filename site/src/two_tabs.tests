@@ -1,10 +1,34 @@
-// A second tab that nobody touches, while the first is worked just as the minute turns.
+// What a tab hears of another's changes, and that a tab which nobody touches erases none of them,
+// even as the minute turns. What Undo may reach with two tabs open is in undo.tests.
 import test_tabs { BrowserTab, TabStorageArea, css, open_tab, role, wait }
 import ./desk_helpers {
-  card, diary, fill_in, heard, in_line, lanes, open_with_no_queue, saved_text, wish,
+  card, diary, fill_in, heard, in_line, lanes, open_with_no_queue, pass_save, saved_text, wish,
 }
 
 with test_tabs
+
+test "a move outlasts a reload, and is announced in another tab" {
+  (tab, other) = (open_tab("/"), open_tab("/"))
+  other.focus(card("Mai"))
+  tab.press_in(card("Mai"), "4")
+  expect heard(other) == "Mai is away." and other.is_focused(card("Mai"))
+  tab.reload()
+  expect lanes(tab) == "Dũng Tuấn | Lan Hoa | Minh | Mai Thảo"
+}
+
+test "a card that's moved by Undo in another tab is announced here" {
+  (tab, other) = (open_tab("/"), open_tab("/"))
+  other.press_in(card("Lan"), "3")
+  other.press("ctrl+z")
+  expect heard(tab) == "The board was changed in another tab. Lan is with a client until 9:20."
+}
+
+test "after too many changes in another tab to read out, each moved card is still told" {
+  (tab, other) = (open_tab("/"), open_tab("/", browser: "other"))
+  for key in "414141414".chars { other.press_in(card("Mai"), "{key}") }
+  pass_save(other, tab)
+  expect heard(tab) == "The board was changed in another tab. Mai is away."
+}
 
 type Stored = List<(TabStorageArea, Text, Text?)>
 
@@ -154,15 +178,6 @@ test "the idle tab doesn't tell of a rest's end again when the change reaches it
   tabs.pass_writes()
   expect heard(tabs.idle) == "The board was changed in another tab. Lan is resting until 9:14."
   expect heard(tabs.worked) == "Minh has rested and is available."
-}
-
-test "Undo outlasts a rest's end, though a second tab saw it too" {
-  (_, tab) = (open_tab("/"), open_tab("/"))
-  wait(3m)
-  tab.press_in(card("Mai"), "4")
-  wait(3m)
-  tab.press("ctrl+z")
-  expect heard(tab).starts_with("Undone: Mai is away. Now Mai is available.")
 }
 
 test "a rest's end keeps its minute, and isn't told again, after a reload or in a new tab" {

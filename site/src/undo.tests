@@ -1,8 +1,8 @@
 // What Undo and Redo may change, and what they say.
 import test_tabs { BrowserTab, css, open_tab, role, wait }
 import ./desk_helpers {
-  Listener, SleepyClock, card, diary, heard, lanes, open_saved, open_with_no_queue, press_at,
-  text_to_save, times_said,
+  Listener, SleepyClock, card, diary, heard, lanes, open_saved, open_with_no_queue, pass_save,
+  press_at, sleep_device, text_to_save, times_said,
 }
 import ./rules/helpers { lan }
 import ./rules/practice { practice_day }
@@ -11,6 +11,33 @@ import ./state/wall_clock { WallClock }
 import ./words/times { minute_of }
 
 with test_tabs, Speaker = Listener {}, WallClock = SleepyClock {}
+
+test "undoing a turn gives the place back, and it can be done again" {
+  tab = open_tab("/")
+  tab.press("ctrl+z")
+  expect heard(tab) == "There's nothing to undo."
+  for key in ["n", "enter", "ctrl+z"] { tab.press(key) }
+  expect heard(tab).starts_with("Undone: Tuấn takes client 8") and tab.is_focused(card("Tuấn"))
+  expect tab.name_of(card("Tuấn")) == "Tuấn. Available. Place 6 in line."
+  tab.press("y")
+  expect heard(tab).starts_with("At 8:48, Hoa took")
+  tab.press("ctrl+shift+z")
+  expect heard(tab).starts_with("Done again: Tuấn takes client 8")
+  expect lanes(tab) == "Mai Dũng | Lan Hoa Tuấn | Minh | Thảo"
+}
+
+test "undo takes back what a person did, and not what the clock or a refusal did" {
+  tab = open_tab("/")
+  tab.press_in(card("Lan"), "3")
+  tab.press("1")
+  sleep_device(5m)
+  wait(1s)
+  tab.click("Undo")
+  expect heard(tab).starts_with("Undone: Lan finished, 60 paid minutes.")
+  expect lanes(tab) == "Mai Dũng Minh Tuấn | Lan Hoa |  | Thảo"
+  tab.press("p")
+  expect heard(tab).ends_with("In all, 240.")
+}
 
 test "a treatment that began an hour ago can't be undone" {
   tab = open_with_no_queue(away: [])
@@ -36,6 +63,14 @@ test "it's too late to undo in the sixth minute" {
   tab.press("ctrl+z")
   expect heard(tab) == "It's too late to undo that."
   expect lanes(tab) == "Dũng Minh Tuấn | Lan Hoa |  | Mai Thảo"
+}
+
+test "Undo goes by the real time on waking, to the end of the fifth minute" {
+  tab = open_with_no_queue(away: ["Mai"])
+  (slept, news) = each((359s, "Undone: Mai is away."), (360s, "It's too late to undo that."))
+  sleep_device(slept)
+  tab.press("ctrl+z")
+  expect heard(tab).starts_with(news)
 }
 
 test "the time to redo runs from the change, and not from its Undo" {
@@ -85,6 +120,41 @@ test "Redo says where the card is if its rest is over, since that isn't told aga
   for key in ["ctrl+z", "ctrl+shift+z"] { tab.press(key) }
   expect heard(tab) == "Done again: Minh is resting until 9:05. Now Minh is available."
   expect heard(other) == "Minh is resting until 9:05. Minh is available."
+}
+
+test "undo never erases what another tab has done, even if this one missed it" {
+  (tab, other) = (open_tab("/"), open_tab("/", browser: "other"))
+  tab.press_in(card("Mai"), "4")
+  other.press_in(card("Thảo"), "1")
+  pass_save(other, tab, is_heard: each(true, false))
+  tab.press("ctrl+z")
+  wait(1s)
+  expect tab.texts(css("[aria-live] p")).has("There's nothing to undo.")
+  expect lanes(tab) == "Mai Dũng Thảo Tuấn | Lan Hoa | Minh | "
+}
+
+test "a tab that missed another's change builds on it, and can't undo past it" {
+  (tab, other) = (open_tab("/"), open_tab("/", browser: "other"))
+  tab.press_in(card("Mai"), "4")
+  other.press_in(card("Thảo"), "1")
+  pass_save(other, tab, is_heard: false)
+  tab.press_in(card("Tuấn"), "4")
+  wait(1s)
+  expect tab.texts(css("[aria-live] p")).has("Tuấn is away.")
+  expect lanes(tab) == "Mai Dũng Thảo | Lan Hoa | Minh | Tuấn"
+  for _ in 0..2 { tab.press("ctrl+z") }
+  expect lanes(tab).starts_with("Mai Dũng Thảo")
+}
+
+test "Undo outlasts a rest's end, though a second tab saw it too" {
+  (_, tab) = (open_tab("/"), open_tab("/"))
+  sleep_device(3m)
+  wait(1s)
+  tab.press_in(card("Mai"), "4")
+  sleep_device(3m)
+  wait(1s)
+  tab.press("ctrl+z")
+  expect heard(tab).starts_with("Undone: Mai is away. Now Mai is available.")
 }
 
 test "Undo and Redo say the same in Vietnamese" {

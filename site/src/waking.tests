@@ -97,14 +97,6 @@ test "a tab that slept through a rest's end gives it the minute at which another
   expect diary(tab)[0] == "9:05 Minh has rested and is available."
 }
 
-test "Undo goes by the real time on waking, to the end of the fifth minute" {
-  tab = open_with_no_queue(away: ["Mai"])
-  (slept, news) = each((359s, "Undone: Mai is away."), (360s, "It's too late to undo that."))
-  sleep_device(slept)
-  tab.press("ctrl+z")
-  expect heard(tab).starts_with(news)
-}
-
 test "whether a finish is too early goes by the real time, even if the clock was put back" {
   tab = open_with_no_queue(away: [])
   (slept, news) = each(

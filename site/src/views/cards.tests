@@ -95,15 +95,6 @@ test "the board says when time is up, when a booking is due, and when it's misse
     .starts_with("The booking for Chị Hạnh at 9:45 was never begun. Dũng is no longer held.")
 }
 
-test "a move outlasts a reload, and is announced in another tab" {
-  (tab, other) = (open_tab("/"), open_tab("/"))
-  other.focus(card("Mai"))
-  tab.press_in(card("Mai"), "4")
-  expect heard(other) == "Mai is away." and other.is_focused(card("Mai"))
-  tab.reload()
-  expect lanes(tab) == "Dũng Tuấn | Lan Hoa | Minh | Mai Thảo"
-}
-
 test "a dragged card goes by the same rules" {
   tab = open_tab("/")
   tab.drag(card("Lan"), css("#lane-away"))

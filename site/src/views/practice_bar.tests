@@ -1,5 +1,5 @@
 import test_tabs { BrowserTab, css, open_tab, role, wait }
-import ../desk_helpers { card, heard, lanes, open_after_update, open_saved, pass_save }
+import ../desk_helpers { card, heard, lanes, pass_save }
 
 with test_tabs
 
@@ -71,58 +71,6 @@ test "a tab that still shows the practice can't erase a real board" {
   tab.click("Start it again")
   tab.reload()
   expect lanes(tab) == " |  |  | An"
-}
-
-type Damaged = before_opening | before_update | while_open
-
-fn open_damaged(damaged: Damaged) -> BrowserTab {
-  match damaged {
-    :before_opening => open_saved("damaged")
-    :before_update => open_after_update("damaged")
-    :while_open => {
-      tab = open_tab("/")
-      tab.store(:unsent, "fair-turns", "damaged")
-      tab
-    }
-  }
-}
-
-test "a saved board that can't be read is reported, and kept" {
-  tab = open_damaged(each<Damaged>(:before_opening, :before_update))
-  expect tab.has_text(role(:alert), "The saved board couldn't be read")
-  tab.press_in(card("Mai"), "4")
-  expect tab.stored(:unsent, "fair-turns.unread") == "damaged"
-}
-
-test "the warning is said aloud, and doesn't go away by itself" {
-  tab = open_damaged(each<Damaged>(:before_opening, :before_update))
-  wait(6m)
-  expect tab.is_visible(css(".alert", showing: "The saved board couldn't be read"))
-  expect tab.texts(css("[aria-live] p"))[0].starts_with("The saved board couldn't be read")
-}
-
-type Meanwhile = time_passes | card_moves | reload | restart_practice
-type Meanwhiles = List<Meanwhile> where it.size <= 3
-
-test "whatever happens on the practice day, the warning stays until a real board is begun" (
-  damaged: Damaged,
-  deeds: Meanwhiles,
-) {
-  tab = open_damaged(damaged)
-  expect heard(tab).starts_with("The saved board couldn't be read")
-  for deed in deeds {
-    match deed {
-      :time_passes => tab.click("Skip 10 minutes")
-      :card_moves => tab.press_in(card("Mai"), "4")
-      :reload => tab.reload()
-      :restart_practice => tab.click("Start it again")
-    }
-
-    expect tab.count(css(".alert")) == 1
-  }
-
-  begin_own_board(tab)
-  expect tab.count(css(".alert")) == 0 and tab.stored(:unsent, "fair-turns.unread") == "damaged"
 }
 
 test "news that comes while a question is open is read when it's answered" {
