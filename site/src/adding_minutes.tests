@@ -36,7 +36,7 @@ test "M moves the treatment's end, and it's paid once at its new length" {
   expect tab.texts(css("tbody tr", showing: "Lan")) == ["Lan 135 1 1 0"]
 }
 
-test "the menu adds them too, and each addition is one announcement, entry and Undo" {
+test "the menu adds minutes too, and each addition is one announcement, entry and Undo" {
   tab = open_with_no_queue(away: [])
   expect heard(tab) == "Chú Khoa left the queue."
   before = diary(tab)
@@ -58,7 +58,7 @@ test "the menu adds them too, and each addition is one announcement, entry and U
   expect tab.name_of(card("Lan")).contains("Body massage until 9:50.")
 }
 
-test "a held key adds them once, on the card, in its menu or in the palette" {
+test "a held key adds minutes once, on the card, in its menu or in the palette" {
   tab = open_with_no_queue(away: [])
   tab.focus(card("Lan"))
   (opening, key) =
@@ -72,7 +72,7 @@ test "a held key adds them once, on the card, in its menu or in the palette" {
   expect countdown(tab, "Lan") == "35 minutes left"
 }
 
-test "they go on the planned end even when time is up, which is then said again" {
+test "added minutes go on the planned end even when time is up, which is then said again" {
   tab = open_with_no_queue(away: [])
   wait(25m)
   expect heard(tab) == "Time is up for Lan's client."
@@ -83,7 +83,7 @@ test "they go on the planned end even when time is up, which is then said again"
   expect heard(tab) == "Time is up for Lan's client."
 }
 
-test "an early finish goes by the new length" {
+test "an early finish goes by the length with its added minutes" {
   tab = open_with_no_queue(away: [])
   (additions, answer, paid) =
     each((1, "", 75), (2, "Pay the minutes worked", 40), (2, "Pay in full", 90))
@@ -97,7 +97,7 @@ test "an early finish goes by the new length" {
   expect heard(tab) == "Lan finished, {paid} paid minutes. Resting until 9:10."
 }
 
-test "a refusal says why, and isn't in the diary" {
+test "a refusal to add minutes says why, and isn't in the diary" {
   tab = open_with_no_queue(away: [])
   for _ in 0..7 { _ = press_m(tab, "Lan") }
   expect press_m(tab, "Lan").ends_with("180 minutes, until 11:20.")
@@ -114,7 +114,7 @@ test "a refusal says why, and isn't in the diary" {
   expect diary(tab)[0].ends_with("120 minutes, until 10:48.")
 }
 
-test "the expected waits follow the new end" {
+test "the expected waits allow for added minutes" {
   tab = open_with_no_queue(away: [])
   expect walk_in(tab, [wish(:body, 60, asks_for: "Lan")])
     .ends_with("About 30 minutes, with Lan at 9:30.")
@@ -122,7 +122,7 @@ test "the expected waits follow the new end" {
   expect tab.texts(css(".queue .muted")) == ["About 45 minutes, with Lan at 9:45."]
 }
 
-test "in a party only that member gets longer, and Y gives both as they began" {
+test "M lengthens only one member of a party, and Y gives both as they began" {
   tab = open_with_no_queue(away: [])
   start = walk_in(tab, [wish(:foot, 30), wish(:foot, 30)])
   expect press_m(tab, "Mai")
@@ -135,7 +135,7 @@ test "in a party only that member gets longer, and Y gives both as they began" {
   expect diary(tab)[1] == "9:00 {start}"
 }
 
-test "a booked client can have them" {
+test "a booked client can have added minutes" {
   tab = open_with_no_queue(away: [])
   wait(45m)
   tab.press_in(card("Dũng"), "2")
@@ -143,7 +143,7 @@ test "a booked client can have them" {
     == "Dũng adds 15 minutes for Chị Hạnh: body massage, 75 minutes, until 11:00."
 }
 
-test "a client who came after a waiting party can't hold it up" {
+test "a client who came after a waiting party can't hold it up with added minutes" {
   tab = open_with_no_queue(away: [])
   party = [wish(:acupressure, 60, asks_for: "Tuấn"), wish(:cupping, 60, asks_for: "Dũng")]
   expect walk_in(tab, party).ends_with("with Tuấn and Dũng at 10:55.")

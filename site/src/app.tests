@@ -42,7 +42,7 @@ test "every screen fits a phone" {
   }
 }
 
-test "so does a party, on the form and in the queue" {
+test "a party fits a phone, on the form and in the queue" {
   tab = open_tab("/")
   tab.resize(360, 740)
   tab.press("n")

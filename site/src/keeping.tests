@@ -54,7 +54,7 @@ test "a kept therapist's card shows and says so, until the party is split" {
   expect shown_kept(tab) == [] and marked(tab) == ["Mai"]
 }
 
-test "it doesn't while they have room for a walk-in" {
+test "a card doesn't say Kept for a party while there's room for a walk-in first" {
   tab = open_with_no_queue(away: [])
   tab.press_in(card("Lan"), "m")
   party = [wish(:foot, 30, asks_for: "Mai"), wish(:foot, 30, asks_for: "Lan")]
@@ -66,7 +66,7 @@ test "it doesn't while they have room for a walk-in" {
 }
 
 // With a longer rest, neither Mai's booking nor the party after it leaves room for a walk-in.
-test "nor does it where T reads a booking" {
+test "a card doesn't say Kept for a party where T reads a booking" {
   tab = open_with_no_queue(away: [])
   tab.press_in(card("Mai"), "b")
   tab.type("Client's name", "Anh Nam")
@@ -139,7 +139,7 @@ test "a party is worded in Vietnamese too" {
 }
 
 // Lan's treatment runs over, so the party's minute slips until Mai's booking is in its way.
-test "it's said when time alone lets a waiting client have someone who was kept" {
+test "the board says when time alone lets a waiting client have someone who was kept" {
   tab = open_with_no_queue(away: [])
   tab.press_in(card("Mai"), "b")
   tab.type("Client's name", "Anh Nam")

@@ -66,7 +66,7 @@ fn largest_day_with_parties(now: Minute) -> Day {
   day
 }
 
-test "so it can with a long queue of parties" {
+test "the largest board can still be worked with a long queue of parties" {
   set_time_limit(120s)
   tab = open_saved(text_to_save(largest_day_with_parties(minute_of(Clock.now()))))
   expect tab.count(css(".queue li")) == 35

@@ -245,7 +245,9 @@ fn act_elsewhere(other: BrowserTab, deed: Elsewhere) {
   }
 }
 
-test "so it is whatever another tab does, even while this one sleeps" (deeds: Elsewheres) {
+test "another tab's moves are announced, and the focus stays, even after a sleep" (
+  deeds: Elsewheres,
+) {
   set_time_limit(120s)
   (tab, other) = (open_tab("/"), open_tab("/", browser: "other"))
   for key in ["v", "c"] { tab.press(key) }
@@ -261,7 +263,7 @@ test "so it is whatever another tab does, even while this one sleeps" (deeds: El
 }
 
 // These need Chromium, which is too slow for hundreds of sessions.
-test "so it is when cards are moved by their menus, or dragged" {
+test "a move by a menu or a drag is announced, and the focus stays with the card" {
   set_time_limit(120s)
   tab = open_with_voice()
   tab.resize(1280, 1400)

@@ -26,33 +26,33 @@ test "an Undo that brings back an end which has passed says that time is up, onc
   expect press_at(tab, 23m, "c") == news
 }
 
-test "one that comes before that end leaves it to the clock" {
+test "an Undo that brings back an end still to come leaves the clock to say that time is up" {
   tab = open_on_lan()
   press_at(tab, 18m, "m")
   expect press_at(tab, 19m, "ctrl+z") == "Undone: {addition} Now Lan is with a client until 9:20."
   expect press_at(tab, 20m, "c") == time_is_up
 }
 
-test "M says so if the new end has come, though it was said of the old one" {
+test "M says that time is up if the new end has come, though that was said of the old one" {
   tab = open_on_lan()
   expect press_at(tab, 35m, "m") == "{addition} {time_is_up}"
   expect press_at(tab, 35m, "m")
     == "Lan adds 15 minutes for Cô Yến: body massage, 90 minutes, until 9:50."
 }
 
-test "so does Redo" {
+test "Redo says that time is up if the end that it brings back has come" {
   tab = open_on_lan()
   for key in ["m", "ctrl+z"] { press_at(tab, 32m, key) }
   expect press_at(tab, 36m, "ctrl+shift+z") == "Done again: {addition} {time_is_up}"
 }
 
-test "so does a page that opens after the end" {
+test "a page that opens after a treatment's end says that time is up" {
   open_with_no_queue(away: []).close()
   sleep_device(25m)
   expect heard(open_tab("/")) == "Minh has rested and is available. {time_is_up}"
 }
 
-test "it's said in Vietnamese too" {
+test "that time is up is said in Vietnamese too" {
   tab = open_with_no_queue(away: [])
   tab.click("Tiếng Việt")
   tab.focus(card("Lan"))

@@ -75,7 +75,7 @@ fn untimed_diary(tab: BrowserTab) -> List<Text> {
 
 const instants = [5m - 1ms, 5m, 5m + 1ms]
 
-test "a finish stays, and a rest ends too, at any instant around that minute" {
+test "beside an idle tab, a finish stays and a rest ends too, at any instant around its minute" {
   var tabs = beside(open_with_no_queue(away: []))
   wait_until(instants[each(0..instants.size)])
   tabs.worked.press_in(card("Lan"), "3")
@@ -94,7 +94,7 @@ test "a finish stays, and a rest ends too, at any instant around that minute" {
   }
 }
 
-test "so does a walk-in" {
+test "beside an idle tab, a walk-in stays and a rest ends too, at any instant around its minute" {
   var tabs = beside(open_with_no_queue(away: []))
   fill_in(tabs.worked, [wish(:foot, 60)])
   wait_until(instants[each(0..instants.size)])
@@ -132,7 +132,7 @@ fn board_and_diary(tab: BrowserTab) -> (Text, List<Text>, List<Text>) {
   (lanes(tab), tab.texts(css(".therapist, .queue li, .clock")), untimed_diary(tab))
 }
 
-test "whatever the change, it all ends as it would with no second tab" {
+test "any change beside an idle tab ends as it would with no second tab" {
   set_time_limit(120s)
   (screen, control, chords) = changes[each(0..changes.size)]
   (alone, keys) = (open_tab("/", browser: "alone"), chords.words().list())

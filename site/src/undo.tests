@@ -95,7 +95,7 @@ test "Undo says where the card is, and doesn't repeat the end of a rest" {
     == ["9:05 Minh has rested and is available.", "9:00 Chú Khoa left the queue."]
 }
 
-test "nor does Redo repeat it, in this tab or in another" {
+test "Redo doesn't repeat the end of a rest, in this tab or in another" {
   (tab, other) = (open_with_no_queue(away: []), open_tab("/"))
   tab.press_in(card("Lan"), "3")
   press_at(tab, 3m, "ctrl+z")
@@ -105,7 +105,7 @@ test "nor does Redo repeat it, in this tab or in another" {
   expect heard(other) == "The board was changed in another tab. Lan is resting until 9:10."
 }
 
-test "a rest's end that hasn't been told yet is still told" {
+test "Undo tells of a rest's end that hasn't been told yet" {
   tab = open_with_no_queue(away: ["Minh"])
   press_at(tab, 5m, "c")
   tab.press("ctrl+z")
@@ -268,7 +268,7 @@ test "whatever is undone or redone, each tab tells of a rest's end or a lapse on
   expect_news_once(slips)
 }
 
-test "so it does if the rest's end was gone for a while, or went by another name" {
+test "a rest's end is told once, even if Undo took it away for a while or changed its name" {
   expect_news_once(
     each<List<Slip>>(
       [:move_lan, :move_lan, :minute_passes, :undo, :undo, :redo, :redo],

@@ -108,7 +108,7 @@ test "a later client gets no minutes that would hold up a party, but an earlier 
   expect board.apply(:add_minutes(minh), at(9, 0)) fails Refusal.blocked(:kept(625))
 }
 
-test "nor is a booked client held to a party's minute, or a later one whose therapist isn't kept" {
+test "a party stops no minutes for a booked client, or a later one whose therapist isn't kept" {
   var board = team()
   keep_minh_and_lan(edit board)
   _ = board.apply(:book(minh, "Mr Nam", body(60), at(9, 0)), at(9, 0))

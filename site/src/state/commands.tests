@@ -112,7 +112,7 @@ test "news that was still to be read when the palette opened waits for it to clo
   expect heard(tab) == "Mai is away."
 }
 
-test "it's the latest skip that's explained" {
+test "Shift+Y explains the latest skip" {
   tab = open_tab("/")
   for key in ["n", "enter"] { tab.press(key) }
   tab.press_in(card("Minh"), "shift+y")

@@ -45,13 +45,13 @@ test "a board that the first version saved is still read" {
   expect tab.has_text(css(".diary"), "Passed over, keeping their place: Mai, Dũng, Thảo, and Lan.")
 }
 
-test "its treatments can be lengthened, though they name no client" {
+test "the first version's treatments can be lengthened, though they name no client" {
   tab = open_after_update(first_version)
   tab.press_in(card("Lan"), "m")
   expect heard(tab) == "Lan adds 15 minutes: body massage, 75 minutes, until 9:35."
 }
 
-test "that board is carried on from, even if there's no room to copy it" {
+test "an earlier version's board is carried on from, even if there's no room to copy it" {
   tab = open_after_update(first_version, is_storage_full: each(false, true))
   tab.set_storage_full(false)
   for name in ["Dũng", "Tuấn"] {
@@ -83,7 +83,7 @@ test "a saved board that can't be read is reported, and kept" {
   expect tab.stored(:unsent, "fair-turns.unread") == "damaged"
 }
 
-test "the warning is said aloud, and doesn't go away by itself" {
+test "the warning of an unreadable board is said aloud, and doesn't go away by itself" {
   tab = open_damaged(each<Damaged>(:before_opening, :before_update))
   wait(6m)
   expect tab.is_visible(css(".alert", showing: "The saved board couldn't be read"))
@@ -93,7 +93,7 @@ test "the warning is said aloud, and doesn't go away by itself" {
 type Meanwhile = time_passes | card_moves | reload | restart_practice
 type Meanwhiles = List<Meanwhile> where it.size <= 3
 
-test "whatever happens on the practice day, the warning stays until a real board is begun" (
+test "the warning of an unreadable board stays until a real one is begun, come what may" (
   damaged: Damaged,
   deeds: Meanwhiles,
 ) {

@@ -47,7 +47,7 @@ test "the arrows reach every card, and Tab stops at only one" {
   expect tab.texts(css(".therapist[tabindex='0'] .name")) == ["Lan"]
 }
 
-test "a card's menu moves it too" {
+test "a card can be moved by its menu" {
   tab = open_tab("/")
   tab.press_in(card("Hoa"), "enter")
   tab.click("Client left early: pay the minutes worked")
@@ -95,7 +95,7 @@ test "the board says when time is up, when a booking is due, and when it's misse
     .starts_with("The booking for Chị Hạnh at 9:45 was never begun. Dũng is no longer held.")
 }
 
-test "a dragged card goes by the same rules" {
+test "a dragged card goes by the same rules as one that's moved by a key" {
   tab = open_tab("/")
   tab.drag(card("Lan"), css("#lane-away"))
   expect heard(tab) == "Lan is with a client. Finish first, with key 3."

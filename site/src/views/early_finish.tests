@@ -17,7 +17,7 @@ fn paid(tab: BrowserTab) -> Text {
   heard(tab)
 }
 
-test "a key, the menu and a drag all ask first, and Cancel changes nothing" {
+test "an early finish by key, menu or drag asks first, and Cancel changes nothing" {
   set_time_limit(120s)
   tab = open_with_no_queue(away: [])
   tab.press_in(card("Mai"), "v")
@@ -34,7 +34,7 @@ test "a key, the menu and a drag all ask first, and Cancel changes nothing" {
   expect paid(tab).ends_with("In all, 240.")
 }
 
-test "an answer goes by the time when it's given, and the whole rest follows" {
+test "an early finish goes by the time of its answer, and the whole rest follows" {
   tab = open_with_no_queue(away: [])
   tab.press_in(card("Hoa"), "3")
   (delay, answer, news) = each(
@@ -47,7 +47,7 @@ test "an answer goes by the time when it's given, and the whole rest follows" {
   expect heard(tab) == news and tab.is_focused(card("Hoa"))
 }
 
-test "nothing is asked once half of the time has passed" {
+test "a finish asks nothing once half of the time has passed" {
   tab = open_with_no_queue(away: [])
   wait(32m)
   tab.press_in(card("Hoa"), "3")
@@ -71,7 +71,7 @@ test "half of 45 minutes has passed after 23, and not after 22" {
   expect heard(tab) == "Tuấn finished, 45 paid minutes. Resting until 9:33."
 }
 
-test "an answer ends no treatment but the one that was asked about" {
+test "an answer about an early finish ends no treatment but the one that was asked about" {
   (tab, other) = (open_with_no_queue(away: []), open_tab("/"))
   tab.press_in(card("Hoa"), "3")
   other.press_in(card("Hoa"), "enter")
@@ -90,7 +90,7 @@ test "an answer ends no treatment but the one that was asked about" {
   expect paid(tab).contains("Hoa 57;")
 }
 
-test "nor does it pay for a length that the question didn't give" {
+test "an answer about an early finish pays for no length that the question didn't give" {
   (tab, other) = (open_with_no_queue(away: []), open_tab("/"))
   tab.press_in(card("Hoa"), "3")
   other.press_in(card("Hoa"), "m")
@@ -102,7 +102,7 @@ test "nor does it pay for a length that the question didn't give" {
   expect_question(tab, "Hoa has worked 12 of 105 minutes.")
 }
 
-test "the question is asked in Vietnamese too" {
+test "an early finish asks its question in Vietnamese too" {
   tab = open_with_no_queue(away: [])
   tab.click("Tiếng Việt")
   tab.press_in(card("Hoa"), "3")

@@ -188,7 +188,7 @@ test "the form opens on the chosen treatment, whatever the window's size" {
   expect heard(tab).starts_with("Tuấn takes client 8: body massage, {order}.")
 }
 
-test "so it does from key 2, and in Vietnamese" {
+test "the form opens on the chosen treatment from key 2, and in Vietnamese" {
   set_time_limit(120s)
   tab = open_in_window((1366, 650))
   if each(false, true) { tab.click("Tiếng Việt") }
