@@ -218,6 +218,20 @@ test "nobody is passed over for a member who asked by name" {
       + "At 9:00, Mai took client 9: foot massage, 60 minutes. Nobody was passed over."
 }
 
+test "a skip is for the member who went by turn, even if the house counts the other's request" {
+  tab = open_with_no_queue(away: [])
+  for control in [role(:tab, "Team"), role(:checkbox), "Save house rules"] { tab.click(control) }
+  expect walk_in(tab, [wish(:foot, 30, asks_for: "Tuấn"), wish(:body, 30)])
+    == "Together: Tuấn takes client 8: foot massage, 30 minutes, until 9:30. "
+      + "Asked for by name, which uses a turn. "
+      + "Dũng takes client 9: body massage, 30 minutes, until 9:30. "
+      + "Passed over, keeping their place: Mai."
+  tab.press_in(card("Mai"), "shift+y")
+  expect heard(tab)
+    == "At 9:00, Dũng took client 9: body massage, 30 minutes. "
+      + "Mai doesn't give that treatment. Mai kept their place."
+}
+
 test "the team can't be changed so that a waiting party is impossible" {
   tab = open_with_no_queue(away: [])
   _ = walk_in(tab, [wish(:hot_stone, 60), wish(:hot_stone, 60)])
@@ -233,4 +247,17 @@ test "the team can't be changed so that a waiting party is impossible" {
   tab.click(role(:tab, "Board"))
   tab.press_in(card("Thảo"), "1")
   expect tab.texts(css(".queue .muted")) == ["About 220 minutes, with Thảo and Hoa at 12:40."]
+}
+
+test "a party that waits for someone away holds nobody up, and has a wait only while they're here" {
+  tab = open_with_no_queue(away: [])
+  no_wait = "Nobody who is here can take them."
+  expect walk_in(tab, [wish(:hot_stone, 60), wish(:hot_stone, 60)])
+    == "Client 8 and client 9 are waiting together. {no_wait}"
+  expect walk_in(tab, [wish(:foot, 60)])
+    == "Mai takes client 10: foot massage, 60 minutes, until 10:00."
+  tab.press_in(card("Thảo"), "1")
+  expect tab.texts(css(".queue .muted")) == ["About 220 minutes, with Thảo and Hoa at 12:40."]
+  tab.press("4")
+  expect tab.texts(css(".queue .muted")) == [no_wait]
 }

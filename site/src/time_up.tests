@@ -52,6 +52,20 @@ test "a page that opens after a treatment's end says that time is up" {
   expect heard(open_tab("/")) == "Minh has rested and is available. {time_is_up}"
 }
 
+test "a second tab says that time is up after the first undoes added minutes" {
+  (tab, other) = (open_on_lan(), open_tab("/"))
+  press_at(tab, 18m, "m")
+  press_at(tab, 22m, "ctrl+z")
+  expect heard(other) == "The board was changed in another tab. {time_is_up}"
+}
+
+test "time is said to be up again if the clock is put back, and reaches the end again" {
+  tab = open_on_lan()
+  press_at(tab, 20m, "c")
+  for minute in [19m, 20m] { press_at(tab, minute, "c") }
+  expect tab.count(css("[aria-live] p"), showing: time_is_up) == 2
+}
+
 test "that time is up is said in Vietnamese too" {
   tab = open_with_no_queue(away: [])
   tab.click("Tiếng Việt")

@@ -2,7 +2,7 @@
 import test_tabs { BrowserTab, css, open_tab, role, wait }
 import ./desk_helpers {
   Listener, SleepyClock, card, diary, heard, lanes, open_saved, open_with_no_queue, pass_save,
-  press_at, sleep_device, text_to_save, times_said,
+  press_at, sleep_device, text_to_save, times_said, walk_in, wish,
 }
 import ./rules/helpers { lan }
 import ./rules/practice { practice_day }
@@ -24,6 +24,21 @@ test "undoing a turn gives the place back, and it can be done again" {
   tab.press("ctrl+shift+z")
   expect heard(tab).starts_with("Done again: Tuấn takes client 8")
   expect lanes(tab) == "Mai Dũng | Lan Hoa Tuấn | Minh | Thảo"
+}
+
+test "the skip that's explained follows Undo and Redo" {
+  tab = open_with_no_queue(away: [])
+  reason = "Dũng couldn't finish and rest before a booking at 9:45. Dũng kept their place."
+  latest = "At 9:00, Tuấn took client 8: body massage, 60 minutes. {reason}"
+  earlier = "At 8:48, Hoa took client 6: body massage, 90 minutes. {reason}"
+  _ = walk_in(tab, [wish(:body, 60)])
+  for control in [card("Dũng"), "Why was Dũng skipped?"] { tab.click(control) }
+  expect heard(tab) == latest
+  for (key, answer) in [("ctrl+z", earlier), ("ctrl+shift+z", latest)] {
+    tab.press(key)
+    tab.press_in(card("Dũng"), "shift+y")
+    expect heard(tab) == answer
+  }
 }
 
 test "undo takes back what a person did, and not what the clock or a refusal did" {

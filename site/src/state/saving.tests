@@ -1,6 +1,8 @@
 // What's kept in the browser, and that the boards of earlier versions still open.
 import test_tabs { BrowserTab, css, open_tab, role, wait }
-import ../desk_helpers { card, heard, lanes, open_after_update, open_saved }
+import ../desk_helpers {
+  card, diary, heard, lanes, open_after_update, open_saved, open_with_no_queue,
+}
 
 with test_tabs
 
@@ -32,6 +34,21 @@ test "a change that has been announced outlasts a power cut" {
   tab.store(:local, "fair-turns", on_disk, is_heard: false)
   tab.reload()
   expect lanes(tab) == "Dũng Tuấn | Hoa | Lan Minh | Mai Thảo"
+}
+
+test "what time did to an untouched page keeps its minutes, before the next save and after it" {
+  tab = open_with_no_queue(away: [])
+  wait(110m)
+  tab.reload()
+  expect heard(tab) == "Time is up for Lan's client. Time is up for Hoa's client."
+  tab.press_in(card("Mai"), "4")
+  tab.reload()
+  expect diary(tab)[..4] == [
+    "10:50 Mai is away.",
+    "10:45 The booking for Chị Hạnh at 9:45 was never begun. Dũng is no longer held.",
+    "9:05 Minh has rested and is available.",
+    "9:00 Chú Khoa left the queue.",
+  ]
 }
 
 // The practice day, as the page saved it before the ids had their claims.
@@ -112,4 +129,12 @@ test "the warning of an unreadable board stays until a real one is begun, come w
 
   for button in ["Use your own team", "Begin"] { tab.click(button) }
   expect tab.count(css(".alert")) == 0 and tab.stored(:unsent, "fair-turns.unread") == "damaged"
+}
+
+test "a page that opens on an unreadable board warns of that before it gives any news" {
+  tab = open_damaged(:before_opening)
+  for _ in 0..2 { tab.click("Skip 10 minutes") }
+  tab.reload()
+  expect heard(tab).starts_with("Time is up for Lan's client.")
+  expect tab.texts(css("[aria-live] p"))[0].starts_with("The saved board couldn't be read")
 }

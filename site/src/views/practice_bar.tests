@@ -1,5 +1,5 @@
 import test_tabs { BrowserTab, css, open_tab, role, wait }
-import ../desk_helpers { card, heard, lanes, pass_save }
+import ../desk_helpers { card, heard, lanes, open_with_no_queue, pass_save }
 
 with test_tabs
 
@@ -24,6 +24,22 @@ test "a practice day's clock can be put forward, and the day begun again" {
   tab.click("Start it again")
   expect tab.texts(css(".clock")) == ["9:00"]
   expect lanes(tab) == "Mai Dũng Tuấn | Lan Hoa | Minh | Thảo"
+}
+
+test "skipping ahead tells each piece of news once, and a new practice day tells it afresh" {
+  tab = open_with_no_queue(away: [])
+  time_is_up = "Time is up for Lan's client."
+  for news in ["9:10. Minh has rested and is available.", "9:20. {time_is_up}", "9:30."] {
+    tab.click("Skip 10 minutes")
+    expect heard(tab) == "It's {news}"
+  }
+
+  tab.reload()
+  expect heard(tab) == time_is_up
+  tab.click("Start it again")
+  expect heard(tab) == "A new practice day has begun."
+  for _ in 0..2 { tab.click("Skip 10 minutes") }
+  expect heard(tab) == "It's 9:20. {time_is_up} Chú Khoa can start with Minh. Press S."
 }
 
 test "a real board begins empty, at the real time, and every screen says what it lacks" {
