@@ -31,10 +31,10 @@ with WallClock = DeviceClock {}
 const config = site.Config { base: "./" }
 
 // The tab may have been asleep, so these never go by the time that it last saw.
-claim before answers.whose_turn() { desk.keep_up called }
-claim before answers.expected_waits() { desk.keep_up called }
-claim before desk.undo() { desk.keep_up called }
-claim before desk.redo() { desk.keep_up called }
+claim before answers.whose_turn() { desk.catch_up called }
+claim before answers.expected_waits() { desk.catch_up called }
+claim before desk.undo() { desk.catch_up called }
+claim before desk.redo() { desk.catch_up called }
 
 view Page() {
   var listener = shortcuts.Listener()

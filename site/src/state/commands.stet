@@ -40,7 +40,7 @@ fn Command.shortcut(self) -> shortcuts.Command<Command> {
 }
 
 pub fn run(command: Command) {
-  desk.keep_up()
+  desk.catch_up()
   match command {
     :walk_in => sheets.open(:walk_in(none))
     :start_client => moves.attempt(:start_waiting_client)

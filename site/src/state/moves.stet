@@ -44,7 +44,7 @@ pub fn send_to(therapist: Therapist, lane: Lane) {
 
 // A card can't just be put with a client, or its owner could take a turn that isn't theirs.
 fn take_client(id: Int) {
-  desk.keep_up()
+  desk.catch_up()
   (board, now) = (desk.board, desk.now)
   therapist = board.therapist(id) else return refuse(:gone, "")
   if therapist.state is :with_client(_) { return refuse(:already_there, therapist.name) }

@@ -29,14 +29,15 @@ pub fn Ticks.play(self, take day: Day, revision: Int) -> Day {
 // If the note is lost, the page only notices those changes again.
 live note = storage.slot(ticks_key, Ticks {}, shows_notice: false)
 
-// This doesn't follow the note, which another tab may be writing for a board that's out of date.
-pub var made = @note.value
+// The minutes that this tab plays over the saved board, to bring it up to the present. This doesn't
+// follow the note, which another tab may be writing for a board that's out of date.
+pub var since_save = @note.value
 
 // It takes in any earlier minutes that another tab noticed while this one slept.
 pub fn add(revision: Int, minute: Minute, practice_from: Minute?) {
   @note.read_again()
-  var minutes = @made.minutes_for(revision)
+  var minutes = @since_save.minutes_for(revision)
   for noticed in @note.value.minutes_for(revision) + [minute] { minutes.push_unique(noticed) }
-  @made = Ticks { revision, minutes, practice_from }
-  @note.set(@made)
+  @since_save = Ticks { revision, minutes, practice_from }
+  @note.set(@since_save)
 }
