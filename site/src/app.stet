@@ -5,8 +5,11 @@ import widgets/shortcuts
 import widgets/tabs
 import ./state/commands
 import ./state/desk
+import ./state/history
+import ./state/saving
 import ./state/screens { Screen }
 import ./state/sheets
+import ./state/timekeeping
 import ./state/voice { BrowserSpeaker, Speaker }
 import ./state/wall_clock { DeviceClock, WallClock }
 import ./views/board_screen { BoardScreen, NoTeam }
@@ -31,10 +34,10 @@ with WallClock = DeviceClock {}
 const config = site.Config { base: "./" }
 
 // The tab may have been asleep, so these never go by the time that it last saw.
-claim before answers.whose_turn() { desk.catch_up called }
-claim before answers.expected_waits() { desk.catch_up called }
-claim before desk.undo() { desk.catch_up called }
-claim before desk.redo() { desk.catch_up called }
+claim before answers.whose_turn() { timekeeping.catch_up called }
+claim before answers.expected_waits() { timekeeping.catch_up called }
+claim before history.undo() { timekeeping.catch_up called }
+claim before history.redo() { timekeeping.catch_up called }
 
 view Page() {
   var listener = shortcuts.Listener()
@@ -48,10 +51,10 @@ view Page() {
 
   <div class="page" on.keydown={press(event)}>
     <Masthead/>
-    if desk.is_unreadable {
+    if saving.is_unreadable {
       <p class="alert danger" role="alert">{labels.label(:unreadable)}</p>
     }
-    if desk.is_practice { <PracticeBar/> }
+    if saving.is_practice { <PracticeBar/> }
     <Caption/>
     <main><Screens/></main>
     <OpenSheet/>

@@ -5,7 +5,7 @@ import test_tabs { BrowserTab, css, open_blank_tab, open_tab, role, wait }
 import time
 import ./rules/day { Day }
 import ./rules/treatments { Length, Treatment, usual_lengths }
-import ./state/desk { Saved }
+import ./state/saving { Saved }
 import ./state/voice { Speaker }
 import ./state/wall_clock { WallClock }
 

@@ -8,8 +8,10 @@ import ./announcer { announce }
 import ./desk
 import ./focus
 import ./held_key
+import ./history
 import ./moves
 import ./sheets
+import ./timekeeping
 import ./voice
 
 // W is left alone, since the usual way of typing Vietnamese turns it into ư.
@@ -40,7 +42,7 @@ fn Command.shortcut(self) -> shortcuts.Command<Command> {
 }
 
 pub fn run(command: Command) {
-  desk.catch_up()
+  timekeeping.catch_up()
   match command {
     :walk_in => sheets.open(:walk_in(none))
     :start_client => moves.attempt(:start_waiting_client)
@@ -52,8 +54,8 @@ pub fn run(command: Command) {
     :waits => announce(answers.expected_waits(desk.board, desk.now))
     :paid_today => announce(answers.paid_today(desk.totals_on(day_of(desk.now))))
     :repeat => announcer.repeat()
-    :undo => desk.undo()
-    :redo => desk.redo()
+    :undo => history.undo()
+    :redo => history.redo()
     :cards => focus.go_to_card(moves.first_stop else return announce(say(:no_team)))
     :voice => toggle_voice()
     :palette => sheets.open(:palette)

@@ -8,6 +8,7 @@ import ./announcer { announce }
 import ./desk
 import ./focus
 import ./sheets
+import ./timekeeping
 
 // Where the focus goes on reaching the cards: the one that last had it, or else the first.
 pub live first_stop =
@@ -44,7 +45,7 @@ pub fn send_to(therapist: Therapist, lane: Lane) {
 
 // A card can't just be put with a client, or its owner could take a turn that isn't theirs.
 fn take_client(id: Int) {
-  desk.catch_up()
+  timekeeping.catch_up()
   (board, now) = (desk.board, desk.now)
   therapist = board.therapist(id) else return refuse(:gone, "")
   if therapist.state is :with_client(_) { return refuse(:already_there, therapist.name) }

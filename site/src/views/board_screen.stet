@@ -1,5 +1,7 @@
 // The screen that stays open all day.
 import ../state/desk
+import ../state/practice
+import ../state/saving
 import ../state/screens
 import ../words/labels { label }
 import ./cards { Cards }
@@ -39,8 +41,8 @@ pub view NoTeam() {
     <p>{label(:no_team_hint)}</p>
     <div class="row">
       <button class="primary" on.click={go_to_team()}>{label(:set_up_team)}</button>
-      if desk.can_practice {
-        <button on.click={desk.start_practice()}>{label(:back_to_practice)}</button>
+      if saving.has_nothing_to_lose {
+        <button on.click={practice.start()}>{label(:back_to_practice)}</button>
       }
     </div>
   </div>
