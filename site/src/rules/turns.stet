@@ -34,9 +34,11 @@ pub data Turn is Json {
   went_to_back: Bool,
 }
 
+pub fn Turn.is_request(self) -> Bool { @client.asked_for is not none }
+
 // A request by name passes over nobody, even if the house counts it as a turn.
 pub fn Turn.passed_over(self) -> List<Skip> {
-  if @client.asked_for is none { @skips } else { [] }
+  if @is_request() { [] } else { @skips }
 }
 
 // A position in the queue of clients, and the place in line of the therapist for that client, or

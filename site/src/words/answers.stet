@@ -10,7 +10,7 @@ import ../rules/therapists { Person, Therapist }
 import ../rules/treatments { Minute, usual_order }
 import ../rules/turns { Turn }
 import ./phrases { say }
-import ./sentences { capitalized, client_name, order_text, request_text, skip_text, treatment_name }
+import ./sentences { capitalized, client_name, order_text, skip_text, treatment_name, with_request }
 import ./times { when }
 
 pub fn whose_turn(board: Board, now: Minute) -> Text {
@@ -49,19 +49,14 @@ pub fn why_last_turn(diary: [Entry], now: Minute) -> Text {
   if turns.is_empty() { return say(:no_turns_yet) }
   var parts = List<Text>()
   for turn in turns {
-    parts.push(turn_recap(turn, now))
-    if turn.client.asked_for is none {
-      parts += turn.skips.map(skip_text)
-    } else {
-      parts.push(request_text(turn))
-    }
+    parts.push(with_request(turn_recap(turn, now), turn))
+    parts += turn.passed_over().map(skip_text)
   }
 
-  by_turn = turns.filter(turn => turn.client.asked_for is none)
-  if not by_turn.is_empty() {
-    parts.push(
-      say(if by_turn.all(it => it.skips.is_empty()) { :nobody_skipped } else { :each_kept_place })
-    )
+  if turns.any(turn => not turn.passed_over().is_empty()) {
+    parts.push(say(:each_kept_place))
+  } else if not turns.all(turn => turn.is_request()) {
+    parts.push(say(:nobody_skipped))
   }
 
   parts.join(" ")
@@ -87,7 +82,7 @@ fn turn_recap(turn: Turn, now: Minute) -> Text {
 // was passed over.
 pub fn reasons(event: Event) -> List<Text> {
   event.turns().filter(turn => not turn.passed_over().is_empty()).map(turn => {
-    text = (turn.skips.map(skip_text) + [say(:each_kept_place)]).join(" ")
+    text = (turn.passed_over().map(skip_text) + [say(:each_kept_place)]).join(" ")
     if event is :party_started(_) {
       "{capitalized(client_name(turn.client))}: {text}"
     } else {

@@ -128,16 +128,16 @@ fn party_text(shares: [Share]) -> Text {
 }
 
 pub fn with_turn_note(sentence: Str, turn: Turn) -> Text {
-  if turn.client.asked_for is not none { return with_request(sentence, turn) }
-  with_passed_over(sentence, turn.skips)
+  with_passed_over(with_request(sentence, turn), turn.passed_over())
 }
 
 pub fn with_party_note(sentence: Str, shares: [Share]) -> Text {
-  with_passed_over(sentence, shares.sorted_by(it => it.place).flat_map(it => it.turn.skips))
+  with_passed_over(sentence, shares.sorted_by(it => it.place).flat_map(it => it.turn.passed_over()))
 }
 
-fn with_request(sentence: Str, turn: Turn) -> Text {
-  if turn.client.asked_for is none { sentence } else { "{sentence} {request_text(turn)}" }
+pub fn with_request(sentence: Str, turn: Turn) -> Text {
+  if not turn.is_request() { return sentence }
+  "{sentence} {say(if turn.went_to_back { :request_uses_turn } else { :request_keeps_place })}"
 }
 
 // Names those who were passed over while available, and leaves the reasons until someone asks.
@@ -145,10 +145,6 @@ fn with_passed_over(sentence: Str, skips: [Skip]) -> Text {
   names = skips.filter(skip => skip.was_available).map(skip => skip.person.name)
   if names.is_empty() { return sentence }
   "{sentence} {say(:passed_over(locale.list(names)))}"
-}
-
-pub fn request_text(turn: Turn) -> Text {
-  say(if turn.went_to_back { :request_uses_turn } else { :request_keeps_place })
 }
 
 // The bookings that have fallen due since `before`, and the treatments whose time is up, unless
