@@ -137,12 +137,12 @@ pub fn Board.next_in_turn(self, now: Minute) -> read Therapist? {
   }
 
   kept = keeping_on(self, now)
-  @line.first_where(
-    therapist => not @is_kept(therapist, kept, now) and therapist.skills.any(treatment => {
-      order = Order { treatment, minutes: shortest_length }
-      therapist.obstacle(Slot { order, start: now, rest: @house.rest }) is none
-    })
-  )
+  @line.first_where(therapist => {
+    not therapist.skills.is_empty()
+      and therapist.why_not_free(now) is none
+      and @booking_that_holds(therapist, now) is none
+      and not @is_kept(therapist, kept, now)
+  })
 }
 
 spec fn none_can_start(
@@ -161,6 +161,9 @@ spec fn none_can_start(
   }
 }
 
+// When someone would have finished and rested, if they took the shortest walk-in now.
+fn Board.rested_after_shortest(self, now: Minute) -> Int { now + shortest_length + @house.rest }
+
 // A therapist's earliest booking, if it leaves no room for even the shortest walk-in and its rest.
 pub fn Board.booking_that_holds(self, therapist: Therapist, now: Minute) -> Booking? {
   spec rested = now + shortest_length + @house.rest
@@ -170,12 +173,12 @@ pub fn Board.booking_that_holds(self, therapist: Therapist, now: Minute) -> Book
       and every booking in therapist.bookings { earliest.slot.start <= booking.slot.start }
   }
 
-  therapist.booking_before(now + shortest_length + @house.rest)
+  therapist.booking_before(@rested_after_shortest(now))
 }
 
 // Whether being kept for a party leaves no such room.
 fn Board.is_kept(self, therapist: Therapist, keeping: Keeping?, now: Minute) -> Bool {
-  keeping is some(kept) and kept.is_before(therapist.id, now + shortest_length + @house.rest)
+  keeping is some(kept) and kept.is_before(therapist.id, @rested_after_shortest(now))
 }
 
 // Whether that's the reason to give for this therapist. Their lane, or a booking, comes first.
