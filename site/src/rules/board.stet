@@ -7,7 +7,7 @@ import ./parties {
   Arrival, Arrivals, Share, can_start_in, can_take_together, is_alone, parties_in,
   parties_stay_apart, party_of, skips_in_party, way_for,
 }
-import ./pay { Work, work_of }
+import ./pay { Pay, Work, work_of }
 import ./promises {
   are_the_party, begins_in_full, came_with_time, can_be_had, changes_by_its_turn,
   changes_line_by_hand, could_share_out, could_start, drops_only_lapsed, ends_only_rests,
@@ -28,8 +28,6 @@ pub const max_work_kept = 3000
 
 // Tickets start again from 1 after this one, as soon as nobody is waiting.
 const last_short_ticket = 99
-
-pub type Pay = minutes_worked | in_full
 
 pub type CardMove =
   | come_back
@@ -954,8 +952,8 @@ pub fn Board.move_card(edit self, place: Size, move: CardMove, now: Minute) -> E
       return :booking_begun(person, booking, now + booking.slot.order.minutes)
     }
     :finish | :cut_short | :end_as_chosen(_, _) => {
-      is_cut_short = pay_for(therapist, move, now) == :minutes_worked
-      work = work_of(person, therapist.finish(now), now, is_cut_short)
+      pay = pay_for(therapist, move, now)
+      work = work_of(person, therapist.finish(now), now, pay)
       if @work.size >= max_work_kept {
         @latest_forgotten = max(@work.remove(0).slot.start, @latest_forgotten else 0)
       }

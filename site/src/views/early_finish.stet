@@ -1,5 +1,5 @@
 // Asks what to pay for a treatment that's finished before half of its time.
-import ../rules/board { Pay }
+import ../rules/pay { Pay }
 import ../rules/therapists { Session }
 import ../state/moves
 import ../state/sheets
