@@ -4,8 +4,8 @@ import unicode
 import ./events { Event }
 import ./keeping { Keeping, keeping_on }
 import ./parties {
-  Arrival, Arrivals, Share, can_start_in, can_take_together, is_alone, parties_in,
-  parties_stay_apart, party_of, skips_in_party, way_for,
+  Arrival, Arrivals, Share, can_start_in, can_take_together, is_alone, parties_stay_apart, party_of,
+  skips_in_party, way_for,
 }
 import ./pay { Pay, Work, work_of }
 import ./promises {
@@ -100,11 +100,22 @@ pub fn Board.up_to(self, ticket: Int) -> Board {
   Board { ..self, work: [], waiting: @waiting.filter(client => client.ticket <= ticket) }
 }
 
-// A copy without the clients and parties who can't start until someone who is away comes back.
+// Whether this waiting client, and any party of theirs, can't start until someone who is away comes
+// back.
+pub fn Board.is_stalled(self, client: Client) -> Bool {
+  not can_take_together(@line.filter(it => it.state != :away), party_of(@waiting, client))
+}
+
 pub fn Board.without_stalled(self) -> Board {
-  here = @line.filter(it => it.state != :away)
-  stalled = parties_in(@waiting).filter(party => not can_take_together(here, party)).flatten()
-  Board { ..self, waiting: @waiting.filter(client => not stalled.has(client)) }
+  var waiting = List<Client>(), is_stalled = false
+  for position, client in @waiting {
+    // The forecast runs this often, so a companion just gets the answer of the one before.
+    is_companion = position > 0 and client.is_with(@waiting[position - 1])
+    if not is_companion { is_stalled = @is_stalled(client) }
+    if not is_stalled { waiting.push(client) }
+  }
+
+  Board { ..self, waiting }
 }
 
 pub fn Board.therapist(self, id: Int) -> read Therapist? { @line.first_where(it => it.id == id) }

@@ -71,7 +71,8 @@ pub fn usual_waits(board: Board, now: Minute) -> List<(Treatment, Start?)> {
 // Finishes the treatments, ends the rests and begins the bookings whose time has come.
 fn keep_to_time(edit future: Board, time: Minute) {
   _ = future.tick(time)
-  for place, therapist in copy future.line {
+  for place in 0..future.line.size {
+    therapist = future.line[place]
     if therapist.state is :with_client(session) and session.slot.end() <= time {
       _ = future.move_card(place, :finish, time) catch _ {
         panic("a treatment can always be finished")

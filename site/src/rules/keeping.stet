@@ -49,9 +49,8 @@ spec fn is_in_party_to_serve(board: Board, client: Client) -> Bool {
 
 fn first_party_to_serve(board: Board) -> List<Client>? {
   for client in board.waiting {
-    if is_alone(board.waiting, client) { continue }
-    party = party_of(board.waiting, client)
-    if can_take_together(board.line.filter(it => it.state != :away), party) { return party }
+    if is_alone(board.waiting, client) or board.is_stalled(client) { continue }
+    return party_of(board.waiting, client)
   }
 
   none
