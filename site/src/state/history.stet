@@ -6,10 +6,10 @@ import ../rules/therapists { Therapist }
 import ../words/phrases { Phrase, say }
 import ../words/sentences { event_text, state_text }
 import ./announcer { announce }
-import ./desk
 import ./focus
 import ./news { Elapsed }
 import ./saving
+import ./timekeeping
 
 var steps = History<Day>.new(max_steps: 20)
 
@@ -22,8 +22,8 @@ pub fn undo() {
 
   var day = newest_day()
   if not @steps.can_undo() { return announce(say(:nothing_to_undo), is_refusal: true) }
-  deed =
-    recent_deed(day.diary, desk.now) else return announce(say(:too_late_to_undo), is_refusal: true)
+  deed = recent_deed(day.diary, timekeeping.now)
+    else return announce(say(:too_late_to_undo), is_refusal: true)
   @steps.undo(edit day)
   elapsed = put_back(day, deed)
 
@@ -38,7 +38,7 @@ pub fn redo() {
 
   var day = newest_day()
   if not @steps.redo(edit day) { return announce(say(:nothing_to_redo), is_refusal: true) }
-  deed = recent_deed(day.diary, desk.now) else {
+  deed = recent_deed(day.diary, timekeeping.now) else {
     // A History can't be looked into without taking the step, so that's taken back.
     @steps.undo(edit day)
     return announce(say(:too_late_to_redo), is_refusal: true)
@@ -57,12 +57,12 @@ fn newest_day() -> Day {
 }
 
 fn put_back(take day: Day, deed: Entry) -> Elapsed {
-  proved require desk.now - deed.at <= 5
+  proved require timekeeping.now - deed.at <= 5
 
   // The day catches up before it's saved, so that no other tab sees it behind the clock.
   events = news.replay(edit day)
   saving.save(saved => saved.day = day)
-  Elapsed { since: desk.now, events }
+  Elapsed { since: timekeeping.now, events }
 }
 
 // Says what was undone or redone, and then how each of these cards now stands.
