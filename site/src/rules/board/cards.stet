@@ -14,6 +14,14 @@ pub fn Board.move_card(edit self, place: Size, move: CardMove, now: Minute) -> E
     }
   }
 
+  claim every before in old @line {
+    every after in @line {
+      if before.id == after.id and before.state is :with_client(_) {
+        after.state == before.state or ends_treatment(step, before.id)
+      }
+    }
+  }
+
   edit therapist = @line[place]
   person = therapist.person()
   match move {

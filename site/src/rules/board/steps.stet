@@ -27,8 +27,28 @@ pub type Step =
   | put_in_line(id: Int, place: Size)
   | set_house_rules(HouseRules)
 
+// The claims are under the subjects that README.md gives its rules.
 pub fn Board.apply(edit self, step: Step, now: Minute) -> Event {
   spec keeping = keeping_on(old self, now)
+
+  // ---- Every step ----
+
+  // A step that's refused changes nothing.
+  claim if fails { identical(self, old self) }
+
+  // The event tells of any card that moves, so there's something to announce and a card to focus.
+  claim if succeeds {
+    every before in old @line {
+      every after in @line {
+        before.id != after.id or tells_of_move(before, after, result)
+      }
+    }
+  }
+
+  // Any other event is true as well, since it's all that anyone hears of the change.
+  claim if succeeds { tells_of_change(old self, self, step, result) }
+
+  // ---- Turns ----
 
   // Only a turn moves anyone in the line. Resting, going away and serving a booking don't.
   claim if succeeds
@@ -42,11 +62,8 @@ pub fn Board.apply(edit self, step: Step, now: Minute) -> Event {
     step is :walk_in(_, _, _) | :start_waiting_client
   }
 
-  claim if succeeds and result is :party_started(_) {
-    step is :walk_in_together(_) | :start_waiting_client
-  }
-
-  // Every turn, however it came about, passes over only those who can't take it, and they stay put.
+  // Whoever is skipped couldn't take the client, and keeps their place. The next two claims imply
+  // this, but it's the brief's own rule, so it's said outright.
   claim if succeeds and result is :turn_taken(turn) {
     every ahead in 0..turn.skips.size {
       @line[ahead] == old @line[ahead]
@@ -63,32 +80,48 @@ pub fn Board.apply(edit self, step: Step, now: Minute) -> Event {
   // order.
   claim if succeeds and result is :turn_taken(turn) { moves_only_the_taker(old self, self, turn) }
 
-  // No walk-in, or the rest after it, reaches a booking that the taker had.
-  claim if succeeds and result is :turn_taken(turn) {
-    every before in old @line {
-      before.id != turn.taker.id or every booking in before.bookings {
-        now + turn.client.order.minutes + old @house.rest <= booking.slot.start
-      }
+  // A walk-in who starts at once gets the treatment, and any therapist, that they asked for.
+  claim if succeeds and step is :walk_in(_, order, asked_for) and result is :turn_taken(turn) {
+    turn.slot.order == order
+      and turn.client.asked_for?.id == asked_for
+      and (asked_for is none or asked_for == turn.taker.id)
+  }
+
+  // ---- The queue ----
+
+  // A walk-in is turned away only if nobody whom they'd accept gives the treatment.
+  claim if step is :walk_in(_, order, asked_for) {
+    succeeds == can_be_had(old @line, order, asked_for)
+  }
+
+  // They start at once if they could and nobody who is waiting could, and otherwise they wait.
+  claim if succeeds and step is :walk_in(name, _, _) {
+    is_anyone_ahead = any waiter in old @waiting { could_start(old self, waiter, now, keeping) }
+    match result {
+      :turn_taken(turn) => turn.client.name == name and not is_anyone_ahead
+      :client_queued(client) => is_anyone_ahead or not could_start(old self, client, now, keeping)
+      else => false
     }
   }
 
-  // A party starts in this one minute, each member with a different therapist who could take them.
-  claim if succeeds and result is :party_started(shares) {
-    starts_together(old self, shares, now, keeping)
+  // A waiting client is started whenever one could be.
+  claim if step == :start_waiting_client {
+    succeeds == any waiter in old @waiting { could_start(old self, waiter, now, keeping) }
   }
 
-  // Those who use a turn go to the back in their old order, and the rest keep theirs.
-  claim if succeeds and result is :party_started(shares) {
-    moves_only_the_takers(old @line, @line, shares)
+  // Nobody is lost from the queue, or loses their place in it.
+  claim if succeeds { keeps_queue(old self, self, step, result, now, keeping) }
+
+  // A waiting client can always be removed.
+  claim if step is :remove_client(ticket) {
+    succeeds == old @waiting.any(it => it.ticket == ticket)
   }
 
-  // No later walk-in, or its rest, runs past the minute for which its therapist is kept.
-  claim if succeeds and keeping is some(kept) {
-    every turn in result.turns() {
-      if step != :start_waiting_client or turn.client.ticket > kept.last_ticket {
-        is_in_time(turn, kept)
-      }
-    }
+  // ---- Parties ----
+
+  // A party starts only as it walks in, or from the queue.
+  claim if succeeds and result is :party_started(_) {
+    step is :walk_in_together(_) | :start_waiting_client
   }
 
   // Everyone who walks in together either starts or waits, as they asked, and is in the one party.
@@ -115,48 +148,39 @@ pub fn Board.apply(edit self, step: Step, now: Minute) -> Event {
     }
   }
 
-  // Adding, removing or moving one person leaves the others in their order.
-  claim if succeeds { keeps_order_by_hand(old @line, @line, step) }
-
-  // A walk-in who starts at once gets the treatment, and any therapist, that they asked for.
-  claim if succeeds and step is :walk_in(_, order, asked_for) and result is :turn_taken(turn) {
-    turn.slot.order == order
-      and turn.client.asked_for?.id == asked_for
-      and (asked_for is none or asked_for == turn.taker.id)
+  // A party starts in this one minute, each member with a different therapist who could take them.
+  claim if succeeds and result is :party_started(shares) {
+    starts_together(old self, shares, now, keeping)
   }
 
-  // A walk-in is turned away only if nobody whom they'd accept gives the treatment.
-  claim if step is :walk_in(_, order, asked_for) {
-    succeeds == can_be_had(old @line, order, asked_for)
+  // Those who use a turn go to the back in their old order, and the rest keep theirs.
+  claim if succeeds and result is :party_started(shares) {
+    moves_only_the_takers(old @line, @line, shares)
   }
 
-  // They start at once if they could and nobody who is waiting could, and otherwise they wait.
-  claim if succeeds and step is :walk_in(name, _, _) {
-    is_anyone_ahead = any waiter in old @waiting { could_start(old self, waiter, now, keeping) }
-    match result {
-      :turn_taken(turn) => turn.client.name == name and not is_anyone_ahead
-      :client_queued(client) => is_anyone_ahead or not could_start(old self, client, now, keeping)
-      else => false
+  // No later walk-in, or its rest, runs past the minute for which its therapist is kept.
+  claim if succeeds and keeping is some(kept) {
+    every turn in result.turns() {
+      if step != :start_waiting_client or turn.client.ticket > kept.last_ticket {
+        is_in_time(turn, kept)
+      }
     }
   }
 
-  // A waiting client is started whenever one could be.
-  claim if step == :start_waiting_client {
-    succeeds == any waiter in old @waiting { could_start(old self, waiter, now, keeping) }
+  // A waiting party can always be split.
+  claim if step is :split_party(party) {
+    succeeds == (old @waiting.count(it => it.party == party) >= 2)
   }
 
-  // Nobody is lost from the queue, or loses their place in it.
-  claim if succeeds { keeps_queue(old self, self, step, result, now, keeping) }
+  // ---- Bookings ----
 
-  // Nor is anyone left waiting for a treatment that they can no longer have.
-  claim every client in old @waiting { not is_stranded(client, old @line, @line) }
-
-  // A step that's refused changes nothing.
-  claim if fails { identical(self, old self) }
-
-  // Whatever the step, nobody loses a rest that they're owed.
-  claim every before in old @line {
-    every after in @line { before.id != after.id or keeps_rest(before, after, now) }
+  // No walk-in, or the rest after it, reaches a booking that the taker had.
+  claim if succeeds and result is :turn_taken(turn) {
+    every before in old @line {
+      before.id != turn.taker.id or every booking in before.bookings {
+        now + turn.client.order.minutes + old @house.rest <= booking.slot.start
+      }
+    }
   }
 
   // No booking is lost or altered, except the one that's begun or canceled.
@@ -210,20 +234,25 @@ pub fn Board.apply(edit self, step: Step, now: Minute) -> Event {
       }
   }
 
-  // A treatment can always be ended, and only a step that says so ends it.
-  claim if step is :move_card(id, move) and ends_treatment(step, id) {
-    succeeds == any before in old @line { before.id == id and may_end(before, move, now) }
+  // ---- Rests and moves ----
+
+  // Whatever the step, nobody loses a rest that they're owed.
+  claim every before in old @line {
+    every after in @line { before.id != after.id or keeps_rest(before, after, now) }
   }
 
-  claim every before in old @line {
-    every after in @line {
-      if before.id == after.id and before.state is :with_client(_) {
-        after.state == before.state
-          or ends_treatment(step, before.id)
-          or (step == :add_minutes(before.id) and is_lengthened(before, after))
-      }
+  // A card can be sent to rest, away or back unless a client or a rest is in the way.
+  claim if step is :move_card(id, move) and move is :come_back | :take_break | :go_away {
+    succeeds == any before in old @line { before.id == id and may_be_sent(before, move, now) }
+  }
+
+  claim if succeeds and step is :move_card(id, move) {
+    every place, before in old @line {
+      before.id != id or goes_where_sent(before, @line[place], move, now, @house.rest)
     }
   }
+
+  // ---- Added minutes ----
 
   // Minutes are added whenever they fit.
   claim if step is :add_minutes(id) {
@@ -236,6 +265,25 @@ pub fn Board.apply(edit self, step: Step, now: Minute) -> Event {
   claim if succeeds and step is :add_minutes(id) {
     identical(self, Board { ..old self, line: @line }) and every place, before in old @line {
       if before.id == id { is_lengthened(before, @line[place]) } else { @line[place] == before }
+    }
+  }
+
+  // ---- Finishing and pay ----
+
+  // A treatment can always be ended, though before half of its time someone has to say what it
+  // pays.
+  claim if step is :move_card(id, move) and ends_treatment(step, id) {
+    succeeds == any before in old @line { before.id == id and may_end(before, move, now) }
+  }
+
+  // Only a step that says so ends it, and only added minutes change it meanwhile.
+  claim every before in old @line {
+    every after in @line {
+      if before.id == after.id and before.state is :with_client(_) {
+        after.state == before.state
+          or ends_treatment(step, before.id)
+          or (step == :add_minutes(before.id) and is_lengthened(before, after))
+      }
     }
   }
 
@@ -254,28 +302,10 @@ pub fn Board.apply(edit self, step: Step, now: Minute) -> Event {
   // No work is forgotten without the board knowing which days are short of it.
   claim if succeeds { notes_forgotten_work(old self, self) }
 
-  // The event tells of any card that moves, so there's something to announce and a card to focus.
-  claim if succeeds {
-    every before in old @line {
-      every after in @line {
-        before.id != after.id or tells_of_move(before, after, result)
-      }
-    }
-  }
+  // ---- The team ----
 
-  // Any other event is true as well, since it's all that anyone hears of the change.
-  claim if succeeds { tells_of_change(old self, self, step, result) }
-
-  // A card can be sent to rest, away or back unless a client or a rest is in the way.
-  claim if step is :move_card(id, move) and move is :come_back | :take_break | :go_away {
-    succeeds == any before in old @line { before.id == id and may_be_sent(before, move, now) }
-  }
-
-  claim if succeeds and step is :move_card(id, move) {
-    every place, before in old @line {
-      before.id != id or goes_where_sent(before, @line[place], move, now, @house.rest)
-    }
-  }
+  // Adding, removing or moving one person leaves the others in their order.
+  claim if succeeds { keeps_order_by_hand(old @line, @line, step) }
 
   // A change to the team is refused only for a client or a party who needs that therapist, for its
   // name, or because it would overwrite details that its author hasn't seen.
@@ -307,15 +337,10 @@ pub fn Board.apply(edit self, step: Step, now: Minute) -> Event {
     serves_every_party(@line, @waiting)
   }
 
-  // A client can always be removed, a party split, anyone moved by hand, and the house rules set.
-  claim if step is :remove_client(ticket) {
-    succeeds == old @waiting.any(it => it.ticket == ticket)
-  }
+  // Nor is anyone left waiting for a treatment that they can no longer have.
+  claim every client in old @waiting { not is_stranded(client, old @line, @line) }
 
-  claim if step is :split_party(party) {
-    succeeds == (old @waiting.count(it => it.party == party) >= 2)
-  }
-
+  // Anyone can be moved by hand, and the house rules can always be set.
   claim if step is :put_in_line(id, _) { succeeds == old @line.any(it => it.id == id) }
   claim if step is :set_house_rules(_) { succeeds }
 
@@ -329,6 +354,8 @@ pub fn Board.apply(edit self, step: Step, now: Minute) -> Event {
   claim if succeeds {
     @house == if step is :set_house_rules(house) { house } else { old @house }
   }
+
+  // ---- Taking the step ----
 
   match step {
     :walk_in(name, order, asked_for) => @walk_in(name, order, asked_for, now)
