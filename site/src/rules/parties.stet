@@ -4,7 +4,7 @@ import ./keeping { Keeping }
 import ./therapists { Therapist }
 import ./treatments { Minute, Order, Rest }
 import ./turns { Client, Skip, Turn, can_serve, obstacle_to, skip_of }
-import ./ways { earliest_way, is_ascending, is_way }
+import ./ways { earliest_way, is_ascending }
 
 pub const largest_party = 4
 

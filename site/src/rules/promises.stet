@@ -1,5 +1,6 @@
-// What Board.apply and Board.tick promise. Each of these compares the board before a change with
-// the board after it. They're written apart from the code that they check, so keep them apart.
+// The terms in which the board's claims are stated. Some say when a step is allowed, and others
+// what it has to change or leave alone. They're written apart from the code that they check, so
+// keep them apart.
 import unicode
 import ./board { Board, CardMove, Step }
 import ./events { Event }

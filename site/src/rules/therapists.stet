@@ -4,7 +4,7 @@ import ./refusals { Obstacle, Refusal }
 import ./treatments { Length, Minute, Rest, Slot, Treatment, extra_minutes }
 
 // How long before a booking's time its client can be taken in.
-pub const early_minutes = 30
+const early_minutes = 30
 
 // A booking that's over a year away is a slip in typing the date.
 const max_minutes_ahead = 366 * 24 * 60
@@ -110,7 +110,7 @@ pub fn Therapist.why_not_free(self, now: Minute) -> Obstacle? {
   }
 }
 
-pub fn Therapist.booking_across(self, slot: Slot) -> Booking? {
+fn Therapist.booking_across(self, slot: Slot) -> Booking? {
   @bookings.first_where(booking => not booking.slot.is_clear_of(slot))
 }
 

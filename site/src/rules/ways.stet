@@ -1,7 +1,7 @@
 // How a party is shared out. A way has a different place in line for each member, from among that
 // member's options, which are the places of those who could take them, in the line's order.
 
-pub spec fn is_way(way: [Size], options: [List<Size>]) -> Bool {
+spec fn is_way(way: [Size], options: [List<Size>]) -> Bool {
   way.size == options.size and every member, place in way {
     options[member].has(place) and every earlier in 0..member { way[earlier] != place }
   }

@@ -1,4 +1,5 @@
-// Which dialog is open.
+// Opens and closes the dialogs, submits their forms, and gives the focus back afterward. It also
+// knows when a dialog would keep an announcement from being heard.
 import browser
 import widgets/dialog
 import ../rules/board { Step }

@@ -1,6 +1,6 @@
 // The frame and the fields that the dialogs share.
 import widgets/dialog
-import ../rules/treatments { Length, Order, Treatment, usual_lengths }
+import ../rules/treatments { Order, Treatment, usual_lengths }
 import ../state/sheets
 import ../words/labels { label }
 import ../words/sentences { capitalized, treatment_name }

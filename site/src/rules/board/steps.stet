@@ -62,7 +62,7 @@ pub fn Board.apply(edit self, step: Step, now: Minute) -> Event {
     step is :walk_in(_, _, _) | :start_waiting_client
   }
 
-  // Whoever is skipped couldn't take the client, and keeps their place. The next two claims imply
+  // Whoever is skipped couldn't take the client, and keeps their place. The other claims imply
   // this, but it's the brief's own rule, so it's said outright.
   claim if succeeds and result is :turn_taken(turn) {
     every ahead in 0..turn.skips.size {
