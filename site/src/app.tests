@@ -10,6 +10,36 @@ test "a first visit shows a shift that's under way" {
   expect tab.texts(css(".next .name")) == ["Mai"]
 }
 
+test "the example in README.md runs as it's shown" {
+  tab = open_tab("/")
+  if each(false, true) { tab.click("Start it again") }
+  for (keys, answer) in [
+    (
+      "t",
+      "Mai has the next turn. The line: Mai; Dũng; Thảo, away; Lan, with a client; Minh, resting; "
+        + "Tuấn; Hoa, with a client.",
+    ),
+    (
+      "n enter",
+      "Tuấn takes client 8: body massage, 60 minutes, until 10:00. "
+        + "Passed over, keeping their place: Mai and Dũng.",
+    ),
+    (
+      "left down shift+y",
+      "At 9:00, Tuấn took client 8: body massage, 60 minutes. "
+        + "Dũng couldn't finish and rest before a booking at 9:45. Dũng kept their place.",
+    ),
+    ("down 3", "Lan finished, 60 paid minutes. Resting until 9:10."),
+    (
+      "p",
+      "Paid minutes today: Lan 120; Minh 90; Hoa 45; Tuấn 45; Dũng 0; Mai 0; Thảo 0. In all, 300.",
+    ),
+  ] {
+    for key in keys.words() { tab.press(key) }
+    expect heard(tab) == answer
+  }
+}
+
 test "a card tells a screen reader its lane, its place and its times" {
   tab = open_tab("/")
   expect tab.name_of(card("Dũng")) == "Dũng. Available. Place 2 in line. Booked at 9:45."
