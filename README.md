@@ -248,7 +248,7 @@ Stet's pages are experimental. This one has been tried only in Chromium, and not
 **Other versions**
 
 - Reload every open tab after updating, since one that's still on an earlier version can erase a change as it keeps time.
-- A version from before parties, or before added minutes, can't read a board that has had them, and treats it as unreadable. One from before changes outlasted a power cut sees only the board as it was when it was copied.
+- A version from before parties, or before added minutes, can't read a board that has had them. It opens a practice day, and keeps the saved text aside. One from before changes outlasted a power cut sees only the board as it was when it was copied.
 - A treatment that an earlier version began may have no client on its card, and its diary entry then names everyone who was passed over. If its client gave a name, there's no ticket on record, and they count as earlier than any party.
 
 ## The code
